@@ -1,0 +1,59 @@
+// The things that a warehouse has, and the runs that they make together.
+import json { Json }
+import ./units { Percent, Stamp }
+
+// An id is a position in one of the warehouse's lists. Those only grow, so it never changes.
+pub type BatteryId = Size
+pub type ScannerId = Size
+pub type AreaId = Size
+
+pub type Part = battery(BatteryId) | scanner(ScannerId) | area(AreaId)
+
+// A battery's stay in a scanner, which needs power until the given time.
+pub data Loan is Json { scanner: ScannerId, area: AreaId, until: Stamp }
+
+// A battery that's `waiting` needs a charge, but has no slot yet.
+pub type Place = waiting | charging | ready | in_use(Loan) | suspect | retired
+pub Place is Json
+
+// The charge is what was read at the last handover, and `since` is when that was.
+pub data Battery is Json { name: Text, place: Place, charge: Percent, since: Stamp }
+
+pub fn Battery.loan(self) -> Loan? {
+  if @place is :in_use(loan) { loan } else { none }
+}
+
+pub fn Battery.is_in(self, scanner: ScannerId) -> Bool {
+  @place is :in_use(loan) and loan.scanner == scanner
+}
+
+// Only a scanner that's `working` is given batteries by the plan.
+pub type Duty = working | spare | retired
+pub Duty is Json
+
+pub data Scanner is Json { name: Text, area: AreaId, duty: Duty = :working }
+pub data Area is Json { name: Text, is_cold: Bool = false }
+
+// One battery in one scanner in one area.
+pub data Setup is Json { battery: BatteryId, scanner: ScannerId, area: AreaId }
+
+pub fn Setup.parts(self) -> List<Part> { [:battery(@battery), :scanner(@scanner), :area(@area)] }
+
+pub fn Setup.has(self, part: Part) -> Bool {
+  match part {
+    :battery(id) => id == @battery
+    :scanner(id) => id == @scanner
+    :area(id) => id == @area
+  }
+}
+
+// What a battery did between going into a scanner and coming back.
+pub data Run is Json {
+  setup: Setup,
+  charge_out: Percent,
+  charge_back: Percent,
+  minutes: Stamp,
+  ended: Stamp,
+}
+
+pub fn Run.charge_used(self) -> Int { @charge_out - @charge_back }

@@ -1,0 +1,142 @@
+// Everything that's saved about a warehouse. Its fields change only through the methods here, so
+// no handler can put a battery in two places or overfill the chargers.
+import json { Json }
+import unicode
+import ./parts { Area, AreaId, Battery, BatteryId, Part, Place, Run, Scanner, ScannerId, Setup }
+import ./units { Percent, Stamp }
+
+pub type Slots = Int where 0 <= it <= 200, "Enter from 0 to 200 slots."
+
+pub type Refusal =
+  | chargers_full
+  | scanner_taken
+  | slots_in_use
+  | charge_rose
+  | name_blank
+  | name_taken
+  | unknown_part
+
+pub type Warehouse {
+  pub readonly batteries: List<Battery> = [],
+  pub readonly scanners: List<Scanner> = [],
+  pub readonly areas: List<Area> = [],
+  pub readonly runs: List<Run> = [],
+  pub readonly slots: Slots = 4,
+}
+  // Charging never exceeds the slots.
+  claim @batteries.count(battery => battery.place is :charging) <= @slots
+  // A scanner never holds two batteries.
+  // allow(slow-guard): A warehouse has at most some hundreds of batteries.
+  claim every i, a in @batteries {
+    every j, b in @batteries { i == j or not share_a_scanner(a, b) }
+  }
+  // Every id stands for something.
+  claim every battery in @batteries {
+    if battery.place is :in_use(loan) { loan.scanner < @scanners.size and loan.area < @areas.size }
+  }
+  claim every scanner in @scanners { scanner.area < @areas.size }
+  claim every run in @runs {
+    is_within(run.setup, @batteries.size, @scanners.size, @areas.size)
+  }
+
+pub Warehouse is Json
+
+fn share_a_scanner(a: Battery, b: Battery) -> Bool {
+  a.place is :in_use(loan) and b.is_in(loan.scanner)
+}
+
+fn is_within(setup: Setup, batteries: Size, scanners: Size, areas: Size) -> Bool {
+  setup.battery < batteries and setup.scanner < scanners and setup.area < areas
+}
+
+pub fn Warehouse.new() -> Warehouse { Warehouse {} }
+
+pub fn Warehouse.name_of(self, part: Part) -> Text {
+  match part {
+    :battery(id) => @batteries[id].name
+    :scanner(id) => @scanners[id].name
+    :area(id) => @areas[id].name
+  }
+}
+
+pub fn Warehouse.free_slots(self) -> Int {
+  @slots - @batteries.count(battery => battery.place is :charging)
+}
+
+pub fn Warehouse.battery_in(self, scanner: ScannerId) -> BatteryId? {
+  @batteries.find_where(battery => battery.is_in(scanner))
+}
+
+// What's noted as a battery changes hands. `minutes_used` matters only if it's leaving a scanner,
+// and can be less than the time that it was out, as when it died early.
+pub data Reading { charge: Percent, at: Stamp, minutes_used: Stamp = 0 }
+
+// Moves one battery. If it's leaving a scanner, that run goes into the history.
+pub fn Warehouse.move(edit self, id: BatteryId, to: Place, reading: Reading) {
+  require id < @batteries.size
+  spec before = old @batteries[id]
+  claim if fails { identical(self, old self) }
+  claim @batteries.size == old @batteries.size
+  claim every other, battery in old @batteries { other == id or @batteries[other] == battery }
+  claim if succeeds {
+    @batteries[id] == Battery { ..before, place: to, charge: reading.charge, since: reading.at }
+  }
+
+  // A charger is refused only when there's no room, or when the reading can't be right.
+  claim if to is :charging and before.place is not :in_use(_) {
+    succeeds == (before.place is :charging or old @free_slots() > 0)
+  }
+
+  battery = copy @batteries[id]
+  if to is :charging and battery.place is not :charging and @free_slots() == 0 {
+    fail Refusal.chargers_full
+  }
+
+  if to is :in_use(loan) {
+    if loan.scanner >= @scanners.size or loan.area >= @areas.size { fail Refusal.unknown_part }
+    if @battery_in(loan.scanner) is some(holder) and holder != id { fail Refusal.scanner_taken }
+  }
+
+  if battery.place is :in_use(loan) {
+    if reading.charge > battery.charge { fail Refusal.charge_rose }
+    @runs.push(Run {
+      setup: Setup { battery: id, scanner: loan.scanner, area: loan.area },
+      charge_out: battery.charge,
+      charge_back: reading.charge,
+      minutes: reading.minutes_used,
+      ended: reading.at,
+    })
+  }
+
+  @batteries[id] = Battery { ..battery, place: to, charge: reading.charge, since: reading.at }
+}
+
+pub fn Warehouse.set_slots(edit self, slots: Slots) {
+  if slots < @slots - @free_slots() { fail Refusal.slots_in_use }
+  @slots = slots
+}
+
+// A new battery goes to Ready if it's full, and otherwise waits for a charger.
+pub fn Warehouse.add_battery(edit self, name: Str, charge: Percent, now: Stamp) {
+  place: Place = if charge == 100 { :ready } else { :waiting }
+  unique_name = unused_name(name, @batteries.map(battery => battery.name))
+  @batteries.push(Battery { name: unique_name, place, charge, since: now })
+}
+
+pub fn Warehouse.add_scanner(edit self, name: Str, area: AreaId) {
+  if area >= @areas.size { fail Refusal.unknown_part }
+  @scanners.push(Scanner { name: unused_name(name, @scanners.map(scanner => scanner.name)), area })
+}
+
+pub fn Warehouse.add_area(edit self, name: Str, is_cold: Bool = false) {
+  @areas.push(Area { name: unused_name(name, @areas.map(area => area.name)), is_cold })
+}
+
+// Two cards with one name would look like one battery in two places.
+fn unused_name(typed: Str, taken: [Text]) -> Text {
+  name = unicode.trim(typed)
+  if name.is_empty() { fail Refusal.name_blank }
+  wanted = unicode.name_key(name)
+  if taken.any(other => unicode.name_key(other) == wanted) { fail Refusal.name_taken }
+  name
+}

@@ -1,0 +1,51 @@
+import ./fixtures { in_scanner, stocked }
+
+const full = Reading { charge: 100, at: 0 }
+
+test "the chargers take as many batteries as they have slots" {
+  var site = stocked(3, 0, slots: 2)
+  site.move(0, :charging, full)
+  site.move(1, :charging, full)
+  expect site.move(2, :charging, full) fails Refusal.chargers_full
+  expect site.set_slots(1) fails Refusal.slots_in_use
+
+  site.move(0, :ready, full)
+  site.move(2, :charging, full)
+  expect site.batteries.map(battery => battery.place) == [:ready, :charging, :charging]
+}
+
+test "a scanner holds one battery" {
+  var site = stocked(2, 1)
+  site.move(1, in_scanner(0), full)
+  expect site.move(0, in_scanner(0), full) fails Refusal.scanner_taken
+  expect site.move(0, in_scanner(1), full) fails Refusal.unknown_part
+  expect site.battery_in(0) == 1
+}
+
+test "leaving a scanner records the run" {
+  var site = stocked(3, 1)
+  site.move(2, in_scanner(0, area: 1), Reading { charge: 95, at: 10 })
+  expect site.runs.is_empty()
+  expect site.move(2, :waiting, Reading { charge: 96, at: 500 }) fails Refusal.charge_rose
+
+  site.move(2, :waiting, Reading { charge: 30, at: 500, minutes_used: 450 })
+  setup = Setup { battery: 2, scanner: 0, area: 1 }
+  expect site.runs == [Run { setup, charge_out: 95, charge_back: 30, minutes: 450, ended: 500 }]
+}
+
+test "names are trimmed, and can't be blank or repeated" {
+  var site = stocked(1, 1)
+  expect site.add_battery(" b0 ", 100, 0) fails Refusal.name_taken
+  expect site.add_scanner("  ", 0) fails Refusal.name_blank
+  site.add_battery(" Spare ", 40, 7)
+  expect site.batteries[1] == Battery { name: "Spare", place: :waiting, charge: 40, since: 7 }
+}
+
+test "saved text that breaks a rule isn't read" {
+  var site = stocked(2, 2, slots: 1)
+  site.move(0, :charging, full)
+  saved = json.encode(site)
+  expect json.try_decode<Warehouse>(saved) == site
+  expect json.try_decode<Warehouse>(saved.replace(`"ready"`, `"charging"`)) is none
+  expect json.try_decode<Warehouse>(saved.replace(`"area":0`, `"area":9`)) is none
+}
