@@ -3,9 +3,21 @@
 import json { Json }
 import unicode
 import ./parts { Area, AreaId, Battery, BatteryId, Part, Place, Run, Scanner, ScannerId, Setup }
+import ./rota { Rota }
 import ./units { Percent, Stamp }
 
 pub type Slots = Int where 0 <= it <= 200, "Enter from 0 to 200 slots."
+
+pub type ChargeMinutes = Int where 10 <= it <= 1440, "Enter from 10 to 1440 minutes."
+pub type Reserve = Int where 0 <= it <= 50, "Enter a reserve from 0 to 50."
+
+pub data Settings is Json {
+  rota: Rota = Rota {},
+  // How long a charger takes to fill an empty battery.
+  charge_minutes: ChargeMinutes = 180,
+  // The plan has a battery swapped before its charge drops below this.
+  reserve: Reserve = 10,
+}
 
 pub type Refusal =
   | chargers_full
@@ -22,6 +34,7 @@ pub type Warehouse {
   pub readonly areas: List<Area> = [],
   pub readonly runs: List<Run> = [],
   pub readonly slots: Slots = 4,
+  pub settings: Settings = Settings {},
 }
   // Charging never exceeds the slots.
   claim @batteries.count(battery => battery.place is :charging) <= @slots
