@@ -1,0 +1,103 @@
+// Bayesian linear regression, for measurements that are each the sum of a few unknown terms.
+
+// A normal distribution.
+pub data Bell { mean: F64, variance: F64 }
+
+pub fn Bell.plus(self, other: Bell) -> Bell {
+  Bell { mean: @mean + other.mean, variance: @variance + other.variance }
+}
+
+// The logarithm of the area under the bell's curve when that's written as exp(ax - bx²), leaving
+// out a constant that cancels wherever this is used.
+fn Bell.log_area(self) -> F64 { (@variance.ln() + @mean * @mean / @variance) / 2.0 }
+
+// What this belief would have been if the same measurements had met a different prior.
+fn Bell.with_prior(self, from: Bell, to: Bell) -> Bell {
+  variance = 1.0 / (1.0 / @variance - 1.0 / from.variance + 1.0 / to.variance)
+  pull = @mean / @variance - from.mean / from.variance + to.mean / to.variance
+  Bell { mean: pull * variance, variance }
+}
+
+pub data Measurement { terms: List<Size>, sum: Bell }
+
+type Matrix = List<List<F64>>
+
+// What's believed about all of the terms together.
+pub type Belief { means: List<F64>, covariance: Matrix }
+
+pub fn Belief.new(priors: [Bell], measurements: [Measurement]) -> Belief {
+  var precision = List.filled(priors.size, List.filled(priors.size, 0.0))
+  var pulls = priors.map(prior => prior.mean / prior.variance)
+  for term, prior in priors { precision[term][term] = 1.0 / prior.variance }
+
+  for measured in measurements {
+    for term in measured.terms {
+      pulls[term] += measured.sum.mean / measured.sum.variance
+      for other in measured.terms { precision[term][other] += 1.0 / measured.sum.variance }
+    }
+  }
+
+  covariance = inverse(precision)
+  Belief { means: covariance.map(row => dot(row, pulls)), covariance }
+}
+
+pub fn Belief.term(self, term: Size) -> Bell {
+  Bell { mean: @means[term], variance: @covariance[term][term] }
+}
+
+// A sum can be well known even if none of its terms is, as with two that are only seen together.
+pub fn Belief.sum(self, terms: [Size]) -> Bell {
+  var mean = 0.0, variance = 0.0
+  for term in terms {
+    mean += @means[term]
+    for other in terms { variance += @covariance[term][other] }
+  }
+
+  Bell { mean, variance }
+}
+
+// The logarithm of how much likelier the measurements are if this term has another prior.
+pub fn Belief.support_for(self, term: Size, from: Bell, to: Bell) -> F64 {
+  before = @term(term)
+  before.with_prior(from, to).log_area() - before.log_area() - to.log_area() + from.log_area()
+}
+
+// Gives the same belief as a new fit with that prior would, in far less time.
+pub fn Belief.change_prior(edit self, term: Size, from: Bell, to: Bell) {
+  before = @term(term)
+  after = before.with_prior(from, to)
+  slopes = @covariance[term].map(covariance => covariance / before.variance)
+  for i, slope in slopes {
+    @means[i] += slope * (after.mean - before.mean)
+    add_scaled(edit @covariance[i], slopes, slope * (after.variance - before.variance))
+  }
+}
+
+// Gauss-Jordan elimination in place. A precision matrix is positive definite, so its pivots are
+// never zero.
+fn inverse(take matrix: Matrix) -> Matrix {
+  var rows = matrix
+  for pivot in 0..rows.size {
+    scale = 1.0 / rows[pivot][pivot]
+    rows[pivot][pivot] = 1.0
+    pivot_row = rows[pivot].map(cell => cell * scale)
+    for i in 0..rows.size {
+      factor = replace(edit rows[i][pivot], 0.0)
+      if i != pivot and factor != 0.0 { add_scaled(edit rows[i], pivot_row, -factor) }
+    }
+
+    rows[pivot] = pivot_row
+  }
+
+  rows
+}
+
+fn add_scaled(edit row: List<F64>, other: [F64], factor: F64) {
+  for i, cell in other { row[i] += factor * cell }
+}
+
+fn dot(a: [F64], b: [F64]) -> F64 {
+  var total = 0.0
+  for i, cell in a { total += cell * b[i] }
+  total
+}
