@@ -1,5 +1,5 @@
 // Small warehouses for the tests of the rules.
-import ./parts { AreaId, Loan, Place, ScannerId }
+import ./parts { AreaId, BatteryId, Loan, Place, Run, ScannerId, Setup }
 import ./units { Stamp }
 import ./warehouse { Slots, Warehouse }
 
@@ -16,4 +16,10 @@ pub fn stocked(batteries: Int, scanners: Int, slots: Slots = 2) -> Warehouse {
 
 pub fn in_scanner(scanner: ScannerId, area: AreaId = 0, until: Stamp = 480) -> Place {
   :in_use(Loan { scanner, area, until })
+}
+
+// A run of five hours from a full charge, which drains this many percent an hour.
+pub fn run(battery: BatteryId, scanner: ScannerId, area: AreaId, drain: Int) -> Run {
+  setup = Setup { battery, scanner, area }
+  Run { setup, charge_out: 100, charge_back: 100 - 5 * drain, minutes: 300, ended: 0 }
 }

@@ -1,0 +1,33 @@
+// Which runs are worth learning from.
+import ./parts { BatteryId, Run }
+
+// Batteries age, so only each one's latest runs count.
+pub const runs_per_battery = 12
+
+// A gauge shows whole percents, so a shorter or shallower run than this is mostly rounding.
+const least_minutes = 30
+const least_charge_used = 5
+
+pub fn is_measurable(run: Run) -> Bool {
+  run.minutes >= least_minutes and run.charge_used() >= least_charge_used
+}
+
+// In percent an hour.
+pub fn drain_of(run: Run) -> F64 { F64(run.charge_used()) * 60.0 / F64(run.minutes) }
+
+// The newest run is first.
+pub fn gather(history: [Run]) -> List<Run> {
+  claim every run in result { history.has(run) and is_measurable(run) }
+
+  var kept = List<Run>(), counts = Map<BatteryId, Int>()
+  for run in reverse history {
+    if not is_measurable(run) { continue }
+    edit count = counts.get_or_insert(run.setup.battery, 0)
+    if count < runs_per_battery {
+      count += 1
+      kept.push(run)
+    }
+  }
+
+  kept
+}

@@ -1,0 +1,57 @@
+// The last word on who is blamed. The statistics only offer an opinion, and nothing that they say
+// can single out a part that has never been seen without another.
+import ./parts { BatteryId, Part, Run, ScannerId }
+
+// One bad run may be a misread gauge.
+const runs_to_blame = 2
+
+pub type Verdict = untested | sound | unsure | blamed
+
+// The parts that are at fault in some plausible explanation, and those that are in all of them.
+pub data Opinion { doubted: List<Part>, convicted: List<Part> }
+
+// Whether the two have been in just the same runs.
+pub fn are_tied(runs: [Run], a: Part, b: Part) -> Bool {
+  runs.all(run => run.setup.has(a) == run.setup.has(b))
+}
+
+// The other parts that this one has never been seen without, and that have never been seen without
+// it.
+pub fn twins(runs: [Run], part: Part) -> List<Part> {
+  first = runs.first_where(run => run.setup.has(part)) else return []
+  first.setup.parts().filter(other => other != part and are_tied(runs, part, other))
+}
+
+pub fn judge(runs: [Run], opinion: Opinion, part: Part) -> Verdict {
+  spec times_used = runs.count(run => run.setup.has(part))
+  claim (result == :untested) == (times_used == 0)
+  claim (result == :blamed)
+    == (opinion.convicted.has(part) and times_used >= 2 and twins(runs, part).is_empty())
+
+  used = runs.count(run => run.setup.has(part))
+  if used == 0 { return :untested }
+  if opinion.convicted.has(part) and used >= runs_to_blame and twins(runs, part).is_empty() {
+    return :blamed
+  }
+
+  // Doubting one twin and clearing the other would be a way of blaming it.
+  if opinion.doubted.any(other => are_tied(runs, part, other)) { :unsure } else { :sound }
+}
+
+pub spec fn only_used_together(runs: [Run], battery: BatteryId, scanner: ScannerId) -> Bool {
+  every run in runs {
+    (run.setup.battery == battery) == (run.setup.scanner == scanner)
+  }
+}
+
+pub proof fn never_blamed_separately(
+  runs: [Run],
+  opinion: Opinion,
+  battery: BatteryId,
+  scanner: ScannerId,
+) {
+  require only_used_together(runs, battery, scanner)
+  claim judge(runs, opinion, :battery(battery)) != :blamed
+  claim judge(runs, opinion, :scanner(scanner)) != :blamed
+  claim judge(runs, opinion, :battery(battery)) == judge(runs, opinion, :scanner(scanner))
+}
