@@ -1,0 +1,117 @@
+// Finds the plausible explanations of a history.
+//
+// A run's drain is the usual drain, times a factor for each of its battery, its scanner and its
+// area. Logarithms turn that into a sum, which can be fitted. Most parts are ordinary, and have a
+// factor near 1. An explanation says which ones aren't, and is scored by how likely it makes the
+// history. When two explanations score about the same, the history can't tell them apart.
+import ./belief { Belief, Bell, Measurement }
+
+// The logarithm of a part's factor is about 0 ± 5% if it's ordinary, and +42% ± 20% if it's not.
+pub const ordinary = Bell { mean: 0.0, variance: 0.05 * 0.05 }
+pub const unusual = Bell { mean: 0.35, variance: 0.2 * 0.2 }
+
+// Scores are the logarithms of odds. An explanation that clears a suspect stays in play until it's
+// 20 times less likely than the best, and one that adds a suspect until it's 4 times less likely.
+const benefit_of_doubt = F64(20).ln()
+const grounds_for_doubt = F64(4).ln()
+
+// Looking for this many others to blame is enough to try each kind of part.
+const rivals_sought = 3
+
+// Term 0 is the usual drain, and the rest are parts. `chances` says how likely each is to be
+// unusual before anything is measured.
+pub data Puzzle { usual_drain: Bell, chances: List<F64>, measurements: List<Measurement> }
+
+pub type Explanation { pub readonly belief: Belief, is_unusual: List<Bool>, score: F64 }
+
+// The best explanation is first.
+pub fn plausible(puzzle: Puzzle) -> List<Explanation> {
+  priors = [puzzle.usual_drain] + List.filled(puzzle.chances.size, ordinary)
+  var best = Explanation {
+    belief: Belief(priors, puzzle.measurements),
+    is_unusual: List.filled(priors.size, false),
+    score: 0.0,
+  }
+
+  best.improve(puzzle, [])
+
+  // Improving one term at a time can get stuck, so a rival may turn out to be better.
+  loop {
+    rivals = best.unusual_terms().flat_map(term => best.rivals(puzzle, term))
+    if rivals.first_where(rival => rival.score > best.score + 0.01) is some(better) {
+      best = copy better
+      best.improve(puzzle, [])
+    } else {
+      return [best] + rivals + best.near_misses(puzzle)
+    }
+  }
+}
+
+pub fn Explanation.unusual_terms(self) -> List<Size> { @terms_where(true) }
+
+fn Explanation.terms_where(self, is_unusual: Bool) -> List<Size> {
+  var terms = List<Size>()
+  for term in 1..@is_unusual.size {
+    if @is_unusual[term] == is_unusual { terms.push(term) }
+  }
+
+  terms
+}
+
+// How much the score would rise if this term changed sides.
+fn Explanation.gain(self, puzzle: Puzzle, term: Size) -> F64 {
+  chance = puzzle.chances[term - 1]
+  odds = (chance / (1.0 - chance)).ln()
+  if @is_unusual[term] {
+    @belief.support_for(term, unusual, ordinary) - odds
+  } else {
+    @belief.support_for(term, ordinary, unusual) + odds
+  }
+}
+
+fn Explanation.flip(edit self, puzzle: Puzzle, term: Size) {
+  @score += @gain(puzzle, term)
+  (from, to) = if @is_unusual[term] { (unusual, ordinary) } else { (ordinary, unusual) }
+  @belief.change_prior(term, from, to)
+  @is_unusual[term] = not @is_unusual[term]
+}
+
+// Makes the best single change until none helps, leaving the cleared terms as they are.
+fn Explanation.improve(edit self, puzzle: Puzzle, cleared: [Size]) {
+  loop {
+    var best: Size? = none, best_gain = 0.01
+    for term in 1..@is_unusual.size {
+      gain = @gain(puzzle, term)
+      if gain > best_gain and not cleared.has(term) { (best, best_gain) = (term, gain) }
+    }
+
+    @flip(puzzle, best else return)
+  }
+}
+
+// The plausible explanations in which this suspect is ordinary.
+fn Explanation.rivals(self, puzzle: Puzzle, suspect: Size) -> List<Explanation> {
+  var found = List<Explanation>(), cleared: List<Size> = [suspect]
+  for _ in 0..rivals_sought {
+    var rival = copy self
+    rival.flip(puzzle, suspect)
+    rival.improve(puzzle, cleared)
+    if rival.score < @score - benefit_of_doubt { break }
+
+    stand_ins = rival.unusual_terms().filter(term => not @is_unusual[term])
+    found.push(rival)
+    if stand_ins.is_empty() { break }
+    cleared.extend(stand_ins)
+  }
+
+  found
+}
+
+// The plausible explanations that have one more unusual term than this.
+fn Explanation.near_misses(self, puzzle: Puzzle) -> List<Explanation> {
+  @terms_where(false).filter(term => @gain(puzzle, term) > -grounds_for_doubt).map(term => {
+    var wider = copy self
+    wider.flip(puzzle, term)
+    wider
+  })
+}
