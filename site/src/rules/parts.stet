@@ -9,6 +9,15 @@ pub type AreaId = Size
 
 pub type Part = battery(BatteryId) | scanner(ScannerId) | area(AreaId)
 
+// Parts are listed batteries first, and then scanners and areas.
+pub fn Part.rank(self) -> (Int, Int) {
+  match self {
+    :battery(id) => (0, id)
+    :scanner(id) => (1, id)
+    :area(id) => (2, id)
+  }
+}
+
 // A battery's stay in a scanner, which needs power until the given time.
 pub data Loan is Json { scanner: ScannerId, area: AreaId, until: Stamp }
 

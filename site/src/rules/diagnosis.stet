@@ -1,0 +1,69 @@
+// What a warehouse's history says about each of its parts.
+import ./evidence
+import ./model { Model }
+import ./parts { Area, BatteryId, Part, Run, ScannerId }
+import ./verdicts { Opinion, Verdict }
+
+pub type Diagnosis { pub readonly runs: List<Run>, pub readonly model: Model, opinion: Opinion }
+
+pub fn Diagnosis.new(history: [Run], areas: [Area]) -> Diagnosis {
+  claim every run in result.runs { history.has(run) }
+
+  runs = evidence.gather(history)
+  model = Model(runs, areas)
+  Diagnosis { runs, opinion: model.opinion(), model }
+}
+
+pub fn Diagnosis.verdict(self, part: Part) -> Verdict { verdicts.judge(@runs, @opinion, part) }
+
+pub fn Diagnosis.runs_of(self, part: Part) -> List<Run> { @runs.filter(run => run.setup.has(part)) }
+
+pub fn Diagnosis.twins(self, part: Part) -> List<Part> { verdicts.twins(@runs, part) }
+
+pub fn Diagnosis.blamed(self) -> List<Part> {
+  claim every part in result { @verdict(part) == :blamed }
+
+  @opinion.convicted.filter(part => @verdict(part) == :blamed).sorted_by(part => part.rank())
+}
+
+// The parts whose diagnosis is unsure, in groups that could be taking the blame for one another.
+pub fn Diagnosis.questions(self) -> List<List<Part>> {
+  suspects = Set.of(@opinion.doubted.flat_map(part => [part] + @twins(part)))
+  var groups = List<List<Part>>()
+  for part in suspects {
+    if @verdict(part) != :unsure { continue }
+    var joined: List<Part> = [part], others = List<List<Part>>()
+    for group in groups {
+      is_linked = group.any(other => @mostly_together(part, other))
+      if is_linked { joined.extend(group) } else { others.push(group) }
+    }
+
+    groups = others + [joined.sorted_by(it => it.rank())]
+  }
+
+  groups.sorted_by(group => group[0].rank())
+}
+
+// Whether over half of either one's runs were with the other.
+fn Diagnosis.mostly_together(self, a: Part, b: Part) -> Bool {
+  shared = @runs.count(run => run.setup.has(a) and run.setup.has(b))
+  2 * shared > min(@runs.count(run => run.setup.has(a)), @runs.count(run => run.setup.has(b)))
+}
+
+// The rule about pairs holds from the saved history right through to the verdicts that are shown.
+pub proof fn a_pair_gets_one_verdict(
+  history: [Run],
+  areas: [Area],
+  battery: BatteryId,
+  scanner: ScannerId,
+) {
+  require verdicts.only_used_together(history, battery, scanner)
+  claim if Diagnosis(history, areas) returns diagnosis {
+    diagnosis.verdict(:battery(battery)) == diagnosis.verdict(:scanner(scanner))
+      and diagnosis.verdict(:battery(battery)) != :blamed
+  }
+
+  if Diagnosis(history, areas) returns diagnosis {
+    verdicts.never_blamed_separately(diagnosis.runs, diagnosis.opinion, battery, scanner)
+  }
+}

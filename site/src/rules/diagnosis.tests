@@ -1,0 +1,93 @@
+import random
+import ./fixtures { run }
+
+const areas: List<Area> = [Area { name: "Dry" }, Area { name: "Freezer", is_cold: true }]
+
+// Four batteries each take a turn in three scanners, at the usual 8% an hour.
+fn ordinary_runs() -> List<Run> {
+  var runs = List<Run>()
+  for battery in 0..4 {
+    for scanner in 0..3 { runs.push(run(battery, scanner, 0, 8)) }
+  }
+
+  runs
+}
+
+fn diagnose(more: [Run]) -> Diagnosis { Diagnosis(ordinary_runs() + more, areas) }
+
+fn is_about(value: F64, expected: F64) -> Bool { (value / expected - 1.0).abs() < 0.05 }
+
+const locked_pair: List<Run> = [run(9, 9, 0, 12), run(9, 9, 0, 12), run(9, 9, 0, 12)]
+
+test "with no history, nobody is blamed and predictions are cautious" {
+  diagnosis = Diagnosis([], areas)
+  expect diagnosis.blamed().is_empty() and diagnosis.questions().is_empty()
+  dry = diagnosis.model.drain([:battery(0), :scanner(0), :area(0)])
+  expect is_about(dry.likely.high, 9.0) and dry.cautious > 12.0
+  expect is_about(diagnosis.model.drain([:area(1)]).likely.low, 12.8)
+}
+
+test "a worn battery, a hungry scanner and a cold room are told apart" {
+  worn = [run(4, 0, 0, 12), run(4, 1, 0, 12)]
+  hungry = [run(0, 3, 0, 12), run(1, 3, 0, 12)]
+  cold = [run(2, 0, 1, 12), run(3, 1, 1, 12)]
+  diagnosis = diagnose(worn[..] + hungry + cold)
+  expect diagnosis.blamed() == [:battery(4), :scanner(3), :area(1)]
+  expect diagnosis.questions().is_empty()
+  expect diagnosis.model.factor(:battery(4)) is some(factor) and is_about(factor.low, 1.5)
+
+  // These two have never met, and their factors multiply.
+  expect is_about(diagnosis.model.drain([:battery(4), :scanner(3), :area(0)]).likely.low, 18.0)
+}
+
+test "a fast pair is one question, and each is planned for as if it were at fault" {
+  diagnosis = diagnose(locked_pair)
+  expect diagnosis.blamed().is_empty()
+  expect diagnosis.questions() == [[:battery(9), :scanner(9)]]
+  for (battery, scanner) in [(9, 0), (0, 9)] {
+    drain = diagnosis.model.drain([:battery(battery), :scanner(scanner)])
+    expect is_about(drain.likely.low, 8.0) and is_about(drain.likely.high, 12.0)
+    expect drain.cautious > 12.0
+  }
+}
+
+test "a swap settles the pair, either way" {
+  expect diagnose(locked_pair + [run(9, 0, 0, 12), run(0, 9, 0, 8)]).blamed() == [:battery(9)]
+  expect diagnose(locked_pair + [run(9, 0, 0, 8), run(0, 9, 0, 12)]).blamed() == [:scanner(9)]
+}
+
+test "a scanner that never leaves the freezer isn't blamed for the cold" {
+  diagnosis = diagnose([run(0, 5, 1, 12), run(1, 5, 1, 12), run(2, 5, 1, 12)])
+  expect diagnosis.blamed().is_empty()
+  expect diagnosis.questions() == [[:scanner(5), :area(1)]]
+}
+
+test "a battery that lasts unusually long isn't a fault, and doesn't make the rest look worn" {
+  diagnosis = diagnose([run(4, 0, 0, 5), run(4, 1, 0, 5), run(4, 2, 0, 5)])
+  expect diagnosis.blamed().is_empty() and diagnosis.questions().is_empty()
+}
+
+test "in a noisy rotation, just the planted faults are blamed" {
+  var rng = random.new(each(0..20)), history = List<Run>()
+  for _ in 0..160 {
+    (battery, scanner, area) = (rng.below(16), rng.below(6), rng.below(2))
+    faults = [battery == 3, battery == 11, scanner == 2, area == 1].count(it => it)
+    used = 20.0 * F64(1.4).powi(faults) * (0.08 * rng.normal()).exp()
+    back = 100 - used.round().to_int_clamped(0, 100)
+    history.push(Run { ..run(battery, scanner, area, 0), charge_back: back, minutes: 150 })
+  }
+
+  expect Diagnosis(history, areas).blamed() == [:battery(3), :battery(11), :scanner(2), :area(1)]
+}
+
+type Few = Int where 0 <= it <= 2
+
+test "any history gives finite predictions" (rows: List<(Few, Few, Bool, u8, u32)>) {
+  history = rows.map(((battery, scanner, is_cold, back, minutes)) => {
+    area = if is_cold { 1 } else { 0 }
+    Run { ..run(battery, scanner, area, 0), charge_back: back % 101, minutes: minutes / 2 }
+  })
+
+  drain = Diagnosis(history, areas).model.drain([:battery(0), :scanner(0), :area(1)])
+  expect 0.0 < drain.likely.low <= drain.likely.high < drain.cautious < F64.infinity()
+}
