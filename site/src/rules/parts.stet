@@ -21,6 +21,10 @@ pub fn Part.rank(self) -> (Int, Int) {
 // A battery's stay in a scanner, which needs power until the given time.
 pub data Loan is Json { scanner: ScannerId, area: AreaId, until: Stamp }
 
+pub fn Loan.setup(self, battery: BatteryId) -> Setup {
+  Setup { battery, scanner: @scanner, area: @area }
+}
+
 // A battery that's `waiting` needs a charge, but has no slot yet.
 pub type Place = waiting | charging | ready | in_use(Loan) | suspect | retired
 pub Place is Json

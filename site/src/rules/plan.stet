@@ -1,0 +1,85 @@
+// What a plan has to be. The planner may choose as it likes, but can only build one from these.
+import ./parts { AreaId, BatteryId, ScannerId }
+import ./units { Minute, Percent }
+
+// A scanner that needs power in an area for a stretch of time.
+pub data Job { scanner: ScannerId, area: AreaId, from: Minute, until: Minute }
+
+// A battery that could go in with this charge, and when it's predicted to reach the reserve.
+pub data Offer { battery: BatteryId, charge: Percent, runs_low: Minute }
+
+pub data Leg { battery: BatteryId, charge: Percent, from: Minute, until: Minute, runs_low: Minute }
+
+// Batteries that take over from one another. Every leg after the first is a swap.
+pub type Relay { pub readonly job: Job, pub readonly legs: List<Leg> }
+  claim @job.from < @job.until
+  claim every leg in @legs { leg.from <= leg.until <= min(leg.runs_low, @job.until) }
+  claim @legs.is_empty() or @legs[0].from == @job.from
+  claim every i in 1..@legs.size { @legs[i].from == @legs[i - 1].until }
+
+pub fn Relay.new(job: Job) -> Relay {
+  require job.from < job.until
+
+  Relay { job, legs: [] }
+}
+
+// How far into the job the batteries last.
+pub fn Relay.reach(self) -> Minute { @legs.last()?.until else @job.from }
+
+pub fn Relay.is_complete(self) -> Bool { @reach() == @job.until }
+
+// A battery that's already low gets a leg of no length, so its swap is due at once.
+pub fn Relay.extend(edit self, offer: Offer) {
+  claim @reach() == offer.runs_low.clamp(old @reach(), @job.until)
+
+  from = @reach()
+  runs_low = max(from, offer.runs_low)
+  until = min(runs_low, @job.until)
+  @legs.push(Leg { battery: offer.battery, charge: offer.charge, from, until, runs_low })
+}
+
+// The `gaps` are jobs that the batteries can't cover. They're reported, and never passed off as
+// assignments.
+pub type Plan { pub readonly assignments: List<Relay>, pub readonly gaps: List<Relay> }
+  claim every relay in @assignments { relay.is_complete() }
+  claim every relay in @gaps { not relay.is_complete() }
+
+pub fn Plan.new() -> Plan { Plan { assignments: [], gaps: [] } }
+
+pub fn Plan.add(edit self, take relay: Relay) {
+  if relay.is_complete() { @assignments.push(relay) } else { @gaps.push(relay) }
+}
+
+pub fn Plan.relays(self) -> List<Relay> { @assignments + @gaps }
+
+// Any assignment whose battery is predicted to fall short has a swap, no later than it runs low.
+pub proof fn short_assignments_have_a_swap(plan: Plan, index: Size) {
+  require index < plan.assignments.size
+
+  spec relay = plan.assignments[index]
+  claim not relay.legs.is_empty()
+  claim if relay.legs[0].runs_low < relay.job.until {
+    relay.legs.size >= 2 and relay.legs[1].from <= relay.legs[0].runs_low
+  }
+}
+
+// At every minute of an assignment, the picker has a battery that's predicted to be above its
+// reserve.
+pub proof fn no_picker_is_stranded(plan: Plan, index: Size, minute: Minute) {
+  require index < plan.assignments.size
+
+  spec relay = plan.assignments[index]
+
+  require relay.job.from <= minute < relay.job.until
+
+  claim any leg in relay.legs { leg.from <= minute < leg.until and minute < leg.runs_low }
+
+  some_leg_covers(relay, relay.legs.size - 1, minute)
+}
+
+proof fn some_leg_covers(relay: Relay, last: Size, minute: Minute) {
+  require last < relay.legs.size and relay.job.from <= minute < relay.legs[last].until
+  claim any leg in relay.legs { leg.from <= minute < leg.until }
+
+  if minute < relay.legs[last].from { some_leg_covers(relay, last - 1, minute) }
+}

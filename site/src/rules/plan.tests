@@ -1,0 +1,21 @@
+const job = Job { scanner: 0, area: 0, from: 100, until: 500 }
+
+fn lasting_until(times: [Minute]) -> Relay {
+  var relay = Relay(job)
+  for battery, runs_low in times { relay.extend(Offer { battery, charge: 100, runs_low }) }
+  relay
+}
+
+test "each battery takes over when the last runs low, and stops at the end of the job" {
+  legs = lasting_until([90, 300, 900]).legs
+  expect legs.map(leg => (leg.from, leg.until)) == [(100, 100), (100, 300), (300, 500)]
+}
+
+test "a relay that stops short is a gap, and not an assignment" {
+  var plan = Plan()
+  plan.add(lasting_until([499]))
+  plan.add(lasting_until([500]))
+  plan.add(lasting_until([]))
+  expect plan.assignments.map(relay => relay.reach()) == [500]
+  expect plan.gaps.map(relay => relay.reach()) == [499, 100]
+}
