@@ -20,10 +20,17 @@ fn Slot.free_from(self, earliest: Minute) -> Minute {
   max(earliest, @bookings.last()?.until else earliest)
 }
 
-fn Slot.book(edit self, request: Request, earliest: Minute, settings: Settings) {
+fn Slot.book(
+  edit self,
+  request: Request,
+  earliest: Minute,
+  settings: Settings,
+) -> ignorable Booking {
   from = @free_from(earliest)
   until = from + minutes_to_fill(request.charge, settings)
-  @bookings.push(Booking { battery: request.battery, charge: request.charge, from, until })
+  booking = Booking { battery: request.battery, charge: request.charge, from, until }
+  @bookings.push(booking)
+  booking
 }
 
 // Ends any turn that this battery would still be having, or waiting for, at that time.
@@ -68,23 +75,24 @@ pub fn Chargers.new(count: Size, seated: [Request], settings: Settings, now: Now
 
 // Whenever a slot comes free, it goes to the waiting battery that will be full soonest, among those
 // of the highest priority. That has the most batteries ready by any given time.
-pub fn Chargers.book_all(edit self, take requests: List<Request>) {
+pub fn Chargers.book_all(edit self, take requests: List<Request>) -> ignorable List<Booking> {
   claim @slots.size == old @slots.size
 
-  var waiting = requests
+  var waiting = requests, made = List<Booking>()
   while not waiting.is_empty() and not @slots.is_empty() {
     slot = position_of_least(@slots.map(it => it.free_from(@now.minute)))
     free_from = @slots[slot].free_from(@now.minute)
-    next = waiting.remove(position_of_least(waiting.map(request => {
-      (@when_attended(max(free_from, request.free_from)), Int(request.priority), -request.charge)
-    })))
-
-    @slots[slot].book(next, @when_attended(max(free_from, next.free_from)), @settings)
+    ranks = waiting.map(it => (@start_for(it, free_from), Int(it.priority), -it.charge))
+    next = waiting.remove(position_of_least(ranks))
+    made.push(@slots[slot].book(next, @start_for(next, free_from), @settings))
   }
+
+  made
 }
 
 // Someone is there now, or they wouldn't be looking at the plan. Later, it goes by the rota.
-fn Chargers.when_attended(self, minute: Minute) -> Minute {
+fn Chargers.start_for(self, request: Request, slot_free_from: Minute) -> Minute {
+  minute = max(request.free_from, slot_free_from)
   if minute == @now.minute { minute } else { @settings.rota.next_staffed(Now { ..@now, minute }) }
 }
 

@@ -1,9 +1,13 @@
 // What a plan has to be. The planner may choose as it likes, but can only build one from these.
-import ./parts { AreaId, BatteryId, ScannerId }
+import ./parts { AreaId, BatteryId, ScannerId, Setup }
 import ./units { Minute, Percent }
 
 // A scanner that needs power in an area for a stretch of time.
 pub data Job { scanner: ScannerId, area: AreaId, from: Minute, until: Minute }
+
+pub fn Job.setup(self, battery: BatteryId) -> Setup {
+  Setup { battery, scanner: @scanner, area: @area }
+}
 
 // A battery that could go in with this charge, and when it's predicted to reach the reserve.
 pub data Offer { battery: BatteryId, charge: Percent, runs_low: Minute }
@@ -38,25 +42,34 @@ pub fn Relay.extend(edit self, offer: Offer) {
   @legs.push(Leg { battery: offer.battery, charge: offer.charge, from, until, runs_low })
 }
 
-// The `gaps` are jobs that the batteries can't cover. They're reported, and never passed off as
-// assignments.
-pub type Plan { pub readonly assignments: List<Relay>, pub readonly gaps: List<Relay> }
-  claim every relay in @assignments { relay.is_complete() }
-  claim every relay in @gaps { not relay.is_complete() }
-
-pub fn Plan.new() -> Plan { Plan { assignments: [], gaps: [] } }
-
-pub fn Plan.add(edit self, take relay: Relay) {
-  if relay.is_complete() { @assignments.push(relay) } else { @gaps.push(relay) }
+// Whether both would need one battery at the same time.
+fn Relay.clashes_with(self, other: Relay) -> Bool {
+  @legs.any(
+    a => other.legs.any(b => a.battery == b.battery and a.from < b.until and b.from < a.until)
+  )
 }
 
-pub fn Plan.relays(self) -> List<Relay> { @assignments + @gaps }
+pub type Plan { pub readonly relays: List<Relay> }
+  claim every later in 0..@relays.size {
+    every earlier in 0..later { not @relays[earlier].clashes_with(@relays[later]) }
+  }
+
+pub fn Plan.new() -> Plan { Plan { relays: [] } }
+
+pub fn Plan.add(edit self, take relay: Relay) {
+  require not @relays.any(other => other.clashes_with(relay))
+
+  @relays.push(relay)
+}
+
+pub fn Plan.assignments(self) -> List<Relay> { @relays.filter(relay => relay.is_complete()) }
+
+// The jobs that the batteries can't cover. They're reported, and never passed off as assignments.
+pub fn Plan.gaps(self) -> List<Relay> { @relays.filter(relay => not relay.is_complete()) }
 
 // Any assignment whose battery is predicted to fall short has a swap, no later than it runs low.
-pub proof fn short_assignments_have_a_swap(plan: Plan, index: Size) {
-  require index < plan.assignments.size
-
-  spec relay = plan.assignments[index]
+pub proof fn short_assignments_have_a_swap(plan: Plan, relay: Relay) {
+  require plan.assignments().has(relay)
   claim not relay.legs.is_empty()
   claim if relay.legs[0].runs_low < relay.job.until {
     relay.legs.size >= 2 and relay.legs[1].from <= relay.legs[0].runs_low
@@ -65,11 +78,8 @@ pub proof fn short_assignments_have_a_swap(plan: Plan, index: Size) {
 
 // At every minute of an assignment, the picker has a battery that's predicted to be above its
 // reserve.
-pub proof fn no_picker_is_stranded(plan: Plan, index: Size, minute: Minute) {
-  require index < plan.assignments.size
-
-  spec relay = plan.assignments[index]
-
+pub proof fn no_picker_is_stranded(plan: Plan, relay: Relay, minute: Minute) {
+  require plan.assignments().has(relay)
   require relay.job.from <= minute < relay.job.until
 
   claim any leg in relay.legs { leg.from <= minute < leg.until and minute < leg.runs_low }

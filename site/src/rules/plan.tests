@@ -1,8 +1,11 @@
 const job = Job { scanner: 0, area: 0, from: 100, until: 500 }
 
-fn lasting_until(times: [Minute]) -> Relay {
+fn lasting_until(times: [Minute], first_battery: BatteryId = 0) -> Relay {
   var relay = Relay(job)
-  for battery, runs_low in times { relay.extend(Offer { battery, charge: 100, runs_low }) }
+  for i, runs_low in times {
+    relay.extend(Offer { battery: first_battery + i, charge: 100, runs_low })
+  }
+
   relay
 }
 
@@ -14,8 +17,8 @@ test "each battery takes over when the last runs low, and stops at the end of th
 test "a relay that stops short is a gap, and not an assignment" {
   var plan = Plan()
   plan.add(lasting_until([499]))
-  plan.add(lasting_until([500]))
+  plan.add(lasting_until([500], first_battery: 1))
   plan.add(lasting_until([]))
-  expect plan.assignments.map(relay => relay.reach()) == [500]
-  expect plan.gaps.map(relay => relay.reach()) == [499, 100]
+  expect plan.assignments().map(relay => relay.reach()) == [500]
+  expect plan.gaps().map(relay => relay.reach()) == [499, 100]
 }

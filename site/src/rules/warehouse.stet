@@ -2,7 +2,9 @@
 // no handler can put a battery in two places or overfill the chargers.
 import json { Json }
 import unicode
-import ./parts { Area, AreaId, Battery, BatteryId, Part, Place, Run, Scanner, ScannerId, Setup }
+import ./parts {
+  Area, AreaId, Battery, BatteryId, Loan, Part, Place, Run, Scanner, ScannerId, Setup,
+}
 import ./rota { Rota }
 import ./units { Percent, Stamp }
 
@@ -78,6 +80,10 @@ pub fn Warehouse.free_slots(self) -> Int {
 
 pub fn Warehouse.battery_in(self, scanner: ScannerId) -> BatteryId? {
   @batteries.find_where(battery => battery.is_in(scanner))
+}
+
+pub fn Warehouse.loan_to(self, scanner: ScannerId) -> Loan? {
+  @batteries[try @battery_in(scanner)].loan()
 }
 
 // What's noted as a battery changes hands. `minutes_used` matters only if it's leaving a scanner,

@@ -1,0 +1,137 @@
+// Chooses the batteries for this shift and the next. It's greedy, so its plans are good but may not
+// be the best.
+import ./chargers { Chargers, Priority }
+import ./diagnosis { Diagnosis }
+import ./forecast
+import ./jobs
+import ./model { Model }
+import ./parts { BatteryId }
+import ./plan { Job, Offer, Plan, Relay }
+import ./rota { Now }
+import ./stock { Return, Stock }
+import ./units { Minute, Percent }
+import ./warehouse { Warehouse }
+
+// Nobody is sent a battery for fewer minutes than this, unless that finishes their shift.
+const shortest_leg = 45
+
+pub data Schedule { plan: Plan, chargers: Chargers }
+
+pub fn schedule(site: Warehouse, diagnosis: Diagnosis, now: Now) -> Schedule {
+  var planner = Planner {
+    site,
+    model: diagnosis.model,
+    stock: Stock(site, charging_priorities(site, diagnosis), now),
+  }
+
+  // The scanners that are out have the first call on the spares.
+  planner.cover_loans(now.minute)
+  for shift in site.settings.rota.shifts_ahead(now) {
+    planner.restock()
+    planner.cover_shift(jobs.open_in(site, shift, now.minute))
+  }
+
+  Schedule { plan: planner.plan, chargers: planner.stock.chargers }
+}
+
+// A charger's time buys less in a worn battery, so those go last.
+fn charging_priorities(site: Warehouse, diagnosis: Diagnosis) -> List<Priority> {
+  blamed = diagnosis.blamed()
+  List.filled_by(site.batteries.size, id => if blamed.has(:battery(id)) { :last } else { :normal })
+}
+
+type Planner {
+  site: read Warehouse,
+  model: read Model,
+  stock: Stock,
+  plan: Plan = Plan(),
+  returns: List<Return> = [],
+}
+
+fn Planner.cover_loans(edit self, now: Minute) {
+  var relays = List<Relay>()
+  for id, battery in @site.batteries {
+    loan = battery.loan() else continue
+    charge = forecast.charge_now(@site, @model, id, now)
+    if loan.until <= now {
+      @returns.push(Return { battery: id, charge, at: now })
+      continue
+    }
+
+    job = Job { scanner: loan.scanner, area: loan.area, from: now, until: loan.until }
+    relays.push(started(job, Offer { ..@offer(job, id, battery.charge, battery.since), charge }))
+  }
+
+  // Even if a loan can't be covered to its end, each swap keeps its picker going for longer.
+  for relay in relays.sorted_by(it => it.reach()) { @commit(@with_swaps(relay)) }
+}
+
+// The strongest batteries go to the hardest jobs that they can finish alone, which leaves the
+// fewest swaps. The other jobs share what's left, easiest first, which leaves the fewest gaps.
+fn Planner.cover_shift(edit self, open: [Job]) {
+  var needing_swaps = List<Job>()
+  for job in open.sorted_by(it => -@charge_needed(it)) {
+    if strongest(@offers(Relay(job))) is some(offer) and offer.runs_low >= job.until {
+      @commit(started(job, offer))
+    } else {
+      needing_swaps.push(job)
+    }
+  }
+
+  for job in reverse needing_swaps {
+    relay = @with_swaps(Relay(job))
+    @commit(if relay.is_complete() { relay } else { Relay(job) })
+  }
+}
+
+fn Planner.charge_needed(self, job: Job) -> Int {
+  drain = @model.drain([:scanner(job.scanner), :area(job.area)]).cautious
+  (drain * F64(job.until - job.from)).to_int_clamped(0)
+}
+
+// A swap uses the weakest battery that can finish, which keeps the strong ones for whole shifts.
+fn Planner.with_swaps(self, take start: Relay) -> Relay {
+  var relay = start
+  while not relay.is_complete() {
+    offers = @offers(relay)
+    finisher = offers.filter(it => it.runs_low >= relay.job.until).min_by(it => it.runs_low)
+    relay.extend(finisher else strongest(offers) else break)
+  }
+
+  relay
+}
+
+fn strongest(offers: [Offer]) -> Offer? { offers.min_by(offer => (-offer.runs_low, offer.battery)) }
+
+// The batteries that are worth sending out where this relay stops.
+fn Planner.offers(self, relay: Relay) -> List<Offer> {
+  from = relay.reach()
+  @stock.available(from)
+    .filter(((battery, _)) => not relay.legs.any(leg => leg.battery == battery))
+    .map(((battery, charge)) => @offer(relay.job, battery, charge, from))
+    .filter(offer => offer.runs_low >= min(from + shortest_leg, relay.job.until))
+}
+
+fn Planner.offer(self, job: Job, battery: BatteryId, charge: Percent, from: Minute) -> Offer {
+  runs_low = forecast.runs_low(@model, job.setup(battery), charge, from, @site.settings.reserve)
+  Offer { battery, charge, runs_low }
+}
+
+fn started(job: Job, offer: Offer) -> Relay {
+  var relay = Relay(job)
+  relay.extend(offer)
+  relay
+}
+
+fn Planner.commit(edit self, take relay: Relay) {
+  for leg in relay.legs {
+    @stock.hand_out(leg.battery, leg.from)
+    setup = relay.job.setup(leg.battery)
+    charge = forecast.charge_left(@model, setup, leg.charge, leg.until - leg.from)
+    @returns.push(Return { battery: leg.battery, charge, at: leg.until })
+  }
+
+  @plan.add(relay)
+}
+
+fn Planner.restock(edit self) { @stock.take_back(replace(edit @returns, [])) }
