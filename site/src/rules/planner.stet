@@ -5,23 +5,29 @@ import ./diagnosis { Diagnosis }
 import ./forecast
 import ./jobs
 import ./model { Model }
-import ./parts { BatteryId }
+import ./parts { BatteryId, Setup }
 import ./plan { Job, Offer, Plan, Relay }
 import ./rota { Now }
 import ./stock { Return, Stock }
+import ./trials
 import ./units { Minute, Percent }
 import ./warehouse { Warehouse }
 
 // Nobody is sent a battery for fewer minutes than this, unless that finishes their shift.
 const shortest_leg = 45
 
+// A trial shorter than this wouldn't show much.
+const shortest_trial = 120
+
 pub data Schedule { plan: Plan, chargers: Chargers }
 
 pub fn schedule(site: Warehouse, diagnosis: Diagnosis, now: Now) -> Schedule {
+  wanted = trials.wanted(site, diagnosis)
   var planner = Planner {
     site,
     model: diagnosis.model,
-    stock: Stock(site, charging_priorities(site, diagnosis), now),
+    stock: Stock(site, charging_priorities(site, diagnosis, wanted), now),
+    trials: wanted,
   }
 
   // The scanners that are out have the first call on the spares.
@@ -34,16 +40,21 @@ pub fn schedule(site: Warehouse, diagnosis: Diagnosis, now: Now) -> Schedule {
   Schedule { plan: planner.plan, chargers: planner.stock.chargers }
 }
 
-// A charger's time buys less in a worn battery, so those go last.
-fn charging_priorities(site: Warehouse, diagnosis: Diagnosis) -> List<Priority> {
+// A trial can't start without its battery, and a charger's time buys least in a worn one.
+fn charging_priorities(site: Warehouse, diagnosis: Diagnosis, wanted: [Setup]) -> List<Priority> {
   blamed = diagnosis.blamed()
-  List.filled_by(site.batteries.size, id => if blamed.has(:battery(id)) { :last } else { :normal })
+  List.filled_by(site.batteries.size, id => {
+    if wanted.any(setup => setup.battery == id) { return :urgent }
+    if blamed.has(:battery(id)) { :last } else { :normal }
+  })
 }
 
 type Planner {
   site: read Warehouse,
   model: read Model,
   stock: Stock,
+  // The trials that have no place in the plan yet.
+  trials: List<Setup>,
   plan: Plan = Plan(),
   returns: List<Return> = [],
 }
@@ -52,6 +63,7 @@ fn Planner.cover_loans(edit self, now: Minute) {
   var relays = List<Relay>()
   for id, battery in @site.batteries {
     loan = battery.loan() else continue
+    @trials.retain(setup => setup != loan.setup(id))
     charge = forecast.charge_now(@site, @model, id, now)
     if loan.until <= now {
       @returns.push(Return { battery: id, charge, at: now })
@@ -69,8 +81,12 @@ fn Planner.cover_loans(edit self, now: Minute) {
 // The strongest batteries go to the hardest jobs that they can finish alone, which leaves the
 // fewest swaps. The other jobs share what's left, easiest first, which leaves the fewest gaps.
 fn Planner.cover_shift(edit self, open: [Job]) {
-  var needing_swaps = List<Job>()
-  for job in open.sorted_by(it => -@charge_needed(it)) {
+  var ordinary = List<Job>(), needing_swaps = List<Job>()
+  for job in open {
+    if not @cover_with_trial(job) { ordinary.push(job) }
+  }
+
+  for job in ordinary.sorted_by(it => -@charge_needed(it)) {
     if strongest(@offers(Relay(job))) is some(offer) and offer.runs_low >= job.until {
       @commit(started(job, offer))
     } else {
@@ -82,6 +98,20 @@ fn Planner.cover_shift(edit self, open: [Job]) {
     relay = @with_swaps(Relay(job))
     @commit(if relay.is_complete() { relay } else { Relay(job) })
   }
+}
+
+// Returns false if the scanner has no trial, or that can't be done in this shift.
+fn Planner.cover_with_trial(edit self, usual: Job) -> Bool {
+  trial = @trials.first_where(setup => setup.scanner == usual.scanner) else return false
+  job = Job { ..usual, area: trial.area }
+  (_, charge) =
+    @stock.available(job.from).first_where(it => it.0 == trial.battery) else return false
+  relay = @with_swaps(started(job, @offer(job, trial.battery, charge, job.from)))
+  if not relay.is_complete() or relay.legs[0].until - job.from < shortest_trial { return false }
+
+  @trials.retain(setup => setup != trial)
+  @commit(relay)
+  true
 }
 
 fn Planner.charge_needed(self, job: Job) -> Int {
@@ -103,13 +133,16 @@ fn Planner.with_swaps(self, take start: Relay) -> Relay {
 
 fn strongest(offers: [Offer]) -> Offer? { offers.min_by(offer => (-offer.runs_low, offer.battery)) }
 
-// The batteries that are worth sending out where this relay stops.
+// The batteries that are worth sending out where this relay stops. One that's wanted for a trial is
+// only offered if there's no other.
 fn Planner.offers(self, relay: Relay) -> List<Offer> {
   from = relay.reach()
-  @stock.available(from)
+  all = @stock.available(from)
     .filter(((battery, _)) => not relay.legs.any(leg => leg.battery == battery))
     .map(((battery, charge)) => @offer(relay.job, battery, charge, from))
     .filter(offer => offer.runs_low >= min(from + shortest_leg, relay.job.until))
+  unreserved = all.filter(offer => not @trials.any(setup => setup.battery == offer.battery))
+  if unreserved.is_empty() { all } else { unreserved }
 }
 
 fn Planner.offer(self, job: Job, battery: BatteryId, charge: Percent, from: Minute) -> Offer {
@@ -131,6 +164,7 @@ fn Planner.commit(edit self, take relay: Relay) {
     @returns.push(Return { battery: leg.battery, charge, at: leg.until })
   }
 
+  // allow(slow-guard): A plan has a few relays for each scanner.
   @plan.add(relay)
 }
 

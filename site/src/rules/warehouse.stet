@@ -35,6 +35,8 @@ pub type Warehouse {
   pub readonly scanners: List<Scanner> = [],
   pub readonly areas: List<Area> = [],
   pub readonly runs: List<Run> = [],
+  // The setups that the plan is to try, until each has had a run.
+  pub readonly trials: List<Setup> = [],
   pub readonly slots: Slots = 4,
   pub settings: Settings = Settings {},
 }
@@ -52,6 +54,9 @@ pub type Warehouse {
   claim every scanner in @scanners { scanner.area < @areas.size }
   claim every run in @runs {
     is_within(run.setup, @batteries.size, @scanners.size, @areas.size)
+  }
+  claim every setup in @trials {
+    is_within(setup, @batteries.size, @scanners.size, @areas.size)
   }
 
 pub Warehouse is Json
@@ -71,6 +76,14 @@ pub fn Warehouse.name_of(self, part: Part) -> Text {
     :battery(id) => @batteries[id].name
     :scanner(id) => @scanners[id].name
     :area(id) => @areas[id].name
+  }
+}
+
+pub fn Warehouse.is_retired(self, part: Part) -> Bool {
+  match part {
+    :battery(id) => @batteries[id].place is :retired
+    :scanner(id) => @scanners[id].duty is :retired
+    :area(_) => false
   }
 }
 
@@ -118,8 +131,9 @@ pub fn Warehouse.move(edit self, id: BatteryId, to: Place, reading: Reading) {
 
   if battery.place is :in_use(loan) {
     if reading.charge > battery.charge { fail Refusal.charge_rose }
+    @trials.retain(setup => setup != loan.setup(id))
     @runs.push(Run {
-      setup: Setup { battery: id, scanner: loan.scanner, area: loan.area },
+      setup: loan.setup(id),
       charge_out: battery.charge,
       charge_back: reading.charge,
       minutes: reading.minutes_used,
@@ -128,6 +142,10 @@ pub fn Warehouse.move(edit self, id: BatteryId, to: Place, reading: Reading) {
   }
 
   @batteries[id] = Battery { ..battery, place: to, charge: reading.charge, since: reading.at }
+}
+
+pub fn Warehouse.set_trials(edit self, setups: [Setup]) {
+  @trials = setups.filter(setup => is_within(setup, @batteries.size, @scanners.size, @areas.size))
 }
 
 pub fn Warehouse.set_slots(edit self, slots: Slots) {
