@@ -1,0 +1,37 @@
+// A supervisor for the practice warehouse, who does each chore just when the plan says.
+import ../rules/chores { Chore }
+import ../rules/diagnosis { Diagnosis }
+import ../rules/handover { Handover }
+import ../rules/planner
+import ../rules/rota { Now }
+import ../rules/units { Minute }
+import ../rules/warehouse { Warehouse }
+import ./truth
+
+// The chores that are due at `until` are done too.
+pub fn work(edit site: Warehouse, from: Minute, until: Minute) {
+  var now = from, diagnosis = Diagnosis(site.runs, site.areas)
+  loop {
+    schedule = planner.schedule(site, diagnosis, Now { minute: now })
+    chore = chores.upcoming(site, schedule, now).first() else return
+    if chore.at > until { return }
+    if chore.at > now {
+      now = chore.at
+      continue
+    }
+
+    runs_before = site.runs.size
+    site = as_handover(site, chore).applied_to(site)
+    if site.runs.size != runs_before { diagnosis = Diagnosis(site.runs, site.areas) }
+  }
+}
+
+fn as_handover(site: Warehouse, chore: Chore) -> Handover {
+  outgoing = handover.displaced(site, chore.battery, chore.to)
+  Handover {
+    battery: chore.battery,
+    to: chore.to,
+    reading: truth.read_gauge(site, chore.battery, chore.at),
+    outgoing: outgoing.map(id => truth.read_gauge(site, id, chore.at)),
+  }
+}
