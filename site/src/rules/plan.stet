@@ -62,6 +62,11 @@ pub fn Plan.add(edit self, take relay: Relay) {
   @relays.push(relay)
 }
 
+// The scanner's first relay, which is that of its loan if it has one running.
+pub fn Plan.relay_for(self, scanner: ScannerId) -> Relay? {
+  @relays.first_where(relay => relay.job.scanner == scanner)
+}
+
 pub fn Plan.assignments(self) -> List<Relay> { @relays.filter(relay => relay.is_complete()) }
 
 // The jobs that the batteries can't cover. They're reported, and never passed off as assignments.

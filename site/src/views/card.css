@@ -1,0 +1,4 @@
+.battery { flex: 1; min-width: 0; font-size: 0.8125rem; line-height: 1.35 }
+header { display: flex; flex-wrap: wrap; align-items: center; gap: 0.15rem 0.5rem; margin-bottom: 0.15rem }
+h3 { margin: 0; font-size: 0.9375rem; overflow-wrap: anywhere }
+p { margin: 0; overflow-wrap: anywhere }

@@ -1,0 +1,61 @@
+// How times, places and verdicts are put into words.
+import locale
+import time
+import ../desk
+import ../rules/columns { Column }
+import ../rules/parts { Part }
+import ../rules/units { Minute, day, hour }
+import ../rules/verdicts { Verdict }
+
+// Minutes since 1970 as the warehouse's clocks count them.
+fn local(minute: Minute) -> Int { minute + desk.now.utc_offset }
+
+fn date_of(minute: Minute) -> time.Date { time.date(Moment.from_seconds(local(minute) * 60)) }
+
+pub fn time_of_day(minutes: Int) -> Text {
+  "{(minutes.floor_mod(day) / hour).zero_pad(2)}:{minutes.floor_mod(hour).zero_pad(2)}"
+}
+
+pub fn clock(minute: Minute) -> Text { time_of_day(local(minute)) }
+
+pub fn day_and_clock(minute: Minute) -> Text {
+  "{locale.weekday_name(date_of(minute).weekday(), short: true)} {clock(minute)}"
+}
+
+// The day is left out if it's today.
+pub fn when(minute: Minute) -> Text {
+  if date_of(minute) == date_of(desk.now.minute) { clock(minute) } else { day_and_clock(minute) }
+}
+
+// Such as "at 10:35", or "now" if that has come.
+pub fn due(minute: Minute) -> Text {
+  if minute <= desk.now.minute { "now" } else { "at {when(minute)}" }
+}
+
+pub fn duration(minutes: Int) -> Text {
+  if minutes < hour { return "{minutes} min" }
+  if minutes % hour == 0 {
+    "{minutes / hour} h"
+  } else {
+    "{minutes / hour} h {(minutes % hour).zero_pad(2)}"
+  }
+}
+
+pub fn name(part: Part) -> Text { desk.site.name_of(part) }
+
+pub table column_label(column: Column) -> Str {
+  :charging => "Charging"
+  :waiting  => "Waiting for a slot"
+  :ready    => "Ready"
+  :in_use   => "In use"
+  :suspect  => "Suspect"
+}
+
+pub table verdict_label(verdict: Verdict, part: Part) -> Str {
+  :untested | _           => "Untested"
+  :sound    | _           => "No fault found"
+  :unsure   | _           => "Unsure"
+  :blamed   | :battery(_) => "Worn"
+  :blamed   | :scanner(_) => "Hungry"
+  :blamed   | :area(_)    => "Draining"
+}
