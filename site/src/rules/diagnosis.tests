@@ -23,8 +23,8 @@ test "with no history, nobody is blamed and predictions are cautious" {
   diagnosis = Diagnosis([], areas)
   expect diagnosis.blamed().is_empty() and diagnosis.questions().is_empty()
   dry = diagnosis.model.drain([:battery(0), :scanner(0), :area(0)])
-  expect is_about(dry.likely.high, 9.0) and dry.cautious > 12.0
-  expect is_about(diagnosis.model.drain([:area(1)]).likely.low, 12.8)
+  expect is_about(dry.likely.high, 8.0) and 11.0 < dry.cautious < 90.0 / 8.0
+  expect is_about(diagnosis.model.drain([:area(1)]).likely.low, 11.4)
 }
 
 test "a worn battery, a hungry scanner and a cold room are told apart" {
@@ -90,4 +90,11 @@ test "any history gives finite predictions" (rows: List<(Few, Few, Bool, u8, u32
 
   drain = Diagnosis(history, areas).model.drain([:battery(0), :scanner(0), :area(1)])
   expect 0.0 < drain.likely.low <= drain.likely.high < drain.cautious < F64.infinity()
+}
+
+test "if every battery drains fast, that's the usual drain and nobody's fault" {
+  history = ordinary_runs().map(it => Run { ..it, minutes: 80 })
+  diagnosis = Diagnosis(history, areas)
+  expect diagnosis.blamed().is_empty() and diagnosis.questions().is_empty()
+  expect is_about(diagnosis.model.drain([]).likely.low, 30.0)
 }

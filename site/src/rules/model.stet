@@ -5,8 +5,13 @@ import ./explanations { Explanation, Puzzle }
 import ./parts { Area, Part, Run, Setup }
 import ./verdicts { Opinion }
 
-// Until there are runs to go by, a full battery is taken to last about eleven hours.
-const first_guess = Bell { mean: F64(9).ln(), variance: 0.25 * 0.25 }
+// Until there are runs to go by, a full battery is taken to have just enough for eight hours.
+const first_guess = Bell { mean: F64(8).ln(), variance: 0.175 * 0.175 }
+
+// Once there are runs, they alone set the usual drain. If the guess still counted, a warehouse
+// whose scanners all drain fast would have its areas blamed for that.
+const open_mind = Bell { ..first_guess, variance: 1.0 }
+
 const untried_part = Bell { mean: 0.0, variance: 0.1 * 0.1 }
 
 const chance_of_fault = 0.12
@@ -46,7 +51,7 @@ pub fn Model.new(runs: [Run], areas: [Area]) -> Model {
   guessed = runs.map(run => measure(run, terms))
   scale = noise_scale(guessed, terms.size)
   puzzle = Puzzle {
-    usual_drain: first_guess,
+    usual_drain: if runs.is_empty() { first_guess } else { open_mind },
     chances: terms.keys().map(part => {
       if is_cold(part, areas) { chance_for_cold_area } else { chance_of_fault }
     }),
@@ -78,7 +83,7 @@ fn measure(run: Run, terms: Map<Part, Size>) -> Measurement {
 // when every part is free to differ.
 fn noise_scale(measurements: [Measurement], part_count: Size) -> F64 {
   free = Bell { mean: 0.0, variance: 0.3 * 0.3 }
-  fit = Belief([first_guess] + List.filled(part_count, free), measurements)
+  fit = Belief([open_mind] + List.filled(part_count, free), measurements)
   var misfit = first_scatter_weight, freedom = first_scatter_weight
   for measured in measurements {
     fitted = fit.sum(measured.terms)
