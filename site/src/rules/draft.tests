@@ -1,0 +1,24 @@
+import ./fixtures { in_scanner, stocked }
+
+test "a draft is a reading once it has a charge and a time" {
+  expect Draft(none, 200).reading(7) is none
+  expect Draft(40, 200).reading(7) == Reading { charge: 40, at: 7, minutes_used: 200 }
+  expect Draft { charge: 40, hours: 2, minutes: none }.reading(7)?.minutes_used == 120
+  expect Draft { charge: 40, hours: none, minutes: none }.reading(7) is none
+}
+
+test "a night in a parked scanner isn't counted as use" {
+  var site = stocked(1, 1)
+  site.move(0, in_scanner(0, until: 22 * hour), Reading { charge: 100, at: 14 * hour })
+  expect likely_minutes_used(site, 0, 23 * hour) == 9 * hour
+  expect likely_minutes_used(site, 0, 30 * hour) == 8 * hour
+}
+
+test "a battery is offered to an empty scanner, until the end of the shift that it's for" {
+  var site = stocked(2, 2)
+  site.move(0, in_scanner(0), Reading { charge: 100, at: 0 })
+  expect likely_loan(site, 1, none, Now { minute: 13 * hour })
+    == Loan { scanner: 1, area: 0, until: 14 * hour }
+  expect likely_loan(site, 1, none, Now { minute: 13 * hour + 45 })?.until == 22 * hour
+  expect likely_loan(stocked(1, 0), 0, none, Now { minute: 0 }) is none
+}

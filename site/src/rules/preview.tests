@@ -1,0 +1,30 @@
+import ./fixtures { in_scanner, stocked }
+import ./parts { Place }
+import ./units { hour }
+import ./warehouse { Reading }
+
+const seven = Now { minute: 7 * hour }
+
+fn preview_of(site: Warehouse, battery: Size, to: Place, charge: Int) -> Preview {
+  plan = planner.schedule(site, Diagnosis([], site.areas), seven).plan
+  Preview(
+    site,
+    plan,
+    Handover { battery, to, reading: Reading { charge, at: seven.minute } },
+    seven,
+  )
+}
+
+test "a battery that would fall short can go out only if there's a spare to follow it" {
+  with_spare = preview_of(stocked(2, 1), 0, in_scanner(0, until: 14 * hour), 50)
+  expect with_spare.is_allowed() and with_spare.relay?.legs.size == 2
+  expect not preview_of(stocked(1, 1), 0, in_scanner(0, until: 14 * hour), 50).is_allowed()
+  expect preview_of(stocked(1, 1), 0, in_scanner(0, until: 10 * hour), 50).is_allowed()
+}
+
+test "taking away a scanner's spare is allowed, but is pointed out" {
+  var site = stocked(2, 2)
+  site.move(0, in_scanner(1, until: 14 * hour), Reading { charge: 50, at: seven.minute })
+  preview = preview_of(site, 1, :suspect, 100)
+  expect preview.is_allowed() and preview.stranded == [1]
+}
