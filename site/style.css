@@ -26,3 +26,15 @@
 .top-bar h1 svg { width: 1.5rem; height: 1.5rem; color: var(--primary-text) }
 
 main { max-width: 96rem; margin-inline: auto; padding: 1rem 1.25rem 3rem }
+
+.badge { font-size: 0.75rem; padding-block: 0.05rem }
+
+/* A row of fields that share its width, and wrap on a phone. */
+.fields { display: grid; grid-template-columns: repeat(auto-fill, minmax(8.5rem, 1fr)); align-items: end; gap: 0.75rem }
+.fields :is(input, select) { width: 100%; min-width: 0 }
+
+dialog.handover { width: min(34rem, 100vw - 1.5rem); max-width: none }
+.handover .segmented { display: flex }
+.handover .segmented button { flex: 1; padding-inline: 0.25rem }
+.handover .run-note { margin-top: -0.4rem; font-size: 0.8125rem }
+.handover [aria-live]:empty { display: none }

@@ -1,5 +1,5 @@
 // Turns a schedule into the next things for the supervisor to do.
-import ./parts { BatteryId, Loan, Place, ScannerId }
+import ./parts { BatteryId, Place, ScannerId }
 import ./plan { Relay }
 import ./planner { Schedule }
 import ./units { Minute }
@@ -44,8 +44,7 @@ fn for_scanner(site: Warehouse, schedule: Schedule, scanner: ScannerId, now: Min
 fn hand_out(site: Warehouse, relay: Relay, leg_number: Size, kind: Kind) -> Chore? {
   leg = try relay.legs.get(leg_number)
   if site.batteries[leg.battery].place is :in_use(_) { return none }
-  loan = Loan { scanner: relay.job.scanner, area: relay.job.area, until: relay.job.until }
-  Chore { kind, at: leg.from, battery: leg.battery, to: :in_use(loan) }
+  Chore { kind, at: leg.from, battery: leg.battery, to: :in_use(relay.job.loan()) }
 }
 
 fn at_chargers(site: Warehouse, schedule: Schedule, now: Minute) -> List<Chore> {

@@ -1,5 +1,5 @@
 // What a plan has to be. The planner may choose as it likes, but can only build one from these.
-import ./parts { AreaId, BatteryId, ScannerId, Setup }
+import ./parts { AreaId, BatteryId, Loan, ScannerId, Setup }
 import ./units { Minute, Percent }
 
 // A scanner that needs power in an area for a stretch of time.
@@ -8,6 +8,8 @@ pub data Job { scanner: ScannerId, area: AreaId, from: Minute, until: Minute }
 pub fn Job.setup(self, battery: BatteryId) -> Setup {
   Setup { battery, scanner: @scanner, area: @area }
 }
+
+pub fn Job.loan(self) -> Loan { Loan { scanner: @scanner, area: @area, until: @until } }
 
 // A battery that could go in with this charge, and when it's predicted to reach the reserve.
 pub data Offer { battery: BatteryId, charge: Percent, runs_low: Minute }

@@ -17,10 +17,10 @@ pub view Board() {
 view Stack(column: Column) {
   live ids = columns.cards_in(desk.site, column)
 
-  <section class="stack-{column.name}" aria-label={words.column_label(column)}>
+  <section class="stack-{column.name}" aria-label={words.column_word(column)}>
     <h2>
       <Icon name={icon(column)}/>
-      {words.column_label(column)}
+      if column == :waiting { "Waiting for a slot" } else { {words.column_word(column)} }
       <span class="count">
         if column == :charging { "{@ids.size} of {desk.site.slots}" } else { "{@ids.size}" }
       </span>

@@ -2,3 +2,7 @@
 header { display: flex; flex-wrap: wrap; align-items: center; gap: 0.15rem 0.5rem; margin-bottom: 0.15rem }
 h3 { margin: 0; font-size: 0.9375rem; overflow-wrap: anywhere }
 p { margin: 0; overflow-wrap: anywhere }
+
+.battery { position: relative }
+header { padding-inline-end: 1.6rem }
+.move { position: absolute; inset-block-start: -0.3rem; inset-inline-end: -0.35rem; color: var(--muted-foreground) }

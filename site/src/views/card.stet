@@ -1,9 +1,12 @@
 // A battery's card on the board.
+import icons { Icon }
 import ../desk
 import ../rules/chargers
+import ../rules/draft
 import ../rules/forecast
 import ../rules/parts { BatteryId, Loan }
 import ../rules/units { hour }
+import ./handover_form
 import ./marks { Gauge, VerdictBadge }
 import ./words
 
@@ -25,6 +28,17 @@ pub view Card(id: BatteryId) {
       <Gauge charge={charge} is_estimate={charge != battery.charge}/>
       <VerdictBadge part={:battery(id)}/>
     </header>
+    <button
+      class="ghost icon small move"
+      aria-label="Move {battery.name}"
+      data-tip="Move"
+      on.click={handover_form.open(
+        id,
+        draft.next_column(battery.place, desk.site.free_slots() > 0),
+      )}
+    >
+      <Icon name={icons.arrow_right_left}/>
+    </button>
     if battery.place is :in_use(loan) {
       <p>"{words.name(:scanner(loan.scanner))} · {words.name(:area(loan.area))}"</p>
     }

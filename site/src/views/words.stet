@@ -4,8 +4,11 @@ import time
 import ../desk
 import ../rules/columns { Column }
 import ../rules/parts { Part }
+import ../rules/plan { Relay }
+import ../rules/rota { TimeOfDay }
 import ../rules/units { Minute, day, hour }
 import ../rules/verdicts { Verdict }
+import ../rules/warehouse { Refusal }
 
 // Minutes since 1970 as the warehouse's clocks count them.
 fn local(minute: Minute) -> Int { minute + desk.now.utc_offset }
@@ -43,9 +46,14 @@ pub fn duration(minutes: Int) -> Text {
 
 pub fn name(part: Part) -> Text { desk.site.name_of(part) }
 
-pub table column_label(column: Column) -> Str {
+// Such as "B-07 at 11:05 and B-12 at 13:30".
+pub fn swaps(relay: Relay) -> Text {
+  locale.list(relay.legs[1..].map(leg => "{name(:battery(leg.battery))} {due(leg.from)}"))
+}
+
+pub table column_word(column: Column) -> Str {
   :charging => "Charging"
-  :waiting  => "Waiting for a slot"
+  :waiting  => "Waiting"
   :ready    => "Ready"
   :in_use   => "In use"
   :suspect  => "Suspect"
@@ -59,3 +67,20 @@ pub table verdict_label(verdict: Verdict, part: Part) -> Str {
   :blamed   | :scanner(_) => "Hungry"
   :blamed   | :area(_)    => "Draining"
 }
+
+pub table refusal(reason: Refusal) -> Str {
+  :chargers_full => "Every charger slot is taken. Free one first, or let this battery wait."
+  :scanner_taken => "That scanner already has a battery."
+  :slots_in_use  => "More batteries than that are charging. Take some off first."
+  :charge_rose   => "A battery can't come back with more charge than it went out with."
+  :name_blank    => "Enter a name."
+  :name_taken    => "That name is already in use."
+  :unknown_part  => "That scanner or area isn't in this warehouse."
+}
+
+// Converts between minutes after midnight and the value of a time field.
+pub fn as_time(minutes: TimeOfDay) -> time.TimeOfDay {
+  time.TimeOfDay.from_ms_since_midnight(minutes * 60_000)
+}
+
+pub fn from_time(field: time.TimeOfDay) -> TimeOfDay { field.hour * hour + field.minute }

@@ -1,0 +1,56 @@
+// The fields that say where a battery is going out to, and for how long.
+import time
+import ../desk
+import ../rules/parts { Loan, ScannerId }
+import ../rules/rota { Now }
+import ../rules/units { Minute }
+import ./words
+
+pub view LoanFields(loan: Loan, on.change: Loan) {
+  <div class="fields">
+    <label>
+      "Scanner"
+      <select value={loan.scanner} on.change={on.change(to_scanner(loan, value))}>
+        for id, scanner in desk.site.scanners if scanner.duty != :retired key id {
+          <option value={id}>{scanner_option(id)}</option>
+        }
+      </select>
+    </label>
+    <label>
+      "Work area"
+      <select value={loan.area} on.change={on.change(Loan { ..loan, area: value })}>
+        for id, area in desk.site.areas key id { <option value={id}>{area.name}</option> }
+      </select>
+    </label>
+    <label>
+      "Needed until"
+      <input
+        type="time"
+        required
+        value={clock_at(loan.until)}
+        on.change={on.change(until(loan, value))}
+      />
+    </label>
+  </div>
+}
+
+fn scanner_option(id: ScannerId) -> Text {
+  name = words.name(:scanner(id))
+  if desk.site.battery_in(id) is some(holder) {
+    "{name} (has {words.name(:battery(holder))})"
+  } else {
+    name
+  }
+}
+
+fn to_scanner(loan: Loan, scanner: ScannerId) -> Loan {
+  Loan { ..loan, scanner, area: desk.site.scanners[scanner].area }
+}
+
+fn clock_at(minute: Minute) -> time.TimeOfDay {
+  words.as_time(Now { ..desk.now, minute }.time_of_day())
+}
+
+fn until(loan: Loan, clock: time.TimeOfDay) -> Loan {
+  Loan { ..loan, until: desk.now.next(words.from_time(clock)) }
+}

@@ -1,0 +1,51 @@
+// What the handover form says would come of a move.
+import locale
+import ../desk
+import ../rules/parts { BatteryId, Loan }
+import ../rules/plan { Relay }
+import ../rules/preview { Preview }
+import ./words
+
+pub view Outlook(preview: Preview, on.shorten: Loan) {
+  if preview.relay is some(relay) {
+    if not relay.is_complete() {
+      <Shortfall relay={relay} on.shorten={on.shorten(value)}/>
+    } else if relay.legs.size == 1 {
+      <p class="alert success">"It should last until {words.when(relay.job.until)}."</p>
+    } else {
+      <p class="alert warning">
+        "It won't last until {words.when(relay.job.until)}, so the plan has a swap: {words.swaps(relay)}."
+      </p>
+    }
+  }
+  if not preview.stranded.is_empty() {
+    names = locale.list(preview.stranded.map(id => words.name(:scanner(id))))
+    <p class="alert danger">"This would leave {names} to run low with no spare."</p>
+  }
+}
+
+view Shortfall(relay: Relay, on.shorten: Loan) {
+  live reach = relay.reach()
+
+  if @reach <= desk.now.minute {
+    <p class="alert danger">"It's too low to go out, and no spare could take over."</p>
+  } else {
+    <div class="alert danger stack">
+      <p>"The scanner would run low at {words.when(@reach)}, and no spare could take over."</p>
+      <button type="button" on.click={on.shorten(Loan { ..relay.job.loan(), until: @reach })}>
+        "Lend it only until {words.when(@reach)}"
+      </button>
+    </div>
+  }
+}
+
+// The supervisor may know something that the history doesn't, so this warns and doesn't refuse.
+pub view TwinNotice(battery: BatteryId) {
+  live twins = desk.diagnosis.twins(:battery(battery))
+
+  if not @twins.is_empty() and desk.diagnosis.verdict(:battery(battery)) == :unsure {
+    <p class="alert warning">
+      "It has only been used with {locale.list(@twins.map(words.name))}, so its history doesn't show that the battery is at fault."
+    </p>
+  }
+}
