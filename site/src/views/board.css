@@ -1,3 +1,4 @@
+.board-screen { display: grid; grid-template-columns: 17rem minmax(0, 1fr); align-items: start; gap: 1.25rem }
 .board { display: grid; grid-template-columns: repeat(4, minmax(0, 1fr)); gap: 0.75rem }
 
 .lane {
@@ -22,14 +23,16 @@ h2 :global(svg) { color: var(--tint) }
 .count { margin-inline-start: auto; color: var(--muted-foreground); font-size: 0.8125rem; font-weight: 500 }
 .hint { margin: 0.25rem; color: var(--muted-foreground); font-size: 0.8125rem }
 
-section :global(ul) { display: flex; flex-direction: column; gap: 0.4rem; margin: 0; padding: 0; list-style: none }
+section :global(ul) { flex: 1; min-height: 2.5rem; display: flex; flex-direction: column; gap: 0.4rem; margin: 0; padding: 0; list-style: none }
 section :global(li) {
-  padding: 0.45rem 0.5rem;
+  gap: 0.1rem;
+  padding: 0.45rem 0.5rem 0.45rem 0;
   border: 1px solid var(--border);
   border-inline-start: 3px solid var(--tint);
   border-radius: 0.45rem;
   background: var(--card);
 }
 
-@media (max-width: 60rem) { .board { grid-template-columns: repeat(2, minmax(0, 1fr)) } }
+@media (max-width: 76rem) { .board-screen { grid-template-columns: minmax(0, 1fr) } }
+@media (max-width: 58rem) { .board { grid-template-columns: repeat(2, minmax(0, 1fr)) } }
 @media (max-width: 32rem) { .board { grid-template-columns: minmax(0, 1fr) } }

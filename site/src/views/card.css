@@ -6,3 +6,4 @@ p { margin: 0; overflow-wrap: anywhere }
 .battery { position: relative }
 header { padding-inline-end: 1.6rem }
 .move { position: absolute; inset-block-start: -0.3rem; inset-inline-end: -0.35rem; color: var(--muted-foreground) }
+.battery :global(.badge) { float: inline-end; margin-inline-end: -0.2rem; padding: 0 0.35rem; line-height: 1.4 }

@@ -26,12 +26,12 @@ pub view Card(id: BatteryId) {
     <header>
       <h3>{battery.name}</h3>
       <Gauge charge={charge} is_estimate={charge != battery.charge}/>
-      <VerdictBadge part={:battery(id)}/>
     </header>
+    <VerdictBadge part={:battery(id)}/>
     <button
       class="ghost icon small move"
-      aria-label="Move {battery.name}"
-      data-tip="Move"
+      aria-label="Hand over {battery.name}"
+      data-tip="Hand over"
       on.click={handover_form.open(
         id,
         draft.next_column(battery.place, desk.site.free_slots() > 0),

@@ -71,7 +71,7 @@ view Form(asked: Request, on.close) {
   }
 
   <form on.submit={submit()}>
-    <h2>"Move {words.name(:battery(asked.battery))}"</h2>
+    <h2>"Hand over {words.name(:battery(asked.battery))}"</h2>
     <div class="segmented" role="group" aria-label="Move to">
       for choice in Column.all {
         <button type="button" aria-pressed={choice == @column} on.click={@column = choice}>

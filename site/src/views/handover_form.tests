@@ -5,7 +5,7 @@ with test_tabs
 
 test "a battery can't be put on a charger until a slot is free" {
   tab = open_tab("/")
-  tab.click("Move B-06")
+  tab.click("Hand over B-06")
   expect alerts(tab) == ["Every charger slot is taken. Free one first, or let this battery wait."]
   expect tab.is_disabled("Record handover")
   tab.press_in("B-06's charge (%)", "enter")
@@ -22,7 +22,7 @@ test "a battery can't be put on a charger until a slot is free" {
 
 test "a battery that comes back has its drain worked out, and can't have gained charge" {
   tab = open_tab("/")
-  tab.click("Move B-01")
+  tab.click("Hand over B-01")
   expect tab.value("Hours that B-01 was used") == "3"
   expect tab.value("Minutes that B-01 was used") == "10"
   tab.type("B-01's charge (%)", "62")
@@ -33,16 +33,16 @@ test "a battery that comes back has its drain worked out, and can't have gained 
   expect tab.is_disabled("Record handover")
   tab.press("escape")
 
-  tab.click("Move B-20")
+  tab.click("Hand over B-20")
   tab.click("Record handover")
-  tab.click("Move B-20")
+  tab.click("Hand over B-20")
   tab.type("B-20's charge (%)", "93")
   expect alerts(tab) == ["A battery can't come back with more charge than it went out with."]
 }
 
 test "handing a battery to a scanner that has one takes the other back" {
   tab = open_tab("/")
-  tab.click("Move B-02")
+  tab.click("Hand over B-02")
   tab.type("Scanner", "S-2 (has B-05)")
   tab.type("Work area", "Mezzanine")
   tab.type("B-05's charge (%)", "")
@@ -57,7 +57,7 @@ test "handing a battery to a scanner that has one takes the other back" {
 
 test "a reading that's typed for one scanner's battery isn't kept for another's" {
   tab = open_tab("/")
-  tab.click("Move B-02")
+  tab.click("Hand over B-02")
   tab.type("Scanner", "S-2 (has B-05)")
   tab.type("B-05's charge (%)", "3")
   tab.type("Scanner", "S-7 (has B-12)")
@@ -66,7 +66,7 @@ test "a reading that's typed for one scanner's battery isn't kept for another's"
 
 test "a low battery goes out with the swap that the form promised" {
   tab = open_tab("/")
-  tab.click("Move B-19")
+  tab.click("Hand over B-19")
   tab.click(css("dialog .segmented button", text: "In use"))
   tab.type("Scanner", "S-1 (has B-01)")
 
@@ -79,7 +79,7 @@ test "a low battery goes out with the swap that the form promised" {
 
 test "setting aside half of a pair comes with a warning" {
   tab = open_tab("/")
-  tab.click("Move B-09")
+  tab.click("Hand over B-09")
   expect alerts(tab).is_empty()
   tab.click(css("dialog .segmented button", text: "Suspect"))
   expect alerts(tab)
@@ -101,8 +101,8 @@ test "two tabs can't both take the last slot, or undo each other's work" {
   first = open_tab("/")
   move(first, "B-03", "Ready")
   second = open_tab("/")
-  first.click("Move B-06")
-  second.click("Move B-19")
+  first.click("Hand over B-06")
+  second.click("Hand over B-19")
   second.click("Record handover")
   expect not first.is_visible("Record handover") and first.is_disabled("Undo")
   expect cards(first, "charging") == ["B-11", "B-16", "B-17", "B-19"]

@@ -12,7 +12,7 @@ pub fn notes(tab: BrowserTab, battery: Str) -> List<Text> {
 pub fn alerts(tab: BrowserTab) -> List<Text> { tab.texts(css("dialog .alert")) }
 
 pub fn move(tab: BrowserTab, battery: Str, column: Str) {
-  tab.click("Move {battery}")
+  tab.click("Hand over {battery}")
   tab.click(css("dialog .segmented button", text: column))
   tab.click("Record handover")
 }
