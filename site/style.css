@@ -38,3 +38,16 @@ dialog.handover { width: min(34rem, 100vw - 1.5rem); max-width: none }
 .handover .segmented button { flex: 1; padding-inline: 0.25rem }
 .handover .run-note { margin-top: -0.4rem; font-size: 0.8125rem }
 .handover [aria-live]:empty { display: none }
+
+.top-bar [role=tablist] { margin-block: -0.5rem; border: 0; box-shadow: none }
+.top-bar [role=tab] { padding-block: 0.85rem }
+main > [role=tabpanel] { margin: 0; padding: 0 }
+
+.screen { display: grid; grid-template-columns: minmax(0, 1fr); gap: 1rem; max-width: 78rem; margin-inline: auto }
+.panel { padding: 1rem 1.25rem; border: 1px solid var(--border); border-radius: var(--radius); background: var(--card) }
+.panel > header { display: flex; flex-wrap: wrap; align-items: baseline; justify-content: space-between; gap: 0.25rem 1rem; margin-bottom: 0.75rem }
+.panel > header h2 { margin: 0; font-size: 1.0625rem }
+.panel > header h2 small { color: var(--muted-foreground); font-size: 0.875rem; font-weight: 400 }
+.panel > header p { margin: 0; font-size: 0.875rem }
+.panel > header p:not(.danger) { color: var(--muted-foreground) }
+.small-print { margin: 0; font-size: 0.8125rem }

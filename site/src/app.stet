@@ -1,15 +1,27 @@
 // A board that rotates a warehouse's scanner batteries, and learns what drains them.
 import icons { Icon }
+import widgets/tabs
 import widgets/toasts
 import widgets/tooltips
 import ./desk
 import ./views/board { Board }
 import ./views/handover_form { HandoverDialog }
+import ./views/plan_screen { PlanScreen }
+import ./views/screens { Screen }
 
 view Page() {
   <div class="app">
     <header class="top-bar">
       <h1><Icon name={icons.battery_charging}/>"Battery Rotation"</h1>
+      <tabs.Tabs
+        id="screens"
+        aria-label="Screens"
+        items={Screen.all}
+        selected={screens.shown}
+        on.select={screens.show(value)}
+      >
+        view label(screen) { {screen.label} }
+      </tabs.Tabs>
       <div class="row end">
         <button
           class="ghost icon"
@@ -31,7 +43,14 @@ view Page() {
         </button>
       </div>
     </header>
-    <main><Board/></main>
+    <main>
+      <tabs.Panel id="screens">
+        match screens.shown {
+          :board => <Board/>
+          :plan => <PlanScreen/>
+        }
+      </tabs.Panel>
+    </main>
     <HandoverDialog/>
     <toasts.ToastList/>
     <tooltips.Tooltips/>

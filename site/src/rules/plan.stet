@@ -1,5 +1,6 @@
 // What a plan has to be. The planner may choose as it likes, but can only build one from these.
 import ./parts { AreaId, BatteryId, Loan, ScannerId, Setup }
+import ./rota { Shift }
 import ./units { Minute, Percent }
 
 // A scanner that needs power in an area for a stretch of time.
@@ -67,6 +68,10 @@ pub fn Plan.add(edit self, take relay: Relay) {
 // The scanner's first relay, which is that of its loan if it has one running.
 pub fn Plan.relay_for(self, scanner: ScannerId) -> Relay? {
   @relays.first_where(relay => relay.job.scanner == scanner)
+}
+
+pub fn Plan.during(self, shift: Shift) -> List<Relay> {
+  @relays.filter(relay => relay.job.from < shift.until and shift.from < relay.job.until)
 }
 
 pub fn Plan.assignments(self) -> List<Relay> { @relays.filter(relay => relay.is_complete()) }

@@ -32,9 +32,10 @@ pub fn schedule(site: Warehouse, diagnosis: Diagnosis, now: Now) -> Schedule {
 
   // The scanners that are out have the first call on the spares.
   planner.cover_loans(now.minute)
+  planner.restock()
   for shift in site.settings.rota.shifts_ahead(now) {
-    planner.restock()
     planner.cover_shift(jobs.open_in(site, shift, now.minute))
+    planner.restock()
   }
 
   Schedule { plan: planner.plan, chargers: planner.stock.chargers }

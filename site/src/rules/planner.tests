@@ -82,7 +82,8 @@ test "batteries that are out today are recharged for tomorrow" {
   schedule = schedule_at(site, 7 * hour)
   expect schedule.plan.assignments().map(it => (it.job.until / hour, it.legs[0].battery))
     == [(14, 1), (38, 1)]
-  expect schedule.chargers.bookings().map(it => (it.battery, it.from)) == [(1, 14 * hour)]
+  expect schedule.chargers.bookings().map(it => (it.battery, it.from))
+    == [(1, 14 * hour), (1, 38 * hour)]
 }
 
 test "a worn battery is the last to get a charger" {

@@ -51,6 +51,16 @@ pub fn swaps(relay: Relay) -> Text {
   locale.list(relay.legs[1..].map(leg => "{name(:battery(leg.battery))} {due(leg.from)}"))
 }
 
+// Such as "7 of 8 scanners covered, with 2 swaps".
+pub fn coverage(relays: [Relay]) -> Text {
+  if relays.is_empty() { return "No scanner needs a battery" }
+  scanners = Set.of(relays.map(it => it.job.scanner)).size
+  short = Set.of(relays.filter(it => not it.is_complete()).map(it => it.job.scanner)).size
+  swap_count = relays.sum(it => max(0, it.legs.size - 1))
+  planned = if swap_count == 0 { "no swaps" } else { swap_count.with_noun("swap", "swaps") }
+  "{scanners - short} of {scanners.with_noun("scanner", "scanners")} covered, with {planned}"
+}
+
 pub table column_word(column: Column) -> Str {
   :charging => "Charging"
   :waiting  => "Waiting"

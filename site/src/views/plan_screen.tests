@@ -1,0 +1,67 @@
+import test_tabs { css, open_tab }
+import ./page { move }
+
+with test_tabs
+
+const this_shift = "section[aria-label='This shift']"
+const next_shift = "section[aria-label='Next shift']"
+
+test "each scanner's row says which battery it has, and any swap" {
+  tab = open_tab("/")
+  tab.click("Plan")
+  expect tab.texts(css("{this_shift} header p")) == ["8 of 8 scanners covered, with 3 swaps"]
+  expect tab.texts(css("{this_shift} .outcome")) == [
+    "B-01 lasts until 14:00",
+    "B-05 lasts until 14:00",
+    "B-04, then swap to B-15 at 11:05",
+    "B-08 lasts until 14:00",
+    "B-10 lasts until 14:00",
+    "B-09, then swap to B-20 at 13:05",
+    "B-12, then swap to B-16 at 13:40",
+    "B-14 lasts until 14:00",
+  ]
+  expect tab.texts(css("{next_shift} h2")) == ["Next shift 14:00 to 22:00"]
+  expect Set.of(tab.texts(css("{next_shift} .bar-first"))).size == 8
+}
+
+test "a bar covers its battery's time, and is shaded by its charge" {
+  tab = open_tab("/")
+  tab.resize(1400, 1000)
+  tab.click("Plan")
+
+  // B-15 runs from 11:05 to 14:00, which is 305 to 480 minutes into the shift, at 14.4% an hour.
+  bar = css("{this_shift} .bar[data-tip^='B-15']")
+  expect tab.attribute(bar, "data-tip") == "B-15, 11:05 to 14:00, from 100% to about 58%"
+  expect tab.attribute(css("{this_shift} .bar[data-tip^='B-15'] polygon"), "points")
+    == "0,100 0,0 100,42 100,100"
+  track = tab.bounding_box(css("{this_shift} .track:has([data-tip^='B-15'])"))
+  expect (tab.bounding_box(bar).width - track.width * 175.0 / 480.0).abs() < 2.0
+  expect (tab.bounding_box(bar).x - track.x - track.width * 305.0 / 480.0).abs() < 2.0
+}
+
+test "the chargers have a row for each slot, starting with the batteries that are in them" {
+  tab = open_tab("/")
+  tab.click("Plan")
+  rows = tab.texts(css("section[aria-label='Chargers'] .outcome"))
+  expect rows.map(row => row.first_bytes(10))
+    == ["B-03, B-06", "B-11, B-19", "B-16, B-12", "B-17, B-04"]
+}
+
+test "with no spares, the plan shows its gaps and assigns nothing that falls short" {
+  tab = open_tab("/")
+  for number in [2, 3, 6, 7, 11, 13, 15, 16, 17, 19, 20] {
+    move(tab, "B-{number.zero_pad(2)}", "Suspect")
+  }
+
+  tab.click("Plan")
+  expect tab.texts(css("{this_shift} header p")) == ["5 of 8 scanners covered, with no swaps"]
+  expect tab.texts(css("{this_shift} .outcome"))[2] == "B-04, with no spare from 11:05"
+  expect tab.count(css("{this_shift} .bar-gap")) == 3
+
+  for outcome in tab.texts(css("{next_shift} .outcome")) {
+    is_covered = outcome.ends_with("lasts until 22:00") or outcome.contains("then swap to")
+    expect is_covered or outcome == "Unassigned: the batteries left can't cover it"
+  }
+
+  expect tab.count(css("{next_shift} .bar-gap")) >= 5
+}

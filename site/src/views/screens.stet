@@ -1,0 +1,10 @@
+// Which screen is showing.
+
+pub table Screen | label: Str {
+  board          | "Board"
+  plan           | "Plan"
+}
+
+pub var shown = Screen.board
+
+pub fn show(screen: Screen) { @shown = screen }
