@@ -5,6 +5,7 @@ import widgets/toasts
 import widgets/tooltips
 import ./desk
 import ./views/board { Board }
+import ./views/diagnosis_screen { DiagnosisScreen }
 import ./views/handover_form { HandoverDialog }
 import ./views/plan_screen { PlanScreen }
 import ./views/screens { Screen }
@@ -48,6 +49,7 @@ view Page() {
         match screens.shown {
           :board => <Board/>
           :plan => <PlanScreen/>
+          :diagnosis => <DiagnosisScreen/>
         }
       </tabs.Panel>
     </main>

@@ -5,10 +5,12 @@ import extra/undo { History }
 import ./practice/sample
 import ./rules/chores
 import ./rules/diagnosis { Diagnosis }
+import ./rules/parts { Setup }
 import ./rules/planner
 import ./rules/rota { Now }
+import ./rules/trials
 import ./rules/units { Stamp }
-import ./rules/warehouse { Refusal, Warehouse }
+import ./rules/warehouse { Warehouse }
 
 // The practice warehouse has a clock of its own, which moves only when it's told to.
 data Saved is Json { site: Warehouse, practice_time: Stamp }
@@ -33,16 +35,26 @@ live areas = @site.areas
 pub live diagnosis = Diagnosis(@runs, @areas)
 pub live schedule = planner.schedule(@site, @diagnosis, @now)
 pub live chores = chores.upcoming(@site, @schedule, @now.minute)
+pub live questions = trials.questions(@site, @diagnosis)
 
 pub live can_undo = @history.can_undo()
 pub live can_redo = @history.can_redo()
 
 // Makes one step that can be undone. If the change is refused, nothing is saved.
-pub fn change(make_change: fn(edit Warehouse) fails Refusal) fails Refusal {
+pub fn change<E>(make_change: fn(edit Warehouse) fails E) fails E {
   @saved.read_again()
   var changed = @saved.value
   make_change(edit changed.site)
   save(changed)
+}
+
+pub fn add_trials(setups: [Setup]) {
+  others = trials.wanted(@site, @diagnosis).filter(setup => not setups.has(setup))
+  change(it => it.set_trials(others + setups))
+}
+
+pub fn drop_trials(setups: [Setup]) {
+  change(it => it.set_trials(it.trials.filter(setup => not setups.has(setup))))
 }
 
 fn save(take changed: Saved) {

@@ -127,6 +127,8 @@ pub fn Model.drain(self, parts: [Part]) -> Drain {
   }
 }
 
+pub fn Model.usual_drain(self) -> F64 { @drain([]).likely.middle() }
+
 // What the part multiplies a drain by, or none if it has no runs.
 pub fn Model.factor(self, part: Part) -> Spread? {
   term = try @terms.get(part)

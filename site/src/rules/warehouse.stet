@@ -71,6 +71,12 @@ fn is_within(setup: Setup, batteries: Size, scanners: Size, areas: Size) -> Bool
 
 pub fn Warehouse.new() -> Warehouse { Warehouse {} }
 
+pub fn Warehouse.parts(self) -> List<Part> {
+  List.filled_by(@batteries.size, id => Part.battery(id))
+    + List.filled_by(@scanners.size, id => Part.scanner(id))
+    + List.filled_by(@areas.size, id => Part.area(id))
+}
+
 pub fn Warehouse.name_of(self, part: Part) -> Text {
   match part {
     :battery(id) => @batteries[id].name

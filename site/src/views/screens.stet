@@ -3,6 +3,7 @@
 pub table Screen | label: Str {
   board          | "Board"
   plan           | "Plan"
+  diagnosis      | "Diagnosis"
 }
 
 pub var shown = Screen.board

@@ -46,6 +46,24 @@ pub fn duration(minutes: Int) -> Text {
 
 pub fn name(part: Part) -> Text { desk.site.name_of(part) }
 
+// Such as "B-09 or S-6?".
+pub fn question(suspects: [Part]) -> Text {
+  if suspects.size == 1 { return "Is {name(suspects[0])} at fault?" }
+  "{locale.list(suspects.map(name), list_type: :disjunction)}?"
+}
+
+pub fn rate(drain: F64) -> Text { "{drain.to_fixed(1)}% an hour" }
+
+pub fn extra_percent(factor: F64) -> Int {
+  ((factor - 1.0) * 100.0).round().to_int_clamped(-100, 99_999)
+}
+
+// A factor of 1.4 is "+40%".
+pub fn extra(factor: F64) -> Text {
+  percent = extra_percent(factor)
+  if percent > 0 { "+{percent}%" } else if percent < 0 { "−{-percent}%" } else { "0%" }
+}
+
 // Such as "B-07 at 11:05 and B-12 at 13:30".
 pub fn swaps(relay: Relay) -> Text {
   locale.list(relay.legs[1..].map(leg => "{name(:battery(leg.battery))} {due(leg.from)}"))

@@ -1,0 +1,50 @@
+import test_tabs { BrowserTab, css, open_tab }
+
+with test_tabs
+
+// The name, the figure and the verdict of each part in a list that's worth a mention.
+fn concerns(tab: BrowserTab, list: Str) -> List<Text> {
+  tab.texts(css("section[aria-label='{list}'] li:not(.entry-sound) > :not(.track)"))
+}
+
+test "the faults are ranked, and neither of a pair is given a figure" {
+  tab = open_tab("/")
+  tab.click("Diagnosis")
+
+  // The planted faults are +90%, +60% and +35% in batteries, +40% in S-3 and +50% in the freezer.
+  // A week of noisy runs gets each to within five points.
+  expect concerns(tab, "Batteries").join(" ")
+    == "B-18 +90% Worn B-04 +60% Worn B-15 +40% Worn B-09 ? Unsure"
+  expect concerns(tab, "Scanners").join(" ") == "S-3 +38% Hungry S-6 ? Unsure S-8 ? Unsure"
+  expect concerns(tab, "Work areas").join(" ") == "Freezer +48% Draining Chiller ? Unsure"
+}
+
+test "a suggested swap goes into the next shift's plan, and can be taken off it" {
+  tab = open_tab("/")
+  tab.click("Diagnosis")
+  expect tab.texts(css(".question h3")) == ["B-09 or S-6?", "S-8 or Chiller?"]
+
+  // The planted fault is +55%, in the battery.
+  expect tab.has_text(
+    css(".question[aria-label^='B-09']"),
+    "B-09 and S-6 drain about 56% more than usual.",
+  )
+  expect tab.texts(css(".question li > .muted"))[0]
+    == "Expect about 11.9% an hour if B-09 is at fault, and 7.7% an hour if not."
+  expect tab.texts(css(".question b")) == [
+    "B-09 in S-1, in Dry goods",
+    "B-02 in S-6, in Mezzanine",
+    "B-07 in S-8, in Dry goods",
+    "B-13 in S-2, in Chiller",
+  ]
+
+  tab.click("Add to the plan: S-8 or Chiller?")
+  expect tab.texts(css(".question .status")) == ["Goes out at 14:00", "Goes out at 14:00"]
+  tab.click("Plan")
+  titles = tab.texts(css("section[aria-label='Next shift'] .title small"))
+  expect titles[1] == "Chiller" and titles[7] == "Dry goods"
+
+  tab.click("Diagnosis")
+  tab.click("Take off the plan: S-8 or Chiller?")
+  expect tab.count(css(".question .status")) == 0
+}
