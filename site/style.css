@@ -33,7 +33,7 @@ main { max-width: 96rem; margin-inline: auto; padding: 1rem 1.25rem 3rem }
 .fields { display: grid; grid-template-columns: repeat(auto-fill, minmax(8.5rem, 1fr)); align-items: end; gap: 0.75rem }
 .fields :is(input, select) { width: 100%; min-width: 0 }
 
-dialog.handover { width: min(34rem, 100vw - 1.5rem); max-width: none }
+dialog:is(.handover, .details) { width: min(34rem, 100vw - 1.5rem); max-width: none }
 .handover .segmented { display: flex }
 .handover .segmented button { flex: 1; padding-inline: 0.25rem }
 .handover .run-note { margin-top: -0.4rem; font-size: 0.8125rem }

@@ -5,6 +5,7 @@ import widgets/toasts
 import widgets/tooltips
 import ./desk
 import ./views/board { Board }
+import ./views/details { DetailsDialog }
 import ./views/diagnosis_screen { DiagnosisScreen }
 import ./views/handover_form { HandoverDialog }
 import ./views/plan_screen { PlanScreen }
@@ -54,6 +55,7 @@ view Page() {
       </tabs.Panel>
     </main>
     <HandoverDialog/>
+    <DetailsDialog/>
     <toasts.ToastList/>
     <tooltips.Tooltips/>
   </div>

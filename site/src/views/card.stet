@@ -6,6 +6,7 @@ import ../rules/draft
 import ../rules/forecast
 import ../rules/parts { BatteryId, Loan }
 import ../rules/units { hour }
+import ./details { PartName }
 import ./handover_form
 import ./marks { Gauge, VerdictBadge }
 import ./words
@@ -24,7 +25,7 @@ pub view Card(id: BatteryId) {
 
   <article class="battery" aria-label={battery.name}>
     <header>
-      <h3>{battery.name}</h3>
+      <h3><PartName part={:battery(id)}/></h3>
       <Gauge charge={charge} is_estimate={charge != battery.charge}/>
     </header>
     <VerdictBadge part={:battery(id)}/>

@@ -2,6 +2,8 @@
 import ../desk
 import ../rules/model { Spread }
 import ../rules/parts { Part }
+import ./details { PartName }
+import ./heat_map { HeatMap }
 import ./marks { VerdictBadge }
 import ./questions { QuestionCard }
 import ./words
@@ -25,6 +27,7 @@ pub view DiagnosisScreen() {
           }
         </div>
       }
+      <HeatMap/>
       <div class="side-by-side">
         <Ranking title="Batteries" parts={@parts.filter(part => part is :battery(_))}/>
         <div class="stack">
@@ -63,7 +66,7 @@ view Entry(part: Part) {
   live factor = desk.diagnosis.model.factor(part)
 
   <li class="entry-{@verdict.name}">
-    <b>{words.name(part)}</b>
+    <b><PartName part={part}/></b>
     <span class="track" aria-hidden="true">
       if @factor is some(spread) {
         <span style.width="{bar_width(spread, @verdict == :unsure)}%"></span>

@@ -1,0 +1,39 @@
+// The runs behind a diagnosis, arranged so that a person can check it by eye.
+import ./diagnosis { Diagnosis }
+import ./evidence
+import ./parts { BatteryId, Part, Run, ScannerId }
+
+// A battery and a scanner's average drain together, in percent an hour.
+pub data Pairing { drain: F64, runs: Int }
+
+// The drain of an area that's been blamed is taken out, so that it doesn't hide the other patterns.
+pub fn pairings(diagnosis: Diagnosis) -> Map<(BatteryId, ScannerId), Pairing> {
+  blamed = diagnosis.blamed()
+  var found = Map<(BatteryId, ScannerId), Pairing>()
+  for run in diagnosis.runs {
+    area = Part.area(run.setup.area)
+    factor = if blamed.has(area) { diagnosis.model.factor(area)?.middle() else 1.0 } else { 1.0 }
+    edit pairing =
+      found.get_or_insert((run.setup.battery, run.setup.scanner), Pairing { drain: 0.0, runs: 0 })
+    pairing.runs += 1
+    pairing.drain += (evidence.drain_of(run) / factor - pairing.drain) / F64(pairing.runs)
+  }
+
+  found
+}
+
+// A run's drain, and what it would likely have been with something ordinary in a part's place.
+pub data Comparison { run: Run, actual: F64, otherwise: F64 }
+
+// A part's twins are replaced along with it, since the runs can't speak of one without the other.
+pub fn without(diagnosis: Diagnosis, part: Part) -> List<Comparison> {
+  replaced = [part] + diagnosis.twins(part)
+  diagnosis.runs_of(part).map(run => {
+    others = run.setup.parts().filter(other => not replaced.has(other))
+    Comparison {
+      run,
+      actual: evidence.drain_of(run),
+      otherwise: diagnosis.model.drain(others).likely.middle(),
+    }
+  })
+}

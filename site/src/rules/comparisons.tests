@@ -1,0 +1,28 @@
+import ./fixtures { run, stocked }
+
+// Everything drains 8% an hour, except in the freezer, and for the pair numbered 3.
+fn diagnosis() -> Diagnosis {
+  var history = List.filled(4, run(3, 3, 0, 12))
+  for battery in 0..3 {
+    for scanner in 0..3 {
+      history.extend([run(battery, scanner, 0, 8), run(battery, scanner, 1, 12)])
+    }
+  }
+
+  Diagnosis(history, stocked(0, 0).areas)
+}
+
+test "a pairing's average leaves out the cold" {
+  found = pairings(diagnosis())
+  expect found.size == 10
+  expect found[(0, 1)].runs == 2 and found[(0, 1)].drain.is_near(8.0, 0.1)
+  expect found[(3, 3)] == Pairing { drain: 12.0, runs: 4 }
+}
+
+test "twins are compared as one" {
+  compared = without(diagnosis(), :battery(3))
+  expect compared == without(diagnosis(), :scanner(3))
+  expect compared.size == 4
+    and compared[0].actual == 12.0
+    and compared[0].otherwise.is_near(8.0, 0.1)
+}
