@@ -9,6 +9,7 @@ import ./views/details { DetailsDialog }
 import ./views/diagnosis_screen { DiagnosisScreen }
 import ./views/handover_form { HandoverDialog }
 import ./views/plan_screen { PlanScreen }
+import ./views/practice_bar { PracticeBar }
 import ./views/screens { Screen }
 
 view Page() {
@@ -45,6 +46,7 @@ view Page() {
         </button>
       </div>
     </header>
+    if desk.is_practice { <PracticeBar/> }
     <main>
       <tabs.Panel id="screens">
         match screens.shown {

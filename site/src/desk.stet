@@ -2,6 +2,7 @@
 import json { Json }
 import storage
 import extra/undo { History }
+import ./practice/autopilot
 import ./practice/sample
 import ./rules/chores
 import ./rules/diagnosis { Diagnosis }
@@ -9,7 +10,7 @@ import ./rules/parts { Setup }
 import ./rules/planner
 import ./rules/rota { Now }
 import ./rules/trials
-import ./rules/units { Stamp }
+import ./rules/units { Minute, Stamp }
 import ./rules/warehouse { Warehouse }
 
 // The practice warehouse has a clock of its own, which moves only when it's told to.
@@ -56,6 +57,18 @@ pub fn add_trials(setups: [Setup]) {
 pub fn drop_trials(setups: [Setup]) {
   change(it => it.set_trials(it.trials.filter(setup => not setups.has(setup))))
 }
+
+// Moves the practice clock on, and leaves the chores to pile up.
+pub fn skip_to(time: Minute) { save(Saved { ..@saved.value, practice_time: time }) }
+
+// Moves the practice clock on, with every chore done when it's due.
+pub fn work_until(time: Minute) {
+  var worked = @site
+  autopilot.work(edit worked, @now.minute, time)
+  save(Saved { site: worked, practice_time: time })
+}
+
+pub fn restart_practice() { save(fresh_practice) }
 
 fn save(take changed: Saved) {
   if changed == @saved.value { return }

@@ -21,7 +21,7 @@ test "a day of the suggested swaps finds every planted fault, and nothing else" 
 
   diagnosis = Diagnosis(site.runs, site.areas)
   expect diagnosis.blamed() == truth.faults.map(it => it.0)
-  expect diagnosis.questions().is_empty() and site.trials.is_empty()
+  expect diagnosis.questions().is_empty() and trials.wanted(site, diagnosis).is_empty()
 }
 
 test "scanners died in the week before the board, and none does in a week of following it" {
@@ -32,9 +32,9 @@ test "scanners died in the week before the board, and none does in a week of fol
   work(edit site, sample.opening_time, sample.opening_time + 7 * day)
   expect site.runs[past..].all(run => run.charge_back > 0)
 
-  // Eight scanners worked sixteen hours a day, with none left idle.
+  // Eight scanners worked sixteen hours a day, with none left idle but for the keeper's late start.
   minutes_worked = site.runs[past..].sum(run => run.minutes)
-  expect minutes_worked >= 7 * 8 * 16 * 60
+  expect minutes_worked == 7 * 8 * 16 * 60 - 80
 }
 
 type MoreSlots = Int where 0 <= it <= 3

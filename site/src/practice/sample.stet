@@ -1,6 +1,6 @@
 // The practice warehouse, on a Monday morning with a week of history behind it.
 import random
-import ../rules/parts { AreaId, BatteryId, Loan, Place, ScannerId }
+import ../rules/parts { AreaId, BatteryId, Loan, Place }
 import ../rules/units { Minute, Percent, day, hour }
 import ../rules/warehouse { Reading, Warehouse }
 import ./truth
@@ -56,23 +56,10 @@ fn work_past_shift(edit site: Warehouse, start: Minute) {
 
   for scanner, area in worked {
     battery = if scanner == keeper { kept_battery } else { pool[scanner] }
-    lend(edit site, battery, scanner, area, start, 100 - rng.below(4))
-    site.move(battery, :waiting, truth.read_gauge(site, battery, start + 8 * hour))
+    loan = Loan { scanner, area, until: start + 8 * hour }
+    site.move(battery, :in_use(loan), Reading { charge: 100 - rng.below(4), at: start })
+    site.move(battery, :waiting, truth.read_gauge(site, battery, loan.until))
   }
-}
-
-fn lend(
-  edit site: Warehouse,
-  id: BatteryId,
-  scanner: ScannerId,
-  area: AreaId,
-  from: Minute,
-  charge: Percent,
-) {
-  site.move(id, :in_use(Loan { scanner, area, until: from + 8 * hour }), Reading {
-    charge,
-    at: from,
-  })
 }
 
 // Where the batteries that aren't in scanners are, with their charge and how many minutes ago they
@@ -96,7 +83,11 @@ const in_scanners: List<BatteryId> = [0, 4, 3, 7, 9, kept_battery, 11, 13]
 
 fn start_monday(edit site: Warehouse) {
   for scanner, battery in in_scanners {
-    lend(edit site, battery, scanner, scanner_areas[scanner], monday + 6 * hour, 100)
+    loan = Loan { scanner, area: scanner_areas[scanner], until: monday + 14 * hour }
+
+    // The keeper came in late. A swap before the end of the shift would split the pair by itself.
+    at = monday + (if scanner == keeper { 7 * hour + 20 } else { 6 * hour })
+    site.move(battery, :in_use(loan), Reading { charge: 100, at })
   }
 
   for (battery, place, charge, minutes_ago) in at_the_desk {

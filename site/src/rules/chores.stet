@@ -5,8 +5,9 @@ import ./planner { Schedule }
 import ./units { Minute }
 import ./warehouse { Warehouse }
 
-// Chores that are due together are done in this order, which frees a slot before it's refilled.
-pub type Kind = unplug | swap | hand_out | take_back | plug_in
+// Chores that are due together are done in this order. Pickers come first, and a slot is freed
+// before it's refilled.
+pub type Kind = swap | hand_out | take_back | unplug | plug_in
 
 pub data Chore { kind: Kind, at: Minute, battery: BatteryId, to: Place }
 

@@ -10,6 +10,10 @@ pub data Trial { suspect: Part, setup: Setup }
 // There's no trial for a suspect that's retired, or that there's nothing to compare with.
 pub data Question { suspects: List<Part>, trials: List<Trial> }
 
+pub fn Question.is_planned(self, site: Warehouse) -> Bool {
+  @trials.all(trial => site.trials.has(trial.setup))
+}
+
 // The trials that the supervisor has asked for, and that still have something to settle.
 pub fn wanted(site: Warehouse, diagnosis: Diagnosis) -> List<Setup> {
   site.trials.filter(setup => setup.parts().any(part => diagnosis.verdict(part) == :unsure))

@@ -1,6 +1,8 @@
 .board-screen { display: grid; grid-template-columns: 17rem minmax(0, 1fr); align-items: start; gap: 1.25rem }
 .board { display: grid; grid-template-columns: repeat(4, minmax(0, 1fr)); gap: 0.75rem }
 
+.sidebar { display: grid; gap: 1rem 2rem }
+
 .lane {
   display: flex;
   flex-direction: column;
@@ -33,6 +35,9 @@ section :global(li) {
   background: var(--card);
 }
 
-@media (max-width: 76rem) { .board-screen { grid-template-columns: minmax(0, 1fr) } }
+@media (max-width: 76rem) {
+  .board-screen { grid-template-columns: minmax(0, 1fr) }
+  .sidebar { grid-template-columns: repeat(auto-fit, minmax(16rem, 1fr)); align-items: start }
+}
 @media (max-width: 58rem) { .board { grid-template-columns: repeat(2, minmax(0, 1fr)) } }
 @media (max-width: 32rem) { .board { grid-template-columns: minmax(0, 1fr) } }

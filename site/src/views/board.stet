@@ -7,6 +7,7 @@ import ../rules/parts { BatteryId }
 import ./card { Card }
 import ./chore_list { ChoreList }
 import ./handover_form
+import ./summary { Summary }
 import ./words
 
 live lists = Column.all.map(column => columns.cards_in(desk.site, column))
@@ -20,7 +21,7 @@ fn drop(move: sortable.Move<BatteryId>) {
 
 pub view Board() {
   <div class="board-screen">
-    <ChoreList/>
+    <div class="sidebar"><ChoreList/><Summary/></div>
     <div class="board">
       <div class="lane"><Stack column={:charging}/><Stack column={:waiting}/></div>
       <div class="lane"><Stack column={:ready}/></div>

@@ -30,7 +30,7 @@ pub view PlanScreen() {
 view ShiftPlan(shift: Shift) {
   live span = Span { from: shift.from, until: shift.until }
   live relays = desk.schedule.plan.during(shift)
-  live title = if shift.from <= desk.now.minute { "This shift" } else { "Next shift" }
+  live title = words.shift_title(shift)
 
   <section class="panel" aria-label={@title}>
     <header>

@@ -9,15 +9,15 @@ const next_shift = "section[aria-label='Next shift']"
 test "each scanner's row says which battery it has, and any swap" {
   tab = open_tab("/")
   tab.click("Plan")
-  expect tab.texts(css("{this_shift} header p")) == ["8 of 8 scanners covered, with 3 swaps"]
+  expect tab.texts(css("{this_shift} header p")) == ["8 of 8 scanners covered, with 2 swaps"]
   expect tab.texts(css("{this_shift} .outcome")) == [
     "B-01 lasts until 14:00",
     "B-05 lasts until 14:00",
     "B-04, then swap to B-15 at 11:05",
     "B-08 lasts until 14:00",
     "B-10 lasts until 14:00",
-    "B-09, then swap to B-20 at 13:05",
-    "B-12, then swap to B-16 at 13:40",
+    "B-09 lasts until 14:00",
+    "B-12, then swap to B-20 at 13:40",
     "B-14 lasts until 14:00",
   ]
   expect tab.texts(css("{next_shift} h2")) == ["Next shift 14:00 to 22:00"]
@@ -44,7 +44,7 @@ test "the chargers have a row for each slot, starting with the batteries that ar
   tab.click("Plan")
   rows = tab.texts(css("section[aria-label='Chargers'] .outcome"))
   expect rows.map(row => row.first_bytes(10))
-    == ["B-03, B-06", "B-11, B-19", "B-16, B-12", "B-17, B-04"]
+    == ["B-03, B-06", "B-11, B-19", "B-16, B-20", "B-17, B-04"]
 }
 
 test "with no spares, the plan shows its gaps and assigns nothing that falls short" {
@@ -54,9 +54,9 @@ test "with no spares, the plan shows its gaps and assigns nothing that falls sho
   }
 
   tab.click("Plan")
-  expect tab.texts(css("{this_shift} header p")) == ["5 of 8 scanners covered, with no swaps"]
+  expect tab.texts(css("{this_shift} header p")) == ["6 of 8 scanners covered, with no swaps"]
   expect tab.texts(css("{this_shift} .outcome"))[2] == "B-04, with no spare from 11:05"
-  expect tab.count(css("{this_shift} .bar-gap")) == 3
+  expect tab.count(css("{this_shift} .bar-gap")) == 2
 
   for outcome in tab.texts(css("{next_shift} .outcome")) {
     is_covered = outcome.ends_with("lasts until 22:00") or outcome.contains("then swap to")

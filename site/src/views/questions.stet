@@ -8,7 +8,6 @@ import ./words
 
 pub view QuestionCard(question: Question) {
   live setups = question.trials.map(trial => trial.setup)
-  live is_planned = @setups.all(setup => desk.site.trials.has(setup))
   live title = words.question(question.suspects)
 
   <section class="panel question" aria-label={@title}>
@@ -23,7 +22,7 @@ pub view QuestionCard(question: Question) {
       <ol>
         for i, trial in question.trials key i { <TrialStep trial={trial}/> }
       </ol>
-      if @is_planned {
+      if question.is_planned(desk.site) {
         <button aria-label="Take off the plan: {@title}" on.click={desk.drop_trials(@setups)}>
           "Take off the plan"
         </button>

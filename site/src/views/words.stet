@@ -5,7 +5,7 @@ import ../desk
 import ../rules/columns { Column }
 import ../rules/parts { Part }
 import ../rules/plan { Relay }
-import ../rules/rota { TimeOfDay }
+import ../rules/rota { Shift, TimeOfDay }
 import ../rules/units { Minute, day, hour }
 import ../rules/verdicts { Verdict }
 import ../rules/warehouse { Refusal }
@@ -45,6 +45,15 @@ pub fn duration(minutes: Int) -> Text {
 }
 
 pub fn name(part: Part) -> Text { desk.site.name_of(part) }
+
+pub fn shift_title(shift: Shift) -> Str {
+  if shift.from <= desk.now.minute { "This shift" } else { "Next shift" }
+}
+
+// Such as "B-09 is worn".
+pub fn fault(part: Part) -> Text {
+  "{name(part)} is {verdict_label(:blamed, part).lower_ascii()}"
+}
 
 // Such as "B-09 or S-6?".
 pub fn question(suspects: [Part]) -> Text {
