@@ -14,17 +14,6 @@
   --well: light-dark(#eef1f4, #171b20);
 }
 
-.top-bar {
-  display: flex;
-  flex-wrap: wrap;
-  align-items: center;
-  gap: 0.25rem 1.5rem;
-  padding: 0.5rem 1.25rem;
-  border-bottom: 1px solid var(--border);
-}
-.top-bar h1 { display: flex; align-items: center; gap: 0.5rem; margin: 0; font-size: 1.125rem }
-.top-bar h1 svg { width: 1.5rem; height: 1.5rem; color: var(--primary-text) }
-
 main { max-width: 96rem; margin-inline: auto; padding: 1rem 1.25rem 3rem }
 
 .badge { font-size: 0.75rem; padding-block: 0.05rem }
@@ -39,11 +28,10 @@ dialog:is(.handover, .details) { width: min(34rem, 100vw - 1.5rem); max-width: n
 .handover .run-note { margin-top: -0.4rem; font-size: 0.8125rem }
 .handover [aria-live]:empty { display: none }
 
-.top-bar [role=tablist] { margin-block: -0.5rem; border: 0; box-shadow: none }
-.top-bar [role=tab] { padding-block: 0.85rem }
 main > [role=tabpanel] { margin: 0; padding: 0 }
 
 .screen { display: grid; grid-template-columns: minmax(0, 1fr); gap: 1rem; max-width: 78rem; margin-inline: auto }
+.side-by-side { display: grid; grid-template-columns: repeat(auto-fit, minmax(min(26rem, 100%), 1fr)); gap: 1rem }
 .panel { padding: 1rem 1.25rem; border: 1px solid var(--border); border-radius: var(--radius); background: var(--card) }
 .panel > header { display: flex; flex-wrap: wrap; align-items: baseline; justify-content: space-between; gap: 0.25rem 1rem; margin-bottom: 0.75rem }
 .panel > header h2 { margin: 0; font-size: 1.0625rem }
@@ -51,3 +39,12 @@ main > [role=tabpanel] { margin: 0; padding: 0 }
 .panel > header p { margin: 0; font-size: 0.875rem }
 .panel > header p:not(.danger) { color: var(--muted-foreground) }
 .small-print { margin: 0; font-size: 0.8125rem }
+.settings { max-width: none }
+.settings > header { margin: 0 }
+.welcome { width: 100%; max-width: 34rem; margin: 2rem auto }
+.welcome :is(h2, p) { margin: 0 }
+
+@media (max-width: 34rem) {
+  main { padding-inline: 0.75rem }
+  .panel { padding-inline: 0.75rem }
+}

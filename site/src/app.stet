@@ -1,5 +1,4 @@
 // A board that rotates a warehouse's scanner batteries, and learns what drains them.
-import icons { Icon }
 import widgets/tabs
 import widgets/toasts
 import widgets/tooltips
@@ -10,55 +9,37 @@ import ./views/diagnosis_screen { DiagnosisScreen }
 import ./views/handover_form { HandoverDialog }
 import ./views/plan_screen { PlanScreen }
 import ./views/practice_bar { PracticeBar }
-import ./views/screens { Screen }
+import ./views/screens
+import ./views/setup_screen { SetupScreen }
+import ./views/top_bar { TopBar }
+import ./views/welcome { Welcome }
 
 view Page() {
-  <div class="app">
-    <header class="top-bar">
-      <h1><Icon name={icons.battery_charging}/>"Battery Rotation"</h1>
-      <tabs.Tabs
-        id="screens"
-        aria-label="Screens"
-        items={Screen.all}
-        selected={screens.shown}
-        on.select={screens.show(value)}
-      >
-        view label(screen) { {screen.label} }
-      </tabs.Tabs>
-      <div class="row end">
-        <button
-          class="ghost icon"
-          aria-label="Undo"
-          data-tip="Undo"
-          disabled={not desk.can_undo}
-          on.click={desk.step_back()}
-        >
-          <Icon name={icons.undo_2}/>
-        </button>
-        <button
-          class="ghost icon"
-          aria-label="Redo"
-          data-tip="Redo"
-          disabled={not desk.can_redo}
-          on.click={desk.step_forward()}
-        >
-          <Icon name={icons.redo_2}/>
-        </button>
-      </div>
-    </header>
-    if desk.is_practice { <PracticeBar/> }
-    <main>
-      <tabs.Panel id="screens">
-        match screens.shown {
-          :board => <Board/>
-          :plan => <PlanScreen/>
-          :diagnosis => <DiagnosisScreen/>
-        }
-      </tabs.Panel>
-    </main>
-    <HandoverDialog/>
-    <DetailsDialog/>
-    <toasts.ToastList/>
-    <tooltips.Tooltips/>
-  </div>
+  live is_set_up = not desk.site.areas.is_empty()
+
+  <TopBar has_screens={@is_set_up}/>
+  if desk.is_practice { <PracticeBar/> }
+  <main class="stack">
+    if desk.is_unreadable {
+      <p class="alert danger" role="alert">
+        "What was saved in this browser couldn't be read, so it isn't shown."
+      </p>
+    }
+    if @is_set_up { <CurrentScreen key={desk.mode}/> } else { <Welcome/> }
+  </main>
+  <HandoverDialog/>
+  <DetailsDialog/>
+  <toasts.ToastList/>
+  <tooltips.Tooltips/>
+}
+
+view CurrentScreen() {
+  <tabs.Panel id="screens">
+    match screens.shown {
+      :board => <Board/>
+      :plan => <PlanScreen/>
+      :diagnosis => <DiagnosisScreen/>
+      :setup => <SetupScreen/>
+    }
+  </tabs.Panel>
 }

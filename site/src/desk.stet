@@ -1,5 +1,6 @@
 // The page's state: the warehouse that's open, its clock, and all that's worked out from those.
 import json { Json }
+import locale
 import storage
 import extra/undo { History }
 import ./practice/autopilot
@@ -13,40 +14,77 @@ import ./rules/trials
 import ./rules/units { Minute, Stamp }
 import ./rules/warehouse { Warehouse }
 
+pub type Mode = practice | own
+pub Mode is Json
+
 // The practice warehouse has a clock of its own, which moves only when it's told to.
-data Saved is Json { site: Warehouse, practice_time: Stamp }
+data Saved is Json { site: Warehouse, practice_time: Stamp? = none }
 
 const fresh_practice = Saved { site: sample.warehouse(), practice_time: sample.opening_time }
 
-live saved = storage.slot("practice", fresh_practice, on.outside_change: start_afresh())
+live practice = storage.slot("practice", fresh_practice, on.outside_change: heard_from(:practice))
 
-var history = History<Saved>.new(max_steps: 50)
+live own =
+  storage.slot("warehouse", Saved { site: Warehouse() }, on.outside_change: heard_from(:own))
 
-// This goes up whenever the warehouse is replaced from outside this page's own steps.
+live last_mode = storage.slot("mode", Mode.practice)
+
+// Each tab has its own mode, so practicing in one can't send another's handovers astray.
+pub var mode = @last_mode.value
+
+// This goes up whenever the warehouse is replaced by something other than this tab's own steps.
 pub var revision = 0
 
-pub live is_practice = true
-pub live site = @saved.value.site
-pub live now = Now { minute: @saved.value.practice_time }
+var history = History<Saved>.new(max_steps: 50)
+var real_time = Clock.now().seconds() / 60
+
+task keep_time {
+  loop {
+    await sleep(5s)
+    @real_time = Clock.now().seconds() / 60
+  }
+}
+
+pub live is_practice = @mode == :practice
+live saved = if @is_practice { @practice.value } else { @own.value }
+pub live is_unreadable = if @is_practice { @practice.is_unreadable } else { @own.is_unreadable }
+
+pub live site = @saved.site
+live minute = @saved.practice_time else @real_time
+pub live now = Now { minute: @minute, utc_offset: utc_offset(@minute) }
 
 // These have names of their own so that the history isn't studied again unless it has changed.
 live runs = @site.runs
 live areas = @site.areas
 
 pub live diagnosis = Diagnosis(@runs, @areas)
+pub live questions = trials.questions(@site, @diagnosis)
 pub live schedule = planner.schedule(@site, @diagnosis, @now)
 pub live chores = chores.upcoming(@site, @schedule, @now.minute)
-pub live questions = trials.questions(@site, @diagnosis)
 
 pub live can_undo = @history.can_undo()
 pub live can_redo = @history.can_redo()
 
+// How many minutes the warehouse's clocks are ahead of UTC at that time.
+pub fn utc_offset(at: Minute) -> Int {
+  if @is_practice { return 0 }
+  (locale.utc_offset(Moment.from_seconds(at * 60)) else 0s).ms() / 60_000
+}
+
+pub fn switch_to(chosen: Mode) {
+  if chosen == @mode { return }
+  @mode = chosen
+  @last_mode.set(chosen)
+  start_afresh()
+}
+
 // Makes one step that can be undone. If the change is refused, nothing is saved.
 pub fn change<E>(make_change: fn(edit Warehouse) fails E) fails E {
-  @saved.read_again()
-  var changed = @saved.value
+  // A tab that has been asleep may not have heard yet of what another saved.
+  if @is_practice { @practice.read_again() } else { @own.read_again() }
+  var changed = copy @saved
   make_change(edit changed.site)
-  save(changed)
+  step_to(changed)
 }
 
 pub fn add_trials(setups: [Setup]) {
@@ -59,34 +97,42 @@ pub fn drop_trials(setups: [Setup]) {
 }
 
 // Moves the practice clock on, and leaves the chores to pile up.
-pub fn skip_to(time: Minute) { save(Saved { ..@saved.value, practice_time: time }) }
+pub fn skip_to(time: Minute) { step_to(Saved { site: @site, practice_time: time }) }
 
 // Moves the practice clock on, with every chore done when it's due.
 pub fn work_until(time: Minute) {
   var worked = @site
   autopilot.work(edit worked, @now.minute, time)
-  save(Saved { site: worked, practice_time: time })
+  step_to(Saved { site: worked, practice_time: time })
 }
 
-pub fn restart_practice() { save(fresh_practice) }
-
-fn save(take changed: Saved) {
-  if changed == @saved.value { return }
-  @history.record(@saved.value)
-  @saved.set(changed)
-}
+pub fn restart_practice() { step_to(fresh_practice) }
 
 pub fn step_back() {
-  var restored = copy @saved.value
-  if @history.undo(edit restored) { @saved.set(restored) }
+  var restored = copy @saved
+  if @history.undo(edit restored) { store(restored) }
 }
 
 pub fn step_forward() {
-  var restored = copy @saved.value
-  if @history.redo(edit restored) { @saved.set(restored) }
+  var restored = copy @saved
+  if @history.redo(edit restored) { store(restored) }
+}
+
+fn step_to(changed: Saved) {
+  if changed == @saved { return }
+  @history.record(@saved)
+  store(changed)
+}
+
+fn store(changed: Saved) {
+  if @is_practice { @practice.set(changed) } else { @own.set(changed) }
 }
 
 // Undo would erase another tab's work, so its steps are forgotten when one saves.
+fn heard_from(changed: Mode) {
+  if changed == @mode { start_afresh() }
+}
+
 fn start_afresh() {
   @history.clear()
   @revision += 1

@@ -3,7 +3,7 @@
 import json { Json }
 import unicode
 import ./parts {
-  Area, AreaId, Battery, BatteryId, Loan, Part, Place, Run, Scanner, ScannerId, Setup,
+  Area, AreaId, Battery, BatteryId, Duty, Loan, Part, Place, Run, Scanner, ScannerId, Setup,
 }
 import ./rota { Rota }
 import ./units { Percent, Stamp }
@@ -28,6 +28,7 @@ pub type Refusal =
   | charge_rose
   | name_blank
   | name_taken
+  | scanner_is_out
   | unknown_part
 
 pub type Warehouse {
@@ -174,6 +175,28 @@ pub fn Warehouse.add_scanner(edit self, name: Str, area: AreaId) {
 pub fn Warehouse.add_area(edit self, name: Str, is_cold: Bool = false) {
   @areas.push(Area { name: unused_name(name, @areas.map(area => area.name)), is_cold })
 }
+
+pub fn Warehouse.rename(edit self, part: Part, typed: Str) {
+  others = @parts().filter(other => other != part and other.rank().0 == part.rank().0)
+  name = unused_name(typed, others.map(other => @name_of(other)))
+  match part {
+    :battery(id) => @batteries[id].name = name
+    :scanner(id) => @scanners[id].name = name
+    :area(id) => @areas[id].name = name
+  }
+}
+
+pub fn Warehouse.set_home(edit self, scanner: ScannerId, area: AreaId) {
+  if area >= @areas.size { fail Refusal.unknown_part }
+  @scanners[scanner].area = area
+}
+
+pub fn Warehouse.set_duty(edit self, scanner: ScannerId, duty: Duty) {
+  if duty == :retired and @battery_in(scanner) is not none { fail Refusal.scanner_is_out }
+  @scanners[scanner].duty = duty
+}
+
+pub fn Warehouse.set_cold(edit self, area: AreaId, is_cold: Bool) { @areas[area].is_cold = is_cold }
 
 // Two cards with one name would look like one battery in two places.
 fn unused_name(typed: Str, taken: [Text]) -> Text {

@@ -49,3 +49,18 @@ test "saved text that breaks a rule isn't read" {
   expect json.try_decode<Warehouse>(saved.replace(`"ready"`, `"charging"`)) is none
   expect json.try_decode<Warehouse>(saved.replace(`"area":0`, `"area":9`)) is none
 }
+
+test "a part can keep its own name, but can't take that of another of its kind" {
+  var site = stocked(2, 1)
+  site.rename(:battery(0), "b0")
+  site.rename(:scanner(0), "B1")
+  expect site.rename(:battery(0), "B1") fails Refusal.name_taken
+  expect site.parts().map(part => site.name_of(part)) == ["b0", "B1", "B1", "Dry", "Freezer"]
+}
+
+test "a scanner can't be retired with a battery in it" {
+  var site = stocked(1, 1)
+  site.move(0, in_scanner(0), full)
+  expect site.set_duty(0, :retired) fails Refusal.scanner_is_out
+  site.set_duty(0, :spare)
+}

@@ -1,4 +1,3 @@
-.side-by-side { display: grid; grid-template-columns: repeat(auto-fit, minmax(min(26rem, 100%), 1fr)); gap: 1rem }
 
 ul { margin: 0; padding: 0; list-style: none; font-size: 0.875rem }
 li { display: grid; grid-template-columns: 6.5rem 1fr 3rem 6.25rem; align-items: center; gap: 0.6rem; min-height: 1.8rem }

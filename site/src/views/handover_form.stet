@@ -1,12 +1,12 @@
 // The dialog in which every move is recorded, whether it began on a card, a drag or a chore.
 import widgets/dialog
-import widgets/toasts
 import ../desk
 import ../rules/columns { Column }
 import ../rules/draft { Draft }
 import ../rules/handover { Handover }
 import ../rules/parts { BatteryId, Loan, Place }
 import ../rules/preview { Preview }
+import ./attempt { attempt }
 import ./loan_fields { LoanFields }
 import ./outlook { Outlook }
 import ./reading_fields { ReadingFields, first_draft }
@@ -66,7 +66,7 @@ view Form(asked: Request, on.close) {
   fn submit() {
     if @check is :checked(preview) and preview.is_allowed() and @proposal is some(ready) {
       on.close()
-      record(ready)
+      attempt(site => site = ready.applied_to(site))
     }
   }
 
@@ -141,10 +141,4 @@ fn review(proposal: Handover?, place: Place?) -> Check {
   :checked(Preview(desk.site, desk.schedule.plan, ready, desk.now) catch reason {
     return :refused(words.refusal(reason))
   })
-}
-
-fn record(done: Handover) {
-  desk.change(site => site = done.applied_to(site)) catch reason {
-    toasts.show(words.refusal(reason), kind: :error)
-  }
 }

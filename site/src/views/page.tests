@@ -1,5 +1,5 @@
 // Helpers for the page tests.
-import test_tabs { BrowserTab, css }
+import test_tabs { BrowserTab, css, open_blank_tab }
 
 // The names on the cards in a column, which is named as in `Column`.
 pub fn cards(tab: BrowserTab, column: Str) -> List<Text> { tab.texts(css(".stack-{column} h3")) }
@@ -15,4 +15,23 @@ pub fn move(tab: BrowserTab, battery: Str, column: Str) {
   tab.click("Hand over {battery}")
   tab.click(css("dialog .segmented button", text: column))
   tab.click("Record handover")
+}
+
+// Opens a new warehouse at 09:00 UTC. That's 06:00 in the usual zone here, as the first shift
+// starts.
+pub fn own_warehouse(
+  batteries: Int,
+  scanners: Int,
+  slots: Int = 2,
+  zone: Str = "America/Sao_Paulo",
+) -> BrowserTab {
+  tab = open_blank_tab()
+  tab.set_time_zone(zone)
+  tab.visit("/")
+  tab.click("My warehouse")
+  tab.type("Batteries", "{batteries}")
+  tab.type("Scanners", "{scanners}")
+  tab.type("Charger slots", "{slots}")
+  tab.click("Create the board")
+  tab
 }

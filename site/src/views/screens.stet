@@ -4,6 +4,7 @@ pub table Screen | label: Str {
   board          | "Board"
   plan           | "Plan"
   diagnosis      | "Diagnosis"
+  setup          | "Setup"
 }
 
 pub var shown = Screen.board

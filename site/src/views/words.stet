@@ -11,7 +11,7 @@ import ../rules/verdicts { Verdict }
 import ../rules/warehouse { Refusal }
 
 // Minutes since 1970 as the warehouse's clocks count them.
-fn local(minute: Minute) -> Int { minute + desk.now.utc_offset }
+fn local(minute: Minute) -> Int { minute + desk.utc_offset(minute) }
 
 fn date_of(minute: Minute) -> time.Date { time.date(Moment.from_seconds(local(minute) * 60)) }
 
@@ -106,13 +106,14 @@ pub table verdict_label(verdict: Verdict, part: Part) -> Str {
 }
 
 pub table refusal(reason: Refusal) -> Str {
-  :chargers_full => "Every charger slot is taken. Free one first, or let this battery wait."
-  :scanner_taken => "That scanner already has a battery."
-  :slots_in_use  => "More batteries than that are charging. Take some off first."
-  :charge_rose   => "A battery can't come back with more charge than it went out with."
-  :name_blank    => "Enter a name."
-  :name_taken    => "That name is already in use."
-  :unknown_part  => "That scanner or area isn't in this warehouse."
+  :chargers_full  => "Every charger slot is taken. Free one first, or let this battery wait."
+  :scanner_taken  => "That scanner already has a battery."
+  :slots_in_use   => "More batteries than that are charging. Take some off first."
+  :charge_rose    => "A battery can't come back with more charge than it went out with."
+  :name_blank     => "Enter a name."
+  :name_taken     => "That name is already in use."
+  :scanner_is_out => "Take its battery back before you retire it."
+  :unknown_part   => "That scanner or area isn't in this warehouse."
 }
 
 // Converts between minutes after midnight and the value of a time field.

@@ -1,0 +1,69 @@
+import test_tabs { css, open_tab, wait }
+import ./views/page { alerts, cards, move, notes, own_warehouse }
+
+with test_tabs
+
+test "a real shift goes by the real clock, and its reading has to be typed" {
+  tab = own_warehouse(3, 1)
+  expect cards(tab, "ready") == ["B-01", "B-02", "B-03"]
+  tab.click("Do: Put B-01 in S-1")
+  tab.click("Record handover")
+  expect notes(tab, "B-01") == ["S-1 · Main floor", "Lasts until its return at 14:00"]
+
+  // With no runs to go by, it's taken to drain 8% an hour.
+  wait(30m + 10s)
+  expect tab.texts(css("article[aria-label='B-01'] .gauge")) == ["≈96%"]
+  tab.click("Hand over B-01")
+  expect tab.value("B-01's charge (%)") == "" and tab.is_disabled("Record handover")
+  expect tab.value("Minutes that B-01 was used") == "30"
+  tab.type("B-01's charge (%)", "90")
+  tab.click("Record handover")
+
+  // That was 20% an hour, so no battery is now expected to last a shift.
+  expect notes(tab, "B-02")[0].starts_with("Short of a shift: 3 h")
+}
+
+test "a battery that would fall short with no spare can only go out for as long as it lasts" {
+  tab = own_warehouse(1, 1)
+  tab.click("Hand over B-01")
+  tab.type("B-01's charge (%)", "10")
+  expect alerts(tab) == ["It's too low to go out, and no spare could take over."]
+
+  // The 45% above the reserve lasts four hours, at the cautious first guess of just over 11%.
+  tab.type("B-01's charge (%)", "55")
+  expect tab.is_disabled("Record handover")
+  tab.click("Lend it only until 10:00")
+  tab.click("Record handover")
+  expect notes(tab, "B-01")[1] == "Lasts until its return at 10:00"
+  expect tab.texts(css(".summary small"))[0] == "0 of 1 scanner covered, with no swaps"
+}
+
+test "shifts follow the device's time zone" {
+  tab = own_warehouse(2, 1, zone: "Asia/Tokyo")
+
+  // It's 18:00 there, which is in the second shift.
+  tab.click("Hand over B-01")
+  expect alerts(tab) == ["It should last until 22:00."]
+}
+
+test "the two warehouses are kept apart, and so are their Undo steps" {
+  tab = own_warehouse(2, 1)
+  move(tab, "B-02", "Suspect")
+  tab.click("Practice")
+  expect cards(tab, "suspect") == ["B-18"] and tab.is_disabled("Undo")
+  tab.click("My warehouse")
+  tab.reload()
+  expect cards(tab, "suspect") == ["B-02"]
+
+  other = open_tab("/")
+  other.click("Practice")
+  expect cards(tab, "suspect") == ["B-02"]
+}
+
+test "saved text that can't be read is reported" {
+  tab = own_warehouse(2, 1)
+  tab.store(:local, "warehouse", "nonsense")
+  tab.reload()
+  expect tab.has_text(css("[role=alert].danger"), "couldn't be read")
+  expect tab.is_visible("Create the board")
+}

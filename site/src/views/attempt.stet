@@ -1,0 +1,15 @@
+// Changes to the warehouse that may be refused.
+import widgets/toasts
+import ../desk
+import ../rules/warehouse { Refusal, Warehouse }
+import ./words
+
+// Makes the change, or else says why it was refused and returns false.
+pub fn attempt(make_change: fn(edit Warehouse) fails Refusal) -> ignorable Bool {
+  desk.change(make_change) catch reason {
+    toasts.show(words.refusal(reason), kind: :error)
+    return false
+  }
+
+  true
+}
