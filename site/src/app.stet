@@ -7,6 +7,7 @@ import ./views/board { Board }
 import ./views/details { DetailsDialog }
 import ./views/diagnosis_screen { DiagnosisScreen }
 import ./views/handover_form { HandoverDialog }
+import ./views/history_screen { HistoryScreen }
 import ./views/plan_screen { PlanScreen }
 import ./views/practice_bar { PracticeBar }
 import ./views/screens
@@ -39,6 +40,7 @@ view CurrentScreen() {
       :board => <Board/>
       :plan => <PlanScreen/>
       :diagnosis => <DiagnosisScreen/>
+      :history => <HistoryScreen/>
       :setup => <SetupScreen/>
     }
   </tabs.Panel>

@@ -8,6 +8,9 @@ import ./parts {
 import ./rota { Rota }
 import ./units { Percent, Stamp }
 
+// The oldest runs are forgotten, so that the history always fits in a browser's storage.
+pub const max_runs = 5000
+
 pub type Slots = Int where 0 <= it <= 200, "Enter from 0 to 200 slots."
 
 pub type ChargeMinutes = Int where 10 <= it <= 1440, "Enter from 10 to 1440 minutes."
@@ -139,6 +142,7 @@ pub fn Warehouse.move(edit self, id: BatteryId, to: Place, reading: Reading) {
   if battery.place is :in_use(loan) {
     if reading.charge > battery.charge { fail Refusal.charge_rose }
     @trials.retain(setup => setup != loan.setup(id))
+    if @runs.size >= max_runs { _ = @runs.remove(0) }
     @runs.push(Run {
       setup: loan.setup(id),
       charge_out: battery.charge,
@@ -149,6 +153,10 @@ pub fn Warehouse.move(edit self, id: BatteryId, to: Place, reading: Reading) {
   }
 
   @batteries[id] = Battery { ..battery, place: to, charge: reading.charge, since: reading.at }
+}
+
+pub fn Warehouse.delete_run(edit self, run: Run) {
+  if @runs.find(run) is some(index) { _ = @runs.remove(index) }
 }
 
 pub fn Warehouse.set_trials(edit self, setups: [Setup]) {

@@ -64,3 +64,14 @@ test "a scanner can't be retired with a battery in it" {
   expect site.set_duty(0, :retired) fails Refusal.scanner_is_out
   site.set_duty(0, :spare)
 }
+
+test "the oldest run makes way once the history is full" {
+  var site = stocked(1, 1)
+  for at in 0..=max_runs {
+    site.move(0, in_scanner(0), full)
+    site.move(0, :waiting, Reading { charge: 50, at })
+  }
+
+  expect site.runs.size == max_runs and site.runs[0].ended == 1
+  expect json.encode(site).size < 1_000_000
+}

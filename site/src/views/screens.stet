@@ -4,6 +4,7 @@ pub table Screen | label: Str {
   board          | "Board"
   plan           | "Plan"
   diagnosis      | "Diagnosis"
+  history        | "History"
   setup          | "Setup"
 }
 

@@ -25,6 +25,9 @@ pub fn day_and_clock(minute: Minute) -> Text {
   "{locale.weekday_name(date_of(minute).weekday(), short: true)} {clock(minute)}"
 }
 
+// Such as "2027-01-11 14:00".
+pub fn date_and_clock(minute: Minute) -> Text { "{date_of(minute)} {clock(minute)}" }
+
 // The day is left out if it's today.
 pub fn when(minute: Minute) -> Text {
   if date_of(minute) == date_of(desk.now.minute) { clock(minute) } else { day_and_clock(minute) }
