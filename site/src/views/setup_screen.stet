@@ -4,6 +4,7 @@ import ../rules/forecast
 import ../rules/parts { BatteryId, Duty, Part, Place }
 import ../rules/warehouse { Reading, Refusal, Warehouse }
 import ./attempt { attempt }
+import ./backup { BackupPanel }
 import ./settings_form { SettingsForm }
 import ./words
 
@@ -12,7 +13,10 @@ pub view SetupScreen() {
     <SettingsForm key="{desk.site.slots} {desk.site.settings}"/>
     <div class="side-by-side">
       <div class="stack"><Scanners/><Areas/></div>
-      <Batteries/>
+      <div class="stack">
+        <Batteries/>
+        if not desk.is_practice { <BackupPanel/> }
+      </div>
     </div>
   </div>
 }

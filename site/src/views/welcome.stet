@@ -3,6 +3,7 @@ import ../desk
 import ../rules/starter { Count }
 import ../rules/warehouse { Slots }
 import ./attempt { attempt }
+import ./backup { OpenBackup }
 
 pub view Welcome() {
   var batteries: Count? = 12
@@ -26,6 +27,6 @@ pub view Welcome() {
       <label>"Scanners" <input inputmode="numeric" required value={edit @scanners}/></label>
       <label>"Charger slots" <input inputmode="numeric" required value={edit @slots}/></label>
     </div>
-    <footer><button class="primary">"Create the board"</button></footer>
+    <footer><OpenBackup/><button class="primary">"Create the board"</button></footer>
   </form>
 }
