@@ -1,4 +1,9 @@
+import json
+import random
 import test_tabs { css, open_tab }
+import ./rules/parts { Loan }
+import ./rules/starter
+import ./rules/warehouse { Reading, Warehouse }
 import ./views/page { own_warehouse }
 
 with test_tabs
@@ -24,4 +29,32 @@ test "random steps don't break the practice warehouse" {
 test "random steps don't break a new warehouse" {
   set_time_limit(120s)
   own_warehouse(3, 2).run_random_steps(80)
+}
+
+// It has 200 batteries, 80 scanners and a full history. Every 25th battery is worn.
+fn large_warehouse() -> Warehouse {
+  var site = starter.numbered(200, 80, 40, 0), rng = random.new(1)
+  for at in 0..warehouse.max_runs {
+    battery = rng.below(200)
+    loan = Loan { scanner: rng.below(80), area: 0, until: at }
+    used = (if battery % 25 == 0 { 85 } else { 55 }) + rng.below(10)
+    site.move(battery, :in_use(loan), Reading { charge: 100, at })
+    site.move(battery, :waiting, Reading { charge: 100 - used, at, minutes_used: 480 })
+    site.move(battery, :ready, Reading { charge: 100, at })
+  }
+
+  site
+}
+
+test "a large warehouse is diagnosed and planned" {
+  set_time_limit(180s)
+  tab = open_tab("/")
+  tab.store(:local, "warehouse", `{"site":` + json.encode(large_warehouse()) + "}")
+  tab.click("My warehouse")
+  expect tab.count(css("article .badge.danger")) == 8
+  expect tab.texts(css(".summary small"))[0] == "80 of 80 scanners covered, with no swaps"
+
+  tab.click("Hand over B-02")
+  tab.click("Record handover")
+  expect tab.texts(css(".stack-in_use h3")) == ["B-02"]
 }

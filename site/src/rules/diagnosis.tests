@@ -98,3 +98,14 @@ test "if every battery drains fast, that's the usual drain and nobody's fault" {
   expect diagnosis.blamed().is_empty() and diagnosis.questions().is_empty()
   expect is_about(diagnosis.model.drain([]).likely.low, 30.0)
 }
+
+test "in a sound fleet, nothing is blamed however uneven the work is" {
+  var rng = random.new(each(0..30)), history = List<Run>()
+  scatter = each(0.05, 0.2)
+  for _ in 0..100 {
+    back = 100 - (40.0 * (scatter * rng.normal()).exp()).round().to_int_clamped(0, 100)
+    history.push(Run { ..run(rng.below(16), rng.below(6), 0, 0), charge_back: back })
+  }
+
+  expect Diagnosis(history, areas).blamed().is_empty()
+}
