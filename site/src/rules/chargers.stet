@@ -90,10 +90,14 @@ pub fn Chargers.book_all(edit self, take requests: List<Request>) -> ignorable L
   made
 }
 
-// Someone is there now, or they wouldn't be looking at the plan. Later, it goes by the rota.
 fn Chargers.start_for(self, request: Request, slot_free_from: Minute) -> Minute {
-  minute = max(request.free_from, slot_free_from)
-  if minute == @now.minute { minute } else { @settings.rota.next_staffed(Now { ..@now, minute }) }
+  @when_attended(max(request.free_from, slot_free_from))
+}
+
+// Someone is there now, or they wouldn't be looking at the plan. Later, it goes by the rota.
+pub fn Chargers.when_attended(self, minute: Minute) -> Minute {
+  if minute <= @now.minute { return @now.minute }
+  @settings.rota.next_staffed(Now { ..@now, minute })
 }
 
 fn position_of_least<T: Ordered + Equal + Copy>(keys: [T]) -> Size {

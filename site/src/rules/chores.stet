@@ -13,7 +13,7 @@ pub data Chore { kind: Kind, at: Minute, battery: BatteryId, to: Place }
 
 // The soonest is first. There's at most one for each scanner, since the rest depend on it.
 pub fn upcoming(site: Warehouse, schedule: Schedule, now: Minute) -> List<Chore> {
-  var chores = at_chargers(site, schedule, now)
+  var chores = at_chargers(site, schedule)
   for id, _ in site.scanners {
     if for_scanner(site, schedule, id, now) is some(chore) { chores.push(chore) }
   }
@@ -48,18 +48,24 @@ fn hand_out(site: Warehouse, relay: Relay, leg_number: Size, kind: Kind) -> Chor
   Chore { kind, at: leg.from, battery: leg.battery, to: :in_use(relay.job.loan()) }
 }
 
-fn at_chargers(site: Warehouse, schedule: Schedule, now: Minute) -> List<Chore> {
+// A battery that goes out first has no chore at the chargers yet.
+fn at_chargers(site: Warehouse, schedule: Schedule) -> List<Chore> {
   var chores = List<Chore>()
   bookings = schedule.chargers.bookings()
   for id, battery in site.batteries {
     booking = bookings.first_where(it => it.battery == id) else continue
-    if goes_out_by(schedule, id, booking.from) { continue }
-    if battery.place is :waiting | :ready {
-      chores.push(Chore { kind: :plug_in, at: booking.from, battery: id, to: :charging })
-    } else if battery.place is :charging
-        and not goes_out_by(schedule, id, max(now, booking.until)) {
-      chores.push(Chore { kind: :unplug, at: booking.until, battery: id, to: :ready })
+    chore = match battery.place {
+      :waiting | :ready => Chore { kind: :plug_in, at: booking.from, battery: id, to: :charging }
+      :charging => Chore {
+        kind: :unplug,
+        at: schedule.chargers.when_attended(booking.until),
+        battery: id,
+        to: :ready,
+      }
+      else => continue
     }
+
+    if not goes_out_by(schedule, id, chore.at) { chores.push(chore) }
   }
 
   chores

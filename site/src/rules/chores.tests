@@ -44,3 +44,9 @@ test "a full battery leaves its slot before the next goes in" {
   expect chores_at(site, 7) == [(:unplug, 9, 1), (:plug_in, 9, 0)]
   expect chores_at(site, 11) == [(:unplug, 11, 1), (:plug_in, 11, 0)]
 }
+
+test "a battery that fills at night comes off in the morning" {
+  var site = stocked(1, 0)
+  site.move(0, :charging, Reading { charge: 0, at: 22 * hour })
+  expect chores_at(site, 22) == [(:unplug, 30, 0)]
+}
