@@ -19,8 +19,10 @@ test "a real shift goes by the real clock, and its reading has to be typed" {
   tab.type("B-01's charge (%)", "90")
   tab.click("Record handover")
 
-  // That was 20% an hour, so no battery is now expected to last a shift.
-  expect notes(tab, "B-02")[0].starts_with("Short of a shift: 3 h")
+  // That was 20% an hour, at which the 80% above its reserve would last four hours at best.
+  move(tab, "B-01", "Ready")
+  expect notes(tab, "B-01")[0].starts_with("Short of a shift: 3 h")
+  expect notes(tab, "B-02")[0] == "Runtime not known"
 }
 
 test "a battery that would fall short with no spare can only go out for as long as it lasts" {
@@ -66,4 +68,19 @@ test "saved text that can't be read is reported" {
   tab.reload()
   expect tab.has_text(css("[role=alert].danger"), "couldn't be read")
   expect tab.is_visible("Create the board")
+}
+
+test "a battery with charge to spare stays in its scanner for the next shift" {
+  tab = own_warehouse(1, 1)
+  tab.click("Setup")
+  tab.type("Hours in a shift", "4")
+  tab.click("Save")
+  tab.click("Board")
+  tab.click("Do: Put B-01 in S-1")
+  tab.click("Record handover")
+
+  tab.click("Do: Read B-01, and leave it in S-1")
+  tab.type("B-01's charge (%)", "100")
+  tab.click("Record handover")
+  expect notes(tab, "B-01")[1] == "Lasts until its return at 14:00"
 }

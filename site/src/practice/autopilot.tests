@@ -39,10 +39,19 @@ test "scanners died in the week before the board, and none does in a week of fol
 
 type MoreSlots = Int where 0 <= it <= 3
 
-test "whatever the settings, every chore can be done" (settings: Settings, more: MoreSlots) {
+test "whatever the settings and the fleet, every chore can be done" (
+  settings: Settings,
+  more: MoreSlots,
+  retired: List<u8>,
+) {
   set_time_limit(120s)
   var site = sample.warehouse()
   site.settings = settings
   site.set_slots(4 + more)
+  for number in retired {
+    id = Int(number) % site.batteries.size
+    site.move(id, :retired, truth.read_gauge(site, id, sample.opening_time))
+  }
+
   work(edit site, sample.opening_time, sample.opening_time + day)
 }

@@ -7,7 +7,7 @@ import ./warehouse { Warehouse }
 
 // Chores that are due together are done in this order. Pickers come first, and a slot is freed
 // before it's refilled.
-pub type Kind = swap | hand_out | take_back | unplug | plug_in
+pub type Kind = swap | hand_out | carry_on | take_back | unplug | plug_in
 
 pub data Chore { kind: Kind, at: Minute, battery: BatteryId, to: Place }
 
@@ -23,28 +23,39 @@ pub fn upcoming(site: Warehouse, schedule: Schedule, now: Minute) -> List<Chore>
 
 fn for_scanner(site: Warehouse, schedule: Schedule, scanner: ScannerId, now: Minute) -> Chore? {
   relays = schedule.plan.relays.filter(it => it.job.scanner == scanner and not it.legs.is_empty())
-  holder = site.battery_in(scanner) else return hand_out(site, try relays.first(), 0, :hand_out)
+  holder = site.battery_in(scanner) else return hand_out(site, schedule, try relays.first(), 0)
   loan = try site.batteries[holder].loan()
 
   // A loan that's still running has the scanner's first relay.
   var due = Int(loan.until), later = relays
   if relays.first() is some(running) and running.job.from < loan.until {
-    if hand_out(site, running, 1, :swap) is some(swap) { return swap }
+    if hand_out(site, schedule, running, 1) is some(swap) { return swap }
     due = running.legs[0].until
     later = copy relays[1..]
   }
 
   if later.first() is some(next) and next.job.from <= max(due, now) {
-    if hand_out(site, next, 0, :swap) is some(swap) { return swap }
+    if hand_out(site, schedule, next, 0) is some(chore) { return chore }
   }
 
   Chore { kind: :take_back, at: due, battery: holder, to: :waiting }
 }
 
-// A battery that's still in another scanner has to be taken back first.
-fn hand_out(site: Warehouse, relay: Relay, leg_number: Size, kind: Kind) -> Chore? {
+// It's none if the battery has somewhere else to be first.
+fn hand_out(site: Warehouse, schedule: Schedule, relay: Relay, leg_number: Size) -> Chore? {
   leg = try relay.legs.get(leg_number)
-  if site.batteries[leg.battery].place is :in_use(_) { return none }
+  holder = site.battery_in(relay.job.scanner)
+  kind: Kind = if holder is none {
+    :hand_out
+  } else if holder == leg.battery {
+    :carry_on
+  } else {
+    :swap
+  }
+
+  is_busy = site.batteries[leg.battery].place is :in_use(_)
+    or goes_out_by(schedule, leg.battery, leg.from - 1)
+  if is_busy and kind != :carry_on { return none }
   Chore { kind, at: leg.from, battery: leg.battery, to: :in_use(relay.job.loan()) }
 }
 

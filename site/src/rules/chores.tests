@@ -50,3 +50,13 @@ test "a battery that fills at night comes off in the morning" {
   site.move(0, :charging, Reading { charge: 0, at: 22 * hour })
   expect chores_at(site, 22) == [(:unplug, 30, 0)]
 }
+
+test "in a tight fleet, a battery carries on in its scanner until another has been recharged" {
+  var site = stocked(3, 2)
+  for id in 0..2 {
+    site.move(id, in_scanner(id, until: 14 * hour), Reading { charge: 100, at: 6 * hour })
+  }
+
+  // Scanner 1 is untested, so it counts as the harder job and gets the full battery.
+  expect chores_at(site, 7) == [(:swap, 14, 2), (:carry_on, 14, 0)]
+}

@@ -67,7 +67,7 @@ fn Planner.cover_loans(edit self, now: Minute) {
     @trials.retain(setup => setup != loan.setup(id))
     charge = forecast.charge_now(@site, @model, id, now)
     if loan.until <= now {
-      @returns.push(Return { battery: id, charge, at: now })
+      @returns.push(Return { battery: id, scanner: loan.scanner, charge, at: now })
       continue
     }
 
@@ -105,8 +105,8 @@ fn Planner.cover_shift(edit self, open: [Job]) {
 fn Planner.cover_with_trial(edit self, usual: Job) -> Bool {
   trial = @trials.first_where(setup => setup.scanner == usual.scanner) else return false
   job = Job { ..usual, area: trial.area }
-  (_, charge) =
-    @stock.available(job.from).first_where(it => it.0 == trial.battery) else return false
+  (_, charge) = @stock.available(job.scanner, job.from).first_where(it => it.0 == trial.battery)
+    else return false
   relay = @with_swaps(started(job, @offer(job, trial.battery, charge, job.from)))
   if not relay.is_complete() or relay.legs[0].until - job.from < shortest_trial { return false }
 
@@ -138,7 +138,7 @@ fn strongest(offers: [Offer]) -> Offer? { offers.min_by(offer => (-offer.runs_lo
 // only offered if there's no other.
 fn Planner.offers(self, relay: Relay) -> List<Offer> {
   from = relay.reach()
-  all = @stock.available(from)
+  all = @stock.available(relay.job.scanner, from)
     .filter(((battery, _)) => not relay.legs.any(leg => leg.battery == battery))
     .map(((battery, charge)) => @offer(relay.job, battery, charge, from))
     .filter(offer => offer.runs_low >= min(from + shortest_leg, relay.job.until))
@@ -162,7 +162,7 @@ fn Planner.commit(edit self, take relay: Relay) {
     @stock.hand_out(leg.battery, leg.from)
     setup = relay.job.setup(leg.battery)
     charge = forecast.charge_left(@model, setup, leg.charge, leg.until - leg.from)
-    @returns.push(Return { battery: leg.battery, charge, at: leg.until })
+    @returns.push(Return { battery: leg.battery, scanner: setup.scanner, charge, at: leg.until })
   }
 
   // allow(slow-guard): A plan has a few relays for each scanner.

@@ -1,6 +1,6 @@
 // The batteries that a plan can still draw on, and the charge that each will have.
 import ./chargers { Chargers, Priority, Request }
-import ./parts { Battery, BatteryId }
+import ./parts { Battery, BatteryId, ScannerId }
 import ./rota { Now }
 import ./units { Minute, Percent }
 import ./warehouse { Settings, Warehouse }
@@ -8,10 +8,16 @@ import ./warehouse { Settings, Warehouse }
 // A battery in Ready is topped up if it has less than this.
 const top_up_below = 80
 
-// A battery that comes back isn't counted on again for this many minutes.
+// A battery that comes back can stay in its scanner, but isn't counted on for another for this many
+// minutes.
 const turnaround = 15
 
-data Supply { charge: Percent, free_from: Minute, charging_from: Minute? = none }
+data Supply {
+  charge: Percent,
+  free_from: Minute,
+  charging_from: Minute? = none,
+  last_in: ScannerId? = none,
+}
 
 pub type Stock {
   supplies: Map<BatteryId, Supply>,
@@ -58,11 +64,12 @@ fn Stock.book(edit self, take requests: List<Request>) {
   }
 }
 
-// The batteries that could be handed out at that time, each with its charge.
-pub fn Stock.available(self, at: Minute) -> List<(BatteryId, Percent)> {
+// The batteries that could go in this scanner at that time, each with its charge.
+pub fn Stock.available(self, scanner: ScannerId, at: Minute) -> List<(BatteryId, Percent)> {
   var found = List<(BatteryId, Percent)>()
   for id, supply in @supplies {
-    if supply.free_from > at { continue }
+    delay = if supply.last_in is some(other) and other != scanner { turnaround } else { 0 }
+    if supply.free_from + delay > at { continue }
     minutes_charging = at - (supply.charging_from else at)
     found.push((id, chargers.charge_after(supply.charge, minutes_charging, @settings)))
   }
@@ -75,12 +82,12 @@ pub fn Stock.hand_out(edit self, battery: BatteryId, at: Minute) {
   @chargers.release(battery, at)
 }
 
-pub data Return { battery: BatteryId, charge: Percent, at: Minute }
+pub data Return { battery: BatteryId, scanner: ScannerId, charge: Percent, at: Minute }
 
 // Batteries that come back join the queue for the chargers, and can go out again later.
 pub fn Stock.take_back(edit self, returns: [Return]) {
   for it in returns {
-    @supplies[it.battery] = Supply { charge: it.charge, free_from: it.at + turnaround }
+    @supplies[it.battery] = Supply { charge: it.charge, free_from: it.at, last_in: it.scanner }
   }
 
   @book(returns.filter(it => it.charge < 100).map(it => {

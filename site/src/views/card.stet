@@ -86,8 +86,11 @@ fn charger_note(id: BatteryId) -> Note {
 
 // How long the battery would last in an ordinary scanner and area.
 fn runtime_note(id: BatteryId) -> Note {
+  verdict = desk.diagnosis.verdict(:battery(id))
+  if verdict == :untested { return Note { text: "Runtime not known" } }
+
   // A figure for a battery that's in doubt would be a way of blaming it.
-  if desk.diagnosis.verdict(:battery(id)) == :unsure { return Note { text: "Runtime in doubt" } }
+  if verdict == :unsure { return Note { text: "Runtime in doubt" } }
 
   settings = desk.site.settings
   drain = desk.diagnosis.model.drain([:battery(id)]).cautious

@@ -3,7 +3,7 @@ import ../desk
 import ../rules/chores { Chore }
 import ../rules/columns
 import ../rules/jobs
-import ../rules/parts { Loan }
+import ../rules/parts { BatteryId, Loan }
 import ./handover_form
 import ./words
 
@@ -18,7 +18,7 @@ pub view ChoreList() {
     <h2 id="next-up">"Next up"</h2>
     if @listed.is_empty() { <p class="muted">"There's nothing to do."</p> }
     <ol tabindex="-1">
-      for chore in @listed key (chore.battery, Int(chore.kind)) { <Item chore={chore}/> }
+      for i, chore in @listed key i { <Item chore={chore}/> }
     </ol>
     if desk.chores.size > @listed.size {
       <p class="muted">"…and {desk.chores.size - @listed.size} more after that."</p>
@@ -43,7 +43,7 @@ view Item(chore: Chore) {
 
 fn describe(chore: Chore) -> Text {
   battery = words.name(:battery(chore.battery))
-  if chore.to is :in_use(loan) { return describe_loan(battery, loan) }
+  if chore.to is :in_use(loan) { return describe_loan(chore.battery, loan) }
   if desk.site.batteries[chore.battery].loan() is some(loan) {
     return "Take {battery} back from {words.name(:scanner(loan.scanner))}"
   }
@@ -56,7 +56,8 @@ fn describe(chore: Chore) -> Text {
 }
 
 // The area is named only if it isn't the scanner's own, as in a trial.
-fn describe_loan(battery: Str, loan: Loan) -> Text {
+fn describe_loan(id: BatteryId, loan: Loan) -> Text {
+  battery = words.name(:battery(id))
   scanner = desk.site.scanners[loan.scanner]
   errand = if loan.area == scanner.area {
     ""
@@ -65,6 +66,7 @@ fn describe_loan(battery: Str, loan: Loan) -> Text {
   }
 
   match desk.site.battery_in(loan.scanner) {
+    some(holder) if holder == id => "Read {battery}, and leave it in {scanner.name}{errand}"
     some(holder) => "Swap {words.name(:battery(holder))} for {battery} in {scanner.name}{errand}"
     none => "Put {battery} in {scanner.name}{errand}"
   }

@@ -63,5 +63,6 @@ test "with no spares, the plan shows its gaps and assigns nothing that falls sho
     expect is_covered or outcome == "Unassigned: the batteries left can't cover it"
   }
 
-  expect tab.count(css("{next_shift} .bar-gap")) >= 5
+  // The eight batteries all start the shift part used, so it takes two to cover a scanner.
+  expect tab.count(css("{next_shift} .bar-gap")) == 4
 }
