@@ -11,40 +11,71 @@
   --bad: light-dark(#d6402f, #f4776a);
   --charging: light-dark(#8b5cd6, #b394f0);
   --working: light-dark(#2b74c9, #6aa8f0);
-  --well: light-dark(#eef1f4, #171b20);
+  --well: light-dark(#eef1f4, #1e2329);
 }
 
 main { max-width: 96rem; margin-inline: auto; padding: 1rem 1.25rem 3rem }
-
-.badge { font-size: 0.75rem; padding-block: 0.05rem }
-
-/* A row of fields that share its width, and wrap on a phone. */
-.fields { display: grid; grid-template-columns: repeat(auto-fill, minmax(8.5rem, 1fr)); align-items: end; gap: 0.75rem }
-.fields :is(input, select) { width: 100%; min-width: 0 }
-
-dialog:is(.handover, .details) { width: min(34rem, 100vw - 1.5rem); max-width: none }
-.handover .segmented { display: flex }
-.handover .segmented button { flex: 1; padding-inline: 0.25rem }
-.handover .run-note { margin-top: -0.4rem; font-size: 0.8125rem }
-.handover [aria-live]:empty { display: none }
-
 main > [role=tabpanel] { margin: 0; padding: 0 }
 
-.screen { display: grid; grid-template-columns: minmax(0, 1fr); gap: 1rem; max-width: 78rem; margin-inline: auto }
-.side-by-side { display: grid; grid-template-columns: repeat(auto-fit, minmax(min(26rem, 100%), 1fr)); gap: 1rem }
-.panel { padding: 1rem 1.25rem; border: 1px solid var(--border); border-radius: var(--radius); background: var(--card) }
-.panel > header { display: flex; flex-wrap: wrap; align-items: baseline; justify-content: space-between; gap: 0.25rem 1rem; margin-bottom: 0.75rem }
+.alert { margin: 0 }
+.badge { padding-block: 0.05rem; font-size: 0.75rem }
+.small-print { margin: 0; font-size: 0.8125rem }
+
+/* Every screen but the board is a column of panels. */
+.screen {
+  display: grid;
+  grid-template-columns: minmax(0, 1fr);
+  gap: 1rem;
+  max-width: 78rem;
+  margin-inline: auto;
+}
+.side-by-side {
+  display: grid;
+  grid-template-columns: repeat(auto-fit, minmax(min(26rem, 100%), 1fr));
+  gap: 1rem;
+}
+.panel {
+  padding: 1rem 1.25rem;
+  border: 1px solid var(--border);
+  border-radius: var(--radius);
+  background: var(--card);
+}
+.panel > header {
+  display: flex;
+  flex-wrap: wrap;
+  align-items: baseline;
+  justify-content: space-between;
+  gap: 0.25rem 1rem;
+  margin-bottom: 0.75rem;
+}
 .panel > header h2 { margin: 0; font-size: 1.0625rem }
 .panel > header h2 small { color: var(--muted-foreground); font-size: 0.875rem; font-weight: 400 }
 .panel > header p { margin: 0; font-size: 0.875rem }
 .panel > header p:not(.danger) { color: var(--muted-foreground) }
-.small-print { margin: 0; font-size: 0.8125rem }
+
 .settings { max-width: none }
 .settings > header { margin: 0 }
 .welcome { width: 100%; max-width: 34rem; margin: 2rem auto }
 .welcome :is(h2, p) { margin: 0 }
 
+/* These fields share a row, and wrap on a phone. */
+.fields {
+  display: grid;
+  grid-template-columns: repeat(auto-fill, minmax(8.5rem, 1fr));
+  align-items: end;
+  gap: 0.75rem;
+}
+.fields :is(input, select) { width: 100%; min-width: 0 }
+
+/* The handover form is drawn by several files. */
+dialog:is(.handover, .details) { width: min(34rem, 100vw - 1.5rem); max-width: none }
+.handover .segmented { display: flex }
+.handover .segmented button { flex: 1; padding-inline: 0.25rem; font-size: 0.875rem }
+.handover .reading { grid-template-columns: minmax(7.5rem, 1fr) minmax(5rem, 1fr) minmax(0, 1fr) }
+.handover legend { font-weight: 600 }
+.handover .run-note { max-width: none; margin-top: -0.4rem; font-size: 0.8125rem }
+.handover [aria-live]:empty { display: none }
+
 @media (max-width: 34rem) {
-  main { padding-inline: 0.75rem }
-  .panel { padding-inline: 0.75rem }
+  main, .panel { padding-inline: 0.75rem }
 }

@@ -8,7 +8,7 @@ test "a real shift goes by the real clock, and its reading has to be typed" {
   expect cards(tab, "ready") == ["B-01", "B-02", "B-03"]
   tab.click("Do: Put B-01 in S-1")
   tab.click("Record handover")
-  expect notes(tab, "B-01") == ["S-1 · Main floor", "Lasts until its return at 14:00"]
+  expect notes(tab, "B-01") == ["S-1 · Main floor", "Lasts until 14:00"]
 
   // With no runs to go by, it's taken to drain 8% an hour.
   wait(30m + 10s)
@@ -21,7 +21,7 @@ test "a real shift goes by the real clock, and its reading has to be typed" {
 
   // That was 20% an hour, at which the 80% above its reserve would last four hours at best.
   move(tab, "B-01", "Ready")
-  expect notes(tab, "B-01")[0].starts_with("Short of a shift: 3 h")
+  expect notes(tab, "B-01")[0].starts_with("Lasts only 3 h")
   expect notes(tab, "B-02")[0] == "Runtime not known"
 }
 
@@ -36,7 +36,7 @@ test "a battery that would fall short with no spare can only go out for as long 
   expect tab.is_disabled("Record handover")
   tab.click("Lend it only until 10:00")
   tab.click("Record handover")
-  expect notes(tab, "B-01")[1] == "Lasts until its return at 10:00"
+  expect notes(tab, "B-01")[1] == "Lasts until 10:00"
   expect tab.texts(css(".summary small"))[0] == "0 of 1 scanner covered, with no swaps"
 }
 
@@ -82,5 +82,5 @@ test "a battery with charge to spare stays in its scanner for the next shift" {
   tab.click("Do: Read B-01, and leave it in S-1")
   tab.type("B-01's charge (%)", "100")
   tab.click("Record handover")
-  expect notes(tab, "B-01")[1] == "Lasts until its return at 14:00"
+  expect notes(tab, "B-01")[1] == "Lasts until 14:00"
 }

@@ -1,4 +1,9 @@
-.board-screen { display: grid; grid-template-columns: 17rem minmax(0, 1fr); align-items: start; gap: 1.25rem }
+.board-screen {
+  display: grid;
+  grid-template-columns: 17rem minmax(0, 1fr);
+  align-items: start;
+  gap: 1.25rem;
+}
 .board { display: grid; grid-template-columns: repeat(4, minmax(0, 1fr)); gap: 0.75rem }
 
 .sidebar { display: grid; gap: 1rem 2rem }
@@ -20,19 +25,39 @@ section:last-child { flex: 1 }
 .stack-in_use { --tint: var(--working) }
 .stack-suspect { --tint: var(--bad) }
 
-h2 { display: flex; align-items: center; gap: 0.45rem; margin: 0.15rem 0.25rem 0.6rem; font-size: 0.9375rem }
+h2 {
+  display: flex;
+  align-items: center;
+  gap: 0.45rem;
+  margin: 0.15rem 0.25rem 0.6rem;
+  font-size: 0.9375rem;
+}
 h2 :global(svg) { color: var(--tint) }
-.count { margin-inline-start: auto; color: var(--muted-foreground); font-size: 0.8125rem; font-weight: 500 }
+.count {
+  margin-inline-start: auto;
+  color: var(--muted-foreground);
+  font-size: 0.8125rem;
+  font-weight: 500;
+}
 .hint { margin: 0.25rem; color: var(--muted-foreground); font-size: 0.8125rem }
 
-section :global(ul) { flex: 1; min-height: 2.5rem; display: flex; flex-direction: column; gap: 0.4rem; margin: 0; padding: 0; list-style: none }
+section :global(ul) {
+  flex: 1;
+  min-height: 2.5rem;
+  display: flex;
+  flex-direction: column;
+  gap: 0.4rem;
+  margin: 0;
+  padding: 0;
+  list-style: none;
+}
 section :global(li) {
   gap: 0.1rem;
   padding: 0.45rem 0.5rem 0.45rem 0;
   border: 1px solid var(--border);
   border-inline-start: 3px solid var(--tint);
   border-radius: 0.45rem;
-  background: var(--card);
+  background: light-dark(var(--card), #282e36);
 }
 
 @media (max-width: 76rem) {

@@ -36,7 +36,7 @@ test "the cards say what will happen to each battery" {
 
   // B-04 truly drains 17% an hour in S-3, so it would reach the reserve at about 11:15.
   expect notes(tab, "B-04") == ["S-3 · Loading dock", "Swap for B-15 at 11:05"]
-  expect notes(tab, "B-15") == ["Short of a shift: 7 h 50", "For S-3 at 11:05"]
+  expect notes(tab, "B-15") == ["Lasts only 7 h 50", "For S-3 at 11:05"]
   expect notes(tab, "B-02")[0] == "Lasts a shift: 11 h 20"
   expect tab.texts(css("article .badge")) == ["Worn", "Worn", "Unsure", "Worn"]
 }

@@ -64,9 +64,7 @@ fn loan_note(loan: Loan) -> Note {
     return Note { text, tone: :caution }
   }
 
-  if relay.is_complete() {
-    return Note { text: "Lasts until its return {words.due(loan.until)}" }
-  }
+  if relay.is_complete() { return Note { text: "Lasts until {words.when(loan.until)}" } }
 
   Note { text: "Runs low {words.due(relay.reach())}, with no spare", tone: :alarm }
 }
@@ -97,7 +95,7 @@ fn runtime_note(id: BatteryId) -> Note {
   minutes = forecast.runtime(desk.site.batteries[id].charge, drain, settings.reserve)
   length = words.duration(minutes - minutes % 10)
   if minutes >= settings.rota.hours * hour { return Note { text: "Lasts a shift: {length}" } }
-  Note { text: "Short of a shift: {length}", tone: :caution }
+  Note { text: "Lasts only {length}", tone: :caution }
 }
 
 fn next_job(id: BatteryId) -> List<Note> {

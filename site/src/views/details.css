@@ -1,4 +1,10 @@
-.part-name { color: inherit; font: inherit; text-align: start; text-decoration: none; white-space: inherit }
+.part-name {
+  color: inherit;
+  font: inherit;
+  text-align: start;
+  text-decoration: none;
+  white-space: inherit;
+}
 .part-name:hover { text-decoration: underline }
 
 h2, p { margin: 0 }
@@ -6,7 +12,13 @@ h2, p { margin: 0 }
 .key i { display: inline-block; margin-inline-end: 0.35rem }
 
 ul { margin: 0; padding: 0; list-style: none; font-size: 0.8125rem }
-li { display: grid; grid-template-columns: minmax(0, 9rem) minmax(3rem, 1fr) 7rem; align-items: center; gap: 0.6rem; min-height: 1.6rem }
+li {
+  display: grid;
+  grid-template-columns: minmax(0, 9rem) minmax(3rem, 1fr) 7rem;
+  align-items: center;
+  gap: 0.6rem;
+  min-height: 1.6rem;
+}
 .number { text-align: end }
 
 .line { position: relative; height: 1px; background: var(--border) }

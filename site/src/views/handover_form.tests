@@ -50,7 +50,7 @@ test "handing a battery to a scanner that has one takes the other back" {
   tab.type("B-05's charge (%)", "71")
   expect alerts(tab) == ["It should last until 14:00."]
   tab.click("Record handover")
-  expect notes(tab, "B-02") == ["S-2 · Mezzanine", "Lasts until its return at 14:00"]
+  expect notes(tab, "B-02") == ["S-2 · Mezzanine", "Lasts until 14:00"]
   expect cards(tab, "waiting") == ["B-05", "B-06", "B-19"]
   expect tab.texts(css("article[aria-label='B-05'] .gauge")) == ["71%"]
 }

@@ -2,7 +2,13 @@
 table { width: auto; border-collapse: separate; border-spacing: 3px; font-size: 0.8125rem }
 tr, th, td { border: 0; background: none }
 th { padding: 0.1rem 0.2rem; text-align: center; white-space: nowrap }
-th[scope=row] { position: sticky; left: 0; padding-inline-end: 0.5rem; background: var(--card); text-align: start }
+th[scope=row] {
+  position: sticky;
+  left: 0;
+  padding-inline-end: 0.5rem;
+  background: var(--card);
+  text-align: start;
+}
 
 tbody td {
   width: 3.6rem;

@@ -26,7 +26,7 @@ pub fn first_draft(id: BatteryId) -> Draft {
 pub view ReadingFields(id: BatteryId, edit entered: Draft, is_first: Bool = false) {
   battery = desk.site.batteries.get(id) else return
 
-  <div class="fields">
+  <div class="fields reading">
     <label>
       "{battery.name}'s charge (%)"
       <input inputmode="numeric" required autofocus={is_first} value={edit @entered.charge}/>

@@ -26,7 +26,13 @@
   border-right: 1px solid var(--border);
   background: linear-gradient(to right, var(--border) 1px, transparent 1px) 0 / calc(100% / var(--steps));
 }
-.past { position: absolute; inset: 0 auto 0 0; border-right: 2px solid var(--foreground); background: var(--well); opacity: 0.75 }
+.past {
+  position: absolute;
+  inset: 0 auto 0 0;
+  border-right: 2px solid var(--foreground);
+  background: var(--well);
+  opacity: 0.75;
+}
 
 .bar {
   position: absolute;
@@ -36,8 +42,21 @@
   border-radius: 0.3rem;
   background: color-mix(in oklab, var(--tint) 7%, var(--card));
 }
-.bar svg { position: absolute; inset: 0; width: 100%; height: 100%; fill: var(--tint); opacity: 0.3 }
-.bar span { position: absolute; inset: auto auto 0.05rem 0.3rem; font-size: 0.75rem; font-weight: 600; white-space: nowrap }
+.bar svg {
+  position: absolute;
+  inset: 0;
+  width: 100%;
+  height: 100%;
+  fill: var(--tint);
+  opacity: 0.3;
+}
+.bar span {
+  position: absolute;
+  inset: auto auto 0.05rem 0.3rem;
+  font-size: 0.75rem;
+  font-weight: 600;
+  white-space: nowrap;
+}
 .bar-first { --tint: var(--working) }
 .bar-relief { --tint: var(--caution) }
 .bar-charging { --tint: var(--charging) }

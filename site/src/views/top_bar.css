@@ -21,7 +21,7 @@ h1 :global(svg) { width: 1.5rem; height: 1.5rem; color: var(--primary-text) }
 }
 @media (max-width: 34rem) {
   h1 { flex: 1; margin-bottom: 0.25rem }
-  .segmented { order: 1; display: flex; width: 100% }
+  .segmented { order: 1; display: flex; width: 100%; margin-bottom: 0.35rem }
   .segmented button { flex: 1 }
   .top-bar :global([role=tablist]) { order: 2; justify-content: space-between }
 }
