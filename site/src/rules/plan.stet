@@ -38,6 +38,7 @@ pub fn Relay.is_complete(self) -> Bool { @reach() == @job.until }
 // A battery that's already low gets a leg of no length, so its swap is due at once.
 pub fn Relay.extend(edit self, offer: Offer) {
   claim @reach() == offer.runs_low.clamp(old @reach(), @job.until)
+  claim @legs.last()?.runs_low == max(offer.runs_low, old @reach())
 
   from = @reach()
   runs_low = max(from, offer.runs_low)

@@ -124,9 +124,18 @@ pub fn Warehouse.move(edit self, id: BatteryId, to: Place, reading: Reading) {
     @batteries[id] == Battery { ..before, place: to, charge: reading.charge, since: reading.at }
   }
 
-  // A charger is refused only when there's no room, or when the reading can't be right.
+  // A battery at the desk is refused a charger only when there's no room.
   claim if to is :charging and before.place is not :in_use(_) {
     succeeds == (before.place is :charging or old @free_slots() > 0)
+  }
+
+  // Any other move is refused only for a gain in charge, or a scanner that's taken or unknown.
+  claim if to is not (:charging | :in_use(_)) and reading.charge <= before.charge { succeeds }
+  claim if to is :in_use(loan) and before.place is not :in_use(_) {
+    succeeds
+      == (loan.scanner < @scanners.size
+        and loan.area < @areas.size
+        and not (old @batteries).any(it => it.is_in(loan.scanner)))
   }
 
   battery = copy @batteries[id]
