@@ -84,3 +84,27 @@ test "a battery with charge to spare stays in its scanner for the next shift" {
   tab.click("Record handover")
   expect notes(tab, "B-01")[1] == "Lasts until 14:00"
 }
+
+test "setting aside the only spare comes with a warning, and then an alarm on the card" {
+  tab = own_warehouse(2, 1)
+  tab.click("Do: Put B-01 in S-1")
+  tab.type("B-01's charge (%)", "55")
+  tab.click("Record handover")
+  expect notes(tab, "B-01")[1] == "Swap for B-02 at 10:00"
+
+  tab.click("Hand over B-02")
+  tab.click(css("dialog .segmented button", text: "Suspect"))
+  expect alerts(tab) == ["This would leave S-1 to run low with no spare."]
+  tab.click("Record handover")
+  expect notes(tab, "B-01")[1] == "Runs low at 10:00, with no spare"
+  expect tab.texts(css("aside li > span")) == ["Take B-01 back from S-1"]
+}
+
+test "an area that's marked cold gets a swap before anything has been measured" {
+  tab = own_warehouse(4, 1)
+  expect tab.texts(css(".summary small"))[0] == "1 of 1 scanner covered, with no swaps"
+  tab.click("Setup")
+  tab.click("Main floor is cold")
+  tab.click("Board")
+  expect tab.texts(css(".summary small"))[0] == "1 of 1 scanner covered, with 1 swap"
+}

@@ -74,7 +74,7 @@ pub fn Chargers.new(count: Size, seated: [Request], settings: Settings, now: Now
 }
 
 // Whenever a slot comes free, it goes to the waiting battery that will be full soonest, among those
-// of the highest priority. That has the most batteries ready by any given time.
+// of the highest priority. That keeps full batteries coming as fast as it can.
 pub fn Chargers.book_all(edit self, take requests: List<Request>) -> ignorable List<Booking> {
   claim @slots.size == old @slots.size
 

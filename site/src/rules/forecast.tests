@@ -22,5 +22,5 @@ test "a charge is estimated from where the battery has been since it was read" {
 test "a swap is planned for a round time, somewhat before the likeliest one" {
   model = Model(List.filled(12, run(0, 0, 0, 10)), stocked(1, 1).areas)
   at = runs_low(model, Setup { battery: 0, scanner: 0, area: 0 }, 100, 3, 10)
-  expect at % 5 == 0 and 480 < at < 3 + 540
+  expect at % 5 == 0 and 480 < at <= 3 + 540 - 20
 }

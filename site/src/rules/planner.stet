@@ -79,8 +79,8 @@ fn Planner.cover_loans(edit self, now: Minute) {
   for relay in relays.sorted_by(it => it.reach()) { @commit(@with_swaps(relay)) }
 }
 
-// The strongest batteries go to the hardest jobs that they can finish alone, which leaves the
-// fewest swaps. The other jobs share what's left, easiest first, which leaves the fewest gaps.
+// The strongest batteries go to the hardest jobs that they can finish alone, to keep swaps few.
+// The other jobs share what's left, easiest first, to keep gaps few.
 fn Planner.cover_shift(edit self, open: [Job]) {
   var ordinary = List<Job>(), needing_swaps = List<Job>()
   for job in open {

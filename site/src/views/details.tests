@@ -1,5 +1,5 @@
 import test_tabs { css, open_tab }
-import ./page { cards }
+import ./page { across, cards }
 
 with test_tabs
 
@@ -23,4 +23,12 @@ test "half of a pair isn't singled out" {
   expect tab.texts(css(".finding"))
     == ["It has never been apart from S-6, so they share one verdict."]
   expect tab.is_visible("Expected without B-09 and S-6") and not tab.is_visible("Move to Suspect")
+}
+
+test "a run's two dots are as far along as its two drains" {
+  tab = open_tab("/")
+  tab.click("About B-04")
+  line = "dialog li:first-child .line"
+  ratio = across(tab, "{line} .actual", line) / across(tab, "{line} .otherwise", line)
+  expect (ratio - 11.9 / 7.5).abs() < 0.03
 }

@@ -1,4 +1,5 @@
 import test_tabs { BrowserTab, css, open_tab }
+import ./page { notes }
 
 with test_tabs
 
@@ -47,4 +48,23 @@ test "a suggested swap goes into the next shift's plan, and can be taken off it"
   tab.click("Diagnosis")
   tab.click("Take off the plan: S-8 or Chiller?")
   expect tab.count(css(".question .status")) == 0
+}
+
+test "a fault's bar is as long as its extra drain" {
+  tab = open_tab("/")
+  tab.click("Diagnosis")
+  track = "section[aria-label='Scanners'] li:first-child .track"
+  share = tab.bounding_box(css("{track} span")).width / tab.bounding_box(css(track)).width
+  expect (share - 0.38).abs() < 0.01
+}
+
+test "a chore for a trial says where to send the scanner" {
+  tab = open_tab("/")
+  tab.click("Diagnosis")
+  tab.click("Add to the plan: S-8 or Chiller?")
+  for _ in 0..5 { tab.click("Skip an hour") }
+  tab.click("Board")
+  tab.click("Do: Swap B-14 for B-07 in S-8, and send it to Dry goods")
+  tab.click("Record handover")
+  expect notes(tab, "B-07")[0] == "S-8 · Dry goods"
 }

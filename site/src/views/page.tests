@@ -35,3 +35,9 @@ pub fn own_warehouse(
   tab.click("Create the board")
   tab
 }
+
+// How far across a box the middle of something is, from 0 to 1.
+pub fn across(tab: BrowserTab, thing: Str, box: Str) -> F64 {
+  (inner, outer) = (tab.bounding_box(css(thing)), tab.bounding_box(css(box)))
+  (inner.x + inner.width / 2.0 - outer.x) / outer.width
+}

@@ -45,6 +45,10 @@ test "the chargers have a row for each slot, starting with the batteries that ar
   rows = tab.texts(css("section[aria-label='Chargers'] .outcome"))
   expect rows.map(row => row.first_bytes(10))
     == ["B-03, B-06", "B-11, B-19", "B-16, B-20", "B-17, B-04"]
+
+  // B-19 gets the slot that B-11 leaves, and its missing 84% takes 152 minutes.
+  bar = css(".bar-charging[data-tip^='B-19, 10:20']")
+  expect tab.attribute(bar, "data-tip") == "B-19, 10:20 to 12:52, from 16% to about 100%"
 }
 
 test "with no spares, the plan shows its gaps and assigns nothing that falls short" {
