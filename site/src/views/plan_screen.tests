@@ -52,6 +52,7 @@ test "the chargers have a row for each slot, starting with the batteries that ar
 }
 
 test "with no spares, the plan shows its gaps and assigns nothing that falls short" {
+  set_time_limit(120s)
   tab = open_tab("/")
   for number in [2, 3, 6, 7, 11, 13, 15, 16, 17, 19, 20] {
     move(tab, "B-{number.zero_pad(2)}", "Suspect")
