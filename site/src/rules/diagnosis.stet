@@ -67,3 +67,20 @@ pub proof fn a_pair_gets_one_verdict(
     verdicts.never_blamed_separately(diagnosis.runs, diagnosis.opinion, battery, scanner)
   }
 }
+
+// Nor do the predictions, which the plan and the trials go by, put the drain on one half.
+pub proof fn a_pair_gets_one_forecast(
+  history: [Run],
+  areas: [Area],
+  battery: BatteryId,
+  scanner: ScannerId,
+) {
+  require verdicts.only_used_together(history, battery, scanner)
+  claim if Diagnosis(history, areas) returns diagnosis {
+    diagnosis.model.treats_alike(:battery(battery), :scanner(scanner))
+  }
+
+  if Diagnosis(history, areas) returns diagnosis {
+    model.a_pair_is_predicted_alike(diagnosis.runs, areas, battery, scanner)
+  }
+}

@@ -51,6 +51,28 @@ test "a fast pair is one question, and each is planned for as if it were at faul
   }
 }
 
+// The search finds that batteries 1 and 2 could stand in for the dock, and stops before it tries
+// scanner 1 in battery 2's place.
+test "a pair is planned for alike, even if the search only thought of one half" {
+  dry_areas = [Area { name: "Dry" }, Area { name: "Dock" }]
+  model = Diagnosis([run(0, 0, 0, 8), run(1, 0, 1, 15), run(2, 1, 1, 15)], dry_areas).model
+  (battery, scanner) = each((2, 0), (0, 1))
+  drain = model.drain([:battery(battery), :scanner(scanner), :area(0)])
+  expect is_about(drain.likely.low, 8.3) and is_about(drain.likely.high, 14.1)
+  expect drain.cautious > 15.0
+  expect model.factor(:battery(2)) == model.factor(:scanner(1))
+
+  // Together, they drain as they were seen to, so the fault isn't counted twice.
+  together = model.drain([:battery(2), :scanner(1), :area(1)]).likely
+  expect is_about(together.low, 14.7) and is_about(together.high, 14.7)
+}
+
+test "halves of two fast pairs could be both at fault, or neither" {
+  diagnosis = diagnose(locked_pair + List.filled(3, run(8, 8, 0, 12)))
+  drain = diagnosis.model.drain([:battery(9), :scanner(8), :area(0)])
+  expect is_about(drain.likely.low, 8.3) and is_about(drain.likely.high, 17.5)
+}
+
 test "a swap settles the pair, either way" {
   expect diagnose(locked_pair + [run(9, 0, 0, 12), run(0, 9, 0, 8)]).blamed() == [:battery(9)]
   expect diagnose(locked_pair + [run(9, 0, 0, 8), run(0, 9, 0, 12)]).blamed() == [:scanner(9)]

@@ -2,7 +2,7 @@
 import ./belief { Belief, Bell, Measurement }
 import ./evidence
 import ./explanations { Explanation, Puzzle }
-import ./parts { Area, Part, Run, Setup }
+import ./parts { Area, BatteryId, Part, Run, ScannerId, Setup }
 import ./verdicts { Opinion }
 
 // Until there are runs to go by, a full battery is taken to have just enough for eight hours.
@@ -37,16 +37,21 @@ pub data Drain { likely: Spread, cautious: F64 }
 
 pub type Model {
   terms: Map<Part, Size>,
+  // The search may put a pair's drain on either half, by chance. So a part's drain is looked for
+  // under each of these, and the two halves have the same ones.
+  stand_ins: Map<Part, List<Part>>,
   areas: List<Area>,
   explanations: List<Explanation>,
   scatter: F64,
 }
 
 pub fn Model.new(runs: [Run], areas: [Area]) -> Model {
-  var terms = Map<Part, Size>()
-  for part in runs.flat_map(run => run.setup.parts()) {
-    if not terms.has(part) { terms[part] = terms.size + 1 }
+  claim every part, found in result.stand_ins { found == verdicts.stand_ins(runs, part) }
+  claim every part: Part {
+    result.stand_ins.has(part) == runs.any(run => run.setup.has(part))
   }
+
+  terms = number_parts(runs)
 
   guessed = runs.map(run => measure(run, terms))
   scale = noise_scale(guessed, terms.size)
@@ -62,10 +67,25 @@ pub fn Model.new(runs: [Run], areas: [Area]) -> Model {
 
   Model {
     terms,
+    stand_ins: Map.of(terms.keys(), part => (part, verdicts.stand_ins(runs, part))),
     areas: copy areas,
     explanations: explanations.plausible(puzzle),
     scatter: first_scatter * scale,
   }
+}
+
+// Each part that has a run gets a term. Term 0 is the usual drain.
+fn number_parts(runs: [Run]) -> Map<Part, Size> {
+  claim every part: Part { result.has(part) == runs.any(run => run.setup.has(part)) }
+
+  var terms = Map<Part, Size>()
+  for run in runs {
+    for part in run.setup.parts() {
+      if not terms.has(part) { terms[part] = terms.size + 1 }
+    }
+  }
+
+  terms
 }
 
 fn is_cold(part: Part, areas: [Area]) -> Bool { part is :area(id) and areas[id].is_cold }
@@ -108,19 +128,32 @@ pub fn Model.opinion(self) -> Opinion {
   Opinion { doubted, convicted }
 }
 
+// All that a prediction knows of a part: whose drain could be its own, or else what to guess.
+type Trace = fitted(List<Part>) | guessed(is_cold: Bool)
+
+fn Model.trace(self, part: Part) -> Trace {
+  stand_ins = @stand_ins.get(part) else return :guessed(is_cold(part, @areas))
+  :fitted(stand_ins)
+}
+
 // The drain with these parts. Any kind that's left out is taken to be ordinary.
-pub fn Model.drain(self, parts: [Part]) -> Drain {
-  var terms: List<Size> = [0], unmeasured = Bell { mean: 0.0, variance: @scatter }
-  for part in parts {
-    if @terms.get(part) is some(term) {
-      terms.push(term)
-    } else {
-      guess = if is_cold(part, @areas) { explanations.unusual } else { untried_part }
-      unmeasured = unmeasured.plus(guess)
+pub fn Model.drain(self, parts: [Part]) -> Drain { @drain_from(parts.map(part => @trace(part))) }
+
+fn Model.drain_from(self, traces: [Trace]) -> Drain {
+  var sums: List<List<Size>> = [[0]], unmeasured = Bell { mean: 0.0, variance: @scatter }
+  for trace in traces {
+    match trace {
+      // If both halves of a pair are here, they can't both take the same term.
+      :fitted(stand_ins) => {
+        terms = stand_ins.map(it => @terms[it])
+        sums = sums.flat_map(sum => terms.filter(it => not sum.has(it)).map(it => sum + [it]))
+      }
+      :guessed(is_cold) =>
+        unmeasured = unmeasured.plus(if is_cold { explanations.unusual } else { untried_part })
     }
   }
 
-  bells = @explanations.map(it => it.belief.sum(terms).plus(unmeasured))
+  bells = sums.flat_map(sum => @explanations.map(it => it.belief.sum(sum).plus(unmeasured)))
   Drain {
     likely: spread_of(bells.map(bell => bell.mean)),
     cautious: spread_of(bells.map(bell => bell.mean + caution * bell.variance.sqrt())).high,
@@ -130,9 +163,10 @@ pub fn Model.drain(self, parts: [Part]) -> Drain {
 pub fn Model.usual_drain(self) -> F64 { @drain([]).likely.middle() }
 
 // What the part multiplies a drain by, or none if it has no runs.
-pub fn Model.factor(self, part: Part) -> Spread? {
-  term = try @terms.get(part)
-  spread_of(@explanations.map(it => it.belief.term(term).mean))
+pub fn Model.factor(self, part: Part) -> Spread? { @factor_from(try @stand_ins.get(part)) }
+
+fn Model.factor_from(self, stand_ins: [Part]) -> Spread {
+  spread_of(stand_ins.flat_map(part => @explanations.map(it => it.belief.term(@terms[part]).mean)))
 }
 
 fn spread_of(logarithms: [F64]) -> Spread {
@@ -142,3 +176,76 @@ fn spread_of(logarithms: [F64]) -> Spread {
 }
 
 pub fn Spread.middle(self) -> F64 { (@low * @high).sqrt() }
+
+// Whether the two are given the same factor, and either can take the other's place in any
+// prediction without changing it.
+pub spec fn Model.treats_alike(self, a: Part, b: Part) -> Bool {
+  (if @factor(a) returns first {
+    if @factor(b) returns second { identical(first, second) }
+  })
+    and every with_a: List<Part> {
+      every with_b: List<Part> {
+        if is_exchange(with_a, with_b, a, b) { @predicts_alike(with_a, with_b) }
+      }
+    }
+}
+
+// Whether the lists differ only where the first has `a` and the second has `b`.
+spec fn is_exchange(first: [Part], second: [Part], a: Part, b: Part) -> Bool {
+  first.size == second.size
+    and every i, part in first { second[i] == part or (part == a and second[i] == b) }
+}
+
+spec fn Model.predicts_alike(self, some_parts: [Part], others: [Part]) -> Bool {
+  if @drain(some_parts) returns first {
+    if @drain(others) returns second { identical(first, second) }
+  }
+}
+
+pub proof fn a_pair_is_predicted_alike(
+  runs: [Run],
+  areas: [Area],
+  battery: BatteryId,
+  scanner: ScannerId,
+) {
+  require verdicts.only_used_together(runs, battery, scanner)
+  claim if Model(runs, areas) returns model {
+    model.treats_alike(:battery(battery), :scanner(scanner))
+  }
+
+  if Model(runs, areas) returns model {
+    prove verdicts.stand_ins(runs, :battery(battery)) == verdicts.stand_ins(runs, :scanner(scanner))
+      or not runs.any(run => run.setup.battery == battery)
+    prove model.stand_ins.has(:battery(battery)) == model.stand_ins.has(:scanner(scanner))
+    prove model.stand_ins.get(:battery(battery)) == model.stand_ins.get(:scanner(scanner))
+    same_stand_ins_are_treated_alike(model, battery, scanner)
+  }
+}
+
+proof fn same_stand_ins_are_treated_alike(model: Model, battery: BatteryId, scanner: ScannerId) {
+  require model.stand_ins.get(:battery(battery)) == model.stand_ins.get(:scanner(scanner))
+  claim model.treats_alike(:battery(battery), :scanner(scanner))
+
+  prove every with_a: List<Part> {
+    every with_b: List<Part> {
+      if is_exchange(with_a, with_b, :battery(battery), :scanner(scanner)) {
+        model.predicts_alike(with_a, with_b)
+      }
+    }
+  } by {
+    exchange_is_predicted_alike(model, with_a, with_b, battery, scanner)
+  }
+}
+
+proof fn exchange_is_predicted_alike(
+  model: Model,
+  with_a: [Part],
+  with_b: [Part],
+  battery: BatteryId,
+  scanner: ScannerId,
+) {
+  require model.stand_ins.get(:battery(battery)) == model.stand_ins.get(:scanner(scanner))
+  claim if is_exchange(with_a, with_b, :battery(battery), :scanner(scanner)) {
+    model.predicts_alike(with_a, with_b)
+  }
+}

@@ -22,6 +22,17 @@ pub fn twins(runs: [Run], part: Part) -> List<Part> {
   first.setup.parts().filter(other => other != part and are_tied(runs, part, other))
 }
 
+// The parts whose drain could be this one's. That's both halves, if it's half of a pair.
+pub fn stand_ins(runs: [Run], part: Part) -> List<Part> {
+  first = runs.first_where(run => run.setup.has(part)) else return [part]
+  (battery, scanner) = (Part.battery(first.setup.battery), Part.scanner(first.setup.scanner))
+  if part is not :area(_) and are_tied(runs, battery, scanner) {
+    [battery, scanner]
+  } else {
+    [part]
+  }
+}
+
 pub fn judge(runs: [Run], opinion: Opinion, part: Part) -> Verdict {
   spec times_used = runs.count(run => run.setup.has(part))
   claim (result == :untested) == (times_used == 0)

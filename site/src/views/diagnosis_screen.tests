@@ -1,5 +1,8 @@
 import test_tabs { BrowserTab, css, open_tab }
-import ./page { notes }
+import ../rules/fixtures { in_scanner }
+import ../rules/starter
+import ../rules/warehouse { Reading }
+import ./page { notes, plant }
 
 with test_tabs
 
@@ -48,6 +51,28 @@ test "a suggested swap goes into the next shift's plan, and can be taken off it"
   tab.click("Diagnosis")
   tab.click("Take off the plan: S-8 or Chiller?")
   expect tab.count(css(".question .status")) == 0
+}
+
+test "either half of a pair is expected to show the pair's drain if it's at fault" {
+  var site = starter.numbered(4, 3, 2, 0)
+  site.rename(:area(0), "Dry")
+  site.add_area("Dock")
+  for battery, (scanner, area, charge) in [(0, 0, 60), (0, 1, 25), (1, 1, 25)] {
+    site.move(battery, in_scanner(scanner, area: area), Reading { charge: 100, at: 0 })
+    site.move(battery, :ready, Reading { charge, at: 300, minutes_used: 300 })
+  }
+
+  tab = open_tab("/")
+  plant(tab, site)
+  tab.click("My warehouse")
+  tab.click("Diagnosis")
+
+  // The pair drained 15% an hour, and the usual is about 8%. The two trials have different
+  // partners.
+  expect tab.texts(css(".question li > .muted"))[1..] == [
+    "Expect about 14.1% an hour if B-03 is at fault, and 8.4% an hour if not.",
+    "Expect about 13.8% an hour if S-2 is at fault, and 8.3% an hour if not.",
+  ]
 }
 
 test "a fault's bar is as long as its extra drain" {

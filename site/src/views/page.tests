@@ -1,5 +1,7 @@
 // Helpers for the page tests.
+import json
 import test_tabs { BrowserTab, css, open_blank_tab }
+import ../rules/warehouse { Warehouse }
 
 // The names on the cards in a column, which is named as in `Column`.
 pub fn cards(tab: BrowserTab, column: Str) -> List<Text> { tab.texts(css(".stack-{column} h3")) }
@@ -34,6 +36,11 @@ pub fn own_warehouse(
   tab.type("Charger slots", "{slots}")
   tab.click("Create the board")
   tab
+}
+
+// Puts this in the place of "My warehouse", as another tab would, but without telling this one.
+pub fn plant(tab: BrowserTab, site: Warehouse) {
+  tab.store(:local, "warehouse", `{"site":` + json.encode(site) + "}")
 }
 
 // How far across a box the middle of something is, from 0 to 1.
