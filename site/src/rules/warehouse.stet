@@ -113,6 +113,41 @@ pub fn Warehouse.loan_to(self, scanner: ScannerId) -> Loan? {
 // and can be less than the time that it was out, as when it died early.
 pub data Reading { charge: Percent, at: Stamp, minutes_used: Stamp = 0 }
 
+// A move is refused only for a gain in charge, full chargers, or a scanner that's taken or unknown.
+pub spec fn Warehouse.can_move(self, id: BatteryId, to: Place, reading: Reading) -> Bool {
+  require id < @batteries.size
+
+  battery = @batteries[id]
+  has_room = match to {
+    :charging =>
+      battery.place is :charging or @batteries.count(it => it.place is :charging) < @slots
+    :in_use(loan) => loan.scanner < @scanners.size
+      and loan.area < @areas.size
+      and every other, it in @batteries { other == id or not it.is_in(loan.scanner) }
+    else => true
+  }
+
+  has_room and (battery.place is not :in_use(_) or reading.charge <= battery.charge)
+}
+
+// The run that ends with this reading.
+pub spec fn run_of(id: BatteryId, battery: Battery, loan: Loan, reading: Reading) -> Run {
+  Run {
+    setup: Setup { battery: id, scanner: loan.scanner, area: loan.area },
+    charge_out: battery.charge,
+    charge_back: reading.charge,
+    minutes: reading.minutes_used,
+    ended: reading.at,
+  }
+}
+
+pub spec fn Warehouse.is_equipped_like(self, other: Warehouse) -> Bool {
+  @scanners == other.scanners
+    and @areas == other.areas
+    and @slots == other.slots
+    and @settings == other.settings
+}
+
 // Moves one battery. If it's leaving a scanner, that run goes into the history.
 pub fn Warehouse.move(edit self, id: BatteryId, to: Place, reading: Reading) {
   require id < @batteries.size
@@ -124,19 +159,17 @@ pub fn Warehouse.move(edit self, id: BatteryId, to: Place, reading: Reading) {
     @batteries[id] == Battery { ..before, place: to, charge: reading.charge, since: reading.at }
   }
 
-  // A battery at the desk is refused a charger only when there's no room.
-  claim if to is :charging and before.place is not :in_use(_) {
-    succeeds == (before.place is :charging or old @free_slots() > 0)
+  claim succeeds == (old self).can_move(id, to, reading)
+
+  // The history gains the run that has just ended, if there is one, and loses only its oldest.
+  claim if succeeds and before.place is :in_use(loan) {
+    @runs
+      == (old @runs)[(if old @runs.size >= max_runs { 1 } else { 0 })..]
+        + [run_of(id, before, loan, reading)]
   }
 
-  // Any other move is refused only for a gain in charge, or a scanner that's taken or unknown.
-  claim if to is not (:charging | :in_use(_)) and reading.charge <= before.charge { succeeds }
-  claim if to is :in_use(loan) and before.place is not :in_use(_) {
-    succeeds
-      == (loan.scanner < @scanners.size
-        and loan.area < @areas.size
-        and not (old @batteries).any(it => it.is_in(loan.scanner)))
-  }
+  claim if before.place is not :in_use(_) { @runs == old @runs }
+  claim @is_equipped_like(old self)
 
   battery = copy @batteries[id]
   if to is :charging and battery.place is not :charging and @free_slots() == 0 {
