@@ -23,6 +23,10 @@ pub type Relay { pub readonly job: Job, pub readonly legs: List<Leg> }
   claim every leg in @legs { leg.from <= leg.until <= min(leg.runs_low, @job.until) }
   claim @legs.is_empty() or @legs[0].from == @job.from
   claim every i in 1..@legs.size { @legs[i].from == @legs[i - 1].until }
+  // A swap is for another battery.
+  claim every later in 0..@legs.size {
+    every earlier in 0..later { @legs[earlier].battery != @legs[later].battery }
+  }
 
 pub fn Relay.new(job: Job) -> Relay {
   require job.from < job.until
@@ -35,8 +39,11 @@ pub fn Relay.reach(self) -> Minute { @legs.last()?.until else @job.from }
 
 pub fn Relay.is_complete(self) -> Bool { @reach() == @job.until }
 
+pub fn Relay.uses(self, battery: BatteryId) -> Bool { @legs.any(leg => leg.battery == battery) }
+
 // A battery that's already low gets a leg of no length, so its swap is due at once.
 pub fn Relay.extend(edit self, offer: Offer) {
+  proved require not @uses(offer.battery)
   claim @reach() == offer.runs_low.clamp(old @reach(), @job.until)
   claim @legs.last()?.runs_low == max(offer.runs_low, old @reach())
 
@@ -47,12 +54,13 @@ pub fn Relay.extend(edit self, offer: Offer) {
 }
 
 // Whether both would need one battery at the same time.
-fn Relay.clashes_with(self, other: Relay) -> Bool {
+spec fn Relay.clashes_with(self, other: Relay) -> Bool {
   @legs.any(
     a => other.legs.any(b => a.battery == b.battery and a.from < b.until and b.from < a.until)
   )
 }
 
+// A battery is never in two scanners at once.
 pub type Plan { pub readonly relays: List<Relay> }
   claim every later in 0..@relays.size {
     every earlier in 0..later { not @relays[earlier].clashes_with(@relays[later]) }
@@ -61,7 +69,7 @@ pub type Plan { pub readonly relays: List<Relay> }
 pub fn Plan.new() -> Plan { Plan { relays: [] } }
 
 pub fn Plan.add(edit self, take relay: Relay) {
-  require not @relays.any(other => other.clashes_with(relay))
+  proved require not @relays.any(other => other.clashes_with(relay))
 
   @relays.push(relay)
 }

@@ -1,9 +1,9 @@
 // The batteries that a plan can still draw on, and the charge that each will have.
-import ./chargers { Chargers, Priority, Request }
+import ./chargers { Booking, Chargers, Priority, Request }
 import ./parts { Battery, BatteryId, ScannerId }
 import ./rota { Now }
 import ./units { Minute, Percent }
-import ./warehouse { Settings, Warehouse }
+import ./warehouse { Warehouse }
 
 // A battery in Ready is topped up if it has less than this.
 const top_up_below = 80
@@ -12,27 +12,66 @@ const top_up_below = 80
 // minutes.
 const turnaround = 15
 
-data Supply {
-  charge: Percent,
-  free_from: Minute,
-  charging_from: Minute? = none,
-  last_in: ScannerId? = none,
-}
+// The charge that a battery is left with, and the time from which it's free to go anywhere.
+pub data Rest { charge: Percent, from: Minute }
+
+data Supply { rest: Rest, charging_from: Minute? = none, last_in: ScannerId? = none }
+
+pub data Return { battery: BatteryId, scanner: ScannerId, rest: Rest }
 
 pub type Stock {
   supplies: Map<BatteryId, Supply>,
+  // The batteries that have been given out, and aren't counted on again until they're taken back.
+  returns: Map<BatteryId, Return> = Map(),
   pub readonly chargers: Chargers,
   priorities: List<Priority>,
-  settings: Settings,
+}
+  claim every id, it in @returns {
+    it.battery == id and not @supplies.has(id) and @chargers.are_done_with(id, it.rest.from)
+  }
+  claim every booking: Booking {
+    if @chargers.has(booking) {
+      @supplies.has(booking.battery) or @returns.has(booking.battery)
+    }
+  }
+
+// It's none for a battery that the stock hasn't been told of.
+pub spec fn Stock.rest_of(self, battery: BatteryId) -> Rest? {
+  if @supplies.get(battery) is some(supply) { supply.rest } else { @returns.get(battery)?.rest }
+}
+
+// The rest of a battery that's at the desk. One that's in a slot was free when it was put there.
+pub spec fn rest_at_desk(battery: Battery, now: Minute) -> Rest? {
+  match battery.place {
+    :waiting | :ready => Rest { charge: battery.charge, from: now }
+    :charging => Rest { charge: battery.charge, from: min(battery.since, now) }
+    else => none
+  }
 }
 
 // It starts with the batteries that are at the desk. `priorities` has one for each battery.
 pub fn Stock.new(site: Warehouse, take priorities: List<Priority>, now: Now) -> Stock {
+  claim result.chargers.slots.size == site.slots and result.chargers.settings == site.settings
+  claim every id: BatteryId {
+    result.rest_of(id)
+      == if site.batteries.get(id) is some(battery) {
+        rest_at_desk(battery, now.minute)
+      } else {
+        none
+      }
+  }
+
   var supplies = Map<BatteryId, Supply>(), seated = List<Request>(), waiting = List<Request>()
   for id, battery in site.batteries {
+    invariant every other: BatteryId {
+      supplies.get(other)?.rest
+        == if other < id { rest_at_desk(site.batteries[other], now.minute) } else { none }
+    }
+
     if battery.place is not (:waiting | :charging | :ready) { continue }
     charging_from: Minute? = if battery.place is :charging { battery.since } else { none }
-    supplies[id] = Supply { charge: battery.charge, free_from: now.minute, charging_from }
+    rest = Rest { charge: battery.charge, from: min(charging_from else now.minute, now.minute) }
+    supplies[id] = Supply { rest, charging_from }
     request = Request {
       battery: id,
       charge: battery.charge,
@@ -45,7 +84,7 @@ pub fn Stock.new(site: Warehouse, take priorities: List<Priority>, now: Now) -> 
   }
 
   chargers = Chargers(site.slots, seated, site.settings, now)
-  var stock = Stock { supplies, chargers, priorities, settings: site.settings }
+  var stock = Stock { supplies, chargers, priorities }
   stock.book(waiting)
   stock
 }
@@ -59,6 +98,15 @@ fn wants_charger(battery: Battery) -> Bool {
 }
 
 fn Stock.book(edit self, take requests: List<Request>) {
+  proved require chargers.are_for_different_batteries(requests)
+  proved require every request in requests {
+    @supplies.get(request.battery) is some(supply)
+      and supply.rest == Rest { charge: request.charge, from: request.free_from }
+      and @chargers.are_done_with(request.battery, request.free_from)
+  }
+
+  claim @has_only_booked(old self)
+
   for booking in @chargers.book_all(requests) {
     @supplies[booking.battery].charging_from = booking.from
   }
@@ -66,36 +114,68 @@ fn Stock.book(edit self, take requests: List<Request>) {
 
 // The batteries that could go in this scanner at that time, each with its charge.
 pub fn Stock.available(self, scanner: ScannerId, at: Minute) -> List<(BatteryId, Percent)> {
+  claim every (battery, _) in result { @rest_of(battery) is some(rest) and rest.from <= at }
+
   var found = List<(BatteryId, Percent)>()
   for id, supply in @supplies {
     delay = if supply.last_in is some(other) and other != scanner { turnaround } else { 0 }
-    if supply.free_from + delay > at { continue }
+    if supply.rest.from + delay > at { continue }
     minutes_charging = at - (supply.charging_from else at)
-    found.push((id, chargers.charge_after(supply.charge, minutes_charging, @settings)))
+    found.push(
+      (id, chargers.charge_after(supply.rest.charge, minutes_charging, @chargers.settings))
+    )
   }
 
   found
 }
 
-pub fn Stock.hand_out(edit self, battery: BatteryId, at: Minute) {
-  _ = @supplies.swap_remove(battery)
-  @chargers.release(battery, at)
-}
-
-pub data Return { battery: BatteryId, scanner: ScannerId, charge: Percent, at: Minute }
-
-// Batteries that come back join the queue for the chargers, and can go out again later.
-pub fn Stock.take_back(edit self, returns: [Return]) {
-  for it in returns {
-    @supplies[it.battery] = Supply { charge: it.charge, free_from: it.at, last_in: it.scanner }
+// The battery leaves any charger at that time, and is out until its return.
+pub fn Stock.hand_out(edit self, at: Minute, back: Return) {
+  proved require at <= back.rest.from
+  claim @rest_of(back.battery) == back.rest
+  claim every other: BatteryId {
+    other == back.battery or @rest_of(other) == (old self).rest_of(other)
   }
 
-  @book(returns.filter(it => it.charge < 100).map(it => {
-    Request {
-      battery: it.battery,
-      charge: it.charge,
-      free_from: it.at,
-      priority: @priorities[it.battery],
+  claim @chargers.are_done_with(back.battery, at) and @chargers.are_cut_from(old @chargers)
+  claim @chargers.slots.size == old @chargers.slots.size
+    and @chargers.settings == old @chargers.settings
+
+  _ = @supplies.swap_remove(back.battery)
+  @chargers.release(back.battery, at)
+  @returns[back.battery] = back
+}
+
+// Batteries that come back join the queue for the chargers, and can go out again later.
+pub fn Stock.take_back(edit self) {
+  claim @has_only_booked(old self)
+
+  var requests = List<Request>()
+  for battery, it in @returns {
+    @supplies[battery] = Supply { rest: it.rest, last_in: it.scanner }
+    if it.rest.charge == 100 { continue }
+    requests.push(Request {
+      battery,
+      charge: it.rest.charge,
+      free_from: it.rest.from,
+      priority: @priorities[battery],
+    })
+  }
+
+  @returns.clear()
+  @book(requests)
+}
+
+// Whether the only news is of turns on the chargers, for batteries that are free by then.
+pub spec fn Stock.has_only_booked(self, before: Stock) -> Bool {
+  @chargers.slots.size == before.chargers.slots.size
+    and @chargers.settings == before.chargers.settings
+    and (every battery: BatteryId { @rest_of(battery) == before.rest_of(battery) })
+    and every booking: Booking {
+      if before.chargers.has(booking) {
+        @chargers.has(booking)
+      } else if @chargers.has(booking) {
+        @rest_of(booking.battery) is some(rest) and rest.from <= booking.from
+      }
     }
-  }))
 }
