@@ -77,7 +77,7 @@ pub spec fn Booking.fills(self, battery: BatteryId, charge: Percent, settings: S
 // Chargers are taken to fill a battery at a steady rate.
 pub fn minutes_to_fill(charge: Percent, settings: Settings) -> Int {
   claim result >= 0
-  claim charge_after(charge, result, settings) == 100
+  claim 0 <= 100 * result - (100 - charge) * settings.charge_minutes < 100
 
   ((100 - charge) * settings.charge_minutes).ceil_div(100)
 }
@@ -125,6 +125,13 @@ pub spec fn Chargers.has(self, booking: Booking) -> Bool {
   any slot in @slots { slot.bookings.has(booking) }
 }
 
+// Whether the battery has a whole turn that starts then.
+pub spec fn Chargers.fill_from(self, battery: BatteryId, charge: Percent, from: Minute) -> Bool {
+  any turn: Booking {
+    @has(turn) and turn.from == from and turn.fills(battery, charge, @settings)
+  }
+}
+
 // Whether all of the battery's turns are over by that time.
 pub spec fn Chargers.are_done_with(self, battery: BatteryId, at: Minute) -> Bool {
   every booking: Booking {
@@ -137,6 +144,10 @@ pub fn Chargers.new(count: Size, seated: [Request], settings: Settings, now: Now
   require seated.size <= count
   proved require are_for_different_batteries(seated)
   claim result.slots.size == count and result.settings == settings
+  claim every request in seated {
+    result.fill_from(request.battery, request.charge, request.free_from)
+  }
+
   claim every booking: Booking {
     result.has(booking) == any request in seated {
       booking.answers(request, settings) and booking.from == request.free_from

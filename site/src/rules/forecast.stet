@@ -24,6 +24,11 @@ pub fn runs_low(
   from: Minute,
   reserve: Reserve,
 ) -> Minute {
+  // It goes by the cautious drain of this very setup, and is only ever rounded to an earlier time.
+  claim if model.drain(setup.parts()) returns drain {
+    0 <= from + runtime(charge, drain.cautious, reserve) - result < 5
+  }
+
   exact = from + runtime(charge, model.drain(setup.parts()).cautious, reserve)
   exact - exact.floor_mod(swap_step)
 }
@@ -36,6 +41,11 @@ pub fn charge_left(model: Model, setup: Setup, charge: Percent, minutes: Int) ->
 
 // A battery is only read when it changes hands, so in a scanner or a charger this is an estimate.
 pub fn charge_now(site: Warehouse, model: Model, id: BatteryId, now: Minute) -> Percent {
+  require id < site.batteries.size
+  claim if site.batteries[id].place is not (:in_use(_) | :charging) {
+    result == site.batteries[id].charge
+  }
+
   battery = site.batteries[id]
   minutes = now - battery.since
   match battery.place {

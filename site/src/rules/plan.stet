@@ -17,6 +17,8 @@ pub data Offer { battery: BatteryId, charge: Percent, runs_low: Minute }
 
 pub data Leg { battery: BatteryId, charge: Percent, from: Minute, until: Minute, runs_low: Minute }
 
+pub fn Leg.minutes(self) -> Int { @until - @from }
+
 // Batteries that take over from one another. Every leg after the first is a swap.
 pub type Relay { pub readonly job: Job, pub readonly legs: List<Leg> }
   claim @job.from < @job.until

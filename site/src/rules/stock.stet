@@ -19,6 +19,31 @@ data Supply { rest: Rest, charging_from: Minute? = none, last_in: ScannerId? = n
 
 pub data Return { battery: BatteryId, scanner: ScannerId, rest: Rest }
 
+// A battery that's picked up at some time, and the charge that it has then.
+pub data Pickup { battery: BatteryId, at: Minute, charge: Percent }
+
+// Whether the battery is free by then, and has gained no more than it could in a turn of its own
+// since its rest began.
+pub spec fn Pickup.can_follow(self, rest: Rest, timetable: Chargers) -> Bool {
+  opaque
+  rest.from <= @at
+    and (@charge == rest.charge or any turn: Booking {
+      timetable.has(turn)
+        and turn.battery == @battery
+        and turn.charge == rest.charge
+        and rest.from <= turn.from < @at
+        and (@charge - rest.charge) * timetable.settings.charge_minutes
+          <= 100 * (min(turn.until, @at) - turn.from)
+    })
+}
+
+// Whether any charge that it could count on in one timetable, it still can in the other.
+pub spec fn Pickup.survives(self, before: Chargers, after: Chargers) -> Bool {
+  every rest: Rest {
+    if @can_follow(rest, before) { @can_follow(rest, after) }
+  }
+}
+
 pub type Stock {
   supplies: Map<BatteryId, Supply>,
   // The batteries that have been given out, and aren't counted on again until they're taken back.
@@ -26,6 +51,11 @@ pub type Stock {
   pub readonly chargers: Chargers,
   priorities: List<Priority>,
 }
+  claim every id, it in @supplies {
+    if it.charging_from is some(from) {
+      it.rest.from <= from and @chargers.fill_from(id, it.rest.charge, from)
+    }
+  }
   claim every id, it in @returns {
     it.battery == id and not @supplies.has(id) and @chargers.are_done_with(id, it.rest.from)
   }
@@ -66,6 +96,16 @@ pub fn Stock.new(site: Warehouse, take priorities: List<Priority>, now: Now) -> 
     invariant every other: BatteryId {
       supplies.get(other)?.rest
         == if other < id { rest_at_desk(site.batteries[other], now.minute) } else { none }
+    }
+
+    invariant every other, it in supplies {
+      if it.charging_from is some(from) {
+        it.rest.from <= from and any request in seated {
+          request.battery == other
+            and request.charge == it.rest.charge
+            and request.free_from == from
+        }
+      }
     }
 
     if battery.place is not (:waiting | :charging | :ready) { continue }
@@ -112,18 +152,23 @@ fn Stock.book(edit self, take requests: List<Request>) {
   }
 }
 
-// The batteries that could go in this scanner at that time, each with its charge.
-pub fn Stock.available(self, scanner: ScannerId, at: Minute) -> List<(BatteryId, Percent)> {
-  claim every (battery, _) in result { @rest_of(battery) is some(rest) and rest.from <= at }
+pub spec fn Stock.can_give(self, pickup: Pickup) -> Bool {
+  @rest_of(pickup.battery) is some(rest)
+    and rest.from <= pickup.at
+    and pickup.can_follow(rest, @chargers)
+}
 
-  var found = List<(BatteryId, Percent)>()
-  for id, supply in @supplies {
+// The batteries that could go in this scanner at that time.
+pub fn Stock.available(self, scanner: ScannerId, at: Minute) -> List<Pickup> {
+  claim every pickup in result { pickup.at == at and @can_give(pickup) }
+
+  var found = List<Pickup>()
+  for battery, supply in @supplies {
     delay = if supply.last_in is some(other) and other != scanner { turnaround } else { 0 }
     if supply.rest.from + delay > at { continue }
     minutes_charging = at - (supply.charging_from else at)
-    found.push(
-      (id, chargers.charge_after(supply.rest.charge, minutes_charging, @chargers.settings))
-    )
+    charge = chargers.charge_after(supply.rest.charge, minutes_charging, @chargers.settings)
+    found.push(Pickup { battery, at, charge })
   }
 
   found
@@ -141,6 +186,13 @@ pub fn Stock.hand_out(edit self, at: Minute, back: Return) {
   claim @chargers.slots.size == old @chargers.slots.size
     and @chargers.settings == old @chargers.settings
 
+  // No charge is lost that another battery was counting on, or this one at an earlier time.
+  claim every pickup: Pickup {
+    if pickup.battery != back.battery or pickup.at <= at {
+      pickup.survives(old @chargers, @chargers)
+    }
+  }
+
   _ = @supplies.swap_remove(back.battery)
   @chargers.release(back.battery, at)
   @returns[back.battery] = back
@@ -149,6 +201,7 @@ pub fn Stock.hand_out(edit self, at: Minute, back: Return) {
 // Batteries that come back join the queue for the chargers, and can go out again later.
 pub fn Stock.take_back(edit self) {
   claim @has_only_booked(old self)
+  claim every pickup: Pickup { pickup.survives(old @chargers, @chargers) }
 
   var requests = List<Request>()
   for battery, it in @returns {
