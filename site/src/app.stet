@@ -3,6 +3,9 @@ import widgets/tabs
 import widgets/toasts
 import widgets/tooltips
 import ./desk
+import ./practice/autopilot
+import ./rules/preview
+import ./rules/warehouse
 import ./views/board { Board }
 import ./views/details { DetailsDialog }
 import ./views/diagnosis_screen { DiagnosisScreen }
@@ -14,6 +17,15 @@ import ./views/screens
 import ./views/setup_screen { SetupScreen }
 import ./views/top_bar { TopBar }
 import ./views/welcome { Welcome }
+
+// No screen can move a battery but by a handover that's been judged, or by retiring or restoring
+// it. A preview only moves a copy's, and the autopilot only the practice warehouse's.
+claim never uses warehouse.Warehouse.move except [
+  preview.record,
+  preview.Preview.new,
+  setup_screen.shelve,
+  autopilot.work,
+]
 
 view Page() {
   live is_set_up = not desk.site.areas.is_empty()

@@ -1,5 +1,7 @@
 import test_tabs { css, open_tab, wait }
-import ./views/page { alerts, cards, move, notes, own_warehouse }
+import ./rules/starter
+import ./rules/warehouse { Reading }
+import ./views/page { alerts, cards, move, notes, own_warehouse, plant }
 
 with test_tabs
 
@@ -107,4 +109,19 @@ test "an area that's marked cold gets a swap before anything has been measured" 
   tab.click("Main floor is cold")
   tab.click("Board")
   expect tab.texts(css(".summary small"))[0] == "1 of 1 scanner covered, with 1 swap"
+}
+
+test "a form that was filled in before another tab's change isn't recorded" {
+  tab = own_warehouse(2, 1)
+  tab.click("Do: Put B-01 in S-1")
+  tab.type("B-01's charge (%)", "55")
+  expect alerts(tab) == ["It won't last until 14:00, so the plan has a swap: B-02 at 10:00."]
+
+  // This tab is asleep while another sets the spare aside.
+  var changed = starter.numbered(2, 1, 2, 0)
+  changed.move(1, :suspect, Reading { charge: 100, at: 0 })
+  plant(tab, changed, is_heard: false)
+  tab.click("Record handover")
+  expect cards(tab, "in_use").is_empty() and cards(tab, "suspect") == ["B-02"]
+  expect tab.is_visible("Another tab has changed the board, so that wasn't recorded. Try it again.")
 }

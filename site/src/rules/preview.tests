@@ -28,3 +28,24 @@ test "taking away a scanner's spare is allowed, but is pointed out" {
   preview = preview_of(site, 1, :suspect, 100)
   expect preview.is_allowed() and preview.stranded == [1]
 }
+
+test "a loan is only recorded if it's seen through, and isn't already over" {
+  var site = stocked(1, 1)
+  reading = Reading { charge: 55, at: seven.minute }
+  loan = Handover { battery: 0, to: in_scanner(0, until: 11 * hour), reading }
+  expect record(
+    edit site,
+    Handover { ..loan, to: in_scanner(0, until: 11 * hour + 1) },
+    seven,
+  ) fails Refusal.falls_short
+  expect record(
+    edit site,
+    Handover { ..loan, to: in_scanner(0, until: 7 * hour) },
+    seven,
+  ) fails Refusal.time_passed
+  expect site == stocked(1, 1)
+
+  // The 45% above the reserve lasts four hours, at the cautious first guess of just over 11%.
+  record(edit site, loan, seven)
+  expect site.batteries.map(it => (it.place, it.charge)) == [(loan.to, 55)]
+}

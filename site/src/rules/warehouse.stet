@@ -33,6 +33,9 @@ pub type Refusal =
   | name_taken
   | scanner_is_out
   | unknown_part
+  | time_passed
+  | falls_short
+  | out_of_date
 
 pub type Warehouse {
   pub readonly batteries: List<Battery> = [],

@@ -6,6 +6,7 @@ import ../rules/draft { Draft }
 import ../rules/handover { Handover }
 import ../rules/parts { BatteryId, Loan, Place }
 import ../rules/preview { Preview }
+import ../rules/warehouse { Refusal }
 import ./attempt { attempt }
 import ./loan_fields { LoanFields }
 import ./outlook { Outlook }
@@ -64,9 +65,13 @@ view Form(asked: Request, on.close) {
   }
 
   fn submit() {
-    if @check is :checked(preview) and preview.is_allowed() and @proposal is some(ready) {
+    if @check is :checked(outcome) and outcome.is_allowed() and @proposal is some(ready) {
       on.close()
-      attempt(site => site = ready.applied_to(site))
+      attempt(site => {
+        // A tab that has been asleep only hears of another's change at this point.
+        if desk.revision != asked.basis { fail Refusal.out_of_date }
+        preview.record(edit site, ready, desk.now)
+      })
     }
   }
 
@@ -134,7 +139,7 @@ type Check = unfinished | refused(Text) | checked(Preview)
 fn review(proposal: Handover?, place: Place?) -> Check {
   to = place else return :refused("There's no scanner to put it in. Add one under Setup.")
   if to is :in_use(loan) and loan.until <= desk.now.minute {
-    return :refused("The time that it's needed until has passed.")
+    return :refused(words.refusal(:time_passed))
   }
 
   ready = proposal else return :unfinished

@@ -38,9 +38,9 @@ pub fn own_warehouse(
   tab
 }
 
-// Puts this in the place of "My warehouse", as another tab would, but without telling this one.
-pub fn plant(tab: BrowserTab, site: Warehouse) {
-  tab.store(:local, "warehouse", `{"site":` + json.encode(site) + "}")
+// Saves this as "My warehouse", as another tab would. A tab that's asleep doesn't hear of it.
+pub fn plant(tab: BrowserTab, site: Warehouse, is_heard: Bool = true) {
+  tab.store(:local, "warehouse", `{"site":` + json.encode(site) + "}", is_heard: is_heard)
 }
 
 // How far across a box the middle of something is, from 0 to 1.

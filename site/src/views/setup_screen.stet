@@ -110,6 +110,8 @@ view Batteries() {
 }
 
 fn shelve(id: BatteryId, to: Place) {
+  proved require to is :waiting | :retired
+
   now = desk.now.minute
   reading = Reading {
     charge: forecast.charge_now(desk.site, desk.diagnosis.model, id, now),

@@ -117,6 +117,9 @@ pub table refusal(reason: Refusal) -> Str {
   :name_taken     => "That name is already in use."
   :scanner_is_out => "Take its battery back before you retire it."
   :unknown_part   => "That scanner or area isn't in this warehouse."
+  :time_passed    => "The time that it's needed until has passed."
+  :falls_short    => "A scanner would run low with no spare."
+  :out_of_date    => "Another tab has changed the board, so that wasn't recorded. Try it again."
 }
 
 // Converts between minutes after midnight and the value of a time field.
