@@ -102,6 +102,26 @@ test "setting aside the only spare comes with a warning, and then an alarm on th
   expect tab.texts(css("aside li > span")) == ["Take B-01 back from S-1"]
 }
 
+test "the only spare can't be lent until the loan that needs it is cut short" {
+  tab = own_warehouse(2, 2)
+  tab.click("Do: Put B-01 in S-1")
+  tab.type("B-01's charge (%)", "55")
+  tab.click("Record handover")
+
+  tab.click("Hand over B-02")
+  tab.type("Scanner", "S-2")
+  expect tab.is_visible("This would leave S-1 to run low with no spare.")
+  expect tab.is_disabled("Record handover")
+  tab.press_in("B-02's charge (%)", "enter")
+  expect cards(tab, "in_use") == ["B-01"]
+
+  tab.click("End S-1's loan at 10:00")
+  expect alerts(tab) == ["It should last until 14:00."]
+  tab.click("Record handover")
+  expect notes(tab, "B-01") == ["S-1 · Main floor", "Lasts until 10:00"]
+  expect notes(tab, "B-02") == ["S-2 · Main floor", "Lasts until 14:00"]
+}
+
 test "an area that's marked cold gets a swap before anything has been measured" {
   tab = own_warehouse(4, 1)
   expect tab.texts(css(".summary small"))[0] == "1 of 1 scanner covered, with no swaps"

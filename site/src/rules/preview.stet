@@ -1,24 +1,43 @@
 // What a handover would do to the plan, so that it can be weighed before it's recorded.
 import ./diagnosis { Diagnosis }
 import ./handover { Handover }
-import ./parts { BatteryId, Loan, ScannerId }
+import ./parts { BatteryId, Loan }
 import ./plan { Plan, Relay }
 import ./planner
 import ./rota { Now }
 import ./warehouse { Refusal, Warehouse }
 
 // `relay` is the plan for the loan that the handover starts, if it starts one. The `stranded` are
-// other scanners that are out, and would lose the spare that was to see them through.
-pub data Preview { relay: Relay?, stranded: List<ScannerId> }
+// the new plans for other loans, which would lose a spare that they were counting on.
+pub data Preview { relay: Relay?, stranded: List<Relay> }
 
 pub fn Preview.new(site: Warehouse, plan: Plan, handover: Handover, now: Now) -> Preview {
   after = handover.applied_to(site)
-  new_plan = plan_for(after, now)
-  scanner = after.batteries[handover.battery].loan()?.scanner
-  already = short_loans(plan)
+  compare(plan, plan_for(after, now), after, handover, now)
+}
+
+fn compare(plan: Plan, new_plan: Plan, after: Warehouse, handover: Handover, now: Now) -> Preview {
+  claim result.relay
+    == if handover.to is :in_use(loan) { new_plan.relay_for(loan.scanner) } else { none }
+  claim result.stranded.is_empty() == every id, battery in after.batteries {
+    if battery.place is :in_use(loan) and id != handover.battery and loan.until > now.minute {
+      keeps_its_spares(plan, new_plan, loan)
+    }
+  }
+
+  var stranded = List<Relay>()
+  for id, battery in after.batteries {
+    loan = battery.loan() else continue
+    if id == handover.battery or loan.until <= now.minute { continue }
+    earlier = plan.relay_for(loan.scanner) else continue
+    relay = new_plan.relay_for(loan.scanner) else continue
+    was_looked_after = earlier.is_complete() or earlier.legs.size > 1
+    if was_looked_after and relay.reach() < earlier.reach() { stranded.push(relay) }
+  }
+
   Preview {
-    relay: if scanner is some(id) { new_plan.relay_for(id) } else { none },
-    stranded: short_loans(new_plan).filter(id => scanner != id and not already.has(id)),
+    relay: if handover.to is :in_use(loan) { new_plan.relay_for(loan.scanner) } else { none },
+    stranded,
   }
 }
 
@@ -26,43 +45,55 @@ pub fn plan_for(site: Warehouse, now: Now) -> Plan {
   planner.schedule(site, Diagnosis(site.runs, site.areas), now).plan
 }
 
-// A gap only has batteries in it if its scanner is already out.
-fn short_loans(plan: Plan) -> List<ScannerId> {
-  plan.gaps().filter(gap => not gap.legs.is_empty()).map(gap => gap.job.scanner)
+// A loan that's made by hand is an assignment too, so it can't fall short without a swap, or leave
+// another to. Any other move only reports what has happened, and so it's never refused for that.
+pub fn Preview.is_allowed(self) -> Bool {
+  relay = @relay else return true
+  relay.is_complete() and @stranded.is_empty()
 }
-
-// A loan that's made by hand is an assignment too, so it can't fall short without a swap.
-pub fn Preview.is_allowed(self) -> Bool { @relay?.is_complete() else true }
 
 // Records what the form was given. A loan is judged here, against the warehouse that it changes,
 // whatever the form has shown.
 pub fn record(edit site: Warehouse, handover: Handover, now: Now) {
   require handover.battery < site.batteries.size
+  claim succeeds
+    == (handover.is_possible(old site)
+      and is_prudent(old site, handover.applied_to(old site), handover, now))
   claim if fails { identical(site, old site) }
   claim if succeeds {
     handover.is_on_board(old site, site) and handover.is_in_history(old site, site)
   }
 
-  claim if succeeds and handover.to is :in_use(loan) {
-    is_seen_through(plan_for(site, now), handover.battery, loan)
+  // After a loan, a scanner that's out can only be short of a battery if it was so before.
+  claim if succeeds and handover.to is :in_use(_) {
+    every id, battery in site.batteries {
+      if battery.place is :in_use(loan) and loan.until > now.minute {
+        is_seen_through(plan_for(site, now), id, loan)
+          or (id != handover.battery and not is_seen_through(plan_for(old site, now), id, loan))
+      }
+    }
   }
-
-  claim succeeds
-    == (handover.is_possible(old site)
-      and if handover.to is :in_use(loan) {
-        loan.until > now.minute
-          and is_seen_through(plan_for(handover.applied_to(old site), now), handover.battery, loan)
-      })
 
   after = handover.applied_to(site)
   if handover.to is :in_use(loan) {
     if loan.until <= now.minute { fail Refusal.time_passed }
-    if not (plan_for(after, now).relay_for(loan.scanner)?.is_complete() else false) {
-      fail Refusal.falls_short
-    }
+    outcome = compare(plan_for(site, now), plan_for(after, now), after, handover, now)
+    if not outcome.is_allowed() { fail Refusal.falls_short }
   }
 
   site = after
+}
+
+// Whether the handover starts no loan, or one that's seen through at no cost to the others.
+pub spec fn is_prudent(site: Warehouse, after: Warehouse, handover: Handover, now: Now) -> Bool {
+  :in_use(lent) = handover.to else return true
+  lent.until > now.minute
+    and is_seen_through(plan_for(after, now), handover.battery, lent)
+    and every id, battery in after.batteries {
+      if battery.place is :in_use(loan) and id != handover.battery and loan.until > now.minute {
+        keeps_its_spares(plan_for(site, now), plan_for(after, now), loan)
+      }
+    }
 }
 
 // Whether the plan has this battery, and then any swaps that it needs, to the end of its loan.
@@ -70,4 +101,12 @@ pub spec fn is_seen_through(plan: Plan, battery: BatteryId, loan: Loan) -> Bool 
   plan.relay_for(loan.scanner) is some(relay)
     and relay.legs.first()?.battery == battery
     and relay.legs.last()?.until == loan.until
+}
+
+// Whether the loan has power for as long as it did, or else was already short with no spare.
+pub spec fn keeps_its_spares(before: Plan, after: Plan, loan: Loan) -> Bool {
+  if before.relay_for(loan.scanner) is some(earlier)
+      and after.relay_for(loan.scanner) is some(later) {
+    later.reach() >= earlier.reach() or (earlier.legs.size <= 1 and not earlier.is_complete())
+  }
 }

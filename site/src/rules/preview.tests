@@ -22,11 +22,11 @@ test "a battery that would fall short can go out only if there's a spare to foll
   expect preview_of(stocked(1, 1), 0, in_scanner(0, until: 10 * hour), 50).is_allowed()
 }
 
-test "taking away a scanner's spare is allowed, but is pointed out" {
+test "setting aside a scanner's spare is allowed, but is pointed out" {
   var site = stocked(2, 2)
   site.move(0, in_scanner(1, until: 14 * hour), Reading { charge: 50, at: seven.minute })
   preview = preview_of(site, 1, :suspect, 100)
-  expect preview.is_allowed() and preview.stranded == [1]
+  expect preview.is_allowed() and preview.stranded.map(it => it.job.scanner) == [1]
 }
 
 test "a loan is only recorded if it's seen through, and isn't already over" {
@@ -48,4 +48,46 @@ test "a loan is only recorded if it's seen through, and isn't already over" {
   // The 45% above the reserve lasts four hours, at the cautious first guess of just over 11%.
   record(edit site, loan, seven)
   expect site.batteries.map(it => (it.place, it.charge)) == [(loan.to, 55)]
+}
+
+fn lend(edit site: Warehouse, battery: Size, scanner: Size, charge: Int, until: Int) {
+  reading = Reading { charge, at: seven.minute }
+  record(
+    edit site,
+    Handover { battery, to: in_scanner(scanner, until: until * hour), reading },
+    seven,
+  )
+}
+
+test "a new loan can't take the only spare of a scanner that's out, until that loan is cut short" {
+  var site = stocked(2, 2)
+  lend(edit site, 0, 0, 55, 14)
+  expect lend(edit site, 1, 1, 100, 14) fails Refusal.falls_short
+  expect not preview_of(site, 1, in_scanner(1, until: 14 * hour), 100).is_allowed()
+
+  site.end_loan(0, 11 * hour)
+  lend(edit site, 1, 1, 100, 14)
+}
+
+test "nor can a weaker battery go out, if it would need that spare first" {
+  var site = stocked(3, 2, slots: 0)
+  site.move(1, :waiting, Reading { charge: 0, at: 0 })
+  lend(edit site, 0, 0, 55, 14)
+  expect lend(edit site, 1, 1, 40, 14) fails Refusal.falls_short
+
+  // It can go out for as long as it lasts alone.
+  lend(edit site, 1, 1, 40, 9)
+}
+
+test "a scanner that's short anyway keeps the spare that it has" {
+  var site = stocked(2, 2)
+  site.move(0, in_scanner(0, until: 22 * hour), Reading { charge: 55, at: seven.minute })
+  expect lend(edit site, 1, 1, 100, 14) fails Refusal.falls_short
+}
+
+test "a scanner that's short with no spare doesn't hold up a loan" {
+  var site = stocked(2, 2, slots: 0)
+  site.move(1, :waiting, Reading { charge: 0, at: 0 })
+  site.move(0, in_scanner(0, until: 14 * hour), Reading { charge: 55, at: seven.minute })
+  lend(edit site, 1, 1, 100, 14)
 }

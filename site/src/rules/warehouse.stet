@@ -200,6 +200,23 @@ pub fn Warehouse.move(edit self, id: BatteryId, to: Place, reading: Reading) {
   @batteries[id] = Battery { ..battery, place: to, charge: reading.charge, since: reading.at }
 }
 
+// Has a battery that's out come back sooner. It needs no reading, since it stays where it is.
+pub fn Warehouse.end_loan(edit self, id: BatteryId, at: Stamp) {
+  require id < @batteries.size
+  spec before = old @batteries[id]
+  claim @batteries.size == old @batteries.size and @runs == old @runs
+  claim every other, battery in old @batteries { other == id or @batteries[other] == battery }
+  claim @batteries[id]
+    == if before.place is :in_use(loan) and at < loan.until {
+      Battery { ..before, place: :in_use(Loan { ..loan, until: at }) }
+    } else {
+      before
+    }
+
+  loan = @batteries[id].loan() else return
+  @batteries[id].place = :in_use(Loan { ..loan, until: min(loan.until, at) })
+}
+
 pub fn Warehouse.delete_run(edit self, run: Run) {
   if @runs.find(run) is some(index) { _ = @runs.remove(index) }
 }

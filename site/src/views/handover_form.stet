@@ -5,8 +5,9 @@ import ../rules/columns { Column }
 import ../rules/draft { Draft }
 import ../rules/handover { Handover }
 import ../rules/parts { BatteryId, Loan, Place }
+import ../rules/plan { Relay }
 import ../rules/preview { Preview }
-import ../rules/warehouse { Refusal }
+import ../rules/warehouse { Refusal, Warehouse }
 import ./attempt { attempt }
 import ./loan_fields { LoanFields }
 import ./outlook { Outlook }
@@ -67,12 +68,12 @@ view Form(asked: Request, on.close) {
   fn submit() {
     if @check is :checked(outcome) and outcome.is_allowed() and @proposal is some(ready) {
       on.close()
-      attempt(site => {
-        // A tab that has been asleep only hears of another's change at this point.
-        if desk.revision != asked.basis { fail Refusal.out_of_date }
-        preview.record(edit site, ready, desk.now)
-      })
+      attempt_if_current(asked, site => preview.record(edit site, ready, desk.now))
     }
+  }
+
+  fn end_loan(relay: Relay) {
+    attempt_if_current(asked, site => site.end_loan(relay.legs[0].battery, relay.reach()))
   }
 
   <form on.submit={submit()}>
@@ -98,7 +99,11 @@ view Form(asked: Request, on.close) {
       match @check {
         :unfinished => {}
         :refused(reason) => <p class="alert danger">{reason}</p>
-        :checked(preview) => <Outlook preview={preview} on.shorten={change_loan(value)}/>
+        :checked(preview) => <Outlook
+          preview={preview}
+          on.shorten={change_loan(value)}
+          on.end_loan={end_loan(value)}
+        />
       }
       if @column == :suspect { <outlook.TwinNotice battery={asked.battery}/> }
     </div>
@@ -109,6 +114,14 @@ view Form(asked: Request, on.close) {
       </button>
     </footer>
   </form>
+}
+
+// A tab that has been asleep only hears of another's change as it makes one of its own.
+fn attempt_if_current(asked: Request, make_change: fn(edit Warehouse) fails Refusal) {
+  attempt(site => {
+    if desk.revision != asked.basis { fail Refusal.out_of_date }
+    make_change(edit site)
+  })
 }
 
 fn outgoing_draft(loan: Loan?) -> Draft {

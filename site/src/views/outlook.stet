@@ -6,7 +6,7 @@ import ../rules/plan { Relay }
 import ../rules/preview { Preview }
 import ./words
 
-pub view Outlook(preview: Preview, on.shorten: Loan) {
+pub view Outlook(preview: Preview, on.shorten: Loan, on.end_loan: Relay) {
   if preview.relay is some(relay) {
     if not relay.is_complete() {
       <Shortfall relay={relay} on.shorten={on.shorten(value)}/>
@@ -19,9 +19,24 @@ pub view Outlook(preview: Preview, on.shorten: Loan) {
     }
   }
   if not preview.stranded.is_empty() {
-    names = locale.list(preview.stranded.map(id => words.name(:scanner(id))))
-    <p class="alert danger">"This would leave {names} to run low with no spare."</p>
+    <Stranded preview={preview} on.end_loan={on.end_loan(value)}/>
   }
+}
+
+// A loan can go ahead once those that it would strand are due back before they run low.
+view Stranded(preview: Preview, on.end_loan: Relay) {
+  live names = locale.list(preview.stranded.map(it => words.name(:scanner(it.job.scanner))))
+
+  <div class="alert danger stack">
+    <p>"This would leave {@names} to run low with no spare."</p>
+    if preview.relay is not none {
+      for relay in preview.stranded key relay.job.scanner {
+        <button type="button" on.click={on.end_loan(relay)}>
+          "End {words.name(:scanner(relay.job.scanner))}'s loan {words.due(relay.reach())}"
+        </button>
+      }
+    }
+  </div>
 }
 
 view Shortfall(relay: Relay, on.shorten: Loan) {
