@@ -90,6 +90,11 @@ pub fn Plan.assignments(self) -> List<Relay> { @relays.filter(relay => relay.is_
 // The jobs that the batteries can't cover. They're reported, and never passed off as assignments.
 pub fn Plan.gaps(self) -> List<Relay> { @relays.filter(relay => not relay.is_complete()) }
 
+// A gap only has batteries in it if its scanner is already out.
+pub fn Plan.has_a_short_loan(self) -> Bool {
+  @relays.any(relay => not relay.is_complete() and not relay.legs.is_empty())
+}
+
 // Any assignment whose battery is predicted to fall short has a swap, no later than it runs low.
 pub proof fn short_assignments_have_a_swap(plan: Plan, relay: Relay) {
   require plan.assignments().has(relay)

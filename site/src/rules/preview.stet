@@ -31,6 +31,7 @@ fn compare(plan: Plan, new_plan: Plan, after: Warehouse, handover: Handover, now
     if id == handover.battery or loan.until <= now.minute { continue }
     earlier = plan.relay_for(loan.scanner) else continue
     relay = new_plan.relay_for(loan.scanner) else continue
+    if relay.is_complete() { continue }
     was_looked_after = earlier.is_complete() or earlier.legs.size > 1
     if was_looked_after and relay.reach() < earlier.reach() { stranded.push(relay) }
   }
@@ -77,8 +78,13 @@ pub fn record(edit site: Warehouse, handover: Handover, now: Now) {
   after = handover.applied_to(site)
   if handover.to is :in_use(loan) {
     if loan.until <= now.minute { fail Refusal.time_passed }
-    outcome = compare(plan_for(site, now), plan_for(after, now), after, handover, now)
-    if not outcome.is_allowed() { fail Refusal.falls_short }
+
+    // The old plan is slow to work out again, and only matters if some loan is short in the new.
+    new_plan = plan_for(after, now)
+    if new_plan.has_a_short_loan()
+        and not compare(plan_for(site, now), new_plan, after, handover, now).is_allowed() {
+      fail Refusal.falls_short
+    }
   }
 
   site = after
@@ -103,10 +109,13 @@ pub spec fn is_seen_through(plan: Plan, battery: BatteryId, loan: Loan) -> Bool 
     and relay.legs.last()?.until == loan.until
 }
 
-// Whether the loan has power for as long as it did, or else was already short with no spare.
+// Whether the loan has power to its end, or for as long as it did, or was short with no spare
+// before.
 pub spec fn keeps_its_spares(before: Plan, after: Plan, loan: Loan) -> Bool {
   if before.relay_for(loan.scanner) is some(earlier)
       and after.relay_for(loan.scanner) is some(later) {
-    later.reach() >= earlier.reach() or (earlier.legs.size <= 1 and not earlier.is_complete())
+    later.is_complete()
+      or later.reach() >= earlier.reach()
+      or (earlier.legs.size <= 1 and not earlier.is_complete())
   }
 }
