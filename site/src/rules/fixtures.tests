@@ -1,7 +1,9 @@
 // Small warehouses for the tests of the rules.
+import random
 import ./parts { AreaId, BatteryId, Loan, Place, Run, ScannerId, Setup }
-import ./units { Stamp }
-import ./warehouse { Slots, Warehouse }
+import ./rota { Now, Rota }
+import ./units { Stamp, day }
+import ./warehouse { Reading, Settings, Slots, Warehouse }
 
 // Every battery is full and ready. Area 0 is dry, area 1 is cold, and the scanners work in area 0.
 pub fn stocked(batteries: Int, scanners: Int, slots: Slots = 2) -> Warehouse {
@@ -22,4 +24,34 @@ pub fn in_scanner(scanner: ScannerId, area: AreaId = 0, until: Stamp = 480) -> P
 pub fn run(battery: BatteryId, scanner: ScannerId, area: AreaId, drain: Int) -> Run {
   setup = Setup { battery, scanner, area }
   Run { setup, charge_out: 100, charge_back: 100 - 5 * drain, minutes: 300, ended: 0 }
+}
+
+// A small warehouse at any time of day, with an uneven history and batteries in every sort of place.
+// Some loans are overdue, and a few readings were taken by a clock that was ahead.
+pub fn scrambled(seed: u32) -> (Warehouse, Now) {
+  var rng = random.new(seed)
+  (batteries, scanners) = (1 + rng.below(10), 1 + rng.below(4))
+  var site = stocked(batteries, scanners, slots: rng.below(4))
+  rota = Rota { first_start: rng.below(day), hours: 1 + rng.below(8), per_day: 1 + rng.below(3) }
+  site.settings = Settings { rota, charge_minutes: 10 + rng.below(400), reserve: rng.below(30) }
+  site.set_home(0, rng.below(2))
+  if rng.below(4) == 0 { site.set_duty(rng.below(scanners), :spare) }
+
+  for _ in 0..rng.below(20) {
+    (battery, scanner, area) = (rng.below(batteries), rng.below(scanners), rng.below(2))
+    used = 35 + rng.below(8) + 18 * [battery % 3, scanner % 3, area].count(it => it == 1)
+    site.move(battery, in_scanner(scanner, area: area), Reading { charge: 100, at: 0 })
+    site.move(battery, :ready, Reading { charge: 100 - used, at: 300, minutes_used: 300 })
+  }
+
+  site.set_trials([Setup { battery: rng.below(batteries), scanner: rng.below(scanners), area: 0 }])
+  now = Now { minute: day + rng.below(day), utc_offset: 30 * rng.below(48) - 720 }
+  for id in 0..batteries {
+    loan = in_scanner(rng.below(scanners), area: rng.below(2), until: now.minute - 60 + rng.below(600))
+    places: List<Place> = [:waiting, :charging, :charging, :ready, :suspect, :retired, loan, loan, loan]
+    reading = Reading { charge: min(100, rng.below(140)), at: now.minute + 10 - rng.below(200) }
+    site.move(id, places[rng.below(places.size)], reading) catch _ { continue }
+  }
+
+  (site, now)
 }

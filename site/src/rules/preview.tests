@@ -1,6 +1,6 @@
-import ./fixtures { in_scanner, stocked }
+import ./fixtures { in_scanner, scrambled, stocked }
 import ./parts { Place }
-import ./units { hour }
+import ./units { Percent, hour }
 import ./warehouse { Reading }
 
 const seven = Now { minute: 7 * hour }
@@ -90,4 +90,39 @@ test "a scanner that's short with no spare doesn't hold up a loan" {
   site.move(1, :waiting, Reading { charge: 0, at: 0 })
   site.move(0, in_scanner(0, until: 14 * hour), Reading { charge: 55, at: seven.minute })
   lend(edit site, 1, 1, 100, 14)
+}
+
+test "the form allows just what's recorded, and the shorter loans that it offers lead there" (
+  seed: u32,
+  pick: u8,
+  charge: Percent,
+  minutes: u8,
+) {
+  (start, now) = scrambled(seed)
+  var site = start, until = now.minute + 1 + 3 * Int(minutes)
+  (battery, scanner) = (Int(pick) % site.batteries.size, Int(pick) / 16 % site.scanners.size)
+  is_out = site.batteries[battery].place is :in_use(_)
+  reading = Reading {
+    charge: if is_out { min(charge, site.batteries[battery].charge) } else { charge },
+    at: now.minute,
+  }
+
+  outgoing = Reading { charge: 0, at: now.minute, minutes_used: 300 }
+  for _ in 0..10 {
+    handover = Handover { battery, to: in_scanner(scanner, until: until), reading, outgoing }
+    shown = Preview(site, plan_for(site, now), handover, now)
+    if shown.is_allowed() {
+      expect record(edit site, handover, now) succeeds
+      return
+    }
+
+    expect record(edit site, handover, now) fails Refusal.falls_short
+    until = shown.relay?.reach() else panic("only a loan is refused")
+
+    // The form says that this one is too low to go out at all.
+    if until <= now.minute { return }
+    for relay in shown.stranded { site.end_loan(relay.legs[0].battery, relay.reach()) }
+  }
+
+  panic("the form's offers never led to a loan")
 }
