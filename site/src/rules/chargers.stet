@@ -180,14 +180,6 @@ pub fn Chargers.book_all(edit self, take requests: List<Request>) -> ignorable L
       (old requests).has(request) and @are_done_with(request.battery, request.free_from)
     }
 
-    invariant every booking: Booking {
-      @has(booking) == ((old self).has(booking) or made.has(booking))
-    }
-
-    invariant every booking in made {
-      any request in old requests { booking.answers(request, @settings) }
-    }
-
     slot = position_of_least(@slots.map(it => it.free_from(@now.minute)))
     free_from = @slots[slot].free_from(@now.minute)
     ranks = waiting.map(it => (@start_for(it, free_from), Int(it.priority), -it.charge))

@@ -26,8 +26,8 @@ pub fn run(battery: BatteryId, scanner: ScannerId, area: AreaId, drain: Int) -> 
   Run { setup, charge_out: 100, charge_back: 100 - 5 * drain, minutes: 300, ended: 0 }
 }
 
-// A small warehouse at any time of day, with an uneven history and batteries in every sort of place.
-// Some loans are overdue, and a few readings were taken by a clock that was ahead.
+// A small warehouse at any time of day, with an uneven history and batteries in every sort of
+// place. Some loans are overdue, and a few readings were taken by a clock that was ahead.
 pub fn scrambled(seed: u32) -> (Warehouse, Now) {
   var rng = random.new(seed)
   (batteries, scanners) = (1 + rng.below(10), 1 + rng.below(4))
@@ -47,8 +47,19 @@ pub fn scrambled(seed: u32) -> (Warehouse, Now) {
   site.set_trials([Setup { battery: rng.below(batteries), scanner: rng.below(scanners), area: 0 }])
   now = Now { minute: day + rng.below(day), utc_offset: 30 * rng.below(48) - 720 }
   for id in 0..batteries {
-    loan = in_scanner(rng.below(scanners), area: rng.below(2), until: now.minute - 60 + rng.below(600))
-    places: List<Place> = [:waiting, :charging, :charging, :ready, :suspect, :retired, loan, loan, loan]
+    loan =
+      in_scanner(rng.below(scanners), area: rng.below(2), until: now.minute - 60 + rng.below(600))
+    places: List<Place> = [
+      :waiting,
+      :charging,
+      :charging,
+      :ready,
+      :suspect,
+      :retired,
+      loan,
+      loan,
+      loan,
+    ]
     reading = Reading { charge: min(100, rng.below(140)), at: now.minute + 10 - rng.below(200) }
     site.move(id, places[rng.below(places.size)], reading) catch _ { continue }
   }

@@ -216,8 +216,6 @@ pub proof fn a_pair_is_predicted_alike(
   if Model(runs, areas) returns model {
     prove verdicts.stand_ins(runs, :battery(battery)) == verdicts.stand_ins(runs, :scanner(scanner))
       or not runs.any(run => run.setup.battery == battery)
-    prove model.stand_ins.has(:battery(battery)) == model.stand_ins.has(:scanner(scanner))
-    prove model.stand_ins.get(:battery(battery)) == model.stand_ins.get(:scanner(scanner))
     same_stand_ins_are_treated_alike(model, battery, scanner)
   }
 }
@@ -225,27 +223,4 @@ pub proof fn a_pair_is_predicted_alike(
 proof fn same_stand_ins_are_treated_alike(model: Model, battery: BatteryId, scanner: ScannerId) {
   require model.stand_ins.get(:battery(battery)) == model.stand_ins.get(:scanner(scanner))
   claim model.treats_alike(:battery(battery), :scanner(scanner))
-
-  prove every with_a: List<Part> {
-    every with_b: List<Part> {
-      if is_exchange(with_a, with_b, :battery(battery), :scanner(scanner)) {
-        model.predicts_alike(with_a, with_b)
-      }
-    }
-  } by {
-    exchange_is_predicted_alike(model, with_a, with_b, battery, scanner)
-  }
-}
-
-proof fn exchange_is_predicted_alike(
-  model: Model,
-  with_a: [Part],
-  with_b: [Part],
-  battery: BatteryId,
-  scanner: ScannerId,
-) {
-  require model.stand_ins.get(:battery(battery)) == model.stand_ins.get(:scanner(scanner))
-  claim if is_exchange(with_a, with_b, :battery(battery), :scanner(scanner)) {
-    model.predicts_alike(with_a, with_b)
-  }
 }

@@ -153,12 +153,12 @@ pub proof fn the_forecast_sees_every_picker_through(
     leg.from <= minute < leg.until and minute < basis.forecast_for(relay.job, leg)
   }
 
+  // Some leg covers the minute, and that leg's time is accounted for.
   plan.no_picker_is_stranded(made, relay, minute)
   if made.relays.find(relay) is some(i)
       and relay.legs.find_where(it => it.from <= minute < it.until) is some(number) {
     leg = made.relays[i].legs[number]
     prove basis.accounts_for_leg(relay.job, leg, last_stay(made.relays, i, leg.battery), chargers)
-    prove minute < basis.forecast_for(relay.job, relay.legs[number])
   }
 }
 

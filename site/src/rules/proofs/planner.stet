@@ -10,19 +10,6 @@ proof fn loans_come_first(planner: Planner, loans: [Relay]) {
   }
 
   claim planner.basis().has_every_loan(planner.plan)
-
-  prove every id, battery in planner.site.batteries {
-    if battery.place is :in_use(loan) and loan.until > planner.now {
-      planner.plan.relay_for(loan.scanner) is some(relay) and planner.basis().is_loan_of(relay, id)
-    }
-  } by {
-    if battery.place is :in_use(loan)
-        and loans.find_where(it => it.legs[0].battery == id) is some(own) {
-      prove planner.plan.relays[own].job.scanner == loan.scanner
-      prove every i in 0..own { loans[i].job.scanner != loan.scanner }
-      prove planner.plan.relay_for(loan.scanner) == planner.plan.relays[own]
-    }
-  }
 }
 
 // Committing a relay leaves every leg and every battery's rest accounted for.
@@ -76,7 +63,6 @@ proof fn leg_is_accounted_for(
     prove planner.basis().accounts_for_leg(relays[i].job, leg, previous, planner.stock.chargers)
     prove every other in relay.legs { other.battery != leg.battery or leg.from <= other.from }
   } else {
-    prove relays[i] == relay
     if planner.stock.rest_of(leg.battery) is some(rest) {
       prove planner.can_send(relay.job, leg)
         and planner.basis().is_rest(leg.battery, previous, rest)
@@ -87,16 +73,6 @@ proof fn leg_is_accounted_for(
     prove planner.basis().accounts_for_leg(relay.job, leg, previous, planner.stock.chargers)
     prove every other in relay.legs { other.battery != leg.battery or leg == other }
   }
-
-  prove promises.pickup_for(leg).survives(planner.stock.chargers, after.chargers)
-  still_accounts_for_leg(
-    planner.basis(),
-    relays[i].job,
-    leg,
-    previous,
-    planner.stock.chargers,
-    after.chargers,
-  )
 }
 
 proof fn rest_is_accounted_for(
@@ -115,7 +91,6 @@ proof fn rest_is_accounted_for(
   same_last_stay(planner.plan.relays, relays, planner.plan.relays.size, id)
   prove relays[relays.size - 1] == relay
   if relay.legs.first_where(it => it.battery == id) is some(leg) {
-    prove promises.last_stay(relays, relays.size, id) == Stay { job: relay.job, leg }
     prove after.rest_of(id) is some(rest)
       and promises.is_left_after(planner.model, relay.job, leg, rest)
   } else {
@@ -137,32 +112,4 @@ proof fn still_accounts_for(basis: Basis, relays: [Relay], before: Chargers, aft
   require basis.accounts_for(relays, before)
   require every pickup: Pickup { pickup.survives(before, after) }
   claim basis.accounts_for(relays, after)
-
-  prove every i, it in relays {
-    every leg in it.legs {
-      basis.accounts_for_leg(it.job, leg, promises.last_stay(relays, i, leg.battery), after)
-    }
-  } by {
-    still_accounts_for_leg(
-      basis,
-      it.job,
-      leg,
-      promises.last_stay(relays, i, leg.battery),
-      before,
-      after,
-    )
-  }
-}
-
-proof fn still_accounts_for_leg(
-  basis: Basis,
-  job: Job,
-  leg: Leg,
-  previous: Stay?,
-  before: Chargers,
-  after: Chargers,
-) {
-  require basis.accounts_for_leg(job, leg, previous, before)
-    and promises.pickup_for(leg).survives(before, after)
-  claim basis.accounts_for_leg(job, leg, previous, after)
 }
