@@ -21,35 +21,53 @@ It opens on **Practice**, a made-up warehouse with hidden faults and a clock tha
 
 ## The rules that it keeps
 
-**A battery is in one place at a time.** It's proved that a battery that isn't retired is listed once, in exactly one column, that a scanner never holds two, and that a move changes no other battery. That a plan never needs a battery in two scanners at once is checked on every call. That it never needs one in a scanner and a charger at once is only tested.
+### A battery is in one place at a time
+- **Proved of the board:** a battery that isn't retired is listed once, in exactly one column, and a scanner never holds two.
+- **Proved of a handover:** the battery goes where it was sent, and any that it displaces goes to Waiting, each with its own reading. Each that leaves a scanner adds its run to the history. No other battery changes, and a handover that's refused changes nothing.
+- **Proved of the plan:** it never needs a battery in two scanners, in two slots, or in a scanner and a slot at once. It never uses one that's in Suspect or retired.
+- **Only tested:** that the form passes on what was typed, and that it's turned away if another tab has changed the board. That the plan never gives a scanner two jobs at once.
 
-**Charging never exceeds the slots.** This is proved of every warehouse, whatever changes it, and saved text or a backup that breaks it isn't read. It's also proved that a battery at the desk is refused a charger only when they're all full, and that the charger timetable has as many slots as it's given, with no two turns overlapping in one.
+### Charging never exceeds the slots
+- **Proved:** this holds of every warehouse, whatever changes it. A battery at the desk is refused a charger only when they're all full. The plan's timetable has just the warehouse's slots, and no two turns overlap in one.
+- **Checked at run time:** saved text or a backup that overfills the chargers, or puts two batteries in a scanner, isn't read.
+- **Only tested:** that the timetable starts with the batteries that are on the chargers now, and who gets a slot first.
 
-**Any assignment that's predicted to fall short includes a planned swap.** It's proved that if an assignment's first battery is predicted to run low before the end, a second takes over by then, and that each minute of an assignment has a battery that's predicted to last. A scanner that can't be covered gets no assignment, and is shown in red as a gap. The predictions themselves, and that the planner finds an assignment when it should, are only tested. So is the form's refusal to lend a battery that would fall short with no spare, where it offers a shorter loan.
+### Any assignment that's predicted to fall short includes a planned swap
+- **Proved of the plan:** if an assignment's first battery runs low before the end, a second takes over by then, and each minute has a battery that the forecast says will last. A job that can't be covered isn't an assignment, but a gap. Every loan that's still running is in the plan, as one or the other.
+- **Proved of its times:** each time of running low is the forecast's, for the cautious drain of that battery in that scanner and area, rounded down by under five minutes. A battery that's out is timed from its last reading.
+- **Proved of its charges:** a battery is sent with the charge that was last read, or that the forecast leaves it after a scanner, plus no more than its own turn in the timetable could have added by then.
+- **Proved of a new loan:** it's recorded only if the plan then sees it through, along with every other loan that it saw through before. A loan that was already short can't be made shorter if it had a spare. Nothing else gets a handover refused but full chargers, a missing reading, a gain in charge, a time that has passed, or an unknown scanner or area. The compiler checks that no screen moves a battery any other way, except to retire or restore it.
+- **Where that stops:** the practice warehouse's "Follow the plan" records its loans without that refusal. Undo and backups replace the whole warehouse. And a loan can still lose its spare later, as "Where the brief is silent" says.
+- **Only tested:** the drains themselves, and the arithmetic that turns them into minutes and charges. That each working scanner's shifts are in the plan, that the planner finds an assignment when it should, and that a swap becomes a chore. That the form's preview agrees with what's recorded, and that the shorter loans which it offers are accepted.
 
-**A battery and a scanner that have only been used together are never blamed separately.** It's proved, for any history and whatever the statistics make of it, that such a pair gets one verdict and that neither is blamed. That real faults are found, and that a suggested swap settles a question, are only tested, on made-up histories.
+### A battery and a scanner that have only been used together are never blamed separately
+- **Proved,** for any history and whatever the statistics make of it: such a pair gets one verdict, and neither is blamed. They're given the same factor, and one can take the other's place in any prediction without changing it. The plan and the suggested swaps go by those predictions. Two swaps' figures can still differ a little, since their partners do.
+- **Only tested,** on made-up histories: that each half is predicted to show the pair's drain, that real faults are found, and that a suggested swap settles a question.
 
-No proof covers what the page draws. Page tests read back its lists, figures and charts.
+### What no proof covers
+The proofs are about calls that finish, so they don't rule out a panic. They don't cover what the page draws, or that it hands the rules the right warehouse and time. Page tests read back its lists, figures and charts. site/src/rules/rehearsal.tests acts out plans for random warehouses a minute at a time, with sums of its own.
 
 ## How it learns
 
-A run's drain is taken to be the usual drain, times a factor each for its battery, scanner and area. The page searches for the sets of faults that would explain the runs, and blames a part only if every plausible explanation that it finds needs that part. Plans go by the worst of those explanations, with room for a busy day.
+A run's drain is taken to be the usual drain, times a factor each for its battery, scanner and area. The page searches for the sets of faults that would explain the runs, and blames a part only if every plausible explanation that it finds needs that part. Plans go by the worst of those explanations, with room for a busy day. If one half of a pair could be at fault, both are planned for as if they were.
 
 - Only each battery's latest 12 runs count, and a run has to last 30 minutes and use 5%. The latest 5,000 are kept.
 - A part is blamed only after two runs, and only if it adds 15% or more.
 - It takes the batteries to be of one model, draining and charging at a steady rate. With no runs, it guesses that a full one just lasts eight hours.
-- The planner is greedy. It may show a gap that a cleverer plan would have closed.
+- A battery that's to go out twice is expected back with its likeliest charge, and not its worst. It's read again before it goes.
+- The planner is greedy. It may show a gap that a cleverer plan would have closed. It plans afresh after each handover, so when batteries are scarce the form may want a shorter loan than the chore did.
 
 ## Where the brief is silent
 
 - "Only ever used together" is read as going both ways. A battery that has had just one scanner can be blamed once other batteries have done well in that scanner.
 - A battery that needs a charger and has none is **Waiting**, under Charging, and takes no slot.
-- A battery that's already out can lose its spare, as when that's moved to Suspect. The page warns of this but records it, and then shows a gap and says when to call the battery back.
+- A loan that's made by hand is an assignment too. The form refuses one that would fall short with no spare, and offers a shorter one. It also refuses one that would take the spare of a scanner that's out, and offers to end that scanner's loan when its battery runs low. That's saved at once, as a step that can be undone.
+- A battery that's already out can still lose its spare in other ways, which report what has happened and so aren't refused. The spare may be moved to Suspect, taken off its charger or read lower, and the form warns of those. Or it may be retired, the settings or the history may change, or a chore may be left undone. The page then shows a gap, and says when to call the battery back.
 - A supervisor may move half of a pair to Suspect, and is told that the history doesn't single it out.
 - The plan has nobody at the chargers between working days, and every day is a working day.
 
 ## The code
 
-site/src/rules/ has the rules, as plain functions, and all of the claims. site/src/desk.stet has the state, site/src/views/ has the screens, and site/src/practice/ has the made-up warehouse.
+site/src/rules/ has the rules, as plain functions, and their claims. There, promises.stet says what a plan is held to, and proofs/ has the planner's lemmas. site/src/desk.stet has the state, site/src/views/ has the screens, and site/src/practice/ has the made-up warehouse.
 
 It uses Stet's look, icons, sortable, data_table, undo, uploads, dialog, tabs, toasts and tooltips. It leaves out data_table for the heat map, which is a picture whose rows and columns have to stay put, and for Setup, whose lists are forms. It leaves out combobox, since a plain select does well for a few dozen scanners, and menus and shortcuts, since every move goes through one form.
