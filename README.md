@@ -36,7 +36,7 @@ It opens on **Practice**, a made-up warehouse with hidden faults and a clock tha
 - **Proved of the plan:** if an assignment's first battery runs low before the end, a second takes over by then, and each minute has a battery that the forecast says will last. A job that can't be covered isn't an assignment, but a gap. Every loan that's still running is in the plan, as one or the other.
 - **Proved of its times:** each time of running low is the forecast's, for the cautious drain of that battery in that scanner and area, rounded down by under five minutes. A battery that's out is timed from its last reading.
 - **Proved of its charges:** a battery is sent with the charge that was last read, or that the forecast leaves it after a scanner, plus no more than its own turn in the timetable could have added by then.
-- **Proved of a new loan:** it's recorded only if the plan then sees it through, along with every other loan that it saw through before. A loan that was already short can't be made shorter if it had a spare. Nothing else gets a handover refused but full chargers, a missing reading, a gain in charge, a time that has passed, or an unknown scanner or area. The compiler checks that no screen moves a battery any other way, except to retire or restore it.
+- **Proved of a new loan:** it's recorded only if the plan then sees it through, along with every other running loan that it saw through before. A loan that was already short can't be made shorter if it had a spare. The rules refuse a handover for nothing else but full chargers, a missing reading, a gain in charge, a time that has passed, or an unknown scanner or area. The compiler checks that no screen moves a battery any other way, except to retire or restore it.
 - **Where that stops:** the practice warehouse's "Follow the plan" records its loans without that refusal. Undo and backups replace the whole warehouse. And a loan can still lose its spare later, as "Where the brief is silent" says.
 - **Only tested:** the drains themselves, and the arithmetic that turns them into minutes and charges. That each working scanner's shifts are in the plan, that the planner finds an assignment when it should, and that a swap becomes a chore. That the form's preview agrees with what's recorded, and that the shorter loans which it offers are accepted.
 

@@ -48,6 +48,11 @@ test "saved text that breaks a rule isn't read" {
   expect json.try_decode<Warehouse>(saved) == site
   expect json.try_decode<Warehouse>(saved.replace(`"ready"`, `"charging"`)) is none
   expect json.try_decode<Warehouse>(saved.replace(`"area":0`, `"area":9`)) is none
+
+  for id in 0..2 { site.move(id, in_scanner(id), full) }
+  lent = json.encode(site)
+  expect json.try_decode<Warehouse>(lent) == site
+  expect json.try_decode<Warehouse>(lent.replace(`"scanner":1`, `"scanner":0`)) is none
 }
 
 test "a part can keep its own name, but can't take that of another of its kind" {
