@@ -65,13 +65,25 @@ pub fn record(edit site: Warehouse, handover: Handover, now: Now) {
     handover.is_on_board(old site, site) and handover.is_in_history(old site, site)
   }
 
-  // After a loan, a scanner that's out can only be short of a battery if it was so before.
+  // After a loan, another scanner can only be short of a battery if it was so before, or if it
+  // wouldn't be but for what the readings have shown about the drains.
   claim if succeeds and handover.to is :in_use(_) {
     every id, battery in site.batteries {
       if battery.place is :in_use(loan) and loan.until > now.minute {
         is_seen_through(plan_for(site, now), id, loan)
-          or (id != handover.battery and not is_seen_through(plan_for(old site, now), id, loan))
+          or (id != handover.battery
+            and (not is_seen_through(plan_for(old site, now), id, loan)
+              or is_seen_through(plan_at_drains_of(old site, site, now), id, loan)))
       }
+    }
+  }
+
+  // Whatever the readings show, a picker isn't turned away for scanners that had no spare to lose.
+  claim if handover.is_possible(old site) and handover.to is :in_use(lent) {
+    if lent.until > now.minute
+        and is_seen_through(plan_for(handover.applied_to(old site), now), handover.battery, lent)
+        and no_other_loan_has_a_spare(old site, lent, now) {
+      succeeds
     }
   }
 
@@ -90,7 +102,8 @@ pub fn record(edit site: Warehouse, handover: Handover, now: Now) {
   site = after
 }
 
-// Whether the handover starts no loan, or one that's seen through at no cost to the others.
+// Whether the handover starts no loan, or one that's seen through and takes nobody's spare. It has
+// only taken one if that's lost both at the new drains and at those that were expected before.
 pub spec fn is_prudent(site: Warehouse, after: Warehouse, handover: Handover, now: Now) -> Bool {
   :in_use(lent) = handover.to else return true
   lent.until > now.minute
@@ -98,8 +111,22 @@ pub spec fn is_prudent(site: Warehouse, after: Warehouse, handover: Handover, no
     and every id, battery in after.batteries {
       if battery.place is :in_use(loan) and id != handover.battery and loan.until > now.minute {
         keeps_its_spares(plan_for(site, now), plan_for(after, now), loan)
+          or keeps_its_spares(plan_for(site, now), plan_at_drains_of(site, after, now), loan)
       }
     }
+}
+
+// The plan for the batteries as they are `after`, with nothing learned since `before`.
+spec fn plan_at_drains_of(before: Warehouse, after: Warehouse, now: Now) -> Plan {
+  planner.schedule(after, Diagnosis(before.runs, before.areas), now).plan
+}
+
+spec fn no_other_loan_has_a_spare(site: Warehouse, lent: Loan, now: Now) -> Bool {
+  every battery in site.batteries {
+    if battery.place is :in_use(loan) and loan.scanner != lent.scanner and loan.until > now.minute {
+      plan_for(site, now).relay_for(loan.scanner)?.legs.size == 1
+    }
+  }
 }
 
 // Whether the plan has this battery, and then any swaps that it needs, to the end of its loan.

@@ -1,3 +1,4 @@
+import random
 import ./fixtures { in_scanner, scrambled, stocked }
 import ./parts { Place }
 import ./units { Percent, hour }
@@ -125,4 +126,56 @@ test "the form allows just what's recorded, and the shorter loans that it offers
   }
 
   panic("the form's offers never led to a loan")
+}
+
+// Most of its scanners are out, with few spares, and so few runs that one more can change every
+// forecast. The handover is a swap, or reads a battery and leaves it in, or passes it to another
+// scanner.
+fn mid_shift(seed: u32) -> (Warehouse, Handover, Now) {
+  var rng = random.new(seed)
+  scanners = 2 + rng.below(4)
+  var site = stocked(scanners + 1 + rng.below(3), scanners, slots: rng.below(3))
+  for id in 0..rng.below(3) {
+    site.move(id, in_scanner(id), Reading { charge: 100, at: 0 })
+    site.move(id, :ready, Reading { charge: 55 + rng.below(10), at: 300, minutes_used: 300 })
+  }
+
+  for id in 0..scanners {
+    charge = min(100, 55 + rng.below(80))
+    site.move(id, in_scanner(id, until: 14 * hour), Reading { charge, at: 6 * hour })
+  }
+
+  minutes_used = hour + rng.below(3 * hour)
+  now = Now { minute: 6 * hour + minutes_used }
+  readings = site.batteries.map(it => {
+    used = if it.place is :in_use(_) { (4 + rng.below(10)) * minutes_used / hour } else { 0 }
+    Reading { charge: it.charge - used, at: now.minute, minutes_used }
+  })
+
+  battery = rng.below(site.batteries.size)
+  to = in_scanner(0, until: 11 * hour + rng.below(4) * hour)
+  (site, Handover { battery, to, reading: readings[battery], outgoing: readings[0] }, now)
+}
+
+// The same moves and charges, but with no time used, so that there's nothing to learn from them.
+fn untimed(handover: Handover) -> Handover {
+  Handover {
+    ..handover,
+    reading: Reading { ..handover.reading, minutes_used: 0 },
+    outgoing: handover.outgoing.map(it => Reading { ..it, minutes_used: 0 }),
+  }
+}
+
+fn is_recorded(site: Warehouse, handover: Handover, now: Now) -> Bool {
+  var changed = copy site
+  record(edit changed, handover, now) catch :falls_short { return false }
+  changed == handover.applied_to(site)
+}
+
+test "what a loan's readings teach can only get it refused for its own sake" (seed: u32) {
+  (site, handover, now) = mid_shift(seed)
+  if is_recorded(site, untimed(handover), now) {
+    own = plan_for(handover.applied_to(site), now).relay_for(0) else panic("S0 is out")
+    expect is_recorded(site, handover, now) == own.is_complete()
+  }
 }
