@@ -22,7 +22,9 @@ pub fn Leg.minutes(self) -> Int { @until - @from }
 // Batteries that take over from one another. Every leg after the first is a swap.
 pub type Relay { pub readonly job: Job, pub readonly legs: List<Leg> }
   claim @job.from < @job.until
-  claim every leg in @legs { leg.from <= leg.until <= min(leg.runs_low, @job.until) }
+  claim every leg in @legs {
+    leg.from <= leg.until and leg.until == min(leg.runs_low, @job.until)
+  }
   claim @legs.is_empty() or @legs[0].from == @job.from
   claim every i in 1..@legs.size { @legs[i].from == @legs[i - 1].until }
   // A swap is for another battery.

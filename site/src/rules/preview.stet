@@ -1,53 +1,116 @@
 // What a handover would do to the plan, so that it can be weighed before it's recorded.
 import ./diagnosis { Diagnosis }
 import ./handover { Handover }
-import ./parts { BatteryId, Loan }
+import ./parts { BatteryId, Loan, ScannerId }
 import ./plan { Plan, Relay }
 import ./planner
 import ./rota { Now }
 import ./warehouse { Refusal, Warehouse }
 
-// `relay` is the plan for the loan that the handover starts, if it starts one. The `stranded` are
-// the new plans for other loans, which would lose a spare that they were counting on.
-pub data Preview { relay: Relay?, stranded: List<Relay> }
+part proofs/preview
 
-pub fn Preview.new(site: Warehouse, plan: Plan, handover: Handover, now: Now) -> Preview {
+// `relay` is the plan for the loan that the handover starts, if it starts one. The lists have the
+// new plans for other loans that it leaves short. Those that are `found_short` don't lose a spare
+// to the loan, and would be no worse off but for what its readings show about the drains.
+pub data Preview { relay: Relay?, stranded: List<Relay>, found_short: List<Relay> = [] }
+
+// The diagnosis and the plan are those from before the handover.
+pub fn Preview.new(
+  site: Warehouse,
+  diagnosis: Diagnosis,
+  plan: Plan,
+  handover: Handover,
+  now: Now,
+) -> Preview {
   after = handover.applied_to(site)
-  compare(plan, plan_for(after, now), after, handover, now)
+  compare(diagnosis, plan, plan_for(after, now), after, handover, now)
 }
 
-fn compare(plan: Plan, new_plan: Plan, after: Warehouse, handover: Handover, now: Now) -> Preview {
+fn compare(
+  diagnosis: Diagnosis,
+  plan: Plan,
+  new_plan: Plan,
+  after: Warehouse,
+  handover: Handover,
+  now: Now,
+) -> Preview {
   claim result.relay
     == if handover.to is :in_use(loan) { new_plan.relay_for(loan.scanner) } else { none }
-  claim result.stranded.is_empty() == every id, battery in after.batteries {
-    if battery.place is :in_use(loan) and id != handover.battery and loan.until > now.minute {
-      keeps_its_spares(plan, new_plan, loan)
+  claim if handover.to is :in_use(_) {
+    result.stranded.is_empty() == every id, battery in after.batteries {
+      if battery.place is :in_use(loan) and id != handover.battery and loan.until > now.minute {
+        keeps_its_spares(plan, new_plan, loan)
+          or keeps_its_spares(plan, planner.schedule(after, diagnosis, now).plan, loan)
+      }
     }
   }
 
-  var stranded = List<Relay>()
+  // Any other loan that's left short is named, whether or not it holds this one up.
+  claim every id, battery in after.batteries {
+    if battery.place is :in_use(loan) and id != handover.battery and loan.until > now.minute {
+      keeps_its_spares(plan, new_plan, loan)
+        or (new_plan.relay_for(loan.scanner) is some(relay)
+          and (result.stranded.has(relay) or result.found_short.has(relay)))
+    }
+  }
+
+  short = left_short(plan, new_plan, after, handover, now)
+  :in_use(lent) = handover.to else return Preview { relay: none, stranded: short }
+  relay = new_plan.relay_for(lent.scanner)
+  if short.is_empty() { return Preview { relay, stranded: [] } }
+
+  // Planning at the old drains tells what the loan does from what its readings show.
+  expected = planner.schedule(after, diagnosis, now).plan
+  stranded = short.filter(it => cut_short(plan, expected, it.job.scanner) is not none)
+  prove every it in short {
+    stranded.has(it) == not keeps_its_spares(plan, expected, it.job.loan())
+  }
+
+  Preview { relay, stranded, found_short: short.filter(it => not stranded.has(it)) }
+}
+
+fn left_short(
+  plan: Plan,
+  new_plan: Plan,
+  after: Warehouse,
+  handover: Handover,
+  now: Now,
+) -> List<Relay> {
+  claim every relay: Relay {
+    result.has(relay) == any id, battery in after.batteries {
+      battery.place is :in_use(loan)
+        and id != handover.battery
+        and loan.until > now.minute
+        and new_plan.relay_for(loan.scanner) == relay
+        and not keeps_its_spares(plan, new_plan, loan)
+    }
+  }
+
+  var short = List<Relay>()
   for id, battery in after.batteries {
     loan = battery.loan() else continue
     if id == handover.battery or loan.until <= now.minute { continue }
-    earlier = plan.relay_for(loan.scanner) else continue
-    relay = new_plan.relay_for(loan.scanner) else continue
-    if relay.is_complete() { continue }
-    was_looked_after = earlier.is_complete() or earlier.legs.size > 1
-    if was_looked_after and relay.reach() < earlier.reach() { stranded.push(relay) }
+    if cut_short(plan, new_plan, loan.scanner) is some(relay) { short.push(relay) }
   }
 
-  Preview {
-    relay: if handover.to is :in_use(loan) { new_plan.relay_for(loan.scanner) } else { none },
-    stranded,
-  }
+  short
+}
+
+// The scanner's new relay, if it was looked after and now runs low sooner, with no spare.
+fn cut_short(plan: Plan, new_plan: Plan, scanner: ScannerId) -> Relay? {
+  earlier = try plan.relay_for(scanner)
+  relay = try new_plan.relay_for(scanner)
+  if relay.is_complete() { return none }
+  was_looked_after = earlier.is_complete() or earlier.legs.size > 1
+  if was_looked_after and relay.reach() < earlier.reach() { relay } else { none }
 }
 
 pub fn plan_for(site: Warehouse, now: Now) -> Plan {
   planner.schedule(site, Diagnosis(site.runs, site.areas), now).plan
 }
 
-// A loan that's made by hand is an assignment too, so it can't fall short without a swap, or leave
-// another to. Any other move only reports what has happened, and so it's never refused for that.
+// A loan that's made by hand is an assignment too, so it can't fall short without a swap, or take
+// another's spare. Any other move only reports what has happened, so it's never refused for that.
 pub fn Preview.is_allowed(self) -> Bool {
   relay = @relay else return true
   relay.is_complete() and @stranded.is_empty()
@@ -88,18 +151,27 @@ pub fn record(edit site: Warehouse, handover: Handover, now: Now) {
   }
 
   after = handover.applied_to(site)
+  proof other_loans_at_the_old_drains(site, after, handover, now)
+  proof other_loans_at_the_new_drains(site, after, handover, now)
   if handover.to is :in_use(loan) {
     if loan.until <= now.minute { fail Refusal.time_passed }
-
-    // The old plan is slow to work out again, and only matters if some loan is short in the new.
-    new_plan = plan_for(after, now)
-    if new_plan.has_a_short_loan()
-        and not compare(plan_for(site, now), new_plan, after, handover, now).is_allowed() {
-      fail Refusal.falls_short
-    }
+    if not may_lend(site, after, handover, loan, now) { fail Refusal.falls_short }
   }
 
   site = after
+}
+
+fn may_lend(site: Warehouse, after: Warehouse, handover: Handover, lent: Loan, now: Now) -> Bool {
+  proved require handover.to == :in_use(lent) and lent.until > now.minute
+  proved require after.batteries.get(handover.battery)?.place == handover.to
+  claim result == is_prudent(site, after, handover, now)
+
+  // The old plan is slow to work out again, and only matters if some loan is short in the new.
+  new_plan = plan_for(after, now)
+  if not new_plan.has_a_short_loan() { return true }
+  diagnosis = Diagnosis(site.runs, site.areas)
+  plan = planner.schedule(site, diagnosis, now).plan
+  compare(diagnosis, plan, new_plan, after, handover, now).is_allowed()
 }
 
 // Whether the handover starts no loan, or one that's seen through and takes nobody's spare. It has

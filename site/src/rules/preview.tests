@@ -6,14 +6,12 @@ import ./warehouse { Reading }
 
 const seven = Now { minute: 7 * hour }
 
+fn form_for(site: Warehouse, handover: Handover, now: Now) -> Preview {
+  Preview(site, Diagnosis(site.runs, site.areas), plan_for(site, now), handover, now)
+}
+
 fn preview_of(site: Warehouse, battery: Size, to: Place, charge: Int) -> Preview {
-  plan = planner.schedule(site, Diagnosis([], site.areas), seven).plan
-  Preview(
-    site,
-    plan,
-    Handover { battery, to, reading: Reading { charge, at: seven.minute } },
-    seven,
-  )
+  form_for(site, Handover { battery, to, reading: Reading { charge, at: seven.minute } }, seven)
 }
 
 test "a battery that would fall short can go out only if there's a spare to follow it" {
@@ -111,7 +109,7 @@ test "the form allows just what's recorded, and the shorter loans that it offers
   outgoing = Reading { charge: 0, at: now.minute, minutes_used: 300 }
   for _ in 0..10 {
     handover = Handover { battery, to: in_scanner(scanner, until: until), reading, outgoing }
-    shown = Preview(site, plan_for(site, now), handover, now)
+    shown = form_for(site, handover, now)
     if shown.is_allowed() {
       expect record(edit site, handover, now) succeeds
       return

@@ -156,7 +156,7 @@ fn review(proposal: Handover?, place: Place?) -> Check {
   }
 
   ready = proposal else return :unfinished
-  :checked(Preview(desk.site, desk.schedule.plan, ready, desk.now) catch reason {
+  :checked(Preview(desk.site, desk.diagnosis, desk.schedule.plan, ready, desk.now) catch reason {
     return :refused(words.refusal(reason))
   })
 }

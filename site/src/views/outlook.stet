@@ -21,14 +21,21 @@ pub view Outlook(preview: Preview, on.shorten: Loan, on.end_loan: Relay) {
   if not preview.stranded.is_empty() {
     <Stranded preview={preview} on.end_loan={on.end_loan(value)}/>
   }
+  if not preview.found_short.is_empty() {
+    <p class="alert warning">
+      "Going by these readings, {scanner_names(preview.found_short)} will run low with no spare. That doesn't hold up this loan."
+    </p>
+  }
+}
+
+fn scanner_names(relays: [Relay]) -> Text {
+  locale.list(relays.map(it => words.name(:scanner(it.job.scanner))))
 }
 
 // A loan can go ahead once those that it would strand are due back before they run low.
 view Stranded(preview: Preview, on.end_loan: Relay) {
-  live names = locale.list(preview.stranded.map(it => words.name(:scanner(it.job.scanner))))
-
   <div class="alert danger stack">
-    <p>"This would leave {@names} to run low with no spare."</p>
+    <p>"This would leave {scanner_names(preview.stranded)} to run low with no spare."</p>
     if preview.relay is not none {
       for relay in preview.stranded key relay.job.scanner {
         <button type="button" on.click={on.end_loan(relay)}>
