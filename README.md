@@ -37,7 +37,7 @@ It opens on **Practice**, a made-up warehouse with hidden faults and a clock tha
 - **Proved of its times:** each time of running low is the forecast's, for the cautious drain of that battery in that scanner and area, rounded down by under five minutes. A battery that's out is timed from its last reading.
 - **Proved of its charges:** a battery is sent with the charge that was last read, or that the forecast leaves it after a scanner, plus no more than its own turn in the timetable could have added by then.
 - **Proved of a new loan:** it's recorded only if the plan, with its readings, sees it through, and it takes no other scanner's spare. Taking one means that a running loan which was seen through, or had a spare, now runs low sooner with none, both at the new drains and at those that were expected before the handover. So, whatever the readings show, a loan that's seen through isn't refused when no other scanner was counting on a spare. The rules refuse a handover for nothing else but full chargers, a missing reading, a gain in charge, a time that has passed, or an unknown scanner or area. The compiler checks that no screen moves a battery any other way, except to retire or restore it.
-- **Proved of the form's preview:** it lists each of those other loans that would now run low sooner, whether or not that holds up the handover.
+- **Proved of the form's preview:** it lists every other running loan that was seen through, or had a spare, and would now run low sooner with none, whether or not that holds up the handover.
 - **Where that stops:** the practice warehouse's "Follow the plan" records its loans without that refusal. Undo and backups replace the whole warehouse. And a loan can still lose its spare later, as "Where the brief is silent" says.
 - **Only tested:** the drains themselves, and the arithmetic that turns them into minutes and charges. That each working scanner's shifts are in the plan, that the planner finds an assignment when it should, and that a swap becomes a chore. That the form's preview agrees with what's recorded, which scanners it only warns of, and that the shorter loans which it offers are accepted.
 
@@ -64,7 +64,7 @@ A run's drain is taken to be the usual drain, times a factor each for its batter
 - A battery that needs a charger and has none is **Waiting**, under Charging, and takes no slot.
 - A loan that's made by hand is an assignment too. The form refuses one that would fall short with no spare, and offers a shorter one. It also refuses one that would take the spare of a scanner that's out, and offers to end that scanner's loan when its battery runs low. That's saved at once, as a step that can be undone.
 - What a battery reads is a report of what has happened. It enters the history, the plan goes by it at once, and the loan's own shortfall is judged by it. But another scanner only holds up a loan if it would also have lost its spare to that loan at the drains that were expected before. Any other that's left short is named in a warning, which needs no press and changes no loan. That goes for a swap, planned or not, and for a battery that's read and left in.
-- That second look uses the old drains with the charges as they were read. So a battery that reads low, and could only stay in by taking another scanner's spare, is refused. A scanner that was already short with no spare isn't warned of again, even if it will now run low sooner. Its card has the new time.
+- That second look uses the old drains with the charges as they were read. So a battery that reads low, and could only stay in by taking another scanner's spare, is refused. A spare isn't lost if another battery would do as well, such as the one that comes out. A scanner that was already short with no spare isn't warned of again, even if it will now run low sooner. Its card has the new time.
 - A battery that's already out can still lose its spare in other ways, which report what has happened and so aren't refused. The spare may be moved to Suspect, taken off its charger or read lower, and the form warns of those. Or it may be retired, the settings or the history may change, or a chore may be left undone. The page then shows a gap, and says when to call the battery back.
 - A supervisor may move half of a pair to Suspect, and is told that the history doesn't single it out.
 - The plan has nobody at the chargers between working days, and every day is a working day.

@@ -138,13 +138,16 @@ fn mid_shift(seed: u32) -> (Warehouse, Handover, Now) {
     site.move(id, :ready, Reading { charge: 55 + rng.below(10), at: 300, minutes_used: 300 })
   }
 
-  for id in 0..scanners {
-    charge = min(100, 55 + rng.below(80))
-    site.move(id, in_scanner(id, until: 14 * hour), Reading { charge, at: 6 * hour })
-  }
-
   minutes_used = hour + rng.below(3 * hour)
   now = Now { minute: 6 * hour + minutes_used }
+  for id in 0..scanners {
+    // Half of the time, S0 is due back with a battery that's too flat to be anyone's spare.
+    is_due = id == 0 and rng.below(2) == 0
+    charge = if is_due { 13 * minutes_used / hour } else { min(100, 55 + rng.below(80)) }
+    until = if is_due { now.minute } else { 14 * hour }
+    site.move(id, in_scanner(id, until: until), Reading { charge, at: 6 * hour })
+  }
+
   readings = site.batteries.map(it => {
     used = if it.place is :in_use(_) { (4 + rng.below(10)) * minutes_used / hour } else { 0 }
     Reading { charge: it.charge - used, at: now.minute, minutes_used }
@@ -176,4 +179,35 @@ test "what a loan's readings teach can only get it refused for its own sake" (se
     own = plan_for(handover.applied_to(site), now).relay_for(0) else panic("S0 is out")
     expect is_recorded(site, handover, now) == own.is_complete()
   }
+}
+
+fn scanners_of(relays: [Relay]) -> List<Size> { relays.map(it => it.job.scanner).sorted() }
+
+test "of the scanners that lose their cover, only those that would anyway hold up the loan" (
+  seed: u32,
+) {
+  (site, handover, now) = mid_shift(seed)
+  (before, after) = (plan_for(site, now), plan_for(handover.applied_to(site), now))
+  shown = form_for(site, handover, now)
+  would_anyway = scanners_of(form_for(site, untimed(handover), now).stranded)
+  for scanner in 1..site.scanners.size {
+    if site.battery_in(scanner) == handover.battery { continue }
+    earlier = before.relay_for(scanner) else panic("every scanner is out")
+    later = after.relay_for(scanner) else panic("every scanner is out")
+    had_cover = earlier.reach() == 14 * hour or earlier.legs.size > 1
+    loses_cover = had_cover and later.reach() < earlier.reach()
+    expect shown.stranded.has(later) == (loses_cover and would_anyway.has(scanner))
+    expect shown.found_short.has(later) == (loses_cover and not would_anyway.has(scanner))
+  }
+
+  expect shown.is_allowed() == is_recorded(site, handover, now)
+}
+
+test "a battery that reads low can't stay in by taking another scanner's spare" {
+  var site = stocked(3, 2)
+  lend(edit site, 0, 0, 55, 14)
+  lend(edit site, 1, 1, 100, 14)
+  expect preview_of(site, 1, in_scanner(1, until: 14 * hour), 90).is_allowed()
+  expect scanners_of(preview_of(site, 1, in_scanner(1, until: 14 * hour), 30).stranded) == [0]
+  expect lend(edit site, 1, 1, 30, 14) fails Refusal.falls_short
 }

@@ -151,3 +151,27 @@ test "a swap that takes another scanner's spare is refused until that loan is cu
   expect notes(tab, "B-02") == ["S-2 · Main floor", "Lasts until 14:00"]
   expect loan_ends(tab, 1, 1) == ["13:45"]
 }
+
+test "only the scanner whose spare is taken has to be cut short, and the rest are just named" {
+  set_time_limit(120s)
+  tab = own_warehouse(5, 4, slots: 0)
+  lend(tab, "B-01", "S-1", charge: 55)
+  offer(tab, "B-03", "S-2", charge: 45)
+  tab.type("Needed until", "09:00")
+  tab.click("Record handover")
+  lend(tab, "B-04", "S-3")
+  lend(tab, "B-05", "S-4")
+  wait(3h + 10s)
+
+  offer(tab, "B-02", "S-2 (has B-03)")
+  tab.type("B-03's charge (%)", "10")
+  expect tab.texts(css("dialog .danger p")) == ["This would leave S-1 to run low with no spare."]
+  expect tab.texts(css("dialog .warning")) == [warning_of("S-3 and S-4")]
+  expect tab.count(css("dialog .alert button")) == 1 and tab.is_disabled("Record handover")
+
+  tab.click("End S-1's loan now")
+  expect alerts(tab) == ["It should last until 14:00.", warning_of("S-3 and S-4")]
+  tab.click("Record handover")
+  expect notes(tab, "B-02") == ["S-2 · Main floor", "Lasts until 14:00"]
+  expect loan_ends(tab, 4, 5) == ["14:00", "14:00"]
+}
