@@ -36,12 +36,11 @@ fn compare(
 ) -> Preview {
   claim result.relay
     == if handover.to is :in_use(loan) { new_plan.relay_for(loan.scanner) } else { none }
-  claim if handover.to is :in_use(_) {
-    result.stranded.is_empty() == every id, battery in after.batteries {
-      if battery.place is :in_use(loan) and id != handover.battery and loan.until > now.minute {
-        keeps_its_spares(plan, new_plan, loan)
-          or keeps_its_spares(plan, planner.schedule(after, diagnosis, now).plan, loan)
-      }
+  claim result.stranded.is_empty() == every id, battery in after.batteries {
+    if battery.place is :in_use(loan) and id != handover.battery and loan.until > now.minute {
+      keeps_its_spares(plan, new_plan, loan)
+        or (handover.to is :in_use(_)
+          and keeps_its_spares(plan, planner.schedule(after, diagnosis, now).plan, loan))
     }
   }
 
