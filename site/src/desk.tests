@@ -1,4 +1,5 @@
 import test_tabs { css, open_tab, wait }
+import ./rules/fixtures { in_scanner }
 import ./rules/starter
 import ./rules/warehouse { Reading }
 import ./views/page { alerts, cards, move, notes, own_warehouse, plant }
@@ -144,4 +145,36 @@ test "a form that was filled in before another tab's change isn't recorded" {
   tab.click("Record handover")
   expect cards(tab, "in_use").is_empty() and cards(tab, "suspect") == ["B-02"]
   expect tab.is_visible("Another tab has changed the board, so that wasn't recorded. Try it again.")
+}
+
+test "Undo in a tab that has been asleep doesn't erase what another has recorded" {
+  tab = own_warehouse(3, 1)
+  move(tab, "B-01", "Suspect")
+
+  var changed = starter.numbered(3, 1, 2, 0)
+  changed.move(0, :suspect, Reading { charge: 100, at: 0 })
+  changed.move(1, :charging, Reading { charge: 50, at: 0 })
+  plant(tab, changed, is_heard: false)
+  tab.click("Undo")
+  expect cards(tab, "charging") == ["B-02"] and cards(tab, "suspect") == ["B-01"]
+}
+
+test "a tab that has been asleep doesn't retire a battery that another has lent" {
+  tab = own_warehouse(3, 1)
+  tab.click("Setup")
+
+  var changed = starter.numbered(3, 1, 2, 0)
+  changed.move(0, in_scanner(0), Reading { charge: 100, at: 0 })
+  plant(tab, changed, is_heard: false)
+  tab.click("Retire B-01")
+  tab.click("Board")
+  expect cards(tab, "in_use") == ["B-01"]
+}
+
+test "a tab that has been asleep doesn't create a board over the one that another has set up" {
+  tab = open_tab("/")
+  tab.click("My warehouse")
+  plant(tab, starter.numbered(3, 1, 2, 0), is_heard: false)
+  tab.click("Create the board")
+  expect cards(tab, "ready") == ["B-01", "B-02", "B-03"]
 }
