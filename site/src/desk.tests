@@ -178,3 +178,34 @@ test "a tab that has been asleep doesn't create a board over the one that anothe
   tab.click("Create the board")
   expect cards(tab, "ready") == ["B-01", "B-02", "B-03"]
 }
+
+// Each is a screen, and a control there that saves something.
+const saving_controls: List<(Text, Text)> = [
+  ("Board", "Undo"),
+  ("Board", "Redo"),
+  ("Board", "Start over"),
+  ("Board", "Skip an hour"),
+  ("Board", "Follow the plan to 14:00"),
+  ("Diagnosis", "Add to the plan: S-8 or Chiller?"),
+  ("Diagnosis", "Take off the plan: B-09 or S-6?"),
+  ("History", "Delete the run of B-09 that ended 2027-01-10 22:00"),
+  ("Setup", "Retire B-02"),
+  ("Setup", "Dry goods is cold"),
+]
+
+test "whatever is pressed on a board that's out of date, nothing is saved and the page says why" {
+  set_time_limit(120s)
+  (screen, control) = saving_controls[each(0..saving_controls.size)]
+  tab = open_tab("/")
+  tab.click("Diagnosis")
+  tab.click("Add to the plan: B-09 or S-6?")
+  tab.click("Skip an hour")
+  tab.click("Undo")
+  tab.click(screen)
+
+  theirs = (tab.stored(:local, "practice") else panic("it was saved")).replace("B-01", "Old red")
+  tab.store(:local, "practice", theirs, is_heard: false)
+  tab.click(control)
+  expect tab.stored(:local, "practice") == theirs
+  expect tab.is_visible("Another tab has changed the board, so that wasn't recorded. Try it again.")
+}
