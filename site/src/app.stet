@@ -27,6 +27,10 @@ claim never uses warehouse.Warehouse.move except [
   autopilot.work,
 ]
 
+// Every warehouse is saved by `store`, which first looks for another tab's change. `switch_to` only
+// saves which one is open.
+claim never uses Storage.set except [desk.store, desk.switch_to]
+
 view Page() {
   live is_set_up = not desk.site.areas.is_empty()
 

@@ -12,7 +12,7 @@ import ./rules/planner
 import ./rules/rota { Now }
 import ./rules/trials
 import ./rules/units { Minute, Stamp }
-import ./rules/warehouse { Warehouse }
+import ./rules/warehouse { Refusal, Warehouse }
 
 pub type Mode = practice | own
 pub Mode is Json
@@ -79,9 +79,7 @@ pub fn switch_to(chosen: Mode) {
 }
 
 // Makes one step that can be undone. If the change is refused, nothing is saved.
-pub fn change<E>(make_change: fn(edit Warehouse) fails E) fails E {
-  // A tab that has been asleep may not have heard yet of what another saved.
-  if @is_practice { @practice.read_again() } else { @own.read_again() }
+pub fn change(make_change: fn(edit Warehouse) fails Refusal) fails Refusal {
   var changed = copy @saved
   make_change(edit changed.site)
   step_to(changed)
@@ -120,11 +118,17 @@ pub fn step_forward() {
 
 fn step_to(changed: Saved) {
   if changed == @saved { return }
-  @history.record(@saved)
+  before = copy @saved
   store(changed)
+  @history.record(before)
 }
 
-fn store(changed: Saved) {
+// A tab that has been asleep may not have heard yet of what another saved. If so, it hears now, and
+// what it made from the old warehouse isn't saved over the new.
+fn store(changed: Saved) fails Refusal {
+  basis = @revision
+  if @is_practice { @practice.read_again() } else { @own.read_again() }
+  if @revision != basis { fail Refusal.out_of_date }
   if @is_practice { @practice.set(changed) } else { @own.set(changed) }
 }
 

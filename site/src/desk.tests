@@ -209,3 +209,16 @@ test "whatever is pressed on a board that's out of date, nothing is saved and th
   expect tab.stored(:local, "practice") == theirs
   expect tab.is_visible("Another tab has changed the board, so that wasn't recorded. Try it again.")
 }
+
+test "moves that a full browser couldn't save stay on the board, and are saved with the next" {
+  tab = own_warehouse(3, 1)
+  tab.set_storage_full(true)
+  move(tab, "B-01", "Suspect")
+  move(tab, "B-02", "Suspect")
+  expect tab.is_visible("Your changes couldn't be saved on this device.")
+
+  tab.set_storage_full(false)
+  move(tab, "B-03", "Suspect")
+  tab.reload()
+  expect cards(tab, "suspect") == ["B-01", "B-02", "B-03"]
+}

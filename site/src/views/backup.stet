@@ -6,6 +6,7 @@ import uploads
 import widgets/toasts
 import ../desk
 import ../rules/warehouse { Warehouse }
+import ./attempt { attempt }
 
 pub view BackupPanel() {
   <section class="panel" aria-label="Backup">
@@ -40,7 +41,7 @@ action restore(file: File) {
 
   // Any JSON object would read as an empty warehouse, so a backup has to have an area in it.
   if json.try_decode<Warehouse>(text) is some(opened) and not opened.areas.is_empty() {
-    desk.change(site => site = opened)
+    if not attempt(site => site = opened) { return }
     toasts.show("The backup is open. Undo brings back what was here.", kind: :success)
   } else {
     toasts.show("That file isn't a backup of this board, or it's damaged.", kind: :error)

@@ -7,7 +7,6 @@ import ../rules/handover { Handover }
 import ../rules/parts { BatteryId, Loan, Place }
 import ../rules/plan { Relay }
 import ../rules/preview { Preview }
-import ../rules/warehouse { Refusal, Warehouse }
 import ./attempt { attempt }
 import ./loan_fields { LoanFields }
 import ./outlook { Outlook }
@@ -68,12 +67,12 @@ view Form(asked: Request, on.close) {
   fn submit() {
     if @check is :checked(outcome) and outcome.is_allowed() and @proposal is some(ready) {
       on.close()
-      attempt_if_current(asked, site => preview.record(edit site, ready, desk.now))
+      attempt(site => preview.record(edit site, ready, desk.now))
     }
   }
 
   fn end_loan(relay: Relay) {
-    attempt_if_current(asked, site => site.end_loan(relay.legs[0].battery, relay.reach()))
+    attempt(site => site.end_loan(relay.legs[0].battery, relay.reach()))
   }
 
   <form on.submit={submit()}>
@@ -114,14 +113,6 @@ view Form(asked: Request, on.close) {
       </button>
     </footer>
   </form>
-}
-
-// A tab that has been asleep only hears of another's change as it makes one of its own.
-fn attempt_if_current(asked: Request, make_change: fn(edit Warehouse) fails Refusal) {
-  attempt(site => {
-    if desk.revision != asked.basis { fail Refusal.out_of_date }
-    make_change(edit site)
-  })
 }
 
 fn outgoing_draft(loan: Loan?) -> Draft {

@@ -7,6 +7,7 @@ import extra/data_table { DataTable, column }
 import ../desk
 import ../rules/evidence
 import ../rules/parts { Run }
+import ./attempt { attempt }
 import ./words
 
 data Row {
@@ -92,7 +93,7 @@ view DeleteButton(row: Row) {
 
 fn delete(row: Row) {
   run = copy desk.site.runs[row.number]
-  desk.change(site => site.delete_run(run))
+  attempt(site => site.delete_run(run))
 }
 
 fn download(rows: [Row]) {

@@ -4,6 +4,7 @@ import locale
 import widgets/toasts
 import ../desk
 import ../rules/units { Minute, hour }
+import ./attempt { attempt_step }
 import ./words
 
 pub view PracticeBar() {
@@ -15,8 +16,12 @@ pub view PracticeBar() {
       "This made-up warehouse has hidden faults. Its gauges read themselves, and its clock waits for you."
     </p>
     <div class="row">
-      <button class="small ghost" on.click={desk.restart_practice()}>"Start over"</button>
-      <button class="small" on.click={desk.skip_to(desk.now.minute + hour)}>"Skip an hour"</button>
+      <button class="small ghost" on.click={attempt_step(() => desk.restart_practice())}>
+        "Start over"
+      </button>
+      <button class="small" on.click={attempt_step(() => desk.skip_to(desk.now.minute + hour))}>
+        "Skip an hour"
+      </button>
       <button class="small" on.click={follow_plan(@next_shift)}>
         <Icon name={icons.fast_forward}/>
         "Follow the plan to {words.when(@next_shift)}"
@@ -27,7 +32,7 @@ pub view PracticeBar() {
 
 fn follow_plan(until: Minute) {
   (runs_before, blamed_before) = (desk.site.runs.size, desk.diagnosis.blamed())
-  desk.work_until(until)
+  if not attempt_step(() => desk.work_until(until)) { return }
 
   runs = desk.site.runs[runs_before..]
   dead = runs.count(run => run.charge_back == 0)

@@ -4,6 +4,7 @@ import locale
 import ../desk
 import ../rules/parts { Part, Setup }
 import ../rules/trials { Question, Trial }
+import ./attempt { attempt_step }
 import ./words
 
 pub view QuestionCard(question: Question) {
@@ -23,14 +24,17 @@ pub view QuestionCard(question: Question) {
         for i, trial in question.trials key i { <TrialStep trial={trial}/> }
       </ol>
       if question.is_planned(desk.site) {
-        <button aria-label="Take off the plan: {@title}" on.click={desk.drop_trials(@setups)}>
+        <button
+          aria-label="Take off the plan: {@title}"
+          on.click={attempt_step(() => desk.drop_trials(@setups))}
+        >
           "Take off the plan"
         </button>
       } else {
         <button
           class="primary"
           aria-label="Add to the plan: {@title}"
-          on.click={desk.add_trials(@setups)}
+          on.click={attempt_step(() => desk.add_trials(@setups))}
         >
           "Add to the plan"
         </button>

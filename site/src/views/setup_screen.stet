@@ -71,7 +71,7 @@ view Areas() {
               type="checkbox"
               aria-label="{area.name} is cold"
               checked={area.is_cold}
-              on.change={desk.change(site => site.set_cold(id, checked))}
+              on.change={attempt(site => site.set_cold(id, checked))}
             />
             "Cold"
           </label>

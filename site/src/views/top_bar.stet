@@ -2,6 +2,7 @@
 import icons { Icon }
 import widgets/tabs
 import ../desk { Mode }
+import ./attempt { attempt_step }
 import ./screens { Screen }
 
 pub view TopBar(has_screens: Bool) {
@@ -30,13 +31,13 @@ pub view TopBar(has_screens: Bool) {
         label="Undo"
         icon={icons.undo_2}
         disabled={not desk.can_undo}
-        on.click={desk.step_back()}
+        on.click={attempt_step(() => desk.step_back())}
       />
       <Step
         label="Redo"
         icon={icons.redo_2}
         disabled={not desk.can_redo}
-        on.click={desk.step_forward()}
+        on.click={attempt_step(() => desk.step_forward())}
       />
     </div>
   </header>
