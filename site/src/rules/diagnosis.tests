@@ -131,3 +131,10 @@ test "in a sound fleet, nothing is blamed however uneven the work is" {
 
   expect Diagnosis(history, areas).blamed().is_empty()
 }
+
+test "a pair that drains four times too fast isn't planned for as if each half drained twice" {
+  diagnosis = diagnose(List.filled(3, Run { ..run(9, 9, 0, 16), minutes: 150 }))
+  (battery, scanner) = each((9, 0), (0, 9))
+  drain = diagnosis.model.drain([:battery(battery), :scanner(scanner), :area(0)])
+  expect drain.cautious > 32.0 and drain.likely.low < 9.0
+}
