@@ -138,3 +138,30 @@ test "a pair that drains four times too fast isn't planned for as if each half d
   drain = diagnosis.model.drain([:battery(battery), :scanner(scanner), :area(0)])
   expect drain.cautious > 32.0 and drain.likely.low < 9.0
 }
+
+type Tenths = Int where 13 <= it <= 80
+type RunCount = Int where 1 <= it <= 12
+type Tie = battery_and_scanner | scanner_and_area | battery_and_area | all_three
+
+test "however fast twins drain, any one of them is planned for as if it were all to blame" (
+  tie: Tie,
+  times_usual: Tenths,
+  count: RunCount,
+  is_cold: Bool,
+) {
+  // A part that isn't one of the twins is an ordinary one, and changes from run to run.
+  history = List.filled_by(count, i => {
+    battery = if tie == :scanner_and_area { i % 4 } else { 9 }
+    scanner = if tie == :battery_and_area { i % 3 } else { 9 }
+    area = if tie == :battery_and_scanner { 0 } else { 1 }
+    Run { ..run(battery, scanner, area, 16), minutes: 6000 / times_usual }
+  })
+
+  together = evidence.drain_of(history[0])
+  diagnosis = Diagnosis(ordinary_runs() + history, [areas[0], Area { name: "Yard", is_cold }])
+  for setup in [run(9, 0, 0, 0).setup, run(0, 9, 0, 0).setup, run(0, 0, 1, 0).setup] {
+    if setup.parts().all(part => diagnosis.twins(part).is_empty()) { continue }
+    drain = diagnosis.model.drain(setup.parts())
+    expect drain.cautious > 0.95 * together
+  }
+}
