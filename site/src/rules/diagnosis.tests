@@ -165,3 +165,8 @@ test "however fast twins drain, any one of them is planned for as if it were all
     expect drain.cautious > 0.95 * together
   }
 }
+
+test "a first run in a cold area doesn't make every other battery look twice as weak" {
+  model = Diagnosis([run(0, 0, 1, 12)], areas).model
+  expect 12.0 < model.drain([:battery(1), :scanner(1), :area(1)]).cautious < 16.0
+}

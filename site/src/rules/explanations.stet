@@ -42,7 +42,8 @@ pub fn plausible(puzzle: Puzzle) -> List<Explanation> {
       best = copy better
       best.improve(puzzle, [])
     } else {
-      return [best] + rivals + best.near_misses(puzzle)
+      found = [best] + rivals + best.near_misses(puzzle)
+      return found + best.lone_culprits(puzzle, found)
     }
   }
 }
@@ -113,5 +114,34 @@ fn Explanation.near_misses(self, puzzle: Puzzle) -> List<Explanation> {
     var wider = copy self
     wider.flip(puzzle, term)
     wider
+  })
+}
+
+// No run can choose between twins, so if one is at fault, each needs an explanation in which the
+// drain is all its own. These are the ones that aren't `known`. The scores would rule them out when
+// a drain is so large that two usual faults fit it better than one.
+fn Explanation.lone_culprits(self, puzzle: Puzzle, known: [Explanation]) -> List<Explanation> {
+  var found = List<Explanation>()
+  for twins in Set.of(@unusual_terms().map(term => puzzle.tied_to(term))) {
+    for culprit in twins {
+      if known.any(it => twins.filter(term => it.is_unusual[term]) == [culprit]) { continue }
+      var lone = copy self
+      for term in twins {
+        if lone.is_unusual[term] != (term == culprit) { lone.flip(puzzle, term) }
+      }
+
+      lone.belief.change_prior(culprit, unusual, Bell { ..unusual, mean: @belief.sum(twins).mean })
+      found.push(lone)
+    }
+  }
+
+  found
+}
+
+// The parts' terms that are in just the same measurements as this one, which is among them.
+fn Puzzle.tied_to(self, term: Size) -> List<Size> {
+  first = @measurements.first_where(it => it.terms.has(term)) else return [term]
+  first.terms.filter(other => {
+    other != 0 and @measurements.all(it => it.terms.has(term) == it.terms.has(other))
   })
 }
