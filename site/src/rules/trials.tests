@@ -66,3 +66,22 @@ test "a trial that's asked for is planned once, and is over when it has had its 
   site.move(3, :waiting, Reading { charge: 40, at: 300, minutes_used: 300 })
   expect site.trials.is_empty()
 }
+
+test "a trial's battery doesn't get the charger that a picker's spare needs" {
+  var site = stocked(4, 3, slots: 1)
+  site.move(0, in_scanner(0, until: 14 * hour), Reading { charge: 20, at: 6 * hour })
+  site.move(1, :waiting, Reading { charge: 10, at: 0 })
+  site.move(2, :suspect, Reading { charge: 0, at: 0 })
+  site.move(3, :waiting, Reading { charge: 0, at: 0 })
+  diagnosis = Diagnosis(locked_pair, site.areas)
+  site.set_trials([Setup { battery: 3, scanner: 1, area: 0 }])
+
+  schedule = planner.schedule(site, diagnosis, Now { minute: 6 * hour })
+  expect schedule.plan.relay_for(0)?.reach() == 14 * hour
+  expect schedule.chargers.bookings()[0].battery == 1
+
+  // Once that picker is back, the trial's battery goes first.
+  site.move(0, :suspect, Reading { charge: 20, at: 6 * hour })
+  later = planner.schedule(site, diagnosis, Now { minute: 6 * hour })
+  expect later.chargers.bookings()[0].battery == 3
+}
