@@ -43,13 +43,33 @@ pub fn schedule(site: Warehouse, diagnosis: Diagnosis, now: Now) -> Schedule {
   claim basis.leaves_out_suspects(result.plan, result.chargers)
   claim result.chargers.slots.size == site.slots and result.chargers.settings == site.settings
 
-  wanted = trials.wanted(site, diagnosis)
+  // No scanner that's out runs low any sooner for the sake of a trial.
+  claim if schedule_with([], site, diagnosis, now) returns plain {
+    every battery in site.batteries {
+      if battery.place is :in_use(loan) and loan.until > now.minute {
+        result.plan.relay_for(loan.scanner) is some(relay)
+          and plain.plan.relay_for(loan.scanner) is some(other)
+          and relay.reach() >= other.reach()
+      }
+    }
+  }
+
+  schedule_with(trials.wanted(site, diagnosis), site, diagnosis, now)
+}
+
+fn schedule_with(wanted: [Setup], site: Warehouse, diagnosis: Diagnosis, now: Now) -> Schedule {
+  spec basis = Basis { site, model: diagnosis.model, now: now.minute }
+  claim basis.accounts_for(result.plan.relays, result.chargers)
+  claim basis.has_every_loan(result.plan)
+  claim basis.leaves_out_suspects(result.plan, result.chargers)
+  claim result.chargers.slots.size == site.slots and result.chargers.settings == site.settings
+
   var planner = Planner {
     site,
     model: diagnosis.model,
     now: now.minute,
     stock: Stock(site, charging_priorities(site, diagnosis, wanted), now),
-    trials: wanted,
+    trials: copy wanted,
   }
 
   planner.expect_overdue()
