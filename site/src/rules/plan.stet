@@ -83,6 +83,11 @@ pub fn Plan.relay_for(self, scanner: ScannerId) -> Relay? {
   @relays.first_where(relay => relay.job.scanner == scanner)
 }
 
+// How far the batteries last in the scanner's first relay, which it has to have.
+pub fn Plan.reach_of(self, scanner: ScannerId) -> Minute {
+  (@relay_for(scanner) else panic("the scanner is in the plan")).reach()
+}
+
 pub fn Plan.during(self, shift: Shift) -> List<Relay> {
   @relays.filter(relay => relay.job.from < shift.until and shift.from < relay.job.until)
 }

@@ -54,7 +54,20 @@ pub fn schedule(site: Warehouse, diagnosis: Diagnosis, now: Now) -> Schedule {
     }
   }
 
-  schedule_with(trials.wanted(site, diagnosis), site, diagnosis, now)
+  wanted = trials.wanted(site, diagnosis)
+  with_trials = schedule_with(wanted, site, diagnosis, now)
+  if wanted.is_empty() or not with_trials.plan.has_a_short_loan() { return with_trials }
+
+  // A trial's battery is charged first and held back, which can cost a picker their spare. If it
+  // would, the trials wait.
+  without = schedule_with([], site, diagnosis, now)
+  is_costly = site.batteries.any(battery => {
+    battery.place is :in_use(loan)
+      and loan.until > now.minute
+      and with_trials.plan.reach_of(loan.scanner) < without.plan.reach_of(loan.scanner)
+  })
+
+  if is_costly { without } else { with_trials }
 }
 
 fn schedule_with(wanted: [Setup], site: Warehouse, diagnosis: Diagnosis, now: Now) -> Schedule {
