@@ -85,3 +85,14 @@ test "a trial's battery doesn't get the charger that a picker's spare needs" {
   later = planner.schedule(site, diagnosis, Now { minute: 6 * hour })
   expect later.chargers.bookings()[0].battery == 3
 }
+
+test "no battery is held back for a trial whose scanner is retired" {
+  var site = stocked(4, 3)
+  site.set_trials([Setup { battery: 0, scanner: 2, area: 0 }])
+  site.set_duty(2, :retired)
+  site.move(1, :ready, Reading { charge: 50, at: 0 })
+  site.move(2, :ready, Reading { charge: 50, at: 0 })
+
+  plan = planner.schedule(site, Diagnosis(locked_pair, site.areas), Now { minute: 6 * hour }).plan
+  expect plan.relays[0].legs.map(leg => leg.battery) == [0]
+}

@@ -2,7 +2,7 @@ import test_tabs { BrowserTab, css, open_tab }
 import ../rules/fixtures { in_scanner }
 import ../rules/starter
 import ../rules/warehouse { Reading }
-import ./page { notes, plant }
+import ./page { move, notes, plant }
 
 with test_tabs
 
@@ -92,4 +92,25 @@ test "a chore for a trial says where to send the scanner" {
   tab.click("Do: Swap B-14 for B-07 in S-8, and send it to Dry goods")
   tab.click("Record handover")
   expect notes(tab, "B-07")[0] == "S-8 · Dry goods"
+}
+
+test "a swap whose partner is retired gives way to one that can be done" {
+  tab = open_tab("/")
+  tab.click("Diagnosis")
+  tab.click("Add to the plan: B-09 or S-6?")
+  tab.click("Setup")
+  tab.click("Retire B-02")
+  tab.click("Diagnosis")
+  expect tab.texts(css(".question b"))[..2]
+    == ["B-09 in S-1, in Dry goods", "B-07 in S-6, in Mezzanine"]
+  tab.click("Add to the plan: B-09 or S-6?")
+  expect tab.texts(css(".question .status"))[1] == "Goes out at 14:00"
+}
+
+test "a swap that needs a battery in Suspect says so" {
+  tab = open_tab("/")
+  move(tab, "B-09", "Suspect")
+  tab.click("Diagnosis")
+  tab.click("Add to the plan: B-09 or S-6?")
+  expect tab.texts(css(".question .status"))[0] == "Waiting until B-09 is moved out of Suspect"
 }
