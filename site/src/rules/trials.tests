@@ -1,4 +1,4 @@
-import ./fixtures { in_scanner, run, stocked }
+import ./fixtures { in_scanner, run, scrambled, stocked }
 import ./parts { Run }
 import ./planner
 import ./rota { Now }
@@ -95,4 +95,26 @@ test "no battery is held back for a trial whose scanner is retired" {
 
   plan = planner.schedule(site, Diagnosis(locked_pair, site.areas), Now { minute: 6 * hour }).plan
   expect plan.relays[0].legs.map(leg => leg.battery) == [0]
+}
+
+test "a trial with any part that's retired has no effect on the plan or on what's suggested" (
+  seed: u32,
+) {
+  (start, now) = scrambled(seed)
+  var site = start
+  diagnosis = Diagnosis(site.runs, site.areas)
+  asked_for = questions(site, diagnosis).flat_map(it => it.trials).map(it => it.setup)
+  if seed % 2 == 0 {
+    site.set_duty(0, :retired) catch :scanner_is_out { return }
+  }
+
+  if seed % 3 == 0 {
+    site.move(0, :retired, Reading { charge: 0, at: now.minute })
+  }
+
+  var tidied = copy site
+  site.set_trials(asked_for)
+  tidied.set_trials(asked_for.filter(it => not it.parts().any(part => site.is_retired(part))))
+  expect questions(site, diagnosis) == questions(tidied, diagnosis)
+  expect planner.schedule(site, diagnosis, now) == planner.schedule(tidied, diagnosis, now)
 }
