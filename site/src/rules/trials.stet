@@ -14,9 +14,13 @@ pub fn Question.is_planned(self, site: Warehouse) -> Bool {
   @trials.all(trial => site.trials.has(trial.setup))
 }
 
-// The trials that the supervisor has asked for, and that still have something to settle.
+// The trials that the supervisor has asked for, that still have something to settle, and that
+// need nothing that's retired.
 pub fn wanted(site: Warehouse, diagnosis: Diagnosis) -> List<Setup> {
-  site.trials.filter(setup => setup.parts().any(part => diagnosis.verdict(part) == :unsure))
+  site.trials.filter(setup => {
+    setup.parts().any(part => diagnosis.verdict(part) == :unsure)
+      and not setup.parts().any(part => site.is_retired(part))
+  })
 }
 
 pub fn questions(site: Warehouse, diagnosis: Diagnosis) -> List<Question> {

@@ -76,7 +76,9 @@ view TrialStep(trial: Trial) {
 }
 
 fn progress(setup: Setup) -> Text {
-  if desk.site.batteries[setup.battery].loan()?.setup(setup.battery) == setup { return "Under way" }
+  battery = desk.site.batteries[setup.battery]
+  if battery.loan()?.setup(setup.battery) == setup { return "Under way" }
+  if battery.place is :suspect { return "Waiting until {battery.name} is moved out of Suspect" }
   for relay in desk.schedule.plan.relays {
     first = relay.legs.first() else continue
     if relay.job.setup(first.battery) == setup { return "Goes out {words.due(first.from)}" }
