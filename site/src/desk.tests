@@ -222,3 +222,17 @@ test "moves that a full browser couldn't save stay on the board, and are saved w
   tab.reload()
   expect cards(tab, "suspect") == ["B-01", "B-02", "B-03"]
 }
+
+test "a battery that was left in its scanner overnight isn't taken to have worked through it" {
+  set_time_limit(120s)
+  tab = own_warehouse(3, 1)
+  wait(8h)
+  tab.click("Do: Put B-01 in S-1")
+  tab.click("Record handover")
+
+  // It's 05:45, as the batteries go out for the morning.
+  wait(15h + 45m + 10s)
+  tab.click("Hand over B-01")
+  expect tab.value("Hours that B-01 was used") == "8"
+  expect tab.value("Minutes that B-01 was used") == "0"
+}

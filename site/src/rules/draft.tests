@@ -22,3 +22,7 @@ test "a battery is offered to an empty scanner, until the end of the shift that 
   expect likely_loan(site, 1, none, Now { minute: 13 * hour + 45 })?.until == 22 * hour
   expect likely_loan(stocked(1, 0), 0, none, Now { minute: 0 }) is none
 }
+
+test "in the last half hour of the day, a battery is offered for that and not for the night" {
+  expect likely_loan(stocked(1, 1), 0, none, Now { minute: 21 * hour + 35 })?.until == 22 * hour
+}
