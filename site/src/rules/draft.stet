@@ -22,12 +22,16 @@ pub fn Draft.reading(self, now: Minute) -> Reading? {
   Reading { charge: try @charge, at: now, minutes_used: (@hours else 0) * hour + (@minutes else 0) }
 }
 
-// A battery that's a whole shift overdue was most likely left in a scanner that was switched off.
-pub fn likely_minutes_used(site: Warehouse, id: BatteryId, now: Minute) -> Int {
+// A battery that's overdue by a night, or by a whole shift, was most likely left in a scanner that
+// was switched off.
+pub fn likely_minutes_used(site: Warehouse, id: BatteryId, now: Now) -> Int {
   battery = site.batteries[id]
   loan = battery.loan() else return 0
-  was_left = now - loan.until >= site.settings.rota.hours * hour
-  (if was_left { loan.until } else { now }) - battery.since
+  rota = site.settings.rota
+  reopens = Now { ..now, minute: loan.until }.next(rota.first_start)
+  was_left = now.minute - loan.until >= rota.hours * hour
+    or (rota.hours * rota.per_day < 24 and now.minute + jobs.changeover >= reopens)
+  (if was_left { min(loan.until, now.minute) } else { now.minute }) - battery.since
 }
 
 // Where a battery usually goes from here.
@@ -45,7 +49,8 @@ pub fn likely_loan(site: Warehouse, id: BatteryId, planned: Loan?, now: Now) -> 
   if site.batteries[id].loan() is some(loan) and loan.until > now.minute { return loan }
 
   soon = Now { ..now, minute: now.minute + jobs.changeover }
-  until = site.settings.rota.shifts_ahead(soon)[0].until
+  rota = site.settings.rota
+  until = (rota.current_shift(soon) else rota.shifts_ahead(now)[0]).until
   var ranked = List<(Bool, Bool, Bool, Size)>()
   for number, scanner in site.scanners {
     if scanner.duty == :retired { continue }

@@ -12,8 +12,8 @@ test "a draft is a reading once it has a charge and a time" {
 test "a night in a parked scanner isn't counted as use" {
   var site = stocked(1, 1)
   site.move(0, in_scanner(0, until: 22 * hour), Reading { charge: 100, at: 14 * hour })
-  expect likely_minutes_used(site, 0, 23 * hour) == 9 * hour
-  expect likely_minutes_used(site, 0, 30 * hour) == 8 * hour
+  expect likely_minutes_used(site, 0, Now { minute: 23 * hour }) == 9 * hour
+  expect likely_minutes_used(site, 0, Now { minute: 30 * hour }) == 8 * hour
 }
 
 test "a battery is offered to an empty scanner, until the end of the shift that it's for" {
@@ -38,11 +38,11 @@ test "on any rota, a night isn't filled in as use, but working late is" (rota: R
 
   // Batteries go out from half an hour before a shift.
   if closes < opens {
-    expect likely_minutes_used(site, 0, opens - 30 + extra) == length
+    expect likely_minutes_used(site, 0, Now { minute: opens - 30 + extra }) == length
   }
 
   late = Int(extra) % 30
-  expect likely_minutes_used(site, 0, closes + late) == length + late
+  expect likely_minutes_used(site, 0, Now { minute: closes + late }) == length + late
 }
 
 test "on any rota, a loan that's offered in working hours doesn't run into a night" (

@@ -17,7 +17,7 @@ pub fn first_draft(id: BatteryId) -> Draft {
   }
 
   if site.batteries[id].place is :in_use(_) {
-    return Draft(none, draft.likely_minutes_used(site, id, now))
+    return Draft(none, draft.likely_minutes_used(site, id, desk.now))
   }
 
   Draft(forecast.charge_now(site, desk.diagnosis.model, id, now), 0)
