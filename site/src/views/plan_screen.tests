@@ -1,4 +1,4 @@
-import test_tabs { css, open_tab }
+import test_tabs { css, open_tab, role, wait }
 import ./page { move }
 
 with test_tabs
@@ -70,4 +70,20 @@ test "with no spares, the plan shows its gaps and assigns nothing that falls sho
 
   // The eight batteries all start the shift part used, so it takes two to cover a scanner.
   expect tab.count(css("{next_shift} .bar-gap")) == 4
+}
+
+test "a bar that starts before its chart gives the charge that it really started with" {
+  tab = open_tab("/")
+  tab.click("Plan")
+  bar = css(".bar-charging[data-tip^='B-03, 07:05']")
+  expect tab.attribute(bar, "data-tip") == "B-03, 07:05 to 09:04, from 34% to about 100%"
+}
+
+test "the keyboard can find out when a charger's turn is" {
+  tab = open_tab("/")
+  tab.click("Plan")
+  tab.focus(css(".bar-charging[data-tip^='B-03, 07:05']"))
+  tab.press("tab")
+  wait(1s)
+  expect tab.texts(role(:tooltip)) == ["B-06, 09:10 to 10:57, from 41% to about 100%"]
 }
