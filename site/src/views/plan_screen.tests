@@ -1,5 +1,6 @@
 import test_tabs { css, open_tab, role, wait }
 import ./page { move }
+import ./screens
 
 with test_tabs
 
@@ -86,4 +87,35 @@ test "the keyboard can find out when a charger's turn is" {
   tab.press("tab")
   wait(1s)
   expect tab.texts(role(:tooltip)) == ["B-06, 09:10 to 10:57, from 41% to about 100%"]
+}
+
+// The heat map's squares are let off, since a part's own page lists the runs behind them.
+test "on every screen, the keyboard can reach whatever has a tip" {
+  tab = open_tab("/")
+  for screen in screens.Screen.all {
+    tab.click(screen.label)
+    expect tab.count(css("[data-tip]")) > 0
+    expect tab.count(css("[data-tip]:not(button, td, [tabindex='0'])")) == 0
+  }
+}
+
+fn numbers_in(text: Str) -> List<Int> {
+  words = text.replace(":", " ").replace(",", " ").replace("%", " ").words().list()
+  words.filter_map(word => word.to_int())
+}
+
+test "wherever a chart cuts a charger's turn, its tip gains as much as its time allows" {
+  tab = open_tab("/")
+  for _ in 0..each(0, 4) { tab.click("Skip an hour") }
+  tab.click("Plan")
+  for slot in 1..=4 {
+    row = "section[aria-label='Chargers'] .line:nth-child({slot + 1})"
+    for turn in 1..=tab.count(css("{row} .bar")) {
+      tip = tab.attribute(css("{row} .bar:nth-child({turn} of .bar)"), "data-tip") else ""
+      [h1, m1, h2, m2, first, last] = numbers_in(tip) else panic("it has two times and two charges")
+      minutes = (60 * (h2 - h1) + m2 - m1).floor_mod(24 * 60)
+      expect last == min(100, first + minutes * 100 / 180)
+      expect (last - first + 2) * 180 > minutes * 100
+    }
+  }
 }
