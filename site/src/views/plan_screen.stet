@@ -63,6 +63,7 @@ view ScannerRow(span: Span, scanner: ScannerId, relays: List<Relay>) {
           until={leg.until}
           label={words.name(:battery(leg.battery))}
           tone={if number == 0 { :first } else { :relief }}
+          charges={(leg.charge, charge_at(relay, leg, leg.until))}
           levels={(charge_at(relay, leg, span.from), charge_at(relay, leg, span.until))}
         />
       }
@@ -145,6 +146,7 @@ view SlotRow(span: Span, number: Int, slot: Slot) {
         until={turn.until}
         label={words.name(:battery(turn.battery))}
         tone={:charging}
+        charges={(turn.charge, charged_by(turn, turn.until))}
         levels={(charged_by(turn, span.from), charged_by(turn, span.until))}
       />
     }

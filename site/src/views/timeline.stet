@@ -43,21 +43,28 @@ pub view Row(span: Span, title: Str, detail: Str = "", outcome: view(), children
 
 pub type Tone = first | relief | charging | gap
 
-// The shaded part shows the charge, from its level at the start of the bar to that at its end.
+// The charges are those at `from` and `until`. The shaded part shows the `levels`, which are the
+// charges at the ends of what's drawn, since the span may cut the bar short.
 pub view Bar(
   span: Span,
   from: Minute,
   until: Minute,
   label: Str,
   tone: Tone,
+  charges: (Int, Int) = (0, 0),
   levels: (Int, Int) = (0, 0),
 ) {
+  live text = tip(label, from, until, tone, charges)
+
   if max(from, span.from) < min(until, span.until) {
     <div
       class="bar bar-{tone.name}"
       style.left="{span.position(from)}%"
       style.width="{span.position(until) - span.position(from)}%"
-      data-tip={tip(label, from, until, tone, levels)}
+      role="img"
+      tabindex="0"
+      aria-label={@text}
+      data-tip={@text}
     >
       <svg viewBox="0 0 100 100" preserveAspectRatio="none" aria-hidden="true">
         <polygon points="0,100 0,{100 - levels.0} 100,{100 - levels.1} 100,100"/>
@@ -67,7 +74,7 @@ pub view Bar(
   }
 }
 
-fn tip(label: Str, from: Minute, until: Minute, tone: Tone, levels: (Int, Int)) -> Text {
+fn tip(label: Str, from: Minute, until: Minute, tone: Tone, charges: (Int, Int)) -> Text {
   times = "{label}, {words.when(from)} to {words.when(until)}"
-  if tone == :gap { times } else { "{times}, from {levels.0}% to about {levels.1}%" }
+  if tone == :gap { times } else { "{times}, from {charges.0}% to about {charges.1}%" }
 }
