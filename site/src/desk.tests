@@ -1,4 +1,4 @@
-import test_tabs { css, open_tab, wait }
+import test_tabs { BrowserTab, css, open_tab, wait }
 import ./rules/fixtures { in_scanner }
 import ./rules/starter
 import ./rules/warehouse { Reading }
@@ -235,4 +235,20 @@ test "a battery that was left in its scanner overnight isn't taken to have worke
   tab.click("Hand over B-01")
   expect tab.value("Hours that B-01 was used") == "8"
   expect tab.value("Minutes that B-01 was used") == "0"
+}
+
+// Opens a warehouse in New York at 22:00 on the Saturday before its clocks go forward or back,
+// which they do at 02:00. The tests start on 1 March 2027.
+fn before_the_clocks_change(is_spring: Bool) -> BrowserTab {
+  // A page's clock only keeps in step with a wait once a tab has been opened.
+  open_tab("/").close()
+  wait(if is_spring { 12 * 24h + 18h } else { 250 * 24h + 17h })
+  own_warehouse(3, 1, zone: "America/New_York")
+}
+
+test "a loan ends at the time that was typed, though the clocks go back before then" {
+  tab = before_the_clocks_change(false)
+  tab.click("Hand over B-01")
+  tab.type("Needed until", "04:00")
+  expect alerts(tab) == ["It should last until Sun 04:00."]
 }
