@@ -252,3 +252,15 @@ test "a loan ends at the time that was typed, though the clocks go back before t
   tab.type("Needed until", "04:00")
   expect alerts(tab) == ["It should last until Sun 04:00."]
 }
+
+test "across either change of the clocks, the field and the plan both have the time that's typed" {
+  set_time_limit(120s)
+  tab = before_the_clocks_change(each(true, false))
+  tab.click("Hand over B-01")
+  for typed in ["23:00", "00:00", "01:00", "01:59", "03:00", "03:01", "04:30", "12:00"] {
+    tab.type("Needed until", typed)
+    day = if typed == "23:00" { "" } else { "Sun " }
+    expect alerts(tab)[0].contains("last until {day}{typed}")
+    expect tab.value("Needed until") == typed
+  }
+}
