@@ -48,9 +48,12 @@ fn to_scanner(loan: Loan, scanner: ScannerId) -> Loan {
 }
 
 fn clock_at(minute: Minute) -> time.TimeOfDay {
-  words.as_time(Now { ..desk.now, minute }.time_of_day())
+  words.as_time(Now { minute, utc_offset: desk.utc_offset(minute) }.time_of_day())
 }
 
+// The clocks may go forward or back before then. If they skip that time, it's taken an hour later.
 fn until(loan: Loan, clock: time.TimeOfDay) -> Loan {
-  Loan { ..loan, until: desk.now.next(words.from_time(clock)) }
+  unchanged = desk.now.next(words.from_time(clock))
+  changed = unchanged + desk.now.utc_offset - desk.utc_offset(unchanged)
+  Loan { ..loan, until: if clock_at(changed) == clock { changed } else { unchanged } }
 }
