@@ -264,3 +264,18 @@ test "across either change of the clocks, the field and the plan both have the t
     expect tab.value("Needed until") == typed
   }
 }
+
+test "a battery that runs flat too soon to learn from comes with advice to set it aside" {
+  tab = own_warehouse(2, 1)
+  tab.click("Do: Put B-01 in S-1")
+  tab.click("Record handover")
+  wait(25m + 10s)
+  tab.click("Hand over B-01")
+  went_out = "It went into S-1 at 06:00 with 100%."
+  tab.type("B-01's charge (%)", "96")
+  expect tab.texts(css(".run-note")) == ["{went_out} That's too little use to learn from."]
+  tab.type("B-01's charge (%)", "0")
+  expect tab.texts(css(".run-note")) == [
+    "{went_out} That's too short a run to learn from, so the plan won't allow for it. If it really drained that fast, move it to Suspect.",
+  ]
+}

@@ -7,6 +7,9 @@ import ../rules/forecast
 import ../rules/parts { BatteryId, Loan, Run }
 import ./words
 
+// No sound battery uses this many percent in a run that's too short to count.
+const alarming_use = 20
+
 // A battery that's coming back starts with no charge entered. If the prediction were offered, the
 // page would end up learning from its own guesses.
 pub fn first_draft(id: BatteryId) -> Draft {
@@ -68,7 +71,13 @@ fn describe_run(id: BatteryId, loan: Loan, entered: Draft) -> Text {
     ended: reading.at,
   }
 
-  if not evidence.is_measurable(run) { return "{went_out} That's too little use to learn from." }
+  if not evidence.is_measurable(run) {
+    if run.charge_used() >= alarming_use {
+      return "{went_out} That's too short a run to learn from, so the plan won't allow for it. If it really drained that fast, move it to Suspect."
+    }
+
+    return "{went_out} That's too little use to learn from."
+  }
 
   expected = desk.diagnosis.model.drain(run.setup.parts()).likely.middle()
   drain = "That's {evidence.drain_of(run).to_fixed(1)}% an hour, where {expected.to_fixed(1)}% was expected."
