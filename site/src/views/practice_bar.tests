@@ -1,4 +1,8 @@
+import json
 import test_tabs { css, open_tab }
+import ../practice/sample
+import ../rules/fixtures { in_scanner }
+import ../rules/warehouse { Reading }
 import ./page { cards, notes }
 
 with test_tabs
@@ -53,4 +57,21 @@ test "starting over can be undone" {
   expect cards(tab, "in_use") == at_first and at_first != later
   tab.click("Undo")
   expect cards(tab, "in_use") == later and tab.texts(css(".practice time")) == ["Mon 14:00"]
+}
+
+test "the batteries that come back are counted, though the history is full or fills up" {
+  var site = sample.warehouse()
+  site.add_scanner("S-9", 0)
+  room = each(0, 4)
+  while site.runs.size < warehouse.max_runs - room {
+    site.move(1, in_scanner(8), Reading { charge: 100, at: 0 })
+    site.move(1, :ready, Reading { charge: 100, at: 0 })
+  }
+
+  site.set_duty(8, :retired)
+  tab = open_tab("/")
+  saved = `{"site":` + json.encode(site) + `,"practice_time":` + "{sample.opening_time}" + "}"
+  tab.store(:local, "practice", saved)
+  tab.click("Follow the plan to 14:00")
+  expect tab.is_visible("10 batteries came back, and no scanner died.")
 }
