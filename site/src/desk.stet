@@ -7,7 +7,7 @@ import ./practice/autopilot
 import ./practice/sample
 import ./rules/chores
 import ./rules/diagnosis { Diagnosis }
-import ./rules/parts { Setup }
+import ./rules/parts { Run, Setup }
 import ./rules/planner
 import ./rules/rota { Now }
 import ./rules/trials
@@ -97,11 +97,12 @@ pub fn drop_trials(setups: [Setup]) {
 // Moves the practice clock on, and leaves the chores to pile up.
 pub fn skip_to(time: Minute) { step_to(Saved { site: @site, practice_time: time }) }
 
-// Moves the practice clock on, with every chore done when it's due.
-pub fn work_until(time: Minute) {
+// Moves the practice clock on, with every chore done when it's due. Returns the runs that ended.
+pub fn work_until(time: Minute) -> List<Run> {
   var worked = @site
-  autopilot.work(edit worked, @now.minute, time)
+  ended = autopilot.work(edit worked, @now.minute, time)
   step_to(Saved { site: worked, practice_time: time })
+  ended
 }
 
 pub fn restart_practice() { step_to(fresh_practice) }

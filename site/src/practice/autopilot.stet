@@ -2,27 +2,32 @@
 import ../rules/chores { Chore }
 import ../rules/diagnosis { Diagnosis }
 import ../rules/handover { Handover }
+import ../rules/parts { Run }
 import ../rules/planner
 import ../rules/rota { Now }
 import ../rules/units { Minute }
 import ../rules/warehouse { Warehouse }
 import ./truth
 
-// The chores that are due at `until` are done too.
-pub fn work(edit site: Warehouse, from: Minute, until: Minute) {
-  var now = from, diagnosis = Diagnosis(site.runs, site.areas)
+// Returns the runs that end on the way. The chores that are due at `until` are done too.
+pub fn work(edit site: Warehouse, from: Minute, until: Minute) -> ignorable List<Run> {
+  var now = from, diagnosis = Diagnosis(site.runs, site.areas), ended = List<Run>()
   loop {
     schedule = planner.schedule(site, diagnosis, Now { minute: now })
-    chore = chores.upcoming(site, schedule, now).first() else return
-    if chore.at > until { return }
+    chore = chores.upcoming(site, schedule, now).first() else return ended
+    if chore.at > until { return ended }
     if chore.at > now {
       now = chore.at
       continue
     }
 
-    runs_before = site.runs.size
-    site = as_handover(site, chore).applied_to(site)
-    if site.runs.size != runs_before { diagnosis = Diagnosis(site.runs, site.areas) }
+    // The history stops growing once it's full, so its size doesn't tell how many runs are new.
+    done = as_handover(site, chore)
+    was_out = site.batteries[chore.battery].place is :in_use(_)
+    returns = [was_out, done.outgoing is not none].count(it => it)
+    site = done.applied_to(site)
+    ended.extend(site.runs[site.runs.size - returns..])
+    if returns > 0 { diagnosis = Diagnosis(site.runs, site.areas) }
   }
 }
 

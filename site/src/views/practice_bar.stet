@@ -3,6 +3,7 @@ import icons { Icon }
 import locale
 import widgets/toasts
 import ../desk
+import ../rules/parts { Run }
 import ../rules/units { Minute, hour }
 import ./attempt { attempt_step }
 import ./words
@@ -31,10 +32,10 @@ pub view PracticeBar() {
 }
 
 fn follow_plan(until: Minute) {
-  (runs_before, blamed_before) = (desk.site.runs.size, desk.diagnosis.blamed())
-  if not attempt_step(() => desk.work_until(until)) { return }
+  blamed_before = desk.diagnosis.blamed()
+  var runs = List<Run>()
+  if not attempt_step(() => runs = desk.work_until(until)) { return }
 
-  runs = desk.site.runs[runs_before..]
   dead = runs.count(run => run.charge_back == 0)
   deaths = if dead == 0 {
     "no scanner died"
