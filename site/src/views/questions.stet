@@ -78,11 +78,14 @@ view TrialStep(trial: Trial) {
 fn progress(setup: Setup) -> Text {
   battery = desk.site.batteries[setup.battery]
   if battery.loan()?.setup(setup.battery) == setup { return "Under way" }
-  if battery.place is :suspect { return "Waiting until {battery.name} is moved out of Suspect" }
+  if battery.place is :suspect {
+    return "Waiting until {battery.name} is moved out of Suspect"
+  }
+
   for relay in desk.schedule.plan.relays {
     first = relay.legs.first() else continue
     if relay.job.setup(first.battery) == setup { return "Goes out {words.due(first.from)}" }
   }
 
-  "Waiting until the battery is charged and free, and the scanner is working"
+  "Waiting until the battery is charged and free, the scanner is working, and nobody needs the spares"
 }
