@@ -9,6 +9,14 @@ It's a web page with no server, written in Stet. Stet's pages are experimental, 
     stet prove          # proves its claims
     stet release        # writes the site to site/dist
 
+## Open questions for the owner
+
+1. **Should a battery that fails suddenly be caught sooner?** Its latest 12 runs count alike. So one that starts to drain twice as fast is still planned for a whole shift after dying three times, and isn't given an early enough swap until it has died about seven. A run of under 30 minutes isn't counted at all, even from full to flat, though the form then advises Suspect. And one that goes flat in just over that makes all work look uneven, which raised every battery's planned drain by about 40% in a trial. The plan could go by a battery's latest run whenever that's far worse than the rest, but then one misreading would bench a sound battery.
+2. **Should a scanner get a battery that can't see its shift out?** It gets none and shows as a gap, even if one in Ready would last seven of the eight hours. The board could suggest a shorter loan, which today has to be made by hand.
+3. **Should a loan that's recorded before opening count the night?** It's taken to be in use from when it's recorded. So one that's put out at 22:05 for the morning gets a swap at dawn, and its hours have to be corrected when it comes back. It could start with the shift, but that would be wrong for anyone who does work at night.
+4. **How long is a shift when the clocks change?** Until they do, the shifts go by the old time, so Sunday's 06:00 start shows as 07:00 or 05:00, and a night shift is offered eight hours whatever the clocks will say. The plan puts itself right as they change. Shifts could follow the clocks, making that night's an hour longer or shorter.
+5. **Should the warehouse be harder to lose?** Opening a backup doesn't ask first, and the Undo that brings back what was there is lost on a reload or a visit to Practice. A browser that's killed can lose its last minute of saves. Saved text that can't be read is kept aside, but the page has no way to get it out.
+
 ## Using it
 
 It opens on **Practice**, a made-up warehouse with hidden faults and a clock that waits for you. Go to Diagnosis, add the two suggested swaps to the plan, and press "Follow the plan" twice to see both questions settled. **My warehouse** is your own, on the real clock. It's kept in this browser, and Setup saves a backup.
@@ -25,7 +33,7 @@ It opens on **Practice**, a made-up warehouse with hidden faults and a clock tha
 - **Proved of the board:** a battery that isn't retired is listed once, in exactly one column, and a scanner never holds two.
 - **Proved of a handover:** the battery goes where it was sent, and any that it displaces goes to Waiting, each with its own reading. Each that leaves a scanner adds its run to the history. No other battery changes, and a handover that's refused changes nothing.
 - **Proved of the plan:** it never needs a battery in two scanners, in two slots, or in a scanner and a slot at once. It never uses one that's in Suspect or retired.
-- **Only tested:** that the form passes on what was typed, and that it's turned away if another tab has changed the board. That the plan never gives a scanner two jobs at once.
+- **Only tested:** that the form passes on what was typed, and that the plan never gives a scanner two jobs at once. That a tab which has missed another's change saves nothing, not even an Undo, and says so. The compiler checks that every save of a warehouse goes through the function which looks for that.
 
 ### Charging never exceeds the slots
 - **Proved:** this holds of every warehouse, whatever changes it. A battery at the desk is refused a charger only when they're all full. The plan's timetable has just the warehouse's slots, and no two turns overlap in one.
@@ -37,6 +45,7 @@ It opens on **Practice**, a made-up warehouse with hidden faults and a clock tha
 - **Proved of its times:** each time of running low is the forecast's, for the cautious drain of that battery in that scanner and area, rounded down by under five minutes. A battery that's out is timed from its last reading.
 - **Proved of its charges:** a battery is sent with the charge that was last read, or that the forecast leaves it after a scanner, plus no more than its own turn in the timetable could have added by then.
 - **Proved of a new loan:** it's recorded only if the plan, with its readings, sees it through, and it takes no other scanner's spare. Taking one means that a running loan which was seen through, or had a spare, now runs low sooner with none, both at the new drains and at those that were expected before the handover. So, whatever the readings show, a loan that's seen through isn't refused when no other scanner was counting on a spare. The rules refuse a handover for nothing else but full chargers, a missing reading, a gain in charge, a time that has passed, or an unknown scanner or area. The compiler checks that no screen moves a battery any other way, except to retire or restore it.
+- **Proved of the suggested swaps:** with them on the plan, no running loan is left without power any sooner than it would be without them. Nothing is proved of what they cost a job that hasn't started.
 - **Proved of the form's preview:** it lists every other running loan that was seen through, or had a spare, and would now run low sooner with none, whether or not that holds up the handover.
 - **Where that stops:** the practice warehouse's "Follow the plan" records its loans without that refusal. Undo and backups replace the whole warehouse. And a loan can still lose its spare later, as "Where the brief is silent" says.
 - **Only tested:** the drains themselves, and the arithmetic that turns them into minutes and charges. That each working scanner's shifts are in the plan, that the planner finds an assignment when it should, and that a swap becomes a chore. That the form's preview agrees with what's recorded, which scanners it only warns of, and that the shorter loans which it offers are accepted.
@@ -50,7 +59,7 @@ The proofs are about calls that finish, so they don't rule out a panic. They don
 
 ## How it learns
 
-A run's drain is taken to be the usual drain, times a factor each for its battery, scanner and area. The page searches for the sets of faults that would explain the runs, and blames a part only if every plausible explanation that it finds needs that part. Plans go by the worst of those explanations, with room for a busy day. If one half of a pair could be at fault, both are planned for as if they were.
+A run's drain is taken to be the usual drain, times a factor each for its battery, scanner and area. The page searches for the sets of faults that would explain the runs, and blames a part only if every plausible explanation that it finds needs that part. Plans go by the worst of those explanations, with room for a busy day. If one half of a pair could be at fault, each is planned for as if the whole drain were its own. That goes for an area that has never been apart from them, too.
 
 - Only each battery's latest 12 runs count, and a run has to last 30 minutes and use 5%. The latest 5,000 are kept.
 - A part is blamed only after two runs, and only if it adds 15% or more.
@@ -67,6 +76,8 @@ A run's drain is taken to be the usual drain, times a factor each for its batter
 - That second look uses the old drains with the charges as they were read. So a battery that reads low, and could only stay in by taking another scanner's spare, is refused. A spare isn't lost if another battery would do as well, such as the one that comes out. A scanner that was already short with no spare isn't warned of again, even if it will now run low sooner. Its card has the new time.
 - A battery that's already out can still lose its spare in other ways, which report what has happened and so aren't refused. The spare may be moved to Suspect, taken off its charger or read lower, and the form warns of those. Or it may be retired, the settings or the history may change, or a chore may be left undone. The page then shows a gap, and says when to call the battery back.
 - A supervisor may move half of a pair to Suspect, and is told that the history doesn't single it out.
+- A suggested swap's battery is charged first and held back for it. If that would cut any running loan short, all of those swaps wait. One that needs a battery in Suspect waits too, and one that needs something retired is dropped.
+- The time used is filled in as the whole time that a battery was out. If it's overdue by a night or a whole shift, that stops at the end of its loan.
 - The plan has nobody at the chargers between working days, and every day is a working day.
 
 ## The code
