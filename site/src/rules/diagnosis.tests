@@ -1,5 +1,5 @@
 import random
-import ./fixtures { run }
+import ./fixtures { add_run, low_at, run, steady_board }
 
 const areas: List<Area> = [Area { name: "Dry" }, Area { name: "Freezer", is_cold: true }]
 
@@ -169,4 +169,25 @@ test "however fast twins drain, any one of them is planned for as if it were all
 test "a first run in a cold area doesn't make every other battery look twice as weak" {
   model = Diagnosis([run(0, 0, 1, 12)], areas).model
   expect 12.0 < model.drain([:battery(1), :scanner(1), :area(1)]).cautious < 16.0
+}
+
+test "a battery that goes flat in 32 minutes doesn't cut the plans of the others" {
+  var site = steady_board()
+  expect low_at(site, 1, 1) == "17:35"
+  add_run(edit site, 0, 0, 0, 32)
+  expect low_at(site, 1, 1) >= "16:30"
+}
+
+test "one death after two ordinary runs doesn't make a battery Worn" {
+  var site = steady_board()
+  site.add_battery("B-07", 100, 0)
+  for scanner in 1..=2 { add_run(edit site, 6, scanner, 40, 480) }
+  add_run(edit site, 6, 0, 0, 400)
+  expect Diagnosis(site.runs, site.areas).blamed().is_empty()
+}
+
+test "a battery that dies five times running is Worn" {
+  var site = steady_board()
+  for turn in 0..5 { add_run(edit site, 0, turn % 3, 0, 400) }
+  expect Diagnosis(site.runs, site.areas).blamed() == [:battery(0)]
 }

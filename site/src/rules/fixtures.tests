@@ -1,8 +1,11 @@
 // Small warehouses for the tests of the rules.
 import random
 import ./parts { AreaId, BatteryId, Loan, Place, Run, ScannerId, Setup }
+import ./plan { Relay }
+import ./preview
 import ./rota { Now, Rota }
-import ./units { Stamp, day }
+import ./starter
+import ./units { Percent, Stamp, day, hour }
 import ./warehouse { Reading, Settings, Slots, Warehouse }
 
 // Every battery is full and ready. Area 0 is dry, area 1 is cold, and the scanners work in area 0.
@@ -65,4 +68,43 @@ pub fn scrambled(seed: u32) -> (Warehouse, Now) {
   }
 
   (site, now)
+}
+
+// Records a run from a full charge, and leaves the battery full and in Ready.
+pub fn add_run(
+  edit site: Warehouse,
+  battery: BatteryId,
+  scanner: ScannerId,
+  back: Percent,
+  minutes: Stamp,
+  area: AreaId = 0,
+) {
+  at = site.runs.size
+  site.move(battery, in_scanner(scanner, area: area), Reading { charge: 100, at })
+  site.move(battery, :ready, Reading { charge: back, at, minutes_used: minutes })
+  site.move(battery, :ready, Reading { charge: 100, at })
+}
+
+// Six batteries have each had 12 runs, in three scanners in turn, from 100% to 40% in eight hours.
+pub fn steady_board() -> Warehouse {
+  var site = starter.numbered(6, 3, 3, 0)
+  for turn in 0..12 {
+    for battery in 0..6 { add_run(edit site, battery, (battery + turn) % 3, 40, 8 * hour) }
+  }
+
+  site
+}
+
+// The plan for a full battery that's lent from 06:00 until 14:00.
+pub fn morning_loan(site: Warehouse, battery: BatteryId, scanner: ScannerId) -> Relay {
+  var lent = copy site
+  lent.move(battery, in_scanner(scanner, until: 14 * hour), Reading { charge: 100, at: 6 * hour })
+  plan = preview.plan_for(lent, Now { minute: 6 * hour })
+  plan.relay_for(scanner) else panic("every running loan is planned")
+}
+
+// When that plan has the battery running low, such as "17:35". A later day's hours go on past 23.
+pub fn low_at(site: Warehouse, battery: BatteryId, scanner: ScannerId) -> Text {
+  minute = morning_loan(site, battery, scanner).legs[0].runs_low
+  "{(minute / hour).zero_pad(2)}:{(minute % hour).zero_pad(2)}"
 }
