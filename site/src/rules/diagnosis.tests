@@ -1,5 +1,5 @@
 import random
-import ./fixtures { add_run, low_at, run, steady_board }
+import ./fixtures { add_any_run, add_run, low_at, run, seasoned, steady_board }
 
 const areas: List<Area> = [Area { name: "Dry" }, Area { name: "Freezer", is_cold: true }]
 
@@ -190,4 +190,26 @@ test "a battery that dies five times running is Worn" {
   var site = steady_board()
   for turn in 0..5 { add_run(edit site, 0, turn % 3, 0, 400) }
   expect Diagnosis(site.runs, site.areas).blamed() == [:battery(0)]
+}
+
+test "in an area with fifty runs, one more adds at most a tenth to other equipment's drain" (
+  seed: u32,
+) {
+  var site = seasoned(seed)
+  before = Diagnosis(site.runs, site.areas)
+  used = add_any_run(edit site, seed)
+  after = Diagnosis(site.runs, site.areas)
+  for battery, _ in site.batteries {
+    for scanner, _ in site.scanners {
+      if battery == used.battery or scanner == used.scanner { continue }
+      parts: List<Part> = [:battery(battery), :scanner(scanner), :area(0)]
+      expect after.model.drain(parts).cautious <= 1.1 * before.model.drain(parts).cautious
+    }
+  }
+}
+
+test "in a sound fleet, no one run gets anything blamed" (seed: u32) {
+  var site = seasoned(seed)
+  _ = add_any_run(edit site, seed)
+  expect Diagnosis(site.runs, site.areas).blamed().is_empty()
 }

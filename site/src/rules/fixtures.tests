@@ -108,3 +108,35 @@ pub fn low_at(site: Warehouse, battery: BatteryId, scanner: ScannerId) -> Text {
   minute = morning_loan(site, battery, scanner).legs[0].runs_low
   "{(minute / hour).zero_pad(2)}:{(minute % hour).zero_pad(2)}"
 }
+
+// A sound fleet of any shape, with 50 runs or more in area 0. Its work is steady or uneven, some
+// batteries keep to one scanner, and the last battery and scanner may have had few runs or none.
+pub fn seasoned(seed: u32) -> Warehouse {
+  var rng = random.new(seed)
+  (batteries, scanners) = (3 + rng.below(12), 3 + rng.below(4))
+  var site = stocked(batteries, scanners)
+  (unevenness, has_a_pair) = (0.04 * F64(rng.below(3)), rng.below(3) == 0)
+
+  // The work may have moved to area 1, so that few of area 0's runs still count, or none.
+  count = 50 + rng.below(40)
+  for turn in 0..count + [0, 0, rng.below(15 * batteries)][rng.below(3)] {
+    var battery = rng.below(batteries - 1), scanner = rng.below(scanners - 1)
+    if has_a_pair and (battery == 0 or scanner == 0) { (battery, scanner) = (0, 0) }
+    if rng.below(40) == 0 { battery = batteries - 1 }
+    if rng.below(40) == 0 { scanner = scanners - 1 }
+    used = (60.0 * (1.0 + unevenness * (2.0 * rng.float() - 1.0))).round().to_int_clamped(0, 100)
+    add_run(edit site, battery, scanner, 100 - used, 8 * hour, area: if turn < count { 0 } else { 1 })
+  }
+
+  site
+}
+
+// Adds a run in area 0, which may be anything from far too slow to absurdly fast. Returns its setup.
+pub fn add_any_run(edit site: Warehouse, seed: u32) -> Setup {
+  var rng = random.stream(seed, 1)
+  (battery, scanner) = (rng.below(site.batteries.size), rng.below(site.scanners.size))
+  back = if rng.below(2) == 0 { 0 } else { rng.below(101) }
+  minutes = rng.below([40, 120, 600, 600, 6000][rng.below(5)])
+  add_run(edit site, battery, scanner, back, minutes)
+  Setup { battery, scanner, area: 0 }
+}
