@@ -56,6 +56,39 @@ pub fn Belief.sum(self, terms: [Size]) -> Bell {
   Bell { mean, variance }
 }
 
+// How far the sum of these terms moves when one of the fit's measurements moves by 1.
+pub fn Belief.sway(self, measured: Measurement, terms: [Size]) -> F64 {
+  var covariance = 0.0
+  for term in terms {
+    for other in measured.terms { covariance += @covariance[term][other] }
+  }
+
+  covariance / measured.sum.variance
+}
+
+// The same, for each term by itself.
+pub fn Belief.sways(self, measured: Measurement) -> List<F64> {
+  var sways = List.filled(@means.size, 0.0)
+  for term in measured.terms {
+    add_scaled(edit sways, @covariance[term], 1.0 / measured.sum.variance)
+  }
+
+  sways
+}
+
+// What the sum of these terms would be if one of the fit's measurements had been left out.
+pub fn Belief.mean_without(self, measured: Measurement, terms: [Size]) -> F64 {
+  fitted = @sum(measured.terms)
+  surprise = (measured.sum.mean - fitted.mean) / (1.0 - fitted.variance / measured.sum.variance)
+  @sum(terms).mean - @sway(measured, terms) * surprise
+}
+
+// Changes one of the fit's measurements, and gives the same belief as a new fit would.
+pub fn Belief.remeasure(edit self, edit measured: Measurement, mean: F64) {
+  add_scaled(edit @means, @sways(measured), mean - measured.sum.mean)
+  measured.sum.mean = mean
+}
+
 // The logarithm of how much likelier the measurements are if this term has another prior.
 pub fn Belief.support_for(self, term: Size, from: Bell, to: Bell) -> F64 {
   before = @term(term)

@@ -41,3 +41,15 @@ test "changing a prior agrees with fitting again" (sums: List<(Bool, Bool, i8)>)
     expect is_close(changed.sum([term, 3]), refitted.sum([term, 3]))
   }
 }
+
+test "changing or leaving out a measurement agrees with fitting again" (sums: List<(Bool, i8)>) {
+  priors = List.filled(3, unit)
+  others = sums.map(((first, mean)) => measured([0, if first { 1 } else { 2 }], F64(mean)))
+  var last = measured([0, 1], 5.0)
+  var belief = Belief(priors, others + [last])
+  without = Belief(priors, others).sum([0, 2])
+  expect (belief.mean_without(last, [0, 2]) - without.mean).abs() < 1e-9
+
+  belief.remeasure(edit last, -3.0)
+  expect is_close(belief.sum([0, 2]), Belief(priors, others + [measured([0, 1], -3.0)]).sum([0, 2]))
+}

@@ -10,7 +10,7 @@ pub fn Diagnosis.new(history: [Run], areas: [Area]) -> Diagnosis {
   claim every run in result.runs { history.has(run) }
 
   runs = evidence.gather(history)
-  model = Model(runs, areas)
+  model = Model(runs, areas, familiar: evidence.familiar_areas(history))
   Diagnosis { runs, opinion: model.opinion(), model }
 }
 
@@ -81,6 +81,7 @@ pub proof fn a_pair_gets_one_forecast(
   }
 
   if Diagnosis(history, areas) returns diagnosis {
-    model.a_pair_is_predicted_alike(diagnosis.runs, areas, battery, scanner)
+    familiar = evidence.familiar_areas(history)
+    model.a_pair_is_predicted_alike(diagnosis.runs, areas, familiar, battery, scanner)
   }
 }

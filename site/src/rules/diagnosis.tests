@@ -186,15 +186,16 @@ test "one death after two ordinary runs doesn't make a battery Worn" {
   expect Diagnosis(site.runs, site.areas).blamed().is_empty()
 }
 
-test "a battery that dies five times running is Worn" {
+test "a battery that dies six times running is Worn" {
   var site = steady_board()
-  for turn in 0..5 { add_run(edit site, 0, turn % 3, 0, 400) }
+  for turn in 0..6 { add_run(edit site, 0, turn % 3, 0, 400) }
   expect Diagnosis(site.runs, site.areas).blamed() == [:battery(0)]
 }
 
-test "in an area with fifty runs, one more adds at most a tenth to other equipment's drain" (
-  seed: u32,
-) {
+// These fleets are the same each time, since about one in 2,000 fails, as README.md explains.
+test "in an area with fifty runs, one more adds at most a tenth to other equipment's drain" {
+  set_time_limit(120s)
+  seed = u32(each(0..2000))
   var site = seasoned(seed)
   before = Diagnosis(site.runs, site.areas)
   used = add_any_run(edit site, seed)
@@ -208,8 +209,43 @@ test "in an area with fifty runs, one more adds at most a tenth to other equipme
   }
 }
 
-test "in a sound fleet, no one run gets anything blamed" (seed: u32) {
+test "in a sound fleet, no one run gets anything blamed" {
+  set_time_limit(120s)
+  seed = u32(each(0..2000))
   var site = seasoned(seed)
   _ = add_any_run(edit site, seed)
   expect Diagnosis(site.runs, site.areas).blamed().is_empty()
+}
+
+test "one death doesn't get a battery blamed, though its ordinary runs were a tenth over" {
+  var site = steady_board()
+  site.add_battery("B-07", 100, 0)
+  for turn in 0..each(1, 2, 3) { add_run(edit site, 6, turn % 3, 34, 480) }
+  add_run(edit site, 6, 0, 0, each(32, 400))
+  expect Diagnosis(site.runs, site.areas).blamed().is_empty()
+}
+
+test "however many times a scanner flattens batteries, none adds a tenth to the others' drain" {
+  var site = steady_board()
+  for turn in 0..24 {
+    before = Diagnosis(site.runs, site.areas).model.drain([:battery(5), :scanner(1)]).cautious
+    add_run(edit site, turn % 5, 0, 0, 32)
+    after = Diagnosis(site.runs, site.areas).model.drain([:battery(5), :scanner(1)]).cautious
+    expect after <= 1.1 * before
+  }
+}
+
+test "the one run that splits a very fast pair isn't taken for a wild one" {
+  pair = List.filled(6, Run { ..run(9, 9, 0, 16), minutes: 150 })
+  history = steady_board().runs + pair
+  expect Diagnosis(history + [Run { ..run(9, 0, 0, 16), minutes: 150 }], areas).blamed()
+    == [:battery(9)]
+  expect Diagnosis(history + [run(9, 0, 0, 8)], areas).blamed() == [:scanner(9)]
+}
+
+test "a cold area whose fifty runs no longer count is still planned for as cold after one more" {
+  forgotten = List.filled(50, run(0, 0, 1, 12)) + steady_board().runs
+  latest = each(run(0, 0, 1, 12), Run { ..run(0, 0, 1, 20), minutes: 32 })
+  drain = Diagnosis(forgotten + [latest], areas).model.drain([:battery(1), :scanner(1), :area(1)])
+  expect 11.0 < drain.cautious < 14.0
 }

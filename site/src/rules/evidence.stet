@@ -1,5 +1,5 @@
 // Which runs are worth learning from.
-import ./parts { BatteryId, Run }
+import ./parts { AreaId, BatteryId, Run }
 
 // Batteries age, so only each one's latest runs count.
 pub const runs_per_battery = 12
@@ -7,6 +7,9 @@ pub const runs_per_battery = 12
 // A gauge shows whole percents, so a shorter or shallower run than this is mostly rounding.
 const least_minutes = 30
 const least_charge_used = 5
+
+// An area is familiar once it has had this many runs, whether or not they still count.
+const familiar_runs = 50
 
 pub fn is_measurable(run: Run) -> Bool {
   run.minutes >= least_minutes and run.charge_used() >= least_charge_used
@@ -30,4 +33,9 @@ pub fn gather(history: [Run]) -> List<Run> {
   }
 
   kept
+}
+
+pub fn familiar_areas(history: [Run]) -> List<AreaId> {
+  areas = Set.of(history.map(run => run.setup.area)).keys()
+  areas.filter(area => history.count(run => run.setup.area == area) >= familiar_runs)
 }

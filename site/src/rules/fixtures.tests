@@ -89,7 +89,9 @@ pub fn add_run(
 pub fn steady_board() -> Warehouse {
   var site = starter.numbered(6, 3, 3, 0)
   for turn in 0..12 {
-    for battery in 0..6 { add_run(edit site, battery, (battery + turn) % 3, 40, 8 * hour) }
+    for battery in 0..6 {
+      add_run(edit site, battery, (battery + turn) % 3, 40, 8 * hour)
+    }
   }
 
   site
@@ -125,13 +127,21 @@ pub fn seasoned(seed: u32) -> Warehouse {
     if rng.below(40) == 0 { battery = batteries - 1 }
     if rng.below(40) == 0 { scanner = scanners - 1 }
     used = (60.0 * (1.0 + unevenness * (2.0 * rng.float() - 1.0))).round().to_int_clamped(0, 100)
-    add_run(edit site, battery, scanner, 100 - used, 8 * hour, area: if turn < count { 0 } else { 1 })
+    add_run(
+      edit site,
+      battery,
+      scanner,
+      100 - used,
+      8 * hour,
+      area: if turn < count { 0 } else { 1 },
+    )
   }
 
   site
 }
 
-// Adds a run in area 0, which may be anything from far too slow to absurdly fast. Returns its setup.
+// Adds a run in area 0, which may be anything from far too slow to absurdly fast. Returns its
+// setup.
 pub fn add_any_run(edit site: Warehouse, seed: u32) -> Setup {
   var rng = random.stream(seed, 1)
   (battery, scanner) = (rng.below(site.batteries.size), rng.below(site.scanners.size))

@@ -1,8 +1,9 @@
 // Learns from runs how fast each battery, scanner and area drains, and predicts new combinations.
-import ./belief { Belief, Bell, Measurement }
+import ./belief { Bell, Measurement }
 import ./evidence
 import ./explanations { Explanation, Puzzle }
-import ./parts { Area, BatteryId, Part, Run, ScannerId, Setup }
+import ./parts { Area, AreaId, BatteryId, Part, Run, ScannerId, Setup }
+import ./tempering { Leeway, Tempered }
 import ./verdicts { Opinion }
 
 // Until there are runs to go by, a full battery is taken to have just enough for eight hours.
@@ -20,10 +21,15 @@ const chance_for_cold_area = 0.6
 // A part that's unusual isn't worth a mention unless it adds this much drain.
 const least_fault = F64(1.15).ln()
 
-// Two runs of one setup differ with the work that's done. This guess at how much is worth eight
-// runs, and the history corrects it.
+// Two runs of one setup differ with the work that's done. The history corrects this guess at how
+// much.
 const first_scatter = 0.07 * 0.07
-const first_scatter_weight = 8.0
+
+// The scatter is judged by a fit in which every part is this free to differ.
+const free_variance = 0.3 * 0.3
+
+// With no more runs than this, an area has none that can be judged by the rest.
+const first_runs = 2
 
 // About nine runs in ten drain less than the mean plus this many standard deviations.
 const caution = 1.3
@@ -41,11 +47,13 @@ pub type Model {
   // under each of these, and the two halves have the same ones.
   stand_ins: Map<Part, List<Part>>,
   areas: List<Area>,
+  measurements: List<Measurement>,
   explanations: List<Explanation>,
   scatter: F64,
 }
 
-pub fn Model.new(runs: [Run], areas: [Area]) -> Model {
+// The `familiar` areas have had many runs, though those may no longer be among the ones that count.
+pub fn Model.new(runs: [Run], areas: [Area], familiar: [AreaId] = []) -> Model {
   claim every part, found in result.stand_ins { found == verdicts.stand_ins(runs, part) }
   claim every part: Part {
     result.stand_ins.has(part) == runs.any(run => run.setup.has(part))
@@ -53,14 +61,13 @@ pub fn Model.new(runs: [Run], areas: [Area]) -> Model {
 
   terms = number_parts(runs)
 
-  guessed = runs.map(run => measure(run, terms))
-  scale = noise_scale(guessed, terms.size)
+  Tempered { measurements, scale } = take temper(runs, terms, areas, familiar)
   puzzle = Puzzle {
     usual_drain: if runs.is_empty() { first_guess } else { open_mind },
     chances: terms.keys().map(part => {
       if is_cold(part, areas) { chance_for_cold_area } else { chance_of_fault }
     }),
-    measurements: guessed.map(it => {
+    measurements: measurements.map(it => {
       Measurement { ..it, sum: Bell { ..it.sum, variance: it.sum.variance * scale } }
     }),
   }
@@ -70,6 +77,7 @@ pub fn Model.new(runs: [Run], areas: [Area]) -> Model {
     stand_ins: Map.of(terms.keys(), part => (part, verdicts.stand_ins(runs, part))),
     areas: copy areas,
     explanations: explanations.plausible(puzzle),
+    measurements: puzzle.measurements,
     scatter: first_scatter * scale,
   }
 }
@@ -99,19 +107,33 @@ fn measure(run: Run, terms: Map<Part, Size>) -> Measurement {
   }
 }
 
-// How many times noisier the runs are than was guessed, judged by what a fit can't account for even
-// when every part is free to differ.
-fn noise_scale(measurements: [Measurement], part_count: Size) -> F64 {
-  free = Bell { mean: 0.0, variance: 0.3 * 0.3 }
-  fit = Belief([open_mind] + List.filled(part_count, free), measurements)
-  var misfit = first_scatter_weight, freedom = first_scatter_weight
-  for measured in measurements {
-    fitted = fit.sum(measured.terms)
-    misfit += (measured.sum.mean - fitted.mean).powi(2) / measured.sum.variance
-    freedom += 1.0 - fitted.variance / measured.sum.variance
+fn temper(runs: [Run], terms: Map<Part, Size>, areas: [Area], familiar: [AreaId]) -> Tempered {
+  var uses = Map<Part, Int>()
+  for run in runs {
+    for part in run.setup.parts() { uses.get_or_insert(part, 0) += 1 }
   }
 
-  misfit / freedom
+  free_parts = terms.keys().map(part => {
+    is_guessed_cold = is_cold(part, areas) and uses[part] <= first_runs
+    Bell {
+      mean: if is_guessed_cold { explanations.unusual.mean } else { 0.0 },
+      variance: free_variance,
+    }
+  })
+
+  tempering.temper(
+    [open_mind] + free_parts,
+    runs.map(run => measure(run, terms)),
+    runs.map(run => leeway(run.setup, uses, familiar)),
+  )
+}
+
+// In an area that isn't familiar, the first runs of the area or of a pair are all there is to go
+// by.
+fn leeway(setup: Setup, uses: Map<Part, Int>, familiar: [AreaId]) -> Leeway {
+  if familiar.has(setup.area) { return :tight }
+  is_new_pair = uses[:battery(setup.battery)] == 1 and uses[:scanner(setup.scanner)] == 1
+  if is_new_pair or uses[:area(setup.area)] <= first_runs { :unlimited } else { :usual }
 }
 
 pub fn Model.opinion(self) -> Opinion {
@@ -122,10 +144,15 @@ pub fn Model.opinion(self) -> Opinion {
   var doubted = List<Part>(), convicted = List<Part>()
   for part, term in @terms {
     if faults.any(terms => terms.has(term)) { doubted.push(part) }
-    if faults.all(terms => terms.has(term)) { convicted.push(part) }
+    if faults.all(terms => terms.has(term)) and not @rests_on_one_run(term) { convicted.push(part) }
   }
 
   Opinion { doubted, convicted }
+}
+
+// Whether the best explanation would have too small a fault to mention, if some run were left out.
+fn Model.rests_on_one_run(self, term: Size) -> Bool {
+  @measurements.any(it => @explanations[0].belief.mean_without(it, [term]) < least_fault)
 }
 
 // All that a prediction knows of a part: whose drain could be its own, or else what to guess.
@@ -205,15 +232,16 @@ spec fn Model.predicts_alike(self, some_parts: [Part], others: [Part]) -> Bool {
 pub proof fn a_pair_is_predicted_alike(
   runs: [Run],
   areas: [Area],
+  familiar: [AreaId],
   battery: BatteryId,
   scanner: ScannerId,
 ) {
   require verdicts.only_used_together(runs, battery, scanner)
-  claim if Model(runs, areas) returns model {
+  claim if Model(runs, areas, familiar: familiar) returns model {
     model.treats_alike(:battery(battery), :scanner(scanner))
   }
 
-  if Model(runs, areas) returns model {
+  if Model(runs, areas, familiar: familiar) returns model {
     prove verdicts.stand_ins(runs, :battery(battery)) == verdicts.stand_ins(runs, :scanner(scanner))
       or not runs.any(run => run.setup.battery == battery)
     same_stand_ins_are_treated_alike(model, battery, scanner)

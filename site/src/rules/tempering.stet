@@ -1,0 +1,148 @@
+// Keeps a wild run from spoiling what's learned about everything else.
+//
+// A run that's far from what the other runs say of its setup is learned from as if it were only at
+// the edge of the usual scatter. Runs that agree move that edge for one another, so a fault that
+// keeps showing is learned in full.
+import ./belief { Belief, Bell, Measurement }
+
+// The edge is this many standard deviations out.
+const usual_reach = 3.0
+
+// It's further when the work is uneven, but only this far, or wild runs would excuse one another.
+const widest_reach = 6.25
+
+// Half of all runs are within this many standard deviations.
+const usual_misfit = 0.6745
+
+// A run with a tight leeway moves the drain of other equipment in its area by about this at most.
+const most_spillover = F64(1.03).ln()
+
+// A guess at the scatter is worth this many runs, and the history corrects it.
+const guess_weight = 8.0
+
+// Runs that agree move one another in every round, and this is enough for any likely drain.
+const most_rounds = 40
+
+pub type Leeway = tight | usual | unlimited
+
+// `scale` is how many times noisier the measurements are than their variances say.
+pub data Tempered { measurements: List<Measurement>, scale: F64 }
+
+// The priors should leave every part free to differ. Each measurement has a leeway, and its terms
+// are the usual drain, a battery, a scanner and an area.
+pub fn temper(priors: [Bell], raw: [Measurement], leeways: [Leeway]) -> Tempered {
+  require leeways.size == raw.size
+
+  if raw.is_empty() { return Tempered { measurements: [], scale: 1.0 } }
+
+  // Each starts at the median and has to be vouched for, so a wild one drags no others along.
+  median = median_of(raw.map(it => it.sum.mean))
+  var measurements = copy raw
+  for i, edit measured in measurements {
+    if leeways[i] != :unlimited { measured.sum.mean = median }
+  }
+
+  var draft = Draft {
+    priors,
+    raw,
+    leeways,
+    median,
+    fit: Belief(priors, measurements),
+    measurements,
+  }
+
+  draft.settle(usual_reach)
+
+  // This is judged just once. A wider edge lets wild runs make the work look more uneven still.
+  deviations = min(usual_reach * unevenness(draft.measurements, draft.fit), widest_reach)
+  if deviations > usual_reach { draft.settle(deviations) }
+  Tempered { scale: noise_scale(draft.measurements, draft.fit), measurements: draft.measurements }
+}
+
+type Draft {
+  priors: [Bell],
+  raw: [Measurement],
+  leeways: [Leeway],
+  median: F64,
+  measurements: List<Measurement>,
+  fit: Belief,
+}
+
+// Moves each measurement as near to its raw mean as the others allow, until none moves.
+fn Draft.settle(edit self, deviations: F64) {
+  limits = List.filled_by(@raw.size, i => {
+    if @leeways[i] == :tight { most_spillover / spillover(@raw[i], @fit) } else { F64.infinity() }
+  })
+
+  for _ in 0..most_rounds {
+    var moved = 0.0
+    for i, edit measured in @measurements {
+      if @leeways[i] == :unlimited { continue }
+      (low, high) = expected_range(measured, @fit, @priors)
+      reach = deviations * measured.sum.variance.sqrt()
+
+      // A limit can be narrower than the scatter, so it only ever moves a run toward the median.
+      mean = @raw[i].sum.mean
+        .clamp(low - reach, high + reach)
+        .clamp(min(@median, low - limits[i]), max(@median, high + limits[i]))
+      moved = max(moved, (mean - measured.sum.mean).abs())
+      if mean != measured.sum.mean { @fit.remeasure(edit measured, mean) }
+    }
+
+    if moved < 0.001 { return }
+  }
+}
+
+// How far other equipment's drain in the same area can move when this measurement moves by 1.
+fn spillover(measured: Measurement, fit: Belief) -> F64 {
+  sways = fit.sways(measured)
+  in_area = sways[measured.terms[0]] + sways[measured.terms[3]]
+  var most = in_area.abs()
+  for term, sway in sways {
+    if not measured.terms.has(term) { most = max(most, (in_area + sway).abs()) }
+  }
+
+  most
+}
+
+// What the other measurements say of this one. It's a range because the fit shares the drain of
+// two or three twins out evenly, and the run that splits one off may show all of it or none.
+fn expected_range(measured: Measurement, fit: Belief, priors: [Bell]) -> (F64, F64) {
+  var unsplit = 0.0
+  for term in measured.terms[1..] {
+    share = (fit.mean_without(measured, [term]) - priors[term].mean).abs()
+    unsplit += 2.0 * share * fit.sway(measured, [term]).powi(2)
+  }
+
+  expected = fit.mean_without(measured, measured.terms)
+  (expected - unsplit, expected + unsplit)
+}
+
+// How many times the guessed scatter the work shows. It goes by the median, so wild runs have no
+// say.
+fn unevenness(measurements: [Measurement], fit: Belief) -> F64 {
+  misfits = measurements.map(it => {
+    fitted = fit.sum(it.terms)
+    (it.sum.mean - fitted.mean).abs() / (it.sum.variance - fitted.variance).sqrt()
+  })
+
+  median_of(misfits) / usual_misfit
+}
+
+fn median_of(take values: List<F64>) -> F64 {
+  var sorted = values
+  sorted.sort_with((a, b) => a < b)
+  sorted[sorted.size / 2]
+}
+
+// It's judged by what the fit can't account for.
+fn noise_scale(measurements: [Measurement], fit: Belief) -> F64 {
+  var misfit = guess_weight, freedom = guess_weight
+  for measured in measurements {
+    fitted = fit.sum(measured.terms)
+    misfit += (measured.sum.mean - fitted.mean).powi(2) / measured.sum.variance
+    freedom += 1.0 - fitted.variance / measured.sum.variance
+  }
+
+  misfit / freedom
+}
