@@ -1,7 +1,7 @@
-// Each of these starts on the steady board, where a full battery runs low at 17:35.
+// On the steady board, a full battery runs low at 17:35.
 import ./diagnosis { Diagnosis }
-import ./fixtures { add_run, low_at, morning_loan, steady_board }
-import ./parts { BatteryId, ScannerId }
+import ./fixtures { add_any_run, add_run, low_at, morning_loan, seasoned, steady_board }
+import ./parts { BatteryId, Part, Run, ScannerId }
 import ./warehouse { Warehouse }
 
 fn has_a_swap(site: Warehouse, battery: BatteryId, scanner: ScannerId) -> Bool {
@@ -77,4 +77,77 @@ test "a pair that goes flat in minutes has one verdict, and each half gets three
   expect diagnosis.verdict(:battery(6)) == diagnosis.verdict(:scanner(3))
   expect not is_anything_blamed(site)
   expect "08:30" <= low_at(site, 6, 1) <= "10:00" and "08:30" <= low_at(site, 1, 3) <= "10:00"
+}
+
+fn minutes_planned(site: Warehouse, battery: BatteryId, scanner: ScannerId) -> Int {
+  morning_loan(site, battery, scanner).legs[0].runs_low - 6 * 60
+}
+
+type DeathMinutes = Int where 5 <= it <= 480
+
+test "on any fleet, whichever part caused a death, it's swapped before it would cause another" (
+  seed: u32,
+  first: u8,
+  second: u8,
+  minutes: DeathMinutes,
+) {
+  var site = seasoned(seed)
+  (batteries, scanners) = (site.batteries.size, site.scanners.size)
+  (battery, scanner) = (Int(first) % batteries, Int(second) % scanners)
+  add_run(edit site, battery, scanner, 0, minutes)
+
+  // A scanner, or half of a pair, is only allowed three times the usual 7.5% an hour.
+  capped = max(minutes, 800 / 3)
+  is_pair = Diagnosis(site.runs, site.areas).twins(:battery(battery)).has(:scanner(scanner))
+    or site.runs.all(it => (it.setup.battery == battery) == (it.setup.scanner == scanner))
+  for other in 0..scanners {
+    expect minutes_planned(site, battery, other) <= if is_pair { capped } else { minutes }
+  }
+
+  for other in 0..batteries { expect minutes_planned(site, other, scanner) <= capped }
+}
+
+// The rest is a slow model of the rule, from the ticket's words.
+fn is_steep(run: Run) -> Bool {
+  5 <= run.minutes <= 29 and run.charge_out - run.charge_back >= 20
+}
+
+fn plain_allowance(site: Warehouse, diagnosis: Diagnosis, part: Part) -> F64 {
+  var times = 1.0
+  for run in site.runs {
+    used = run.charge_out - run.charge_back
+    if not run.setup.has(part) or not (is_steep(run) or (run.minutes >= 30 and used >= 5)) {
+      continue
+    }
+
+    expected = diagnosis.model.drain(run.setup.parts()).likely.middle()
+    times = F64(used) / (F64(run.minutes) / 60.0) / expected
+    is_pair = (diagnosis.runs + site.runs.filter(is_steep)).all(it => {
+      (it.setup.battery == run.setup.battery) == (it.setup.scanner == run.setup.scanner)
+    })
+
+    if times < 1.2 { times = 1.0 }
+    if times > 3.0 and (part is :scanner(_) or is_pair) { times = 3.0 }
+  }
+
+  times
+}
+
+test "after any runs, every setup is planned at the larger of its two allowances" (
+  seeds: List<u32>,
+) {
+  set_time_limit(120s)
+  var site = seasoned(seeds.first() else 0)
+  for seed in seeds[..min(seeds.size, 12)] { _ = add_any_run(edit site, seed) }
+  diagnosis = Diagnosis(site.runs, site.areas)
+  of_scanners =
+    List.filled_by(site.scanners.size, id => plain_allowance(site, diagnosis, :scanner(id)))
+  for battery, _ in site.batteries {
+    of_battery = plain_allowance(site, diagnosis, :battery(battery))
+    for scanner, of_scanner in of_scanners {
+      learned = diagnosis.model.drain([:battery(battery), :scanner(scanner), :area(0)]).cautious
+      exact = min(6000.0, 90.0 * 60.0 / (learned * max(of_battery, of_scanner)))
+      expect exact - 5.001 < F64(minutes_planned(site, battery, scanner)) <= exact + 0.001
+    }
+  }
 }
