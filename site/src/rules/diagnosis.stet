@@ -1,18 +1,38 @@
 // What a warehouse's history says about each of its parts.
 import ./evidence
-import ./model { Model }
+import ./model { Drain, Model }
 import ./parts { Area, BatteryId, Part, Run, ScannerId }
+import ./precautions { Precaution }
 import ./verdicts { Opinion, Verdict }
 
-pub type Diagnosis { pub readonly runs: List<Run>, pub readonly model: Model, opinion: Opinion }
+pub type Diagnosis {
+  pub readonly runs: List<Run>,
+  pub readonly model: Model,
+  pub readonly precautions: Map<Part, Precaution>,
+  opinion: Opinion,
+}
 
 pub fn Diagnosis.new(history: [Run], areas: [Area]) -> Diagnosis {
   claim every run in result.runs { history.has(run) }
 
   runs = evidence.gather(history)
   model = Model(runs, areas, familiar: evidence.familiar_areas(history))
-  Diagnosis { runs, opinion: model.opinion(), model }
+  Diagnosis {
+    precautions: precautions.find_all(history, runs, model),
+    opinion: model.opinion(),
+    runs,
+    model,
+  }
 }
+
+// The drain that plans go by. It's the model's, with the largest of the parts' allowances.
+pub fn Diagnosis.planned_drain(self, parts: [Part]) -> Drain {
+  @model.drain(parts).times(largest(parts.map(part => @allowance(part))))
+}
+
+fn Diagnosis.allowance(self, part: Part) -> F64 { @precautions.get(part)?.times else 1.0 }
+
+fn largest(allowances: [F64]) -> F64 { allowances.max() else 1.0 }
 
 pub fn Diagnosis.verdict(self, part: Part) -> Verdict { verdicts.judge(@runs, @opinion, part) }
 

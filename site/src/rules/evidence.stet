@@ -15,6 +15,16 @@ pub fn is_measurable(run: Run) -> Bool {
   run.minutes >= least_minutes and run.charge_used() >= least_charge_used
 }
 
+// A run that's too short to learn from can still show a sudden failure, if it's as steep as this.
+const least_steep_minutes = 5
+const least_steep_use = 20
+
+pub fn is_steep(run: Run) -> Bool {
+  least_steep_minutes <= run.minutes < least_minutes and run.charge_used() >= least_steep_use
+}
+
+pub fn can_be_fast(run: Run) -> Bool { is_measurable(run) or is_steep(run) }
+
 // In percent an hour.
 pub fn drain_of(run: Run) -> F64 { F64(run.charge_used()) * 60.0 / F64(run.minutes) }
 

@@ -1,6 +1,6 @@
-// Turns the learned drains into charges and times.
+// Turns the planned drains into charges and times.
 import ./chargers
-import ./model { Model }
+import ./diagnosis { Diagnosis }
 import ./parts { Battery, BatteryId, Setup }
 import ./units { Minute, Percent }
 import ./warehouse { Reserve, Warehouse }
@@ -18,29 +18,29 @@ pub fn runtime(charge: Percent, drain: F64, reserve: Reserve) -> Int {
 
 // The time by which a battery that goes in at `from` should be swapped.
 pub fn runs_low(
-  model: Model,
+  diagnosis: Diagnosis,
   setup: Setup,
   charge: Percent,
   from: Minute,
   reserve: Reserve,
 ) -> Minute {
   // It goes by the cautious drain of this very setup, and is only ever rounded to an earlier time.
-  claim if model.drain(setup.parts()) returns drain {
+  claim if diagnosis.planned_drain(setup.parts()) returns drain {
     0 <= from + runtime(charge, drain.cautious, reserve) - result < 5
   }
 
-  exact = from + runtime(charge, model.drain(setup.parts()).cautious, reserve)
+  exact = from + runtime(charge, diagnosis.planned_drain(setup.parts()).cautious, reserve)
   exact - exact.floor_mod(swap_step)
 }
 
 // The likeliest charge after some time in a scanner.
-pub fn charge_left(model: Model, setup: Setup, charge: Percent, minutes: Int) -> Percent {
-  used = model.drain(setup.parts()).likely.middle() * F64(max(0, minutes)) / 60.0
+pub fn charge_left(diagnosis: Diagnosis, setup: Setup, charge: Percent, minutes: Int) -> Percent {
+  used = diagnosis.planned_drain(setup.parts()).likely.middle() * F64(max(0, minutes)) / 60.0
   (F64(charge) - used).round().to_int_clamped(0, 100)
 }
 
 // A battery is only read when it changes hands, so in a scanner or a charger this is an estimate.
-pub fn charge_now(site: Warehouse, model: Model, id: BatteryId, now: Minute) -> Percent {
+pub fn charge_now(site: Warehouse, diagnosis: Diagnosis, id: BatteryId, now: Minute) -> Percent {
   require id < site.batteries.size
   claim if site.batteries[id].place is not (:in_use(_) | :charging) {
     result == site.batteries[id].charge
@@ -49,7 +49,7 @@ pub fn charge_now(site: Warehouse, model: Model, id: BatteryId, now: Minute) -> 
   battery = site.batteries[id]
   minutes = now - battery.since
   match battery.place {
-    :in_use(loan) => charge_left(model, loan.setup(id), battery.charge, minutes)
+    :in_use(loan) => charge_left(diagnosis, loan.setup(id), battery.charge, minutes)
     :charging => chargers.charge_after(battery.charge, minutes, site.settings)
     else => battery.charge
   }

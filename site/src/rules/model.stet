@@ -187,6 +187,13 @@ fn Model.drain_from(self, traces: [Trace]) -> Drain {
   }
 }
 
+pub fn Drain.times(self, factor: F64) -> Drain {
+  Drain {
+    likely: Spread { low: @likely.low * factor, high: @likely.high * factor },
+    cautious: @cautious * factor,
+  }
+}
+
 pub fn Model.usual_drain(self) -> F64 { @drain([]).likely.middle() }
 
 // What the part multiplies a drain by, or none if it has no runs.

@@ -4,7 +4,7 @@ import ./chargers { Booking, Chargers, Priority }
 import ./diagnosis { Diagnosis }
 import ./forecast
 import ./jobs
-import ./model { Model }
+import ./model
 import ./parts { Battery, BatteryId, Setup }
 import ./plan { Job, Leg, Offer, Plan, Relay }
 import ./promises { Basis, Stay }
@@ -37,11 +37,14 @@ spec fn are_apart(plan: Plan, chargers: Chargers) -> Bool {
 }
 
 pub fn schedule(site: Warehouse, diagnosis: Diagnosis, now: Now) -> Schedule {
-  spec basis = Basis { site, model: diagnosis.model, now: now.minute }
+  spec basis = Basis { site, diagnosis, now: now.minute }
   claim basis.accounts_for(result.plan.relays, result.chargers)
   claim basis.has_every_loan(result.plan)
   claim basis.leaves_out_suspects(result.plan, result.chargers)
   claim result.chargers.slots.size == site.slots and result.chargers.settings == site.settings
+
+  // Every drain that it goes by has the allowances for fast runs.
+  claim never uses model.Model.drain except [Diagnosis.planned_drain]
 
   // No scanner that's out runs low any sooner for the sake of a trial.
   claim if schedule_with([], site, diagnosis, now) returns plain {
@@ -71,7 +74,7 @@ pub fn schedule(site: Warehouse, diagnosis: Diagnosis, now: Now) -> Schedule {
 }
 
 fn schedule_with(wanted: [Setup], site: Warehouse, diagnosis: Diagnosis, now: Now) -> Schedule {
-  spec basis = Basis { site, model: diagnosis.model, now: now.minute }
+  spec basis = Basis { site, diagnosis, now: now.minute }
   claim basis.accounts_for(result.plan.relays, result.chargers)
   claim basis.has_every_loan(result.plan)
   claim basis.leaves_out_suspects(result.plan, result.chargers)
@@ -79,7 +82,7 @@ fn schedule_with(wanted: [Setup], site: Warehouse, diagnosis: Diagnosis, now: No
 
   var planner = Planner {
     site,
-    model: diagnosis.model,
+    diagnosis,
     now: now.minute,
     stock: Stock(site, charging_priorities(site, diagnosis, wanted), now),
     trials: copy wanted,
@@ -109,7 +112,7 @@ fn charging_priorities(site: Warehouse, diagnosis: Diagnosis, wanted: [Setup]) -
 
 type Planner {
   site: read Warehouse,
-  model: read Model,
+  diagnosis: read Diagnosis,
   now: Minute,
   stock: Stock,
   // The trials that have no place in the plan yet.
@@ -138,7 +141,7 @@ spec fn knows_every_rest(basis: Basis, relays: [Relay], stock: Stock) -> Bool {
   }
 }
 
-spec fn Planner.basis(self) -> Basis { Basis { site: @site, model: @model, now: @now } }
+spec fn Planner.basis(self) -> Basis { Basis { site: @site, diagnosis: @diagnosis, now: @now } }
 
 // Whether each battery is either out on this job already, or one that the stock can give it.
 spec fn Planner.can_run(self, relay: Relay) -> Bool {
@@ -169,7 +172,7 @@ fn Planner.expect_overdue(edit self) {
     loan = battery.loan() else continue
     @trials.retain(setup => setup != loan.setup(id))
     if loan.until > @now { continue }
-    rest = Rest { charge: forecast.charge_now(@site, @model, id, @now), from: @now }
+    rest = Rest { charge: forecast.charge_now(@site, @diagnosis, id, @now), from: @now }
     @stock.hand_out(@now, Return { battery: id, scanner: loan.scanner, rest })
   }
 }
@@ -214,7 +217,7 @@ fn Planner.running_loans(self) -> List<Relay> {
     loan = battery.loan() else continue
     if loan.until <= @now { continue }
     job = Job { scanner: loan.scanner, area: loan.area, from: @now, until: loan.until }
-    charge = forecast.charge_now(@site, @model, id, @now)
+    charge = forecast.charge_now(@site, @diagnosis, id, @now)
     relays.push(started(job, Offer { ..@offer(job, id, battery.charge, battery.since), charge }))
   }
 
@@ -279,7 +282,7 @@ fn Planner.cover_with_trial(edit self, usual: Job) -> Bool {
 }
 
 fn Planner.charge_needed(self, job: Job) -> Int {
-  drain = @model.drain([:scanner(job.scanner), :area(job.area)]).cautious
+  drain = @diagnosis.planned_drain([:scanner(job.scanner), :area(job.area)]).cautious
   (drain * F64(job.until - job.from)).to_int_clamped(0)
 }
 
@@ -322,7 +325,7 @@ fn Planner.offer(self, job: Job, battery: BatteryId, charge: Percent, from: Minu
     @basis().is_low_at(job, battery, charge, from, start, max(start, result.runs_low))
   }
 
-  runs_low = forecast.runs_low(@model, job.setup(battery), charge, from, @site.settings.reserve)
+  runs_low = forecast.runs_low(@diagnosis, job.setup(battery), charge, from, @site.settings.reserve)
   Offer { battery, charge, runs_low }
 }
 
@@ -340,22 +343,22 @@ fn Planner.commit(edit self, relay: Relay) {
   }
 
   spec before = self
-  send_out(edit @stock, relay, @model)
+  send_out(edit @stock, relay, @diagnosis)
   @plan.add(relay)
   proof accounts_carry_over(before, relay, @stock, @plan.relays)
 }
 
 // Takes the relay's batteries from the stock, and says when each will be back, and with what
 // charge.
-fn send_out(edit stock: Stock, relay: Relay, model: Model) {
-  claim has_sent_out(old stock, stock, relay.job, relay.legs, model)
+fn send_out(edit stock: Stock, relay: Relay, diagnosis: Diagnosis) {
+  claim has_sent_out(old stock, stock, relay.job, relay.legs, diagnosis)
 
   for at, leg in relay.legs {
-    invariant has_sent_out(old stock, stock, relay.job, relay.legs[..at], model)
+    invariant has_sent_out(old stock, stock, relay.job, relay.legs[..at], diagnosis)
 
     setup = relay.job.setup(leg.battery)
     rest = Rest {
-      charge: forecast.charge_left(model, setup, leg.charge, leg.minutes()),
+      charge: forecast.charge_left(diagnosis, setup, leg.charge, leg.minutes()),
       from: leg.until,
     }
 
@@ -363,7 +366,13 @@ fn send_out(edit stock: Stock, relay: Relay, model: Model) {
   }
 }
 
-spec fn has_sent_out(before: Stock, after: Stock, job: Job, legs: [Leg], model: Model) -> Bool {
+spec fn has_sent_out(
+  before: Stock,
+  after: Stock,
+  job: Job,
+  legs: [Leg],
+  diagnosis: Diagnosis,
+) -> Bool {
   after.chargers.are_cut_from(before.chargers)
     and after.chargers.slots.size == before.chargers.slots.size
     and after.chargers.settings == before.chargers.settings
@@ -371,7 +380,7 @@ spec fn has_sent_out(before: Stock, after: Stock, job: Job, legs: [Leg], model: 
       after.chargers.are_done_with(leg.battery, leg.from)
         and after.rest_of(leg.battery) is some(rest)
         and rest.from == leg.until
-        and promises.is_left_after(model, job, leg, rest)
+        and promises.is_left_after(diagnosis, job, leg, rest)
     })
     and (every id: BatteryId {
       legs.any(leg => leg.battery == id) or after.rest_of(id) == before.rest_of(id)

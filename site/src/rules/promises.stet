@@ -2,7 +2,7 @@
 // None of this runs. The planner is proved to keep to it.
 import ./chargers { Booking, Chargers }
 import ./forecast
-import ./model { Model }
+import ./diagnosis { Diagnosis }
 import ./parts { BatteryId }
 import ./plan { Job, Leg, Plan, Relay }
 import ./stock { Pickup, Rest }
@@ -10,7 +10,7 @@ import ./units { Minute, Percent }
 import ./warehouse { Warehouse }
 
 // What a plan is made from.
-pub data Basis { site: Warehouse, model: Model, now: Minute }
+pub data Basis { site: Warehouse, diagnosis: Diagnosis, now: Minute }
 
 // A battery's time on a job.
 pub data Stay { job: Job, leg: Leg }
@@ -91,13 +91,15 @@ pub spec fn Basis.is_low_at(
   runs_low: Minute,
 ) -> Bool {
   opaque
-  runs_low
-    == max(from, forecast.runs_low(@model, job.setup(battery), charge, at, @site.settings.reserve))
+  runs_low == max(
+    from,
+    forecast.runs_low(@diagnosis, job.setup(battery), charge, at, @site.settings.reserve),
+  )
 }
 
 pub spec fn Basis.is_charge_now(self, id: BatteryId, charge: Percent) -> Bool {
   opaque
-  id < @site.batteries.size and charge == forecast.charge_now(@site, @model, id, @now)
+  id < @site.batteries.size and charge == forecast.charge_now(@site, @diagnosis, id, @now)
 }
 
 pub spec fn pickup_for(leg: Leg) -> Pickup {
@@ -108,7 +110,7 @@ pub spec fn pickup_for(leg: Leg) -> Pickup {
 // set aside has no rest, and nor has one on a loan that isn't in the plan.
 pub spec fn Basis.is_rest(self, id: BatteryId, previous: Stay?, rest: Rest) -> Bool {
   opaque
-  if previous is some(stay) { return is_left_after(@model, stay.job, stay.leg, rest) }
+  if previous is some(stay) { return is_left_after(@diagnosis, stay.job, stay.leg, rest) }
   battery = @site.batteries.get(id) else return false
   if battery.place is :in_use(loan) {
     return loan.until <= @now and rest.from == @now and @is_charge_now(id, rest.charge)
@@ -117,11 +119,11 @@ pub spec fn Basis.is_rest(self, id: BatteryId, previous: Stay?, rest: Rest) -> B
   stock.rest_at_desk(battery, @now) == rest
 }
 
-pub spec fn is_left_after(model: Model, job: Job, leg: Leg, rest: Rest) -> Bool {
+pub spec fn is_left_after(diagnosis: Diagnosis, job: Job, leg: Leg, rest: Rest) -> Bool {
   opaque
   rest.from == leg.until
     and rest.charge
-      == forecast.charge_left(model, job.setup(leg.battery), leg.charge, leg.minutes())
+      == forecast.charge_left(diagnosis, job.setup(leg.battery), leg.charge, leg.minutes())
 }
 
 // The battery's last stay among this many of the first relays.
@@ -168,5 +170,5 @@ spec fn Basis.forecast_for(self, job: Job, leg: Leg) -> Minute {
     else => (leg.charge, leg.from)
   }
 
-  forecast.runs_low(@model, job.setup(leg.battery), charge, at, @site.settings.reserve)
+  forecast.runs_low(@diagnosis, job.setup(leg.battery), charge, at, @site.settings.reserve)
 }

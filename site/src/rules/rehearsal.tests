@@ -22,7 +22,7 @@ fn rehearse(seed: u32) -> Rehearsal {
 }
 
 fn Rehearsal.drain(self, battery: BatteryId, scanner: Size, area: Size) -> Drain {
-  @diagnosis.model.drain([Part.battery(battery), :scanner(scanner), :area(area)])
+  @diagnosis.planned_drain([Part.battery(battery), :scanner(scanner), :area(area)])
 }
 
 fn Rehearsal.stays(self, battery: BatteryId) -> List<(Job, Leg)> {

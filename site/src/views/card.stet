@@ -21,7 +21,7 @@ data Note { text: Text, tone: Tone = :calm }
 
 pub view Card(id: BatteryId) {
   battery = desk.site.batteries.get(id) else return
-  charge = forecast.charge_now(desk.site, desk.diagnosis.model, id, desk.now.minute)
+  charge = forecast.charge_now(desk.site, desk.diagnosis, id, desk.now.minute)
 
   <article class="battery" aria-label={battery.name}>
     <header>
@@ -91,7 +91,7 @@ fn runtime_note(id: BatteryId) -> Note {
   if verdict == :unsure { return Note { text: "Runtime in doubt" } }
 
   settings = desk.site.settings
-  drain = desk.diagnosis.model.drain([:battery(id)]).cautious
+  drain = desk.diagnosis.planned_drain([:battery(id)]).cautious
   minutes = forecast.runtime(desk.site.batteries[id].charge, drain, settings.reserve)
   length = words.duration(minutes - minutes % 10)
   if minutes >= settings.rota.hours * hour { return Note { text: "Lasts a shift: {length}" } }

@@ -75,7 +75,7 @@ view ScannerRow(span: Span, scanner: ScannerId, relays: List<Relay>) {
 // The charge at the time in this leg that's nearest to the given one.
 fn charge_at(relay: Relay, leg: Leg, minute: Minute) -> Int {
   used = minute.clamp(leg.from, leg.until) - leg.from
-  forecast.charge_left(desk.diagnosis.model, relay.job.setup(leg.battery), leg.charge, used)
+  forecast.charge_left(desk.diagnosis, relay.job.setup(leg.battery), leg.charge, used)
 }
 
 view Outcome(relay: Relay) {

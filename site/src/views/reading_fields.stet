@@ -23,7 +23,7 @@ pub fn first_draft(id: BatteryId) -> Draft {
     return Draft(none, draft.likely_minutes_used(site, id, desk.now))
   }
 
-  Draft(forecast.charge_now(site, desk.diagnosis.model, id, now), 0)
+  Draft(forecast.charge_now(site, desk.diagnosis, id, now), 0)
 }
 
 pub view ReadingFields(id: BatteryId, edit entered: Draft, is_first: Bool = false) {

@@ -113,10 +113,7 @@ fn shelve(id: BatteryId, to: Place) {
   proved require to is :waiting | :retired
 
   now = desk.now.minute
-  reading = Reading {
-    charge: forecast.charge_now(desk.site, desk.diagnosis.model, id, now),
-    at: now,
-  }
+  reading = Reading { charge: forecast.charge_now(desk.site, desk.diagnosis, id, now), at: now }
 
   attempt(site => site.move(id, to, reading))
 }

@@ -15,7 +15,7 @@ proof fn loans_come_first(planner: Planner, loans: [Relay]) {
 // Committing a relay leaves every leg and every battery's rest accounted for.
 proof fn accounts_carry_over(planner: Planner, relay: Relay, after: Stock, relays: [Relay]) {
   require planner.can_run(relay)
-    and has_sent_out(planner.stock, after, relay.job, relay.legs, planner.model)
+    and has_sent_out(planner.stock, after, relay.job, relay.legs, planner.diagnosis)
   require relays == planner.plan.relays + [relay]
   claim planner.basis().accounts_for(relays, after.chargers)
   claim knows_every_rest(planner.basis(), relays, after)
@@ -47,7 +47,7 @@ proof fn leg_is_accounted_for(
   leg: Leg,
 ) {
   require planner.can_run(relay)
-    and has_sent_out(planner.stock, after, relay.job, relay.legs, planner.model)
+    and has_sent_out(planner.stock, after, relay.job, relay.legs, planner.diagnosis)
   require relays == planner.plan.relays + [relay] and i < relays.size and relays[i].legs.has(leg)
   claim planner.basis().accounts_for_leg(
     relays[i].job,
@@ -82,7 +82,7 @@ proof fn rest_is_accounted_for(
   relays: [Relay],
   id: BatteryId,
 ) {
-  require has_sent_out(planner.stock, after, relay.job, relay.legs, planner.model)
+  require has_sent_out(planner.stock, after, relay.job, relay.legs, planner.diagnosis)
   require relays == planner.plan.relays + [relay]
   claim if after.rest_of(id) is some(rest) {
     planner.basis().is_rest(id, promises.last_stay(relays, relays.size, id), rest)
@@ -92,7 +92,7 @@ proof fn rest_is_accounted_for(
   prove relays[relays.size - 1] == relay
   if relay.legs.first_where(it => it.battery == id) is some(leg) {
     prove after.rest_of(id) is some(rest)
-      and promises.is_left_after(planner.model, relay.job, leg, rest)
+      and promises.is_left_after(planner.diagnosis, relay.job, leg, rest)
   } else {
     prove promises.last_stay(relays, relays.size, id)
       == promises.last_stay(planner.plan.relays, planner.plan.relays.size, id)

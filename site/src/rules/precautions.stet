@@ -1,0 +1,52 @@
+// Allows for a sudden failure, which the model would take many runs to learn.
+//
+// While a battery's or a scanner's latest run is fast, the plan takes it to drain that many times
+// as fast as the model says. One run can't say whose fault it was, so both of its parts get that.
+import ./evidence
+import ./model { Model }
+import ./parts { Part, Run }
+import ./verdicts
+
+// A run is fast if it drained this many times what the model expects, or more.
+const least_times = 1.2
+
+// With more than this, a scanner or a pair couldn't be tried with anything else.
+const most_for_a_scanner = 3.0
+
+// A part's latest run, which was fast, and how many times as fast the part is planned to drain.
+pub data Precaution { run: Run, times: F64 }
+
+// The model has learned from the `counted` runs, which are among the history.
+pub fn find_all(history: [Run], counted: [Run], model: Model) -> Map<Part, Precaution> {
+  claim every part: Part {
+    identical(result.get(part), find(history, counted, model, part))
+  }
+
+  var found = Map<Part, Precaution>()
+  for part in Set.of(history.flat_map(run => run.setup.parts())) {
+    if find(history, counted, model, part) is some(precaution) { found[part] = precaution }
+  }
+
+  found
+}
+
+fn find(history: [Run], counted: [Run], model: Model, part: Part) -> Precaution? {
+  if part is :area(_) { return none }
+  run = try history.last_where(it => it.setup.has(part) and evidence.can_be_fast(it))
+  times = times_expected(run, model)
+  if times < least_times { return none }
+
+  is_capped = part is :scanner(_) or is_of_a_pair(run, history, counted)
+  Precaution { run, times: if is_capped { min(times, most_for_a_scanner) } else { times } }
+}
+
+fn times_expected(run: Run, model: Model) -> F64 {
+  evidence.drain_of(run) / model.drain(run.setup.parts()).likely.middle()
+}
+
+// A steep run isn't learned from, but it does show its battery and scanner apart from any others.
+fn is_of_a_pair(run: Run, history: [Run], counted: [Run]) -> Bool {
+  (battery, scanner) = (Part.battery(run.setup.battery), Part.scanner(run.setup.scanner))
+  verdicts.are_tied(counted, battery, scanner)
+    and verdicts.are_tied(history.filter(evidence.is_steep), battery, scanner)
+}
