@@ -265,7 +265,7 @@ test "across either change of the clocks, the field and the plan both have the t
   }
 }
 
-test "a battery that runs flat too soon to learn from comes with advice to set it aside" {
+test "a battery that runs flat in under five minutes comes with advice to set it aside" {
   tab = own_warehouse(2, 1)
   tab.click("Do: Put B-01 in S-1")
   tab.click("Record handover")
@@ -275,6 +275,7 @@ test "a battery that runs flat too soon to learn from comes with advice to set i
   tab.type("B-01's charge (%)", "96")
   expect tab.texts(css(".run-note")) == ["{went_out} That's too little use to learn from."]
   tab.type("B-01's charge (%)", "0")
+  tab.type("Minutes that B-01 was used", "4")
   expect tab.texts(css(".run-note")) == [
     "{went_out} That's too short a run to learn from, so the plan won't allow for it. If it really drained that fast, move it to Suspect.",
   ]

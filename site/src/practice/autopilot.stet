@@ -21,13 +21,12 @@ pub fn work(edit site: Warehouse, from: Minute, until: Minute) -> ignorable List
       continue
     }
 
-    // The history stops growing once it's full, so its size doesn't tell how many runs are new.
     done = as_handover(site, chore)
-    was_out = site.batteries[chore.battery].place is :in_use(_)
-    returns = [was_out, done.outgoing is not none].count(it => it)
-    site = done.applied_to(site)
-    ended.extend(site.runs[site.runs.size - returns..])
-    if returns > 0 { diagnosis = Diagnosis(site.runs, site.areas) }
+    after = done.applied_to(site)
+    returned = done.runs_added(site, after)
+    site = after
+    ended.extend(returned)
+    if not returned.is_empty() { diagnosis = Diagnosis(site.runs, site.areas) }
   }
 }
 

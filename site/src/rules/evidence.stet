@@ -17,7 +17,7 @@ pub fn is_measurable(run: Run) -> Bool {
 
 // A run that's too short to learn from can still show a sudden failure, if it's as steep as this.
 const least_steep_minutes = 5
-const least_steep_use = 20
+pub const least_steep_use = 20
 
 pub fn is_steep(run: Run) -> Bool {
   least_steep_minutes <= run.minutes < least_minutes and run.charge_used() >= least_steep_use

@@ -33,6 +33,13 @@ pub fn Handover.applied_to(self, site: Warehouse) -> Warehouse {
   after
 }
 
+// The history stops growing once it's full, so its size doesn't tell how many runs are new.
+pub fn Handover.runs_added(self, before: Warehouse, after: Warehouse) -> List<Run> {
+  was_out = before.batteries[@battery].place is :in_use(_)
+  count = [was_out, displaced(before, @battery, @to) is not none].count(it => it)
+  copy after.runs[after.runs.size - count..]
+}
+
 // A swap needs a reading of the battery that comes out, and neither can have gained charge in a
 // scanner.
 pub spec fn Handover.is_possible(self, site: Warehouse) -> Bool {

@@ -1,9 +1,10 @@
 // What a handover would do to the plan, so that it can be weighed before it's recorded.
 import ./diagnosis { Diagnosis }
 import ./handover { Handover }
-import ./parts { BatteryId, Loan, ScannerId }
+import ./parts { BatteryId, Loan, Run, ScannerId }
 import ./plan { Plan, Relay }
 import ./planner
+import ./precautions { Precaution }
 import ./rota { Now }
 import ./warehouse { Refusal, Warehouse }
 
@@ -12,7 +13,15 @@ part proofs/preview
 // `relay` is the plan for the loan that the handover starts, if it starts one. The lists have the
 // new plans for other loans that it leaves short. Those that are `found_short` don't lose a spare
 // to the loan, and would be no worse off but for what its readings show about the drains.
-pub data Preview { relay: Relay?, stranded: List<Relay>, found_short: List<Relay> = [] }
+pub data Preview {
+  relay: Relay?,
+  stranded: List<Relay>,
+  found_short: List<Relay> = [],
+  fast_runs: List<FastRun> = [],
+}
+
+// What a run that the handover reports would bring on its battery and its scanner.
+pub data FastRun { battery: Precaution, scanner: Precaution }
 
 // The diagnosis and the plan are those from before the handover.
 pub fn Preview.new(
@@ -23,7 +32,19 @@ pub fn Preview.new(
   now: Now,
 ) -> Preview {
   after = handover.applied_to(site)
-  compare(diagnosis, plan, plan_for(after, now), after, handover, now)
+  learned = Diagnosis(after.runs, after.areas)
+  new_plan = planner.schedule(after, learned, now).plan
+  Preview {
+    ..compare(diagnosis, plan, new_plan, after, handover, now),
+    fast_runs: handover.runs_added(site, after).filter_map(run => as_fast(run, learned)),
+  }
+}
+
+// A run that's passed over leaves any precautions that came of earlier ones.
+fn as_fast(run: Run, learned: Diagnosis) -> FastRun? {
+  battery = try learned.precautions.get(:battery(run.setup.battery))
+  scanner = try learned.precautions.get(:scanner(run.setup.scanner))
+  if battery.run == run { FastRun { battery, scanner } } else { none }
 }
 
 fn compare(

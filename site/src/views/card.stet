@@ -8,7 +8,7 @@ import ../rules/parts { BatteryId, Loan }
 import ../rules/units { hour }
 import ./details { PartName }
 import ./handover_form
-import ./marks { Gauge, VerdictBadge }
+import ./marks { FastRunNote, Gauge, VerdictBadge }
 import ./words
 
 table Tone | class: Literal {
@@ -44,6 +44,7 @@ pub view Card(id: BatteryId) {
       <p>"{words.name(:scanner(loan.scanner))} · {words.name(:area(loan.area))}"</p>
     }
     for i, note in notes(id) key i { <p class={note.tone.class}>{note.text}</p> }
+    <FastRunNote part={:battery(id)}/>
   </article>
 }
 

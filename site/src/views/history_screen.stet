@@ -34,7 +34,7 @@ fn as_row(number: Int, run: Run) -> Row {
     charge_out: run.charge_out,
     charge_back: run.charge_back,
     minutes: run.minutes,
-    drain: if evidence.is_measurable(run) { evidence.drain_of(run) } else { none },
+    drain: if evidence.can_be_fast(run) { evidence.drain_of(run) } else { none },
   }
 }
 

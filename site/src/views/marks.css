@@ -33,3 +33,5 @@
   background: var(--level);
   transition: width 0.4s;
 }
+
+.fast-run { margin: 0 }

@@ -15,6 +15,13 @@ pub view VerdictBadge(part: Part, always: Bool = false) {
   }
 }
 
+// It's drawn only while the part's latest run is fast.
+pub view FastRunNote(part: Part) {
+  if desk.diagnosis.precautions.get(part) is some(taken) {
+    <p class="fast-run warning">{words.precaution(taken)}</p>
+  }
+}
+
 pub view Gauge(charge: Percent, is_estimate: Bool = false) {
   <span class="gauge" class.low={charge < 25} class.middling={25 <= charge < 60}>
     <span class="cell" aria-hidden="true"><span style.width="{charge}%"></span></span>

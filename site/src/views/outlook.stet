@@ -3,10 +3,11 @@ import locale
 import ../desk
 import ../rules/parts { BatteryId, Loan }
 import ../rules/plan { Relay }
-import ../rules/preview { Preview }
+import ../rules/preview { FastRun, Preview }
 import ./words
 
 pub view Outlook(preview: Preview, on.shorten: Loan, on.end_loan: Relay) {
+  for i, fast in preview.fast_runs key i { <FastRunNotice fast={fast}/> }
   if preview.relay is some(relay) {
     if not relay.is_complete() {
       <Shortfall relay={relay} on.shorten={on.shorten(value)}/>
@@ -26,6 +27,15 @@ pub view Outlook(preview: Preview, on.shorten: Loan, on.end_loan: Relay) {
       "Going by these readings, {scanner_names(preview.found_short)} will run low with no spare. That doesn't hold up this loan."
     </p>
   }
+}
+
+view FastRunNotice(fast: FastRun) {
+  live battery = words.name(:battery(fast.battery.run.setup.battery))
+  live scanner = words.name(:scanner(fast.battery.run.setup.scanner))
+
+  <p class="alert warning">
+    "That's a fast run for {@battery} in {@scanner}. Until each has an ordinary one, the plan allows {words.times(fast.battery.times)} the drain for {@battery}, and {words.times(fast.scanner.times)} for {@scanner}."
+  </p>
 }
 
 fn scanner_names(relays: [Relay]) -> Text {

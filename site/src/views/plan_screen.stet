@@ -7,6 +7,7 @@ import ../rules/parts { ScannerId }
 import ../rules/plan { Leg, Relay }
 import ../rules/rota { Shift }
 import ../rules/units { Minute, hour }
+import ./marks { FastRunNote }
 import ./timeline { Bar, Row, Span, Timeline }
 import ./words
 
@@ -54,6 +55,7 @@ view ScannerRow(span: Span, scanner: ScannerId, relays: List<Relay>) {
   <Row span={span} title={words.name(:scanner(scanner))} detail={@areas}>
     view outcome() {
       for i, relay in relays key i { <Outcome relay={relay}/> }
+      <FastRunNote part={:scanner(scanner)}/>
     }
     for i, relay in relays key i {
       for number, leg in relay.legs key number {

@@ -7,9 +7,6 @@ import ../rules/forecast
 import ../rules/parts { BatteryId, Loan, Run }
 import ./words
 
-// No sound battery uses this many percent in a run that's too short to count.
-const alarming_use = 20
-
 // A battery that's coming back starts with no charge entered. If the prediction were offered, the
 // page would end up learning from its own guesses.
 pub fn first_draft(id: BatteryId) -> Draft {
@@ -71,8 +68,8 @@ fn describe_run(id: BatteryId, loan: Loan, entered: Draft) -> Text {
     ended: reading.at,
   }
 
-  if not evidence.is_measurable(run) {
-    if run.charge_used() >= alarming_use {
+  if not evidence.can_be_fast(run) {
+    if run.charge_used() >= evidence.least_steep_use {
       return "{went_out} That's too short a run to learn from, so the plan won't allow for it. If it really drained that fast, move it to Suspect."
     }
 

@@ -5,6 +5,7 @@ import ../desk
 import ../rules/columns { Column }
 import ../rules/parts { Part }
 import ../rules/plan { Relay }
+import ../rules/precautions { Precaution }
 import ../rules/rota { Shift, TimeOfDay }
 import ../rules/units { Minute, day, hour }
 import ../rules/verdicts { Verdict }
@@ -74,6 +75,14 @@ pub fn extra_percent(factor: F64) -> Int {
 pub fn extra(factor: F64) -> Text {
   percent = extra_percent(factor)
   if percent > 0 { "+{percent}%" } else if percent < 0 { "−{-percent}%" } else { "0%" }
+}
+
+pub fn times(factor: F64) -> Text { "{factor.to_fixed(1)}×" }
+
+pub fn precaution(taken: Precaution) -> Text {
+  (battery, scanner) =
+    (name(:battery(taken.run.setup.battery)), name(:scanner(taken.run.setup.scanner)))
+  "Fast run: {battery} in {scanner}. Allowing {times(taken.times)} the drain."
 }
 
 // Such as "B-07 at 11:05 and B-12 at 13:30".
