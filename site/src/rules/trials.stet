@@ -59,15 +59,19 @@ fn Casting.setup_for(self, suspect: Part) -> Setup? {
   }
 }
 
-// How much a partner would cloud the result. One that's unsure can't be used at all.
-table cloudiness(verdict: Verdict) -> Int? {
-  :sound    => 0
-  :blamed   => 1
-  :untested => 2
-  :unsure   => none
+// How much a partner would cloud the result. One that's unsure can't be used at all, and one whose
+// latest run was fast may not even be planned to last the trial.
+table cloudiness(verdict: Verdict, ran_fast: Bool) -> Int? {
+  :unsure   | _     => none
+  _         | true  => 3
+  :sound    | false => 0
+  :blamed   | false => 1
+  :untested | false => 2
 }
 
-fn Casting.rate(self, part: Part) -> Int? { cloudiness(@diagnosis.verdict(part)) }
+fn Casting.rate(self, part: Part) -> Int? {
+  cloudiness(@diagnosis.verdict(part), @diagnosis.precautions.has(part))
+}
 
 fn Casting.is_taken(self, part: Part) -> Bool { @taken.any(setup => setup.has(part)) }
 

@@ -118,3 +118,10 @@ test "a trial with any part that's retired has no effect on the plan or on what'
   expect questions(site, diagnosis) == questions(tidied, diagnosis)
   expect planner.schedule(site, diagnosis, now) == planner.schedule(tidied, diagnosis, now)
 }
+
+test "a battery or a scanner whose latest run was fast is a partner only if there's no other" {
+  site = stocked(4, 3)
+  history = locked_pair + [Run { ..run(0, 0, 0, 20), minutes: 20 }]
+  expect setups(site, history)
+    == [Setup { battery: 3, scanner: 1, area: 0 }, Setup { battery: 1, scanner: 2, area: 0 }]
+}
