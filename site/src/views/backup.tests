@@ -1,5 +1,8 @@
+import json
 import test_tabs { BrowserTab, css, open_tab }
-import ./page { cards, move, own_warehouse }
+import ../rules/fixtures { steady_board }
+import ../rules/starter
+import ./page { cards, move, own_warehouse, plant }
 
 with test_tabs
 
@@ -24,4 +27,21 @@ test "a backup carries a warehouse to another browser, unless it breaks a rule" 
 
   open_backup(other, "good.json", saved)
   expect cards(other, "charging") == ["B-02"] and cards(other, "ready") == ["B-01", "B-03"]
+}
+
+const small_backup = json.encode(starter.numbered(2, 1, 2, 0))
+
+fn open_steady_board() -> BrowserTab {
+  tab = own_warehouse(1, 1)
+  plant(tab, steady_board())
+  tab.click("Setup")
+  tab
+}
+
+test "a backup that's opened by mistake hasn't replaced the warehouse after a reload" {
+  tab = open_steady_board()
+  open_backup(tab, "old.json", small_backup)
+  tab.reload()
+  tab.click("Board")
+  expect cards(tab, "ready").size == 6
 }
