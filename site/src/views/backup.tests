@@ -45,3 +45,42 @@ test "a backup that's opened by mistake hasn't replaced the warehouse after a re
   tab.click("Board")
   expect cards(tab, "ready").size == 6
 }
+
+// What may follow the choice of a file, short of agreeing to it.
+type Step =
+  | open_a_backup
+  | open_junk
+  | escape
+  | enter
+  | reload
+  | other_tab_saves
+  | other_tab_is_unheard
+
+test "whatever is done short of agreeing, a backup doesn't replace a warehouse that's set up" (
+  is_practice: Bool,
+  steps: [Step; 4],
+) {
+  set_time_limit(120s)
+  tab = own_warehouse(3, 1)
+  if is_practice { tab.click("Practice") }
+  key = if is_practice { "practice" } else { "warehouse" }
+  move(tab, "B-02", "Suspect")
+  var kept = tab.stored(:local, key) else panic("it was saved")
+  for step in [Step.open_a_backup] + steps[..] {
+    match step {
+      :open_a_backup | :open_junk => if tab.count(css("dialog")) == 0 {
+        tab.click("Setup")
+        open_backup(tab, "chosen.json", if step == :open_junk { "[]" } else { small_backup })
+      }
+      :escape => tab.press("escape")
+      :enter => if tab.count(css("dialog")) > 0 { tab.press("enter") }
+      :reload => tab.reload()
+      :other_tab_saves | :other_tab_is_unheard => {
+        kept = kept.replace("B-01", "B-01 again")
+        tab.store(:local, key, kept, is_heard: step == :other_tab_saves)
+      }
+    }
+
+    expect tab.stored(:local, key) == kept
+  }
+}
