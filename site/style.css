@@ -68,7 +68,7 @@ main > [role=tabpanel] { margin: 0; padding: 0 }
 .fields :is(input, select) { width: 100%; min-width: 0 }
 
 /* The handover form is drawn by several files. */
-dialog:is(.handover, .details) { width: min(34rem, 100vw - 1.5rem); max-width: none }
+dialog:is(.handover, .details, .backup) { width: min(34rem, 100vw - 1.5rem); max-width: none }
 .handover .segmented { display: flex }
 .handover .segmented button { flex: 1; padding-inline: 0.25rem; font-size: 0.875rem }
 .handover .reading { grid-template-columns: minmax(7.5rem, 1fr) minmax(5rem, 1fr) minmax(0, 1fr) }

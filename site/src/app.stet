@@ -6,6 +6,7 @@ import ./desk
 import ./practice/autopilot
 import ./rules/preview
 import ./rules/warehouse
+import ./views/backup { BackupDialog }
 import ./views/board { Board }
 import ./views/details { DetailsDialog }
 import ./views/diagnosis_screen { DiagnosisScreen }
@@ -31,8 +32,12 @@ claim never uses warehouse.Warehouse.move except [
 // saves which one is open.
 claim never uses Storage.set except [desk.store, desk.switch_to]
 
+// A backup replaces the warehouse only from the question, or from `restore` if none is set up.
+claim never uses Files.read_text except [backup.restore]
+claim never uses backup.replace_with except [backup.restore, backup.BackupDialog]
+
 view Page() {
-  live is_set_up = not desk.site.areas.is_empty()
+  live is_set_up = desk.site.is_set_up()
 
   <TopBar has_screens={@is_set_up}/>
   if desk.is_practice { <PracticeBar/> }
@@ -46,6 +51,7 @@ view Page() {
   </main>
   <HandoverDialog/>
   <DetailsDialog/>
+  <BackupDialog/>
   <toasts.ToastList/>
   <tooltips.Tooltips/>
 }

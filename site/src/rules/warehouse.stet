@@ -78,6 +78,9 @@ fn is_within(setup: Setup, batteries: Size, scanners: Size, areas: Size) -> Bool
 
 pub fn Warehouse.new() -> Warehouse { Warehouse {} }
 
+// Setting up adds an area, and none is ever removed.
+pub fn Warehouse.is_set_up(self) -> Bool { not @areas.is_empty() }
+
 pub fn Warehouse.parts(self) -> List<Part> {
   List.filled_by(@batteries.size, id => Part.battery(id))
     + List.filled_by(@scanners.size, id => Part.scanner(id))

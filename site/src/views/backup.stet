@@ -3,21 +3,31 @@ import browser
 import icons { Icon }
 import json
 import uploads
+import widgets/dialog
 import widgets/toasts
 import ../desk
 import ../rules/warehouse { Warehouse }
 import ./attempt { attempt }
 
+// A backup that's waiting for an answer, and the revision of the warehouse that it would replace.
+data Offer { backup: Warehouse, basis: Int }
+
+var offer: Offer? = none
+
 pub view BackupPanel() {
   <section class="panel" aria-label="Backup">
     <header><h2>"Backup"</h2><p>"The warehouse is kept only in this browser."</p></header>
     <div class="row">
-      <button on.click={Files.download(File([json.encode(desk.site)], "battery-rotation.json"))}>
+      <button on.click={download()}>
         <Icon name={icons.download}/>"Download a backup"
       </button>
       <OpenBackup/>
     </div>
   </section>
+}
+
+fn download() {
+  Files.download(File([json.encode(desk.site)], "battery-rotation.json"))
 }
 
 pub view OpenBackup() {
@@ -33,17 +43,61 @@ pub view OpenBackup() {
 action restore(file: File) {
   queue if running
 
+  claim before replace_with(_) { last has_a_warehouse() returned false }
+
   revision = desk.revision
   text = await Files.read_text(file) else ""
 
   // The person may have gone to the other warehouse while the file was being read.
   if desk.revision != revision { return }
 
-  // Any JSON object would read as an empty warehouse, so a backup has to have an area in it.
-  if json.try_decode<Warehouse>(text) is some(opened) and not opened.areas.is_empty() {
-    if not attempt(site => site = opened) { return }
-    toasts.show("The backup is open. Undo brings back what was here.", kind: :success)
+  // Any JSON object would read as an empty warehouse, so a backup has to have been set up.
+  if json.try_decode<Warehouse>(text) is some(opened) and opened.is_set_up() {
+    if has_a_warehouse() {
+      @offer = Offer { backup: opened, basis: revision }
+    } else {
+      replace_with(opened)
+    }
   } else {
     toasts.show("That file isn't a backup of this board, or it's damaged.", kind: :error)
   }
+}
+
+fn has_a_warehouse() -> Bool { desk.site.is_set_up() }
+
+fn replace_with(backup: Warehouse) {
+  if not attempt(site => site = backup) { return }
+  toasts.show("The backup is open. Undo brings back what was here.", kind: :success)
+}
+
+// If another tab changes the warehouse, the question closes, since its figures may no longer be so.
+pub view BackupDialog() {
+  fn agree() {
+    offered = @offer.take() else return
+    replace_with(offered.backup)
+  }
+
+  if @offer is some(offered) and offered.basis == desk.revision {
+    <dialog.AlertDialog class="backup" aria-label="Replace the warehouse?" on.close={@offer = none}>
+      <div class="stack">
+        <h2>"Replace the warehouse?"</h2>
+        <p>"The one that's open has {contents(desk.site)}."</p>
+        <p>"The backup has {contents(offered.backup)}."</p>
+        <p class="muted">"Undo can bring it back, but not after a reload."</p>
+        <div class="row">
+          <button on.click={download()}>
+            <Icon name={icons.download}/>"Download the open one"
+          </button>
+          <button class="end" autofocus on.click={@offer = none}>"Cancel"</button>
+          <button class="danger" on.click={agree()}>"Replace it"</button>
+        </div>
+      </div>
+    </dialog.AlertDialog>
+  }
+}
+
+fn contents(site: Warehouse) -> Text {
+  batteries = site.batteries.size.with_noun("battery", "batteries")
+  scanners = site.scanners.size.with_noun("scanner", "scanners")
+  "{batteries}, {scanners} and {site.runs.size.with_noun("run", "runs")}"
 }

@@ -2,6 +2,7 @@ import json
 import test_tabs { BrowserTab, css, open_tab }
 import ../rules/fixtures { steady_board }
 import ../rules/starter
+import ../rules/warehouse { Warehouse }
 import ./page { cards, move, own_warehouse, plant }
 
 with test_tabs
@@ -46,6 +47,63 @@ test "a backup that's opened by mistake hasn't replaced the warehouse after a re
   expect cards(tab, "ready").size == 6
 }
 
+test "the question sets the two side by side, offers a download, and Cancel changes nothing" {
+  tab = open_steady_board()
+  open_backup(tab, "old.json", small_backup)
+  expect tab.texts(css("dialog p"))[..2] == [
+    "The one that's open has 6 batteries, 3 scanners and 72 runs.",
+    "The backup has 2 batteries, 1 scanner and 0 runs.",
+  ]
+
+  tab.click("Download the open one")
+  expect json.decode<Warehouse>(tab.downloads()[0].text()) == steady_board()
+  tab.click("Cancel")
+  expect tab.count(css("dialog")) == 0 and tab.is_disabled("Undo")
+  tab.reload()
+  tab.click("Board")
+  expect cards(tab, "ready").size == 6
+}
+
+test "a backup that's agreed to is opened, even after a Cancel, and can be undone" {
+  tab = open_steady_board()
+  open_backup(tab, "old.json", small_backup)
+  tab.click("Cancel")
+  open_backup(tab, "old.json", small_backup)
+  tab.click("Replace it")
+  tab.click("Board")
+  expect cards(tab, "ready") == ["B-01", "B-02"]
+  tab.click("Undo")
+  tab.click("Setup")
+  tab.click("Download a backup")
+  expect json.decode<Warehouse>(tab.downloads()[0].text()) == steady_board()
+}
+
+test "a file that isn't a backup is refused without the question" {
+  tab = open_steady_board()
+  open_backup(tab, "unrelated.json", `{"title": "Lunch"}`)
+  expect tab.is_visible("That file isn't a backup of this board, or it's damaged.")
+  expect tab.count(css("dialog")) == 0
+}
+
+test "a yes doesn't cover what another tab has saved since the question was asked" {
+  tab = open_steady_board()
+  open_backup(tab, "old.json", small_backup)
+  is_heard = each(true, false)
+  plant(tab, starter.numbered(3, 1, 2, 0), is_heard: is_heard)
+  if not is_heard { tab.click("Replace it") }
+  expect tab.count(css("dialog")) == 0
+  tab.click("Board")
+  expect cards(tab, "ready").size == 3
+}
+
+test "a tab that has been asleep doesn't open a backup over a board that another has set up" {
+  tab = open_tab("/")
+  tab.click("My warehouse")
+  plant(tab, starter.numbered(3, 1, 2, 0), is_heard: false)
+  open_backup(tab, "old.json", small_backup)
+  expect cards(tab, "ready").size == 3
+}
+
 // What may follow the choice of a file, short of agreeing to it.
 type Step =
   | open_a_backup
@@ -56,17 +114,13 @@ type Step =
   | other_tab_saves
   | other_tab_is_unheard
 
-test "whatever is done short of agreeing, a backup doesn't replace a warehouse that's set up" (
-  is_practice: Bool,
-  steps: [Step; 4],
-) {
+test "whatever is done short of agreeing, a backup doesn't replace a warehouse that's set up" {
   set_time_limit(120s)
   tab = own_warehouse(3, 1)
-  if is_practice { tab.click("Practice") }
-  key = if is_practice { "practice" } else { "warehouse" }
   move(tab, "B-02", "Suspect")
-  var kept = tab.stored(:local, key) else panic("it was saved")
-  for step in [Step.open_a_backup] + steps[..] {
+  var kept = tab.stored(:local, "warehouse") else panic("it was saved")
+  first = Step.all[each(0..Step.all.size)]
+  for step in Step.all.flat_map(second => [Step.open_a_backup, first, second]) {
     match step {
       :open_a_backup | :open_junk => if tab.count(css("dialog")) == 0 {
         tab.click("Setup")
@@ -77,10 +131,10 @@ test "whatever is done short of agreeing, a backup doesn't replace a warehouse t
       :reload => tab.reload()
       :other_tab_saves | :other_tab_is_unheard => {
         kept = kept.replace("B-01", "B-01 again")
-        tab.store(:local, key, kept, is_heard: step == :other_tab_saves)
+        tab.store(:local, "warehouse", kept, is_heard: step == :other_tab_saves)
       }
     }
 
-    expect tab.stored(:local, key) == kept
+    expect tab.stored(:local, "warehouse") == kept
   }
 }
