@@ -6,7 +6,7 @@ import ./desk
 import ./practice/autopilot
 import ./rules/preview
 import ./rules/warehouse
-import ./views/backup { BackupDialog }
+import ./views/backup { BackupDialog, UnreadableNotice }
 import ./views/board { Board }
 import ./views/details { DetailsDialog }
 import ./views/diagnosis_screen { DiagnosisScreen }
@@ -42,11 +42,7 @@ view Page() {
   <TopBar has_screens={@is_set_up}/>
   if desk.is_practice { <PracticeBar/> }
   <main class="stack">
-    if desk.is_unreadable {
-      <p class="alert danger" role="alert">
-        "What was saved in this browser couldn't be read, so it isn't shown."
-      </p>
-    }
+    if desk.is_unreadable { <UnreadableNotice/> }
     if @is_set_up { <CurrentScreen key={desk.mode}/> } else { <Welcome/> }
   </main>
   <HandoverDialog/>

@@ -22,10 +22,13 @@ data Saved is Json { site: Warehouse, practice_time: Stamp? = none }
 
 const fresh_practice = Saved { site: sample.warehouse(), practice_time: sample.opening_time }
 
-live practice = storage.slot("practice", fresh_practice, on.outside_change: heard_from(:practice))
+const practice_key = "practice"
+const own_key = "warehouse"
+
+live practice = storage.slot(practice_key, fresh_practice, on.outside_change: heard_from(:practice))
 
 live own =
-  storage.slot("warehouse", Saved { site: Warehouse() }, on.outside_change: heard_from(:own))
+  storage.slot(own_key, Saved { site: Warehouse() }, on.outside_change: heard_from(:own))
 
 live last_mode = storage.slot("mode", Mode.practice)
 
@@ -69,6 +72,13 @@ pub live can_redo = @history.can_redo()
 pub fn utc_offset(at: Minute) -> Int {
   if @is_practice { return 0 }
   (locale.utc_offset(Moment.from_seconds(at * 60)) else 0s).ms() / 60_000
+}
+
+// The saved text that couldn't be read. If another tab has saved since, it's been put aside.
+pub fn unreadable_text() -> Text? {
+  read_again()
+  key = if @is_practice { practice_key } else { own_key }
+  Storage.get(:local, if @is_unreadable { key } else { "{key}.unread" })
 }
 
 pub fn switch_to(chosen: Mode) {
@@ -128,9 +138,13 @@ fn step_to(changed: Saved) {
 // what it made from the old warehouse isn't saved over the new.
 fn store(changed: Saved) fails Refusal {
   basis = @revision
-  if @is_practice { @practice.read_again() } else { @own.read_again() }
+  read_again()
   if @revision != basis { fail Refusal.out_of_date }
   if @is_practice { @practice.set(changed) } else { @own.set(changed) }
+}
+
+fn read_again() {
+  if @is_practice { @practice.read_again() } else { @own.read_again() }
 }
 
 // Undo would erase another tab's work, so its steps are forgotten when one saves.

@@ -101,3 +101,20 @@ fn contents(site: Warehouse) -> Text {
   scanners = site.scanners.size.with_noun("scanner", "scanners")
   "{batteries}, {scanners} and {site.runs.size.with_noun("run", "runs")}"
 }
+
+pub view UnreadableNotice() {
+  <div class="alert danger row" role="alert">
+    <p>"What was saved in this browser couldn't be read, so it isn't shown."</p>
+    <button class="small" on.click={download_unreadable()}>
+      <Icon name={icons.download}/>"Download what was saved"
+    </button>
+  </div>
+}
+
+fn download_unreadable() {
+  if desk.unreadable_text() is some(text) {
+    Files.download(File([text], "battery-rotation-unreadable.txt"))
+  } else {
+    toasts.show("That's no longer in this browser.", kind: :error)
+  }
+}

@@ -138,3 +138,28 @@ test "whatever is done short of agreeing, a backup doesn't replace a warehouse t
     expect tab.stored(:local, "warehouse") == kept
   }
 }
+
+const cut_short = `{"site": {"batteries": [`
+
+test "saved text that can't be read can be downloaded as it is" {
+  tab = open_tab("/")
+  (mode, key) = each(("My warehouse", "warehouse"), ("Practice", "practice"))
+  text = each(cut_short, " Entrepôt\r\n")
+  tab.click(mode)
+  expect not tab.is_visible("Download what was saved")
+  tab.store(:local, key, text)
+  tab.reload()
+  expect tab.has_text(css("[role=alert].danger"), "couldn't be read")
+  tab.click("Download what was saved")
+  expect tab.downloads().map(it => it.text()) == [text]
+  expect tab.stored(:local, key) == text
+}
+
+test "a tab that has been asleep downloads that text, and not the board that has replaced it" {
+  tab = own_warehouse(1, 1)
+  tab.store(:local, "warehouse", cut_short)
+  tab.store(:local, "warehouse.unread", cut_short, is_heard: false)
+  plant(tab, starter.numbered(3, 1, 2, 0), is_heard: false)
+  tab.click("Download what was saved")
+  expect tab.downloads().map(it => it.text()) == [cut_short]
+}
