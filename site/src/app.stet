@@ -32,9 +32,13 @@ claim never uses warehouse.Warehouse.move except [
 // saves which one is open.
 claim never uses Storage.set except [desk.store, desk.switch_to]
 
-// A backup replaces the warehouse only from the question, or from `restore` if none is set up.
+// A backup never replaces a warehouse that has been set up, unless the question's button agrees.
+claim before backup.replace_with(_) {
+  backup.has_a_warehouse() returned false or backup.agree() returned some(_)
+}
+
 claim never uses Files.read_text except [backup.restore]
-claim never uses backup.replace_with except [backup.restore, backup.BackupDialog]
+claim never uses backup.agree except [backup.BackupDialog]
 
 view Page() {
   live is_set_up = desk.site.is_set_up()

@@ -27,8 +27,7 @@ const own_key = "warehouse"
 
 live practice = storage.slot(practice_key, fresh_practice, on.outside_change: heard_from(:practice))
 
-live own =
-  storage.slot(own_key, Saved { site: Warehouse() }, on.outside_change: heard_from(:own))
+live own = storage.slot(own_key, Saved { site: Warehouse() }, on.outside_change: heard_from(:own))
 
 live last_mode = storage.slot("mode", Mode.practice)
 

@@ -27,12 +27,30 @@ pub fn Diagnosis.new(history: [Run], areas: [Area]) -> Diagnosis {
 
 // The drain that plans go by. It's the model's, with the largest of the parts' allowances.
 pub fn Diagnosis.planned_drain(self, parts: [Part]) -> Drain {
-  @model.drain(parts).times(largest(parts.map(part => @allowance(part))))
+  claim if @model.drain(parts) returns learned {
+    identical(result.cautious, learned.cautious * @allowance_for(parts))
+  }
+
+  @model.drain(parts).times(@allowance_for(parts))
+}
+
+fn Diagnosis.allowance_for(self, parts: [Part]) -> F64 {
+  largest(parts.map(part => @allowance(part)))
 }
 
 fn Diagnosis.allowance(self, part: Part) -> F64 { @precautions.get(part)?.times else 1.0 }
 
-fn largest(allowances: [F64]) -> F64 { allowances.max() else 1.0 }
+fn largest(allowances: [F64]) -> F64 {
+  claim result >= 1.0
+  claim every allowance in allowances { not (allowance > result) }
+
+  var most = 1.0
+  for allowance in allowances {
+    if allowance > most { most = allowance }
+  }
+
+  most
+}
 
 pub fn Diagnosis.verdict(self, part: Part) -> Verdict { verdicts.judge(@runs, @opinion, part) }
 
@@ -98,10 +116,51 @@ pub proof fn a_pair_gets_one_forecast(
   require verdicts.only_used_together(history, battery, scanner)
   claim if Diagnosis(history, areas) returns diagnosis {
     diagnosis.model.treats_alike(:battery(battery), :scanner(scanner))
+      and diagnosis.plans_alike(:battery(battery), :scanner(scanner))
   }
 
   if Diagnosis(history, areas) returns diagnosis {
     familiar = evidence.familiar_areas(history)
     model.a_pair_is_predicted_alike(diagnosis.runs, areas, familiar, battery, scanner)
+    precautions.a_pair_gets_one_precaution(
+      history, diagnosis.runs, diagnosis.model, battery, scanner,
+    )
+  }
+}
+
+// Whether either can take the other's place without changing any drain that's planned.
+spec fn Diagnosis.plans_alike(self, a: Part, b: Part) -> Bool {
+  every with_a: List<Part> {
+    every with_b: List<Part> {
+      if model.is_exchange(with_a, with_b, a, b) and @planned_drain(with_a) returns first {
+        if @planned_drain(with_b) returns second { identical(first, second) }
+      }
+    }
+  }
+}
+
+// A battery or a scanner whose latest run was fast is never planned as if it hadn't been.
+pub proof fn a_fast_run_is_allowed_for(
+  history: [Run],
+  areas: [Area],
+  at: Size,
+  part: Part,
+  parts: [Part],
+) {
+  require part is not :area(_) and parts.has(part)
+  require precautions.is_latest(history, at, part)
+  claim if Diagnosis(history, areas) returns diagnosis {
+    if precautions.times_expected(history[at], diagnosis.model) returns times {
+      if times >= 1.2 {
+        diagnosis.allowance_for(parts) >= times
+          or (diagnosis.allowance_for(parts) >= 3.0
+            and (part is :scanner(_)
+              or verdicts.only_used_together(
+                diagnosis.runs,
+                history[at].setup.battery,
+                history[at].setup.scanner,
+              )))
+      }
+    }
   }
 }

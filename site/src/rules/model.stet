@@ -225,7 +225,7 @@ pub spec fn Model.treats_alike(self, a: Part, b: Part) -> Bool {
 }
 
 // Whether the lists differ only where the first has `a` and the second has `b`.
-spec fn is_exchange(first: [Part], second: [Part], a: Part, b: Part) -> Bool {
+pub spec fn is_exchange(first: [Part], second: [Part], a: Part, b: Part) -> Bool {
   first.size == second.size
     and every i, part in first { second[i] == part or (part == a and second[i] == b) }
 }

@@ -4,7 +4,7 @@
 // as fast as the model says. One run can't say whose fault it was, so both of its parts get that.
 import ./evidence
 import ./model { Model }
-import ./parts { Part, Run }
+import ./parts { BatteryId, Part, Run, ScannerId }
 import ./verdicts
 
 // A run is fast if it drained this many times what the model expects, or more.
@@ -30,7 +30,7 @@ pub fn find_all(history: [Run], counted: [Run], model: Model) -> Map<Part, Preca
   found
 }
 
-fn find(history: [Run], counted: [Run], model: Model, part: Part) -> Precaution? {
+pub fn find(history: [Run], counted: [Run], model: Model, part: Part) -> Precaution? {
   if part is :area(_) { return none }
   run = try history.last_where(it => it.setup.has(part) and evidence.can_be_fast(it))
   times = times_expected(run, model)
@@ -40,7 +40,7 @@ fn find(history: [Run], counted: [Run], model: Model, part: Part) -> Precaution?
   Precaution { run, times: if is_capped { min(times, most_for_a_scanner) } else { times } }
 }
 
-fn times_expected(run: Run, model: Model) -> F64 {
+pub fn times_expected(run: Run, model: Model) -> F64 {
   evidence.drain_of(run) / model.drain(run.setup.parts()).likely.middle()
 }
 
@@ -49,4 +49,30 @@ fn is_of_a_pair(run: Run, history: [Run], counted: [Run]) -> Bool {
   (battery, scanner) = (Part.battery(run.setup.battery), Part.scanner(run.setup.scanner))
   verdicts.are_tied(counted, battery, scanner)
     and verdicts.are_tied(history.filter(evidence.is_steep), battery, scanner)
+}
+
+// Whether that's the part's latest run, passing over those that are too short or shallow to judge.
+pub spec fn is_latest(history: [Run], at: Size, part: Part) -> Bool {
+  at < history.size and every i in at..history.size {
+    (i == at) == (history[i].setup.has(part) and is_judged(history[i]))
+  }
+}
+
+spec fn is_judged(run: Run) -> Bool {
+  used = run.charge_out - run.charge_back
+  (run.minutes >= 30 and used >= 5) or (run.minutes >= 5 and used >= 20)
+}
+
+pub proof fn a_pair_gets_one_precaution(
+  history: [Run],
+  counted: [Run],
+  model: Model,
+  battery: BatteryId,
+  scanner: ScannerId,
+) {
+  require verdicts.only_used_together(history, battery, scanner)
+  require every run in counted { history.has(run) }
+  claim if find(history, counted, model, :battery(battery)) returns first {
+    if find(history, counted, model, :scanner(scanner)) returns second { identical(first, second) }
+  }
 }

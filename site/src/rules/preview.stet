@@ -5,6 +5,7 @@ import ./parts { BatteryId, Loan, Run, ScannerId }
 import ./plan { Plan, Relay }
 import ./planner
 import ./precautions { Precaution }
+import ./promises { Basis }
 import ./rota { Now }
 import ./warehouse { Refusal, Warehouse }
 

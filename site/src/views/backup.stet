@@ -43,8 +43,6 @@ pub view OpenBackup() {
 action restore(file: File) {
   queue if running
 
-  claim before replace_with(_) { last has_a_warehouse() returned false }
-
   revision = desk.revision
   text = await Files.read_text(file) else ""
 
@@ -65,6 +63,9 @@ action restore(file: File) {
 
 fn has_a_warehouse() -> Bool { desk.site.is_set_up() }
 
+// Closes the question, and returns the backup that it was about.
+fn agree() -> Warehouse? { (try @offer.take()).backup }
+
 fn replace_with(backup: Warehouse) {
   if not attempt(site => site = backup) { return }
   toasts.show("The backup is open. Undo brings back what was here.", kind: :success)
@@ -72,11 +73,6 @@ fn replace_with(backup: Warehouse) {
 
 // If another tab changes the warehouse, the question closes, since its figures may no longer be so.
 pub view BackupDialog() {
-  fn agree() {
-    offered = @offer.take() else return
-    replace_with(offered.backup)
-  }
-
   if @offer is some(offered) and offered.basis == desk.revision {
     <dialog.AlertDialog class="backup" aria-label="Replace the warehouse?" on.close={@offer = none}>
       <div class="stack">
@@ -89,7 +85,7 @@ pub view BackupDialog() {
             <Icon name={icons.download}/>"Download the open one"
           </button>
           <button class="end" autofocus on.click={@offer = none}>"Cancel"</button>
-          <button class="danger" on.click={agree()}>"Replace it"</button>
+          <button class="danger" on.click={replace_with(agree() else return)}>"Replace it"</button>
         </div>
       </div>
     </dialog.AlertDialog>

@@ -15,16 +15,65 @@ proof fn other_loans_at_the_old_drains(
       if planner.schedule(after, diagnosis, now) returns expected {
         every id, battery in after.batteries {
           if battery.place is :in_use(loan) and id != handover.battery and loan.until > now.minute {
-            if keeps_its_spares(earlier.plan, expected.plan, loan) {
-              is_seen_through(expected.plan, id, loan)
-                or not is_seen_through(earlier.plan, id, loan)
-            } else {
-              earlier.plan.relay_for(loan.scanner)?.legs.size != 1
-            }
+            can_only_lose_a_spare(earlier.plan, expected.plan, id, loan)
           }
         }
       }
     }
+  }
+
+  if Diagnosis(site.runs, site.areas) returns diagnosis {
+    if planner.schedule(site, diagnosis, now) returns earlier {
+      if planner.schedule(after, diagnosis, now) returns expected {
+        prove every id, battery in after.batteries {
+          if battery.place is :in_use(loan) and id != handover.battery and loan.until > now.minute {
+            can_only_lose_a_spare(earlier.plan, expected.plan, id, loan)
+          }
+        } by {
+          if battery.place is :in_use(loan) and id != handover.battery and loan.until > now.minute {
+            prove site.batteries[id] == battery
+            loan_at_the_same_drains(
+              Basis { site, diagnosis, now: now.minute },
+              Basis { site: after, diagnosis, now: now.minute },
+              earlier.plan,
+              expected.plan,
+              id,
+              loan,
+            )
+          }
+        }
+      }
+    }
+  }
+}
+
+spec fn can_only_lose_a_spare(first: Plan, second: Plan, id: BatteryId, loan: Loan) -> Bool {
+  if keeps_its_spares(first, second, loan) {
+    is_seen_through(second, id, loan) or not is_seen_through(first, id, loan)
+  } else {
+    first.relay_for(loan.scanner)?.legs.size != 1
+  }
+}
+
+proof fn loan_at_the_same_drains(
+  before: Basis,
+  after: Basis,
+  first: Plan,
+  second: Plan,
+  id: BatteryId,
+  loan: Loan,
+) {
+  require before.has_every_loan(first) and after.has_every_loan(second)
+  require identical(before.diagnosis, after.diagnosis) and before.now == after.now < loan.until
+  require before.site.settings == after.site.settings
+  require id < before.site.batteries.size and id < after.site.batteries.size
+  require before.site.batteries[id] == after.site.batteries[id]
+  require before.site.batteries[id].place == :in_use(loan)
+  claim can_only_lose_a_spare(first, second, id, loan)
+
+  if first.relay_for(loan.scanner) is some(a) and second.relay_for(loan.scanner) is some(b) {
+    prove a.job == b.job and a.legs[0].until == b.legs[0].until
+    prove b.reach() >= b.legs[0].until
   }
 }
 
