@@ -150,7 +150,7 @@ pub proof fn a_fast_run_is_allowed_for(
   require part is not :area(_) and parts.has(part)
   require precautions.is_latest(history, at, part)
   claim if Diagnosis(history, areas) returns diagnosis {
-    if precautions.times_expected(history[at], diagnosis.model) returns times {
+    if precautions.times_expected(history[at], diagnosis.runs, diagnosis.model) returns times {
       if times >= 1.2 {
         diagnosis.allowance_for(parts) >= times
           or (diagnosis.allowance_for(parts) >= 3.0

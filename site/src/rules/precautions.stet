@@ -23,7 +23,16 @@ pub fn find_all(history: [Run], counted: [Run], model: Model) -> Map<Part, Preca
   }
 
   var found = Map<Part, Precaution>()
-  for part in Set.of(history.flat_map(run => run.setup.parts())) {
+  used = Set.of(history.flat_map(run => run.setup.parts()))
+  for part in used {
+    invariant every other: Part {
+      if used.has(other) and not _rest.has(other) {
+        identical(found.get(other), find(history, counted, model, other))
+      } else {
+        not found.has(other)
+      }
+    }
+
     if find(history, counted, model, part) is some(precaution) { found[part] = precaution }
   }
 
@@ -31,22 +40,37 @@ pub fn find_all(history: [Run], counted: [Run], model: Model) -> Map<Part, Preca
 }
 
 pub fn find(history: [Run], counted: [Run], model: Model, part: Part) -> Precaution? {
+  claim result is none or history.any(it => it.setup.has(part))
+
   if part is :area(_) { return none }
   run = try history.last_where(it => it.setup.has(part) and evidence.can_be_fast(it))
-  times = times_expected(run, model)
+  times = times_expected(run, counted, model)
   if times < least_times { return none }
 
   is_capped = part is :scanner(_) or is_of_a_pair(run, history, counted)
   Precaution { run, times: if is_capped { min(times, most_for_a_scanner) } else { times } }
 }
 
-pub fn times_expected(run: Run, model: Model) -> F64 {
-  evidence.drain_of(run) / model.drain(run.setup.parts()).likely.middle()
+// The model puts a battery's or a scanner's only run down to that part, which would let the other
+// off. So a part like that is taken to be ordinary, unless they both are.
+pub fn times_expected(run: Run, counted: [Run], model: Model) -> F64 {
+  newcomers = [Part.battery(run.setup.battery), Part.scanner(run.setup.scanner)].filter(part => {
+    counted.first_where(it => it.setup.has(part)) == run
+      and counted.count(it => it.setup.has(part)) == 1
+  })
+
+  parts = run.setup.parts().filter(part => newcomers != [part])
+  evidence.drain_of(run) / model.drain(parts).likely.middle()
 }
 
-// A steep run isn't learned from, but it does show its battery and scanner apart from any others.
+// It goes by the runs that count, as verdicts do, if the battery has any. A steep run isn't learned
+// from, but it does show its battery and scanner apart from any others.
 fn is_of_a_pair(run: Run, history: [Run], counted: [Run]) -> Bool {
   (battery, scanner) = (Part.battery(run.setup.battery), Part.scanner(run.setup.scanner))
+  if not counted.any(it => it.setup.has(battery)) {
+    return verdicts.are_tied(history.filter(evidence.can_be_fast), battery, scanner)
+  }
+
   verdicts.are_tied(counted, battery, scanner)
     and verdicts.are_tied(history.filter(evidence.is_steep), battery, scanner)
 }

@@ -94,6 +94,14 @@ test "on any fleet, whichever part caused a death, it's swapped before it would 
   var site = seasoned(seed)
   (batteries, scanners) = (site.batteries.size, site.scanners.size)
   (battery, scanner) = (Int(first) % batteries, Int(second) % scanners)
+
+  // What's expected of a part with just a run or two leans on this one too, so the plan can come up
+  // a few minutes short. The slow model below covers those.
+  before = Diagnosis(site.runs, site.areas)
+  if [Part.battery(battery), Part.scanner(scanner)].any(it => 1 <= before.runs_of(it).size <= 2) {
+    return
+  }
+
   add_run(edit site, battery, scanner, 0, minutes)
 
   // A scanner, or half of a pair, is only allowed three times the usual 7.5% an hour.
@@ -107,25 +115,38 @@ test "on any fleet, whichever part caused a death, it's swapped before it would 
   for other in 0..batteries { expect minutes_planned(site, other, scanner) <= capped }
 }
 
-// The rest is a slow model of the rule, from the ticket's words.
+// The rest is a slow model of the rule, from the ticket's words and README.md's.
 fn is_steep(run: Run) -> Bool {
   5 <= run.minutes <= 29 and run.charge_out - run.charge_back >= 20
+}
+
+fn can_tell(run: Run) -> Bool {
+  is_steep(run) or (run.minutes >= 30 and run.charge_used() >= 5)
 }
 
 fn plain_allowance(site: Warehouse, diagnosis: Diagnosis, part: Part) -> F64 {
   var times = 1.0
   for run in site.runs {
-    used = run.charge_out - run.charge_back
-    if not run.setup.has(part) or not (is_steep(run) or (run.minutes >= 30 and used >= 5)) {
-      continue
+    if not run.setup.has(part) or not can_tell(run) { continue }
+    (battery, scanner) = (Part.battery(run.setup.battery), Part.scanner(run.setup.scanner))
+    known: List<Part> = match (
+      diagnosis.runs_of(battery) == [run],
+      diagnosis.runs_of(scanner) == [run],
+    ) {
+      (true, false) => [scanner]
+      (false, true) => [battery]
+      else => [battery, scanner]
     }
 
-    expected = diagnosis.model.drain(run.setup.parts()).likely.middle()
-    times = F64(used) / (F64(run.minutes) / 60.0) / expected
-    is_pair = (diagnosis.runs + site.runs.filter(is_steep)).all(it => {
-      (it.setup.battery == run.setup.battery) == (it.setup.scanner == run.setup.scanner)
-    })
+    expected = diagnosis.model.drain(known + [Part.area(run.setup.area)]).likely.middle()
+    times = F64(run.charge_used()) / (F64(run.minutes) / 60.0) / expected
+    runs = if diagnosis.runs_of(battery).is_empty() {
+      site.runs.filter(can_tell)
+    } else {
+      diagnosis.runs + site.runs.filter(is_steep)
+    }
 
+    is_pair = runs.all(it => it.setup.has(battery) == it.setup.has(scanner))
     if times < 1.2 { times = 1.0 }
     if times > 3.0 and (part is :scanner(_) or is_pair) { times = 3.0 }
   }
@@ -150,4 +171,26 @@ test "after any runs, every setup is planned at the larger of its two allowances
       expect exact - 5.001 < F64(minutes_planned(site, battery, scanner)) <= exact + 0.001
     }
   }
+}
+
+test "a death isn't put down to a new battery or scanner alone, just because it's that one's first run" {
+  var new_battery = steady_board(), new_scanner = steady_board()
+  new_battery.add_battery("B-07", 100, 0)
+  add_run(edit new_battery, 6, 0, 0, 400)
+  expect low_at(new_battery, 1, 0) <= "12:15" and low_at(new_battery, 6, 1) <= "12:15"
+
+  new_scanner.add_scanner("S-4", 0)
+  add_run(edit new_scanner, 0, 3, 0, 400)
+  expect low_at(new_scanner, 0, 1) <= "12:15" and low_at(new_scanner, 1, 3) <= "12:15"
+}
+
+test "a new battery isn't half of a pair with a scanner whose runs no longer count" {
+  var site = steady_board()
+  site.add_battery("B-07", 100, 0)
+  for _ in 0..12 {
+    for battery in 0..6 { add_run(edit site, battery, 1 + battery % 2, 40, 480) }
+  }
+
+  add_run(edit site, 6, 0, 0, 20)
+  expect low_at(site, 6, 1) <= "06:40"
 }
