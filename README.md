@@ -9,17 +9,9 @@ It's a web page with no server, written in Stet. Stet's pages are experimental, 
     stet prove          # proves its claims
     stet release        # writes the site to site/dist
 
-## Open questions for the owner
-
-1. **Should a battery that fails suddenly be caught sooner?** Its latest 12 runs count alike. So one that starts to drain twice as fast is still planned for a whole shift after dying three times, and isn't given an early enough swap until it has died about seven. A run of under 30 minutes isn't counted at all, even from full to flat, though the form then advises Suspect. And one that goes flat in just over that makes all work look uneven, which raised every battery's planned drain by about 40% in a trial. The plan could go by a battery's latest run whenever that's far worse than the rest, but then one misreading would bench a sound battery.
-2. **Should a scanner get a battery that can't see its shift out?** It gets none and shows as a gap, even if one in Ready would last seven of the eight hours. The board could suggest a shorter loan, which today has to be made by hand.
-3. **Should a loan that's recorded before opening count the night?** It's taken to be in use from when it's recorded. So one that's put out at 22:05 for the morning gets a swap at dawn, and its hours have to be corrected when it comes back. It could start with the shift, but that would be wrong for anyone who does work at night.
-4. **How long is a shift when the clocks change?** Until they do, the shifts go by the old time, so Sunday's 06:00 start shows as 07:00 or 05:00, and a night shift is offered eight hours whatever the clocks will say. The plan puts itself right as they change. Shifts could follow the clocks, making that night's an hour longer or shorter.
-5. **Should the warehouse be harder to lose?** Opening a backup doesn't ask first, and the Undo that brings back what was there is lost on a reload or a visit to Practice. A browser that's killed can lose its last minute of saves. Saved text that can't be read is kept aside, but the page has no way to get it out.
-
 ## Using it
 
-It opens on **Practice**, a made-up warehouse with hidden faults and a clock that waits for you. Go to Diagnosis, add the two suggested swaps to the plan, and press "Follow the plan" twice to see both questions settled. **My warehouse** is your own, on the real clock. It's kept in this browser, and Setup saves a backup.
+It opens on **Practice**, a made-up warehouse with hidden faults and a clock that waits for you. Go to Diagnosis, add the two suggested swaps to the plan, and press "Follow the plan" twice to see both questions settled. **My warehouse** is your own, on the real clock. It's kept in this browser, and Setup saves a backup or opens one.
 
 - **Board.** Drag a card, press its arrows, or press Do beside a chore. Each opens the handover form. Press a name to see the runs behind its verdict.
 - **Plan.** Each scanner's batteries and swaps, and each charger slot's turns.
@@ -42,7 +34,7 @@ It opens on **Practice**, a made-up warehouse with hidden faults and a clock tha
 
 ### Any assignment that's predicted to fall short includes a planned swap
 - **Proved of the plan:** if an assignment's first battery runs low before the end, a second takes over by then, and each minute has a battery that the forecast says will last. A job that can't be covered isn't an assignment, but a gap. Every loan that's still running is in the plan, as one or the other.
-- **Proved of its times:** each time of running low is the forecast's, for the cautious drain of that battery in that scanner and area, rounded down by under five minutes. A battery that's out is timed from its last reading.
+- **Proved of its times:** each time of running low is the forecast's, for the cautious drain of that battery in that scanner and area, with any allowance for a fast run, rounded down by under five minutes. A battery that's out is timed from its last reading.
 - **Proved of its charges:** a battery is sent with the charge that was last read, or that the forecast leaves it after a scanner, plus no more than its own turn in the timetable could have added by then.
 - **Proved of a new loan:** it's recorded only if the plan, with its readings, sees it through, and it takes no other scanner's spare. Taking one means that a running loan which was seen through, or had a spare, now runs low sooner with none, both at the new drains and at those that were expected before the handover. So, whatever the readings show, a loan that's seen through isn't refused when no other scanner was counting on a spare. The rules refuse a handover for nothing else but full chargers, a missing reading, a gain in charge, a time that has passed, or an unknown scanner or area. The compiler checks that no screen moves a battery any other way, except to retire or restore it.
 - **Proved of the suggested swaps:** with them on the plan, no running loan is left without power any sooner than it would be without them. Nothing is proved of what they cost a job that hasn't started.
@@ -51,8 +43,16 @@ It opens on **Practice**, a made-up warehouse with hidden faults and a clock tha
 - **Only tested:** the drains themselves, and the arithmetic that turns them into minutes and charges. That each working scanner's shifts are in the plan, that the planner finds an assignment when it should, and that a swap becomes a chore. That the form's preview agrees with what's recorded, which scanners it only warns of, and that the shorter loans which it offers are accepted.
 
 ### A battery and a scanner that have only been used together are never blamed separately
-- **Proved,** for any history and whatever the statistics make of it: such a pair gets one verdict, and neither is blamed. They're given the same factor, and one can take the other's place in any prediction without changing it. The plan and the suggested swaps go by those predictions. Two swaps' figures can still differ a little, since their partners do.
+- **Proved,** for any history and whatever the statistics make of it: such a pair gets one verdict, and neither is blamed. They're given the same factor and the same allowance for a fast run, and one can take the other's place in any prediction without changing it. The plan and the suggested swaps go by those predictions. Two swaps' figures can still differ a little, since their partners do.
 - **Only tested,** on made-up histories: that each half is predicted to show the pair's drain, that real faults are found, and that a suggested swap settles a question.
+
+### A battery or a scanner whose latest run was fast is never planned as if it hadn't been
+- **Proved,** for any history: wherever that part goes, its cautious drain is multiplied by at least as many times as the run was fast, or by at least three if it's a scanner or half of a pair. The plan's times go by that drain, and the compiler checks that the planner reads no other.
+- **Only tested:** working out how many times as fast a run was. That the allowance is no larger than it should be, and ends when it should. That the estimated charges, the form, the cards and the Plan's rows show it. That one fast run gets nothing blamed, and adds at most a tenth to other equipment's drain, with the exceptions under "Sudden failures".
+
+### A backup never replaces a warehouse that has been set up, unless you've agreed
+- **Proved:** the function that opens a backup is only called after the page has found no warehouse set up, or after the question's own code has agreed. The compiler checks that just one action reads a file.
+- **Only tested:** that it's "Replace it" which agrees, the question's figures and download, and that a yes doesn't cover what another tab has saved since.
 
 ### What no proof covers
 The proofs are about calls that finish, so they don't rule out a panic. They don't cover what the page draws, or that it hands the rules the right warehouse and time. Page tests read back its lists, figures and charts. site/src/rules/rehearsal.tests acts out plans for random warehouses a minute at a time, with sums of its own.
@@ -62,10 +62,34 @@ The proofs are about calls that finish, so they don't rule out a panic. They don
 A run's drain is taken to be the usual drain, times a factor each for its battery, scanner and area. The page searches for the sets of faults that would explain the runs, and blames a part only if every plausible explanation that it finds needs that part. Plans go by the worst of those explanations, with room for a busy day. If one half of a pair could be at fault, each is planned for as if the whole drain were its own. That goes for an area that has never been apart from them, too.
 
 - Only each battery's latest 12 runs count, and a run has to last 30 minutes and use 5%. The latest 5,000 are kept.
-- A part is blamed only after two runs, and only if it adds 15% or more.
+- A part is blamed only after two runs, and only if it would add 15% or more with any one run left out.
+- A run that's far from what the others say of its setup is learned from as if it were only about a quarter out, or more if the work is uneven. Runs that agree are learned from in full, so a battery that starts to die every shift is Worn after about six. Until an area has had fifty runs, its first two are taken as they are, and so is the first of a new battery in a new scanner.
 - It takes the batteries to be of one model, draining and charging at a steady rate. With no runs, it guesses that a full one just lasts eight hours.
 - A battery that's to go out twice is expected back with its likeliest charge, and not its worst. It's read again before it goes.
 - The planner is greedy. It may show a gap that a cleverer plan would have closed. It plans afresh after each handover, so when batteries are scarce the form may want a shorter loan than the chore did, and a chore may need another scanner's loan ended.
+
+## Sudden failures
+
+A run is **fast** if it drained at least a fifth more than the page now expects of its battery, scanner and area. That's the likeliest drain, with the run itself learned from and no allowance added. If it's the only run of just one of the two, that one is taken to be ordinary. A run of 5 to 29 minutes that used 20% or more can be fast, though it isn't learned from. Any other that's too short or shallow to count is passed over.
+
+While a battery's or a scanner's latest run is fast, it's planned to drain that many times as fast, wherever it goes. Where both apply, the larger counts. A scanner's allowance stops at three times, and so does that of a pair. The form, the battery's card and the scanner's row on the Plan say so. It's a precaution, and moves nothing to Suspect. Such a part is the last choice as a partner for a suggested swap.
+
+- **The first death can't be foreseen.**
+- **A misreading costs swaps** until it's deleted in History or followed by an ordinary run. A battery that's planned to last under 45 minutes is only sent out to finish a shift, so to clear it, lend it by hand.
+- A scanner's allowance may be too little, if it really drains more than three times as fast.
+- A young history partly excuses a fast run. A new area's first run is put down to the area, and the allowance can be too small if a part has had only a run or two.
+- Once an area has had fifty runs, one more there adds at most a tenth to the planned drain of other batteries in other scanners, unless it tips one of them over a line. A part with hardly any runs may come into doubt, which added up to 14% in about one made-up fleet in 2,000. Or a latest run that was all but fast may become so. An ordinary run can do either.
+- After ordinary runs, one fast run gets nothing blamed, unless a thin history was already pointing at a part. That was so for about one made-up warehouse in 3,000 with under forty runs.
+
+## Choices and limits
+
+- A scanner whose shift can't be covered gets no battery and shows as a gap, even if one would last most of it. A shorter loan can be made by hand.
+- A loan counts from when it's recorded. So one that's put out the night before gets a swap at dawn, and its hours have to be corrected when it comes back.
+- Shifts go by the old time until the clocks change, so that Sunday's 06:00 start shows as 07:00 or 05:00 until then.
+- A browser that's killed may lose its last minute of saves.
+- One good run can clear a scanner. If it then goes bad while it keeps one battery, that battery may be called Worn.
+- The Undo that brings a warehouse back after a backup is lost on a reload or a visit to Practice, so the question offers a download. Its figures include retired equipment.
+- Saved text that can't be read can be downloaded as it is, until the next save. The page doesn't count it as a warehouse that has been set up.
 
 ## Where the brief is silent
 
@@ -84,4 +108,4 @@ A run's drain is taken to be the usual drain, times a factor each for its batter
 
 site/src/rules/ has the rules, as plain functions, and their claims. There, promises.stet says what a plan is held to, and proofs/ has the lemmas for the planner and the handover. site/src/desk.stet has the state, site/src/views/ has the screens, and site/src/practice/ has the made-up warehouse.
 
-It uses Stet's look, icons, sortable, data_table, undo, uploads, dialog, tabs, toasts and tooltips. It leaves out data_table for the heat map, which is a picture whose rows and columns have to stay put, and for Setup, whose lists are forms. It leaves out combobox, since a plain select does well for a few dozen scanners, and menus and shortcuts, since every move goes through one form.
+It uses Stet's look, icons, sortable, data_table, undo, uploads, dialog, tabs, toasts and tooltips. The backup's question is an AlertDialog and not `confirm`, which has no room for a download. It leaves out data_table for the heat map, which is a picture whose rows and columns have to stay put, and for Setup, whose lists are forms. It leaves out combobox, since a plain select does well for a few dozen scanners, and menus and shortcuts, since every move goes through one form.

@@ -79,7 +79,7 @@ pub view BackupDialog() {
         <h2>"Replace the warehouse?"</h2>
         <p>"The one that's open has {contents(desk.site)}."</p>
         <p>"The backup has {contents(offered.backup)}."</p>
-        <p class="muted">"Undo can bring it back, but not after a reload."</p>
+        <p class="muted">"Undo can bring the open one back, but not after a reload."</p>
         <div class="row">
           <button on.click={download()}>
             <Icon name={icons.download}/>"Download the open one"
