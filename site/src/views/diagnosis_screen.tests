@@ -68,9 +68,10 @@ test "either half of a pair is expected to show the pair's drain if it's at faul
   tab.click("Diagnosis")
 
   // The pair drained 15% an hour, and the usual is about 8%. The two trials have different
-  // partners.
+  // partners. S-1's latest run was fast, so it's picked after S-3.
+  expect tab.texts(css(".question li > b"))[..2] == ["B-02 in S-3, in Dry", "B-03 in S-1, in Dry"]
   expect tab.texts(css(".question li > .muted"))[1..] == [
-    "Expect about 14.1% an hour if B-03 is at fault, and 8.4% an hour if not.",
+    "Expect about 13.9% an hour if B-03 is at fault, and 8.4% an hour if not.",
     "Expect about 13.8% an hour if S-2 is at fault, and 8.3% an hour if not.",
   ]
 }
