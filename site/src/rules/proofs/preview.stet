@@ -87,13 +87,38 @@ proof fn other_loans_at_the_new_drains(
   claim if plan_for(site, now) returns earlier {
     if plan_for(after, now) returns later {
       every id, battery in after.batteries {
-        if battery.place is :in_use(loan)
-            and id != handover.battery
-            and loan.until > now.minute
-            and keeps_its_spares(earlier, later, loan) {
-          is_seen_through(later, id, loan) or not is_seen_through(earlier, id, loan)
+        if battery.place is :in_use(loan) and id != handover.battery and loan.until > now.minute {
+          stays_seen_through(earlier, later, id, loan)
         }
       }
     }
   }
+
+  if plan_for(site, now) returns earlier {
+    if plan_for(after, now) returns later {
+      prove every id, battery in after.batteries {
+        if battery.place is :in_use(loan) and id != handover.battery and loan.until > now.minute {
+          stays_seen_through(earlier, later, id, loan)
+        }
+      } by {
+        if battery.place is :in_use(loan) and id != handover.battery and loan.until > now.minute {
+          prove site.batteries[id] == battery
+          loan_in_both_plans(earlier, later, id, loan)
+        }
+      }
+    }
+  }
+}
+
+spec fn stays_seen_through(first: Plan, second: Plan, id: BatteryId, loan: Loan) -> Bool {
+  if keeps_its_spares(first, second, loan) {
+    is_seen_through(second, id, loan) or not is_seen_through(first, id, loan)
+  }
+}
+
+proof fn loan_in_both_plans(first: Plan, second: Plan, id: BatteryId, loan: Loan) {
+  require first.relay_for(loan.scanner)?.job.until == loan.until
+  require second.relay_for(loan.scanner)?.job.until == loan.until
+  require second.relay_for(loan.scanner)?.legs.first()?.battery == id
+  claim stays_seen_through(first, second, id, loan)
 }
