@@ -13,7 +13,7 @@ It's a web page with no server, written in Stet. Stet's pages are experimental, 
 
 It opens on **Practice**, a made-up warehouse with hidden faults and a clock that waits for you. Go to Diagnosis, add the two suggested swaps to the plan, and press "Follow the plan" twice to see both questions settled. **My warehouse** is your own, on the real clock. It's kept in this browser, and Setup saves a backup or opens one.
 
-- **Board.** Drag a card, press its arrows, or press Do beside a chore. Each opens the handover form. Press a name to see the runs behind its verdict.
+- **Board.** Drag a card, press its arrows, or press Do beside a chore. Each opens the handover form. "Shift change" does a whole shift's handovers on one sheet. Press a name to see the runs behind its verdict.
 - **Plan.** Each scanner's batteries and swaps, and each charger slot's turns.
 - **Diagnosis.** The open questions, a heat map of batteries against scanners, and each part's extra drain.
 - **History.** Every run, to search, download, or delete if it was misread.
@@ -80,6 +80,24 @@ While a battery's or a scanner's latest run is fast, it's planned to drain that 
 - A young history partly excuses a fast run. A new area's first run is put down to the area, and the allowance can be too small if a part has had only a run or two.
 - Once an area has had fifty runs, one more there adds at most a tenth to the planned drain of other batteries in other scanners, unless it tips one of them over a line. A part with hardly any runs may come into doubt, which added up to 14% in about one made-up fleet in 2,000. Or a latest run that was all but fast may become so. An ordinary run can do either.
 - After ordinary runs, one fast run gets nothing blamed, unless a thin history was already pointing at a part. That was so for about one made-up warehouse in 3,000 with under forty runs.
+
+## Changing the shift
+
+**Coming back** lists every battery that's out, and ticks those that are due within 30 minutes. Each ticked one needs its charge and its time used, and can't have gained charge. As on the form, the time may be longer than the loan was on the board.
+
+**Going out** is filled from the plan with those readings in, for the shift that will be under way in 30 minutes. If there's none, it has no scanners. Fast runs are named here, since they take the whole history to work out.
+
+- A loan that would be refused is shortened to when it runs low, or to when it would take the spare of a scanner that's still out. It's left out if that leaves none of the shift, or if its battery is still in a scanner.
+- A row can have any battery that isn't retired or still out. Picking one fills in its charge. Changing that charge doesn't change the run that the battery has just come back from.
+- The other batteries' places are those that the plan gives them once the sheet's loans are out, so a slot that's freed is refilled. One that you take off its row stays where it is, or waits if it has just come back.
+- Entries are kept until a reading or a tick changes.
+
+**Recording** judges the board that the whole sheet would leave, and saves it as one step.
+
+- It's refused for a battery that's chosen twice, too many on the chargers, a loan whose end has passed, or a loan that would fall short with no spare.
+- It's also refused if a scanner that's still out would run low sooner, with no spare, than on the same sheet without its loans. There each lent battery stays where it is, or waits if its slot has been refilled. Any other that's still out and short is named in a warning, even if it was short before.
+- The offer to end that scanner's loan only adds to the sheet, and can be taken back.
+- Closing or reloading asks first, once you've changed anything. If another tab saves, the sheet says so and has to be started again.
 
 ## Choices and limits
 
