@@ -97,6 +97,17 @@ pub fn steady_board() -> Warehouse {
   site
 }
 
+// The steady board, where B-01 to B-03 have been in S-1 to S-3 for the shift that ends then.
+pub fn end_of_shift(until: Stamp = 14 * hour, slots: Slots = 3) -> Warehouse {
+  var site = steady_board()
+  site.set_slots(slots)
+  for id in 0..3 {
+    site.move(id, in_scanner(id, until: until), Reading { charge: 100, at: until - 8 * hour })
+  }
+
+  site
+}
+
 // The plan for a full battery that's lent from 06:00 until 14:00.
 pub fn morning_loan(site: Warehouse, battery: BatteryId, scanner: ScannerId) -> Relay {
   var lent = copy site

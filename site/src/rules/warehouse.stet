@@ -27,6 +27,8 @@ pub data Settings is Json {
 pub type Refusal =
   | chargers_full
   | scanner_taken
+  | battery_taken
+  | battery_elsewhere
   | slots_in_use
   | charge_rose
   | name_blank

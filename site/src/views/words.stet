@@ -120,6 +120,8 @@ pub table verdict_label(verdict: Verdict, part: Part) -> Str {
 pub table refusal(reason: Refusal) -> Str {
   :chargers_full  => "Every charger slot is taken. Free one first, or let this battery wait."
   :scanner_taken  => "That scanner already has a battery."
+  :battery_taken => "That battery is chosen for more than one scanner."
+  :battery_elsewhere => "That battery isn't where the sheet has it."
   :slots_in_use   => "More batteries than that are charging. Take some off first."
   :charge_rose    => "A battery can't come back with more charge than it went out with."
   :name_blank     => "Enter a name."
