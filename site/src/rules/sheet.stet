@@ -83,3 +83,24 @@ pub fn Sheet.applied_to(self, site: Warehouse, now: Stamp) -> Warehouse {
 
   after
 }
+
+// The same sheet, but with each battery that it lends left where it is. One that's on a charger
+// waits instead, if the sheet has given its slot to another.
+pub fn Sheet.without_loans(self, returned: Warehouse) -> Sheet {
+  require @moves.all(move => move.battery < returned.batteries.size)
+
+  var moves = List<Move>(), slots_left = @slots_left(returned)
+  for move in @moves {
+    if move.to is not :in_use(_) {
+      moves.push(move)
+      continue
+    }
+
+    place = returned.batteries[move.battery].place
+    to: Place = if place is :charging and slots_left <= 0 { :waiting } else { place }
+    if to is :charging { slots_left -= 1 }
+    moves.push(Move { ..move, to })
+  }
+
+  Sheet { ..self, moves }
+}
