@@ -42,7 +42,7 @@ pub fn Preview.new(
 }
 
 // A run that's passed over leaves any precautions that came of earlier ones.
-fn as_fast(run: Run, learned: Diagnosis) -> FastRun? {
+pub fn as_fast(run: Run, learned: Diagnosis) -> FastRun? {
   battery = try learned.precautions.get(:battery(run.setup.battery))
   scanner = try learned.precautions.get(:scanner(run.setup.scanner))
   if battery.run == run { FastRun { battery, scanner } } else { none }
