@@ -76,6 +76,19 @@ dialog:is(.handover, .details, .backup) { width: min(34rem, 100vw - 1.5rem); max
 .handover .run-note { max-width: none; margin-top: -0.4rem; font-size: 0.8125rem }
 .handover [aria-live]:empty { display: none }
 
+/* So is the shift change's sheet. Its lists scroll, and its heading and buttons stay in view. */
+dialog.shift-sheet { width: min(70rem, 100vw - 1.5rem); max-width: none }
+.shift-sheet form { display: flex; flex-direction: column; max-width: none; max-height: calc(100dvh - 7rem) }
+.shift-sheet h2 small { color: var(--muted-foreground); font-size: 0.9375rem; font-weight: 400 }
+.shift-sheet p { max-width: none; margin: 0 }
+.shift-sheet footer p { flex: 1; align-self: center }
+.sheet-body { display: grid; grid-template-columns: minmax(0, 1fr); gap: 0.75rem; overflow-y: auto }
+.sheet-body td { white-space: normal }
+.sheet-body td p { font-size: 0.8125rem }
+.sheet-body input[inputmode=numeric] { width: 3.75rem; min-width: 0 }
+.sheet-body :is(.tick, .time-used) { display: flex; align-items: center; gap: 0.4rem; white-space: nowrap }
+.sheet-body tr:has(.at-fault) { --row-background: color-mix(in srgb, var(--bad) 12%, var(--card)) }
+
 @media (max-width: 34rem) {
   main, .panel { padding-inline: 0.75rem }
 }

@@ -16,6 +16,7 @@ import ./views/plan_screen { PlanScreen }
 import ./views/practice_bar { PracticeBar }
 import ./views/screens
 import ./views/setup_screen { SetupScreen }
+import ./views/shift_sheet { ShiftSheetDialog }
 import ./views/top_bar { TopBar }
 import ./views/welcome { Welcome }
 
@@ -50,6 +51,7 @@ view Page() {
     if @is_set_up { <CurrentScreen key={desk.mode}/> } else { <Welcome/> }
   </main>
   <HandoverDialog/>
+  <ShiftSheetDialog/>
   <DetailsDialog/>
   <BackupDialog/>
   <toasts.ToastList/>

@@ -8,10 +8,10 @@ pub data Row { loan: Loan, battery: BatteryId? = none, charge: Percent? = none }
 
 // Where a battery can go if it isn't lent.
 pub table Shelf | place: Place {
-  charging | :charging
-  waiting  | :waiting
-  ready    | :ready
-  suspect  | :suspect
+  charging      | :charging
+  waiting       | :waiting
+  ready         | :ready
+  suspect       | :suspect
 }
 
 // Only a battery that's on a charger now has an `estimate`. Any other's charge has been read.

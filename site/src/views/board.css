@@ -7,6 +7,7 @@
 .board { display: grid; grid-template-columns: repeat(4, minmax(0, 1fr)); gap: 0.75rem }
 
 .sidebar { display: grid; gap: 1rem 2rem }
+.shift-change { width: 100% }
 
 .lane {
   display: flex;

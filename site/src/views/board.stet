@@ -7,6 +7,7 @@ import ../rules/parts { BatteryId }
 import ./card { Card }
 import ./chore_list { ChoreList }
 import ./handover_form
+import ./shift_sheet
 import ./summary { Summary }
 import ./words
 
@@ -21,7 +22,15 @@ fn drop(move: sortable.Move<BatteryId>) {
 
 pub view Board() {
   <div class="board-screen">
-    <div class="sidebar"><ChoreList/><Summary/></div>
+    <div class="sidebar">
+      <div>
+        <button class="shift-change" on.click={shift_sheet.open()}>
+          <Icon name={icons.clipboard_list}/>"Shift change"
+        </button>
+        <ChoreList/>
+      </div>
+      <Summary/>
+    </div>
     <div class="board">
       <div class="lane"><Stack column={:charging}/><Stack column={:waiting}/></div>
       <div class="lane"><Stack column={:ready}/></div>

@@ -1,6 +1,7 @@
 // Helpers for the page tests.
 import json
 import test_tabs { BrowserTab, css, open_blank_tab }
+import ../rules/units { day, hour }
 import ../rules/warehouse { Warehouse }
 
 // The names on the cards in a column, which is named as in `Column`.
@@ -47,4 +48,18 @@ pub fn plant(tab: BrowserTab, site: Warehouse, is_heard: Bool = true) {
 pub fn across(tab: BrowserTab, thing: Str, box: Str) -> F64 {
   (inner, outer) = (tab.bounding_box(css(thing)), tab.bounding_box(css(box)))
   (inner.x + inner.width / 2.0 - outer.x) / outer.width
+}
+
+// The minute in which every test starts, which is 09:00 UTC.
+pub const start = 20_878 * day + 9 * hour
+
+// Opens this as "My warehouse", in a zone where the tests start at that hour.
+pub fn open_at(hour_of_day: Int, site: Warehouse) -> BrowserTab {
+  tab = open_blank_tab()
+  ahead = hour_of_day - 9
+  tab.set_time_zone(if ahead > 0 { "Etc/GMT-{ahead}" } else { "Etc/GMT+{-ahead}" })
+  tab.visit("/")
+  plant(tab, site)
+  tab.click("My warehouse")
+  tab
 }

@@ -56,7 +56,7 @@ pub view ReadingFields(id: BatteryId, edit entered: Draft, is_first: Bool = fals
 }
 
 // Setting the drain beside the expected one shows up a slip of the finger.
-fn describe_run(id: BatteryId, loan: Loan, entered: Draft) -> Text {
+pub fn describe_run(id: BatteryId, loan: Loan, entered: Draft) -> Text {
   battery = desk.site.batteries[id]
   went_out = "It went into {words.name(:scanner(loan.scanner))} at {words.when(battery.since)} with {battery.charge}%."
   reading = entered.reading(desk.now.minute) else return went_out
