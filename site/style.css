@@ -78,15 +78,31 @@ dialog:is(.handover, .details, .backup) { width: min(34rem, 100vw - 1.5rem); max
 
 /* So is the shift change's sheet. Its lists scroll, and its heading and buttons stay in view. */
 dialog.shift-sheet { width: min(70rem, 100vw - 1.5rem); max-width: none }
-.shift-sheet form { display: flex; flex-direction: column; max-width: none; max-height: calc(100dvh - 7rem) }
+.shift-sheet form {
+  display: flex;
+  flex-direction: column;
+  max-width: none;
+  max-height: calc(100dvh - 7rem);
+}
+.shift-sheet h2 { margin: 0; outline: none }
 .shift-sheet h2 small { color: var(--muted-foreground); font-size: 0.9375rem; font-weight: 400 }
 .shift-sheet p { max-width: none; margin: 0 }
 .shift-sheet footer p { flex: 1; align-self: center }
-.sheet-body { display: grid; grid-template-columns: minmax(0, 1fr); gap: 0.75rem; overflow-y: auto }
+.sheet-body {
+  display: grid;
+  grid: auto-flow max-content / minmax(0, 1fr);
+  gap: 0.75rem;
+  overflow-y: auto;
+}
+.sheet-body h3 { margin: 0; font-size: 0.9375rem }
+.sheet-body .outlook { display: grid; gap: 0.25rem }
+.sheet-body .outlook .alert { --gap: 0.3rem; padding: 0.25rem 0.5rem }
+.sheet-body th:last-child { width: 40% }
 .sheet-body td { white-space: normal }
 .sheet-body td p { font-size: 0.8125rem }
 .sheet-body input[inputmode=numeric] { width: 3.75rem; min-width: 0 }
-.sheet-body :is(.tick, .time-used) { display: flex; align-items: center; gap: 0.4rem; white-space: nowrap }
+.sheet-body :is(.tick, .time-used) { display: flex; align-items: center; gap: 0.4rem }
+.sheet-body .tick { white-space: nowrap }
 .sheet-body tr:has(.at-fault) { --row-background: color-mix(in srgb, var(--bad) 12%, var(--card)) }
 
 @media (max-width: 34rem) {

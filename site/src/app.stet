@@ -4,7 +4,9 @@ import widgets/toasts
 import widgets/tooltips
 import ./desk
 import ./practice/autopilot
+import ./rules/filling
 import ./rules/preview
+import ./rules/review
 import ./rules/warehouse
 import ./views/backup { BackupDialog, UnreadableNotice }
 import ./views/board { Board }
@@ -20,11 +22,15 @@ import ./views/shift_sheet { ShiftSheetDialog }
 import ./views/top_bar { TopBar }
 import ./views/welcome { Welcome }
 
-// No screen can move a battery but by a handover that's been judged, or by retiring or restoring
-// it. A preview only moves a copy's, and the autopilot only the practice warehouse's.
+// No screen can move a battery but by a handover or a sheet that's been judged, or by retiring or
+// restoring it. Previewing, reviewing and filling only move a copy's, and the autopilot only the
+// practice warehouse's.
 claim never uses warehouse.Warehouse.move except [
   preview.record,
   preview.Preview.new,
+  review.record,
+  review.Review.new,
+  filling.fill,
   setup_screen.shelve,
   autopilot.work,
 ]

@@ -108,6 +108,12 @@ pub fn end_of_shift(until: Stamp = 14 * hour, slots: Slots = 3) -> Warehouse {
   site
 }
 
+pub fn set_aside(site: Warehouse, batteries: [BatteryId]) -> Warehouse {
+  var changed = copy site
+  for id in batteries { changed.move(id, :suspect, Reading { charge: 100, at: 0 }) }
+  changed
+}
+
 // The plan for a full battery that's lent from 06:00 until 14:00.
 pub fn morning_loan(site: Warehouse, battery: BatteryId, scanner: ScannerId) -> Relay {
   var lent = copy site

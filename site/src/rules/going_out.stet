@@ -15,7 +15,7 @@ pub table Shelf | place: Place {
 }
 
 // Only a battery that's on a charger now has an `estimate`. Any other's charge has been read.
-pub data Spot { battery: BatteryId, shelf: Shelf, charge: Percent?, estimate: Percent? = none }
+pub data Spot { key battery: BatteryId, shelf: Shelf, charge: Percent?, estimate: Percent? = none }
 
 // A battery keeps its spot while it's on a row, so that it has somewhere to go if it's taken off.
 pub data Entries { rows: List<Row>, spots: List<Spot> = [], endings: List<Ending> = [] }

@@ -1,5 +1,5 @@
 // Each of these is at 14:00, and a battery that comes back has 40% left unless it says otherwise.
-import ./fixtures { end_of_shift, in_scanner }
+import ./fixtures { end_of_shift, in_scanner, set_aside }
 import ./parts { Place }
 import ./sheet { Ending, Move, back, lend, put }
 import ./units { hour }
@@ -13,12 +13,6 @@ fn review(site: Warehouse, proposed: Sheet) -> Review {
 }
 
 fn scanners(relays: [Relay]) -> List<ScannerId> { relays.map(it => it.job.scanner) }
-
-fn set_aside(take site: Warehouse, batteries: [BatteryId]) -> Warehouse {
-  var changed = site
-  for id in batteries { changed.move(id, :suspect, Reading { charge: 100, at: 0 }) }
-  changed
-}
 
 // B-03 has been in S-3 since 06:00, and is needed until 20:00. It runs low at 17:35.
 fn one_still_out(slots: Int = 0) -> Warehouse {

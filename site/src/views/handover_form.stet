@@ -104,7 +104,9 @@ view Form(asked: Request, on.close) {
           on.end_loan={end_loan(value)}
         />
       }
-      if @column == :suspect { <outlook.TwinNotice battery={asked.battery}/> }
+      if @column == :suspect {
+        <outlook.TwinNotice battery={asked.battery} diagnosis={desk.diagnosis}/>
+      }
     </div>
     <footer>
       <button type="button" on.click={on.close()}>"Cancel"</button>

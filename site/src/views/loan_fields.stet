@@ -24,14 +24,19 @@ pub view LoanFields(loan: Loan, on.change: Loan) {
     </label>
     <label>
       "Needed until"
-      <input
-        type="time"
-        required
-        value={clock_at(loan.until)}
-        on.change={on.change(until(loan, value))}
-      />
+      <UntilField loan={loan} on.change={on.change(value)}/>
     </label>
   </div>
+}
+
+pub view UntilField(loan: Loan, on.change: Loan, ...input) {
+  <input
+    type="time"
+    required
+    value={clock_at(loan.until)}
+    on.change={on.change(until(loan, value))}
+    ...
+  />
 }
 
 fn scanner_option(id: ScannerId) -> Text {

@@ -1,6 +1,7 @@
-// What the handover form says would come of a move.
+// What the handover form says would come of a move. The shift change's sheet says some of it too.
 import locale
 import ../desk
+import ../rules/diagnosis { Diagnosis }
 import ../rules/parts { BatteryId, Loan }
 import ../rules/plan { Relay }
 import ../rules/preview { FastRun, Preview }
@@ -9,15 +10,7 @@ import ./words
 pub view Outlook(preview: Preview, on.shorten: Loan, on.end_loan: Relay) {
   for i, fast in preview.fast_runs key i { <FastRunNotice fast={fast}/> }
   if preview.relay is some(relay) {
-    if not relay.is_complete() {
-      <Shortfall relay={relay} on.shorten={on.shorten(value)}/>
-    } else if relay.legs.size == 1 {
-      <p class="alert success">"It should last until {words.when(relay.job.until)}."</p>
-    } else {
-      <p class="alert warning">
-        "It won't last until {words.when(relay.job.until)}, so the plan has a swap: {words.swaps(relay)}."
-      </p>
-    }
+    <LoanOutlook relay={relay} on.shorten={on.shorten(value)}/>
   }
   if not preview.stranded.is_empty() {
     <Stranded preview={preview} on.end_loan={on.end_loan(value)}/>
@@ -29,7 +22,19 @@ pub view Outlook(preview: Preview, on.shorten: Loan, on.end_loan: Relay) {
   }
 }
 
-view FastRunNotice(fast: FastRun) {
+pub view LoanOutlook(relay: Relay, on.shorten: Loan) {
+  if not relay.is_complete() {
+    <Shortfall relay={relay} on.shorten={on.shorten(value)}/>
+  } else if relay.legs.size == 1 {
+    <p class="alert success">"It should last until {words.when(relay.job.until)}."</p>
+  } else {
+    <p class="alert warning">
+      "It won't last until {words.when(relay.job.until)}, so the plan has a swap: {words.swaps(relay)}."
+    </p>
+  }
+}
+
+pub view FastRunNotice(fast: FastRun) {
   live battery = words.name(:battery(fast.battery.run.setup.battery))
   live scanner = words.name(:scanner(fast.battery.run.setup.scanner))
 
@@ -72,10 +77,10 @@ view Shortfall(relay: Relay, on.shorten: Loan) {
 }
 
 // The supervisor may know something that the history doesn't, so this warns and doesn't refuse.
-pub view TwinNotice(battery: BatteryId) {
-  live twins = desk.diagnosis.twins(:battery(battery))
+pub view TwinNotice(battery: BatteryId, diagnosis: Diagnosis) {
+  live twins = diagnosis.twins(:battery(battery))
 
-  if not @twins.is_empty() and desk.diagnosis.verdict(:battery(battery)) == :unsure {
+  if not @twins.is_empty() and diagnosis.verdict(:battery(battery)) == :unsure {
     <p class="alert warning">
       "It has only been used with {locale.list(@twins.map(words.name))}, so its history doesn't show that the battery is at fault."
     </p>

@@ -63,3 +63,33 @@ pub fn open_at(hour_of_day: Int, site: Warehouse) -> BrowserTab {
   tab.click("My warehouse")
   tab
 }
+
+// Opens the shift change's sheet, types these charges for B-01 onward, and goes on to Going out.
+pub fn read_in(tab: BrowserTab, charges: [Int]) {
+  tab.click("Shift change")
+  for at, charge in charges { tab.type("B-0{at + 1}'s charge (%)", "{charge}") }
+  tab.click("Next")
+}
+
+// The battery that each of the sheet's scanners is to get.
+pub fn sent(tab: BrowserTab) -> List<Text> {
+  tab.texts(css("select[aria-label^='Battery for'] option:checked"))
+}
+
+// The sheet's other batteries, such as "B-01 Charging".
+pub fn placed(tab: BrowserTab) -> List<Text> {
+  names = tab.texts(css("tr:has(select[aria-label^='Place for']) strong"))
+  places = tab.texts(css("select[aria-label^='Place for'] option:checked"))
+  List.filled_by(names.size, at => "{names[at]} {places[at]}")
+}
+
+// The names of the rows that the sheet marks as being at fault.
+pub fn marked(tab: BrowserTab) -> List<Text> { tab.texts(css("tr:has(.at-fault) strong")) }
+
+pub fn saved(tab: BrowserTab) -> Text { tab.stored(:local, "warehouse") else "" }
+
+data Saved is json.Json { site: Warehouse }
+
+pub fn saved_site(tab: BrowserTab) -> Warehouse {
+  (json.try_decode<Saved>(saved(tab)) else panic("it can be read")).site
+}

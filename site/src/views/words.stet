@@ -3,6 +3,7 @@ import locale
 import time
 import ../desk
 import ../rules/columns { Column }
+import ../rules/going_out { Shelf }
 import ../rules/parts { Part }
 import ../rules/plan { Relay }
 import ../rules/precautions { Precaution }
@@ -105,6 +106,13 @@ pub table column_word(column: Column) -> Str {
   :waiting  => "Waiting"
   :ready    => "Ready"
   :in_use   => "In use"
+  :suspect  => "Suspect"
+}
+
+pub table shelf_word(shelf: Shelf) -> Str {
+  :charging => "Charging"
+  :waiting  => "Waiting"
+  :ready    => "Ready"
   :suspect  => "Suspect"
 }
 
