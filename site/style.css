@@ -103,6 +103,9 @@ dialog.shift-sheet { width: min(70rem, 100vw - 1.5rem); max-width: none }
 .sheet-body input[inputmode=numeric] { width: 3.75rem; min-width: 0 }
 .sheet-body :is(.tick, .time-used) { display: flex; align-items: center; gap: 0.4rem }
 .sheet-body .tick { white-space: nowrap }
+.still-out { display: grid; flex: none; gap: 0.4rem; max-height: 25dvh; overflow-y: auto; outline: none }
+.still-out:empty { display: none }
+.still-out .alert { justify-content: space-between; padding: 0.4rem 0.75rem }
 .sheet-body tr:has(.at-fault) { --row-background: color-mix(in srgb, var(--bad) 12%, var(--card)) }
 
 @media (max-width: 34rem) {

@@ -108,6 +108,17 @@ pub fn end_of_shift(until: Stamp = 14 * hour, slots: Slots = 3) -> Warehouse {
   site
 }
 
+// The same, but B-06 is in Suspect, and B-03 is needed for six hours more. It lasts for 3 h 35.
+pub fn one_still_out(until: Stamp = 14 * hour, slots: Slots = 0) -> Warehouse {
+  var site = steady_board()
+  site.set_slots(slots)
+  for id, end in [until, until, until + 6 * hour] {
+    site.move(id, in_scanner(id, until: end), Reading { charge: 100, at: until - 8 * hour })
+  }
+
+  set_aside(site, [5])
+}
+
 pub fn set_aside(site: Warehouse, batteries: [BatteryId]) -> Warehouse {
   var changed = copy site
   for id in batteries { changed.move(id, :suspect, Reading { charge: 100, at: 0 }) }

@@ -1,5 +1,5 @@
 // Each of these is at 14:00, and a battery that comes back has 40% left unless it says otherwise.
-import ./fixtures { end_of_shift, in_scanner, set_aside }
+import ./fixtures { end_of_shift, one_still_out, set_aside }
 import ./parts { Place }
 import ./sheet { Ending, Move, back, lend, put }
 import ./units { hour }
@@ -13,17 +13,6 @@ fn review(site: Warehouse, proposed: Sheet) -> Review {
 }
 
 fn scanners(relays: [Relay]) -> List<ScannerId> { relays.map(it => it.job.scanner) }
-
-// B-03 has been in S-3 since 06:00, and is needed until 20:00. It runs low at 17:35.
-fn one_still_out(slots: Int = 0) -> Warehouse {
-  var site = fixtures.steady_board()
-  site.set_slots(slots)
-  for id, until in [14, 14, 20] {
-    site.move(id, in_scanner(id, until: until * hour), Reading { charge: 100, at: 6 * hour })
-  }
-
-  set_aside(site, [5])
-}
 
 fn two_back(moves: List<Move>, endings: List<Ending> = []) -> Sheet {
   Sheet { returns: [back(0), back(1)], endings, moves }

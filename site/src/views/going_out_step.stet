@@ -9,6 +9,7 @@ import ./attempt { attempt }
 import ./outlook { FastRunNotice }
 import ./scanner_rows { ScannerRows }
 import ./spot_rows { SpotRows }
+import ./still_out { StillOut }
 import ./words
 
 pub view GoingOutStep(filled: Filled, edit entries: Entries, on.back, on.cancel, on.recorded) {
@@ -31,6 +32,7 @@ pub view GoingOutStep(filled: Filled, edit entries: Entries, on.back, on.cancel,
       <ScannerRows filled={filled} entries={edit @entries} verdict={@verdict}/>
       <SpotRows filled={filled} entries={edit @entries} verdict={@verdict}/>
     </div>
+    <StillOut verdict={@verdict} endings={edit @entries.endings}/>
     <footer>
       <p role="status" class={if @marked.is_empty() { "muted" } else { "danger" }}>
         if @proposal is none {

@@ -53,12 +53,16 @@ view Stranded(preview: Preview, on.end_loan: Relay) {
     <p>"This would leave {scanner_names(preview.stranded)} to run low with no spare."</p>
     if preview.relay is not none {
       for relay in preview.stranded key relay.job.scanner {
-        <button type="button" on.click={on.end_loan(relay)}>
-          "End {words.name(:scanner(relay.job.scanner))}'s loan {words.due(relay.reach())}"
-        </button>
+        <EndLoanButton relay={relay} on.end_loan={on.end_loan(relay)}/>
       }
     }
   </div>
+}
+
+pub view EndLoanButton(relay: Relay, on.end_loan) {
+  <button type="button" on.click={on.end_loan()}>
+    "End {words.name(:scanner(relay.job.scanner))}'s loan {words.due(relay.reach())}"
+  </button>
 }
 
 view Shortfall(relay: Relay, on.shorten: Loan) {

@@ -139,6 +139,11 @@ view RowOutlook(edit row: Row, first: Row, cuts: Map<ScannerId, Cut>, verdict: R
       }
       if verdict.loan_to(@row.loan.scanner) is some(relay) {
         <LoanOutlook relay={relay} on.shorten={@row.loan = value}/>
+        if verdict.taking_in(relay) is some(leg) {
+          <p class="alert danger">
+            "It takes {words.name(:battery(leg.battery))}, which leaves a scanner that's still out with no spare."
+          </p>
+        }
       }
     } else if @cut is some(made) {
       <p class="alert warning">
