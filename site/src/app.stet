@@ -1,4 +1,5 @@
 // A board that rotates a warehouse's scanner batteries, and learns what drains them.
+import widgets/dialog
 import widgets/tabs
 import widgets/toasts
 import widgets/tooltips
@@ -60,6 +61,7 @@ view Page() {
   <ShiftSheetDialog/>
   <DetailsDialog/>
   <BackupDialog/>
+  <dialog.ConfirmDialog/>
   <toasts.ToastList/>
   <tooltips.Tooltips/>
 }
