@@ -28,6 +28,11 @@ pub data Filled {
 }
 
 pub fn fill(site: Warehouse, returns: [Return], now: Now) -> Filled {
+  // It's never refused, if it's recorded unchanged in this minute.
+  claim if succeeds {
+    result.entries.sheet(result.returns) is some(filled) and review.is_accepted(site, filled, now)
+  }
+
   returned = sheet.with_returns(site, returns, now.minute)
   learned = Diagnosis(returned.runs, returned.areas)
   shift = site.settings.rota.current_shift(Now { ..now, minute: now.minute + jobs.changeover })

@@ -5,10 +5,8 @@ import ./plan { Leg, Plan, Relay }
 import ./planner
 import ./preview
 import ./rota { Now }
-import ./sheet { Sheet }
+import ./sheet { Fault, Sheet }
 import ./warehouse { Refusal, Warehouse }
-
-pub data Fault { battery: BatteryId, reason: Refusal }
 
 // If any move has a fault, there's no board to plan for, and the other lists are empty.
 pub data Review {
@@ -25,39 +23,108 @@ pub data Review {
 
 // `learned` is the diagnosis with the sheet's readings in.
 pub fn Review.new(site: Warehouse, learned: Diagnosis, proposed: Sheet, now: Now) -> Review {
-  returned = sheet.with_returns(site, proposed.returns, now.minute)
-  faults = proposed.moves.filter_map(move => {
-    Fault { battery: move.battery, reason: try proposed.fault_in(move, returned, now.minute) }
-  })
+  claim if proposed.is_possible(site, now.minute) { succeeds }
+  claim if succeeds {
+    result.is_allowed()
+      == (proposed.is_possible(site, now.minute) and is_prudent(site, learned, proposed, now))
+  }
 
+  // Every scanner that's still out and would be short is named, whether or not it holds the sheet
+  // up.
+  claim if succeeds and proposed.applied_to(site, now.minute) returns after {
+    result.names_all_that_are_short(
+      after,
+      planner.schedule(after, learned, now).plan,
+      proposed,
+      now,
+    )
+  }
+
+  returned = sheet.with_returns(site, proposed.returns, now.minute)
+  faults = proposed.faults(returned, now.minute)
   if not faults.is_empty() { return Review { faults } }
 
   after = proposed.applied_to(site, now.minute)
   plan = planner.schedule(after, learned, now).plan
-  var loans = List<Relay>(), still_out = List<Relay>()
-  for id, battery in after.batteries {
-    loan = battery.loan() else continue
-    if loan.until <= now.minute { continue }
-    relay = plan.relay_for(loan.scanner) else panic("every running loan is planned")
-    if proposed.moves.any(move => move.battery == id) {
-      loans.push(relay)
-    } else {
-      still_out.push(relay)
+
+  // Planning is slow, and the second plan only matters if some loan is short in the first.
+  if not proposed.has_loans() or not plan.has_a_short_loan() {
+    return compare(after, plan, plan, proposed, now)
+  }
+
+  unlent = proposed.without_loans(returned).applied_to(site, now.minute)
+  compare(after, plan, planner.schedule(unlent, learned, now).plan, proposed, now)
+}
+
+// `plan` is for the board `after` the sheet, and `without` for the one without its loans.
+fn compare(after: Warehouse, plan: Plan, without: Plan, proposed: Sheet, now: Now) -> Review {
+  claim result.is_allowed() == every id, battery in after.batteries {
+    if battery.place is :in_use(loan) and loan.until > now.minute {
+      plan.relay_for(loan.scanner) is some(relay)
+        and (relay.is_complete()
+          or (not proposed.has_move_for(id) and relay.reach() >= without.reach_of(loan.scanner)))
     }
   }
 
-  // Planning is slow, and the second plan only matters if someone is short in the first.
-  short = still_out.filter(relay => not relay.is_complete())
-  if short.is_empty() or loans.is_empty() { return Review { loans, found_short: short } }
-  unlent = proposed.without_loans(returned).applied_to(site, now.minute)
-  without = planner.schedule(unlent, learned, now).plan
+  claim result.names_all_that_are_short(after, plan, proposed, now)
+
+  loans = running(after, plan, proposed, true, now)
+  still_out = running(after, plan, proposed, false, now)
+  short = still_out.filter(it => not it.is_complete())
   stranded = short.filter(it => it.reach() < without.reach_of(it.job.scanner))
+  found_short = short.filter(it => it.reach() >= without.reach_of(it.job.scanner))
   Review {
     spares_taken: spares_taken(loans, stranded, still_out, without),
-    found_short: short.filter(it => not stranded.has(it)),
     loans,
     stranded,
+    found_short,
   }
+}
+
+spec fn Review.names_all_that_are_short(
+  self,
+  after: Warehouse,
+  plan: Plan,
+  proposed: Sheet,
+  now: Now,
+) -> Bool {
+  every id, battery in after.batteries {
+    if battery.place is :in_use(loan)
+        and loan.until > now.minute
+        and not proposed.has_move_for(id) {
+      plan.relay_for(loan.scanner) is some(relay)
+        and (relay.is_complete() or @stranded.has(relay) or @found_short.has(relay))
+    }
+  }
+}
+
+// The plans for the running loans that the sheet has made, or else for those that it hasn't.
+fn running(after: Warehouse, plan: Plan, proposed: Sheet, are_new: Bool, now: Now) -> List<Relay> {
+  claim every relay: Relay {
+    result.has(relay) == any id, battery in after.batteries {
+      battery.place is :in_use(loan)
+        and loan.until > now.minute
+        and proposed.has_move_for(id) == are_new
+        and plan.relay_for(loan.scanner) == relay
+    }
+  }
+
+  claim every id, battery in after.batteries {
+    if battery.place is :in_use(loan)
+        and loan.until > now.minute
+        and proposed.has_move_for(id) == are_new {
+      plan.relay_for(loan.scanner) is some(relay) and result.has(relay)
+    }
+  }
+
+  var relays = List<Relay>()
+  for id, battery in after.batteries {
+    loan = battery.loan() else continue
+    if loan.until <= now.minute or proposed.has_move_for(id) != are_new { continue }
+    relays.push(plan.relay_for(loan.scanner) else panic("every running loan is planned"))
+  }
+
+  relays
 }
 
 // Usually a loan has the stranded scanner's own spare. It may instead have another scanner's, which
@@ -98,10 +165,67 @@ pub fn Review.taking_in(self, loan: Relay) -> Leg? {
 
 // A sheet is judged here, against the warehouse that it changes, whatever the page has shown.
 pub fn record(edit site: Warehouse, proposed: Sheet, now: Now) {
+  claim succeeds == is_accepted(old site, proposed, now)
+  claim if fails { identical(site, old site) }
+  claim if succeeds {
+    proposed.is_on_board(old site, now.minute, site)
+      and sheet.are_in_history(old site, proposed.returns, now.minute, site.runs)
+  }
+
+  // No picker is sent out with a battery that the board's own plan has falling short with no swap.
+  claim if succeeds {
+    every move in proposed.moves {
+      if move.to is :in_use(loan) {
+        preview.is_seen_through(preview.plan_for(site, now), move.battery, loan)
+      }
+    }
+  }
+
+  // Readings alone, and putting batteries away, are never refused for what they show.
+  claim if proposed.is_possible(old site, now.minute) and not proposed.has_loans() { succeeds }
+
   after = proposed.applied_to(site, now.minute)
   if not Review(site, Diagnosis(after.runs, after.areas), proposed, now).is_allowed() {
     fail Refusal.falls_short
   }
 
   site = after
+}
+
+pub spec fn is_accepted(site: Warehouse, proposed: Sheet, now: Now) -> Bool {
+  proposed.is_possible(site, now.minute)
+    and if proposed.applied_to(site, now.minute) returns after {
+      is_prudent(site, Diagnosis(after.runs, after.areas), proposed, now)
+    }
+}
+
+// Whether every running loan is seen through, or else is an old one that the sheet's don't shorten.
+pub spec fn is_prudent(site: Warehouse, learned: Diagnosis, proposed: Sheet, now: Now) -> Bool {
+  if proposed.applied_to(site, now.minute) returns after {
+    plan = planner.schedule(after, learned, now).plan
+    every id, battery in after.batteries {
+      if battery.place is :in_use(loan) and loan.until > now.minute {
+        preview.is_seen_through(plan, id, loan)
+          or (not proposed.has_move_for(id)
+            and (not proposed.has_loans()
+              or is_no_worse_off(site, learned, proposed, now, plan, loan.scanner)))
+      }
+    }
+  }
+}
+
+// Whether the scanner has power in this plan for as long as it would without the sheet's loans.
+spec fn is_no_worse_off(
+  site: Warehouse,
+  learned: Diagnosis,
+  proposed: Sheet,
+  now: Now,
+  plan: Plan,
+  scanner: ScannerId,
+) -> Bool {
+  if sheet.with_returns(site, proposed.returns, now.minute) returns returned {
+    if proposed.without_loans(returned).applied_to(site, now.minute) returns unlent {
+      plan.reach_of(scanner) >= planner.schedule(unlent, learned, now).plan.reach_of(scanner)
+    }
+  }
 }

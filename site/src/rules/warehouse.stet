@@ -210,6 +210,7 @@ pub fn Warehouse.end_loan(edit self, id: BatteryId, at: Stamp) {
   require id < @batteries.size
   spec before = old @batteries[id]
   claim @batteries.size == old @batteries.size and @runs == old @runs
+  claim @is_equipped_like(old self)
   claim every other, battery in old @batteries { other == id or @batteries[other] == battery }
   claim @batteries[id]
     == if before.place is :in_use(loan) and at < loan.until {

@@ -44,7 +44,13 @@ pub view GoingOutStep(filled: Filled, edit entries: Entries, on.back, on.cancel,
       <button type="button" on.click={on.cancel()}>"Cancel"</button>
       <button type="button" on.click={on.back()}>"Back"</button>
       // This is where Next was, and a double click on that mustn't record the sheet.
-      <button class="primary" disabled={not @is_allowed} on.click={if event.click_count > 1 { event.prevent_default() }}>"Record shift change"</button>
+      <button
+        class="primary"
+        disabled={not @is_allowed}
+        on.click={if event.click_count > 1 { event.prevent_default() }}
+      >
+        "Record shift change"
+      </button>
     </footer>
   </form>
 }
