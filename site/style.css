@@ -93,6 +93,9 @@ dialog.shift-sheet { width: min(70rem, 100vw - 1.5rem); max-width: none }
   grid: auto-flow max-content / minmax(0, 1fr);
   gap: 0.75rem;
   overflow-y: auto;
+  /* A table's rows reach a little past its text on each side. */
+  margin-inline: -1rem;
+  padding-inline: 1rem;
 }
 .sheet-body h3 { margin: 0; font-size: 0.9375rem }
 .sheet-body .outlook { display: grid; gap: 0.25rem }
@@ -103,7 +106,8 @@ dialog.shift-sheet { width: min(70rem, 100vw - 1.5rem); max-width: none }
 .sheet-body input[inputmode=numeric] { width: 3.75rem; min-width: 0 }
 .sheet-body :is(.tick, .time-used) { display: flex; align-items: center; gap: 0.4rem }
 .sheet-body .tick { white-space: nowrap }
-.still-out { display: grid; flex: none; gap: 0.4rem; max-height: 25dvh; overflow-y: auto; outline: none }
+.still-out { display: grid; flex: none; gap: 0.4rem; max-height: 25dvh; overflow-y: auto }
+.still-out:focus { outline: none }
 .still-out:empty { display: none }
 .still-out .alert { justify-content: space-between; padding: 0.4rem 0.75rem }
 .sheet-body tr:has(.at-fault) { --row-background: color-mix(in srgb, var(--bad) 12%, var(--card)) }

@@ -21,6 +21,18 @@ test "every screen fits a phone" {
   expect not tab.overflows_horizontally(css("dialog"))
 }
 
+test "both steps of a shift change fit a phone" {
+  set_time_limit(120s)
+  tab = open_tab("/")
+  tab.resize(360, 740)
+  for _ in 0..5 { tab.click("Skip an hour") }
+  for button in ["Shift change", "Next"] {
+    tab.click(button)
+    expect not tab.overflows_horizontally(css("dialog"))
+    expect not tab.overflows_horizontally(css(".sheet-body"))
+  }
+}
+
 test "random steps don't break the practice warehouse" {
   set_time_limit(120s)
   open_tab("/").run_random_steps(60)
@@ -57,4 +69,29 @@ test "a large warehouse is diagnosed and planned" {
   tab.click("Hand over B-02")
   tab.click("Record handover")
   expect tab.texts(css(".stack-in_use h3")) == ["B-02"]
+}
+
+test "a large warehouse changes its shift on one sheet" {
+  set_time_limit(300s)
+  var site = large_warehouse()
+  for id in 0..80 {
+    loan = Loan { scanner: id, area: 0, until: page.start }
+    site.move(id, :in_use(loan), Reading { charge: 100, at: page.start - 480 })
+  }
+
+  tab = page.open_at(14, site)
+  tab.click("Shift change")
+  for _ in 0..80 {
+    for key in ["4", "0", "enter"] { tab.press(key) }
+  }
+
+  tab.click("Next")
+  lent = page.sent(tab)
+  expect lent.size == 80 and page.placed(tab).count(it => it.ends_with("Charging")) == 40
+  tab.click("Record shift change")
+
+  after = page.saved_site(tab)
+  expect List.filled_by(80, id => after.batteries[after.battery_in(id) else 0].name) == lent
+  expect after.runs[..4920] == site.runs[80..]
+  expect after.runs[4920..].map(run => run.setup.scanner) == List.filled_by(80, id => Size(id))
 }

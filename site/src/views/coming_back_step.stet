@@ -41,7 +41,7 @@ pub view ComingBackStep(edit lines: List<Line>, on.cancel, on.next) {
 
   <form on.submit={on.next()}>
     <h2>"Shift change " <small>"1 of 2: Coming back"</small></h2>
-    <div class="sheet-body coming-back">
+    <div class="sheet-body">
       if @lines.is_empty() {
         <p class="muted">"No battery is out, so nothing is coming back."</p>
       } else {
