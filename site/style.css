@@ -110,7 +110,10 @@ dialog.shift-sheet { width: min(70rem, 100vw - 1.5rem); max-width: none }
 .still-out:focus { outline: none }
 .still-out:empty { display: none }
 .still-out .alert { justify-content: space-between; padding: 0.4rem 0.75rem }
-.sheet-body tr:has(.at-fault) { --row-background: color-mix(in srgb, var(--bad) 12%, var(--card)) }
+.sheet-body tr:has(.at-fault, :user-invalid) {
+  --row-background: color-mix(in srgb, var(--bad) 12%, var(--card));
+}
+.sheet-body tr:not(:has(:user-invalid)) .if-mistyped { display: none }
 
 @media (max-width: 34rem) {
   main, .panel { padding-inline: 0.75rem }

@@ -22,6 +22,12 @@ pub data Entries { rows: List<Row>, spots: List<Spot> = [], endings: List<Ending
 
 pub fn Entries.lends(self, battery: BatteryId) -> Bool { @rows.any(row => row.battery == battery) }
 
+// The batteries whose charge is missing.
+pub fn Entries.unread(self) -> List<BatteryId> {
+  @rows.filter(row => row.charge is none).filter_map(row => row.battery)
+    + @spots.filter(it => it.charge is none and not @lends(it.battery)).map(it => it.battery)
+}
+
 // It's none while a charge is missing.
 pub fn Entries.sheet(self, returns: [Return]) -> Sheet? {
   var moves = List<Move>()

@@ -108,6 +108,10 @@ view Cell(item: Item, field: Text, edit line: Line, is_first: Bool, on.enter) {
 }
 
 view RunNote(line: Line) {
+  // Only the browser can tell a field that's mistyped from one that's empty, so a style shows this.
+  <p class="danger if-mistyped">
+    "Enter a charge from 0 to 100, whole hours, and minutes from 0 to 59."
+  </p>
   if line.fault(desk.site) is some(reason) {
     <p class="danger at-fault">
       "{words.refusal(reason)} It had {desk.site.batteries[line.battery].charge}%."

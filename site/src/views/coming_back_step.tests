@@ -72,9 +72,10 @@ test "a battery that has gained charge is marked, and holds the sheet up" {
     == ["A battery can't come back with more charge than it went out with. It had 90%."]
 
   tab.type("B-01's charge (%)", "140")
-  expect tab.is_disabled("Next")
+  tab.press("enter")
+  expect tab.is_disabled("Next") and tab.texts(css(".if-mistyped")).size == 1
   tab.type("B-01's charge (%)", "90")
-  expect not tab.is_disabled("Next")
+  expect not tab.is_disabled("Next") and tab.texts(css(".if-mistyped")).is_empty()
 }
 
 test "in Practice the gauges read themselves" {

@@ -36,7 +36,8 @@ pub view GoingOutStep(filled: Filled, edit entries: Entries, on.back, on.cancel,
     <footer>
       <p role="status" class={if @marked.is_empty() { "muted" } else { "danger" }}>
         if @proposal is none {
-          "A charge is missing."
+          unread = @entries.unread().map(id => words.name(:battery(id)))
+          "Enter a charge from 0 to 100 for {locale.list(unread)}."
         } else if not @marked.is_empty() {
           "It can't be recorded as it is. See {locale.list(@marked)}."
         }

@@ -22,7 +22,7 @@ test "every entry can be changed, and it's those that are recorded" {
   }
 
   tab.type("B-06's charge (%)", "")
-  expect tab.is_visible("A charge is missing.") and tab.is_disabled(record)
+  expect tab.is_visible("Enter a charge from 0 to 100 for B-06.") and tab.is_disabled(record)
   tab.type("B-06's charge (%)", "85")
   tab.type("Work area for S-1", "Dock")
   tab.type("S-1 is needed until", "18:30")
