@@ -36,11 +36,17 @@ It opens on **Practice**, a made-up warehouse with hidden faults and a clock tha
 - **Proved of the plan:** if an assignment's first battery runs low before the end, a second takes over by then, and each minute has a battery that the forecast says will last. A job that can't be covered isn't an assignment, but a gap. Every loan that's still running is in the plan, as one or the other.
 - **Proved of its times:** each time of running low is the forecast's, for the cautious drain of that battery in that scanner and area, with any allowance for a fast run, rounded down by under five minutes. A battery that's out is timed from its last reading.
 - **Proved of its charges:** a battery is sent with the charge that was last read, or that the forecast leaves it after a scanner, plus no more than its own turn in the timetable could have added by then.
-- **Proved of a new loan:** it's recorded only if the plan, with its readings, sees it through, and it takes no other scanner's spare. Taking one means that a running loan which was seen through, or had a spare, now runs low sooner with none, both at the new drains and at those that were expected before the handover. So, whatever the readings show, a loan that's seen through isn't refused when no other scanner was counting on a spare. The rules refuse a handover for nothing else but full chargers, a missing reading, a gain in charge, a time that has passed, or an unknown scanner or area. The compiler checks that no screen moves a battery any other way, except to retire or restore it.
+- **Proved of a new loan on the form:** it's recorded only if the plan, with its readings, sees it through, and it takes no other scanner's spare. Taking one means that a running loan which was seen through, or had a spare, now runs low sooner with none, both at the new drains and at those that were expected before the handover. So, whatever the readings show, a loan that's seen through isn't refused when no other scanner was counting on a spare. The rules refuse a handover for nothing else but full chargers, a missing reading, a gain in charge, a time that has passed, or an unknown scanner or area. The compiler checks that no screen moves a battery any other way, except by a shift change's sheet, or to retire or restore it.
 - **Proved of the suggested swaps:** with them on the plan, no running loan is left without power any sooner than it would be without them. Nothing is proved of what they cost a job that hasn't started.
 - **Proved of the form's preview:** it lists every other running loan that was seen through, or had a spare, and would now run low sooner with none, whether or not that holds up the handover.
 - **Where that stops:** the practice warehouse's "Follow the plan" records its loans without that refusal. Undo and backups replace the whole warehouse. And a loan can still lose its spare later, as "Where the brief is silent" says.
 - **Only tested:** the drains themselves, and the arithmetic that turns them into minutes and charges. That each working scanner's shifts are in the plan, that the planner finds an assignment when it should, and that a swap becomes a chore. That the form's preview agrees with what's recorded, which scanners it only warns of, and that the shorter loans which it offers are accepted.
+
+### A shift change is recorded whole or not at all
+- **Proved of a sheet:** one that's refused changes nothing. Otherwise each battery is where the sheet sent it, with its own charge, and no other changes but for a loan that the sheet ends. Each that came back adds one run, for the scanner that it came out of. The rules on places and slots hold as they do of every warehouse.
+- **Proved of its loans:** the plan for the board that it leaves sees every one through. No scanner that's still out runs low sooner, with no spare, than it would without them, and any that's short is listed for the page to name. A sheet is refused for nothing else but a gain in charge, too many on the chargers, a loan's end that has passed, or a battery, scanner or area that's unknown, not free or used twice. So one that makes no loans is never refused for what its readings show.
+- **Checked on every call:** the page only offers a filled sheet once it has passed that same judgment, and it's proved that recording it unchanged in that minute then succeeds. That filling always gets there is only tested, on random warehouses.
+- **Only tested:** that the filled loans and places are the plan's, that the sheet passes on what was typed and keeps it, and which rows it marks. That it's one step to Undo, saves nothing before, asks before closing, and records nothing once another tab has saved.
 
 ### A battery and a scanner that have only been used together are never blamed separately
 - **Proved,** for any history and whatever the statistics make of it: such a pair gets one verdict, and neither is blamed. They're given the same factor and the same allowance for a fast run, and one can take the other's place in any prediction without changing it. The plan and the suggested swaps go by those predictions. Two swaps' figures can still differ a little, since their partners do.
@@ -90,14 +96,15 @@ While a battery's or a scanner's latest run is fast, it's planned to drain that 
 - A loan that would be refused is shortened to when it runs low, or to when it would take the spare of a scanner that's still out. It's left out if that leaves none of the shift, or if its battery is still in a scanner.
 - A row can have any battery that isn't retired or still out. Picking one fills in its charge. Changing that charge doesn't change the run that the battery has just come back from.
 - The other batteries' places are those that the plan gives them once the sheet's loans are out, so a slot that's freed is refilled. One that you take off its row stays where it is, or waits if it has just come back.
-- Entries are kept until a reading or a tick changes.
+- Entries are kept until a reading or a tick changes. Enter doesn't record the sheet from a field.
 
 **Recording** judges the board that the whole sheet would leave, and saves it as one step.
 
 - It's refused for a battery that's chosen twice, too many on the chargers, a loan whose end has passed, or a loan that would fall short with no spare.
 - It's also refused if a scanner that's still out would run low sooner, with no spare, than on the same sheet without its loans. There each lent battery stays where it is, or waits if its slot has been refilled. Any other that's still out and short is named in a warning, even if it was short before.
+- The rows that are marked for that are those with the battery that would have been the spare. Giving up another loan may do as well.
 - The offer to end that scanner's loan only adds to the sheet, and can be taken back.
-- Closing or reloading asks first, once you've changed anything. If another tab saves, the sheet says so and has to be started again.
+- Closing or reloading asks first, once you've typed, ticked or picked anything. If another tab saves, the sheet says so, and its readings have to be typed again.
 
 ## Choices and limits
 
@@ -124,6 +131,6 @@ While a battery's or a scanner's latest run is fast, it's planned to drain that 
 
 ## The code
 
-site/src/rules/ has the rules, as plain functions, and their claims. There, promises.stet says what a plan is held to, and proofs/ has the lemmas for the planner and the handover. site/src/desk.stet has the state, site/src/views/ has the screens, and site/src/practice/ has the made-up warehouse.
+site/src/rules/ has the rules, as plain functions, and their claims. There, promises.stet says what a plan is held to, and proofs/ has the lemmas for the planner, the handover and the sheet. A shift change is in sheet.stet, which applies one, review.stet, which judges it, and filling.stet. site/src/desk.stet has the state, site/src/views/ has the screens, and site/src/practice/ has the made-up warehouse.
 
-It uses Stet's look, icons, sortable, data_table, undo, uploads, dialog, tabs, toasts and tooltips. The backup's question is an AlertDialog and not `confirm`, which has no room for a download. It leaves out data_table for the heat map, which is a picture whose rows and columns have to stay put, and for Setup, whose lists are forms. It leaves out combobox, since a plain select does well for a few dozen scanners, and menus and shortcuts, since every move goes through one form.
+It uses Stet's look, icons, sortable, data_table, undo, uploads, dialog, tabs, toasts and tooltips. The backup's question is an AlertDialog and not `confirm`, which has no room for a download. It leaves out data_table for the heat map, which is a picture whose rows and columns have to stay put, and for Setup, whose lists are forms. The shift change's lists are data tables, but not its grid, which draws only the rows in view and edits one cell at a time. It leaves out combobox, since a plain select does well for scanners and batteries, whose names can be typed, and menus and shortcuts, since every move goes through the form or the sheet.
