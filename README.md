@@ -46,7 +46,7 @@ It opens on **Practice**, a made-up warehouse with hidden faults and a clock tha
 - **Proved of a sheet:** one that's refused changes nothing. Otherwise each battery is where the sheet sent it, with its own charge, and no other changes but for a loan that the sheet ends. Each that came back adds one run, for the scanner that it came out of. The rules on places and slots hold as they do of every warehouse.
 - **Proved of its loans:** the plan for the board that it leaves sees every one through. No scanner that's still out runs low sooner, with no spare, than it would without them, and any that's short is listed for the page to name. A sheet is refused for nothing else but a gain in charge, too many on the chargers, a loan's end that has passed, or a battery, scanner or area that's unknown, not free or used twice. So one that makes no loans is never refused for what its readings show.
 - **Checked on every call:** the page only offers a filled sheet once it has passed that same judgment, and it's proved that recording it unchanged in that minute then succeeds. That filling always gets there is only tested, on random warehouses.
-- **Only tested:** that the filled loans and places are the plan's, that the sheet passes on what was typed and keeps it, and which rows it marks. That it's one step to Undo, saves nothing before, asks before closing, and records nothing once another tab has saved.
+- **Only tested:** that the filled loans and places are the plan's, that the sheet passes on what was typed and keeps it, and which rows it marks. That on the board without its loans, a lent battery keeps its slot if there's room. That the sheet is one step to Undo, saves nothing before, asks before closing, and records nothing once another tab has saved.
 
 ### A battery and a scanner that have only been used together are never blamed separately
 - **Proved,** for any history and whatever the statistics make of it: such a pair gets one verdict, and neither is blamed. They're given the same factor and the same allowance for a fast run, and one can take the other's place in any prediction without changing it. The plan and the suggested swaps go by those predictions. Two swaps' figures can still differ a little, since their partners do.

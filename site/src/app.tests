@@ -81,9 +81,7 @@ test "a large warehouse changes its shift on one sheet" {
 
   tab = page.open_at(14, site)
   tab.click("Shift change")
-  for _ in 0..80 {
-    for key in ["4", "0", "enter"] { tab.press(key) }
-  }
+  for at in 0..80 { tab.type(css("#back-{at}"), "40") }
 
   tab.click("Next")
   lent = page.sent(tab)
