@@ -15,7 +15,7 @@ It opens on **Practice**, a made-up warehouse with hidden faults and a clock tha
 
 - **Board.** Drag a card, press its arrows, or press Do beside a chore. Each opens the handover form. "Shift change" does a whole shift's handovers on one sheet. Press a name to see the runs behind its verdict.
 - **Plan.** Each scanner's batteries and swaps, and each charger slot's turns.
-- **Diagnosis.** The open questions, a heat map of batteries against scanners, and each part's extra drain.
+- **Diagnosis.** The open questions, a heat map of batteries against scanners, and each part's extra drain. Press a scanner's name to record its repair.
 - **History.** Every run, to search, download, or delete if it was misread.
 - **Setup.** Shifts, chargers, equipment and work areas.
 
@@ -86,6 +86,17 @@ While a battery's or a scanner's latest run is fast, it's planned to drain that 
 - A young history partly excuses a fast run. A new area's first run is put down to the area, and the allowance can be too small if a part has had only a run or two.
 - Once an area has had fifty runs, one more there adds at most a tenth to the planned drain of other batteries in other scanners, unless it tips one of them over a line. A part with hardly any runs may come into doubt, which added up to 14% in about one made-up fleet in 2,000. Or a latest run that was all but fast may become so. An ordinary run can do either.
 - After ordinary runs, one fast run gets nothing blamed, unless a thin history was already pointing at a part. That was so for about one made-up warehouse in 3,000 with under forty runs.
+
+## Repairs
+
+"Record a repair" is on the page of any scanner that isn't retired. It's refused while there's a battery in the scanner. It moves nothing, and is one step to Undo.
+
+The scanner is then Untested, and is planned like a new one, with no allowance for an earlier fast run. Its verdict, its page and its row of the heat map go by its runs since. The earlier ones are put down to the scanner as it was, which other parts' pages call "S-2 (before repair)". So they count for their batteries and areas just as they did.
+
+- Which side of a repair a run is on goes by the order in which they were recorded, and not by the clock.
+- **A repair doesn't split a pair,** since it may not have worked. The scanner becomes Untested, and the battery keeps its verdict. If they go on together, they share a verdict again, and neither is blamed until they've been apart. That goes for a scanner that has never left an area, too.
+- A suggested swap that was only there to test the scanner comes off the plan.
+- In Practice, the hidden fault stays.
 
 ## Changing the shift
 
