@@ -44,7 +44,14 @@ pub fn Battery.is_in(self, scanner: ScannerId) -> Bool {
 pub type Duty = working | spare | retired
 pub Duty is Json
 
-pub data Scanner is Json { name: Text, area: AreaId, duty: Duty = :working }
+// `repairs` has the time of each, in the order that they were recorded.
+pub data Scanner is Json {
+  name: Text,
+  area: AreaId,
+  duty: Duty = :working,
+  repairs: List<Stamp> = [],
+}
+
 pub data Area is Json { name: Text, is_cold: Bool = false }
 
 // One battery in one scanner in one area.
@@ -67,6 +74,9 @@ pub data Run is Json {
   charge_back: Percent,
   minutes: Stamp,
   ended: Stamp,
+  // Which of its scanner's repairs was the next to be recorded, if any has been. The times can't
+  // tell, since a run and a repair may share a minute.
+  before_repair: Size? = none,
 }
 
 pub fn Run.charge_used(self) -> Int { @charge_out - @charge_back }

@@ -34,6 +34,7 @@ pub type Refusal =
   | name_blank
   | name_taken
   | scanner_is_out
+  | repair_with_battery
   | unknown_part
   | time_passed
   | falls_short
@@ -270,6 +271,45 @@ pub fn Warehouse.set_home(edit self, scanner: ScannerId, area: AreaId) {
 pub fn Warehouse.set_duty(edit self, scanner: ScannerId, duty: Duty) {
   if duty == :retired and @battery_in(scanner) is not none { fail Refusal.scanner_is_out }
   @scanners[scanner].duty = duty
+}
+
+// Marks the scanner's runs so far as being from before this repair.
+pub fn Warehouse.record_repair(edit self, id: ScannerId, at: Stamp) {
+  require id < @scanners.size
+  spec before = old @scanners[id]
+  claim fails == any battery in old @batteries { battery.is_in(id) }
+  claim if fails { identical(self, old self) }
+
+  // No battery moves, and the scanner keeps its name, area and duty.
+  claim identical(self, Warehouse { ..old self, scanners: @scanners, runs: @runs })
+  claim @scanners.size == old @scanners.size
+  claim every other, scanner in old @scanners { other == id or @scanners[other] == scanner }
+  claim if succeeds {
+    @scanners[id] == Scanner { ..before, repairs: before.repairs + [at] }
+  }
+
+  // The history keeps every run as it was read, and only this scanner's unmarked ones change.
+  claim @runs.size == old @runs.size
+  claim if succeeds {
+    every i, run in old @runs {
+      if run.setup.scanner == id and run.before_repair is none {
+        @runs[i] == Run { ..run, before_repair: before.repairs.size }
+      } else {
+        @runs[i] == run
+      }
+    }
+  }
+
+  if @battery_in(id) is not none { fail Refusal.repair_with_battery }
+  repair = @scanners[id].repairs.size
+  @scanners[id].repairs.push(at)
+  @runs = @runs.map(run => {
+    if run.setup.scanner == id {
+      Run { ..run, before_repair: run.before_repair else repair }
+    } else {
+      run
+    }
+  })
 }
 
 pub fn Warehouse.set_cold(edit self, area: AreaId, is_cold: Bool) { @areas[area].is_cold = is_cold }

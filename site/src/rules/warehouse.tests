@@ -1,4 +1,4 @@
-import ./fixtures { in_scanner, stocked }
+import ./fixtures { add_run, in_scanner, stocked }
 
 const full = Reading { charge: 100, at: 0 }
 
@@ -68,6 +68,40 @@ test "a scanner can't be retired with a battery in it" {
   site.move(0, in_scanner(0), full)
   expect site.set_duty(0, :retired) fails Refusal.scanner_is_out
   site.set_duty(0, :spare)
+}
+
+test "a repair marks the runs that its scanner has had since the last, whatever the clock says" {
+  var site = stocked(1, 2)
+  for at in [500, 500, 0] {
+    for scanner in 0..2 { add_run(edit site, 0, scanner, 40, 480) }
+    site.record_repair(1, at)
+  }
+
+  add_run(edit site, 0, 1, 40, 480)
+  expect site.runs.map(run => run.before_repair) == [none, 0, none, 1, none, 2, none]
+  expect site.scanners.map(scanner => scanner.repairs) == [[], [500, 500, 0]]
+  expect json.try_decode<Warehouse>(json.encode(site)) == site
+}
+
+test "a scanner can't be repaired with a battery in it" {
+  var site = stocked(1, 2)
+  site.move(0, in_scanner(0), full)
+  expect site.record_repair(0, 0) fails Refusal.repair_with_battery
+  site.record_repair(1, 0)
+}
+
+test "text that was saved before there were repairs is read as it was" {
+  saved = `{"batteries":[{"name":"B0","place":"ready","charge":100,"since":0}],`
+    + `"scanners":[{"name":"S0","area":0,"duty":"working"}],`
+    + `"areas":[{"name":"Dry","is_cold":false},{"name":"Freezer","is_cold":true}],`
+    + `"runs":[{"setup":{"battery":0,"scanner":0,"area":0},`
+    + `"charge_out":100,"charge_back":40,"minutes":480,"ended":0}],"trials":[],"slots":2,`
+    + `"settings":{"rota":{"first_start":360,"hours":8,"per_day":2},`
+    + `"charge_minutes":180,"reserve":10}}`
+
+  var site = stocked(1, 1)
+  add_run(edit site, 0, 0, 40, 480)
+  expect json.try_decode<Warehouse>(saved) == site
 }
 
 test "the oldest run makes way once the history is full" {

@@ -135,6 +135,7 @@ pub table refusal(reason: Refusal) -> Str {
   :name_blank        => "Enter a name."
   :name_taken        => "That name is already in use."
   :scanner_is_out    => "Take its battery back before you retire it."
+  :repair_with_battery => "There's a battery in this scanner. Take that back first."
   :unknown_part      => "That scanner or area isn't in this warehouse."
   :time_passed       => "The time that it's needed until has passed."
   :falls_short       => "A scanner would run low with no spare."
