@@ -7,10 +7,12 @@ import ./parts { BatteryId, Part, Run, ScannerId }
 pub data Pairing { drain: F64, runs: Int }
 
 // The drain of an area that's been blamed is taken out, so that it doesn't hide the other patterns.
+// A scanner's runs from before a repair are left out.
 pub fn pairings(diagnosis: Diagnosis) -> Map<(BatteryId, ScannerId), Pairing> {
   blamed = diagnosis.blamed()
   var found = Map<(BatteryId, ScannerId), Pairing>()
   for run in diagnosis.runs {
+    if run.before_repair is not none { continue }
     area = Part.area(run.setup.area)
     factor = if blamed.has(area) { diagnosis.model.factor(area)?.middle() else 1.0 } else { 1.0 }
     edit pairing =
@@ -29,7 +31,7 @@ pub data Comparison { run: Run, actual: F64, otherwise: F64 }
 pub fn without(diagnosis: Diagnosis, part: Part) -> List<Comparison> {
   replaced = [part] + diagnosis.twins(part)
   diagnosis.runs_of(part).map(run => {
-    others = run.setup.parts().filter(other => not replaced.has(other))
+    others = run.parts().filter(other => not replaced.has(other))
     Comparison {
       run,
       actual: evidence.drain_of(run),

@@ -1,4 +1,4 @@
-import ./fixtures { run, stocked }
+import ./fixtures { add_run, hungry_board, repaired, run, stocked }
 
 // Everything drains 8% an hour, except in the freezer, and for the pair numbered 3.
 fn diagnosis() -> Diagnosis {
@@ -25,4 +25,14 @@ test "twins are compared as one" {
   expect compared.size == 4
     and compared[0].actual == 12.0
     and compared[0].otherwise.is_near(8.0, 0.1)
+}
+
+test "a repaired scanner's figures are of its runs since, and a battery's allow for the old drain" {
+  var site = repaired(hungry_board(), 1)
+  add_run(edit site, 0, 1, 40, 480)
+  since = Diagnosis(site.runs, site.areas)
+  expect pairings(since).keys().filter(pair => pair.1 == 1) == [(0, 1)]
+  expect pairings(since)[(0, 1)] == Pairing { drain: 7.5, runs: 1 }
+  expect without(since, :scanner(1)).map(it => it.actual) == [7.5]
+  expect without(since, :battery(0)).all(it => it.otherwise.is_near(it.actual, 0.2))
 }

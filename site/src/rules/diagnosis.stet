@@ -54,14 +54,19 @@ fn largest(allowances: [F64]) -> F64 {
 
 pub fn Diagnosis.verdict(self, part: Part) -> Verdict { verdicts.judge(@runs, @opinion, part) }
 
-pub fn Diagnosis.runs_of(self, part: Part) -> List<Run> { @runs.filter(run => run.setup.has(part)) }
+pub fn Diagnosis.runs_of(self, part: Part) -> List<Run> {
+  @runs.filter(run => run.counts_for(part))
+}
 
 pub fn Diagnosis.twins(self, part: Part) -> List<Part> { verdicts.twins(@runs, part) }
 
+// A fault that has been repaired isn't among them.
 pub fn Diagnosis.blamed(self) -> List<Part> {
-  claim every part in result { @verdict(part) == :blamed }
+  claim every part in result { part is not :former(_, _) and @verdict(part) == :blamed }
 
-  @opinion.convicted.filter(part => @verdict(part) == :blamed).sorted_by(part => part.rank())
+  @opinion.convicted
+    .filter(part => part is not :former(_, _) and @verdict(part) == :blamed)
+    .sorted_by(part => part.rank())
 }
 
 // The parts whose diagnosis is unsure, in groups that could be taking the blame for one another.
@@ -84,8 +89,8 @@ pub fn Diagnosis.questions(self) -> List<List<Part>> {
 
 // Whether over half of either one's runs were with the other.
 fn Diagnosis.mostly_together(self, a: Part, b: Part) -> Bool {
-  shared = @runs.count(run => run.setup.has(a) and run.setup.has(b))
-  2 * shared > min(@runs.count(run => run.setup.has(a)), @runs.count(run => run.setup.has(b)))
+  shared = @runs.count(run => run.counts_for(a) and run.counts_for(b))
+  2 * shared > min(@runs.count(run => run.counts_for(a)), @runs.count(run => run.counts_for(b)))
 }
 
 // The rule about pairs holds from the saved history right through to the verdicts that are shown.

@@ -97,6 +97,26 @@ pub fn steady_board() -> Warehouse {
   site
 }
 
+// The same turns, but S-2's runs came back at 10%. B-05's runs took this long.
+pub fn hungry_board(minutes_of_b05: Stamp = 8 * hour) -> Warehouse {
+  var site = starter.numbered(6, 3, 3, 0)
+  for turn in 0..12 {
+    for battery in 0..6 {
+      scanner = (battery + turn) % 3
+      minutes = if battery == 4 { minutes_of_b05 } else { 8 * hour }
+      add_run(edit site, battery, scanner, if scanner == 1 { 10 } else { 40 }, minutes)
+    }
+  }
+
+  site
+}
+
+pub fn repaired(site: Warehouse, scanner: ScannerId) -> Warehouse {
+  var changed = copy site
+  changed.record_repair(scanner, 0)
+  changed
+}
+
 // The steady board, where B-01 to B-03 have been in S-1 to S-3 for the shift that ends then.
 pub fn end_of_shift(until: Stamp = 14 * hour, slots: Slots = 3) -> Warehouse {
   var site = steady_board()

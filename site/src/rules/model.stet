@@ -2,7 +2,7 @@
 import ./belief { Bell, Measurement }
 import ./evidence
 import ./explanations { Explanation, Puzzle }
-import ./parts { Area, AreaId, BatteryId, Part, Run, ScannerId, Setup }
+import ./parts { Area, AreaId, BatteryId, Part, Run, ScannerId }
 import ./tempering { Leeway, Tempered }
 import ./verdicts { Opinion }
 
@@ -56,7 +56,7 @@ pub type Model {
 pub fn Model.new(runs: [Run], areas: [Area], familiar: [AreaId] = []) -> Model {
   claim every part, found in result.stand_ins { found == verdicts.stand_ins(runs, part) }
   claim every part: Part {
-    result.stand_ins.has(part) == runs.any(run => run.setup.has(part))
+    result.stand_ins.has(part) == runs.any(run => run.counts_for(part))
   }
 
   terms = number_parts(runs)
@@ -84,11 +84,11 @@ pub fn Model.new(runs: [Run], areas: [Area], familiar: [AreaId] = []) -> Model {
 
 // Each part that has a run gets a term. Term 0 is the usual drain.
 fn number_parts(runs: [Run]) -> Map<Part, Size> {
-  claim every part: Part { result.has(part) == runs.any(run => run.setup.has(part)) }
+  claim every part: Part { result.has(part) == runs.any(run => run.counts_for(part)) }
 
   var terms = Map<Part, Size>()
   for run in runs {
-    for part in run.setup.parts() {
+    for part in run.parts() {
       if not terms.has(part) { terms[part] = terms.size + 1 }
     }
   }
@@ -102,7 +102,7 @@ fn measure(run: Run, terms: Map<Part, Size>) -> Measurement {
   // Each of the two readings may be a percent out, which matters more the less charge was used.
   rounding = 1.5 / F64(run.charge_used())
   Measurement {
-    terms: [Size(0)] + run.setup.parts().filter_map(part => terms.get(part)),
+    terms: [Size(0)] + run.parts().filter_map(part => terms.get(part)),
     sum: Bell { mean: evidence.drain_of(run).ln(), variance: first_scatter + rounding * rounding },
   }
 }
@@ -110,7 +110,7 @@ fn measure(run: Run, terms: Map<Part, Size>) -> Measurement {
 fn temper(runs: [Run], terms: Map<Part, Size>, areas: [Area], familiar: [AreaId]) -> Tempered {
   var uses = Map<Part, Int>()
   for run in runs {
-    for part in run.setup.parts() { uses.get_or_insert(part, 0) += 1 }
+    for part in run.parts() { uses.get_or_insert(part, 0) += 1 }
   }
 
   free_parts = terms.keys().map(part => {
@@ -124,15 +124,16 @@ fn temper(runs: [Run], terms: Map<Part, Size>, areas: [Area], familiar: [AreaId]
   tempering.temper(
     [open_mind] + free_parts,
     runs.map(run => measure(run, terms)),
-    runs.map(run => leeway(run.setup, uses, familiar)),
+    runs.map(run => leeway(run, uses, familiar)),
   )
 }
 
 // In an area that isn't familiar, the first runs of the area or of a pair are all there is to go
 // by.
-fn leeway(setup: Setup, uses: Map<Part, Int>, familiar: [AreaId]) -> Leeway {
+fn leeway(run: Run, uses: Map<Part, Int>, familiar: [AreaId]) -> Leeway {
+  setup = run.setup
   if familiar.has(setup.area) { return :tight }
-  is_new_pair = uses[:battery(setup.battery)] == 1 and uses[:scanner(setup.scanner)] == 1
+  is_new_pair = uses[:battery(setup.battery)] == 1 and uses[run.scanner_part()] == 1
   if is_new_pair or uses[:area(setup.area)] <= first_runs { :unlimited } else { :usual }
 }
 

@@ -7,7 +7,13 @@ pub type BatteryId = Size
 pub type ScannerId = Size
 pub type AreaId = Size
 
-pub type Part = battery(BatteryId) | scanner(ScannerId) | area(AreaId)
+// A `former` part is a scanner as it was until one of its repairs. It answers for the runs from
+// that time, so that neither the repaired scanner nor anything else has to.
+pub type Part =
+  | battery(BatteryId)
+  | scanner(ScannerId)
+  | area(AreaId)
+  | former(scanner: ScannerId, repair: Size)
 
 // Parts are listed batteries first, and then scanners and areas.
 pub fn Part.rank(self) -> (Int, Int) {
@@ -15,6 +21,7 @@ pub fn Part.rank(self) -> (Int, Int) {
     :battery(id) => (0, id)
     :scanner(id) => (1, id)
     :area(id) => (2, id)
+    :former(id, _) => (3, id)
   }
 }
 
@@ -59,10 +66,11 @@ pub data Setup is Json { battery: BatteryId, scanner: ScannerId, area: AreaId }
 
 pub fn Setup.parts(self) -> List<Part> { [:battery(@battery), :scanner(@scanner), :area(@area)] }
 
+// It goes by the equipment, so a scanner is the same one before and after a repair.
 pub fn Setup.has(self, part: Part) -> Bool {
   match part {
     :battery(id) => id == @battery
-    :scanner(id) => id == @scanner
+    :scanner(id) | :former(id, _) => id == @scanner
     :area(id) => id == @area
   }
 }
@@ -80,3 +88,22 @@ pub data Run is Json {
 }
 
 pub fn Run.charge_used(self) -> Int { @charge_out - @charge_back }
+
+// The scanner as it was for this run.
+pub fn Run.scanner_part(self) -> Part {
+  if @before_repair is some(repair) { :former(@setup.scanner, repair) } else { :scanner(@setup.scanner) }
+}
+
+// The parts that answer for this run's drain.
+pub fn Run.parts(self) -> List<Part> {
+  [:battery(@setup.battery), @scanner_part(), :area(@setup.area)]
+}
+
+pub fn Run.counts_for(self, part: Part) -> Bool {
+  match part {
+    :battery(id) => id == @setup.battery
+    :scanner(id) => id == @setup.scanner and @before_repair is none
+    :area(id) => id == @setup.area
+    :former(id, repair) => id == @setup.scanner and @before_repair == repair
+  }
+}

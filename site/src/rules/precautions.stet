@@ -23,7 +23,7 @@ pub fn find_all(history: [Run], counted: [Run], model: Model) -> Map<Part, Preca
   }
 
   var found = Map<Part, Precaution>()
-  used = Set.of(history.flat_map(run => run.setup.parts()))
+  used = Set.of(history.flat_map(run => run.parts()))
   for part in used {
     invariant every other: Part {
       if used.has(other) and not _rest.has(other) {
@@ -40,10 +40,10 @@ pub fn find_all(history: [Run], counted: [Run], model: Model) -> Map<Part, Preca
 }
 
 pub fn find(history: [Run], counted: [Run], model: Model, part: Part) -> Precaution? {
-  claim result is none or history.any(it => it.setup.has(part))
+  claim result is none or history.any(it => it.counts_for(part))
 
   if part is :area(_) { return none }
-  run = try history.last_where(it => it.setup.has(part) and evidence.can_be_fast(it))
+  run = try history.last_where(it => it.counts_for(part) and evidence.can_be_fast(it))
   times = times_expected(run, counted, model)
   if times < least_times { return none }
 
@@ -54,20 +54,20 @@ pub fn find(history: [Run], counted: [Run], model: Model, part: Part) -> Precaut
 // The model puts a battery's or a scanner's only run down to that part, which would let the other
 // off. So a part like that is taken to be ordinary, unless they both are.
 pub fn times_expected(run: Run, counted: [Run], model: Model) -> F64 {
-  newcomers = [Part.battery(run.setup.battery), Part.scanner(run.setup.scanner)].filter(part => {
-    counted.first_where(it => it.setup.has(part)) == run
-      and counted.count(it => it.setup.has(part)) == 1
+  newcomers = [Part.battery(run.setup.battery), run.scanner_part()].filter(part => {
+    counted.first_where(it => it.counts_for(part)) == run
+      and counted.count(it => it.counts_for(part)) == 1
   })
 
-  parts = run.setup.parts().filter(part => newcomers != [part])
+  parts = run.parts().filter(part => newcomers != [part])
   evidence.drain_of(run) / model.drain(parts).likely.middle()
 }
 
 // It goes by the runs that count, as verdicts do, if the battery has any. A steep run isn't learned
 // from, but it does show its battery and scanner apart from any others.
 fn is_of_a_pair(run: Run, history: [Run], counted: [Run]) -> Bool {
-  (battery, scanner) = (Part.battery(run.setup.battery), Part.scanner(run.setup.scanner))
-  if not counted.any(it => it.setup.has(battery)) {
+  (battery, scanner) = (Part.battery(run.setup.battery), run.scanner_part())
+  if not counted.any(it => it.counts_for(battery)) {
     return verdicts.are_tied(history.filter(evidence.can_be_fast), battery, scanner)
   }
 
@@ -78,7 +78,7 @@ fn is_of_a_pair(run: Run, history: [Run], counted: [Run]) -> Bool {
 // Whether that's the part's latest run, passing over those that are too short or shallow to judge.
 pub spec fn is_latest(history: [Run], at: Size, part: Part) -> Bool {
   at < history.size and every i in at..history.size {
-    (i == at) == (history[i].setup.has(part) and is_judged(history[i]))
+    (i == at) == (history[i].counts_for(part) and is_judged(history[i]))
   }
 }
 

@@ -56,6 +56,7 @@ fn Casting.setup_for(self, suspect: Part) -> Setup? {
       Setup { battery: try @partner_battery(), scanner, area }
     }
     :area(area) => Setup { battery: try @partner_battery(), scanner: try @partner_scanner(), area }
+    :former(_, _) => none
   }
 }
 

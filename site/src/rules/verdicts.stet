@@ -12,20 +12,20 @@ pub data Opinion { doubted: List<Part>, convicted: List<Part> }
 
 // Whether the two have been in just the same runs.
 pub fn are_tied(runs: [Run], a: Part, b: Part) -> Bool {
-  runs.all(run => run.setup.has(a) == run.setup.has(b))
+  runs.all(run => run.counts_for(a) == run.counts_for(b))
 }
 
 // The other parts that this one has never been seen without, and that have never been seen without
 // it.
 pub fn twins(runs: [Run], part: Part) -> List<Part> {
-  first = runs.first_where(run => run.setup.has(part)) else return []
-  first.setup.parts().filter(other => other != part and are_tied(runs, part, other))
+  first = runs.first_where(run => run.counts_for(part)) else return []
+  first.parts().filter(other => other != part and are_tied(runs, part, other))
 }
 
 // The parts whose drain could be this one's. That's both halves, if it's half of a pair.
 pub fn stand_ins(runs: [Run], part: Part) -> List<Part> {
-  first = runs.first_where(run => run.setup.has(part)) else return [part]
-  (battery, scanner) = (Part.battery(first.setup.battery), Part.scanner(first.setup.scanner))
+  first = runs.first_where(run => run.counts_for(part)) else return [part]
+  (battery, scanner) = (Part.battery(first.setup.battery), first.scanner_part())
   if part is not :area(_) and are_tied(runs, battery, scanner) {
     [battery, scanner]
   } else {
@@ -34,12 +34,12 @@ pub fn stand_ins(runs: [Run], part: Part) -> List<Part> {
 }
 
 pub fn judge(runs: [Run], opinion: Opinion, part: Part) -> Verdict {
-  spec times_used = runs.count(run => run.setup.has(part))
+  spec times_used = runs.count(run => run.counts_for(part))
   claim (result == :untested) == (times_used == 0)
   claim (result == :blamed)
     == (opinion.convicted.has(part) and times_used >= 2 and twins(runs, part).is_empty())
 
-  used = runs.count(run => run.setup.has(part))
+  used = runs.count(run => run.counts_for(part))
   if used == 0 { return :untested }
   if opinion.convicted.has(part) and used >= runs_to_blame and twins(runs, part).is_empty() {
     return :blamed

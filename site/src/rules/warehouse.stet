@@ -95,6 +95,7 @@ pub fn Warehouse.name_of(self, part: Part) -> Text {
     :battery(id) => @batteries[id].name
     :scanner(id) => @scanners[id].name
     :area(id) => @areas[id].name
+    :former(id, _) => "{@scanners[id].name} (before repair)"
   }
 }
 
@@ -103,6 +104,7 @@ pub fn Warehouse.is_retired(self, part: Part) -> Bool {
     :battery(id) => @batteries[id].place is :retired
     :scanner(id) => @scanners[id].duty is :retired
     :area(_) => false
+    :former(_, _) => true
   }
 }
 
@@ -260,6 +262,7 @@ pub fn Warehouse.rename(edit self, part: Part, typed: Str) {
     :battery(id) => @batteries[id].name = name
     :scanner(id) => @scanners[id].name = name
     :area(id) => @areas[id].name = name
+    :former(_, _) => fail Refusal.unknown_part
   }
 }
 

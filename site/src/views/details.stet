@@ -86,7 +86,7 @@ view RunChart(part: Part) {
 view RunLine(part: Part, compared: Comparison, scale: F64) {
   live actual = compared.actual * 100.0 / scale
   live otherwise = compared.otherwise * 100.0 / scale
-  live partners = compared.run.setup.parts().filter(other => other != part).map(words.name)
+  live partners = compared.run.parts().filter(other => other != part).map(words.name)
 
   <li>
     <span>{@partners.join(" · ")}</span>

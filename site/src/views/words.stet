@@ -121,7 +121,7 @@ pub table verdict_label(verdict: Verdict, part: Part) -> Str {
   :sound    | _           => "No fault found"
   :unsure   | _           => "Unsure"
   :blamed   | :battery(_) => "Worn"
-  :blamed   | :scanner(_) => "Hungry"
+  :blamed   | :scanner(_) or :former(_, _) => "Hungry"
   :blamed   | :area(_)    => "Draining"
 }
 

@@ -1,0 +1,131 @@
+// What a repair does to the diagnosis and the plan. On the hungry board, S-2 adds 50%.
+import random
+import ./diagnosis { Diagnosis }
+import ./fixtures { add_run, hungry_board, low_at, repaired, steady_board, stocked }
+import ./parts { Part }
+import ./verdicts { Verdict }
+import ./warehouse { Warehouse }
+
+fn diagnose(site: Warehouse) -> Diagnosis { Diagnosis(site.runs, site.areas) }
+
+fn battery_verdicts(site: Warehouse) -> List<Verdict> {
+  diagnosis = diagnose(site)
+  List.filled_by(site.batteries.size, id => diagnosis.verdict(:battery(id)))
+}
+
+fn adds_about_half(site: Warehouse, part: Part) -> Bool {
+  diagnose(site).model.factor(part) is some(factor) and factor.middle().is_near(1.5, 0.03)
+}
+
+test "a repaired scanner is Untested, and is planned like one that has just been added" {
+  expect low_at(hungry_board(), 0, 1) == "13:40" and low_at(hungry_board(), 0, 0) == "17:35"
+
+  var site = repaired(hungry_board(), 1)
+  site.add_scanner("S-4", 0)
+  expect diagnose(site).verdict(:scanner(1)) == :untested and diagnose(site).blamed().is_empty()
+  expect low_at(site, 0, 1) == "16:20" and low_at(site, 0, 3) == "16:20"
+}
+
+test "sound batteries don't answer for the old drain, and a Worn one stays Worn" {
+  sound = repaired(hungry_board(), 1)
+  expect battery_verdicts(sound) == List.filled(6, Verdict.sound) and low_at(sound, 0, 0) == "17:35"
+
+  worn = hungry_board(minutes_of_b05: 320)
+  expect diagnose(worn).blamed() == [:battery(4), :scanner(1)]
+  expect diagnose(repaired(worn, 1)).blamed() == [:battery(4)]
+  expect "13:25" <= low_at(repaired(worn, 1), 4, 0) <= "13:55"
+}
+
+test "nothing comes into doubt while the runs from before a repair stop counting" {
+  var site = repaired(hungry_board(), 1)
+  for turn in 0..12 {
+    for battery in 0..6 {
+      add_run(edit site, battery, (battery + turn) % 3, 40, 480)
+      expect diagnose(site).blamed().is_empty()
+      expect battery_verdicts(site) == List.filled(6, Verdict.sound)
+      expect low_at(site, 0, 0) >= "17:20"
+    }
+
+    expect diagnose(site).verdict(:scanner(1)) == :sound
+  }
+}
+
+test "if the repair didn't work it's Hungry again, and a second repair starts it afresh" {
+  var site = repaired(hungry_board(), 1)
+  for battery in 0..3 { add_run(edit site, battery, 1, 10, 480) }
+  expect diagnose(site).blamed() == [:scanner(1)] and adds_about_half(site, :scanner(1))
+
+  site.record_repair(1, 0)
+  expect diagnose(site).verdict(:scanner(1)) == :untested and diagnose(site).blamed().is_empty()
+  expect battery_verdicts(site) == List.filled(6, Verdict.sound)
+}
+
+test "repairing a sound scanner leaves the Hungry one as it was" {
+  site = repaired(hungry_board(), 0)
+  expect diagnose(site).verdict(:scanner(0)) == :untested
+  expect diagnose(site).blamed() == [:scanner(1)] and adds_about_half(site, :scanner(1))
+}
+
+test "a repair ends the scanner's allowance for a fast run, but not the battery's" {
+  var site = steady_board()
+  add_run(edit site, 0, 0, 0, each(400, 20))
+  after = repaired(site, 0)
+  expect low_at(site, 1, 0) <= "12:15" and low_at(after, 1, 0) >= "16:00"
+  expect low_at(after, 0, 1) == low_at(site, 0, 1)
+}
+
+// A short and uneven history, with repairs all through it. Scanner 0 may keep to battery 0, or to
+// the freezer, and any part may be at fault.
+fn often_repaired(seed: u32) -> Warehouse {
+  var rng = random.new(seed), site = stocked(4, 3)
+  (keeps_a_battery, keeps_an_area) = (rng.below(2) == 0, rng.below(3) == 0)
+  var faults = site.parts().filter(_ => rng.below(4) == 0)
+  for _ in 0..rng.below(40) {
+    (scanner, other, any_area) = (rng.below(3), 1 + rng.below(3), rng.below(2))
+    battery = if keeps_a_battery {
+      if scanner == 0 { 0 } else { other }
+    } else {
+      rng.below(4)
+    }
+
+    area = if keeps_an_area {
+      if scanner == 0 { 1 } else { 0 }
+    } else {
+      any_area
+    }
+
+    used = [Part.battery(battery), :scanner(scanner), :area(area)].count(it => faults.has(it))
+    minutes = if rng.below(15) == 0 { rng.below(60) } else { 300 }
+    add_run(edit site, battery, scanner, 65 - 18 * used - rng.below(8), minutes, area: area)
+    if rng.below(8) == 0 {
+      site.record_repair(scanner, 0)
+      if rng.below(2) == 0 { faults.retain(it => it != :scanner(scanner)) }
+    }
+  }
+
+  site
+}
+
+test "on any history, a repair makes that scanner like a new one, and changes nothing else" (
+  seed: u32,
+) {
+  var site = often_repaired(seed)
+  site.add_scanner("New", 0)
+  mended = Int(seed % 3)
+  (before, after) = (diagnose(site), diagnose(repaired(site, mended)))
+  for part in site.parts() {
+    like = if part == :scanner(mended) { Part.scanner(3) } else { part }
+    expect after.verdict(part) == before.verdict(like)
+    expect after.model.factor(part) == before.model.factor(like)
+  }
+
+  for battery in 0..4 {
+    for scanner in 0..3 {
+      for area in 0..2 {
+        like = if scanner == mended { 3 } else { scanner }
+        expect after.planned_drain([:battery(battery), :scanner(scanner), :area(area)])
+          == before.planned_drain([:battery(battery), :scanner(like), :area(area)])
+      }
+    }
+  }
+}
