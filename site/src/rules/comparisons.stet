@@ -29,9 +29,9 @@ pub data Comparison { run: Run, actual: F64, otherwise: F64 }
 
 // A part's twins are replaced along with it, since the runs can't speak of one without the other.
 pub fn without(diagnosis: Diagnosis, part: Part) -> List<Comparison> {
-  replaced = [part] + diagnosis.twins(part)
+  replaced = [part] + diagnosis.twins(part).map(twin => twin.equipment())
   diagnosis.runs_of(part).map(run => {
-    others = run.parts().filter(other => not replaced.has(other))
+    others = run.parts().filter(other => not replaced.has(other.equipment()))
     Comparison {
       run,
       actual: evidence.drain_of(run),

@@ -75,6 +75,9 @@ pub fn Diagnosis.questions(self) -> List<List<Part>> {
   var groups = List<List<Part>>()
   for part in suspects {
     if @verdict(part) != :unsure { continue }
+
+    // A scanner as it was is only named so that its twin isn't singled out.
+    if part is :former(_, _) and not @twins(part).any(it => @twins(it).has(part)) { continue }
     var joined: List<Part> = [part], others = List<List<Part>>()
     for group in groups {
       is_linked = group.any(other => @mostly_together(part, other))

@@ -25,6 +25,11 @@ pub fn Part.rank(self) -> (Int, Int) {
   }
 }
 
+// The thing itself, whether or not it has been repaired since.
+pub fn Part.equipment(self) -> Part {
+  if self is :former(id, _) { :scanner(id) } else { self }
+}
+
 // A battery's stay in a scanner, which needs power until the given time.
 pub data Loan is Json { scanner: ScannerId, area: AreaId, until: Stamp }
 

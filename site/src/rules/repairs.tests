@@ -1,8 +1,11 @@
 // What a repair does to the diagnosis and the plan. On the hungry board, S-2 adds 50%.
 import random
+import ./comparisons
 import ./diagnosis { Diagnosis }
 import ./fixtures { add_run, hungry_board, low_at, repaired, steady_board, stocked }
 import ./parts { Part }
+import ./trials
+import ./units { Percent }
 import ./verdicts { Verdict }
 import ./warehouse { Warehouse }
 
@@ -74,6 +77,78 @@ test "a repair ends the scanner's allowance for a fast run, but not the battery'
   expect low_at(after, 0, 1) == low_at(site, 0, 1)
 }
 
+// On the steady board, S-4 has three runs before its repair, and these after it. It keeps to B-07,
+// or else to the cold room. Returns that other half too.
+fn kept_together(is_area: Bool, back_before: Percent, backs_after: [Percent]) -> (Warehouse, Part) {
+  var site = steady_board()
+  site.add_battery("B-07", 100, 0)
+  site.add_area("Cold room", is_cold: true)
+  site.add_scanner("S-4", 0)
+  for turn, back in List.filled(3, back_before) + backs_after {
+    add_run(
+      edit site,
+      if is_area { turn % 6 } else { 6 },
+      3,
+      back,
+      480,
+      area: if is_area { 1 } else { 0 },
+    )
+    if turn == 2 { site.record_repair(3, 0) }
+  }
+
+  (site, if is_area { :area(1) } else { :battery(6) })
+}
+
+test "repairing half of a fast pair leaves the other half in doubt, with the same question" {
+  (site, other) = kept_together(each(false, true), 10, [])
+  diagnosis = diagnose(site)
+  expect diagnosis.verdict(:scanner(3)) == :untested and diagnosis.verdict(other) == :unsure
+  expect diagnosis.questions() == [[other, :former(3, 0)]]
+  expect trials.questions(site, diagnosis)[0].trials.map(it => it.suspect) == [other]
+}
+
+test "a pair that's fast after a repair is one question, and each is planned for as if at fault" {
+  (site, other) = kept_together(each(false, true), each(10, 40), List.filled(each(3, 6), 10))
+  diagnosis = diagnose(site)
+  expect diagnosis.blamed().is_empty()
+  expect diagnosis.questions() == [[other, Part.scanner(3)].sorted_by(it => it.rank())]
+  for half in [other, Part.scanner(3)] {
+    likely = diagnosis.model.drain([half]).likely
+    expect likely.low < 8.0 and likely.high > 10.8
+  }
+}
+
+test "a pair that's ordinary after a repair is cleared" {
+  (site, other) = kept_together(each(false, true), 10, [40, 40])
+  diagnosis = diagnose(site)
+  expect diagnosis.verdict(:scanner(3)) == :sound and diagnosis.verdict(other) == :sound
+  expect trials.questions(site, diagnosis).is_empty()
+}
+
+test "after a repair that didn't work, the suggested swap finds whichever half is at fault" {
+  (together, other) = kept_together(each(false, true), 10, [10, 10, 10])
+  var site = together
+  culprit = each(other, Part.scanner(3))
+  for trial in trials.questions(site, diagnose(site))[0].trials {
+    (setup, back) = (trial.setup, if trial.setup.has(culprit) { 10 } else { 40 })
+    add_run(edit site, setup.battery, setup.scanner, back, 480, area: setup.area)
+  }
+
+  expect diagnose(site).blamed() == [culprit]
+}
+
+test "a repaired scanner is no partner for the half that it has never been apart from" {
+  (together, _) = kept_together(each(false, true), 10, [])
+  var site = together
+  for id in 0..3 { site.set_duty(id, :spare) }
+  expect trials.questions(site, diagnose(site)).map(it => it.trials.size) == [0]
+}
+
+test "a pair's earlier runs are compared without the scanner too" {
+  (site, battery) = kept_together(false, 10, [40, 40])
+  expect comparisons.without(diagnose(site), battery).all(it => it.otherwise.is_near(7.5, 0.2))
+}
+
 // A short and uneven history, with repairs all through it. Scanner 0 may keep to battery 0, or to
 // the freezer, and any part may be at fault.
 fn often_repaired(seed: u32) -> Warehouse {
@@ -126,6 +201,19 @@ test "on any history, a repair makes that scanner like a new one, and changes no
         expect after.planned_drain([:battery(battery), :scanner(scanner), :area(area)])
           == before.planned_drain([:battery(battery), :scanner(like), :area(area)])
       }
+    }
+  }
+}
+
+test "whatever is repaired, nothing is blamed that has never been apart from another" (seed: u32) {
+  site = often_repaired(seed)
+  diagnosis = diagnose(site)
+  for a in site.parts() {
+    for b in site.parts() {
+      if a == b or site.runs.any(run => run.setup.has(a) != run.setup.has(b)) { continue }
+      (first, second) = (diagnosis.verdict(a), diagnosis.verdict(b))
+      expect first != :blamed
+      expect first == second or first == :untested or second == :untested
     }
   }
 }

@@ -48,14 +48,18 @@ type Casting { site: read Warehouse, diagnosis: read Diagnosis, taken: List<Setu
 fn Casting.setup_for(self, suspect: Part) -> Setup? {
   match suspect {
     :battery(battery) => {
-      scanner = try @partner_scanner()
+      scanner = try @partner_scanner(suspect)
       Setup { battery, scanner, area: @site.scanners[scanner].area }
     }
     :scanner(scanner) => {
       area = try @partner_area(@site.scanners[scanner].area)
       Setup { battery: try @partner_battery(), scanner, area }
     }
-    :area(area) => Setup { battery: try @partner_battery(), scanner: try @partner_scanner(), area }
+    :area(area) => Setup {
+      battery: try @partner_battery(),
+      scanner: try @partner_scanner(suspect),
+      area,
+    }
     :former(_, _) => none
   }
 }
@@ -88,10 +92,12 @@ fn Casting.partner_battery(self) -> BatteryId? {
   (try ranked.min()).3
 }
 
-fn Casting.partner_scanner(self) -> ScannerId? {
+// The suspect's twin is Untested once it's been repaired, but a run with it wouldn't split them.
+fn Casting.partner_scanner(self, suspect: Part) -> ScannerId? {
+  twins = @diagnosis.twins(suspect).map(twin => twin.equipment())
   var ranked = List<(Int, ScannerId)>()
   for id, scanner in @site.scanners {
-    if scanner.duty != :working or @is_taken(:scanner(id)) { continue }
+    if scanner.duty != :working or @is_taken(:scanner(id)) or twins.has(:scanner(id)) { continue }
     rating = @rate(:scanner(id)) else continue
     ranked.push((rating + (@rate(:area(scanner.area)) else continue), id))
   }
@@ -103,7 +109,7 @@ fn Casting.partner_scanner(self) -> ScannerId? {
 // home.
 fn Casting.partner_area(self, home: AreaId) -> AreaId? {
   if @rate(:area(home)) is not none { return home }
-  if @partner_scanner() is some(other) { return @site.scanners[other].area }
+  if @partner_scanner(:area(home)) is some(other) { return @site.scanners[other].area }
   for id, _ in @site.areas {
     if @rate(:area(id)) is not none { return id }
   }

@@ -10,9 +10,15 @@ pub type Verdict = untested | sound | unsure | blamed
 // The parts that are at fault in some plausible explanation, and those that are in all of them.
 pub data Opinion { doubted: List<Part>, convicted: List<Part> }
 
-// Whether the two have been in just the same runs.
-pub fn are_tied(runs: [Run], a: Part, b: Part) -> Bool {
+// Whether the two answer for just the same runs.
+fn share_their_runs(runs: [Run], a: Part, b: Part) -> Bool {
   runs.all(run => run.counts_for(a) == run.counts_for(b))
+}
+
+// Whether the two have been in just the same runs. A repair may not have worked, so it doesn't
+// count as having been apart.
+pub fn are_tied(runs: [Run], a: Part, b: Part) -> Bool {
+  share_their_runs(runs, a, b) or runs.all(run => run.setup.has(a) == run.setup.has(b))
 }
 
 // The other parts that this one has never been seen without, and that have never been seen without
@@ -22,15 +28,23 @@ pub fn twins(runs: [Run], part: Part) -> List<Part> {
   first.parts().filter(other => other != part and are_tied(runs, part, other))
 }
 
-// The parts whose drain could be this one's. That's both halves, if it's half of a pair.
+// The parts whose drain could be this one's. That's both halves, if it's half of a pair. The search
+// tries a scanner and its area in each other's place by itself, unless a repair hides their tie.
 pub fn stand_ins(runs: [Run], part: Part) -> List<Part> {
   first = runs.first_where(run => run.counts_for(part)) else return [part]
-  (battery, scanner) = (Part.battery(first.setup.battery), first.scanner_part())
-  if part is not :area(_) and are_tied(runs, battery, scanner) {
+  (battery, area) = (Part.battery(first.setup.battery), Part.area(first.setup.area))
+  scanner = first.scanner_part()
+  var group: List<Part> = if are_tied(runs, battery, scanner) {
     [battery, scanner]
   } else {
-    [part]
+    [scanner]
   }
+
+  if are_tied(runs, scanner, area) and not share_their_runs(runs, scanner, area) {
+    group.push(area)
+  }
+
+  if group.has(part) { group } else { [part] }
 }
 
 pub fn judge(runs: [Run], opinion: Opinion, part: Part) -> Verdict {
@@ -46,7 +60,11 @@ pub fn judge(runs: [Run], opinion: Opinion, part: Part) -> Verdict {
   }
 
   // Doubting one twin and clearing the other would be a way of blaming it.
-  if opinion.doubted.any(other => are_tied(runs, part, other)) { :unsure } else { :sound }
+  is_doubted = stand_ins(runs, part).any(half => {
+    opinion.doubted.any(other => share_their_runs(runs, half, other))
+  })
+
+  if is_doubted { :unsure } else { :sound }
 }
 
 pub spec fn only_used_together(runs: [Run], battery: BatteryId, scanner: ScannerId) -> Bool {
