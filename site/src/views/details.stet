@@ -4,7 +4,9 @@ import widgets/dialog
 import ../desk
 import ../rules/comparisons { Comparison }
 import ../rules/evidence
-import ../rules/parts { Part }
+import ../rules/parts { Part, ScannerId }
+import ../rules/units { Stamp }
+import ./attempt { attempt }
 import ./handover_form
 import ./marks { VerdictBadge }
 import ./words
@@ -28,8 +30,16 @@ pub view DetailsDialog() {
       <div class="stack">
         <h2>{words.name(part)} " " <VerdictBadge part={part} always/></h2>
         <p class="finding">{finding(part)}</p>
+        if last_repair(part) is some(at) {
+          <p class="repaired muted">
+            "Repaired on {words.date_of(at)}. It's judged only by its runs since."
+          </p>
+        }
         <RunChart part={part}/>
         <div class="row">
+          if part is :scanner(id) and not desk.site.is_retired(part) {
+            <button on.click={record_repair(id)}>"Record a repair"</button>
+          }
           if part is :battery(id) and desk.diagnosis.verdict(part) == :blamed {
             if desk.site.batteries[id].place is not (:suspect | :retired) {
               <button
@@ -49,13 +59,24 @@ pub view DetailsDialog() {
   }
 }
 
+fn last_repair(part: Part) -> Stamp? {
+  if part is :scanner(id) { desk.site.scanners[id].repairs.last() } else { none }
+}
+
+fn record_repair(scanner: ScannerId) {
+  now = desk.now.minute
+  attempt(site => site.record_repair(scanner, now))
+}
+
 fn finding(part: Part) -> Text {
   runs = desk.diagnosis.runs_of(part).size.with_noun("run", "runs")
   twins = desk.diagnosis.twins(part).map(words.name)
   match desk.diagnosis.verdict(part) {
+    :untested if last_repair(part) is not none => "It has no runs to learn from since its repair."
     :untested => "It has no runs that are long enough to learn from."
     :sound => "In {runs}, there's no sign that it adds much to the drain."
     :unsure if twins.is_empty() => "It may add to the drain, but {runs} can't settle that."
+    :unsure if desk.diagnosis.twins(part).any(twin => twin is :former(_, _)) => "It has never been apart from {locale.list(twins)}, so its runs can't say which added the drain."
     :unsure => "It has never been apart from {locale.list(twins)}, so they share one verdict."
     :blamed => {
       extra = words.extra_percent(desk.diagnosis.model.factor(part)?.middle() else 1.0)

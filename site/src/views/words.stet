@@ -15,7 +15,7 @@ import ../rules/warehouse { Refusal }
 // Minutes since 1970 as the warehouse's clocks count them.
 fn local(minute: Minute) -> Int { minute + desk.utc_offset(minute) }
 
-fn date_of(minute: Minute) -> time.Date { time.date(Moment.from_seconds(local(minute) * 60)) }
+pub fn date_of(minute: Minute) -> time.Date { time.date(Moment.from_seconds(local(minute) * 60)) }
 
 pub fn time_of_day(minutes: Int) -> Text {
   "{(minutes.floor_mod(day) / hour).zero_pad(2)}:{minutes.floor_mod(hour).zero_pad(2)}"
