@@ -55,6 +55,8 @@ fn largest(allowances: [F64]) -> F64 {
 pub fn Diagnosis.verdict(self, part: Part) -> Verdict { verdicts.judge(@runs, @opinion, part) }
 
 pub fn Diagnosis.runs_of(self, part: Part) -> List<Run> {
+  claim if part is :scanner(id) { result == @runs.filter(run => is_since_repair(run, id)) }
+
   @runs.filter(run => run.counts_for(part))
 }
 
@@ -97,6 +99,7 @@ fn Diagnosis.mostly_together(self, a: Part, b: Part) -> Bool {
 }
 
 // The rule about pairs holds from the saved history right through to the verdicts that are shown.
+// A repair leaves the scanner Untested until the two have run again, but never gets either blamed.
 pub proof fn a_pair_gets_one_verdict(
   history: [Run],
   areas: [Area],
@@ -105,8 +108,10 @@ pub proof fn a_pair_gets_one_verdict(
 ) {
   require verdicts.only_used_together(history, battery, scanner)
   claim if Diagnosis(history, areas) returns diagnosis {
-    diagnosis.verdict(:battery(battery)) == diagnosis.verdict(:scanner(scanner))
-      and diagnosis.verdict(:battery(battery)) != :blamed
+    diagnosis.verdict(:battery(battery)) != :blamed
+      and diagnosis.verdict(:scanner(scanner)) != :blamed
+      and (diagnosis.verdict(:battery(battery)) == diagnosis.verdict(:scanner(scanner))
+        or verdicts.last_ran_before_a_repair(diagnosis.runs, battery))
   }
 
   if Diagnosis(history, areas) returns diagnosis {
@@ -122,12 +127,15 @@ pub proof fn a_pair_gets_one_forecast(
   scanner: ScannerId,
 ) {
   require verdicts.only_used_together(history, battery, scanner)
+  require not precautions.last_judged_before_a_repair(history, battery)
   claim if Diagnosis(history, areas) returns diagnosis {
-    diagnosis.model.treats_alike(:battery(battery), :scanner(scanner))
-      and diagnosis.plans_alike(:battery(battery), :scanner(scanner))
+    verdicts.last_ran_before_a_repair(diagnosis.runs, battery)
+      or (diagnosis.model.treats_alike(:battery(battery), :scanner(scanner))
+        and diagnosis.plans_alike(:battery(battery), :scanner(scanner)))
   }
 
   if Diagnosis(history, areas) returns diagnosis {
+    if verdicts.last_ran_before_a_repair(diagnosis.runs, battery) { return }
     familiar = evidence.familiar_areas(history)
     model.a_pair_is_predicted_alike(diagnosis.runs, areas, familiar, battery, scanner)
     precautions.a_pair_gets_one_precaution(
@@ -155,7 +163,7 @@ pub proof fn a_fast_run_is_allowed_for(
   part: Part,
   parts: [Part],
 ) {
-  require part is not :area(_) and parts.has(part)
+  require part is :battery(_) | :scanner(_) and parts.has(part)
   require precautions.is_latest(history, at, part)
   claim if Diagnosis(history, areas) returns diagnosis {
     if precautions.times_expected(history[at], diagnosis.runs, diagnosis.model) returns times {
@@ -163,6 +171,7 @@ pub proof fn a_fast_run_is_allowed_for(
         diagnosis.allowance_for(parts) >= times
           or (diagnosis.allowance_for(parts) >= 3.0
             and (part is :scanner(_)
+              or verdicts.are_a_pair_between_repairs(diagnosis.runs, history[at])
               or verdicts.only_used_together(
                 diagnosis.runs,
                 history[at].setup.battery,
@@ -170,5 +179,39 @@ pub proof fn a_fast_run_is_allowed_for(
               )))
       }
     }
+  }
+}
+
+spec fn is_since_repair(run: Run, scanner: ScannerId) -> Bool {
+  run.setup.scanner == scanner and run.before_repair is none
+}
+
+// However bad its earlier runs were, it takes two since its latest repair to call a scanner Hungry.
+pub proof fn only_hungry_for_runs_since_a_repair(
+  history: [Run],
+  areas: [Area],
+  scanner: ScannerId,
+) {
+  claim if Diagnosis(history, areas) returns diagnosis {
+    diagnosis.verdict(:scanner(scanner)) != :blamed
+      or diagnosis.runs.count(run => is_since_repair(run, scanner)) >= 2
+  }
+}
+
+// Until it has had a run, a repaired scanner is Untested, and is planned just as a new one is.
+pub proof fn a_repair_starts_afresh(
+  history: [Run],
+  areas: [Area],
+  repaired: ScannerId,
+  added: ScannerId,
+) {
+  require every run in history {
+    not is_since_repair(run, repaired) and run.setup.scanner != added
+  }
+
+  claim if Diagnosis(history, areas) returns diagnosis {
+    diagnosis.verdict(:scanner(repaired)) == :untested
+      and not diagnosis.precautions.has(:scanner(repaired))
+      and diagnosis.plans_alike(:scanner(repaired), :scanner(added))
   }
 }

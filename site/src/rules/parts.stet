@@ -96,7 +96,11 @@ pub fn Run.charge_used(self) -> Int { @charge_out - @charge_back }
 
 // The scanner as it was for this run.
 pub fn Run.scanner_part(self) -> Part {
-  if @before_repair is some(repair) { :former(@setup.scanner, repair) } else { :scanner(@setup.scanner) }
+  if @before_repair is some(repair) {
+    :former(@setup.scanner, repair)
+  } else {
+    :scanner(@setup.scanner)
+  }
 }
 
 // The parts that answer for this run's drain.

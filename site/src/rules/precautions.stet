@@ -42,7 +42,7 @@ pub fn find_all(history: [Run], counted: [Run], model: Model) -> Map<Part, Preca
 pub fn find(history: [Run], counted: [Run], model: Model, part: Part) -> Precaution? {
   claim result is none or history.any(it => it.counts_for(part))
 
-  if part is :area(_) { return none }
+  if part is :area(_) | :former(_, _) { return none }
   run = try history.last_where(it => it.counts_for(part) and evidence.can_be_fast(it))
   times = times_expected(run, counted, model)
   if times < least_times { return none }
@@ -66,6 +66,11 @@ pub fn times_expected(run: Run, counted: [Run], model: Model) -> F64 {
 // It goes by the runs that count, as verdicts do, if the battery has any. A steep run isn't learned
 // from, but it does show its battery and scanner apart from any others.
 fn is_of_a_pair(run: Run, history: [Run], counted: [Run]) -> Bool {
+  claim if result and every it in counted { history.has(it) and evidence.is_measurable(it) } {
+    verdicts.are_a_pair_between_repairs(counted, run)
+      or verdicts.only_used_together(counted, run.setup.battery, run.setup.scanner)
+  }
+
   (battery, scanner) = (Part.battery(run.setup.battery), run.scanner_part())
   if not counted.any(it => it.counts_for(battery)) {
     return verdicts.are_tied(history.filter(evidence.can_be_fast), battery, scanner)
@@ -87,6 +92,12 @@ spec fn is_judged(run: Run) -> Bool {
   (run.minutes >= 30 and used >= 5) or (run.minutes >= 5 and used >= 20)
 }
 
+// Whether the battery's latest run that can be judged was in a scanner that's been repaired since.
+pub spec fn last_judged_before_a_repair(history: [Run], battery: BatteryId) -> Bool {
+  history.last_where(run => run.setup.battery == battery and is_judged(run)) is some(latest)
+    and latest.before_repair is not none
+}
+
 pub proof fn a_pair_gets_one_precaution(
   history: [Run],
   counted: [Run],
@@ -95,6 +106,7 @@ pub proof fn a_pair_gets_one_precaution(
   scanner: ScannerId,
 ) {
   require verdicts.only_used_together(history, battery, scanner)
+  require not last_judged_before_a_repair(history, battery)
   require every run in counted { history.has(run) }
   claim if find(history, counted, model, :battery(battery)) returns first {
     if find(history, counted, model, :scanner(scanner)) returns second { identical(first, second) }

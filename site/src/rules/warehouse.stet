@@ -303,6 +303,11 @@ pub fn Warehouse.record_repair(edit self, id: ScannerId, at: Stamp) {
     }
   }
 
+  // None is left to hold against it.
+  claim if succeeds {
+    every run in @runs { not run.counts_for(:scanner(id)) }
+  }
+
   if @battery_in(id) is not none { fail Refusal.repair_with_battery }
   repair = @scanners[id].repairs.size
   @scanners[id].repairs.push(at)

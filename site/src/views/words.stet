@@ -117,29 +117,29 @@ pub table shelf_word(shelf: Shelf) -> Str {
 }
 
 pub table verdict_label(verdict: Verdict, part: Part) -> Str {
-  :untested | _           => "Untested"
-  :sound    | _           => "No fault found"
-  :unsure   | _           => "Unsure"
-  :blamed   | :battery(_) => "Worn"
+  :untested | _                            => "Untested"
+  :sound    | _                            => "No fault found"
+  :unsure   | _                            => "Unsure"
+  :blamed   | :battery(_)                  => "Worn"
   :blamed   | :scanner(_) or :former(_, _) => "Hungry"
-  :blamed   | :area(_)    => "Draining"
+  :blamed   | :area(_)                     => "Draining"
 }
 
 pub table refusal(reason: Refusal) -> Str {
-  :chargers_full     => "Every charger slot is taken. Free one first, or let this battery wait."
-  :scanner_taken     => "That scanner already has a battery."
-  :battery_taken     => "That battery is chosen for more than one scanner."
-  :battery_elsewhere => "That battery isn't where the sheet has it."
-  :slots_in_use      => "More batteries than that are charging. Take some off first."
-  :charge_rose       => "A battery can't come back with more charge than it went out with."
-  :name_blank        => "Enter a name."
-  :name_taken        => "That name is already in use."
-  :scanner_is_out    => "Take its battery back before you retire it."
+  :chargers_full       => "Every charger slot is taken. Free one first, or let this battery wait."
+  :scanner_taken       => "That scanner already has a battery."
+  :battery_taken       => "That battery is chosen for more than one scanner."
+  :battery_elsewhere   => "That battery isn't where the sheet has it."
+  :slots_in_use        => "More batteries than that are charging. Take some off first."
+  :charge_rose         => "A battery can't come back with more charge than it went out with."
+  :name_blank          => "Enter a name."
+  :name_taken          => "That name is already in use."
+  :scanner_is_out      => "Take its battery back before you retire it."
   :repair_with_battery => "There's a battery in this scanner. Take that back first."
-  :unknown_part      => "That scanner or area isn't in this warehouse."
-  :time_passed       => "The time that it's needed until has passed."
-  :falls_short       => "A scanner would run low with no spare."
-  :out_of_date       => "Another tab has changed the board, so that wasn't recorded. Try it again."
+  :unknown_part        => "That scanner or area isn't in this warehouse."
+  :time_passed         => "The time that it's needed until has passed."
+  :falls_short         => "A scanner would run low with no spare."
+  :out_of_date         => "Another tab has changed the board, so that wasn't recorded. Try it again."
 }
 
 // Converts between minutes after midnight and the value of a time field.
