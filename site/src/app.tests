@@ -1,6 +1,7 @@
 import json
 import random
 import test_tabs { css, open_tab }
+import ./rules/fixtures
 import ./rules/parts { Loan }
 import ./rules/starter
 import ./rules/warehouse { Reading, Warehouse }
@@ -69,6 +70,26 @@ test "a large warehouse is diagnosed and planned" {
   tab.click("Hand over B-02")
   tab.click("Record handover")
   expect tab.texts(css(".stack-in_use h3")) == ["B-02"]
+}
+
+test "in a large warehouse, every scanner can have been repaired" {
+  set_time_limit(180s)
+  var site = large_warehouse()
+  for scanner in 1..80 {
+    site.record_repair(scanner, 0)
+    for turn in 0..2 {
+      fixtures.add_run(edit site, 1 + (scanner + turn) % 24, scanner, 40, 480)
+    }
+  }
+
+  tab = page.open_at(6, site)
+  tab.click("Diagnosis")
+  tab.click(css("li [aria-label='About S-1']"))
+  tab.click("Record a repair")
+  tab.click("Close")
+  expect tab.texts(css("[aria-label=Scanners] .badge"))
+    == List<Text>.filled(79, "No fault found") + ["Untested"]
+  expect tab.count(css("[aria-label=Batteries] .badge.danger")) == 8
 }
 
 test "a large warehouse changes its shift on one sheet" {
