@@ -50,11 +50,17 @@ It opens on **Practice**, a made-up warehouse with hidden faults and a clock tha
 
 ### A battery and a scanner that have only been used together are never blamed separately
 - **Proved,** for any history and whatever the statistics make of it: such a pair gets one verdict, and neither is blamed. They're given the same factor and the same allowance for a fast run, and one can take the other's place in any prediction without changing it. The plan and the suggested swaps go by those predictions. Two swaps' figures can still differ a little, since their partners do.
+- **Where that stops:** once the scanner has been repaired, just "neither is blamed" holds, until the two have had another run that counts. Meanwhile the scanner is Untested.
 - **Only tested,** on made-up histories: that each half is predicted to show the pair's drain, that real faults are found, and that a suggested swap settles a question.
 
 ### A battery or a scanner whose latest run was fast is never planned as if it hadn't been
-- **Proved,** for any history: wherever that part goes, its cautious drain is multiplied by at least as many times as the run was fast, or by at least three if it's a scanner or half of a pair. The plan's times go by that drain, and the compiler checks that the planner reads no other.
+- **Proved,** for any history: wherever that part goes, its cautious drain is multiplied by at least as many times as the run was fast, or by at least three if it's a scanner or half of a pair. For a scanner, only its runs since its latest repair are looked at. The plan's times go by that drain, and the compiler checks that the planner reads no other.
 - **Only tested:** working out how many times as fast a run was. That the allowance is no larger than it should be, and ends when it should. That the estimated charges, the form, the cards and the Plan's rows show it. That one fast run gets nothing blamed, and adds at most a tenth to other equipment's drain, with the exceptions under "Sudden failures".
+
+### A scanner is never called Hungry for runs from before its latest repair
+- **Proved of recording one:** it marks each of that scanner's runs as being from before a repair, and adds the time to the scanner. Nothing else changes, so no battery moves, and the history keeps every run with its readings and names. It's refused just when there's a battery in the scanner, and then changes nothing.
+- **Proved of the diagnosis,** for any history: a scanner is only Hungry if two of the runs that count are its own and unmarked, and its page is given only those. With no unmarked run it's Untested, and is planned at just the drains of a scanner that has never been used.
+- **Only tested:** that a repair leaves every other part's verdict, factor and planned drain exactly as they were, on random histories. That the marks last through a deletion, Undo, a reload and a backup, and that older saves open. The heat map, the date, and that a repair which didn't work is found out.
 
 ### A backup never replaces a warehouse that has been set up, unless you've agreed
 - **Proved:** the function that opens a backup is only called after the page has found no warehouse set up, or after the question's own code has agreed. The compiler checks that just one action reads a file.
@@ -94,9 +100,11 @@ While a battery's or a scanner's latest run is fast, it's planned to drain that 
 The scanner is then Untested, and is planned like a new one, with no allowance for an earlier fast run. Its verdict, its page and its row of the heat map go by its runs since. The earlier ones are put down to the scanner as it was, which other parts' pages call "S-2 (before repair)". So they count for their batteries and areas just as they did.
 
 - Which side of a repair a run is on goes by the order in which they were recorded, and not by the clock.
-- **A repair doesn't split a pair,** since it may not have worked. The scanner becomes Untested, and the battery keeps its verdict. If they go on together, they share a verdict again, and neither is blamed until they've been apart. That goes for a scanner that has never left an area, too.
+- **A repair doesn't split a pair,** since it may not have worked. The scanner becomes Untested, and the battery keeps its verdict. If that's Unsure, the question becomes "B-09 or S-6 (before repair)?" If they go on together, they share a verdict again. Ordinary runs clear both, and neither is blamed until they've been apart. That goes for a scanner that has never left an area, too.
+- The earlier runs stop counting as any do, when their batteries have had twelve more. So a battery that was mostly used in that scanner, and then sits idle all that while, may become Unsure. That's so after a scanner is retired, too.
 - A suggested swap that was only there to test the scanner comes off the plan.
 - In Practice, the hidden fault stays.
+- Only Undo takes a repair back. A tab that still has the page from before there were repairs drops them if it saves.
 
 ## Changing the shift
 
@@ -142,6 +150,6 @@ The scanner is then Untested, and is planned like a new one, with no allowance f
 
 ## The code
 
-site/src/rules/ has the rules, as plain functions, and their claims. There, promises.stet says what a plan is held to, and proofs/ has the lemmas for the planner, the handover and the sheet. A shift change is in sheet.stet, which applies one, review.stet, which judges it, and filling.stet. site/src/desk.stet has the state, site/src/views/ has the screens, and site/src/practice/ has the made-up warehouse.
+site/src/rules/ has the rules, as plain functions, and their claims. There, promises.stet says what a plan is held to, and proofs/ has the lemmas for the planner, the handover and the sheet. parts.stet says which parts a run counts for, on each side of a repair. A shift change is in sheet.stet, which applies one, review.stet, which judges it, and filling.stet. site/src/desk.stet has the state, site/src/views/ has the screens, and site/src/practice/ has the made-up warehouse.
 
 It uses Stet's look, icons, sortable, data_table, undo, uploads, dialog, tabs, toasts and tooltips. The backup's question is an AlertDialog and not `confirm`, which has no room for a download. It leaves out data_table for the heat map, which is a picture whose rows and columns have to stay put, and for Setup, whose lists are forms. The shift change's lists are data tables, but not its grid, which draws only the rows in view and edits one cell at a time. It leaves out combobox, since a plain select does well for scanners and batteries, whose names can be typed, and menus and shortcuts, since every move goes through the form or the sheet.
