@@ -144,6 +144,15 @@ test "a repaired scanner is no partner for the half that it has never been apart
   expect trials.questions(site, diagnose(site)).map(it => it.trials.size) == [0]
 }
 
+test "a repair takes the swap that tests the scanner off the plan, and leaves the battery's" {
+  (together, battery) = kept_together(false, 10, [10, 10, 10])
+  var site = together
+  site.set_trials(trials.questions(site, diagnose(site))[0].trials.map(it => it.setup))
+  expect trials.wanted(site, diagnose(site)).size == 2
+  site.record_repair(3, 0)
+  expect trials.wanted(site, diagnose(site)).map(it => it.has(battery)) == [true]
+}
+
 test "a pair's earlier runs are compared without the scanner too" {
   (site, battery) = kept_together(false, 10, [40, 40])
   expect comparisons.without(diagnose(site), battery).all(it => it.otherwise.is_near(7.5, 0.2))

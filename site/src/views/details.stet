@@ -71,12 +71,13 @@ fn record_repair(scanner: ScannerId) {
 fn finding(part: Part) -> Text {
   runs = desk.diagnosis.runs_of(part).size.with_noun("run", "runs")
   twins = desk.diagnosis.twins(part).map(words.name)
+  is_twin_repaired = desk.diagnosis.twins(part).any(twin => twin is :former(_, _))
   match desk.diagnosis.verdict(part) {
     :untested if last_repair(part) is not none => "It has no runs to learn from since its repair."
     :untested => "It has no runs that are long enough to learn from."
     :sound => "In {runs}, there's no sign that it adds much to the drain."
     :unsure if twins.is_empty() => "It may add to the drain, but {runs} can't settle that."
-    :unsure if desk.diagnosis.twins(part).any(twin => twin is :former(_, _)) => "It has never been apart from {locale.list(twins)}, so its runs can't say which added the drain."
+    :unsure if is_twin_repaired => "It has never been apart from {locale.list(twins)}, so its runs can't say which added the drain."
     :unsure => "It has never been apart from {locale.list(twins)}, so they share one verdict."
     :blamed => {
       extra = words.extra_percent(desk.diagnosis.model.factor(part)?.middle() else 1.0)
