@@ -24,7 +24,7 @@ It opens on **Practice**, a made-up warehouse with hidden faults and a clock tha
 ### A battery is in one place at a time
 - **Proved of the board:** a battery that isn't retired is listed once, in exactly one column, and a scanner never holds two.
 - **Proved of a handover:** the battery goes where it was sent, and any that it displaces goes to Waiting, each with its own reading. Each that leaves a scanner adds its run to the history. No other battery changes, and a handover that's refused changes nothing.
-- **Proved of the plan:** it never needs a battery in two scanners, in two slots, or in a scanner and a slot at once. It never uses one that's in Suspect or retired.
+- **Proved of the plan:** it never needs a battery in two scanners, in two slots, or in a scanner and a slot at once. It never uses one that's in Suspect or retired. It takes an overdue battery to be back already, so it may count on one that's still in a scanner.
 - **Only tested:** that the form passes on what was typed, and that the plan never gives a scanner two jobs at once. That a tab which has missed another's change saves nothing, not even an Undo, and says so. The compiler checks that every save of a warehouse goes through the function which looks for that.
 
 ### Charging never exceeds the slots
@@ -36,35 +36,39 @@ It opens on **Practice**, a made-up warehouse with hidden faults and a clock tha
 - **Proved of the plan:** if an assignment's first battery runs low before the end, a second takes over by then, and each minute has a battery that the forecast says will last. A job that can't be covered isn't an assignment, but a gap. Every loan that's still running is in the plan, as one or the other.
 - **Proved of its times:** each time of running low is the forecast's, for the cautious drain of that battery in that scanner and area, with any allowance for a fast run, rounded down by under five minutes. A battery that's out is timed from its last reading.
 - **Proved of its charges:** a battery is sent with the charge that was last read, or that the forecast leaves it after a scanner, plus no more than its own turn in the timetable could have added by then.
-- **Proved of a new loan on the form:** it's recorded only if the plan, with its readings, sees it through, and it takes no other scanner's spare. Taking one means that a running loan which was seen through, or had a spare, now runs low sooner with none, both at the new drains and at those that were expected before the handover. So, whatever the readings show, a loan that's seen through isn't refused when no other scanner was counting on a spare. The rules refuse a handover for nothing else but full chargers, a missing reading, a gain in charge, a time that has passed, or an unknown scanner or area. The compiler checks that no screen moves a battery any other way, except by a shift change's sheet, or to retire or restore it.
+- **Proved of a new loan on the form:** it's recorded only if the plan, with the new readings in, has power for it to its end, and it takes no other scanner's spare. A scanner that would only be left short by what those readings show doesn't hold it up. "Where the brief is silent" has the details.
+- **Proved of the form's refusals:** apart from that, it refuses a handover only for full chargers, a missing reading, a gain in charge, a time that has passed, or an unknown scanner or area. The compiler checks that no screen moves a battery except by the form or a shift change's sheet, or to retire or restore it.
 - **Proved of the suggested swaps:** with them on the plan, no running loan is left without power any sooner than it would be without them. Nothing is proved of what they cost a job that hasn't started.
-- **Proved of the form's preview:** it lists every other running loan that was seen through, or had a spare, and would now run low sooner with none, whether or not that holds up the handover.
-- **Where that stops:** the practice warehouse's "Follow the plan" records its loans without that refusal. Undo and backups replace the whole warehouse. And a loan can still lose its spare later, as "Where the brief is silent" says.
+- **Proved of the form's warnings:** given the plans from before and after a handover, they name every other scanner that had power to its end, or a spare, and would now run low sooner with none. That they're given the right plans is only tested.
+- **Where that stops:** the practice warehouse's "Follow the plan" records its loans without checking them. Undo and backups replace the whole warehouse. And a loan can still lose its spare later, as "Where the brief is silent" says.
 - **Only tested:** the drains themselves, and the arithmetic that turns them into minutes and charges. That each working scanner's shifts are in the plan, that the planner finds an assignment when it should, and that a swap becomes a chore. That the form's preview agrees with what's recorded, which scanners it only warns of, and that the shorter loans which it offers are accepted.
 
 ### A shift change is recorded whole or not at all
 - **Proved of a sheet:** one that's refused changes nothing. Otherwise each battery is where the sheet sent it, with its own charge, and no other changes but for a loan that the sheet ends. Each that came back adds one run, for the scanner that it came out of. The rules on places and slots hold as they do of every warehouse.
-- **Proved of its loans:** the plan for the board that it leaves sees every one through. No scanner that's still out runs low sooner, with no spare, than it would without them, and any that's short is listed for the page to name. A sheet is refused for nothing else but a gain in charge, too many on the chargers, a loan's end that has passed, or a battery, scanner or area that's unknown, not free or used twice. So one that makes no loans is never refused for what its readings show.
+- **Proved of its loans:** the plan for the board that it leaves sees every one through. No scanner that's still out runs low sooner, with no spare, because of them. Any that's short anyway is listed for the page to name.
+- **Proved of its refusals:** apart from that, a sheet is refused only for a gain in charge, too many on the chargers, a loan's end that has passed, or a battery, scanner or area that's unknown, not free or used twice. So one that makes no loans is never refused for what its readings show.
 - **Checked on every call:** the page only offers a filled sheet once it has passed that same judgment, and it's proved that recording it unchanged in that minute then succeeds. That filling always gets there is only tested, on random warehouses.
 - **Only tested:** that the filled loans and places are the plan's, that the sheet passes on what was typed and keeps it, and which rows it marks. That on the board without its loans, a lent battery keeps its slot if there's room. That the sheet is one step to Undo, saves nothing before, asks before closing, and records nothing once another tab has saved.
 
 ### A battery and a scanner that have only been used together are never blamed separately
 - **Proved,** for any history and whatever the statistics make of it: such a pair gets one verdict, and neither is blamed. They're given the same factor and the same allowance for a fast run, and one can take the other's place in any prediction without changing it. The plan and the suggested swaps go by those predictions. Two swaps' figures can still differ a little, since their partners do.
-- **Where that stops:** once the scanner has been repaired, just "neither is blamed" holds, until the two have had another run that counts. Meanwhile the scanner is Untested.
+- **After a repair,** the scanner is Untested, and just "neither is blamed" is proved until the two have had another run that counts.
+- **Where that stops:** nothing is proved once another battery has been in the repaired scanner, though that doesn't show which half caused the old drain. After two repairs, a sound battery can then be called Worn (REVIEWS.md, bug 1).
 - **Only tested,** on made-up histories: that each half is predicted to show the pair's drain, that real faults are found, and that a suggested swap settles a question.
 
 ### A battery or a scanner whose latest run was fast is never planned as if it hadn't been
-- **Proved,** for any history: wherever that part goes, its cautious drain is multiplied by at least as many times as the run was fast, or by at least three if it's a scanner or half of a pair. For a scanner, only its runs since its latest repair are looked at. The plan's times go by that drain, and the compiler checks that the planner reads no other.
+- **Proved,** for any history: if that run drained twice as fast as expected, say, the part is planned at no less than twice its cautious drain, wherever it goes. For a scanner or half of a pair, that holds only up to three times. A scanner's runs from before its latest repair are left out. The plan's times go by that drain, and the compiler checks that the planner reads no other.
 - **Only tested:** working out how many times as fast a run was. That the allowance is no larger than it should be, and ends when it should. That the estimated charges, the form, the cards and the Plan's rows show it. That one fast run gets nothing blamed, and adds at most a tenth to other equipment's drain, with the exceptions under "Sudden failures".
 
 ### A scanner is never called Hungry for runs from before its latest repair
-- **Proved of recording one:** it marks each of that scanner's runs as being from before a repair, and adds the time to the scanner. Nothing else changes, so no battery moves, and the history keeps every run with its readings and names. It's refused just when there's a battery in the scanner, and then changes nothing.
-- **Proved of the diagnosis,** for any history: a scanner is only Hungry if two of the runs that count are its own and unmarked, and its page is given only those. With no unmarked run it's Untested, and is planned at just the drains of a scanner that has never been used.
-- **Only tested:** that a repair leaves every other part's verdict, factor and planned drain exactly as they were, on random histories. That the marks last through a deletion, Undo, a reload and a backup, and that older saves open. The heat map, the date, and that a repair which didn't work is found out.
+- **Proved of recording one:** all of that scanner's runs so far become runs from before a repair, and the time is noted. Nothing else changes, so no battery moves, and the history keeps every run with its readings and names. It's refused just when there's a battery in the scanner, and then changes nothing.
+- **Proved of the diagnosis,** for any history: a scanner can't be Hungry until it has had two runs that count since its latest repair, and its page is given no earlier ones. Until it has had any run since, it's Untested, and is planned just like a scanner that has never been used.
+- **Only tested:** that after those two, it's Hungry if the repair didn't work, and not if it did. That recording a repair changes no other part's verdict, factor or planned drain. That repairs last through a deletion, Undo, a reload and a backup, and that older saves open. The heat map and the date.
+- **Where that stops:** as more runs come in, a battery or an area can be made to answer for the scanner's old drain (REVIEWS.md, bugs 1 and 2).
 
 ### A backup never replaces a warehouse that has been set up, unless you've agreed
-- **Proved:** the function that opens a backup is only called after the page has found no warehouse set up, or after the question's own code has agreed. The compiler checks that just one action reads a file.
-- **Only tested:** that it's "Replace it" which agrees, the question's figures and download, and that a yes doesn't cover what another tab has saved since.
+- **Proved:** a backup is opened only after the page has checked that no warehouse is set up, or has taken a yes from its question. Saved text that can't be read counts as no warehouse.
+- **Only tested:** that check itself, that only "Replace it" gives the yes, the question's figures and download, and that a yes doesn't cover what another tab has saved since.
 
 ### What no proof covers
 The proofs are about calls that finish, so they don't rule out a panic. They don't cover what the page draws, or that it hands the rules the right warehouse and time. Page tests read back its lists, figures and charts. site/src/rules/rehearsal.tests acts out plans for random warehouses a minute at a time, with sums of its own.
