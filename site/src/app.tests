@@ -1,6 +1,6 @@
 import json
 import random
-import test_tabs { css, open_tab }
+import test_tabs { css, open_tab, wait }
 import ./rules/fixtures
 import ./rules/parts { Loan }
 import ./rules/starter
@@ -113,4 +113,19 @@ test "a large warehouse changes its shift on one sheet" {
   expect List.filled_by(80, id => after.batteries[after.battery_in(id) else 0].name) == lent
   expect after.runs[..4920] == site.runs[80..]
   expect after.runs[4920..].map(run => run.setup.scanner) == List.filled_by(80, id => Size(id))
+}
+
+// slow/large_boards.mjs times each step of this.
+test "a large warehouse with 75 open questions loads, waits and changes its shift in good time" {
+  set_time_limit(60s)
+  site = fixtures.after_a_first_shift(List.filled_by(250, id => if id % 10 < 3 { 22 } else { 44 }))
+  tab = page.open_at(7, site)
+  asked = tab.texts(css(".summary b"))[3..]
+  fast = List.filled_by(75, at => at / 3 * 10 + at % 3 + 1)
+  expect asked == fast.map(number => "B-{number.zero_pad(2)} or S-{number}?")
+  expect tab.is_visible("None so far")
+
+  wait(3m)
+  for button in ["Shift change", "Next", "Record shift change"] { tab.click(button) }
+  expect page.cards(tab, "in_use").size > 200
 }

@@ -198,3 +198,10 @@ pub fn add_any_run(edit site: Warehouse, seed: u32) -> Setup {
   add_run(edit site, battery, scanner, back, minutes)
   Setup { battery, scanner, area: 0 }
 }
+
+// 300 batteries and 200 slots, where each scanner has had one run, with the battery of its number.
+pub fn after_a_first_shift(backs: [Percent]) -> Warehouse {
+  var site = starter.numbered(300, backs.size, 200, 0)
+  for id, back in backs { add_run(edit site, id, id, back, 8 * hour) }
+  site
+}
