@@ -4,6 +4,7 @@ import test_tabs { css, open_tab, wait }
 import ./rules/fixtures
 import ./rules/parts { Loan }
 import ./rules/starter
+import ./rules/units { Percent }
 import ./rules/warehouse { Reading, Warehouse }
 import ./views/page { own_warehouse }
 
@@ -128,4 +129,16 @@ test "a large warehouse with 75 open questions loads, waits and changes its shif
   wait(3m)
   for button in ["Shift change", "Next", "Record shift change"] { tab.click(button) }
   expect page.cards(tab, "in_use").size > 200
+}
+
+test "however many questions are open, the largest warehouse is planned each minute in good time" {
+  set_time_limit(60s)
+  fast_in_ten = each(1, 3, 5)
+  var rng = random.new(fast_in_ten)
+  tab = page.open_at(7, fixtures.after_a_first_shift(List.filled_by(300, _ => {
+    Percent((if rng.below(10) < fast_in_ten { 18 } else { 41 }) + rng.below(7))
+  })))
+
+  wait(5m)
+  expect tab.texts(css(".summary b")).count(it => it.ends_with("?")) >= 20 * fast_in_ten
 }
