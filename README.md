@@ -8,6 +8,7 @@ It's a web page with no server, written in Stet. Stet's pages are experimental, 
     stet test           # checks the code and runs its tests
     stet prove          # proves its claims
     stet release        # writes the site to site/dist
+    stet build && slow/large_boards.mjs    # times the largest boards in Chromium
 
 ## Using it
 
@@ -75,7 +76,7 @@ The proofs are about calls that finish, so they don't rule out a panic. They don
 
 ## How it learns
 
-A run's drain is taken to be the usual drain, times a factor each for its battery, scanner and area. The page searches for the sets of faults that would explain the runs, and blames a part only if every plausible explanation that it finds needs that part. Plans go by the worst of those explanations, with room for a busy day. If one half of a pair could be at fault, each is planned for as if the whole drain were its own. That goes for an area that has never been apart from them, too.
+A run's drain is taken to be the usual drain, times a factor each for its battery, scanner and area. The page searches for the sets of faults that would explain the runs, and blames a part only if every plausible explanation that it finds needs that part. Plans go by the worst of those explanations, to within a percent, with room for a busy day. If one half of a pair could be at fault, each is planned for as if the whole drain were its own. That goes for an area that has never been apart from them, too.
 
 - Only each battery's latest 12 runs count, and a run has to last 30 minutes and use 5%. The latest 5,000 are kept.
 - A part is blamed only after two runs, and only if it would add 15% or more with any one run left out.

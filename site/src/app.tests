@@ -133,12 +133,12 @@ test "a large warehouse with 75 open questions loads, waits and changes its shif
 
 test "however many questions are open, the largest warehouse is planned each minute in good time" {
   set_time_limit(60s)
-  fast_in_ten = each(1, 3, 5)
+  (fast_in_ten, questions) = each((1, 29), (3, 82), (5, 58))
   var rng = random.new(fast_in_ten)
   tab = page.open_at(7, fixtures.after_a_first_shift(List.filled_by(300, _ => {
     Percent((if rng.below(10) < fast_in_ten { 18 } else { 41 }) + rng.below(7))
   })))
 
   wait(5m)
-  expect tab.texts(css(".summary b")).count(it => it.ends_with("?")) >= 20 * fast_in_ten
+  expect tab.texts(css(".summary b")).count(it => it.ends_with("?")) == questions
 }

@@ -22,8 +22,17 @@ pub data Measurement { terms: List<Size>, sum: Bell }
 
 type Matrix = List<List<F64>>
 
-// What's believed about all of the terms together.
-pub type Belief { means: List<F64>, covariance: Matrix }
+// What a change of prior adds to the covariance of two terms is this weight times their slopes.
+type Amendment { slopes: List<F64>, weight: F64 }
+
+// What's believed about all of the terms together. The matrix is large, so copies share it, and
+// each keeps its own amendments.
+pub type Belief {
+  means: List<F64>,
+  variances: List<F64>,
+  matrix: Frozen<Matrix>,
+  amendments: List<Amendment> = [],
+}
 
 pub fn Belief.new(priors: [Bell], measurements: [Measurement]) -> Belief {
   var precision = List.filled(priors.size, List.filled(priors.size, 0.0))
@@ -37,20 +46,44 @@ pub fn Belief.new(priors: [Bell], measurements: [Measurement]) -> Belief {
     }
   }
 
-  covariance = inverse(precision)
-  Belief { means: covariance.map(row => dot(row, pulls)), covariance }
+  matrix = inverse(precision)
+  Belief {
+    means: matrix.map(row => dot(row, pulls)),
+    variances: List.filled_by(priors.size, term => matrix[term][term]),
+    matrix: Frozen.of(matrix),
+  }
 }
 
 pub fn Belief.term(self, term: Size) -> Bell {
-  Bell { mean: @means[term], variance: @covariance[term][term] }
+  Bell { mean: @means[term], variance: @variances[term] }
+}
+
+fn Belief.covariance(self, a: Size, b: Size) -> F64 {
+  var total = @matrix.value[a][b]
+  for it in @amendments { total += it.weight * it.slopes[a] * it.slopes[b] }
+  total
+}
+
+fn Belief.covariances(self, term: Size) -> List<F64> {
+  var row = copy @matrix.value[term]
+  for it in @amendments { add_scaled(edit row, it.slopes, it.weight * it.slopes[term]) }
+  row
+}
+
+// Works the amendments into a matrix of its own, which makes it quicker to read and to copy.
+pub fn Belief.consolidate(edit self) {
+  if @amendments.is_empty() { return }
+  @matrix = Frozen.of(List.filled_by(@means.size, term => @covariances(term)))
+  @amendments.clear()
 }
 
 // A sum can be well known even if none of its terms is, as with two that are only seen together.
 pub fn Belief.sum(self, terms: [Size]) -> Bell {
   var mean = 0.0, variance = 0.0
-  for term in terms {
+  for i, term in terms {
     mean += @means[term]
-    for other in terms { variance += @covariance[term][other] }
+    variance += @variances[term]
+    for earlier in 0..i { variance += 2.0 * @covariance(term, terms[earlier]) }
   }
 
   Bell { mean, variance }
@@ -60,7 +93,7 @@ pub fn Belief.sum(self, terms: [Size]) -> Bell {
 pub fn Belief.sway(self, measured: Measurement, terms: [Size]) -> F64 {
   var covariance = 0.0
   for term in terms {
-    for other in measured.terms { covariance += @covariance[term][other] }
+    for other in measured.terms { covariance += @covariance(term, other) }
   }
 
   covariance / measured.sum.variance
@@ -70,7 +103,7 @@ pub fn Belief.sway(self, measured: Measurement, terms: [Size]) -> F64 {
 pub fn Belief.sways(self, measured: Measurement) -> List<F64> {
   var sways = List.filled(@means.size, 0.0)
   for term in measured.terms {
-    add_scaled(edit sways, @covariance[term], 1.0 / measured.sum.variance)
+    add_scaled(edit sways, @covariances(term), 1.0 / measured.sum.variance)
   }
 
   sways
@@ -99,18 +132,22 @@ pub fn Belief.support_for(self, term: Size, from: Bell, to: Bell) -> F64 {
 pub fn Belief.change_prior(edit self, term: Size, from: Bell, to: Bell) {
   before = @term(term)
   after = before.with_prior(from, to)
-  slopes = @covariance[term].map(covariance => covariance / before.variance)
+  slopes = @covariances(term).map(covariance => covariance / before.variance)
+  weight = after.variance - before.variance
   for i, slope in slopes {
     @means[i] += slope * (after.mean - before.mean)
-    add_scaled(edit @covariance[i], slopes, slope * (after.variance - before.variance))
+    @variances[i] += weight * slope * slope
   }
+
+  @amendments.push(Amendment { slopes, weight })
 }
 
 // Gauss-Jordan elimination in place. A precision matrix is positive definite, so its pivots are
-// never zero.
+// never zero. Taking the emptiest rows first leaves the most zeros to skip.
 fn inverse(take matrix: Matrix) -> Matrix {
   var rows = matrix
-  for pivot in 0..rows.size {
+  filled = rows.map(row => row.count(cell => cell != 0.0))
+  for pivot in List.filled_by(rows.size, at => at).sorted_by(at => filled[at]) {
     scale = 1.0 / rows[pivot][pivot]
     rows[pivot][pivot] = 1.0
     pivot_row = rows[pivot].map(cell => cell * scale)

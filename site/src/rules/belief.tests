@@ -35,10 +35,13 @@ test "changing a prior agrees with fitting again" (sums: List<(Bool, Bool, i8)>)
   wide = Bell { mean: 3.0, variance: 5.0 }
   var changed = Belief([unit, unit, unit, unit, unit], measurements)
   changed.change_prior(2, unit, wide)
+  changed.change_prior(4, unit, wide)
+  if each(false, true) { changed.consolidate() }
 
-  refitted = Belief([unit, unit, wide, unit, unit], measurements)
+  refitted = Belief([unit, unit, wide, unit, wide], measurements)
   for term in 0..5 {
     expect is_close(changed.sum([term, 3]), refitted.sum([term, 3]))
+    expect is_close(changed.term(term), refitted.term(term))
   }
 }
 

@@ -80,9 +80,10 @@ pub fn Diagnosis.questions(self) -> List<List<Part>> {
 
     // A scanner as it was is only named so that its twin isn't singled out.
     if part is :former(_, _) and not @twins(part).any(it => @twins(it).has(part)) { continue }
+    own_runs = @runs_of(part)
     var joined: List<Part> = [part], others = List<List<Part>>()
     for group in groups {
-      is_linked = group.any(other => @mostly_together(part, other))
+      is_linked = group.any(other => @mostly_together(own_runs, other))
       if is_linked { joined.extend(group) } else { others.push(group) }
     }
 
@@ -92,10 +93,10 @@ pub fn Diagnosis.questions(self) -> List<List<Part>> {
   groups.sorted_by(group => group[0].rank())
 }
 
-// Whether over half of either one's runs were with the other.
-fn Diagnosis.mostly_together(self, a: Part, b: Part) -> Bool {
-  shared = @runs.count(run => run.counts_for(a) and run.counts_for(b))
-  2 * shared > min(@runs.count(run => run.counts_for(a)), @runs.count(run => run.counts_for(b)))
+// Whether over half of one part's runs were with the other part, or the other way round.
+fn Diagnosis.mostly_together(self, runs: [Run], other: Part) -> Bool {
+  shared = runs.count(run => run.counts_for(other))
+  shared > 0 and 2 * shared > min(runs.size, @runs_of(other).size)
 }
 
 // The rule about pairs holds from the saved history right through to the verdicts that are shown.

@@ -33,14 +33,13 @@ pub fn plausible(puzzle: Puzzle) -> List<Explanation> {
     score: 0.0,
   }
 
-  best.improve(puzzle, [])
-
   // Improving one term at a time can get stuck, so a rival may turn out to be better.
   loop {
+    best.improve(puzzle, [])
+    best.belief.consolidate()
     rivals = best.unusual_terms().flat_map(term => best.rivals(puzzle, term))
     if rivals.first_where(rival => rival.score > best.score + 0.01) is some(better) {
       best = copy better
-      best.improve(puzzle, [])
     } else {
       found = [best] + rivals + best.near_misses(puzzle)
       return found + best.lone_culprits(puzzle, found)

@@ -34,6 +34,10 @@ const first_runs = 2
 // About nine runs in ten drain less than the mean plus this many standard deviations.
 const caution = 1.3
 
+// An explanation has no bearing on a term if it's this near to the best one on it, which is a fifth
+// of a percent of the drain.
+const least_difference = 0.002
+
 // The least and the most that the plausible explanations make of something.
 pub data Spread { low: F64, high: F64 }
 
@@ -49,6 +53,9 @@ pub type Model {
   areas: List<Area>,
   measurements: List<Measurement>,
   explanations: List<Explanation>,
+  // For each term, the other explanations that have a bearing on it. A large board can have
+  // hundreds, of which each prediction needs only a few.
+  dissent: List<List<Size>>,
   scatter: F64,
 }
 
@@ -72,14 +79,29 @@ pub fn Model.new(runs: [Run], areas: [Area], familiar: [AreaId] = []) -> Model {
     }),
   }
 
+  plausible = explanations.plausible(puzzle)
   Model {
+    dissent: List.filled_by(terms.size + 1, term => dissent_on(term, plausible)),
     terms,
     stand_ins: Map.of(terms.keys(), part => (part, verdicts.stand_ins(runs, part))),
     areas: copy areas,
-    explanations: explanations.plausible(puzzle),
+    explanations: plausible,
     measurements: puzzle.measurements,
     scatter: first_scatter * scale,
   }
+}
+
+fn dissent_on(term: Size, plausible: [Explanation]) -> List<Size> {
+  best = plausible[0].belief.term(term)
+  var found = List<Size>()
+  for at, it in plausible {
+    other = it.belief.term(term)
+    difference =
+      (other.mean - best.mean).abs() + (other.variance.sqrt() - best.variance.sqrt()).abs()
+    if difference > least_difference { found.push(at) }
+  }
+
+  found
 }
 
 // Each part that has a run gets a term. Term 0 is the usual drain.
@@ -181,7 +203,16 @@ fn Model.drain_from(self, traces: [Trace]) -> Drain {
     }
   }
 
-  bells = sums.flat_map(sum => @explanations.map(it => it.belief.sum(sum).plus(unmeasured)))
+  var bells = List<Bell>()
+  for sum in sums {
+    bells.push(@explanations[0].belief.sum(sum).plus(unmeasured))
+    for term in sum {
+      for at in @dissent[term] {
+        bells.push(@explanations[at].belief.sum(sum).plus(unmeasured))
+      }
+    }
+  }
+
   Drain {
     likely: spread_of(bells.map(bell => bell.mean)),
     cautious: spread_of(bells.map(bell => bell.mean + caution * bell.variance.sqrt())).high,

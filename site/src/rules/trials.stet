@@ -25,7 +25,11 @@ pub fn wanted(site: Warehouse, diagnosis: Diagnosis) -> List<Setup> {
 
 pub fn questions(site: Warehouse, diagnosis: Diagnosis) -> List<Question> {
   asked_for = wanted(site, diagnosis)
-  var casting = Casting { site, diagnosis, taken: asked_for }, found = List<Question>()
+  ratings = Map.of(site.parts(), part => {
+    (part, cloudiness(diagnosis.verdict(part), diagnosis.precautions.has(part)))
+  })
+
+  var casting = Casting { site, diagnosis, ratings, taken: asked_for }, found = List<Question>()
   for suspects in diagnosis.questions() {
     var trials = List<Trial>()
     for suspect in suspects {
@@ -43,7 +47,12 @@ pub fn questions(site: Warehouse, diagnosis: Diagnosis) -> List<Question> {
 }
 
 // Picks partners for the suspects. No two trials share one, so they can all run in one shift.
-type Casting { site: read Warehouse, diagnosis: read Diagnosis, taken: List<Setup> }
+type Casting {
+  site: read Warehouse,
+  diagnosis: read Diagnosis,
+  ratings: Map<Part, Int?>,
+  taken: List<Setup>,
+}
 
 fn Casting.setup_for(self, suspect: Part) -> Setup? {
   match suspect {
@@ -74,9 +83,7 @@ table cloudiness(verdict: Verdict, ran_fast: Bool) -> Int? {
   :untested | false => 2
 }
 
-fn Casting.rate(self, part: Part) -> Int? {
-  cloudiness(@diagnosis.verdict(part), @diagnosis.precautions.has(part))
-}
+fn Casting.rate(self, part: Part) -> Int? { @ratings[part] }
 
 fn Casting.is_taken(self, part: Part) -> Bool { @taken.any(setup => setup.has(part)) }
 

@@ -53,16 +53,16 @@ pub fn judge(runs: [Run], opinion: Opinion, part: Part) -> Verdict {
   claim (result == :blamed)
     == (opinion.convicted.has(part) and times_used >= 2 and twins(runs, part).is_empty())
 
+  first = runs.first_where(run => run.counts_for(part)) else return :untested
   used = runs.count(run => run.counts_for(part))
-  if used == 0 { return :untested }
   if opinion.convicted.has(part) and used >= runs_to_blame and twins(runs, part).is_empty() {
     return :blamed
   }
 
   // Doubting one twin and clearing the other would be a way of blaming it.
-  is_doubted = stand_ins(runs, part).any(half => {
-    opinion.doubted.any(other => share_their_runs(runs, half, other))
-  })
+  doubted = first.parts().filter(other => opinion.doubted.has(other))
+  is_doubted =
+    stand_ins(runs, part).any(half => doubted.any(other => share_their_runs(runs, half, other)))
 
   if is_doubted { :unsure } else { :sound }
 }
