@@ -153,6 +153,10 @@ pub fn morning_loan(site: Warehouse, battery: BatteryId, scanner: ScannerId) -> 
   plan.relay_for(scanner) else panic("every running loan is planned")
 }
 
+pub fn has_a_swap(site: Warehouse, battery: BatteryId, scanner: ScannerId) -> Bool {
+  morning_loan(site, battery, scanner).legs.size > 1
+}
+
 // When that plan has the battery running low, such as "17:35". A later day's hours go on past 23.
 pub fn low_at(site: Warehouse, battery: BatteryId, scanner: ScannerId) -> Text {
   minute = morning_loan(site, battery, scanner).legs[0].runs_low

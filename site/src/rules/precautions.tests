@@ -1,12 +1,8 @@
 // On the steady board, a full battery runs low at 17:35.
 import ./diagnosis { Diagnosis }
-import ./fixtures { add_any_run, add_run, low_at, morning_loan, seasoned, steady_board }
+import ./fixtures { add_any_run, add_run, has_a_swap, low_at, morning_loan, seasoned, steady_board }
 import ./parts { BatteryId, Part, Run, ScannerId }
 import ./warehouse { Warehouse }
-
-fn has_a_swap(site: Warehouse, battery: BatteryId, scanner: ScannerId) -> Bool {
-  morning_loan(site, battery, scanner).legs.size > 1
-}
 
 fn is_anything_blamed(site: Warehouse) -> Bool {
   not Diagnosis(site.runs, site.areas).blamed().is_empty()

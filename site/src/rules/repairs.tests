@@ -2,7 +2,7 @@
 import random
 import ./comparisons
 import ./diagnosis { Diagnosis }
-import ./fixtures { add_run, hungry_board, low_at, repaired, steady_board, stocked }
+import ./fixtures { add_run, has_a_swap, hungry_board, low_at, repaired, steady_board, stocked }
 import ./parts { Part }
 import ./trials
 import ./units { Percent }
@@ -69,12 +69,18 @@ test "repairing a sound scanner leaves the Hungry one as it was" {
   expect diagnose(site).blamed() == [:scanner(1)] and adds_about_half(site, :scanner(1))
 }
 
-test "a repair ends the scanner's allowance for a fast run, but not the battery's" {
-  var site = steady_board()
-  add_run(edit site, 0, 0, 0, each(400, 20))
-  after = repaired(site, 0)
-  expect low_at(site, 1, 0) <= "12:15" and low_at(after, 1, 0) >= "16:00"
-  expect low_at(after, 0, 1) == low_at(site, 0, 1)
+test "a scanner keeps its allowance for a fast run over a repair, until it has an ordinary run" {
+  var before = steady_board()
+  add_run(edit before, 0, 1, 0, each(400, 20))
+  var site = repaired(before, 1)
+  expect low_at(site, 3, 1) <= low_at(before, 3, 1) <= "12:15" and has_a_swap(site, 3, 1)
+  expect diagnose(site).verdict(:scanner(1)) == :untested
+  expect low_at(site, 0, 2) == low_at(before, 0, 2)
+
+  site.record_repair(1, 0)
+  expect low_at(site, 3, 1) <= "12:15"
+  add_run(edit site, 3, 1, 40, 480)
+  expect not has_a_swap(site, 2, 1)
 }
 
 // On the steady board, S-4 has three runs before its repair, and these after it. It keeps to B-07,

@@ -149,3 +149,28 @@ test "both halves of a pair have the note" {
   note = "Fast run: B-07 in S-4. Allowing 3.0× the drain."
   expect on_cards(tab) == ["B-07: {note}"] and on_rows(tab) == ["S-4: {note}"]
 }
+
+test "after a repair, the form says why the scanner's next battery has a swap" {
+  set_time_limit(120s)
+  var site = steady_board()
+  add_run(edit site, 0, 1, 0, 400)
+  site.record_repair(1, 0)
+  tab = open_board(site)
+  note = "Fast run: B-01 in S-2. Allowing 2.0× the drain."
+  expect on_rows(tab) == ["S-2: {note}"]
+
+  offer(tab, "B-04", "S-2")
+  expect alerts(tab) == ["It won't last until 14:00, so the plan has a swap: B-02 at 11:15."]
+  expect tab.texts(css("dialog .fast-run")) == [note]
+  tab.type("Scanner", "S-1")
+  expect tab.texts(css("dialog .fast-run")).is_empty()
+  tab.click("Cancel")
+
+  // The reading that ends the allowance ends the note too.
+  offer(tab, "B-04", "S-2")
+  tab.click("Record handover")
+  offer(tab, "B-03", "S-2 (has B-04)")
+  type_reading(tab, "B-04", 40, 480)
+  expect alerts(tab) == ["It should last until 14:00."]
+  expect tab.texts(css("dialog .fast-run")).is_empty()
+}
