@@ -172,7 +172,6 @@ pub proof fn a_fast_run_is_allowed_for(
         diagnosis.allowance_for(parts) >= times
           or (diagnosis.allowance_for(parts) >= 3.0
             and (part is :scanner(_)
-              or verdicts.are_a_pair_between_repairs(diagnosis.runs, history[at])
               or verdicts.only_used_together(
                 diagnosis.runs,
                 history[at].setup.battery,

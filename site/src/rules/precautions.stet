@@ -67,8 +67,7 @@ pub fn times_expected(run: Run, counted: [Run], model: Model) -> F64 {
 // from, but it does show its battery and scanner apart from any others.
 fn is_of_a_pair(run: Run, history: [Run], counted: [Run]) -> Bool {
   claim if result and every it in counted { history.has(it) and evidence.is_measurable(it) } {
-    verdicts.are_a_pair_between_repairs(counted, run)
-      or verdicts.only_used_together(counted, run.setup.battery, run.setup.scanner)
+    verdicts.only_used_together(counted, run.setup.battery, run.setup.scanner)
   }
 
   (battery, scanner) = (Part.battery(run.setup.battery), run.scanner_part())
@@ -80,10 +79,11 @@ fn is_of_a_pair(run: Run, history: [Run], counted: [Run]) -> Bool {
     and verdicts.are_tied(history.filter(evidence.is_steep), battery, scanner)
 }
 
-// Whether that's the part's latest run, passing over those that are too short or shallow to judge.
+// Whether that's the part's latest run, repaired since or not, passing over those that are too
+// short or shallow to judge.
 pub spec fn is_latest(history: [Run], at: Size, part: Part) -> Bool {
   at < history.size and every i in at..history.size {
-    (i == at) == (history[i].counts_for(part) and is_judged(history[i]))
+    (i == at) == (history[i].setup.has(part) and is_judged(history[i]))
   }
 }
 

@@ -73,14 +73,6 @@ pub spec fn only_used_together(runs: [Run], battery: BatteryId, scanner: Scanner
   }
 }
 
-// The same, taking the scanner to be another one on each side of a repair.
-pub spec fn are_a_pair_between_repairs(runs: [Run], like: Run) -> Bool {
-  every run in runs {
-    (run.setup.battery == like.setup.battery)
-      == (run.setup.scanner == like.setup.scanner and run.before_repair == like.before_repair)
-  }
-}
-
 // Whether the battery's latest run, which is first, was in a scanner that has been repaired since.
 pub spec fn last_ran_before_a_repair(runs: [Run], battery: BatteryId) -> Bool {
   runs.first_where(run => run.setup.battery == battery) is some(latest)
