@@ -58,12 +58,12 @@ It opens on **Practice**, a made-up warehouse with hidden faults and a clock tha
 - **Only tested,** on made-up histories: that each half is predicted to show the pair's drain, that real faults are found, and that a suggested swap settles a question.
 
 ### A battery or a scanner whose latest run was fast is never planned as if it hadn't been
-- **Proved,** for any history: if that run drained twice as fast as expected, say, the part is planned at no less than twice its cautious drain, wherever it goes. For a scanner or half of a pair, that holds only up to three times. A scanner's runs from before its latest repair are left out. The plan's times go by that drain, and the compiler checks that the planner reads no other.
+- **Proved,** for any history: if that run drained twice as fast as expected, say, the part is planned at no less than twice its cautious drain, wherever it goes. For a scanner or half of a pair, that holds only up to three times. A repair makes no difference to that. The plan's times go by that drain, and the compiler checks that the planner reads no other.
 - **Only tested:** working out how many times as fast a run was. That the allowance is no larger than it should be, and ends when it should. That the estimated charges, the form, the cards and the Plan's rows show it. That one fast run gets nothing blamed, and adds at most a tenth to other equipment's drain, with the exceptions under "Sudden failures".
 
 ### A scanner is never called Hungry for runs from before its latest repair
 - **Proved of recording one:** all of that scanner's runs so far become runs from before a repair, and the time is noted. Nothing else changes, so no battery moves, and the history keeps every run with its readings and names. It's refused just when there's a battery in the scanner, and then changes nothing.
-- **Proved of the diagnosis,** for any history: a scanner can't be Hungry until it has had two runs that count since its latest repair, and its page is given no earlier ones. Until it has had any run since, it's Untested, and is planned just like a scanner that has never been used.
+- **Proved of the diagnosis,** for any history: a scanner can't be Hungry until it has had two runs that count since its latest repair, and its page is given no earlier ones. Until it has had any run since, it's Untested, and is planned just like a scanner that has never been used, unless its latest run was fast.
 - **Only tested:** that after those two, it's Hungry if the repair didn't work, and not if it did. That recording a repair changes no other part's verdict, factor or planned drain. That repairs last through a deletion, Undo, a reload and a backup, and that older saves open. The heat map and the date.
 - **Where that stops:** as more runs come in, a battery or an area can be made to answer for the scanner's old drain (REVIEWS.md, bugs 1 and 2).
 
@@ -102,7 +102,7 @@ While a battery's or a scanner's latest run is fast, it's planned to drain that 
 
 "Record a repair" is on the page of any scanner that isn't retired. It's refused while there's a battery in the scanner. It moves nothing, and is one step to Undo.
 
-The scanner is then Untested, and is planned like a new one, with no allowance for an earlier fast run. Its verdict, its page and its row of the heat map go by its runs since. The earlier ones are put down to the scanner as it was, which other parts' pages call "S-2 (before repair)". So they count for their batteries and areas just as they did.
+The scanner is then Untested, and is planned like a new one. If its latest run was fast, it keeps the allowance until it has had an ordinary one, since the repair may not have worked. Its verdict, its page and its row of the heat map go by its runs since. The earlier ones are put down to the scanner as it was, which other parts' pages call "S-2 (before repair)". So they count for their batteries and areas just as they did.
 
 - Which side of a repair a run is on goes by the order in which they were recorded, and not by the clock.
 - **A repair doesn't split a pair,** since it may not have worked. The scanner becomes Untested, and the battery keeps its verdict. If that's Unsure, the question becomes "B-09 or S-6 (before repair)?" If they go on together, they share a verdict again. Ordinary runs clear both, and neither is blamed until they've been apart. That goes for a scanner that has never left an area, too.

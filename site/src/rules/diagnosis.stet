@@ -128,7 +128,6 @@ pub proof fn a_pair_gets_one_forecast(
   scanner: ScannerId,
 ) {
   require verdicts.only_used_together(history, battery, scanner)
-  require not precautions.last_judged_before_a_repair(history, battery)
   claim if Diagnosis(history, areas) returns diagnosis {
     verdicts.last_ran_before_a_repair(diagnosis.runs, battery)
       or (diagnosis.model.treats_alike(:battery(battery), :scanner(scanner))
@@ -198,7 +197,8 @@ pub proof fn only_hungry_for_runs_since_a_repair(
   }
 }
 
-// Until it has had a run, a repaired scanner is Untested, and is planned just as a new one is.
+// Until it has had a run, a repaired scanner is Untested. It's planned just as a new one is, unless
+// its latest run was fast.
 pub proof fn a_repair_starts_afresh(
   history: [Run],
   areas: [Area],
@@ -211,7 +211,14 @@ pub proof fn a_repair_starts_afresh(
 
   claim if Diagnosis(history, areas) returns diagnosis {
     diagnosis.verdict(:scanner(repaired)) == :untested
-      and not diagnosis.precautions.has(:scanner(repaired))
-      and diagnosis.plans_alike(:scanner(repaired), :scanner(added))
+      and (diagnosis.plans_alike(:scanner(repaired), :scanner(added))
+        or diagnosis.last_ran_fast(history, :scanner(repaired)))
+  }
+}
+
+spec fn Diagnosis.last_ran_fast(self, history: [Run], part: Part) -> Bool {
+  any at, run in history {
+    precautions.is_latest(history, at, part)
+      and if precautions.times_expected(run, @runs, @model) returns times { not (times < 1.2) }
   }
 }

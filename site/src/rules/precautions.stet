@@ -2,6 +2,7 @@
 //
 // While a battery's or a scanner's latest run is fast, the plan takes it to drain that many times
 // as fast as the model says. One run can't say whose fault it was, so both of its parts get that.
+// A repair may not have worked, so it doesn't end this.
 import ./evidence
 import ./model { Model }
 import ./parts { BatteryId, Part, Run, ScannerId }
@@ -23,7 +24,7 @@ pub fn find_all(history: [Run], counted: [Run], model: Model) -> Map<Part, Preca
   }
 
   var found = Map<Part, Precaution>()
-  used = Set.of(history.flat_map(run => run.parts()))
+  used = Set.of(history.flat_map(run => run.setup.parts()))
   for part in used {
     invariant every other: Part {
       if used.has(other) and not _rest.has(other) {
@@ -40,10 +41,11 @@ pub fn find_all(history: [Run], counted: [Run], model: Model) -> Map<Part, Preca
 }
 
 pub fn find(history: [Run], counted: [Run], model: Model, part: Part) -> Precaution? {
-  claim result is none or history.any(it => it.counts_for(part))
+  claim result is none
+    or (part is :battery(_) | :scanner(_) and history.any(it => it.setup.has(part)))
 
   if part is :area(_) | :former(_, _) { return none }
-  run = try history.last_where(it => it.counts_for(part) and evidence.can_be_fast(it))
+  run = try history.last_where(it => it.setup.has(part) and evidence.can_be_fast(it))
   times = times_expected(run, counted, model)
   if times < least_times { return none }
 
@@ -70,13 +72,13 @@ fn is_of_a_pair(run: Run, history: [Run], counted: [Run]) -> Bool {
     verdicts.only_used_together(counted, run.setup.battery, run.setup.scanner)
   }
 
-  (battery, scanner) = (Part.battery(run.setup.battery), run.scanner_part())
-  if not counted.any(it => it.counts_for(battery)) {
-    return verdicts.are_tied(history.filter(evidence.can_be_fast), battery, scanner)
+  (battery, scanner) = (Part.battery(run.setup.battery), Part.scanner(run.setup.scanner))
+  if not counted.any(it => it.setup.has(battery)) {
+    return verdicts.never_apart(history.filter(evidence.can_be_fast), battery, scanner)
   }
 
-  verdicts.are_tied(counted, battery, scanner)
-    and verdicts.are_tied(history.filter(evidence.is_steep), battery, scanner)
+  verdicts.never_apart(counted, battery, scanner)
+    and verdicts.never_apart(history.filter(evidence.is_steep), battery, scanner)
 }
 
 // Whether that's the part's latest run, repaired since or not, passing over those that are too
@@ -92,12 +94,6 @@ spec fn is_judged(run: Run) -> Bool {
   (run.minutes >= 30 and used >= 5) or (run.minutes >= 5 and used >= 20)
 }
 
-// Whether the battery's latest run that can be judged was in a scanner that's been repaired since.
-pub spec fn last_judged_before_a_repair(history: [Run], battery: BatteryId) -> Bool {
-  history.last_where(run => run.setup.battery == battery and is_judged(run)) is some(latest)
-    and latest.before_repair is not none
-}
-
 pub proof fn a_pair_gets_one_precaution(
   history: [Run],
   counted: [Run],
@@ -106,7 +102,6 @@ pub proof fn a_pair_gets_one_precaution(
   scanner: ScannerId,
 ) {
   require verdicts.only_used_together(history, battery, scanner)
-  require not last_judged_before_a_repair(history, battery)
   require every run in counted { history.has(run) }
   claim if find(history, counted, model, :battery(battery)) returns first {
     if find(history, counted, model, :scanner(scanner)) returns second { identical(first, second) }

@@ -19,6 +19,8 @@ pub data Preview {
   stranded: List<Relay>,
   found_short: List<Relay> = [],
   fast_runs: List<FastRun> = [],
+  // The allowance that the loan is planned with, if it's for an earlier run than those.
+  precaution: Precaution? = none,
 }
 
 // What a run that the handover reports would bring on its battery and its scanner.
@@ -35,10 +37,20 @@ pub fn Preview.new(
   after = handover.applied_to(site)
   learned = Diagnosis(after.runs, after.areas)
   new_plan = planner.schedule(after, learned, now).plan
+  reported = handover.runs_added(site, after)
   Preview {
     ..compare(diagnosis, plan, new_plan, after, handover, now),
-    fast_runs: handover.runs_added(site, after).filter_map(run => as_fast(run, learned)),
+    fast_runs: reported.filter_map(run => as_fast(run, learned)),
+    precaution: earlier_precaution(handover, learned, reported),
   }
+}
+
+// Where the battery and the scanner both have one, the larger counts.
+fn earlier_precaution(handover: Handover, learned: Diagnosis, reported: [Run]) -> Precaution? {
+  :in_use(loan) = handover.to else return none
+  taken = loan.setup(handover.battery).parts().filter_map(part => learned.precautions.get(part))
+  largest = try taken.first_where(it => taken.all(other => other.times <= it.times))
+  if reported.has(largest.run) { none } else { largest }
 }
 
 // A run that's passed over leaves any precautions that came of earlier ones.

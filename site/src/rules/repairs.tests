@@ -213,10 +213,14 @@ test "on any history, a repair makes that scanner like a new one, and changes no
     for scanner in 0..3 {
       for area in 0..2 {
         like = if scanner == mended { 3 } else { scanner }
-        expect after.planned_drain([:battery(battery), :scanner(scanner), :area(area)])
-          == before.planned_drain([:battery(battery), :scanner(like), :area(area)])
+        expect after.model.drain([:battery(battery), :scanner(scanner), :area(area)])
+          == before.model.drain([:battery(battery), :scanner(like), :area(area)])
       }
     }
+  }
+
+  for part in site.parts() {
+    expect after.precautions.get(part)?.times == before.precautions.get(part)?.times
   }
 }
 

@@ -17,8 +17,12 @@ fn share_their_runs(runs: [Run], a: Part, b: Part) -> Bool {
 
 // Whether the two have been in just the same runs. A repair may not have worked, so it doesn't
 // count as having been apart.
-pub fn are_tied(runs: [Run], a: Part, b: Part) -> Bool {
-  share_their_runs(runs, a, b) or runs.all(run => run.setup.has(a) == run.setup.has(b))
+pub fn never_apart(runs: [Run], a: Part, b: Part) -> Bool {
+  runs.all(run => run.setup.has(a) == run.setup.has(b))
+}
+
+fn are_tied(runs: [Run], a: Part, b: Part) -> Bool {
+  share_their_runs(runs, a, b) or never_apart(runs, a, b)
 }
 
 // The other parts that this one has never been seen without, and that have never been seen without

@@ -160,7 +160,7 @@ test "after a repair, the form says why the scanner's next battery has a swap" {
   expect on_rows(tab) == ["S-2: {note}"]
 
   offer(tab, "B-04", "S-2")
-  expect alerts(tab) == ["It won't last until 14:00, so the plan has a swap: B-02 at 11:15."]
+  expect alerts(tab) == ["It won't last until 14:00, so the plan has a swap: B-01 at 11:15."]
   expect tab.texts(css("dialog .fast-run")) == [note]
   tab.type("Scanner", "S-1")
   expect tab.texts(css("dialog .fast-run")).is_empty()

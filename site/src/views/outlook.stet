@@ -9,6 +9,7 @@ import ./words
 
 pub view Outlook(preview: Preview, on.shorten: Loan, on.end_loan: Relay) {
   for i, fast in preview.fast_runs key i { <FastRunNotice fast={fast}/> }
+  if preview.precaution is some(taken) { <p class="fast-run warning">{words.precaution(taken)}</p> }
   if preview.relay is some(relay) {
     <LoanOutlook relay={relay} on.shorten={on.shorten(value)}/>
   }
