@@ -105,12 +105,31 @@ fn kept_together(is_area: Bool, back_before: Percent, backs_after: [Percent]) ->
   (site, if is_area { :area(1) } else { :battery(6) })
 }
 
-test "repairing half of a fast pair leaves the other half in doubt, with the same question" {
-  (site, other) = kept_together(each(false, true), 10, [])
+test "a fast pair keeps one verdict and one forecast over a repair, until they've been apart" {
+  var site = steady_board()
+  site.add_battery("B-07", 100, 0)
+  site.add_scanner("S-4", 0)
+  for _ in 0..4 { add_run(edit site, 6, 3, 10, 480) }
+  for _ in 0..each(0, 1, 2) { site.record_repair(3, 0) }
+  together = diagnose(site)
+  expect together.verdict(:battery(6)) == :unsure and together.verdict(:scanner(3)) == :unsure
+  expect low_at(site, 6, 0) == "13:25" and low_at(site, 0, 3) == "13:25"
+  expect trials.questions(site, together).map(it => (it.suspects, it.trials.size))
+    == [([:battery(6), :scanner(3)], 2)]
+
+  add_run(edit site, 0, 3, 40, 480)
+  apart = diagnose(site)
+  expect apart.verdict(:scanner(3)) == :sound
+  expect apart.verdict(:battery(6))
+    == if site.scanners[3].repairs.is_empty() { :blamed } else { :unsure }
+}
+
+test "repairing a scanner that has never left its area leaves the area in doubt" {
+  (site, area) = kept_together(true, 10, [])
   diagnosis = diagnose(site)
-  expect diagnosis.verdict(:scanner(3)) == :untested and diagnosis.verdict(other) == :unsure
-  expect diagnosis.questions() == [[other, :former(3, 0)]]
-  expect trials.questions(site, diagnosis)[0].trials.map(it => it.suspect) == [other]
+  expect diagnosis.verdict(:scanner(3)) == :untested and diagnosis.verdict(area) == :unsure
+  expect diagnosis.questions() == [[area, :former(3, 0)]]
+  expect trials.questions(site, diagnosis)[0].trials.map(it => it.suspect) == [area]
 }
 
 test "a pair that's fast after a repair is one question, and each is planned for as if at fault" {

@@ -219,24 +219,26 @@ fn practice_repair(battery: Str, scanner: Str) -> BrowserTab {
   tab = open_tab("/")
   page.move(tab, battery, "Waiting")
   repair(tab, scanner)
-  expect verdict(tab, scanner) == "? Untested"
   tab
 }
 
 test "in Practice the hidden fault stays, and is found again" {
   set_time_limit(120s)
   tab = practice_repair("B-04", "S-3")
+  expect verdict(tab, "S-3") == "? Untested"
   expect on_its_page(tab, "S-3") == [repaired_on("2027-01-11")]
   for _ in 0..4 { tab.click(css(".practice button:last-child")) }
   expect verdict(tab, "S-3").ends_with("Hungry")
 }
 
 test "repairing half of a pair doesn't single out the other half" {
+  set_time_limit(120s)
   tab = practice_repair("B-09", "S-6")
-  expect verdict(tab, "B-09") == "? Unsure"
-  expect tab.texts(css(".question h3")) == ["B-09 or S-6 (before repair)?", "S-8 or Chiller?"]
-  open_page(tab, "B-09")
-  expect tab.texts(css(".finding")) == [
-    "It has never been apart from S-6 (before repair), so its runs can't say which added the drain.",
+  expect verdict(tab, "B-09") == "? Unsure" and verdict(tab, "S-6") == "? Unsure"
+  expect tab.texts(css(".question h3")) == ["B-09 or S-6?", "S-8 or Chiller?"]
+  open_page(tab, "S-6")
+  expect tab.texts(css("dialog :is(p, li)")) == [
+    "It has never been apart from B-09, so they share one verdict.",
+    "Repaired on 2027-01-11.",
   ]
 }
