@@ -100,7 +100,6 @@ fn Diagnosis.mostly_together(self, runs: [Run], other: Part) -> Bool {
 }
 
 // The rule about pairs holds from the saved history right through to the verdicts that are shown.
-// A repair leaves the scanner Untested until the two have run again, but never gets either blamed.
 pub proof fn a_pair_gets_one_verdict(
   history: [Run],
   areas: [Area],
@@ -109,10 +108,8 @@ pub proof fn a_pair_gets_one_verdict(
 ) {
   require verdicts.only_used_together(history, battery, scanner)
   claim if Diagnosis(history, areas) returns diagnosis {
-    diagnosis.verdict(:battery(battery)) != :blamed
-      and diagnosis.verdict(:scanner(scanner)) != :blamed
-      and (diagnosis.verdict(:battery(battery)) == diagnosis.verdict(:scanner(scanner))
-        or verdicts.last_ran_before_a_repair(diagnosis.runs, battery))
+    diagnosis.verdict(:battery(battery)) == diagnosis.verdict(:scanner(scanner))
+      and diagnosis.verdict(:battery(battery)) != :blamed
   }
 
   if Diagnosis(history, areas) returns diagnosis {
@@ -129,13 +126,11 @@ pub proof fn a_pair_gets_one_forecast(
 ) {
   require verdicts.only_used_together(history, battery, scanner)
   claim if Diagnosis(history, areas) returns diagnosis {
-    verdicts.last_ran_before_a_repair(diagnosis.runs, battery)
-      or (diagnosis.model.treats_alike(:battery(battery), :scanner(scanner))
-        and diagnosis.plans_alike(:battery(battery), :scanner(scanner)))
+    diagnosis.model.treats_alike(:battery(battery), :scanner(scanner))
+      and diagnosis.plans_alike(:battery(battery), :scanner(scanner))
   }
 
   if Diagnosis(history, areas) returns diagnosis {
-    if verdicts.last_ran_before_a_repair(diagnosis.runs, battery) { return }
     familiar = evidence.familiar_areas(history)
     model.a_pair_is_predicted_alike(diagnosis.runs, areas, familiar, battery, scanner)
     precautions.a_pair_gets_one_precaution(

@@ -276,7 +276,6 @@ pub proof fn a_pair_is_predicted_alike(
   scanner: ScannerId,
 ) {
   require verdicts.only_used_together(runs, battery, scanner)
-  require not verdicts.last_ran_before_a_repair(runs, battery)
   claim if Model(runs, areas, familiar: familiar) returns model {
     model.treats_alike(:battery(battery), :scanner(scanner))
   }

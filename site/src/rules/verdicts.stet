@@ -77,12 +77,6 @@ pub spec fn only_used_together(runs: [Run], battery: BatteryId, scanner: Scanner
   }
 }
 
-// Whether the battery's latest run, which is first, was in a scanner that has been repaired since.
-pub spec fn last_ran_before_a_repair(runs: [Run], battery: BatteryId) -> Bool {
-  runs.first_where(run => run.setup.battery == battery) is some(latest)
-    and latest.before_repair is not none
-}
-
 pub proof fn never_blamed_separately(
   runs: [Run],
   opinion: Opinion,
@@ -92,6 +86,5 @@ pub proof fn never_blamed_separately(
   require only_used_together(runs, battery, scanner)
   claim judge(runs, opinion, :battery(battery)) != :blamed
   claim judge(runs, opinion, :scanner(scanner)) != :blamed
-  claim last_ran_before_a_repair(runs, battery)
-    or judge(runs, opinion, :battery(battery)) == judge(runs, opinion, :scanner(scanner))
+  claim judge(runs, opinion, :battery(battery)) == judge(runs, opinion, :scanner(scanner))
 }

@@ -237,8 +237,6 @@ test "repairing half of a pair doesn't single out the other half" {
   expect verdict(tab, "B-09") == "? Unsure" and verdict(tab, "S-6") == "? Unsure"
   expect tab.texts(css(".question h3")) == ["B-09 or S-6?", "S-8 or Chiller?"]
   open_page(tab, "S-6")
-  expect tab.texts(css("dialog :is(p, li)")) == [
-    "It has never been apart from B-09, so they share one verdict.",
-    "Repaired on 2027-01-11.",
-  ]
+  expect tab.texts(css("dialog :is(p, li)"))
+    == ["It has never been apart from B-09, so they share one verdict.", "Repaired on 2027-01-11."]
 }
