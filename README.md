@@ -52,8 +52,7 @@ It opens on **Practice**, a made-up warehouse with hidden faults and a clock tha
 - **Only tested:** that the filled loans and places are the plan's, that the sheet passes on what was typed and keeps it, and which rows it marks. That on the board without its loans, a lent battery keeps its slot if there's room. That the sheet is one step to Undo, saves nothing before, asks before closing, and records nothing once another tab has saved.
 
 ### A battery and a scanner that have only been used together are never blamed separately
-- **Proved,** for any history and whatever the statistics make of it: such a pair gets one verdict, and neither is blamed. They're given the same factor and the same allowance for a fast run, and one can take the other's place in any prediction without changing it. The plan and the suggested swaps go by those predictions. Two swaps' figures can still differ a little, since their partners do.
-- **After a repair,** the scanner is Untested, and just "neither is blamed" is proved until the two have had another run that counts.
+- **Proved,** for any history, however often the scanner is repaired and whatever the statistics make of it: such a pair gets one verdict, and neither is blamed. They're given the same factor and the same allowance for a fast run, and one can take the other's place in any prediction without changing it. The plan and the suggested swaps go by those predictions. Two swaps' figures can still differ a little, since their partners do.
 - **Where that stops:** nothing is proved once another battery has been in the repaired scanner, though that doesn't show which half caused the old drain. After two repairs, a sound battery can then be called Worn (REVIEWS.md, bug 1).
 - **Only tested,** on made-up histories: that each half is predicted to show the pair's drain, that real faults are found, and that a suggested swap settles a question.
 
@@ -63,7 +62,7 @@ It opens on **Practice**, a made-up warehouse with hidden faults and a clock tha
 
 ### A scanner is never called Hungry for runs from before its latest repair
 - **Proved of recording one:** all of that scanner's runs so far become runs from before a repair, and the time is noted. Nothing else changes, so no battery moves, and the history keeps every run with its readings and names. It's refused just when there's a battery in the scanner, and then changes nothing.
-- **Proved of the diagnosis,** for any history: a scanner can't be Hungry until it has had two runs that count since its latest repair, and its page is given no earlier ones. Until it has had any run since, it's Untested, and is planned just like a scanner that has never been used, unless its latest run was fast.
+- **Proved of the diagnosis,** for any history: a scanner can't be Hungry until it has had two runs that count since its latest repair, and its page is given no earlier ones. Until it has had any run since, it's Untested, and is planned just like a scanner that has never been used. The two rules above come first: half of a pair keeps the pair's verdict and forecast, and a fast run keeps its allowance.
 - **Only tested:** that after those two, it's Hungry if the repair didn't work, and not if it did. That recording a repair changes no other part's verdict, factor or planned drain. That repairs last through a deletion, Undo, a reload and a backup, and that older saves open. The heat map and the date.
 - **Where that stops:** as more runs come in, a battery or an area can be made to answer for the scanner's old drain (REVIEWS.md, bugs 1 and 2).
 
@@ -105,9 +104,10 @@ While a battery's or a scanner's latest run is fast, it's planned to drain that 
 The scanner is then Untested, and is planned like a new one. If its latest run was fast, it keeps the allowance until it has had an ordinary one, since the repair may not have worked. Its verdict, its page and its row of the heat map go by its runs since. The earlier ones are put down to the scanner as it was, which other parts' pages call "S-2 (before repair)". So they count for their batteries and areas just as they did.
 
 - Which side of a repair a run is on goes by the order in which they were recorded, and not by the clock.
-- **A repair doesn't split a pair,** since it may not have worked. The scanner becomes Untested, and the battery keeps its verdict. If that's Unsure, the question becomes "B-09 or S-6 (before repair)?" If they go on together, they share a verdict again. Ordinary runs clear both, and neither is blamed until they've been apart. That goes for a scanner that has never left an area, too.
+- **A repair doesn't split a pair,** since it may not have worked. The two keep one verdict and one forecast until they've been apart, and ordinary runs together clear both. Once another battery has been in the scanner, that's judged by its runs since. The battery keeps its verdict, and if that's Unsure, the question becomes "B-09 or S-6 (before repair)?"
+- A scanner that has never left an area does become Untested, and the area keeps its verdict. Neither is blamed until they've been apart.
 - The earlier runs stop counting as any do, when their batteries have had twelve more. So a battery that was mostly used in that scanner, and then sits idle all that while, may become Unsure. That's so after a scanner is retired, too.
-- A suggested swap that was only there to test the scanner comes off the plan.
+- A suggested swap that was only there to test the scanner comes off the plan, unless that's half of a pair.
 - In Practice, the hidden fault stays.
 - Only Undo takes a repair back. A tab that still has the page from before there were repairs drops them if it saves.
 

@@ -80,7 +80,7 @@ pub fn Diagnosis.questions(self) -> List<List<Part>> {
 
     // A scanner as it was is only named so that its twin isn't singled out.
     if part is :former(_, _) and not @twins(part).any(it => @twins(it).has(part)) { continue }
-    own_runs = @runs_of(part)
+    own_runs = @runs_behind(part)
     var joined: List<Part> = [part], others = List<List<Part>>()
     for group in groups {
       is_linked = group.any(other => @mostly_together(own_runs, other))
@@ -95,8 +95,14 @@ pub fn Diagnosis.questions(self) -> List<List<Part>> {
 
 // Whether over half of one part's runs were with the other part, or the other way round.
 fn Diagnosis.mostly_together(self, runs: [Run], other: Part) -> Bool {
-  shared = runs.count(run => run.counts_for(other))
-  shared > 0 and 2 * shared > min(runs.size, @runs_of(other).size)
+  if not runs.any(run => run.setup.has(other)) { return false }
+  others = @runs_behind(other)
+  2 * runs.count(run => others.has(run)) > min(runs.size, others.size)
+}
+
+// The runs that its verdict rests on.
+fn Diagnosis.runs_behind(self, part: Part) -> List<Run> {
+  @runs_of(verdicts.judged_as(@runs, part))
 }
 
 // The rule about pairs holds from the saved history right through to the verdicts that are shown.
@@ -192,8 +198,8 @@ pub proof fn only_hungry_for_runs_since_a_repair(
   }
 }
 
-// Until it has had a run, a repaired scanner is Untested. It's planned just as a new one is, unless
-// its latest run was fast.
+// Until it has had a run, a repaired scanner that isn't half of a pair is Untested. It's planned
+// just as a new one is, unless its latest run was fast.
 pub proof fn a_repair_starts_afresh(
   history: [Run],
   areas: [Area],
@@ -205,9 +211,22 @@ pub proof fn a_repair_starts_afresh(
   }
 
   claim if Diagnosis(history, areas) returns diagnosis {
-    diagnosis.verdict(:scanner(repaired)) == :untested
-      and (diagnosis.plans_alike(:scanner(repaired), :scanner(added))
-        or diagnosis.last_ran_fast(history, :scanner(repaired)))
+    is_half_of_a_pair(diagnosis.runs, repaired)
+      or (diagnosis.verdict(:scanner(repaired)) == :untested
+        and (diagnosis.plans_alike(:scanner(repaired), :scanner(added))
+          or diagnosis.last_ran_fast(history, :scanner(repaired))))
+  }
+}
+
+// Whether its latest battery has been in no other scanner, and had this one to itself from one
+// repair to the next.
+spec fn is_half_of_a_pair(runs: [Run], scanner: ScannerId) -> Bool {
+  runs.first_where(run => run.setup.scanner == scanner) is some(latest) and every run in runs {
+    if run.setup.battery == latest.setup.battery {
+      run.setup.scanner == scanner
+    } else {
+      run.setup.scanner != scanner or run.before_repair != latest.before_repair
+    }
   }
 }
 

@@ -63,10 +63,13 @@ pub type Model {
 pub fn Model.new(runs: [Run], areas: [Area], familiar: [AreaId] = []) -> Model {
   claim every part, found in result.stand_ins { found == verdicts.stand_ins(runs, part) }
   claim every part: Part {
-    result.stand_ins.has(part) == runs.any(run => run.counts_for(part))
+    result.stand_ins.has(part) == runs.any(run => run.counts_for(verdicts.judged_as(runs, part)))
   }
 
   terms = number_parts(runs)
+  tested = terms.keys()
+    .flat_map(part => [part, part.equipment()])
+    .filter(part => terms.has(verdicts.judged_as(runs, part)))
 
   Tempered { measurements, scale } = take temper(runs, terms, areas, familiar)
   puzzle = Puzzle {
@@ -83,7 +86,7 @@ pub fn Model.new(runs: [Run], areas: [Area], familiar: [AreaId] = []) -> Model {
   Model {
     dissent: List.filled_by(terms.size + 1, term => dissent_on(term, plausible)),
     terms,
-    stand_ins: Map.of(terms.keys(), part => (part, verdicts.stand_ins(runs, part))),
+    stand_ins: Map.of(tested, part => (part, verdicts.stand_ins(runs, part))),
     areas: copy areas,
     explanations: plausible,
     measurements: puzzle.measurements,

@@ -163,19 +163,23 @@ test "after a repair that didn't work, the suggested swap finds whichever half i
 }
 
 test "a repaired scanner is no partner for the half that it has never been apart from" {
-  (together, _) = kept_together(each(false, true), 10, [])
+  (together, other) = kept_together(each(false, true), 10, [])
   var site = together
   for id in 0..3 { site.set_duty(id, :spare) }
-  expect trials.questions(site, diagnose(site)).map(it => it.trials.size) == [0]
+  expect trials.questions(site, diagnose(site))
+      .map(it => it.trials.count(trial => trial.suspect == other))
+    == [0]
 }
 
-test "a repair takes the swap that tests the scanner off the plan, and leaves the battery's" {
-  (together, battery) = kept_together(false, 10, [10, 10, 10])
+test "a repair takes the swap that only tests the scanner off the plan, unless it's half of a pair" {
+  is_area = each(false, true)
+  (together, other) = kept_together(is_area, 10, [10, 10, 10])
   var site = together
   site.set_trials(trials.questions(site, diagnose(site))[0].trials.map(it => it.setup))
   expect trials.wanted(site, diagnose(site)).size == 2
   site.record_repair(3, 0)
-  expect trials.wanted(site, diagnose(site)).map(it => it.has(battery)) == [true]
+  expect trials.wanted(site, diagnose(site)).map(it => it.has(other))
+    == if is_area { [true] } else { [true, false] }
 }
 
 test "a pair's earlier runs are compared without the scanner too" {
@@ -222,8 +226,12 @@ test "on any history, a repair makes that scanner like a new one, and changes no
   site.add_scanner("New", 0)
   mended = Int(seed % 3)
   (before, after) = (diagnose(site), diagnose(repaired(site, mended)))
+
+  // Half of a pair stays as it was.
+  is_paired = before.twins(:scanner(mended)).any(twin => twin is :battery(_))
+  stand_in = if is_paired { mended } else { 3 }
   for part in site.parts() {
-    like = if part == :scanner(mended) { Part.scanner(3) } else { part }
+    like = if part == :scanner(mended) { Part.scanner(stand_in) } else { part }
     expect after.verdict(part) == before.verdict(like)
     expect after.model.factor(part) == before.model.factor(like)
   }
@@ -231,7 +239,7 @@ test "on any history, a repair makes that scanner like a new one, and changes no
   for battery in 0..4 {
     for scanner in 0..3 {
       for area in 0..2 {
-        like = if scanner == mended { 3 } else { scanner }
+        like = if scanner == mended { stand_in } else { scanner }
         expect after.model.drain([:battery(battery), :scanner(scanner), :area(area)])
           == before.model.drain([:battery(battery), :scanner(like), :area(area)])
       }
@@ -251,7 +259,8 @@ test "whatever is repaired, nothing is blamed that has never been apart from ano
       if a == b or site.runs.any(run => run.setup.has(a) != run.setup.has(b)) { continue }
       (first, second) = (diagnosis.verdict(a), diagnosis.verdict(b))
       expect first != :blamed
-      expect first == second or first == :untested or second == :untested
+      is_with_an_area = a is :area(_) or b is :area(_)
+      expect first == second or (is_with_an_area and (first == :untested or second == :untested))
     }
   }
 }

@@ -1,5 +1,6 @@
 // The last word on who is blamed. The statistics only offer an opinion, and nothing that they say
-// can single out a part that has never been seen without another.
+// can single out a part that has never been seen without another. In a list of runs here, the
+// newest is first.
 import ./parts { BatteryId, Part, Run, ScannerId }
 
 // One bad run may be a misread gauge.
@@ -25,17 +26,30 @@ fn are_tied(runs: [Run], a: Part, b: Part) -> Bool {
   share_their_runs(runs, a, b) or never_apart(runs, a, b)
 }
 
+// The part whose runs this one is judged by. That's itself, except that a repair doesn't split a
+// pair: until the two have been apart, the scanner is still judged as it was.
+pub fn judged_as(runs: [Run], part: Part) -> Part {
+  if part is not :scanner(_) { return part }
+  latest = runs.first_where(run => run.setup.has(part)) else return part
+  as_it_was = latest.scanner_part()
+  if are_tied(runs, :battery(latest.setup.battery), as_it_was) { as_it_was } else { part }
+}
+
 // The other parts that this one has never been seen without, and that have never been seen without
 // it.
 pub fn twins(runs: [Run], part: Part) -> List<Part> {
-  first = runs.first_where(run => run.counts_for(part)) else return []
-  first.parts().filter(other => other != part and are_tied(runs, part, other))
+  own = judged_as(runs, part)
+  first = runs.first_where(run => run.counts_for(own)) else return []
+  first.parts().filter(other => other != own and are_tied(runs, own, other)).map(other => {
+    if judged_as(runs, other.equipment()) == other { other.equipment() } else { other }
+  })
 }
 
 // The parts whose drain could be this one's. That's both halves, if it's half of a pair. The search
 // tries a scanner and its area in each other's place by itself, unless a repair hides their tie.
 pub fn stand_ins(runs: [Run], part: Part) -> List<Part> {
-  first = runs.first_where(run => run.counts_for(part)) else return [part]
+  own = judged_as(runs, part)
+  first = runs.first_where(run => run.counts_for(own)) else return [own]
   (battery, area) = (Part.battery(first.setup.battery), Part.area(first.setup.area))
   scanner = first.scanner_part()
   var group: List<Part> = if are_tied(runs, battery, scanner) {
@@ -48,17 +62,18 @@ pub fn stand_ins(runs: [Run], part: Part) -> List<Part> {
     group.push(area)
   }
 
-  if group.has(part) { group } else { [part] }
+  if group.has(own) { group } else { [own] }
 }
 
 pub fn judge(runs: [Run], opinion: Opinion, part: Part) -> Verdict {
-  spec times_used = runs.count(run => run.counts_for(part))
+  spec times_used = runs.count(run => run.counts_for(judged_as(runs, part)))
   claim (result == :untested) == (times_used == 0)
   claim (result == :blamed)
     == (opinion.convicted.has(part) and times_used >= 2 and twins(runs, part).is_empty())
 
-  first = runs.first_where(run => run.counts_for(part)) else return :untested
-  used = runs.count(run => run.counts_for(part))
+  own = judged_as(runs, part)
+  first = runs.first_where(run => run.counts_for(own)) else return :untested
+  used = runs.count(run => run.counts_for(own))
   if opinion.convicted.has(part) and used >= runs_to_blame and twins(runs, part).is_empty() {
     return :blamed
   }

@@ -6,6 +6,7 @@ import ../rules/comparisons { Comparison }
 import ../rules/evidence
 import ../rules/parts { Part, ScannerId }
 import ../rules/units { Stamp }
+import ../rules/verdicts
 import ./attempt { attempt }
 import ./handover_form
 import ./marks { VerdictBadge }
@@ -32,7 +33,8 @@ pub view DetailsDialog() {
         <p class="finding">{finding(part)}</p>
         if last_repair(part) is some(at) {
           <p class="repaired muted">
-            "Repaired on {words.date_of(at)}. It's judged only by its runs since."
+            "Repaired on {words.date_of(at)}."
+            if not is_judged_as_it_was(part) { " It's judged only by its runs since." }
           </p>
         }
         <RunChart part={part}/>
@@ -63,6 +65,9 @@ fn last_repair(part: Part) -> Stamp? {
   if part is :scanner(id) { desk.site.scanners[id].repairs.last() } else { none }
 }
 
+// That's so of half of a pair that hasn't run since its repair.
+fn is_judged_as_it_was(part: Part) -> Bool { verdicts.judged_as(desk.diagnosis.runs, part) != part }
+
 fn record_repair(scanner: ScannerId) {
   now = desk.now.minute
   attempt(site => site.record_repair(scanner, now))
@@ -75,6 +80,7 @@ fn finding(part: Part) -> Text {
   match desk.diagnosis.verdict(part) {
     :untested if last_repair(part) is not none => "It has no runs to learn from since its repair."
     :untested => "It has no runs that are long enough to learn from."
+    :sound if is_judged_as_it_was(part) => "It has never been apart from {locale.list(twins)}, so they share one verdict."
     :sound => "In {runs}, there's no sign that it adds much to the drain."
     :unsure if twins.is_empty() => "It may add to the drain, but {runs} can't settle that."
     :unsure if is_twin_repaired => "It has never been apart from {locale.list(twins)}, so its runs can't say which added the drain."
