@@ -4,6 +4,7 @@ import ./comparisons
 import ./diagnosis { Diagnosis }
 import ./fixtures { add_run, has_a_swap, hungry_board, low_at, repaired, steady_board, stocked }
 import ./parts { Part }
+import ./starter
 import ./trials
 import ./units { Percent }
 import ./verdicts { Verdict }
@@ -185,6 +186,48 @@ test "a repair takes the swap that only tests the scanner off the plan, unless i
 test "a pair's earlier runs are compared without the scanner too" {
   (site, battery) = kept_together(false, 10, [40, 40])
   expect comparisons.without(diagnose(site), battery).all(it => it.otherwise.is_near(7.5, 0.2))
+}
+
+test "a battery that has only been in a scanner isn't Worn because a second repair has worked" {
+  var site = starter.numbered(6, 3, 3, 0)
+  for _ in 0..2 {
+    for id in 0..3 {
+      add_run(edit site, id, id, if id == 1 { 10 } else { 40 }, 480)
+    }
+  }
+
+  site.record_repair(1, 0)
+  for _ in 0..2 { add_run(edit site, 1, 1, 10, 480) }
+  site.record_repair(1, 0)
+  add_run(edit site, 3, 1, 40, 480)
+  expect diagnose(site).verdict(:battery(1)) == :unsure
+  expect_a_swap_to_settle(site, :battery(1))
+}
+
+test "nor is an area that only that scanner has worked in Draining" {
+  var site = steady_board()
+  site.add_area("Dock")
+  site.add_scanner("S-4", 1)
+  for battery in 0..6 {
+    add_run(edit site, battery, 3, 10, 480, area: 1)
+    if battery % 3 == 2 { site.record_repair(3, 0) }
+  }
+
+  add_run(edit site, 0, 3, 40, 480)
+  expect diagnose(site).verdict(:area(1)) == :unsure
+  expect_a_swap_to_settle(site, :area(1))
+}
+
+// The one swap that's suggested is for this suspect, and its run settles the question either way.
+fn expect_a_swap_to_settle(site: Warehouse, suspect: Part) {
+  [trial] = trials.questions(site, diagnose(site)).flat_map(it => it.trials) else panic("one swap")
+  likely = diagnose(site).model.drain(trial.setup.parts()).likely
+  expect trial.suspect == suspect and likely.low < 8.0 and likely.high > 10.8
+  for (back, verdict) in [(10, Verdict.blamed), (40, Verdict.sound)] {
+    var tried = copy site
+    add_run(edit tried, trial.setup.battery, trial.setup.scanner, back, 480, area: trial.setup.area)
+    expect diagnose(tried).verdict(suspect) == verdict
+  }
 }
 
 // A short and uneven history, with repairs all through it. Scanner 0 may keep to battery 0, or to
