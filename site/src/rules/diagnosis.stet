@@ -123,6 +123,17 @@ pub proof fn a_pair_gets_one_verdict(
   }
 }
 
+// Whatever a scanner does after a repair, or did before one, can't show whose the drain was between.
+pub proof fn nothing_is_blamed_across_a_repair(
+  history: [Run],
+  areas: [Area],
+  part: Part,
+  scanner: ScannerId,
+) {
+  require part is :battery(_) | :area(_) and verdicts.never_tried_apart(history, part, scanner)
+  claim if Diagnosis(history, areas) returns diagnosis { diagnosis.verdict(part) != :blamed }
+}
+
 // Nor do the predictions, which the plan and the trials go by, put the drain on one half.
 pub proof fn a_pair_gets_one_forecast(
   history: [Run],

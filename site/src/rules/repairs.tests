@@ -307,3 +307,33 @@ test "whatever is repaired, nothing is blamed that has never been apart from ano
     }
   }
 }
+
+test "if only a scanner is at fault, no battery or area is blamed, however many repairs it takes" (
+  seed: u32,
+) {
+  var rng = random.new(seed), site = steady_board()
+  site.add_area("Dock")
+  site.add_scanner("S-4", 0)
+  for number in 7..=9 { site.add_battery("B-0{number}", 100, 0) }
+
+  // S-4 may start out sound. While it's hungry, it keeps to a few batteries, and maybe to the dock.
+  if rng.below(2) == 0 {
+    add_run(edit site, 0, 3, 40, 480)
+    site.record_repair(3, 0)
+  }
+
+  (batteries, area, back) = (1 + rng.below(3), rng.below(2), rng.below(22))
+  for _ in 0..1 + rng.below(5) {
+    for _ in 0..1 + rng.below(4) {
+      add_run(edit site, 6 + rng.below(batteries), 3, back + rng.below(4), 480, area: area)
+    }
+
+    site.record_repair(3, 0)
+    expect diagnose(site).blamed().is_empty()
+  }
+
+  for battery in 0..3 {
+    add_run(edit site, battery, 3, 40, 480)
+    expect diagnose(site).blamed().is_empty()
+  }
+}

@@ -103,3 +103,17 @@ pub proof fn never_blamed_separately(
   claim judge(runs, opinion, :scanner(scanner)) != :blamed
   claim judge(runs, opinion, :battery(battery)) == judge(runs, opinion, :scanner(scanner))
 }
+
+// Whether the battery or area has only been with this scanner, and no other has been with that from
+// the repair before any of those runs to the repair after.
+pub spec fn never_tried_apart(runs: [Run], part: Part, scanner: ScannerId) -> Bool {
+  every own in runs {
+    if own.setup.has(part) {
+      own.setup.scanner == scanner and every run in runs {
+        if run.setup.scanner == scanner and run.before_repair == own.before_repair {
+          run.setup.has(part)
+        }
+      }
+    }
+  }
+}
