@@ -53,8 +53,8 @@ It opens on **Practice**, a made-up warehouse with hidden faults and a clock tha
 
 ### A battery and a scanner that have only been used together are never blamed separately
 - **Proved,** for any history, however often the scanner is repaired and whatever the statistics make of it: such a pair gets one verdict, and neither is blamed. They're given the same factor and the same allowance for a fast run, and one can take the other's place in any prediction without changing it. The plan and the suggested swaps go by those predictions. Two swaps' figures can still differ a little, since their partners do.
-- **Where that stops:** nothing is proved once another battery has been in the repaired scanner, though that doesn't show which half caused the old drain. After two repairs, a sound battery can then be called Worn (REVIEWS.md, bug 1).
-- **Only tested,** on made-up histories: that each half is predicted to show the pair's drain, that real faults are found, and that a suggested swap settles a question.
+- **Proved across repairs:** a battery or an area that has only been with one scanner is never blamed until another has been with that scanner between the same two repairs. What the scanner does after a later one can't clear it of the old drain.
+- **Only tested,** on made-up histories: that each half is predicted to show the pair's drain, that real faults are found, and that a suggested swap settles a question. That a few batteries which share a hungry scanner over several repairs aren't blamed either.
 
 ### A battery or a scanner whose latest run was fast is never planned as if it hadn't been
 - **Proved,** for any history: if that run drained twice as fast as expected, say, the part is planned at no less than twice its cautious drain, wherever it goes. For a scanner or half of a pair, that holds only up to three times. A repair makes no difference to that. The plan's times go by that drain, and the compiler checks that the planner reads no other.

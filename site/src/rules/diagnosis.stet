@@ -123,7 +123,8 @@ pub proof fn a_pair_gets_one_verdict(
   }
 }
 
-// Whatever a scanner does after a repair, or did before one, can't show whose the drain was between.
+// Whatever a scanner does after a repair, or did before one, can't show whose the drain was
+// between.
 pub proof fn nothing_is_blamed_across_a_repair(
   history: [Run],
   areas: [Area],

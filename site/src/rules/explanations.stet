@@ -19,8 +19,14 @@ const grounds_for_doubt = F64(4).ln()
 const rivals_sought = 3
 
 // Term 0 is the usual drain, and the rest are parts. `chances` says how likely each is to be
-// unusual before anything is measured.
-pub data Puzzle { usual_drain: Bell, chances: List<F64>, measurements: List<Measurement> }
+// unusual before anything is measured. Each of the `families` has the terms of one scanner, as it
+// was between its repairs.
+pub data Puzzle {
+  usual_drain: Bell,
+  chances: List<F64>,
+  measurements: List<Measurement>,
+  families: List<List<Size>> = [],
+}
 
 pub type Explanation { pub readonly belief: Belief, is_unusual: List<Bool>, score: F64 }
 
@@ -38,6 +44,7 @@ pub fn plausible(puzzle: Puzzle) -> List<Explanation> {
     best.improve(puzzle, [])
     best.belief.consolidate()
     rivals = best.unusual_terms().flat_map(term => best.rivals(puzzle, term))
+      + puzzle.families.filter_map(family => best.lasting_fault(puzzle, family))
     if rivals.first_where(rival => rival.score > best.score + 0.01) is some(better) {
       best = copy better
     } else {
@@ -58,10 +65,11 @@ fn Explanation.terms_where(self, is_unusual: Bool) -> List<Size> {
   terms
 }
 
+fn Puzzle.odds(self, term: Size) -> F64 { (@chances[term - 1] / (1.0 - @chances[term - 1])).ln() }
+
 // How much the score would rise if this term changed sides.
 fn Explanation.gain(self, puzzle: Puzzle, term: Size) -> F64 {
-  chance = puzzle.chances[term - 1]
-  odds = (chance / (1.0 - chance)).ln()
+  odds = puzzle.odds(term)
   if @is_unusual[term] {
     @belief.support_for(term, unusual, ordinary) - odds
   } else {
@@ -105,6 +113,40 @@ fn Explanation.rivals(self, puzzle: Puzzle, suspect: Size) -> List<Explanation> 
   }
 
   found
+}
+
+// The explanation in which a scanner's fault outlasted its repairs, and the suspects that have only
+// been with that scanner are ordinary. It's none if that isn't plausible.
+fn Explanation.lasting_fault(self, puzzle: Puzzle, family: [Size]) -> Explanation? {
+  suspects = @unusual_terms().filter(term => puzzle.is_confined(term, family))
+  times = family.filter(term => {
+    not @is_unusual[term] and suspects.any(suspect => puzzle.have_met(term, suspect))
+  })
+
+  if times.size < 2 { return none }
+  var rival = copy self
+  for term in suspects + times { rival.flip(puzzle, term) }
+  rival.improve(puzzle, suspects)
+
+  // It's one fault, but has been scored as another after each repair.
+  repeats = family.filter(term => rival.is_unusual[term])
+  overcharged = repeats[min(1, repeats.size)..].map(term => rival.cost_of_fault(puzzle, term)).sum()
+  if rival.score + overcharged < @score - benefit_of_doubt { none } else { rival }
+}
+
+fn Puzzle.is_confined(self, term: Size, family: [Size]) -> Bool {
+  not family.has(term)
+    and @measurements.all(it => not it.terms.has(term) or it.terms.any(other => family.has(other)))
+}
+
+fn Puzzle.have_met(self, a: Size, b: Size) -> Bool {
+  @measurements.any(it => it.terms.has(a) and it.terms.has(b))
+}
+
+// About how much lower the score is than if this unusual term's drain hadn't been there.
+fn Explanation.cost_of_fault(self, puzzle: Puzzle, term: Size) -> F64 {
+  misfit = (@belief.term(term).mean - unusual.mean).powi(2) / unusual.variance
+  (misfit + (unusual.variance / ordinary.variance).ln()) / 2.0 - puzzle.odds(term)
 }
 
 // The plausible explanations that have one more unusual term than this.

@@ -80,6 +80,7 @@ pub fn Model.new(runs: [Run], areas: [Area], familiar: [AreaId] = []) -> Model {
     measurements: measurements.map(it => {
       Measurement { ..it, sum: Bell { ..it.sum, variance: it.sum.variance * scale } }
     }),
+    families: families(terms),
   }
 
   plausible = explanations.plausible(puzzle)
@@ -119,6 +120,12 @@ fn number_parts(runs: [Run]) -> Map<Part, Size> {
   }
 
   terms
+}
+
+fn families(terms: Map<Part, Size>) -> List<List<Size>> {
+  var found = Map<Part, List<Size>>()
+  for part, term in terms { found.get_or_insert(part.equipment(), []).push(term) }
+  found.values().filter(family => family.size > 1)
 }
 
 fn is_cold(part: Part, areas: [Area]) -> Bool { part is :area(id) and areas[id].is_cold }

@@ -22,8 +22,16 @@ pub fn never_apart(runs: [Run], a: Part, b: Part) -> Bool {
   runs.all(run => run.setup.has(a) == run.setup.has(b))
 }
 
+// Whether the part's runs are just those of this scanner, from one or more of its times between
+// repairs. What the scanner did at other times can't tell them apart.
+fn keeps_to(runs: [Run], part: Part, scanner: Part) -> Bool {
+  if runs.any(run => run.setup.has(part) and not run.setup.has(scanner)) { return false }
+  shared = Set.of(runs.filter(run => run.setup.has(part)).map(run => run.scanner_part()))
+  shared.has(scanner) and runs.all(run => run.setup.has(part) or not shared.has(run.scanner_part()))
+}
+
 fn are_tied(runs: [Run], a: Part, b: Part) -> Bool {
-  share_their_runs(runs, a, b) or never_apart(runs, a, b)
+  never_apart(runs, a, b) or keeps_to(runs, a, b) or keeps_to(runs, b, a)
 }
 
 // The part whose runs this one is judged by. That's itself, except that a repair doesn't split a

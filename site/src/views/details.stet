@@ -80,7 +80,8 @@ fn finding(part: Part) -> Text {
   match desk.diagnosis.verdict(part) {
     :untested if last_repair(part) is not none => "It has no runs to learn from since its repair."
     :untested => "It has no runs that are long enough to learn from."
-    :sound if is_judged_as_it_was(part) => "It has never been apart from {locale.list(twins)}, so they share one verdict."
+    :sound if is_judged_as_it_was(part) =>
+      "It has never been apart from {locale.list(twins)}, so they share one verdict."
     :sound => "In {runs}, there's no sign that it adds much to the drain."
     :unsure if twins.is_empty() => "It may add to the drain, but {runs} can't settle that."
     :unsure if is_twin_repaired => "It has never been apart from {locale.list(twins)}, so its runs can't say which added the drain."
