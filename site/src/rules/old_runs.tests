@@ -2,7 +2,8 @@
 import random
 import ./diagnosis { Diagnosis }
 import ./fixtures { add_run, low_at, steady_board }
-import ./parts { BatteryId, Part, Place }
+import ./parts { BatteryId, Part, Place, ScannerId, Setup }
+import ./starter
 import ./units { Percent }
 import ./warehouse { Reading, Warehouse }
 
@@ -50,4 +51,81 @@ test "heavier work doesn't make the new batteries Worn, and the old ones are pla
   }
 
   for battery in [6, 0] { expect "14:00" <= low_at(site, battery, 0) <= "14:30" }
+}
+
+// A made-up warehouse with two dry areas, and what's really wrong in it.
+type World { site: Warehouse, rng: random.Rng, usual: F64 = 6.0, faults: List<Part> = [] }
+
+fn World.new(seed: u32, batteries: Int, scanners: Int) -> World {
+  var site = starter.numbered(batteries, scanners, 3, 0)
+  site.add_area("Dock")
+  World { site, rng: random.new(seed) }
+}
+
+// In percent an hour.
+fn World.drain(self, parts: [Part]) -> F64 {
+  @usual * F64(1.4).powi(parts.count(part => @faults.has(part)))
+}
+
+// Each run is within 4% of the true drain.
+fn World.add_run(edit self, battery: BatteryId, scanner: ScannerId) {
+  setup = Setup { battery, scanner, area: @rng.below(2) }
+  used = 5.0 * @drain(setup.parts()) * (0.96 + 0.08 * @rng.float())
+  add_run(
+    edit @site,
+    battery,
+    scanner,
+    100 - used.round().to_int_clamped(0, 100),
+    300,
+    area: setup.area,
+  )
+}
+
+// These batteries have about this many runs each, in these scanners, in no order.
+fn World.work(edit self, rounds: Int, batteries: [BatteryId], scanners: [ScannerId]) {
+  for _ in 0..rounds * batteries.size {
+    @add_run(batteries[@rng.below(batteries.size)], scanners[@rng.below(scanners.size)])
+  }
+}
+
+// Whether the likeliest drain for that setup is within 7% of the true one, with no allowance.
+fn World.is_known(self, diagnosis: Diagnosis, setup: Setup) -> Bool {
+  planned = diagnosis.planned_drain(setup.parts()).likely.middle()
+  (planned / @drain(setup.parts())).is_near(1.0, 0.07)
+}
+
+fn ids(from: Int, until: Int) -> List<Size> { List.filled_by(until - from, at => Size(from + at)) }
+
+test "whatever has gone out of use, and whatever changes later, the page follows the recent runs" (
+  seed: u32,
+) {
+  set_time_limit(120s)
+  var rng = random.stream(seed, 1)
+  (count, scanners) = (4 + rng.below(8), 4 + rng.below(3))
+
+  // Some or all of the batteries are replaced, and maybe a scanner too.
+  (gone, scanners_gone) = (1 + rng.below(count), rng.below(2))
+  var world = World(seed, count + gone, scanners)
+  world.work(12 + rng.below(12), ids(0, count), ids(0, scanners))
+  (batteries, working) = (ids(gone, count + gone), ids(scanners_gone, scanners))
+  world.work(12, batteries, working)
+
+  match rng.below(5) {
+    0 => world.faults = [:battery(batteries[0])]
+    1 => world.faults = [:scanner(working[0])]
+    2 => world.faults = [:area(1)]
+    3 => world.usual *= 1.4
+    else => world.usual /= 1.4
+  }
+
+  world.work(24 + rng.below(24), batteries, working)
+  diagnosis = diagnose(world.site)
+  expect diagnosis.blamed() == world.faults
+  for battery in 0..count + gone {
+    for scanner in 0..scanners {
+      for area in 0..2 {
+        expect world.is_known(diagnosis, Setup { battery, scanner, area })
+      }
+    }
+  }
 }
