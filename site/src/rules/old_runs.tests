@@ -1,10 +1,11 @@
 // What becomes of runs from long ago, which a battery leaves behind when it goes out of use.
 import random
 import ./diagnosis { Diagnosis }
-import ./fixtures { add_run, low_at, steady_board }
+import ./fixtures { add_run, hungry_board, low_at, steady_board }
 import ./parts { BatteryId, Part, Place, ScannerId, Setup }
 import ./starter
 import ./units { Percent }
+import ./verdicts { Verdict }
 import ./warehouse { Reading, Warehouse }
 
 fn diagnose(site: Warehouse) -> Diagnosis { Diagnosis(site.runs, site.areas) }
@@ -51,6 +52,42 @@ test "heavier work doesn't make the new batteries Worn, and the old ones are pla
   }
 
   for battery in [6, 0] { expect "14:00" <= low_at(site, battery, 0) <= "14:30" }
+}
+
+// Repairs or retires S-2, and returns what ordinary runs come back with from then on.
+fn deal_with_s2(edit site: Warehouse, is_retired: Bool) -> List<Percent?> {
+  if is_retired {
+    site.set_duty(1, :retired)
+    return [40, none, 40]
+  }
+
+  site.record_repair(1, 0)
+  [40, 40, 40]
+}
+
+test "an idle battery doesn't answer for a run that was put down to a hungry scanner" {
+  var site = hungry_board()
+  site.add_battery("B-07", 100, 0)
+  for turn in 0..6 { add_run(edit site, 6, 2 * (turn % 2), 40, 480) }
+  add_run(edit site, 6, 1, 10, 480)
+  backs = deal_with_s2(edit site, each(false, true))
+  for _ in 0..6 {
+    add_rounds(edit site, 6, backs)
+    expect diagnose(site).precautions.is_empty() and "17:20" <= low_at(site, 6, 0) <= "17:50"
+  }
+}
+
+test "a battery whose runs were all in that scanner keeps its verdict while it's idle" {
+  var site = hungry_board()
+  site.add_battery("B-07", 100, 0)
+  (minutes, verdict) = each((480, Verdict.sound), (320, Verdict.blamed))
+  for _ in 0..each(4, 12) { add_run(edit site, 6, 1, 10, minutes) }
+  expect diagnose(site).verdict(:battery(6)) == verdict
+  backs = deal_with_s2(edit site, each(false, true))
+  for _ in 0..6 {
+    add_rounds(edit site, 6, backs)
+    expect diagnose(site).verdict(:battery(6)) == verdict and diagnose(site).questions().is_empty()
+  }
 }
 
 // A made-up warehouse with two dry areas, and what's really wrong in it.
