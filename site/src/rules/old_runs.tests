@@ -166,3 +166,34 @@ test "whatever has gone out of use, and whatever changes later, the page follows
     }
   }
 }
+
+test "whatever the rest go on to do, what an idle battery's runs showed stands" (seed: u32) {
+  set_time_limit(120s)
+  var rng = random.stream(seed, 1)
+  (count, scanners) = (5 + rng.below(8), 3 + rng.below(3))
+  (spare, is_worn) = (count, rng.below(2) == 0)
+  var world = World(seed, count + 1, scanners)
+  world.faults = if is_worn { [:battery(spare), :scanner(0)] } else { [:scanner(0)] }
+  world.work(12 + rng.below(12), ids(0, count), ids(0, scanners))
+
+  // The spare's last runs, or its only ones, are in the hungry scanner.
+  world.work(rng.below(2) * rng.below(8), [spare], ids(1, scanners))
+  world.work(6 + rng.below(7), [spare], [0])
+  verdict = diagnose(world.site).verdict(:battery(spare))
+  expect verdict == if is_worn { :blamed } else { :sound }
+
+  // That's repaired, taken out of use, both or neither, and some batteries may do all the work.
+  if rng.below(3) != 0 {
+    world.site.record_repair(0, 0)
+    world.faults.retain(part => part != :scanner(0))
+  }
+
+  (batteries, working) = (ids(rng.below(count - 3), count), ids(rng.below(2), scanners))
+  for _ in 0..10 {
+    world.work(1 + rng.below(6), batteries, working)
+    diagnosis = diagnose(world.site)
+    expect diagnosis.verdict(:battery(spare)) == verdict
+    expect world.is_known(diagnosis, Setup { battery: spare, scanner: 1, area: 0 })
+    expect world.is_known(diagnosis, Setup { battery: count - 1, scanner: 0, area: 0 })
+  }
+}
