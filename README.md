@@ -64,7 +64,10 @@ It opens on **Practice**, a made-up warehouse with hidden faults and a clock tha
 - **Proved of recording one:** all of that scanner's runs so far become runs from before a repair, and the time is noted. Nothing else changes, so no battery moves, and the history keeps every run with its readings and names. It's refused just when there's a battery in the scanner, and then changes nothing.
 - **Proved of the diagnosis,** for any history: a scanner can't be Hungry until it has had two runs that count since its latest repair, and its page is given no earlier ones. Until it has had any run since, it's Untested, and is planned just like a scanner that has never been used. The two rules above come first: half of a pair keeps the pair's verdict and forecast, and a fast run keeps its allowance.
 - **Only tested:** that after those two, it's Hungry if the repair didn't work, and not if it did. That recording a repair changes no other part's verdict, factor or planned drain. That repairs last through a deletion, Undo, a reload and a backup, and that older saves open. The heat map and the date.
-- **Where that stops:** as more runs come in, a battery or an area can be made to answer for the scanner's old drain (REVIEWS.md, bugs 1 and 2).
+
+### A sound battery is never made to answer for a repaired scanner's old drain
+- **Proved** only for a battery that had the scanner to itself, and has had no other: it's never Worn, as above.
+- **Only tested,** on made-up histories: that an idle battery keeps its verdict and its drain, however long ago the scanner was repaired or retired. That runs from long ago hide no new fault, and get nothing blamed when the work changes. "Old runs" has the limits.
 
 ### A backup never replaces a warehouse that has been set up, unless you've agreed
 - **Proved:** a backup is opened only after the page has checked that no warehouse is set up, or has taken a yes from its question. Saved text that can't be read counts as no warehouse.
@@ -77,16 +80,28 @@ The proofs are about calls that finish, so they don't rule out a panic. They don
 
 A run's drain is taken to be the usual drain, times a factor each for its battery, scanner and area. The page searches for the sets of faults that would explain the runs, and blames a part only if every plausible explanation that it finds needs that part. Plans go by the worst of those explanations, to within a percent, with room for a busy day. If one half of a pair could be at fault, each is planned for as if the whole drain were its own. That goes for an area that has never been apart from them, too.
 
-- Only each battery's latest 12 runs count, and a run has to last 30 minutes and use 5%. The latest 5,000 are kept.
+- Only the recent runs count, up to 12 for each battery, except as "Old runs" says. A run has to last 30 minutes and use 5%. The latest 5,000 are kept.
 - A part is blamed only after two runs, and only if it would add 15% or more with any one run left out.
 - A run that's far from what the others say of its setup is learned from as if it were only about a quarter out, or more if the work is uneven. Runs that agree are learned from in full, so a battery that starts to die every shift is Worn after about six. Until an area has had fifty runs, its first two are taken as they are, and so is the first of a new battery in a new scanner.
 - It takes the batteries to be of one model, draining and charging at a steady rate. With no runs, it guesses that a full one just lasts eight hours.
 - A battery that's to go out twice is expected back with its likeliest charge, and not its worst. It's read again before it goes.
 - The planner is greedy. It may show a gap that a cleverer plan would have closed. It plans afresh after each handover, so when batteries are scarce the form may want a shorter loan than the chore did, and a chore may need another scanner's loan ended.
 
+## Old runs
+
+Time is told in **rounds**, in which the batteries that do most of the work have a run each. A run is **recent** for 15 rounds, whether or not its own battery is still in use. A battery, scanner or area that's in use goes by its recent runs alone.
+
+One that has had fewer than three runs in eight rounds is **idle**, and keeps what its last runs showed. Each of those is judged against the runs around it at the time, and says nothing about equipment that's still in use. So a Worn battery stays Worn in Suspect, a spare scanner stays Hungry, and both are planned for today's work. A question that was open stays open, and can still be settled. Once a part is back, its old runs weigh no more than one new one, and they're dropped after three.
+
+- A change takes about six rounds to be found, and twelve to be learned in full. Until then, a sound battery may be blamed for a scanner that has only just gone bad, even if that has been repaired.
+- If the work gets heavier within a few rounds of new batteries arriving, it looks like a bad batch, and they may be Worn until the old ones' runs have aged.
+- If the only batteries in use are all worn alike, that looks like heavier work. One battery alone makes no round, so its runs age no other's.
+- A battery that had a scanner to itself for about a dozen runs may be Unsure for a while after that's repaired. One that was only just Worn may become Unsure when it's idle.
+- It's all lost when the runs drop out of the latest 5,000.
+
 ## Sudden failures
 
-A run is **fast** if it drained at least a fifth more than the page now expects of its battery, scanner and area. That's the likeliest drain, with the run itself learned from and no allowance added. If it's the only run of just one of the two, that one is taken to be ordinary. A run of 5 to 29 minutes that used 20% or more can be fast, though it isn't learned from. Any other that's too short or shallow to count is passed over.
+A run is **fast** if it drained at least a fifth more than the page now expects of its battery, scanner and area. That's the likeliest drain, with the run itself learned from and no allowance added. An old run goes by the drains of its own time. If it's the only run of just one of the two, that one is taken to be ordinary. A run of 5 to 29 minutes that used 20% or more can be fast, though it isn't learned from. Any other that's too short or shallow to count is passed over.
 
 While a battery's or a scanner's latest run is fast, it's planned to drain that many times as fast, wherever it goes. Where both apply, the larger counts. A scanner's allowance stops at three times, and so does that of a pair. The form, the battery's card and the scanner's row on the Plan say so. It's a precaution, and moves nothing to Suspect. Such a part is the last choice as a partner for a suggested swap.
 
@@ -106,7 +121,7 @@ The scanner is then Untested, and is planned like a new one. If its latest run w
 - Which side of a repair a run is on goes by the order in which they were recorded, and not by the clock.
 - **A repair doesn't split a pair,** since it may not have worked. The two keep one verdict and one forecast until they've been apart, and ordinary runs together clear both. Once another battery has been in the scanner, that's judged by its runs since. The battery keeps its verdict, and if that's Unsure, the question becomes "B-09 or S-6 (before repair)?"
 - A scanner that has never left an area does become Untested, and the area keeps its verdict. Neither is blamed until they've been apart.
-- The earlier runs stop counting as any do, when their batteries have had twelve more. So a battery that was mostly used in that scanner, and then sits idle all that while, may become Unsure. That's so after a scanner is retired, too.
+- The scanner as it was soon counts as idle, so its drain stays its own however long a battery that was in it sits unused.
 - A suggested swap that was only there to test the scanner comes off the plan, unless that's half of a pair.
 - In Practice, the hidden fault stays.
 - Only Undo takes a repair back. A tab that still has the page from before there were repairs drops them if it saves.
@@ -155,6 +170,6 @@ The scanner is then Untested, and is planned like a new one. If its latest run w
 
 ## The code
 
-site/src/rules/ has the rules, as plain functions, and their claims. There, promises.stet says what a plan is held to, and proofs/ has the lemmas for the planner, the handover and the sheet. parts.stet says which parts a run counts for, on each side of a repair. A shift change is in sheet.stet, which applies one, review.stet, which judges it, and filling.stet. site/src/desk.stet has the state, site/src/views/ has the screens, and site/src/practice/ has the made-up warehouse.
+site/src/rules/ has the rules, as plain functions, and their claims. There, promises.stet says what a plan is held to, and proofs/ has the lemmas for the planner, the handover and the sheet. parts.stet says which parts a run counts for, on each side of a repair. hindsight.stet gathers the runs that count, and judges the old ones. A shift change is in sheet.stet, which applies one, review.stet, which judges it, and filling.stet. site/src/desk.stet has the state, site/src/views/ has the screens, and site/src/practice/ has the made-up warehouse.
 
 It uses Stet's look, icons, sortable, data_table, undo, uploads, dialog, tabs, toasts and tooltips. The backup's question is an AlertDialog and not `confirm`, which has no room for a download. It leaves out data_table for the heat map, which is a picture whose rows and columns have to stay put, and for Setup, whose lists are forms. The shift change's lists are data tables, but not its grid, which draws only the rows in view and edits one cell at a time. It leaves out combobox, since a plain select does well for scanners and batteries, whose names can be typed, and menus and shortcuts, since every move goes through the form or the sheet.

@@ -50,6 +50,12 @@ const boards = {
   ),
   "a full history": board(300, 150, full_history(150)),
   "a full history of 300 scanners": board(300, 300, full_history(300)),
+  "a full history of replaced batteries": board(300, 6, times(5000, (at) => {
+    return [Math.floor(at / 17) + below(6), below(6), uneven(false)];
+  })),
+  "a full history of half of the batteries": board(300, 150, times(5000, (at) => {
+    return [below(150) + (at < 2500 ? 0 : 150), below(150), uneven(false)];
+  })),
 };
 
 const types = { ".html": "text/html", ".js": "text/javascript", ".svg": "image/svg+xml" };

@@ -11,8 +11,11 @@ pub data Pairing { drain: F64, runs: Int }
 pub fn pairings(diagnosis: Diagnosis) -> Map<(BatteryId, ScannerId), Pairing> {
   blamed = diagnosis.blamed()
   var found = Map<(BatteryId, ScannerId), Pairing>()
-  for run in diagnosis.runs {
-    if run.before_repair is not none { continue }
+  for clue in diagnosis.model.clues {
+    run = clue.run
+    is_of_either =
+      clue.counts_for(:battery(run.setup.battery)) or clue.counts_for(run.scanner_part())
+    if run.before_repair is not none or not is_of_either { continue }
     area = Part.area(run.setup.area)
     factor = if blamed.has(area) { diagnosis.model.factor(area)?.middle() else 1.0 } else { 1.0 }
     edit pairing =
@@ -30,12 +33,13 @@ pub data Comparison { run: Run, actual: F64, otherwise: F64 }
 // A part's twins are replaced along with it, since the runs can't speak of one without the other.
 pub fn without(diagnosis: Diagnosis, part: Part) -> List<Comparison> {
   replaced = [part] + diagnosis.twins(part).map(twin => twin.equipment())
-  diagnosis.runs_of(part).map(run => {
+  diagnosis.clues_of(part).map(clue => {
+    run = clue.run
     others = run.parts().filter(other => not replaced.has(other.equipment()))
     Comparison {
       run,
       actual: evidence.drain_of(run),
-      otherwise: diagnosis.model.drain(others).likely.middle(),
+      otherwise: diagnosis.model.expected(clue, others),
     }
   })
 }

@@ -1,5 +1,6 @@
 // What a warehouse's history says about each of its parts.
-import ./evidence
+import ./evidence { Clue }
+import ./hindsight
 import ./model { Drain, Model }
 import ./parts { Area, BatteryId, Part, Run, ScannerId }
 import ./precautions { Precaution }
@@ -15,8 +16,9 @@ pub type Diagnosis {
 pub fn Diagnosis.new(history: [Run], areas: [Area]) -> Diagnosis {
   claim every run in result.runs { history.has(run) }
 
-  runs = evidence.gather(history)
-  model = Model(runs, areas, familiar: evidence.familiar_areas(history))
+  clues = hindsight.gather(history, areas)
+  runs = clues.map(clue => clue.run)
+  model = Model(clues, areas, familiar: evidence.familiar_areas(history))
   Diagnosis {
     precautions: precautions.find_all(history, runs, model),
     opinion: model.opinion(),
@@ -54,11 +56,15 @@ fn largest(allowances: [F64]) -> F64 {
 
 pub fn Diagnosis.verdict(self, part: Part) -> Verdict { verdicts.judge(@runs, @opinion, part) }
 
-pub fn Diagnosis.runs_of(self, part: Part) -> List<Run> {
-  claim if part is :scanner(id) { result == @runs.filter(run => is_since_repair(run, id)) }
+pub fn Diagnosis.clues_of(self, part: Part) -> List<Clue> {
+  claim if part is :scanner(id) {
+    every clue in result { is_since_repair(clue.run, id) }
+  }
 
-  @runs.filter(run => run.counts_for(part))
+  @model.clues.filter(clue => clue.counts_for(part))
 }
+
+pub fn Diagnosis.runs_of(self, part: Part) -> List<Run> { @clues_of(part).map(clue => clue.run) }
 
 pub fn Diagnosis.twins(self, part: Part) -> List<Part> { verdicts.twins(@runs, part) }
 
@@ -150,7 +156,7 @@ pub proof fn a_pair_gets_one_forecast(
 
   if Diagnosis(history, areas) returns diagnosis {
     familiar = evidence.familiar_areas(history)
-    model.a_pair_is_predicted_alike(diagnosis.runs, areas, familiar, battery, scanner)
+    model.a_pair_is_predicted_alike(diagnosis.model.clues, areas, familiar, battery, scanner)
     precautions.a_pair_gets_one_precaution(
       history, diagnosis.runs, diagnosis.model, battery, scanner,
     )

@@ -1,4 +1,9 @@
 import ./fixtures { run }
+import ./hindsight
+
+fn gather(history: [Run]) -> List<Run> {
+  hindsight.gather(history, [parts.Area { name: "Dry" }]).map(clue => clue.run)
+}
 
 test "a run that's too short or too shallow doesn't count" {
   good = Run { ..run(0, 0, 0, 1), minutes: 30 }

@@ -1,6 +1,6 @@
 // Learns from runs how fast each battery, scanner and area drains, and predicts new combinations.
 import ./belief { Bell, Measurement }
-import ./evidence
+import ./evidence { Clue }
 import ./explanations { Explanation, Puzzle }
 import ./parts { Area, AreaId, BatteryId, Part, Run, ScannerId }
 import ./tempering { Leeway, Tempered }
@@ -14,6 +14,9 @@ const first_guess = Bell { mean: F64(8).ln(), variance: 0.175 * 0.175 }
 const open_mind = Bell { ..first_guess, variance: 1.0 }
 
 const untried_part = Bell { mean: 0.0, variance: 0.1 * 0.1 }
+
+// The variance of how much a part may have changed since its old runs.
+const change_while_idle = 0.1 * 0.1
 
 const chance_of_fault = 0.12
 const chance_for_cold_area = 0.6
@@ -46,6 +49,7 @@ pub data Spread { low: F64, high: F64 }
 pub data Drain { likely: Spread, cautious: F64 }
 
 pub type Model {
+  pub readonly clues: List<Clue>,
   terms: Map<Part, Size>,
   // The search may put a pair's drain on either half, by chance. So a part's drain is looked for
   // under each of these, and the two halves have the same ones.
@@ -60,31 +64,33 @@ pub type Model {
 }
 
 // The `familiar` areas have had many runs, though those may no longer be among the ones that count.
-pub fn Model.new(runs: [Run], areas: [Area], familiar: [AreaId] = []) -> Model {
-  claim every part, found in result.stand_ins { found == verdicts.stand_ins(runs, part) }
+pub fn Model.new(clues: [Clue], areas: [Area], familiar: [AreaId] = []) -> Model {
+  spec learned = clues.map(clue => clue.run)
+  claim every part, found in result.stand_ins { found == verdicts.stand_ins(learned, part) }
   claim every part: Part {
-    result.stand_ins.has(part) == runs.any(run => run.counts_for(verdicts.judged_as(runs, part)))
+    result.stand_ins.has(part)
+      == learned.any(run => run.counts_for(verdicts.judged_as(learned, part)))
   }
 
+  runs = clues.map(clue => clue.run)
   terms = number_parts(runs)
   tested = terms.keys()
     .flat_map(part => [part, part.equipment()])
     .filter(part => terms.has(verdicts.judged_as(runs, part)))
 
-  Tempered { measurements, scale } = take temper(runs, terms, areas, familiar)
+  Tempered { measurements, scale } = take temper(clues, terms, areas, familiar)
   puzzle = Puzzle {
     usual_drain: if runs.is_empty() { first_guess } else { open_mind },
     chances: terms.keys().map(part => {
       if is_cold(part, areas) { chance_for_cold_area } else { chance_of_fault }
     }),
-    measurements: measurements.map(it => {
-      Measurement { ..it, sum: Bell { ..it.sum, variance: it.sum.variance * scale } }
-    }),
+    measurements: weigh(measurements, scale),
     families: families(terms),
   }
 
   plausible = explanations.plausible(puzzle)
   Model {
+    clues: copy clues,
     dissent: List.filled_by(terms.size + 1, term => dissent_on(term, plausible)),
     terms,
     stand_ins: Map.of(tested, part => (part, verdicts.stand_ins(runs, part))),
@@ -93,6 +99,21 @@ pub fn Model.new(runs: [Run], areas: [Area], familiar: [AreaId] = []) -> Model {
     measurements: puzzle.measurements,
     scatter: first_scatter * scale,
   }
+}
+
+// A part that's back in use may have changed, so however many its old runs are, together they can't
+// outweigh a recent one.
+fn weigh(measurements: [Measurement], scale: F64) -> List<Measurement> {
+  in_use = Set.of(measurements.filter(tempering.is_recent).flat_map(it => it.terms))
+  old_ones = measurements.filter(it => not tempering.is_recent(it))
+  measurements.map(it => {
+    var variance = it.sum.variance * scale
+    if not tempering.is_recent(it) and it.terms.all(term => in_use.has(term)) {
+      variance += change_while_idle * F64(old_ones.count(other => other.terms == it.terms))
+    }
+
+    Measurement { ..it, sum: Bell { ..it.sum, variance } }
+  })
 }
 
 fn dissent_on(term: Size, plausible: [Explanation]) -> List<Size> {
@@ -130,19 +151,31 @@ fn families(terms: Map<Part, Size>) -> List<List<Size>> {
 
 fn is_cold(part: Part, areas: [Area]) -> Bool { part is :area(id) and areas[id].is_cold }
 
-fn measure(run: Run, terms: Map<Part, Size>) -> Measurement {
+// An old run has a measurement for each of its shares, without the usual drain.
+fn measure(clue: Clue, terms: Map<Part, Size>) -> List<Measurement> {
   // Each of the two readings may be a percent out, which matters more the less charge was used.
-  rounding = 1.5 / F64(run.charge_used())
-  Measurement {
-    terms: [Size(0)] + run.parts().filter_map(part => terms.get(part)),
-    sum: Bell { mean: evidence.drain_of(run).ln(), variance: first_scatter + rounding * rounding },
+  rounding = 1.5 / F64(clue.run.charge_used())
+  sum = Bell {
+    mean: evidence.drain_of(clue.run).ln(),
+    variance: first_scatter + rounding * rounding,
   }
+
+  if not clue.is_old() {
+    return [Measurement { terms: [Size(0)] + clue.run.parts().map(part => terms[part]), sum }]
+  }
+
+  clue.shares.map(share => {
+    Measurement {
+      terms: share.parts.map(part => terms[part]),
+      sum: Bell { ..sum, mean: sum.mean - share.backdrop },
+    }
+  })
 }
 
-fn temper(runs: [Run], terms: Map<Part, Size>, areas: [Area], familiar: [AreaId]) -> Tempered {
+fn temper(clues: [Clue], terms: Map<Part, Size>, areas: [Area], familiar: [AreaId]) -> Tempered {
   var uses = Map<Part, Int>()
-  for run in runs {
-    for part in run.parts() { uses.get_or_insert(part, 0) += 1 }
+  for clue in clues {
+    for part in clue.run.parts() { uses.get_or_insert(part, 0) += 1 }
   }
 
   free_parts = terms.keys().map(part => {
@@ -153,18 +186,27 @@ fn temper(runs: [Run], terms: Map<Part, Size>, areas: [Area], familiar: [AreaId]
     }
   })
 
-  tempering.temper(
-    [open_mind] + free_parts,
-    runs.map(run => measure(run, terms)),
-    runs.map(run => leeway(run, uses, familiar)),
-  )
+  var measurements = List<Measurement>(), leeways = List<Leeway>()
+  for clue in clues {
+    for measured in measure(clue, terms) {
+      measurements.push(measured)
+      leeways.push(leeway(clue, uses, familiar))
+    }
+  }
+
+  tempering.temper([open_mind] + free_parts, measurements, leeways)
 }
 
 // In an area that isn't familiar, the first runs of the area or of a pair are all there is to go
 // by.
-fn leeway(run: Run, uses: Map<Part, Int>, familiar: [AreaId]) -> Leeway {
-  setup = run.setup
-  if familiar.has(setup.area) { return :tight }
+fn leeway(clue: Clue, uses: Map<Part, Int>, familiar: [AreaId]) -> Leeway {
+  (run, setup) = (clue.run, clue.run.setup)
+
+  // An old run has no say in the drain of other equipment.
+  if familiar.has(setup.area) {
+    return if clue.is_old() { :usual } else { :tight }
+  }
+
   is_new_pair = uses[:battery(setup.battery)] == 1 and uses[run.scanner_part()] == 1
   if is_new_pair or uses[:area(setup.area)] <= first_runs { :unlimited } else { :usual }
 }
@@ -236,6 +278,20 @@ pub fn Drain.times(self, factor: F64) -> Drain {
   }
 }
 
+// The likeliest drain of a run that had just these of the clue's parts, at the clue's time.
+pub fn Model.expected(self, clue: Clue, parts: [Part]) -> F64 {
+  first = clue.shares.first() else return @drain(parts).likely.middle()
+  share = clue.shares.first_where(it => not it.parts.all(part => parts.has(part))) else first
+  factor = @drain(share.parts.filter(part => parts.has(part))).likely.middle() / @usual_drain()
+  factor * share.backdrop.exp()
+}
+
+// The logarithms of the usual drain and of each part's factor, by the best explanation.
+pub fn Model.best_fit(self) -> (F64, Map<Part, F64>) {
+  belief = @explanations[0].belief
+  (belief.term(0).mean, Map.of(@terms.keys(), part => (part, belief.term(@terms[part]).mean)))
+}
+
 pub fn Model.usual_drain(self) -> F64 { @drain([]).likely.middle() }
 
 // What the part multiplies a drain by, or none if it has no runs.
@@ -279,18 +335,19 @@ spec fn Model.predicts_alike(self, some_parts: [Part], others: [Part]) -> Bool {
 }
 
 pub proof fn a_pair_is_predicted_alike(
-  runs: [Run],
+  clues: [Clue],
   areas: [Area],
   familiar: [AreaId],
   battery: BatteryId,
   scanner: ScannerId,
 ) {
-  require verdicts.only_used_together(runs, battery, scanner)
-  claim if Model(runs, areas, familiar: familiar) returns model {
+  require verdicts.only_used_together(clues.map(clue => clue.run), battery, scanner)
+  claim if Model(clues, areas, familiar: familiar) returns model {
     model.treats_alike(:battery(battery), :scanner(scanner))
   }
 
-  if Model(runs, areas, familiar: familiar) returns model {
+  runs = clues.map(clue => clue.run)
+  if Model(clues, areas, familiar: familiar) returns model {
     prove verdicts.stand_ins(runs, :battery(battery)) == verdicts.stand_ins(runs, :scanner(scanner))
       or not runs.any(run => run.setup.battery == battery)
     same_stand_ins_are_treated_alike(model, battery, scanner)

@@ -13,7 +13,7 @@ test "a prediction is within a percent of the worst of all the explanations" (se
     runs.push(run(rng.below(pairs), rng.below(pairs), 0, 8 + rng.below(5)))
   }
 
-  model = Model(runs, [Area { name: "Dry" }])
+  model = Model(runs.map(run => Clue { run }), [Area { name: "Dry" }])
   parts: List<Part> = [:battery(rng.below(pairs)), :scanner(rng.below(pairs)), :area(0)]
   var worst = 0.0
   for battery in verdicts.stand_ins(runs, parts[0]) {

@@ -3,7 +3,7 @@
 // While a battery's or a scanner's latest run is fast, the plan takes it to drain that many times
 // as fast as the model says. One run can't say whose fault it was, so both of its parts get that.
 // A repair may not have worked, so it doesn't end this.
-import ./evidence
+import ./evidence { Clue }
 import ./model { Model }
 import ./parts { BatteryId, Part, Run, ScannerId }
 import ./verdicts
@@ -62,7 +62,8 @@ pub fn times_expected(run: Run, counted: [Run], model: Model) -> F64 {
   })
 
   parts = run.parts().filter(part => newcomers != [part])
-  evidence.drain_of(run) / model.drain(parts).likely.middle()
+  clue = model.clues.first_where(it => it.run == run) else Clue { run }
+  evidence.drain_of(run) / model.expected(clue, parts)
 }
 
 // It goes by the runs that count, as verdicts do, if the battery has any. A steep run isn't learned

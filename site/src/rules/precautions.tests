@@ -1,5 +1,6 @@
 // On the steady board, a full battery runs low at 17:35.
 import ./diagnosis { Diagnosis }
+import ./evidence { Clue }
 import ./fixtures { add_any_run, add_run, has_a_swap, low_at, morning_loan, seasoned, steady_board }
 import ./parts { BatteryId, Part, Run, ScannerId }
 import ./warehouse { Warehouse }
@@ -134,7 +135,9 @@ fn plain_allowance(site: Warehouse, diagnosis: Diagnosis, part: Part) -> F64 {
       else => [battery, scanner]
     }
 
-    expected = diagnosis.model.drain(known + [Part.area(run.setup.area)]).likely.middle()
+    // An old run is judged by the drains of its own time.
+    clue = diagnosis.model.clues.first_where(it => it.run == run) else Clue { run }
+    expected = diagnosis.model.expected(clue, known + [Part.area(run.setup.area)])
     times = F64(run.charge_used()) / (F64(run.minutes) / 60.0) / expected
     runs = if diagnosis.runs_of(battery).is_empty() {
       site.runs.filter(can_tell)

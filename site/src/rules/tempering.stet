@@ -29,17 +29,20 @@ pub type Leeway = tight | usual | unlimited
 pub data Tempered { measurements: List<Measurement>, scale: F64 }
 
 // The priors should leave every part free to differ. Each measurement has a leeway, and its terms
-// are the usual drain, a battery, a scanner and an area.
+// are the usual drain, a battery, a scanner and an area. An old run's have just some of the parts,
+// and its leeway is never tight.
 pub fn temper(priors: [Bell], raw: [Measurement], leeways: [Leeway]) -> Tempered {
   require leeways.size == raw.size
 
   if raw.is_empty() { return Tempered { measurements: [], scale: 1.0 } }
 
   // Each starts at the median and has to be vouched for, so a wild one drags no others along.
-  median = median_of(raw.map(it => it.sum.mean))
+  median = median_of(raw.filter(is_recent).map(it => it.sum.mean))
   var measurements = copy raw
   for i, edit measured in measurements {
-    if leeways[i] != :unlimited { measured.sum.mean = median }
+    if leeways[i] != :unlimited {
+      measured.sum.mean = if is_recent(measured) { median } else { 0.0 }
+    }
   }
 
   var draft = Draft {
@@ -58,6 +61,9 @@ pub fn temper(priors: [Bell], raw: [Measurement], leeways: [Leeway]) -> Tempered
   if deviations > usual_reach { draft.settle(deviations) }
   Tempered { scale: noise_scale(draft.measurements, draft.fit), measurements: draft.measurements }
 }
+
+// Only a recent run measures the usual drain.
+pub fn is_recent(measured: Measurement) -> Bool { measured.terms.has(0) }
 
 type Draft {
   priors: [Bell],
@@ -109,7 +115,8 @@ fn spillover(measured: Measurement, fit: Belief) -> F64 {
 // two or three twins out evenly, and the run that splits one off may show all of it or none.
 fn expected_range(measured: Measurement, fit: Belief, priors: [Bell]) -> (F64, F64) {
   var unsplit = 0.0
-  for term in measured.terms[1..] {
+  for term in measured.terms {
+    if term == 0 { continue }
     share = (fit.mean_without(measured, [term]) - priors[term].mean).abs()
     unsplit += 2.0 * share * fit.sway(measured, [term]).powi(2)
   }
@@ -121,7 +128,7 @@ fn expected_range(measured: Measurement, fit: Belief, priors: [Bell]) -> (F64, F
 // How many times the guessed scatter the work shows. It goes by the median, so wild runs have no
 // say.
 fn unevenness(measurements: [Measurement], fit: Belief) -> F64 {
-  misfits = measurements.map(it => {
+  misfits = measurements.filter(is_recent).map(it => {
     fitted = fit.sum(it.terms)
     (it.sum.mean - fitted.mean).abs() / (it.sum.variance - fitted.variance).sqrt()
   })
@@ -129,7 +136,7 @@ fn unevenness(measurements: [Measurement], fit: Belief) -> F64 {
   median_of(misfits) / usual_misfit
 }
 
-fn median_of(take values: List<F64>) -> F64 {
+pub fn median_of(take values: List<F64>) -> F64 {
   var sorted = values
   sorted.sort_with((a, b) => a < b)
   sorted[sorted.size / 2]
@@ -138,7 +145,7 @@ fn median_of(take values: List<F64>) -> F64 {
 // It's judged by what the fit can't account for.
 fn noise_scale(measurements: [Measurement], fit: Belief) -> F64 {
   var misfit = guess_weight, freedom = guess_weight
-  for measured in measurements {
+  for measured in measurements.filter(is_recent) {
     fitted = fit.sum(measured.terms)
     misfit += (measured.sum.mean - fitted.mean).powi(2) / measured.sum.variance
     freedom += 1.0 - fitted.variance / measured.sum.variance

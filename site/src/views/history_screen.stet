@@ -76,7 +76,7 @@ pub view HistoryScreen() {
       }
     </DataTable>
     <p class="muted small-print">
-      "The diagnosis goes by each battery's latest {evidence.runs_per_battery} runs. Delete one that was misread, and it's worked out again."
+      "The diagnosis goes by the recent runs, up to {evidence.runs_per_battery} for each battery. Equipment that's idle keeps what its last ones showed. Delete one that was misread, and it's worked out again."
     </p>
   </div>
 }
