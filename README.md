@@ -31,7 +31,8 @@ It opens on **Practice**, a made-up warehouse with hidden faults and a clock tha
 ### Charging never exceeds the slots
 - **Proved:** this holds of every warehouse, whatever changes it. A battery at the desk is refused a charger only when they're all full. The plan's timetable has just the warehouse's slots, and no two turns overlap in one.
 - **Checked at run time:** saved text or a backup that overfills the chargers, or puts two batteries in a scanner, isn't read.
-- **Only tested:** that the timetable starts with the batteries that are on the chargers now, and who gets a slot first.
+- **Proved of top-ups:** a plan that has no gap or swap without them gets none.
+- **Only tested:** that the timetable starts with the batteries that are on the chargers now, and who gets a slot first. That a top-up is planned when it would help, and that each one does.
 
 ### Any assignment that's predicted to fall short includes a planned swap
 - **Proved of the plan:** if an assignment's first battery runs low before the end, a second takes over by then, and each minute has a battery that the forecast says will last. A job that can't be covered isn't an assignment, but a gap. Every loan that's still running is in the plan, as one or the other.
@@ -148,6 +149,7 @@ The scanner is then Untested, and is planned like a new one. If its latest run w
 ## Choices and limits
 
 - A scanner whose shift can't be covered gets no battery and shows as a gap, even if one would last most of it. A shorter loan can be made by hand.
+- A battery in Ready is always charged if it's under 80%. A fuller one is topped up only where that closes a gap or saves a swap, and leaves no running loan shorter. It gets a slot after those that are waiting. On a board with over about 30 scanners, a few top-ups may be more than the plan needs.
 - A loan counts from when it's recorded. So one that's put out the night before gets a swap at dawn, and its hours have to be corrected when it comes back.
 - Shifts go by the old time until the clocks change, so that Sunday's 06:00 start shows as 07:00 or 05:00 until then.
 - A browser that's killed may lose its last minute of saves.

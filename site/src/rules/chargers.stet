@@ -92,10 +92,16 @@ pub fn charge_after(charge: Percent, minutes: Int, settings: Settings) -> Percen
   min(100, charge + max(0, minutes) * 100 / settings.charge_minutes)
 }
 
-pub type Priority = urgent | normal | last
+pub type Priority = urgent | normal | last | top_up
 
-// A battery that wants a charger from the time that it's `free_from`.
-pub data Request { battery: BatteryId, charge: Percent, free_from: Minute, priority: Priority }
+// A battery that wants a charger from the time that it's `free_from`. Top-ups go in their `order`.
+pub data Request {
+  battery: BatteryId,
+  charge: Percent,
+  free_from: Minute,
+  priority: Priority,
+  order: Size = 0,
+}
 
 pub spec fn are_for_different_batteries(requests: [Request]) -> Bool {
   every i, a in requests {
@@ -182,7 +188,7 @@ pub fn Chargers.book_all(edit self, take requests: List<Request>) -> ignorable L
 
     slot = position_of_least(@slots.map(it => it.free_from(@now.minute)))
     free_from = @slots[slot].free_from(@now.minute)
-    ranks = waiting.map(it => (@start_for(it, free_from), Int(it.priority), -it.charge))
+    ranks = waiting.map(it => (@start_for(it, free_from), Int(it.priority), it.order, -it.charge))
     next = waiting.remove(position_of_least(ranks))
     made.push(@book(slot, next, @start_for(next, free_from)))
   }

@@ -5,7 +5,7 @@ import ./plan { Relay }
 import ./preview
 import ./rota { Now, Rota }
 import ./starter
-import ./units { Percent, Stamp, day, hour }
+import ./units { Minute, Percent, Stamp, day, hour }
 import ./warehouse { Reading, Settings, Slots, Warehouse }
 
 // Every battery is full and ready. Area 0 is dry, area 1 is cold, and the scanners work in area 0.
@@ -208,4 +208,30 @@ pub fn after_a_first_shift(backs: [Percent]) -> Warehouse {
   var site = starter.numbered(300, backs.size, 200, 0)
   for id, back in backs { add_run(edit site, id, id, back, 8 * hour) }
   site
+}
+
+// Batteries that are much alike, at the desk at any time of day, for work that takes most of a
+// charge. One scanner may be hungry.
+pub fn nearly_enough(seed: u32) -> (Warehouse, Minute) {
+  var rng = random.new(seed)
+  (batteries, scanners) = (1 + rng.below(8), 1 + rng.below(4))
+  var site = starter.numbered(batteries, scanners, rng.below(5), 0)
+  site.settings.rota.per_day = 1 + rng.below(2)
+  (back, extra) = (14 + rng.below(16), 10 * rng.below(2))
+  for turn in 0..rng.below(3) * 4 * batteries {
+    scanner = (turn + turn / batteries) % scanners
+    add_run(edit site, turn % batteries, scanner, back - if scanner == 1 { extra } else { 0 }, 480)
+  }
+
+  for id in 0..batteries {
+    (place, charge) = if rng.below(6) == 0 {
+      (Place.waiting, rng.below(100))
+    } else {
+      (Place.ready, 80 + rng.below(21))
+    }
+
+    site.move(id, place, Reading { charge, at: 0 })
+  }
+
+  (site, day + rng.below(day))
 }

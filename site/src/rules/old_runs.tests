@@ -7,7 +7,6 @@ import ./starter
 import ./units { Percent }
 import ./verdicts { Verdict }
 import ./warehouse { Reading, Warehouse }
-import ./evidence
 
 fn diagnose(site: Warehouse) -> Diagnosis { Diagnosis(site.runs, site.areas) }
 

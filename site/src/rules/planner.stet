@@ -10,6 +10,7 @@ import ./plan { Job, Leg, Offer, Plan, Relay }
 import ./promises { Basis, Stay }
 import ./rota { Now }
 import ./stock { Pickup, Rest, Return, Stock }
+import ./top_ups
 import ./trials
 import ./units { Minute, Percent }
 import ./warehouse { Warehouse }
@@ -80,11 +81,46 @@ fn schedule_with(wanted: [Setup], site: Warehouse, diagnosis: Diagnosis, now: No
   claim basis.leaves_out_suspects(result.plan, result.chargers)
   claim result.chargers.slots.size == site.slots and result.chargers.settings == site.settings
 
+  // A plan that has no gap or swap anyway gets no more chores.
+  claim if draft(wanted, [], site, diagnosis, now) returns plain {
+    identical(result, plain) or not plain.plan.relays.all(top_ups.is_one_battery)
+  }
+
+  plain = draft(wanted, [], site, diagnosis, now)
+  var chosen = top_ups.candidates(site, diagnosis, plain.plan)
+  if chosen.is_empty() { return plain }
+
+  // It starts with them all, and drops any that it does as well without.
+  var best = draft(wanted, chosen, site, diagnosis, now)
+  for unneeded in top_ups.to_try_without(chosen, best.plan, site, diagnosis) {
+    fewer = chosen.filter(id => not unneeded.has(id))
+    if fewer.size == chosen.size { continue }
+    tried = if fewer.is_empty() { plain } else { draft(wanted, fewer, site, diagnosis, now) }
+    if not top_ups.is_better(best.plan, tried.plan) { (chosen, best) = (fewer, tried) }
+  }
+
+  if top_ups.is_better(best.plan, plain.plan) { best } else { plain }
+}
+
+// The plan with just these top-ups.
+fn draft(
+  wanted: [Setup],
+  topped_up: [BatteryId],
+  site: Warehouse,
+  diagnosis: Diagnosis,
+  now: Now,
+) -> Schedule {
+  spec basis = Basis { site, diagnosis, now: now.minute }
+  claim basis.accounts_for(result.plan.relays, result.chargers)
+  claim basis.has_every_loan(result.plan)
+  claim basis.leaves_out_suspects(result.plan, result.chargers)
+  claim result.chargers.slots.size == site.slots and result.chargers.settings == site.settings
+
   var planner = Planner {
     site,
     diagnosis,
     now: now.minute,
-    stock: Stock(site, charging_priorities(site, diagnosis, wanted), now),
+    stock: Stock(site, charging_priorities(site, diagnosis, wanted), topped_up, now),
     trials: copy wanted,
   }
 

@@ -1,8 +1,9 @@
-import ./fixtures { in_scanner, run, stocked }
+import ./fixtures { in_scanner, nearly_enough, run, stocked }
 import ./parts { Place, Run }
 import ./rota { Rota }
 import ./units { hour }
 import ./warehouse { Reading }
+import ./chores
 
 // Most things drain 8% an hour. Battery 0 is worn, and scanner 0 is a little hungry.
 fn history() -> List<Run> {
@@ -128,4 +129,27 @@ test "no plan needs a battery in two places, or one that's set aside" (
   }
 
   expect schedule.chargers.slots.size == slots
+}
+
+test "each top-up closes a gap or saves a swap, and none gets a slot ahead of a waiting battery" (
+  seed: u32,
+) {
+  (site, minute) = nearly_enough(seed)
+  (diagnosis, now) = (Diagnosis(site.runs, site.areas), Now { minute })
+  made = schedule(site, diagnosis, now)
+  plugged_in = chores.upcoming(site, made, minute).filter(chore => chore.kind == :plug_in)
+  topped_up =
+    plugged_in.map(chore => chore.battery).filter(id => site.batteries[id].place is :ready)
+  for id in topped_up {
+    without = draft([], topped_up.filter(other => other != id), site, diagnosis, now)
+    expect top_ups.is_better(made.plan, without.plan)
+  }
+
+  for chore in plugged_in {
+    if topped_up.has(chore.battery) { continue }
+    plain = chores.upcoming(site, draft([], [], site, diagnosis, now), minute)
+    if plain.first_where(it => it.battery == chore.battery and it.kind == :plug_in) is some(usual) {
+      expect chore.at <= usual.at
+    }
+  }
 }

@@ -5,7 +5,7 @@ import ./rota { Now }
 import ./units { Minute, Percent }
 import ./warehouse { Warehouse }
 
-// A battery in Ready is topped up if it has less than this.
+// A battery in Ready is always topped up if it has less than this.
 const top_up_below = 80
 
 // A battery that comes back can stay in its scanner, but isn't counted on for another for this many
@@ -79,8 +79,14 @@ pub spec fn rest_at_desk(battery: Battery, now: Minute) -> Rest? {
   }
 }
 
-// It starts with the batteries that are at the desk. `priorities` has one for each battery.
-pub fn Stock.new(site: Warehouse, take priorities: List<Priority>, now: Now) -> Stock {
+// It starts with the batteries that are at the desk. `priorities` has one for each battery. The
+// `top_ups` get a turn too, after all those that want one anyway.
+pub fn Stock.new(
+  site: Warehouse,
+  take priorities: List<Priority>,
+  top_ups: [BatteryId],
+  now: Now,
+) -> Stock {
   claim result.chargers.slots.size == site.slots and result.chargers.settings == site.settings
   claim every id: BatteryId {
     result.rest_of(id)
@@ -120,7 +126,11 @@ pub fn Stock.new(site: Warehouse, take priorities: List<Priority>, now: Now) -> 
     }
 
     if charging_from is some(since) { seated.push(Request { ..request, free_from: since }) }
-    if wants_charger(battery) { waiting.push(request) }
+    if wants_charger(battery) {
+      waiting.push(request)
+    } else if could_be_topped_up(battery) and top_ups.find(id) is some(order) {
+      waiting.push(Request { ..request, priority: :top_up, order })
+    }
   }
 
   chargers = Chargers(site.slots, seated, site.settings, now)
@@ -135,6 +145,10 @@ fn wants_charger(battery: Battery) -> Bool {
     :ready => battery.charge < top_up_below
     else => false
   }
+}
+
+pub fn could_be_topped_up(battery: Battery) -> Bool {
+  battery.place is :ready and top_up_below <= battery.charge < 100
 }
 
 fn Stock.book(edit self, take requests: List<Request>) {

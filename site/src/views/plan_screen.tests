@@ -1,6 +1,8 @@
 import test_tabs { css, open_tab, role, wait }
 import ./page { move }
 import ./screens
+import ../rules/starter
+import ../rules/warehouse
 
 with test_tabs
 
@@ -118,4 +120,23 @@ test "wherever a chart cuts a charger's turn, its tip gains as much as its time 
       expect (last - first + 2) * 180 > minutes * 100
     }
   }
+}
+
+test "batteries in Ready are topped up at night for a shift that they can't last" {
+  set_time_limit(120s)
+  var site = starter.numbered(6, 4, 4, 0)
+  for id in 0..6 {
+    site.move(id, :ready, warehouse.Reading { charge: 95, at: 0 })
+  }
+
+  tab = page.open_at(1, site)
+  for number in 1..=4 {
+    expect tab.texts(css(".summary small"))[0] == "4 of 4 scanners covered, with no swaps"
+    expect tab.count(css("aside li.due")) == 5 - number
+    tab.click("Do: Put B-0{number} on a charger")
+    tab.click("Record handover")
+  }
+
+  expect tab.texts(css(".summary small"))[0] == "4 of 4 scanners covered, with no swaps"
+  expect tab.count(css("aside li.due")) == 0 and page.cards(tab, "ready") == ["B-05", "B-06"]
 }
