@@ -14,7 +14,13 @@ pub type Diagnosis {
 }
 
 pub fn Diagnosis.new(history: [Run], areas: [Area]) -> Diagnosis {
-  claim every run in result.runs { history.has(run) }
+  claim every run in result.runs { history.has(run) and evidence.is_measurable(run) }
+  claim every part: Part {
+    identical(
+      result.precautions.get(part),
+      precautions.find(history, result.runs, result.model, part),
+    )
+  }
 
   clues = hindsight.gather(history, areas)
   runs = clues.map(clue => clue.run)
@@ -129,18 +135,6 @@ pub proof fn a_pair_gets_one_verdict(
   }
 }
 
-// Whatever a scanner does after a repair, or did before one, can't show whose the drain was
-// between.
-pub proof fn nothing_is_blamed_across_a_repair(
-  history: [Run],
-  areas: [Area],
-  part: Part,
-  scanner: ScannerId,
-) {
-  require part is :battery(_) | :area(_) and verdicts.never_tried_apart(history, part, scanner)
-  claim if Diagnosis(history, areas) returns diagnosis { diagnosis.verdict(part) != :blamed }
-}
-
 // Nor do the predictions, which the plan and the trials go by, put the drain on one half.
 pub proof fn a_pair_gets_one_forecast(
   history: [Run],
@@ -160,7 +154,14 @@ pub proof fn a_pair_gets_one_forecast(
     precautions.a_pair_gets_one_precaution(
       history, diagnosis.runs, diagnosis.model, battery, scanner,
     )
+    same_allowances_are_planned_alike(diagnosis, :battery(battery), :scanner(scanner))
   }
+}
+
+proof fn same_allowances_are_planned_alike(diagnosis: Diagnosis, a: Part, b: Part) {
+  require diagnosis.model.treats_alike(a, b)
+  require identical(diagnosis.precautions.get(a), diagnosis.precautions.get(b))
+  claim diagnosis.plans_alike(a, b)
 }
 
 // Whether either can take the other's place without changing any drain that's planned.
@@ -171,6 +172,22 @@ spec fn Diagnosis.plans_alike(self, a: Part, b: Part) -> Bool {
         if @planned_drain(with_b) returns second { identical(first, second) }
       }
     }
+  }
+}
+
+// Whatever a scanner does after a repair, or did before one, can't show whose the drain was
+// between.
+pub proof fn nothing_is_blamed_across_a_repair(
+  history: [Run],
+  areas: [Area],
+  part: Part,
+  scanner: ScannerId,
+) {
+  require part is :battery(_) | :area(_) and verdicts.never_tried_apart(history, part, scanner)
+  claim if Diagnosis(history, areas) returns diagnosis { diagnosis.verdict(part) != :blamed }
+
+  if Diagnosis(history, areas) returns diagnosis {
+    verdicts.not_blamed_until_tried_apart(diagnosis.runs, diagnosis.opinion, part, scanner)
   }
 }
 
@@ -197,6 +214,11 @@ pub proof fn a_fast_run_is_allowed_for(
               )))
       }
     }
+  }
+
+  if Diagnosis(history, areas) returns diagnosis {
+    precautions.goes_by_the_latest_run(history, diagnosis.runs, diagnosis.model, at, part)
+    prove not (diagnosis.allowance(part) > diagnosis.allowance_for(parts))
   }
 }
 
@@ -229,28 +251,28 @@ pub proof fn a_repair_starts_afresh(
   }
 
   claim if Diagnosis(history, areas) returns diagnosis {
-    is_half_of_a_pair(diagnosis.runs, repaired)
+    verdicts.is_half_of_a_pair(diagnosis.runs, repaired)
       or (diagnosis.verdict(:scanner(repaired)) == :untested
         and (diagnosis.plans_alike(:scanner(repaired), :scanner(added))
-          or diagnosis.last_ran_fast(history, :scanner(repaired))))
+          or precautions.last_ran_fast(
+            history,
+            diagnosis.runs,
+            diagnosis.model,
+            :scanner(repaired),
+          )))
   }
-}
 
-// Whether its latest battery has been in no other scanner, and had this one to itself from one
-// repair to the next.
-spec fn is_half_of_a_pair(runs: [Run], scanner: ScannerId) -> Bool {
-  runs.first_where(run => run.setup.scanner == scanner) is some(latest) and every run in runs {
-    if run.setup.battery == latest.setup.battery {
-      run.setup.scanner == scanner
-    } else {
-      run.setup.scanner != scanner or run.before_repair != latest.before_repair
+  if Diagnosis(history, areas) returns diagnosis {
+    precautions.is_only_for_a_fast_run(history, diagnosis.runs, diagnosis.model, :scanner(repaired))
+    if verdicts.is_half_of_a_pair(diagnosis.runs, repaired) { return }
+    verdicts.untested_until_it_runs(diagnosis.runs, diagnosis.opinion, repaired)
+    verdicts.untested_until_it_runs(diagnosis.runs, diagnosis.opinion, added)
+    if not diagnosis.precautions.has(:scanner(repaired)) {
+      familiar = evidence.familiar_areas(history)
+      model.untested_scanners_are_predicted_alike(
+        diagnosis.model.clues, diagnosis.runs, areas, familiar, repaired, added,
+      )
+      same_allowances_are_planned_alike(diagnosis, :scanner(repaired), :scanner(added))
     }
-  }
-}
-
-spec fn Diagnosis.last_ran_fast(self, history: [Run], part: Part) -> Bool {
-  any at, run in history {
-    precautions.is_latest(history, at, part)
-      and if precautions.times_expected(run, @runs, @model) returns times { not (times < 1.2) }
   }
 }

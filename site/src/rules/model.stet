@@ -68,15 +68,11 @@ pub fn Model.new(clues: [Clue], areas: [Area], familiar: [AreaId] = []) -> Model
   spec learned = clues.map(clue => clue.run)
   claim every part, found in result.stand_ins { found == verdicts.stand_ins(learned, part) }
   claim every part: Part {
-    result.stand_ins.has(part)
-      == learned.any(run => run.counts_for(verdicts.judged_as(learned, part)))
+    result.stand_ins.has(part) == verdicts.is_tested(learned, part)
   }
 
   runs = clues.map(clue => clue.run)
   terms = number_parts(runs)
-  tested = terms.keys()
-    .flat_map(part => [part, part.equipment()])
-    .filter(part => terms.has(verdicts.judged_as(runs, part)))
 
   Tempered { measurements, scale } = take temper(clues, terms, areas, familiar)
   puzzle = Puzzle {
@@ -93,12 +89,48 @@ pub fn Model.new(clues: [Clue], areas: [Area], familiar: [AreaId] = []) -> Model
     clues: copy clues,
     dissent: List.filled_by(terms.size + 1, term => dissent_on(term, plausible)),
     terms,
-    stand_ins: Map.of(tested, part => (part, verdicts.stand_ins(runs, part))),
+    stand_ins: find_stand_ins(runs),
     areas: copy areas,
     explanations: plausible,
     measurements: puzzle.measurements,
     scatter: first_scatter * scale,
   }
+}
+
+// For each part that has runs to be judged by.
+fn find_stand_ins(runs: [Run]) -> Map<Part, List<Part>> {
+  claim every part, found in result { found == verdicts.stand_ins(runs, part) }
+  claim every part: Part { result.has(part) == verdicts.is_tested(runs, part) }
+
+  named = parts_named(runs)
+  prove every part: Part { named.has(part) or not verdicts.is_tested(runs, part) }
+  var found = Map<Part, List<Part>>()
+  for part in named {
+    invariant every other: Part {
+      found.has(other)
+        == (named.has(other) and not _rest.has(other) and verdicts.is_tested(runs, other))
+    }
+
+    if verdicts.is_tested(runs, part) { found[part] = verdicts.stand_ins(runs, part) }
+  }
+
+  found
+}
+
+// A repaired scanner is there as it is now, as well as how it was.
+fn parts_named(runs: [Run]) -> Set<Part> {
+  claim every part: Part {
+    result.has(part)
+      == any run in runs { run.counts_for(part) or part == :scanner(run.setup.scanner) }
+  }
+
+  var named = Set<Part>()
+  for run in runs {
+    for part in run.parts() { named.add(part) }
+    named.add(:scanner(run.setup.scanner))
+  }
+
+  named
 }
 
 // A part that's back in use may have changed, so however many its old runs are, together they can't
@@ -348,13 +380,44 @@ pub proof fn a_pair_is_predicted_alike(
 
   runs = clues.map(clue => clue.run)
   if Model(clues, areas, familiar: familiar) returns model {
-    prove verdicts.stand_ins(runs, :battery(battery)) == verdicts.stand_ins(runs, :scanner(scanner))
-      or not runs.any(run => run.setup.battery == battery)
-    same_stand_ins_are_treated_alike(model, battery, scanner)
+    verdicts.a_pair_has_one_set_of_stand_ins(runs, battery, scanner)
+    prove model.stand_ins.has(:battery(battery)) == verdicts.is_tested(runs, :battery(battery))
+    prove model.stand_ins.has(:scanner(scanner)) == verdicts.is_tested(runs, :scanner(scanner))
+    prove if model.stand_ins.get(:battery(battery)) is some(found) {
+      found == verdicts.stand_ins(runs, :battery(battery))
+    }
+
+    prove if model.stand_ins.get(:scanner(scanner)) is some(found) {
+      found == verdicts.stand_ins(runs, :scanner(scanner))
+    }
+
+    same_stand_ins_are_treated_alike(model, :battery(battery), :scanner(scanner))
   }
 }
 
-proof fn same_stand_ins_are_treated_alike(model: Model, battery: BatteryId, scanner: ScannerId) {
-  require model.stand_ins.get(:battery(battery)) == model.stand_ins.get(:scanner(scanner))
-  claim model.treats_alike(:battery(battery), :scanner(scanner))
+pub proof fn untested_scanners_are_predicted_alike(
+  clues: [Clue],
+  runs: [Run],
+  areas: [Area],
+  familiar: [AreaId],
+  one: ScannerId,
+  other: ScannerId,
+) {
+  require runs == clues.map(clue => clue.run)
+  require not verdicts.is_tested(runs, :scanner(one))
+    and not verdicts.is_tested(runs, :scanner(other))
+  claim if Model(clues, areas, familiar: familiar) returns model {
+    model.treats_alike(:scanner(one), :scanner(other))
+  }
+
+  if Model(clues, areas, familiar: familiar) returns model {
+    same_stand_ins_are_treated_alike(model, :scanner(one), :scanner(other))
+  }
+}
+
+proof fn same_stand_ins_are_treated_alike(model: Model, a: Part, b: Part) {
+  require a is not :area(_)
+    and b is not :area(_)
+    and model.stand_ins.get(a) == model.stand_ins.get(b)
+  claim model.treats_alike(a, b)
 }

@@ -108,3 +108,46 @@ pub proof fn a_pair_gets_one_precaution(
     if find(history, counted, model, :scanner(scanner)) returns second { identical(first, second) }
   }
 }
+
+pub proof fn goes_by_the_latest_run(
+  history: [Run],
+  counted: [Run],
+  model: Model,
+  at: Size,
+  part: Part,
+) {
+  require part is :battery(_) | :scanner(_) and is_latest(history, at, part)
+  require every run in counted { history.has(run) and evidence.is_measurable(run) }
+
+  spec setup = history[at].setup
+  claim if find(history, counted, model, part) returns found {
+    if times_expected(history[at], counted, model) returns times {
+      if times >= 1.2 {
+        found is some(taken)
+          and (taken.times >= times
+            or (taken.times >= 3.0
+              and (part is :scanner(_)
+                or verdicts.only_used_together(counted, setup.battery, setup.scanner))))
+      }
+    }
+  }
+
+  prove history.last_where(it => it.setup.has(part) and evidence.can_be_fast(it)) == history[at]
+}
+
+pub spec fn last_ran_fast(history: [Run], counted: [Run], model: Model, part: Part) -> Bool {
+  any at, run in history {
+    is_latest(history, at, part)
+      and if times_expected(run, counted, model) returns times { not (times < 1.2) }
+  }
+}
+
+pub proof fn is_only_for_a_fast_run(history: [Run], counted: [Run], model: Model, part: Part) {
+  claim if find(history, counted, model, part) returns found {
+    found is none or last_ran_fast(history, counted, model, part)
+  }
+
+  if history.find_last_where(it => it.setup.has(part) and evidence.can_be_fast(it)) is some(at) {
+    prove is_latest(history, at, part)
+  }
+}

@@ -26,7 +26,7 @@ pub fn never_apart(runs: [Run], a: Part, b: Part) -> Bool {
 // repairs. What the scanner did at other times can't tell them apart.
 fn keeps_to(runs: [Run], part: Part, scanner: Part) -> Bool {
   if runs.any(run => run.setup.has(part) and not run.setup.has(scanner)) { return false }
-  shared = Set.of(runs.filter(run => run.setup.has(part)).map(run => run.scanner_part()))
+  shared = runs.filter(run => run.setup.has(part)).map(run => run.scanner_part())
   shared.has(scanner) and runs.all(run => run.setup.has(part) or not shared.has(run.scanner_part()))
 }
 
@@ -41,6 +41,16 @@ pub fn judged_as(runs: [Run], part: Part) -> Part {
   latest = runs.first_where(run => run.setup.has(part)) else return part
   as_it_was = latest.scanner_part()
   if are_tied(runs, :battery(latest.setup.battery), as_it_was) { as_it_was } else { part }
+}
+
+// Whether it has any runs to be judged by.
+pub fn is_tested(runs: [Run], part: Part) -> Bool {
+  claim if result {
+    any run in runs { run.counts_for(part) or part == :scanner(run.setup.scanner) }
+  }
+
+  own = judged_as(runs, part)
+  runs.any(run => run.counts_for(own))
 }
 
 // The other parts that this one has never been seen without, and that have never been seen without
@@ -112,6 +122,14 @@ pub proof fn never_blamed_separately(
   claim judge(runs, opinion, :battery(battery)) == judge(runs, opinion, :scanner(scanner))
 }
 
+pub proof fn a_pair_has_one_set_of_stand_ins(runs: [Run], battery: BatteryId, scanner: ScannerId) {
+  require only_used_together(runs, battery, scanner)
+  claim is_tested(runs, :battery(battery)) == is_tested(runs, :scanner(scanner))
+  claim if is_tested(runs, :battery(battery)) {
+    stand_ins(runs, :battery(battery)) == stand_ins(runs, :scanner(scanner))
+  }
+}
+
 // Whether the battery or area has only been with this scanner, and no other has been with that from
 // the repair before any of those runs to the repair after.
 pub spec fn never_tried_apart(runs: [Run], part: Part, scanner: ScannerId) -> Bool {
@@ -124,4 +142,39 @@ pub spec fn never_tried_apart(runs: [Run], part: Part, scanner: ScannerId) -> Bo
       }
     }
   }
+}
+
+pub proof fn not_blamed_until_tried_apart(
+  runs: [Run],
+  opinion: Opinion,
+  part: Part,
+  scanner: ScannerId,
+) {
+  require part is :battery(_) | :area(_) and never_tried_apart(runs, part, scanner)
+  claim judge(runs, opinion, part) != :blamed
+
+  if runs.first_where(run => run.counts_for(part)) is some(first) {
+    prove keeps_to(runs, part, first.scanner_part())
+  }
+}
+
+// Whether its latest battery has been in no other scanner, and had this one to itself from one
+// repair to the next.
+pub spec fn is_half_of_a_pair(runs: [Run], scanner: ScannerId) -> Bool {
+  runs.first_where(run => run.setup.scanner == scanner) is some(latest) and every run in runs {
+    if run.setup.battery == latest.setup.battery {
+      run.setup.scanner == scanner
+    } else {
+      run.setup.scanner != scanner or run.before_repair != latest.before_repair
+    }
+  }
+}
+
+pub proof fn untested_until_it_runs(runs: [Run], opinion: Opinion, scanner: ScannerId) {
+  require every run in runs { not run.counts_for(:scanner(scanner)) }
+  require not is_half_of_a_pair(runs, scanner)
+  claim not is_tested(runs, :scanner(scanner))
+  claim judge(runs, opinion, :scanner(scanner)) == :untested
+
+  prove judged_as(runs, :scanner(scanner)) == :scanner(scanner)
 }
