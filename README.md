@@ -64,7 +64,7 @@ It opens on **Practice**, a made-up warehouse with hidden faults and a clock tha
 ### A scanner is never called Hungry for runs from before its latest repair
 - **Proved of recording one:** all of that scanner's runs so far become runs from before a repair, and the time is noted. Nothing else changes, so no battery moves, and the history keeps every run with its readings and names. It's refused just when there's a battery in the scanner, and then changes nothing.
 - **Proved of the diagnosis,** for any history: a scanner can't be Hungry until it has had two runs that count since its latest repair, and its page is given no earlier ones. Until it has had any run since, it's Untested, and is planned just like a scanner that has never been used. The two rules above come first: half of a pair keeps the pair's verdict and forecast, and a fast run keeps its allowance.
-- **Only tested:** that after those two, it's Hungry if the repair didn't work, and not if it did. That recording a repair changes no other part's verdict, factor or planned drain. That repairs last through a deletion, Undo, a reload and a backup, and that older saves open. The heat map and the date.
+- **Only tested:** that after those two, it's Hungry if the repair didn't work, and not if it did. That recording a repair changes no other part's verdict, factor or planned drain, and no allowance. That repairs last through a deletion, Undo, a reload and a backup, and that older saves open. The heat map and the date.
 
 ### A sound battery is never made to answer for a repaired scanner's old drain
 - **Proved** only for a battery that had the scanner to itself, and has had no other: it's never Worn, as above.
@@ -92,7 +92,7 @@ A run's drain is taken to be the usual drain, times a factor each for its batter
 
 Time is told in **rounds**, in which the batteries that do most of the work have a run each. A run is **recent** for 15 rounds, whether or not its own battery is still in use. A battery, scanner or area that's in use goes by its recent runs alone.
 
-One that has had fewer than three runs in eight rounds is **idle**, and keeps what its last runs showed. Each of those is judged against the runs around it at the time, and says nothing about equipment that's still in use. So a Worn battery stays Worn in Suspect, a spare scanner stays Hungry, and both are planned for today's work. A question that was open stays open, and can still be settled. Once a part is back, its old runs weigh no more than one new one, and they're dropped after three.
+One that has had fewer than three runs in eight rounds is **idle**, and keeps what its last runs showed. Each of those is judged against the runs around it at the time, and doesn't count for equipment that's still in use, unless the two were in doubt together. So a Worn battery stays Worn in Suspect, a spare scanner stays Hungry, and both are planned for today's work. A question that was open stays open, and can still be settled. Once a part is back, its old runs weigh no more than one new one, and they're dropped after three.
 
 - A change takes about six rounds to be found, and twelve to be learned in full. Until then, a sound battery may be blamed for a scanner that has only just gone bad, even if that has been repaired.
 - If the work gets heavier within a few rounds of new batteries arriving, it looks like a bad batch, and they may be Worn until the old ones' runs have aged.
@@ -104,7 +104,7 @@ One that has had fewer than three runs in eight rounds is **idle**, and keeps wh
 
 A run is **fast** if it drained at least a fifth more than the page now expects of its battery, scanner and area. That's the likeliest drain, with the run itself learned from and no allowance added. An old run goes by the drains of its own time. If it's the only run of just one of the two, that one is taken to be ordinary. A run of 5 to 29 minutes that used 20% or more can be fast, though it isn't learned from. Any other that's too short or shallow to count is passed over.
 
-While a battery's or a scanner's latest run is fast, it's planned to drain that many times as fast, wherever it goes. Where both apply, the larger counts. A scanner's allowance stops at three times, and so does that of a pair. The form, the battery's card and the scanner's row on the Plan say so. It's a precaution, and moves nothing to Suspect. Such a part is the last choice as a partner for a suggested swap.
+While a battery's or a scanner's latest run is fast, it's planned to drain that many times as fast, wherever it goes. Where both apply, the larger counts. A scanner's allowance stops at three times, and so does that of a pair. The form says so for the run and for any loan that it bears on, as do the battery's card and the scanner's row on the Plan. It's a precaution, and moves nothing to Suspect. Such a part is the last choice as a partner for a suggested swap.
 
 - **The first death can't be foreseen.**
 - **A misreading costs swaps** until it's deleted in History or followed by an ordinary run. A battery that's planned to last under 45 minutes is only sent out to finish a shift, so to clear it, lend it by hand.
@@ -124,6 +124,8 @@ The scanner is then Untested, and is planned like a new one. If its latest run w
 - A scanner that has never left an area does become Untested, and the area keeps its verdict. Neither is blamed until they've been apart.
 - The scanner as it was soon counts as idle, so its drain stays its own however long a battery that was in it sits unused.
 - A suggested swap that was only there to test the scanner comes off the plan, unless that's half of a pair.
+- A repair doesn't end the battery's allowance either. One that a scanner flattened in minutes has to be lent by hand to clear it.
+- A scanner's page opens only from Diagnosis, which lists none until a run counts. Until then, no repair can be recorded.
 - In Practice, the hidden fault stays.
 - Only Undo takes a repair back. A tab that still has the page from before there were repairs drops them if it saves.
 
@@ -136,7 +138,7 @@ The scanner is then Untested, and is planned like a new one. If its latest run w
 - A loan that would be refused is shortened to when it runs low, or to when it would take the spare of a scanner that's still out. It's left out if that leaves none of the shift, or if its battery is still in a scanner.
 - A row can have any battery that isn't retired or still out. Picking one fills in its charge. Changing that charge doesn't change the run that the battery has just come back from.
 - The other batteries' places are those that the plan gives them once the sheet's loans are out, so a slot that's freed is refilled. One that you take off its row stays where it is, or waits if it has just come back.
-- Entries are kept until a reading or a tick changes. Enter doesn't record the sheet from a field.
+- Entries are kept until a reading or a tick changes, even if another shift has come due meanwhile. Enter doesn't record the sheet from a field.
 
 **Recording** judges the board that the whole sheet would leave, and saves it as one step.
 
@@ -152,8 +154,14 @@ The scanner is then Untested, and is planned like a new one. If its latest run w
 - A battery in Ready is always charged if it's under 80%. A fuller one is topped up only where that closes a gap or saves a swap, and leaves no running loan shorter. It gets a slot after those that are waiting. On a board with over about 30 scanners, a few top-ups may be more than the plan needs.
 - A loan counts from when it's recorded. So one that's put out the night before gets a swap at dawn, and its hours have to be corrected when it comes back.
 - Shifts go by the old time until the clocks change, so that Sunday's 06:00 start shows as 07:00 or 05:00 until then.
+- If a battery that was due at night is read before the first shift starts, the whole night may be filled in as time used. Left so, its run has too low a drain, and plans come out more cautious.
+- Adding a suggested swap may cost a scanner that isn't out yet its battery. Only the Board and the Plan show that gap.
+- A suggested swap isn't planned unless its battery would last two hours, so that for a pair that goes flat in about two never is. The Board still says that it's on the plan, and Diagnosis gives the wrong reason for waiting. Lend it by hand.
+- The plan passes over an Untested battery while it has enough others, so a new one may have to be lent by hand.
+- Setup gives no warning when you retire a scanner's only spare. The card of the battery that's out shows it.
+- If a warehouse's only area is marked Cold, "Is it at fault?" stays open, and the heat map takes too low a drain as usual.
 - A browser that's killed may lose its last minute of saves.
-- One good run can clear a scanner. If it then goes bad while it keeps one battery, that battery may be called Worn.
+- One good run can clear a scanner, repaired or not. If it then goes bad while it keeps one battery, that battery may be called Worn.
 - The Undo that brings a warehouse back after a backup is lost on a reload or a visit to Practice, so the question offers a download. Its figures include retired equipment.
 - Saved text that can't be read can be downloaded as it is, until the next save. The page doesn't count it as a warehouse that has been set up.
 

@@ -266,7 +266,6 @@ pub proof fn a_repair_starts_afresh(
     precautions.is_only_for_a_fast_run(history, diagnosis.runs, diagnosis.model, :scanner(repaired))
     if verdicts.is_half_of_a_pair(diagnosis.runs, repaired) { return }
     verdicts.untested_until_it_runs(diagnosis.runs, diagnosis.opinion, repaired)
-    verdicts.untested_until_it_runs(diagnosis.runs, diagnosis.opinion, added)
     if not diagnosis.precautions.has(:scanner(repaired)) {
       familiar = evidence.familiar_areas(history)
       model.untested_scanners_are_predicted_alike(

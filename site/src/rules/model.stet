@@ -381,8 +381,6 @@ pub proof fn a_pair_is_predicted_alike(
   runs = clues.map(clue => clue.run)
   if Model(clues, areas, familiar: familiar) returns model {
     verdicts.a_pair_has_one_set_of_stand_ins(runs, battery, scanner)
-    prove model.stand_ins.has(:battery(battery)) == verdicts.is_tested(runs, :battery(battery))
-    prove model.stand_ins.has(:scanner(scanner)) == verdicts.is_tested(runs, :scanner(scanner))
     prove if model.stand_ins.get(:battery(battery)) is some(found) {
       found == verdicts.stand_ins(runs, :battery(battery))
     }

@@ -146,8 +146,4 @@ pub proof fn is_only_for_a_fast_run(history: [Run], counted: [Run], model: Model
   claim if find(history, counted, model, part) returns found {
     found is none or last_ran_fast(history, counted, model, part)
   }
-
-  if history.find_last_where(it => it.setup.has(part) and evidence.can_be_fast(it)) is some(at) {
-    prove is_latest(history, at, part)
-  }
 }

@@ -175,6 +175,4 @@ pub proof fn untested_until_it_runs(runs: [Run], opinion: Opinion, scanner: Scan
   require not is_half_of_a_pair(runs, scanner)
   claim not is_tested(runs, :scanner(scanner))
   claim judge(runs, opinion, :scanner(scanner)) == :untested
-
-  prove judged_as(runs, :scanner(scanner)) == :scanner(scanner)
 }
