@@ -230,14 +230,16 @@ fn expect_a_swap_to_settle(site: Warehouse, suspect: Part) {
   }
 }
 
-// A short and uneven history, with repairs all through it. Scanner 0 may keep to battery 0, or to
-// the freezer, and any part may be at fault.
+// An uneven history, short or long, with repairs all through it. Scanner 0 may keep to battery 0,
+// or to the freezer, and any part may be at fault.
 fn often_repaired(seed: u32) -> Warehouse {
   var rng = random.new(seed), site = stocked(4, 3)
   (keeps_a_battery, keeps_an_area) = (rng.below(2) == 0, rng.below(3) == 0)
   var faults = site.parts().filter(_ => rng.below(4) == 0)
-  for _ in 0..rng.below(40) {
-    (scanner, other, any_area) = (rng.below(3), 1 + rng.below(3), rng.below(2))
+  for turn in 0..rng.below([40, 40, 200][rng.below(3)]) {
+    // In a long one, scanner 0 is idle for a time.
+    scanner = if 40 <= turn < 140 { 1 + rng.below(2) } else { rng.below(3) }
+    (other, any_area) = (1 + rng.below(3), rng.below(2))
     battery = if keeps_a_battery {
       if scanner == 0 { 0 } else { other }
     } else {
@@ -335,5 +337,24 @@ test "if only a scanner is at fault, no battery or area is blamed, however many 
   for battery in 0..3 {
     add_run(edit site, battery, 3, 40, 480)
     expect diagnose(site).blamed().is_empty()
+  }
+}
+
+test "on any history, every setup has a drain, and every question and page can be worked out" (
+  seed: u32,
+) {
+  site = often_repaired(seed)
+  diagnosis = diagnose(site)
+  asked = trials.questions(site, diagnosis)
+  for parts in asked.flat_map(it => it.trials).map(it => it.setup.parts())
+      + site.runs.map(it => it.setup.parts()) {
+    drain = diagnosis.planned_drain(parts)
+    expect 0.0 < drain.likely.low <= drain.likely.high < drain.cautious < F64.infinity()
+  }
+
+  for part in site.parts() {
+    compared = comparisons.without(diagnosis, part)
+    expect compared.all(it => 0.0 < it.otherwise < F64.infinity())
+    expect diagnosis.verdict(part) != :blamed or compared.size >= 2
   }
 }
