@@ -240,3 +240,18 @@ test "repairing half of a pair doesn't single out the other half" {
   expect tab.texts(css("dialog :is(p, li)"))
     == ["It has never been apart from B-09, so they share one verdict.", "Repaired on 2027-01-11."]
 }
+
+test "weeks after a repair, an idle spare's card still says that it lasts a shift" {
+  var site = hungry_board()
+  site.add_battery("B-07", 100, 0)
+  for turn in 0..6 { add_run(edit site, 6, 2 * (turn % 2), 40, 480) }
+  add_run(edit site, 6, 1, 10, 480)
+  site.record_repair(1, 0)
+  for round in 0..12 {
+    for battery in 0..6 { add_run(edit site, battery, (battery + round) % 3, 40, 480) }
+  }
+
+  tab = open_at(6, site)
+  expect page.notes(tab, "B-07")[0].starts_with("Lasts a shift: 11 h")
+  expect tab.texts(css(".fast-run")).is_empty()
+}
