@@ -1,4 +1,4 @@
-import ./fixtures { add_run, hungry_board, repaired, run, stocked }
+import ./fixtures { add_run, diagnose, hungry_board, repaired, run, stocked }
 
 // Everything drains 8% an hour, except in the freezer, and for the pair numbered 3.
 fn diagnosis() -> Diagnosis {
@@ -30,7 +30,7 @@ test "twins are compared as one" {
 test "a repaired scanner's figures are of its runs since, and a battery's allow for the old drain" {
   var site = repaired(hungry_board(), 1)
   add_run(edit site, 0, 1, 40, 480)
-  since = Diagnosis(site.runs, site.areas)
+  since = diagnose(site)
   expect pairings(since).keys().filter(pair => pair.1 == 1) == [(0, 1)]
   expect pairings(since)[(0, 1)] == Pairing { drain: 7.5, runs: 1 }
   expect without(since, :scanner(1)).map(it => it.actual) == [7.5]

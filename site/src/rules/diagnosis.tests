@@ -1,5 +1,5 @@
 import random
-import ./fixtures { add_any_run, add_run, low_at, run, seasoned, steady_board }
+import ./fixtures { add_any_run, add_run, diagnose, low_at, run, seasoned, steady_board }
 
 const areas: List<Area> = [Area { name: "Dry" }, Area { name: "Freezer", is_cold: true }]
 
@@ -13,7 +13,7 @@ fn ordinary_runs() -> List<Run> {
   runs
 }
 
-fn diagnose(more: [Run]) -> Diagnosis { Diagnosis(ordinary_runs() + more, areas) }
+fn after_ordinary_runs(more: [Run]) -> Diagnosis { Diagnosis(ordinary_runs() + more, areas) }
 
 fn is_about(value: F64, expected: F64) -> Bool { (value / expected - 1.0).abs() < 0.05 }
 
@@ -31,7 +31,7 @@ test "a worn battery, a hungry scanner and a cold room are told apart" {
   worn = [run(4, 0, 0, 12), run(4, 1, 0, 12)]
   hungry = [run(0, 3, 0, 12), run(1, 3, 0, 12)]
   cold = [run(2, 0, 1, 12), run(3, 1, 1, 12)]
-  diagnosis = diagnose(worn[..] + hungry + cold)
+  diagnosis = after_ordinary_runs(worn[..] + hungry + cold)
   expect diagnosis.blamed() == [:battery(4), :scanner(3), :area(1)]
   expect diagnosis.questions().is_empty()
   expect diagnosis.model.factor(:battery(4)) is some(factor) and is_about(factor.low, 1.5)
@@ -41,7 +41,7 @@ test "a worn battery, a hungry scanner and a cold room are told apart" {
 }
 
 test "a fast pair is one question, and each is planned for as if it were at fault" {
-  diagnosis = diagnose(locked_pair)
+  diagnosis = after_ordinary_runs(locked_pair)
   expect diagnosis.blamed().is_empty()
   expect diagnosis.questions() == [[:battery(9), :scanner(9)]]
   for (battery, scanner) in [(9, 0), (0, 9)] {
@@ -68,24 +68,26 @@ test "a pair is planned for alike, even if the search only thought of one half" 
 }
 
 test "halves of two fast pairs could be both at fault, or neither" {
-  diagnosis = diagnose(locked_pair + List.filled(3, run(8, 8, 0, 12)))
+  diagnosis = after_ordinary_runs(locked_pair + List.filled(3, run(8, 8, 0, 12)))
   drain = diagnosis.model.drain([:battery(9), :scanner(8), :area(0)])
   expect is_about(drain.likely.low, 8.3) and is_about(drain.likely.high, 17.5)
 }
 
 test "a swap settles the pair, either way" {
-  expect diagnose(locked_pair + [run(9, 0, 0, 12), run(0, 9, 0, 8)]).blamed() == [:battery(9)]
-  expect diagnose(locked_pair + [run(9, 0, 0, 8), run(0, 9, 0, 12)]).blamed() == [:scanner(9)]
+  expect after_ordinary_runs(locked_pair + [run(9, 0, 0, 12), run(0, 9, 0, 8)]).blamed()
+    == [:battery(9)]
+  expect after_ordinary_runs(locked_pair + [run(9, 0, 0, 8), run(0, 9, 0, 12)]).blamed()
+    == [:scanner(9)]
 }
 
 test "a scanner that never leaves the freezer isn't blamed for the cold" {
-  diagnosis = diagnose([run(0, 5, 1, 12), run(1, 5, 1, 12), run(2, 5, 1, 12)])
+  diagnosis = after_ordinary_runs([run(0, 5, 1, 12), run(1, 5, 1, 12), run(2, 5, 1, 12)])
   expect diagnosis.blamed().is_empty()
   expect diagnosis.questions() == [[:scanner(5), :area(1)]]
 }
 
 test "a battery that lasts unusually long isn't a fault, and doesn't make the rest look worn" {
-  diagnosis = diagnose([run(4, 0, 0, 5), run(4, 1, 0, 5), run(4, 2, 0, 5)])
+  diagnosis = after_ordinary_runs([run(4, 0, 0, 5), run(4, 1, 0, 5), run(4, 2, 0, 5)])
   expect diagnosis.blamed().is_empty() and diagnosis.questions().is_empty()
 }
 
@@ -133,7 +135,7 @@ test "in a sound fleet, nothing is blamed however uneven the work is" {
 }
 
 test "a pair that drains four times too fast isn't planned for as if each half drained twice" {
-  diagnosis = diagnose(List.filled(3, Run { ..run(9, 9, 0, 16), minutes: 150 }))
+  diagnosis = after_ordinary_runs(List.filled(3, Run { ..run(9, 9, 0, 16), minutes: 150 }))
   (battery, scanner) = each((9, 0), (0, 9))
   drain = diagnosis.model.drain([:battery(battery), :scanner(scanner), :area(0)])
   expect drain.cautious > 32.0 and drain.likely.low < 9.0
@@ -183,13 +185,13 @@ test "one death after two ordinary runs doesn't make a battery Worn" {
   site.add_battery("B-07", 100, 0)
   for scanner in 1..=2 { add_run(edit site, 6, scanner, 40, 480) }
   add_run(edit site, 6, 0, 0, 400)
-  expect Diagnosis(site.runs, site.areas).blamed().is_empty()
+  expect diagnose(site).blamed().is_empty()
 }
 
 test "a battery that dies six times running is Worn" {
   var site = steady_board()
   for turn in 0..6 { add_run(edit site, 0, turn % 3, 0, 400) }
-  expect Diagnosis(site.runs, site.areas).blamed() == [:battery(0)]
+  expect diagnose(site).blamed() == [:battery(0)]
 }
 
 // These fleets are the same each time, since about one in 2,000 fails, as README.md explains.
@@ -197,9 +199,9 @@ test "in an area with fifty runs, one more adds at most a tenth to other equipme
   set_time_limit(120s)
   seed = u32(each(0..2000))
   var site = seasoned(seed)
-  before = Diagnosis(site.runs, site.areas)
+  before = diagnose(site)
   used = add_any_run(edit site, seed)
-  after = Diagnosis(site.runs, site.areas)
+  after = diagnose(site)
   for battery, _ in site.batteries {
     for scanner, _ in site.scanners {
       if battery == used.battery or scanner == used.scanner { continue }
@@ -214,7 +216,7 @@ test "in a sound fleet, no one run gets anything blamed" {
   seed = u32(each(0..2000))
   var site = seasoned(seed)
   _ = add_any_run(edit site, seed)
-  expect Diagnosis(site.runs, site.areas).blamed().is_empty()
+  expect diagnose(site).blamed().is_empty()
 }
 
 test "one death doesn't get a battery blamed, though its ordinary runs were a tenth over" {
@@ -222,15 +224,15 @@ test "one death doesn't get a battery blamed, though its ordinary runs were a te
   site.add_battery("B-07", 100, 0)
   for turn in 0..each(1, 2, 3) { add_run(edit site, 6, turn % 3, 34, 480) }
   add_run(edit site, 6, 0, 0, each(32, 400))
-  expect Diagnosis(site.runs, site.areas).blamed().is_empty()
+  expect diagnose(site).blamed().is_empty()
 }
 
 test "however many times a scanner flattens batteries, none adds a tenth to the others' drain" {
   var site = steady_board()
   for turn in 0..24 {
-    before = Diagnosis(site.runs, site.areas).model.drain([:battery(5), :scanner(1)]).cautious
+    before = diagnose(site).model.drain([:battery(5), :scanner(1)]).cautious
     add_run(edit site, turn % 5, 0, 0, 32)
-    after = Diagnosis(site.runs, site.areas).model.drain([:battery(5), :scanner(1)]).cautious
+    after = diagnose(site).model.drain([:battery(5), :scanner(1)]).cautious
     expect after <= 1.1 * before
   }
 }

@@ -11,7 +11,7 @@ test "a run that's too short or too shallow doesn't count" {
   expect drain_of(good) == 10.0
 }
 
-test "only a battery's latest runs count, however long ago they were" {
+test "only a battery's latest twelve runs count, and they don't push out another's one run" {
   var history: List<Run> = [run(1, 0, 0, 8)]
   for drain in 1..=14 { history.push(run(0, 0, 0, drain)) }
   drains = gather(history).map(it => drain_of(it).to_int_clamped())

@@ -1,5 +1,6 @@
 // Small warehouses for the tests of the rules.
 import random
+import ./diagnosis { Diagnosis }
 import ./parts { AreaId, BatteryId, Loan, Place, Run, ScannerId, Setup }
 import ./plan { Relay }
 import ./preview
@@ -85,31 +86,40 @@ pub fn add_run(
   site.move(battery, :ready, Reading { charge: 100, at })
 }
 
-// Six batteries have each had 12 runs, in three scanners in turn, from 100% to 40% in eight hours.
+// In each round, six batteries have a run each and move on to the next scanner. There's a charge to
+// come back with for each scanner that's in use. A run takes eight hours, unless it's B-05's.
+pub fn add_rounds(
+  edit site: Warehouse,
+  count: Int,
+  backs: [Percent?],
+  first: BatteryId = 0,
+  minutes_of_b05: Stamp = 8 * hour,
+) {
+  scanners = List.filled_by(backs.size, id => id).filter(id => backs[id] is not none)
+  for round in 0..count {
+    for at in 0..6 {
+      (battery, scanner) = (first + at, scanners[(at + round) % scanners.size])
+      minutes = if battery == 4 { minutes_of_b05 } else { 8 * hour }
+      add_run(edit site, battery, scanner, backs[scanner] else panic("it's in use"), minutes)
+    }
+  }
+}
+
+// Six batteries and three scanners, after 12 rounds in which every run came back at 40%.
 pub fn steady_board() -> Warehouse {
   var site = starter.numbered(6, 3, 3, 0)
-  for turn in 0..12 {
-    for battery in 0..6 {
-      add_run(edit site, battery, (battery + turn) % 3, 40, 8 * hour)
-    }
-  }
-
+  add_rounds(edit site, 12, [40, 40, 40])
   site
 }
 
-// The same turns, but S-2's runs came back at 10%. B-05's runs took this long.
+// The same, but S-2's runs came back at 10%.
 pub fn hungry_board(minutes_of_b05: Stamp = 8 * hour) -> Warehouse {
   var site = starter.numbered(6, 3, 3, 0)
-  for turn in 0..12 {
-    for battery in 0..6 {
-      scanner = (battery + turn) % 3
-      minutes = if battery == 4 { minutes_of_b05 } else { 8 * hour }
-      add_run(edit site, battery, scanner, if scanner == 1 { 10 } else { 40 }, minutes)
-    }
-  }
-
+  add_rounds(edit site, 12, [40, 10, 40], minutes_of_b05: minutes_of_b05)
   site
 }
+
+pub fn diagnose(site: Warehouse) -> Diagnosis { Diagnosis(site.runs, site.areas) }
 
 pub fn repaired(site: Warehouse, scanner: ScannerId) -> Warehouse {
   var changed = copy site

@@ -1,26 +1,12 @@
 // What becomes of runs from long ago, which a battery leaves behind when it goes out of use.
 import random
 import ./diagnosis { Diagnosis }
-import ./fixtures { add_run, hungry_board, low_at, repaired, steady_board }
+import ./fixtures { add_rounds, add_run, diagnose, hungry_board, low_at, repaired, steady_board }
 import ./parts { BatteryId, Part, Place, ScannerId, Setup }
 import ./starter
 import ./units { Percent }
 import ./verdicts { Verdict }
 import ./warehouse { Reading, Warehouse }
-
-fn diagnose(site: Warehouse) -> Diagnosis { Diagnosis(site.runs, site.areas) }
-
-// In each round, six batteries have a run each and move on to the next scanner. There's a charge to
-// come back with for each scanner that's in use.
-fn add_rounds(edit site: Warehouse, count: Int, backs: [Percent?], first: BatteryId = 0) {
-  scanners = List.filled_by(backs.size, id => id).filter(id => backs[id] is not none)
-  for round in 0..count {
-    for at in 0..6 {
-      scanner = scanners[(at + round) % scanners.size]
-      add_run(edit site, first + at, scanner, backs[scanner] else panic("it's in use"), 480)
-    }
-  }
-}
 
 // The steady board, after B-07 to B-12 have taken over for 12 ordinary rounds.
 fn replaced(old_place: Place) -> Warehouse {

@@ -1,4 +1,4 @@
-import ./fixtures { in_scanner, nearly_enough, run, stocked }
+import ./fixtures { diagnose, in_scanner, nearly_enough, run, stocked }
 import ./parts { Place, Run }
 import ./rota { Rota }
 import ./units { hour }
@@ -135,7 +135,7 @@ test "each top-up closes a gap or saves a swap, and none gets a slot ahead of a 
   seed: u32,
 ) {
   (site, minute) = nearly_enough(seed)
-  (diagnosis, now) = (Diagnosis(site.runs, site.areas), Now { minute })
+  (diagnosis, now) = (diagnose(site), Now { minute })
   made = schedule(site, diagnosis, now)
   plugged_in = chores.upcoming(site, made, minute).filter(chore => chore.kind == :plug_in)
   topped_up =

@@ -1,13 +1,13 @@
 // On the steady board, a full battery runs low at 17:35.
 import ./diagnosis { Diagnosis }
 import ./evidence { Clue }
-import ./fixtures { add_any_run, add_run, has_a_swap, low_at, morning_loan, seasoned, steady_board }
+import ./fixtures {
+  add_any_run, add_run, diagnose, has_a_swap, low_at, morning_loan, seasoned, steady_board,
+}
 import ./parts { BatteryId, Part, Run, ScannerId }
 import ./warehouse { Warehouse }
 
-fn is_anything_blamed(site: Warehouse) -> Bool {
-  not Diagnosis(site.runs, site.areas).blamed().is_empty()
-}
+fn is_anything_blamed(site: Warehouse) -> Bool { not diagnose(site).blamed().is_empty() }
 
 test "after one death, the battery and the scanner each get a swap, until that run is deleted" {
   var site = steady_board()
@@ -70,7 +70,7 @@ test "a pair that goes flat in minutes has one verdict, and each half gets three
   for _ in 0..12 { add_run(edit site, 6, 3, 40, 480) }
   add_run(edit site, 6, 3, 0, 20)
 
-  diagnosis = Diagnosis(site.runs, site.areas)
+  diagnosis = diagnose(site)
   expect diagnosis.verdict(:battery(6)) == diagnosis.verdict(:scanner(3))
   expect not is_anything_blamed(site)
   expect "08:30" <= low_at(site, 6, 1) <= "10:00" and "08:30" <= low_at(site, 1, 3) <= "10:00"
@@ -94,7 +94,7 @@ test "on any fleet, whichever part caused a death, it's swapped before it would 
 
   // What's expected of a part with just a run or two leans on this one too, so the plan can come up
   // a few minutes short. The slow model below covers those.
-  before = Diagnosis(site.runs, site.areas)
+  before = diagnose(site)
   if [Part.battery(battery), Part.scanner(scanner)].any(it => 1 <= before.runs_of(it).size <= 2) {
     return
   }
@@ -103,7 +103,7 @@ test "on any fleet, whichever part caused a death, it's swapped before it would 
 
   // A scanner, or half of a pair, is only allowed three times the usual 7.5% an hour.
   capped = max(minutes, 800 / 3)
-  is_pair = Diagnosis(site.runs, site.areas).twins(:battery(battery)).has(:scanner(scanner))
+  is_pair = diagnose(site).twins(:battery(battery)).has(:scanner(scanner))
     or site.runs.all(it => (it.setup.battery == battery) == (it.setup.scanner == scanner))
   for other in 0..scanners {
     expect minutes_planned(site, battery, other) <= if is_pair { capped } else { minutes }
@@ -159,7 +159,7 @@ test "after any runs, every setup is planned at the larger of its two allowances
   set_time_limit(120s)
   var site = seasoned(seeds.first() else 0)
   for seed in seeds[..min(seeds.size, 12)] { _ = add_any_run(edit site, seed) }
-  diagnosis = Diagnosis(site.runs, site.areas)
+  diagnosis = diagnose(site)
   of_scanners =
     List.filled_by(site.scanners.size, id => plain_allowance(site, diagnosis, :scanner(id)))
   for battery, _ in site.batteries {

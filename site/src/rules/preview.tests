@@ -1,5 +1,5 @@
 import random
-import ./fixtures { in_scanner, scrambled, stocked }
+import ./fixtures { diagnose, in_scanner, scrambled, stocked }
 import ./parts { Place }
 import ./units { Percent, hour }
 import ./warehouse { Reading }
@@ -7,7 +7,7 @@ import ./warehouse { Reading }
 const seven = Now { minute: 7 * hour }
 
 fn form_for(site: Warehouse, handover: Handover, now: Now) -> Preview {
-  Preview(site, Diagnosis(site.runs, site.areas), plan_for(site, now), handover, now)
+  Preview(site, diagnose(site), plan_for(site, now), handover, now)
 }
 
 fn preview_of(site: Warehouse, battery: Size, to: Place, charge: Int) -> Preview {

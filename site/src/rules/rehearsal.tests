@@ -3,7 +3,7 @@
 // planned.
 import ./chores
 import ./diagnosis { Diagnosis }
-import ./fixtures { scrambled }
+import ./fixtures { diagnose, scrambled }
 import ./model { Drain }
 import ./parts { BatteryId, Part }
 import ./plan { Job, Leg }
@@ -16,7 +16,7 @@ type Rehearsal { site: Warehouse, now: Now, diagnosis: Diagnosis, schedule: Sche
 
 fn rehearse(seed: u32) -> Rehearsal {
   (site, now) = scrambled(seed)
-  diagnosis = Diagnosis(site.runs, site.areas)
+  diagnosis = diagnose(site)
   schedule = planner.schedule(site, diagnosis, now)
   Rehearsal { site, now, diagnosis, schedule }
 }

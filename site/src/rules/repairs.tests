@@ -1,16 +1,15 @@
 // What a repair does to the diagnosis and the plan. On the hungry board, S-2 adds 50%.
 import random
 import ./comparisons
-import ./diagnosis { Diagnosis }
-import ./fixtures { add_run, has_a_swap, hungry_board, low_at, repaired, steady_board, stocked }
+import ./fixtures {
+  add_run, diagnose, has_a_swap, hungry_board, low_at, repaired, steady_board, stocked,
+}
 import ./parts { Part }
 import ./starter
 import ./trials
 import ./units { Percent }
 import ./verdicts { Verdict }
 import ./warehouse { Warehouse }
-
-fn diagnose(site: Warehouse) -> Diagnosis { Diagnosis(site.runs, site.areas) }
 
 fn battery_verdicts(site: Warehouse) -> List<Verdict> {
   diagnosis = diagnose(site)

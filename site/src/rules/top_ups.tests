@@ -1,6 +1,5 @@
 import ./chores { Chore }
-import ./diagnosis { Diagnosis }
-import ./fixtures { in_scanner, nearly_enough, steady_board }
+import ./fixtures { diagnose, in_scanner, nearly_enough, steady_board }
 import ./planner { Schedule }
 import ./rota { Now }
 import ./starter
@@ -14,7 +13,7 @@ fn all_at(charge: Percent, take start: Warehouse) -> Warehouse {
 }
 
 fn schedule_at(site: Warehouse, minute: Minute) -> Schedule {
-  planner.schedule(site, Diagnosis(site.runs, site.areas), Now { minute })
+  planner.schedule(site, diagnose(site), Now { minute })
 }
 
 fn chores_before_six(site: Warehouse) -> List<Chore> {

@@ -1,4 +1,4 @@
-import ./fixtures { in_scanner, run, scrambled, stocked }
+import ./fixtures { diagnose, in_scanner, run, scrambled, stocked }
 import ./parts { Run }
 import ./planner
 import ./rota { Now }
@@ -102,7 +102,7 @@ test "a trial with any part that's retired has no effect on the plan or on what'
 ) {
   (start, now) = scrambled(seed)
   var site = start
-  diagnosis = Diagnosis(site.runs, site.areas)
+  diagnosis = diagnose(site)
   asked_for = questions(site, diagnosis).flat_map(it => it.trials).map(it => it.setup)
   if seed % 2 == 0 {
     site.set_duty(0, :retired) catch :scanner_is_out { return }

@@ -1,7 +1,7 @@
 // Recording a repair. Most of these start at 06:00 on the hungry board, where S-2 adds 50%.
 import json
 import test_tabs { BrowserTab, css, open_tab, wait }
-import ../rules/fixtures { add_run, hungry_board }
+import ../rules/fixtures { add_rounds, add_run, hungry_board }
 import ../rules/units { Percent }
 import ./page { cards, open_at, plant, saved, saved_site }
 
@@ -247,9 +247,7 @@ test "weeks after a repair, an idle spare's card still says that it lasts a shif
   for turn in 0..6 { add_run(edit site, 6, 2 * (turn % 2), 40, 480) }
   add_run(edit site, 6, 1, 10, 480)
   site.record_repair(1, 0)
-  for round in 0..12 {
-    for battery in 0..6 { add_run(edit site, battery, (battery + round) % 3, 40, 480) }
-  }
+  add_rounds(edit site, 12, [40, 40, 40])
 
   tab = open_at(6, site)
   expect page.notes(tab, "B-07")[0].starts_with("Lasts a shift: 11 h")
