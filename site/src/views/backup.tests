@@ -3,14 +3,9 @@ import test_tabs { BrowserTab, css, open_tab }
 import ../rules/fixtures { steady_board }
 import ../rules/starter
 import ../rules/warehouse { Warehouse }
-import ./page { cards, move, own_warehouse, plant }
+import ./page { cards, move, open_at, open_backup, own_warehouse, plant }
 
 with test_tabs
-
-fn open_backup(tab: BrowserTab, name: Str, text: Str) {
-  tab.add_file(name, "application/json", text.bytes)
-  tab.type(css("input[type=file]"), name)
-}
 
 test "a backup carries a warehouse to another browser, unless it breaks a rule" {
   tab = own_warehouse(3, 1, slots: 1)
@@ -32,15 +27,9 @@ test "a backup carries a warehouse to another browser, unless it breaks a rule" 
 
 const small_backup = json.encode(starter.numbered(2, 1, 2, 0))
 
-fn open_steady_board() -> BrowserTab {
-  tab = own_warehouse(1, 1)
-  plant(tab, steady_board())
-  tab.click("Setup")
-  tab
-}
-
 test "a backup that's opened by mistake hasn't replaced the warehouse after a reload" {
-  tab = open_steady_board()
+  tab = open_at(6, steady_board())
+  tab.click("Setup")
   open_backup(tab, "old.json", small_backup)
   tab.reload()
   tab.click("Board")
@@ -48,7 +37,8 @@ test "a backup that's opened by mistake hasn't replaced the warehouse after a re
 }
 
 test "the question sets the two side by side, offers a download, and Cancel changes nothing" {
-  tab = open_steady_board()
+  tab = open_at(6, steady_board())
+  tab.click("Setup")
   open_backup(tab, "old.json", small_backup)
   expect tab.texts(css("dialog p"))[..2] == [
     "The one that's open has 6 batteries, 3 scanners and 72 runs.",
@@ -65,7 +55,8 @@ test "the question sets the two side by side, offers a download, and Cancel chan
 }
 
 test "a backup that's agreed to is opened, even after a Cancel, and can be undone" {
-  tab = open_steady_board()
+  tab = open_at(6, steady_board())
+  tab.click("Setup")
   open_backup(tab, "old.json", small_backup)
   tab.click("Cancel")
   open_backup(tab, "old.json", small_backup)
@@ -79,14 +70,16 @@ test "a backup that's agreed to is opened, even after a Cancel, and can be undon
 }
 
 test "a file that isn't a backup is refused without the question" {
-  tab = open_steady_board()
+  tab = open_at(6, steady_board())
+  tab.click("Setup")
   open_backup(tab, "unrelated.json", `{"title": "Lunch"}`)
   expect tab.is_visible("That file isn't a backup of this board, or it's damaged.")
   expect tab.count(css("dialog")) == 0
 }
 
 test "a yes doesn't cover what another tab has saved since the question was asked" {
-  tab = open_steady_board()
+  tab = open_at(6, steady_board())
+  tab.click("Setup")
   open_backup(tab, "old.json", small_backup)
   is_heard = each(true, false)
   plant(tab, starter.numbered(3, 1, 2, 0), is_heard: is_heard)

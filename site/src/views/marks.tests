@@ -1,44 +1,9 @@
 // What the page says of fast runs. Each of these starts at 06:00 on the steady board.
 import test_tabs { BrowserTab, css }
 import ../rules/fixtures { add_run, steady_board }
-import ../rules/warehouse { Warehouse }
-import ./page { alerts, notes, own_warehouse, plant }
+import ./page { alerts, lend, notes, offer, open_at, open_form, record_run, type_reading }
 
 with test_tabs
-
-fn open_board(site: Warehouse) -> BrowserTab {
-  tab = own_warehouse(1, 1)
-  plant(tab, site)
-  tab
-}
-
-// Opens the form for a full battery's loan until 14:00.
-fn offer(tab: BrowserTab, battery: Str, scanner: Str) {
-  tab.click("Hand over {battery}")
-  tab.click(css("dialog .segmented button", text: "In use"))
-  tab.type("Scanner", scanner)
-  tab.type("{battery}'s charge (%)", "100")
-}
-
-fn type_reading(tab: BrowserTab, battery: Str, charge: Int, minutes: Int) {
-  tab.type("{battery}'s charge (%)", "{charge}")
-  tab.type("Hours that {battery} was used", "{minutes / 60}")
-  tab.type("Minutes that {battery} was used", "{minutes % 60}")
-}
-
-// Lends the battery, and opens the form for its return to Ready.
-fn lend_and_take_back(tab: BrowserTab, battery: Str, scanner: Str) {
-  offer(tab, battery, scanner)
-  tab.click("Record handover")
-  tab.click("Hand over {battery}")
-  tab.click(css("dialog .segmented button", text: "Ready"))
-}
-
-fn record_run(tab: BrowserTab, battery: Str, scanner: Str, back: Int, minutes: Int) {
-  lend_and_take_back(tab, battery, scanner)
-  type_reading(tab, battery, back, minutes)
-  tab.click("Record handover")
-}
 
 // Each note on the board, after the name on its card.
 fn on_cards(tab: BrowserTab) -> List<Text> {
@@ -64,8 +29,9 @@ const death = "Fast run: B-01 in S-1. Allowing 2.0× the drain."
 
 test "the form says whether a run is fast as its reading is typed" {
   set_time_limit(120s)
-  tab = open_board(steady_board())
-  lend_and_take_back(tab, "B-01", "S-1")
+  tab = open_at(6, steady_board())
+  lend(tab, "B-01", "S-1")
+  open_form(tab, "B-01", "Ready")
   for (charge, minutes) in [(40, 480), (32, 480), (55, 2), (81, 29)] {
     type_reading(tab, "B-01", charge, minutes)
     expect alerts(tab).is_empty()
@@ -86,8 +52,8 @@ test "the form says whether a run is fast as its reading is typed" {
 
 test "a death is on the card, the scanner's row and the next loan, until it's deleted" {
   set_time_limit(120s)
-  tab = open_board(steady_board())
-  record_run(tab, "B-01", "S-1", 0, 400)
+  tab = open_at(6, steady_board())
+  record_run(tab, "B-01", "S-1", 0, 400, to: "Ready")
   expect on_cards(tab) == ["B-01: {death}"] and on_rows(tab) == ["S-1: {death}"]
   expect tab.is_visible("None so far") and page.cards(tab, "suspect").is_empty()
 
@@ -107,29 +73,29 @@ test "each note goes with its own part's next ordinary run" {
   set_time_limit(120s)
   var site = steady_board()
   add_run(edit site, 0, 0, 0, 400)
-  tab = open_board(site)
+  tab = open_at(6, site)
 
   // The 90% above the reserve would last six hours at twice the usual 7.5%, less a margin.
   expect notes(tab, "B-01")[0] == "Lasts only 5 h 30"
 
-  record_run(tab, "B-02", "S-1", 40, 480)
+  record_run(tab, "B-02", "S-1", 40, 480, to: "Ready")
   expect on_cards(tab) == ["B-01: {death}"] and on_rows(tab).is_empty()
 
-  lend_and_take_back(tab, "B-01", "S-1")
+  lend(tab, "B-01", "S-1")
+  open_form(tab, "B-01", "Ready")
   type_reading(tab, "B-01", 99, 10)
   expect alerts(tab).is_empty()
   tab.click("Record handover")
   expect on_cards(tab) == ["B-01: {death}"]
 
-  record_run(tab, "B-01", "S-2", 40, 480)
+  record_run(tab, "B-01", "S-2", 40, 480, to: "Ready")
   expect on_cards(tab).is_empty()
 }
 
 test "a swap that reports a death already plans the next battery for that scanner" {
   set_time_limit(120s)
-  tab = open_board(steady_board())
-  offer(tab, "B-01", "S-1")
-  tab.click("Record handover")
+  tab = open_at(6, steady_board())
+  lend(tab, "B-01", "S-1")
   offer(tab, "B-02", "S-1 (has B-01)")
   type_reading(tab, "B-01", 0, 400)
 
@@ -145,7 +111,7 @@ test "both halves of a pair have the note" {
   site.add_scanner("S-4", 0)
   for _ in 0..12 { add_run(edit site, 6, 3, 40, 480) }
   add_run(edit site, 6, 3, 0, 20)
-  tab = open_board(site)
+  tab = open_at(6, site)
   note = "Fast run: B-07 in S-4. Allowing 3.0× the drain."
   expect on_cards(tab) == ["B-07: {note}"] and on_rows(tab) == ["S-4: {note}"]
 }
@@ -155,7 +121,7 @@ test "after a repair, the form says why the scanner's next battery has a swap" {
   var site = steady_board()
   add_run(edit site, 0, 1, 0, 400)
   site.record_repair(1, 0)
-  tab = open_board(site)
+  tab = open_at(6, site)
   note = "Fast run: B-01 in S-2. Allowing 2.0× the drain."
   expect on_rows(tab) == ["S-2: {note}"]
 
@@ -167,8 +133,7 @@ test "after a repair, the form says why the scanner's next battery has a swap" {
   tab.click("Cancel")
 
   // The reading that ends the allowance ends the note too.
-  offer(tab, "B-04", "S-2")
-  tab.click("Record handover")
+  lend(tab, "B-04", "S-2")
   offer(tab, "B-03", "S-2 (has B-04)")
   type_reading(tab, "B-04", 40, 480)
   expect alerts(tab) == ["It should last until 14:00."]

@@ -1,23 +1,10 @@
 // Each of these starts at 06:00, and its loans run until 14:00 unless it says otherwise.
 import test_tabs { BrowserTab, css, wait }
-import ./page { alerts, cards, notes, own_warehouse }
+import ./page { alerts, cards, lend, notes, offer, open_form, own_warehouse }
 
 with test_tabs
 
 fn battery(number: Int) -> Text { "B-{number.zero_pad(2)}" }
-
-// Opens the form for a loan, and doesn't record it.
-fn offer(tab: BrowserTab, name: Str, scanner: Str, charge: Int = 100) {
-  tab.click("Hand over {name}")
-  tab.click(css("dialog .segmented button", text: "In use"))
-  tab.type("Scanner", scanner)
-  tab.type("{name}'s charge (%)", "{charge}")
-}
-
-fn lend(tab: BrowserTab, name: Str, scanner: Str, charge: Int = 100) {
-  offer(tab, name, scanner, charge: charge)
-  tab.click("Record handover")
-}
 
 // It's 10:00, and B-01 is due to be swapped for B-02. B-03 to B-11 are in S-2 to S-10.
 fn swap_is_due() -> BrowserTab {
@@ -40,8 +27,7 @@ fn all_went_out_full() -> BrowserTab {
 fn loan_ends(tab: BrowserTab, first: Int, last: Int) -> List<Text> {
   var ends = List<Text>()
   for number in first..=last {
-    tab.click("Hand over {battery(number)}")
-    tab.click(css("dialog .segmented button", text: "In use"))
+    open_form(tab, battery(number), "In use")
     ends.push(tab.value("Needed until"))
     tab.click("Cancel")
   }
@@ -122,8 +108,7 @@ test "a loan's own shortfall is judged with the new reading, and only that loan 
 test "a battery that's read and left in its scanner isn't held up by its reading" {
   set_time_limit(120s)
   tab = all_went_out_full()
-  offer(tab, "B-01", "S-1 (has B-01)", charge: 55)
-  tab.type("Needed until", "12:00")
+  offer(tab, "B-01", "S-1 (has B-01)", charge: 55, until: "12:00")
   expect not tab.is_disabled("Record handover")
   expect alerts(tab)
     == ["It should last until 12:00.", warning_of("S-4, S-5, S-6, S-7, S-8, S-9, and S-10")]
@@ -135,9 +120,7 @@ test "a swap that takes another scanner's spare is refused until that loan is cu
   set_time_limit(120s)
   tab = own_warehouse(3, 2)
   lend(tab, "B-01", "S-1", charge: 55)
-  offer(tab, "B-03", "S-2", charge: 55)
-  tab.type("Needed until", "10:00")
-  tab.click("Record handover")
+  lend(tab, "B-03", "S-2", charge: 55, until: "10:00")
   wait(3h + 45m + 10s)
 
   offer(tab, "B-02", "S-2 (has B-03)")
@@ -156,9 +139,7 @@ test "only the scanner whose spare is taken has to be cut short, and the rest ar
   set_time_limit(120s)
   tab = own_warehouse(5, 4, slots: 0)
   lend(tab, "B-01", "S-1", charge: 55)
-  offer(tab, "B-03", "S-2", charge: 45)
-  tab.type("Needed until", "09:00")
-  tab.click("Record handover")
+  lend(tab, "B-03", "S-2", charge: 45, until: "09:00")
   lend(tab, "B-04", "S-3")
   lend(tab, "B-05", "S-4")
   wait(3h + 10s)

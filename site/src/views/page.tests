@@ -14,10 +14,61 @@ pub fn notes(tab: BrowserTab, battery: Str) -> List<Text> {
 
 pub fn alerts(tab: BrowserTab) -> List<Text> { tab.texts(css("dialog .alert")) }
 
-pub fn move(tab: BrowserTab, battery: Str, column: Str) {
+// Opens the handover form for a move to this column, and doesn't record it.
+pub fn open_form(tab: BrowserTab, battery: Str, column: Str) {
   tab.click("Hand over {battery}")
   tab.click(css("dialog .segmented button", text: column))
+}
+
+pub fn move(tab: BrowserTab, battery: Str, column: Str) {
+  open_form(tab, battery, column)
   tab.click("Record handover")
+}
+
+// Fills in the form for a loan, and doesn't record it. With no `until`, it keeps the form's own.
+pub fn offer(tab: BrowserTab, battery: Str, scanner: Str, charge: Int = 100, until: Str? = none) {
+  open_form(tab, battery, "In use")
+  tab.type("Scanner", scanner)
+  tab.type("{battery}'s charge (%)", "{charge}")
+  if until is some(time) { tab.type("Needed until", time) }
+}
+
+pub fn lend(tab: BrowserTab, battery: Str, scanner: Str, charge: Int = 100, until: Str? = none) {
+  offer(tab, battery, scanner, charge: charge, until: until)
+  tab.click("Record handover")
+}
+
+// Types the reading of a battery that's coming out of a scanner.
+pub fn type_reading(tab: BrowserTab, battery: Str, charge: Int, minutes: Int) {
+  tab.type("{battery}'s charge (%)", "{charge}")
+  tab.type("Hours that {battery} was used", "{minutes / hour}")
+  tab.type("Minutes that {battery} was used", "{minutes % hour}")
+}
+
+pub fn take_back(tab: BrowserTab, battery: Str, charge: Int, minutes: Int, to: Str = "Waiting") {
+  open_form(tab, battery, to)
+  type_reading(tab, battery, charge, minutes)
+  tab.click("Record handover")
+}
+
+// Lends a full battery, and takes it straight back with this reading.
+pub fn record_run(
+  tab: BrowserTab,
+  battery: Str,
+  scanner: Str,
+  back: Int,
+  minutes: Int,
+  until: Str? = none,
+  to: Str = "Waiting",
+) {
+  lend(tab, battery, scanner, until: until)
+  take_back(tab, battery, back, minutes, to: to)
+}
+
+// Chooses a file with this text, on a screen that has "Open a backup".
+pub fn open_backup(tab: BrowserTab, name: Str, text: Str) {
+  tab.add_file(name, "application/json", text.bytes)
+  tab.type(css("input[type=file]"), name)
 }
 
 // Opens a new warehouse at 09:00 UTC. That's 06:00 in the usual zone here, as the first shift

@@ -2,8 +2,7 @@
 import json
 import test_tabs { BrowserTab, css, open_tab, wait }
 import ../rules/fixtures { add_rounds, add_run, hungry_board }
-import ../rules/units { Percent }
-import ./page { cards, open_at, plant, saved, saved_site }
+import ./page { cards, lend, open_at, open_backup, plant, record_run, saved, saved_site, take_back }
 
 with test_tabs
 
@@ -43,30 +42,6 @@ fn on_its_page(tab: BrowserTab, name: Str) -> List<Text> {
 }
 
 fn repaired_on(date: Str) -> Text { "Repaired on {date}. It's judged only by its runs since." }
-
-fn lend(tab: BrowserTab, battery: Str, scanner: Str) {
-  tab.click("Board")
-  tab.click("Hand over {battery}")
-  tab.click(css("dialog .segmented button", text: "In use"))
-  tab.type("Scanner", scanner)
-  tab.click("Record handover")
-}
-
-fn take_back(tab: BrowserTab, battery: Str, charge: Percent) {
-  tab.click("Board")
-  tab.click("Hand over {battery}")
-  tab.click(css("dialog .segmented button", text: "Waiting"))
-  tab.type("{battery}'s charge (%)", "{charge}")
-  tab.type("Hours that {battery} was used", "8")
-  tab.click("Record handover")
-}
-
-fn run_in_s2(tab: BrowserTab, batteries: [Str], back: Percent) {
-  for battery in batteries {
-    lend(tab, battery, "S-2")
-    take_back(tab, battery, back)
-  }
-}
 
 fn history(tab: BrowserTab) -> Text {
   tab.click("History")
@@ -110,7 +85,8 @@ test "its page and its row have just the runs since, even once the oldest run is
   set_time_limit(120s)
   tab = open_at(6, hungry_board())
   repair(tab, "S-2")
-  run_in_s2(tab, ["B-01", "B-02"], 40)
+  tab.click("Board")
+  for battery in ["B-01", "B-02"] { record_run(tab, battery, "S-2", 40, 480) }
   since = [repaired_on("2027-03-01"), "B-02 · Main floor", "B-01 · Main floor"]
   expect verdict(tab, "S-2") == "0% No fault found" and on_its_page(tab, "S-2") == since
   expect heat_map_row(tab, "S-2") == ["8", "8"]
@@ -126,7 +102,8 @@ test "a repair that didn't work ends in Hungry, and a second one has the new dat
   set_time_limit(120s)
   tab = open_at(23, hungry_board())
   repair(tab, "S-2")
-  run_in_s2(tab, ["B-01", "B-02", "B-03"], 10)
+  tab.click("Board")
+  for battery in ["B-01", "B-02", "B-03"] { record_run(tab, battery, "S-2", 10, 480) }
 
   // After just three runs, the figure still leans a little toward a usual fault's.
   expect verdict(tab, "S-2") == "+49% Hungry"
@@ -149,7 +126,8 @@ test "it's refused until the battery is back, and then that minute's run is from
   expect saved(tab) == before and verdict(tab, "S-2") == "+50% Hungry"
 
   wait(8h)
-  take_back(tab, "B-01", 10)
+  tab.click("Board")
+  take_back(tab, "B-01", 10, 480)
   repair(tab, "S-2")
   site = saved_site(tab)
   expect site.scanners[1].repairs == [site.runs[72].ended]
@@ -171,13 +149,6 @@ test "a sound scanner or a spare can be repaired, and a battery or an area can't
   }
 }
 
-fn open_backup(tab: BrowserTab, name: Str, text: Str) {
-  tab.click("Setup")
-  tab.add_file(name, "application/json", text.bytes)
-  tab.type(css("input[type=file]"), name)
-  tab.click("Replace it")
-}
-
 test "a repair is one step to Undo, and is kept over a reload and in a backup" {
   set_time_limit(120s)
   tab = open_at(6, hungry_board())
@@ -196,9 +167,12 @@ test "a repair is one step to Undo, and is kept over a reload and in a backup" {
   older = json.encode(hungry_board()).replace(`,"repairs":[]`, "")
   expect not older.contains("repair")
   open_backup(tab, "older.json", older)
+  tab.click("Replace it")
   expect verdict(tab, "S-2") == "+50% Hungry"
 
+  tab.click("Setup")
   open_backup(tab, "newer.json", backup)
+  tab.click("Replace it")
   expect verdict(tab, "S-2") == "? Untested"
   expect on_its_page(tab, "S-2") == [repaired_on("2027-03-01")]
 }
