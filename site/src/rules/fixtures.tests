@@ -93,6 +93,7 @@ pub fn add_rounds(
   count: Int,
   backs: [Percent?],
   first: BatteryId = 0,
+  area: AreaId = 0,
   minutes_of_b05: Stamp = 8 * hour,
 ) {
   scanners = List.filled_by(backs.size, id => id).filter(id => backs[id] is not none)
@@ -100,7 +101,8 @@ pub fn add_rounds(
     for at in 0..6 {
       (battery, scanner) = (first + at, scanners[(at + round) % scanners.size])
       minutes = if battery == 4 { minutes_of_b05 } else { 8 * hour }
-      add_run(edit site, battery, scanner, backs[scanner] else panic("it's in use"), minutes)
+      back = backs[scanner] else panic("it's in use")
+      add_run(edit site, battery, scanner, back, minutes, area: area)
     }
   }
 }

@@ -1,8 +1,8 @@
 import test_tabs { BrowserTab, css, open_tab }
-import ../rules/fixtures { in_scanner }
+import ../rules/fixtures { add_rounds, in_scanner, steady_board }
 import ../rules/starter
 import ../rules/warehouse { Reading }
-import ./page { move, notes, plant }
+import ./page { move, notes, open_at, plant, verdict }
 
 with test_tabs
 
@@ -114,4 +114,18 @@ test "a swap that needs a battery in Suspect says so" {
   tab.click("Diagnosis")
   tab.click("Add to the plan: B-09 or S-6?")
   expect tab.texts(css(".question .status"))[0] == "Waiting until B-09 is moved out of Suspect"
+}
+
+test "a room that isn't marked Cold is Draining after two rounds, and stays so once it's idle" {
+  set_time_limit(120s)
+  var site = steady_board()
+  site.add_area("Freezer")
+  add_rounds(edit site, 2, [10, 10, 10], area: 1)
+  add_rounds(edit site, each(0, 30), [40, 40, 40])
+  tab = open_at(6, site)
+  expect verdict(tab, "Freezer") == "+49% Draining"
+
+  // The others are six batteries, three scanners and the Main floor.
+  expect tab.texts(css("li .badge")).sorted()
+    == ["Draining"] + List<Text>.filled(10, "No fault found")
 }

@@ -14,6 +14,12 @@ pub fn notes(tab: BrowserTab, battery: Str) -> List<Text> {
 
 pub fn alerts(tab: BrowserTab) -> List<Text> { tab.texts(css("dialog .alert")) }
 
+// A part's entry on the Diagnosis screen, such as "+50% Hungry".
+pub fn verdict(tab: BrowserTab, name: Str) -> Text {
+  tab.click("Diagnosis")
+  tab.texts(css("li:has([aria-label='About {name}']) :is(.figure, .badge)")).join(" ")
+}
+
 // Opens the handover form for a move to this column, and doesn't record it.
 pub fn open_form(tab: BrowserTab, battery: Str, column: Str) {
   tab.click("Hand over {battery}")

@@ -140,3 +140,23 @@ test "batteries in Ready are topped up at night for a shift that they can't last
   expect tab.texts(css(".summary small"))[0] == "4 of 4 scanners covered, with no swaps"
   expect tab.count(css("aside li.due")) == 0 and page.cards(tab, "ready") == ["B-05", "B-06"]
 }
+
+test "with too few slots to top them all up, the ones that there are still close a gap" {
+  set_time_limit(120s)
+  slots = each(2, 0)
+  var site = starter.numbered(6, 4, slots, 0)
+  for id in 0..6 {
+    site.move(id, :ready, warehouse.Reading { charge: 95, at: 0 })
+  }
+
+  tab = page.open_at(1, site)
+  (times, chores) = (tab.texts(css("aside time")), tab.texts(css("aside li > span")))
+  coverage = tab.texts(css(".summary small"))[0]
+  if slots == 2 {
+    expect times[..3] == ["Now", "Now", "06:00"]
+    expect chores[..2] == ["Put B-01 on a charger", "Put B-02 on a charger"]
+    expect coverage == "4 of 4 scanners covered, with 2 swaps"
+  } else {
+    expect times[0] == "06:00" and coverage == "3 of 4 scanners covered, with 3 swaps"
+  }
+}

@@ -1,8 +1,10 @@
 // Recording a repair. Most of these start at 06:00 on the hungry board, where S-2 adds 50%.
 import json
 import test_tabs { BrowserTab, css, open_tab, wait }
-import ../rules/fixtures { add_rounds, add_run, hungry_board }
-import ./page { cards, lend, open_at, open_backup, plant, record_run, saved, saved_site, take_back }
+import ../rules/fixtures { add_rounds, add_run, hungry_board, steady_board }
+import ./page {
+  cards, lend, open_at, open_backup, plant, record_run, saved, saved_site, take_back, verdict,
+}
 
 with test_tabs
 
@@ -15,12 +17,6 @@ fn repair(tab: BrowserTab, scanner: Str) {
   open_page(tab, scanner)
   tab.click("Record a repair")
   tab.click("Close")
-}
-
-// Its entry on the Diagnosis screen, such as "+50% Hungry".
-fn verdict(tab: BrowserTab, name: Str) -> Text {
-  tab.click("Diagnosis")
-  tab.texts(css("li:has([aria-label='About {name}']) :is(.figure, .badge)")).join(" ")
 }
 
 fn battery_verdicts(tab: BrowserTab) -> List<Text> {
@@ -226,4 +222,35 @@ test "weeks after a repair, an idle spare's card still says that it lasts a shif
   tab = open_at(6, site)
   expect page.notes(tab, "B-07")[0].starts_with("Lasts a shift: 11 h")
   expect tab.texts(css(".fast-run")).is_empty()
+}
+
+test "a repaired pair that sits idle for 30 rounds is still one question, with the same swaps" {
+  set_time_limit(120s)
+  var site = steady_board()
+  site.add_battery("B-07", 100, 0)
+  site.add_scanner("S-4", 0)
+  for _ in 0..4 { add_run(edit site, 6, 3, 10, 480) }
+  site.record_repair(3, page.start)
+  add_rounds(edit site, 30, [40, 40, 40])
+
+  tab = open_at(6, site)
+  expect verdict(tab, "B-07") == "? Unsure" and verdict(tab, "S-4") == "? Unsure"
+  expect tab.texts(css(".question h3")) == ["B-07 or S-4?"]
+  expect tab.texts(css(".question b"))
+    == ["B-07 in S-1, in Main floor", "B-01 in S-4, in Main floor"]
+  open_page(tab, "S-4")
+  expect tab.texts(css("dialog :is(p, li)"))
+    == ["It has never been apart from B-07, so they share one verdict.", "Repaired on 2027-03-01."]
+}
+
+test "a scanner that's renamed after its repair has the new name on its earlier runs too" {
+  set_time_limit(120s)
+  tab = open_at(6, hungry_board())
+  repair(tab, "S-2")
+  tab.click("Setup")
+  tab.type("Name of S-2", "Red")
+  tab.press("enter")
+  expect verdict(tab, "Red") == "? Untested"
+  runs = on_its_page(tab, "B-01")
+  expect runs.size == 12 and runs.count(it => it == "Red (before repair) · Main floor") == 4
 }

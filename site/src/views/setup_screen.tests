@@ -1,5 +1,6 @@
-import test_tabs { css, open_tab }
-import ./page { cards, notes }
+import test_tabs { BrowserTab, css, open_tab }
+import ../rules/fixtures { hungry_board }
+import ./page { cards, notes, open_at, verdict }
 
 with test_tabs
 
@@ -84,4 +85,23 @@ test "a retired battery leaves the board until it's restored" {
   tab.click("Restore B-18")
   tab.click("Board")
   expect cards(tab, "waiting").has("B-18")
+}
+
+fn faults_found(tab: BrowserTab) -> List<Text> {
+  tab.click("Board")
+  tab.texts(css(".summary button:nth-child(3) :is(b, small)"))
+}
+
+test "a Worn battery is no longer among the faults while it's retired, and is Worn once restored" {
+  set_time_limit(120s)
+  tab = open_at(6, hungry_board(minutes_of_b05: 320))
+  expect faults_found(tab) == ["Faults found", "B-05 and S-2"]
+  tab.click("Setup")
+  tab.click("Retire B-05")
+  expect faults_found(tab) == ["Faults found", "S-2"]
+
+  tab.click("Setup")
+  tab.click("Restore B-05")
+  expect faults_found(tab) == ["Faults found", "B-05 and S-2"]
+  expect cards(tab, "waiting") == ["B-05"] and verdict(tab, "B-05") == "+50% Worn"
 }
