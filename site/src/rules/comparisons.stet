@@ -14,7 +14,7 @@ pub fn pairings(diagnosis: Diagnosis) -> Map<(BatteryId, ScannerId), Pairing> {
   for clue in diagnosis.model.clues {
     run = clue.run
     is_of_either =
-      clue.counts_for(:battery(run.setup.battery)) or clue.counts_for(run.scanner_part())
+      clue.speaks_for(:battery(run.setup.battery)) or clue.speaks_for(run.scanner_part())
     if run.before_repair is not none or not is_of_either { continue }
     area = Part.area(run.setup.area)
     factor = if blamed.has(area) { diagnosis.model.factor(area)?.middle() else 1.0 } else { 1.0 }

@@ -1,5 +1,5 @@
 // What a warehouse's history says about each of its parts.
-import ./evidence { Clue }
+import ./evidence { Clue, as_runs }
 import ./hindsight
 import ./model { Drain, Model }
 import ./parts { Area, BatteryId, Part, Run, ScannerId }
@@ -7,30 +7,23 @@ import ./precautions { Precaution }
 import ./verdicts { Opinion, Verdict }
 
 pub type Diagnosis {
-  pub readonly runs: List<Run>,
   pub readonly model: Model,
   pub readonly precautions: Map<Part, Precaution>,
   opinion: Opinion,
 }
 
 pub fn Diagnosis.new(history: [Run], areas: [Area]) -> Diagnosis {
-  claim every run in result.runs { history.has(run) and evidence.is_measurable(run) }
+  claim every clue in result.model.clues {
+    history.has(clue.run) and evidence.is_measurable(clue.run)
+  }
+
   claim every part: Part {
-    identical(
-      result.precautions.get(part),
-      precautions.find(history, result.runs, result.model, part),
-    )
+    identical(result.precautions.get(part), precautions.find(history, result.model, part))
   }
 
   clues = hindsight.gather(history, areas)
-  runs = clues.map(clue => clue.run)
   model = Model(clues, areas, familiar: evidence.familiar_areas(history))
-  Diagnosis {
-    precautions: precautions.find_all(history, runs, model),
-    opinion: model.opinion(),
-    runs,
-    model,
-  }
+  Diagnosis { precautions: precautions.find_all(history, model), opinion: model.opinion(), model }
 }
 
 // The drain that plans go by. It's the model's, with the largest of the parts' allowances.
@@ -60,19 +53,21 @@ fn largest(allowances: [F64]) -> F64 {
   most
 }
 
-pub fn Diagnosis.verdict(self, part: Part) -> Verdict { verdicts.judge(@runs, @opinion, part) }
+pub fn Diagnosis.verdict(self, part: Part) -> Verdict {
+  verdicts.judge(@model.clues, @opinion, part)
+}
 
 pub fn Diagnosis.clues_of(self, part: Part) -> List<Clue> {
   claim if part is :scanner(id) {
     every clue in result { is_since_repair(clue.run, id) }
   }
 
-  @model.clues.filter(clue => clue.counts_for(part))
+  @model.clues.filter(clue => clue.speaks_for(part))
 }
 
 pub fn Diagnosis.runs_of(self, part: Part) -> List<Run> { @clues_of(part).map(clue => clue.run) }
 
-pub fn Diagnosis.twins(self, part: Part) -> List<Part> { verdicts.twins(@runs, part) }
+pub fn Diagnosis.twins(self, part: Part) -> List<Part> { verdicts.twins(@model.clues, part) }
 
 // A fault that has been repaired isn't among them.
 pub fn Diagnosis.blamed(self) -> List<Part> {
@@ -114,7 +109,7 @@ fn Diagnosis.mostly_together(self, runs: [Run], other: Part) -> Bool {
 
 // The runs that its verdict rests on.
 fn Diagnosis.runs_behind(self, part: Part) -> List<Run> {
-  @runs_of(verdicts.judged_as(@runs, part))
+  @runs_of(verdicts.judged_as(@model.clues, part))
 }
 
 // The rule about pairs holds from the saved history right through to the verdicts that are shown.
@@ -131,7 +126,7 @@ pub proof fn a_pair_gets_one_verdict(
   }
 
   if Diagnosis(history, areas) returns diagnosis {
-    verdicts.never_blamed_separately(diagnosis.runs, diagnosis.opinion, battery, scanner)
+    verdicts.never_blamed_separately(diagnosis.model.clues, diagnosis.opinion, battery, scanner)
   }
 }
 
@@ -151,9 +146,7 @@ pub proof fn a_pair_gets_one_forecast(
   if Diagnosis(history, areas) returns diagnosis {
     familiar = evidence.familiar_areas(history)
     model.a_pair_is_predicted_alike(diagnosis.model.clues, areas, familiar, battery, scanner)
-    precautions.a_pair_gets_one_precaution(
-      history, diagnosis.runs, diagnosis.model, battery, scanner,
-    )
+    precautions.a_pair_gets_one_precaution(history, diagnosis.model, battery, scanner)
     same_allowances_are_planned_alike(diagnosis, :battery(battery), :scanner(scanner))
   }
 }
@@ -187,7 +180,7 @@ pub proof fn nothing_is_blamed_across_a_repair(
   claim if Diagnosis(history, areas) returns diagnosis { diagnosis.verdict(part) != :blamed }
 
   if Diagnosis(history, areas) returns diagnosis {
-    verdicts.not_blamed_until_tried_apart(diagnosis.runs, diagnosis.opinion, part, scanner)
+    verdicts.not_blamed_until_tried_apart(diagnosis.model.clues, diagnosis.opinion, part, scanner)
   }
 }
 
@@ -202,13 +195,13 @@ pub proof fn a_fast_run_is_allowed_for(
   require part is :battery(_) | :scanner(_) and parts.has(part)
   require precautions.is_latest(history, at, part)
   claim if Diagnosis(history, areas) returns diagnosis {
-    if precautions.times_expected(history[at], diagnosis.runs, diagnosis.model) returns times {
+    if precautions.times_expected(history[at], diagnosis.model) returns times {
       if times >= 1.2 {
         diagnosis.allowance_for(parts) >= times
           or (diagnosis.allowance_for(parts) >= 3.0
             and (part is :scanner(_)
               or verdicts.only_used_together(
-                diagnosis.runs,
+                as_runs(diagnosis.model.clues),
                 history[at].setup.battery,
                 history[at].setup.scanner,
               )))
@@ -217,7 +210,7 @@ pub proof fn a_fast_run_is_allowed_for(
   }
 
   if Diagnosis(history, areas) returns diagnosis {
-    precautions.goes_by_the_latest_run(history, diagnosis.runs, diagnosis.model, at, part)
+    precautions.goes_by_the_latest_run(history, diagnosis.model, at, part)
     prove not (diagnosis.allowance(part) > diagnosis.allowance_for(parts))
   }
 }
@@ -234,7 +227,7 @@ pub proof fn only_hungry_for_runs_since_a_repair(
 ) {
   claim if Diagnosis(history, areas) returns diagnosis {
     diagnosis.verdict(:scanner(scanner)) != :blamed
-      or diagnosis.runs.count(run => is_since_repair(run, scanner)) >= 2
+      or diagnosis.model.clues.count(clue => is_since_repair(clue.run, scanner)) >= 2
   }
 }
 
@@ -251,25 +244,20 @@ pub proof fn a_repair_starts_afresh(
   }
 
   claim if Diagnosis(history, areas) returns diagnosis {
-    verdicts.is_half_of_a_pair(diagnosis.runs, repaired)
+    verdicts.is_half_of_a_pair(as_runs(diagnosis.model.clues), repaired)
       or (diagnosis.verdict(:scanner(repaired)) == :untested
         and (diagnosis.plans_alike(:scanner(repaired), :scanner(added))
-          or precautions.last_ran_fast(
-            history,
-            diagnosis.runs,
-            diagnosis.model,
-            :scanner(repaired),
-          )))
+          or precautions.last_ran_fast(history, diagnosis.model, :scanner(repaired))))
   }
 
   if Diagnosis(history, areas) returns diagnosis {
-    precautions.is_only_for_a_fast_run(history, diagnosis.runs, diagnosis.model, :scanner(repaired))
-    if verdicts.is_half_of_a_pair(diagnosis.runs, repaired) { return }
-    verdicts.untested_until_it_runs(diagnosis.runs, diagnosis.opinion, repaired)
+    precautions.is_only_for_a_fast_run(history, diagnosis.model, :scanner(repaired))
+    if verdicts.is_half_of_a_pair(as_runs(diagnosis.model.clues), repaired) { return }
+    verdicts.untested_until_it_runs(diagnosis.model.clues, diagnosis.opinion, repaired)
     if not diagnosis.precautions.has(:scanner(repaired)) {
       familiar = evidence.familiar_areas(history)
       model.untested_scanners_are_predicted_alike(
-        diagnosis.model.clues, diagnosis.runs, areas, familiar, repaired, added,
+        diagnosis.model.clues, areas, familiar, repaired, added,
       )
       same_allowances_are_planned_alike(diagnosis, :scanner(repaired), :scanner(added))
     }

@@ -49,9 +49,13 @@ pub data Share { parts: List<Part>, backdrop: F64 }
 
 pub fn Clue.is_old(self) -> Bool { not @shares.is_empty() }
 
-pub fn Clue.counts_for(self, part: Part) -> Bool {
+// Whether the part still goes by this run. An old run may count for parts that no longer do.
+pub fn Clue.speaks_for(self, part: Part) -> Bool {
   @run.counts_for(part) and (not @is_old() or @shares.any(share => share.parts.has(part)))
 }
+
+// Only claims see the clues as plain runs.
+pub spec fn as_runs(clues: [Clue]) -> [Run] { clues.map(clue => clue.run) }
 
 // How many of the latest runs make up this many rounds. One battery alone can't show that anything
 // but itself has changed, so it takes two.

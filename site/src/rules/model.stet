@@ -49,6 +49,7 @@ pub data Spread { low: F64, high: F64 }
 pub data Drain { likely: Spread, cautious: F64 }
 
 pub type Model {
+  // The runs that count, newest first.
   pub readonly clues: List<Clue>,
   terms: Map<Part, Size>,
   // The search may put a pair's drain on either half, by chance. So a part's drain is looked for
@@ -65,18 +66,16 @@ pub type Model {
 
 // The `familiar` areas have had many runs, though those may no longer be among the ones that count.
 pub fn Model.new(clues: [Clue], areas: [Area], familiar: [AreaId] = []) -> Model {
-  spec learned = clues.map(clue => clue.run)
-  claim every part, found in result.stand_ins { found == verdicts.stand_ins(learned, part) }
+  claim every part, found in result.stand_ins { found == verdicts.stand_ins(clues, part) }
   claim every part: Part {
-    result.stand_ins.has(part) == verdicts.is_tested(learned, part)
+    result.stand_ins.has(part) == verdicts.is_tested(clues, part)
   }
 
-  runs = clues.map(clue => clue.run)
-  terms = number_parts(runs)
+  terms = number_parts(clues)
 
   Tempered { measurements, scale } = take temper(clues, terms, areas, familiar)
   puzzle = Puzzle {
-    usual_drain: if runs.is_empty() { first_guess } else { open_mind },
+    usual_drain: if clues.is_empty() { first_guess } else { open_mind },
     chances: terms.keys().map(part => {
       if is_cold(part, areas) { chance_for_cold_area } else { chance_of_fault }
     }),
@@ -89,7 +88,7 @@ pub fn Model.new(clues: [Clue], areas: [Area], familiar: [AreaId] = []) -> Model
     clues: copy clues,
     dissent: List.filled_by(terms.size + 1, term => dissent_on(term, plausible)),
     terms,
-    stand_ins: find_stand_ins(runs),
+    stand_ins: find_stand_ins(clues),
     areas: copy areas,
     explanations: plausible,
     measurements: puzzle.measurements,
@@ -98,36 +97,37 @@ pub fn Model.new(clues: [Clue], areas: [Area], familiar: [AreaId] = []) -> Model
 }
 
 // For each part that has runs to be judged by.
-fn find_stand_ins(runs: [Run]) -> Map<Part, List<Part>> {
-  claim every part, found in result { found == verdicts.stand_ins(runs, part) }
-  claim every part: Part { result.has(part) == verdicts.is_tested(runs, part) }
+fn find_stand_ins(clues: [Clue]) -> Map<Part, List<Part>> {
+  claim every part, found in result { found == verdicts.stand_ins(clues, part) }
+  claim every part: Part { result.has(part) == verdicts.is_tested(clues, part) }
 
-  named = parts_named(runs)
-  prove every part: Part { named.has(part) or not verdicts.is_tested(runs, part) }
+  named = parts_named(clues)
+  prove every part: Part { named.has(part) or not verdicts.is_tested(clues, part) }
   var found = Map<Part, List<Part>>()
   for part in named {
     invariant every other: Part {
       found.has(other)
-        == (named.has(other) and not _rest.has(other) and verdicts.is_tested(runs, other))
+        == (named.has(other) and not _rest.has(other) and verdicts.is_tested(clues, other))
     }
 
-    if verdicts.is_tested(runs, part) { found[part] = verdicts.stand_ins(runs, part) }
+    if verdicts.is_tested(clues, part) { found[part] = verdicts.stand_ins(clues, part) }
   }
 
   found
 }
 
 // A repaired scanner is there as it is now, as well as how it was.
-fn parts_named(runs: [Run]) -> Set<Part> {
+fn parts_named(clues: [Clue]) -> Set<Part> {
   claim every part: Part {
-    result.has(part)
-      == any run in runs { run.counts_for(part) or part == :scanner(run.setup.scanner) }
+    result.has(part) == any it in clues {
+      it.run.counts_for(part) or part == :scanner(it.run.setup.scanner)
+    }
   }
 
   var named = Set<Part>()
-  for run in runs {
-    for part in run.parts() { named.add(part) }
-    named.add(:scanner(run.setup.scanner))
+  for clue in clues {
+    for part in clue.run.parts() { named.add(part) }
+    named.add(:scanner(clue.run.setup.scanner))
   }
 
   named
@@ -162,12 +162,12 @@ fn dissent_on(term: Size, plausible: [Explanation]) -> List<Size> {
 }
 
 // Each part that has a run gets a term. Term 0 is the usual drain.
-fn number_parts(runs: [Run]) -> Map<Part, Size> {
-  claim every part: Part { result.has(part) == runs.any(run => run.counts_for(part)) }
+fn number_parts(clues: [Clue]) -> Map<Part, Size> {
+  claim every part: Part { result.has(part) == clues.any(it => it.run.counts_for(part)) }
 
   var terms = Map<Part, Size>()
-  for run in runs {
-    for part in run.parts() {
+  for clue in clues {
+    for part in clue.run.parts() {
       if not terms.has(part) { terms[part] = terms.size + 1 }
     }
   }
@@ -310,6 +310,11 @@ pub fn Drain.times(self, factor: F64) -> Drain {
   }
 }
 
+// A run that wasn't learned from is taken as it is, like a recent one.
+pub fn Model.clue_for(self, run: Run) -> Clue {
+  @clues.first_where(clue => clue.run == run) else Clue { run }
+}
+
 // The likeliest drain of a run that had just these of the clue's parts, at the clue's time.
 pub fn Model.expected(self, clue: Clue, parts: [Part]) -> F64 {
   first = clue.shares.first() else return @drain(parts).likely.middle()
@@ -373,20 +378,19 @@ pub proof fn a_pair_is_predicted_alike(
   battery: BatteryId,
   scanner: ScannerId,
 ) {
-  require verdicts.only_used_together(clues.map(clue => clue.run), battery, scanner)
+  require verdicts.only_used_together(evidence.as_runs(clues), battery, scanner)
   claim if Model(clues, areas, familiar: familiar) returns model {
     model.treats_alike(:battery(battery), :scanner(scanner))
   }
 
-  runs = clues.map(clue => clue.run)
   if Model(clues, areas, familiar: familiar) returns model {
-    verdicts.a_pair_has_one_set_of_stand_ins(runs, battery, scanner)
+    verdicts.a_pair_has_one_set_of_stand_ins(clues, battery, scanner)
     prove if model.stand_ins.get(:battery(battery)) is some(found) {
-      found == verdicts.stand_ins(runs, :battery(battery))
+      found == verdicts.stand_ins(clues, :battery(battery))
     }
 
     prove if model.stand_ins.get(:scanner(scanner)) is some(found) {
-      found == verdicts.stand_ins(runs, :scanner(scanner))
+      found == verdicts.stand_ins(clues, :scanner(scanner))
     }
 
     same_stand_ins_are_treated_alike(model, :battery(battery), :scanner(scanner))
@@ -395,15 +399,13 @@ pub proof fn a_pair_is_predicted_alike(
 
 pub proof fn untested_scanners_are_predicted_alike(
   clues: [Clue],
-  runs: [Run],
   areas: [Area],
   familiar: [AreaId],
   one: ScannerId,
   other: ScannerId,
 ) {
-  require runs == clues.map(clue => clue.run)
-  require not verdicts.is_tested(runs, :scanner(one))
-    and not verdicts.is_tested(runs, :scanner(other))
+  require not verdicts.is_tested(clues, :scanner(one))
+    and not verdicts.is_tested(clues, :scanner(other))
   claim if Model(clues, areas, familiar: familiar) returns model {
     model.treats_alike(:scanner(one), :scanner(other))
   }

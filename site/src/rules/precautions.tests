@@ -142,7 +142,7 @@ fn plain_allowance(site: Warehouse, diagnosis: Diagnosis, part: Part) -> F64 {
     runs = if diagnosis.runs_of(battery).is_empty() {
       site.runs.filter(can_tell)
     } else {
-      diagnosis.runs + site.runs.filter(is_steep)
+      diagnosis.model.clues.map(it => it.run) + site.runs.filter(is_steep)
     }
 
     is_pair = runs.all(it => it.setup.has(battery) == it.setup.has(scanner))

@@ -1,6 +1,6 @@
 // The last word on who is blamed. The statistics only offer an opinion, and nothing that they say
-// can single out a part that has never been seen without another. In a list of runs here, the
-// newest is first.
+// can single out a part that has never been seen without another. The newest clue is first.
+import ./evidence { Clue, as_runs }
 import ./parts { BatteryId, Part, Run, ScannerId }
 
 // One bad run may be a misread gauge.
@@ -12,94 +12,97 @@ pub type Verdict = untested | sound | unsure | blamed
 pub data Opinion { doubted: List<Part>, convicted: List<Part> }
 
 // Whether the two answer for just the same runs.
-fn share_their_runs(runs: [Run], a: Part, b: Part) -> Bool {
-  runs.all(run => run.counts_for(a) == run.counts_for(b))
+fn share_their_runs(clues: [Clue], a: Part, b: Part) -> Bool {
+  clues.all(it => it.run.counts_for(a) == it.run.counts_for(b))
 }
 
 // Whether the two have been in just the same runs. A repair may not have worked, so it doesn't
 // count as having been apart.
-pub fn never_apart(runs: [Run], a: Part, b: Part) -> Bool {
-  runs.all(run => run.setup.has(a) == run.setup.has(b))
+fn never_apart(clues: [Clue], a: Part, b: Part) -> Bool {
+  clues.all(it => it.run.setup.has(a) == it.run.setup.has(b))
 }
 
 // Whether the part's runs are just those of this scanner, from one or more of its times between
 // repairs. What the scanner did at other times can't tell them apart.
-fn keeps_to(runs: [Run], part: Part, scanner: Part) -> Bool {
-  if runs.any(run => run.setup.has(part) and not run.setup.has(scanner)) { return false }
-  shared = runs.filter(run => run.setup.has(part)).map(run => run.scanner_part())
-  shared.has(scanner) and runs.all(run => run.setup.has(part) or not shared.has(run.scanner_part()))
+fn keeps_to(clues: [Clue], part: Part, scanner: Part) -> Bool {
+  if clues.any(it => it.run.setup.has(part) and not it.run.setup.has(scanner)) { return false }
+  shared = clues.filter(it => it.run.setup.has(part)).map(it => it.run.scanner_part())
+  shared.has(scanner)
+    and clues.all(it => it.run.setup.has(part) or not shared.has(it.run.scanner_part()))
 }
 
-fn are_tied(runs: [Run], a: Part, b: Part) -> Bool {
-  never_apart(runs, a, b) or keeps_to(runs, a, b) or keeps_to(runs, b, a)
+fn are_tied(clues: [Clue], a: Part, b: Part) -> Bool {
+  never_apart(clues, a, b) or keeps_to(clues, a, b) or keeps_to(clues, b, a)
 }
 
 // The part whose runs this one is judged by. That's itself, except that a repair doesn't split a
 // pair: until the two have been apart, the scanner is still judged as it was.
-pub fn judged_as(runs: [Run], part: Part) -> Part {
+pub fn judged_as(clues: [Clue], part: Part) -> Part {
   if part is not :scanner(_) { return part }
-  latest = runs.first_where(run => run.setup.has(part)) else return part
+  latest = clues.first_where(it => it.run.setup.has(part))?.run else return part
   as_it_was = latest.scanner_part()
-  if are_tied(runs, :battery(latest.setup.battery), as_it_was) { as_it_was } else { part }
+  if are_tied(clues, :battery(latest.setup.battery), as_it_was) { as_it_was } else { part }
 }
 
 // Whether it has any runs to be judged by.
-pub fn is_tested(runs: [Run], part: Part) -> Bool {
+pub fn is_tested(clues: [Clue], part: Part) -> Bool {
   claim if result {
-    any run in runs { run.counts_for(part) or part == :scanner(run.setup.scanner) }
+    any it in clues {
+      it.run.counts_for(part) or part == :scanner(it.run.setup.scanner)
+    }
   }
 
-  own = judged_as(runs, part)
-  runs.any(run => run.counts_for(own))
+  own = judged_as(clues, part)
+  clues.any(it => it.run.counts_for(own))
 }
 
 // The other parts that this one has never been seen without, and that have never been seen without
 // it.
-pub fn twins(runs: [Run], part: Part) -> List<Part> {
-  own = judged_as(runs, part)
-  first = runs.first_where(run => run.counts_for(own)) else return []
-  first.parts().filter(other => other != own and are_tied(runs, own, other)).map(other => {
-    if judged_as(runs, other.equipment()) == other { other.equipment() } else { other }
+pub fn twins(clues: [Clue], part: Part) -> List<Part> {
+  own = judged_as(clues, part)
+  first = clues.first_where(it => it.run.counts_for(own))?.run else return []
+  first.parts().filter(other => other != own and are_tied(clues, own, other)).map(other => {
+    if judged_as(clues, other.equipment()) == other { other.equipment() } else { other }
   })
 }
 
 // The parts whose drain could be this one's. That's both halves, if it's half of a pair. The search
 // tries a scanner and its area in each other's place by itself, unless a repair hides their tie.
-pub fn stand_ins(runs: [Run], part: Part) -> List<Part> {
-  own = judged_as(runs, part)
-  first = runs.first_where(run => run.counts_for(own)) else return [own]
+pub fn stand_ins(clues: [Clue], part: Part) -> List<Part> {
+  own = judged_as(clues, part)
+  first = clues.first_where(it => it.run.counts_for(own))?.run else return [own]
   (battery, area) = (Part.battery(first.setup.battery), Part.area(first.setup.area))
   scanner = first.scanner_part()
-  var group: List<Part> = if are_tied(runs, battery, scanner) {
+  var group: List<Part> = if are_tied(clues, battery, scanner) {
     [battery, scanner]
   } else {
     [scanner]
   }
 
-  if are_tied(runs, scanner, area) and not share_their_runs(runs, scanner, area) {
+  if are_tied(clues, scanner, area) and not share_their_runs(clues, scanner, area) {
     group.push(area)
   }
 
   if group.has(own) { group } else { [own] }
 }
 
-pub fn judge(runs: [Run], opinion: Opinion, part: Part) -> Verdict {
-  spec times_used = runs.count(run => run.counts_for(judged_as(runs, part)))
+pub fn judge(clues: [Clue], opinion: Opinion, part: Part) -> Verdict {
+  spec times_used = clues.count(it => it.run.counts_for(judged_as(clues, part)))
   claim (result == :untested) == (times_used == 0)
   claim (result == :blamed)
-    == (opinion.convicted.has(part) and times_used >= 2 and twins(runs, part).is_empty())
+    == (opinion.convicted.has(part) and times_used >= 2 and twins(clues, part).is_empty())
 
-  own = judged_as(runs, part)
-  first = runs.first_where(run => run.counts_for(own)) else return :untested
-  used = runs.count(run => run.counts_for(own))
-  if opinion.convicted.has(part) and used >= runs_to_blame and twins(runs, part).is_empty() {
+  own = judged_as(clues, part)
+  first = clues.first_where(it => it.run.counts_for(own))?.run else return :untested
+  used = clues.count(it => it.run.counts_for(own))
+  if opinion.convicted.has(part) and used >= runs_to_blame and twins(clues, part).is_empty() {
     return :blamed
   }
 
   // Doubting one twin and clearing the other would be a way of blaming it.
   doubted = first.parts().filter(other => opinion.doubted.has(other))
   is_doubted =
-    stand_ins(runs, part).any(half => doubted.any(other => share_their_runs(runs, half, other)))
+    stand_ins(clues, part).any(half => doubted.any(other => share_their_runs(clues, half, other)))
 
   if is_doubted { :unsure } else { :sound }
 }
@@ -111,22 +114,26 @@ pub spec fn only_used_together(runs: [Run], battery: BatteryId, scanner: Scanner
 }
 
 pub proof fn never_blamed_separately(
-  runs: [Run],
+  clues: [Clue],
   opinion: Opinion,
   battery: BatteryId,
   scanner: ScannerId,
 ) {
-  require only_used_together(runs, battery, scanner)
-  claim judge(runs, opinion, :battery(battery)) != :blamed
-  claim judge(runs, opinion, :scanner(scanner)) != :blamed
-  claim judge(runs, opinion, :battery(battery)) == judge(runs, opinion, :scanner(scanner))
+  require only_used_together(as_runs(clues), battery, scanner)
+  claim judge(clues, opinion, :battery(battery)) != :blamed
+  claim judge(clues, opinion, :scanner(scanner)) != :blamed
+  claim judge(clues, opinion, :battery(battery)) == judge(clues, opinion, :scanner(scanner))
 }
 
-pub proof fn a_pair_has_one_set_of_stand_ins(runs: [Run], battery: BatteryId, scanner: ScannerId) {
-  require only_used_together(runs, battery, scanner)
-  claim is_tested(runs, :battery(battery)) == is_tested(runs, :scanner(scanner))
-  claim if is_tested(runs, :battery(battery)) {
-    stand_ins(runs, :battery(battery)) == stand_ins(runs, :scanner(scanner))
+pub proof fn a_pair_has_one_set_of_stand_ins(
+  clues: [Clue],
+  battery: BatteryId,
+  scanner: ScannerId,
+) {
+  require only_used_together(as_runs(clues), battery, scanner)
+  claim is_tested(clues, :battery(battery)) == is_tested(clues, :scanner(scanner))
+  claim if is_tested(clues, :battery(battery)) {
+    stand_ins(clues, :battery(battery)) == stand_ins(clues, :scanner(scanner))
   }
 }
 
@@ -145,16 +152,16 @@ pub spec fn never_tried_apart(runs: [Run], part: Part, scanner: ScannerId) -> Bo
 }
 
 pub proof fn not_blamed_until_tried_apart(
-  runs: [Run],
+  clues: [Clue],
   opinion: Opinion,
   part: Part,
   scanner: ScannerId,
 ) {
-  require part is :battery(_) | :area(_) and never_tried_apart(runs, part, scanner)
-  claim judge(runs, opinion, part) != :blamed
+  require part is :battery(_) | :area(_) and never_tried_apart(as_runs(clues), part, scanner)
+  claim judge(clues, opinion, part) != :blamed
 
-  if runs.first_where(run => run.counts_for(part)) is some(first) {
-    prove keeps_to(runs, part, first.scanner_part())
+  if clues.first_where(it => it.run.counts_for(part))?.run is some(first) {
+    prove keeps_to(clues, part, first.scanner_part())
   }
 }
 
@@ -170,9 +177,9 @@ pub spec fn is_half_of_a_pair(runs: [Run], scanner: ScannerId) -> Bool {
   }
 }
 
-pub proof fn untested_until_it_runs(runs: [Run], opinion: Opinion, scanner: ScannerId) {
-  require every run in runs { not run.counts_for(:scanner(scanner)) }
-  require not is_half_of_a_pair(runs, scanner)
-  claim not is_tested(runs, :scanner(scanner))
-  claim judge(runs, opinion, :scanner(scanner)) == :untested
+pub proof fn untested_until_it_runs(clues: [Clue], opinion: Opinion, scanner: ScannerId) {
+  require every clue in clues { not clue.run.counts_for(:scanner(scanner)) }
+  require not is_half_of_a_pair(as_runs(clues), scanner)
+  claim not is_tested(clues, :scanner(scanner))
+  claim judge(clues, opinion, :scanner(scanner)) == :untested
 }

@@ -66,7 +66,9 @@ fn last_repair(part: Part) -> Stamp? {
 }
 
 // That's so of half of a pair that hasn't run since its repair.
-fn is_judged_as_it_was(part: Part) -> Bool { verdicts.judged_as(desk.diagnosis.runs, part) != part }
+fn is_judged_as_it_was(part: Part) -> Bool {
+  verdicts.judged_as(desk.diagnosis.model.clues, part) != part
+}
 
 fn record_repair(scanner: ScannerId) {
   now = desk.now.minute

@@ -15,7 +15,7 @@ pub view DiagnosisScreen() {
   live parts = desk.site.parts().filter(part => not desk.site.is_retired(part))
 
   <div class="screen">
-    if desk.diagnosis.runs.is_empty() {
+    if desk.diagnosis.model.clues.is_empty() {
       <p class="empty">
         "There's nothing to compare yet. Each battery that comes back from a scanner adds a run."
       </p>

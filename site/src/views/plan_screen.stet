@@ -13,7 +13,7 @@ import ./words
 
 pub view PlanScreen() {
   <div class="screen">
-    if desk.diagnosis.runs.is_empty() {
+    if desk.diagnosis.model.clues.is_empty() {
       <p class="alert warning">
         "There are no runs to learn from yet, so these runtimes are only guesses."
       </p>
