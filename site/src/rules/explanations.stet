@@ -18,9 +18,11 @@ const grounds_for_doubt = F64(4).ln()
 // Looking for this many others to blame is enough to try each kind of part.
 const rivals_sought = 3
 
-// Term 0 is the usual drain, and the rest are parts. `chances` says how likely each is to be
-// unusual before anything is measured. Each of the `families` has the terms of one scanner, as it
-// was between its repairs.
+// The usual drain's term. Those of the parts follow it.
+pub const usual_term: Size = 0
+
+// `chances` says how likely each part is to be unusual before anything is measured. Each of the
+// `families` has the terms of one scanner, as it was between its repairs.
 pub data Puzzle {
   usual_drain: Bell,
   chances: List<F64>,
@@ -183,6 +185,6 @@ fn Explanation.lone_culprits(self, puzzle: Puzzle, known: [Explanation]) -> List
 fn Puzzle.tied_to(self, term: Size) -> List<Size> {
   first = @measurements.first_where(it => it.terms.has(term)) else return [term]
   first.terms.filter(other => {
-    other != 0 and @measurements.all(it => it.terms.has(term) == it.terms.has(other))
+    other != usual_term and @measurements.all(it => it.terms.has(term) == it.terms.has(other))
   })
 }

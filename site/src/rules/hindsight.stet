@@ -91,9 +91,10 @@ type Past { runs: [Run], span: Size, usual: F64, effects: Map<Part, F64>, opinio
 // But a battery that has peers is judged by those, and one that has left the run behind can't be.
 fn Past.shares(self, old_run: OldRun) -> List<Share> {
   OldRun { at, parts: wanted } = old_run
-  parts = @runs[at].parts()
-  (battery, scanner) = (parts[0], parts[1])
-  in_doubt = parts.filter(part => @opinion.doubted.has(part) and not @opinion.convicted.has(part))
+  run = @runs[at]
+  (battery, scanner) = (Part.battery(run.setup.battery), run.scanner_part())
+  in_doubt =
+    run.parts().filter(part => @opinion.doubted.has(part) and not @opinion.convicted.has(part))
   var groups = wanted.filter(part => not in_doubt.has(part)).map(part => List.filled(1, part))
   if not in_doubt.has(battery) {
     if in_doubt.any(part => wanted.has(part)) { groups.push(in_doubt) }

@@ -1,9 +1,9 @@
 // Learns from runs how fast each battery, scanner and area drains, and predicts new combinations.
 import ./belief { Bell, Measurement }
 import ./evidence { Clue }
-import ./explanations { Explanation, Puzzle }
+import ./explanations { Explanation, Puzzle, usual_term }
 import ./parts { Area, AreaId, BatteryId, Part, Run, ScannerId }
-import ./tempering { Leeway, Tempered }
+import ./tempering { Leeway, Sample, Tempered }
 import ./verdicts { Opinion }
 
 // Until there are runs to go by, a full battery is taken to have just enough for eight hours.
@@ -73,13 +73,13 @@ pub fn Model.new(clues: [Clue], areas: [Area], familiar: [AreaId] = []) -> Model
 
   terms = number_parts(clues)
 
-  Tempered { measurements, scale } = take temper(clues, terms, areas, familiar)
+  Tempered { samples, scale } = take temper(clues, terms, areas, familiar)
   puzzle = Puzzle {
     usual_drain: if clues.is_empty() { first_guess } else { open_mind },
     chances: terms.keys().map(part => {
       if is_cold(part, areas) { chance_for_cold_area } else { chance_of_fault }
     }),
-    measurements: weigh(measurements, scale),
+    measurements: weigh(samples, scale),
     families: families(terms),
   }
 
@@ -135,16 +135,17 @@ fn parts_named(clues: [Clue]) -> Set<Part> {
 
 // A part that's back in use may have changed, so however many its old runs are, together they can't
 // outweigh a recent one.
-fn weigh(measurements: [Measurement], scale: F64) -> List<Measurement> {
-  in_use = Set.of(measurements.filter(tempering.is_recent).flat_map(it => it.terms))
-  old_ones = measurements.filter(it => not tempering.is_recent(it))
-  measurements.map(it => {
-    var variance = it.sum.variance * scale
-    if not tempering.is_recent(it) and it.terms.all(term => in_use.has(term)) {
-      variance += change_while_idle * F64(old_ones.count(other => other.terms == it.terms))
+fn weigh(samples: [Sample], scale: F64) -> List<Measurement> {
+  in_use = Set.of(tempering.recent(samples).flat_map(it => it.terms))
+  old_ones = samples.filter(it => it.is_old)
+  samples.map(sample => {
+    Measurement { terms, sum } = sample.measured
+    var variance = sum.variance * scale
+    if sample.is_old and terms.all(term => in_use.has(term)) {
+      variance += change_while_idle * F64(old_ones.count(other => other.measured.terms == terms))
     }
 
-    Measurement { ..it, sum: Bell { ..it.sum, variance } }
+    Measurement { terms, sum: Bell { ..sum, variance } }
   })
 }
 
@@ -161,7 +162,7 @@ fn dissent_on(term: Size, plausible: [Explanation]) -> List<Size> {
   found
 }
 
-// Each part that has a run gets a term. Term 0 is the usual drain.
+// Each part that has a run gets a term, after that of the usual drain.
 fn number_parts(clues: [Clue]) -> Map<Part, Size> {
   claim every part: Part { result.has(part) == clues.any(it => it.run.counts_for(part)) }
 
@@ -193,7 +194,7 @@ fn measure(clue: Clue, terms: Map<Part, Size>) -> List<Measurement> {
   }
 
   if not clue.is_old() {
-    return [Measurement { terms: [Size(0)] + clue.run.parts().map(part => terms[part]), sum }]
+    return [Measurement { terms: [usual_term] + clue.run.parts().map(part => terms[part]), sum }]
   }
 
   clue.shares.map(share => {
@@ -218,25 +219,21 @@ fn temper(clues: [Clue], terms: Map<Part, Size>, areas: [Area], familiar: [AreaI
     }
   })
 
-  var measurements = List<Measurement>(), leeways = List<Leeway>()
-  for clue in clues {
-    for measured in measure(clue, terms) {
-      measurements.push(measured)
-      leeways.push(leeway(clue, uses, familiar))
-    }
-  }
+  samples = clues.flat_map(clue => measure(clue, terms).map(measured => {
+    Sample { measured, is_old: clue.is_old(), leeway: leeway(clue, terms, uses, familiar) }
+  }))
 
-  tempering.temper([open_mind] + free_parts, measurements, leeways)
+  tempering.temper([open_mind] + free_parts, samples)
 }
 
 // In an area that isn't familiar, the first runs of the area or of a pair are all there is to go
 // by.
-fn leeway(clue: Clue, uses: Map<Part, Int>, familiar: [AreaId]) -> Leeway {
+fn leeway(clue: Clue, terms: Map<Part, Size>, uses: Map<Part, Int>, familiar: [AreaId]) -> Leeway {
   (run, setup) = (clue.run, clue.run.setup)
 
   // An old run has no say in the drain of other equipment.
   if familiar.has(setup.area) {
-    return if clue.is_old() { :usual } else { :tight }
+    return if clue.is_old() { :usual } else { :tight(terms[:area(setup.area)]) }
   }
 
   is_new_pair = uses[:battery(setup.battery)] == 1 and uses[run.scanner_part()] == 1
@@ -274,7 +271,7 @@ fn Model.trace(self, part: Part) -> Trace {
 pub fn Model.drain(self, parts: [Part]) -> Drain { @drain_from(parts.map(part => @trace(part))) }
 
 fn Model.drain_from(self, traces: [Trace]) -> Drain {
-  var sums: List<List<Size>> = [[0]], unmeasured = Bell { mean: 0.0, variance: @scatter }
+  var sums: List<List<Size>> = [[usual_term]], unmeasured = Bell { mean: 0.0, variance: @scatter }
   for trace in traces {
     match trace {
       // If both halves of a pair are here, they can't both take the same term.
@@ -326,7 +323,10 @@ pub fn Model.expected(self, clue: Clue, parts: [Part]) -> F64 {
 // The logarithms of the usual drain and of each part's factor, by the best explanation.
 pub fn Model.best_fit(self) -> (F64, Map<Part, F64>) {
   belief = @explanations[0].belief
-  (belief.term(0).mean, Map.of(@terms.keys(), part => (part, belief.term(@terms[part]).mean)))
+  (
+    belief.term(usual_term).mean,
+    Map.of(@terms.keys(), part => (part, belief.term(@terms[part]).mean)),
+  )
 }
 
 pub fn Model.usual_drain(self) -> F64 { @drain([]).likely.middle() }

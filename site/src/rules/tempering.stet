@@ -4,6 +4,7 @@
 // the edge of the usual scatter. Runs that agree move that edge for one another, so a fault that
 // keeps showing is learned in full.
 import ./belief { Belief, Bell, Measurement }
+import ./explanations { usual_term }
 
 // The edge is this many standard deviations out.
 const usual_reach = 3.0
@@ -23,72 +24,67 @@ const guess_weight = 8.0
 // Runs that agree move one another in every round, and this is enough for any likely drain.
 const most_rounds = 40
 
-pub type Leeway = tight | usual | unlimited
+// A tight leeway has the term of the run's area.
+pub type Leeway = tight(area: Size) | usual | unlimited
 
-// `scale` is how many times noisier the measurements are than their variances say.
-pub data Tempered { measurements: List<Measurement>, scale: F64 }
+// What a clue measured. An old one's terms leave out the usual drain, and its leeway isn't tight.
+pub data Sample { measured: Measurement, is_old: Bool, leeway: Leeway }
 
-// The priors should leave every part free to differ. Each measurement has a leeway, and its terms
-// are the usual drain, a battery, a scanner and an area. An old run's have just some of the parts,
-// and its leeway is never tight.
-pub fn temper(priors: [Bell], raw: [Measurement], leeways: [Leeway]) -> Tempered {
-  require leeways.size == raw.size
+// `scale` is how many times noisier the samples are than their variances say.
+pub data Tempered { samples: List<Sample>, scale: F64 }
 
-  if raw.is_empty() { return Tempered { measurements: [], scale: 1.0 } }
+// The priors should leave every part free to differ.
+pub fn temper(priors: [Bell], raw: [Sample]) -> Tempered {
+  if raw.is_empty() { return Tempered { samples: [], scale: 1.0 } }
 
   // Each starts at the median and has to be vouched for, so a wild one drags no others along.
-  median = median_of(raw.filter(is_recent).map(it => it.sum.mean))
-  var measurements = copy raw
-  for i, edit measured in measurements {
-    if leeways[i] != :unlimited {
-      measured.sum.mean = if is_recent(measured) { median } else { 0.0 }
+  median = median_of(recent(raw).map(it => it.sum.mean))
+  var samples = copy raw
+  for edit sample in samples {
+    if sample.leeway is not :unlimited {
+      sample.measured.sum.mean = if sample.is_old { 0.0 } else { median }
     }
   }
 
   var draft = Draft {
     priors,
     raw,
-    leeways,
     median,
-    fit: Belief(priors, measurements),
-    measurements,
+    fit: Belief(priors, samples.map(it => it.measured)),
+    samples,
   }
 
   draft.settle(usual_reach)
 
   // This is judged just once. A wider edge lets wild runs make the work look more uneven still.
-  deviations = min(usual_reach * unevenness(draft.measurements, draft.fit), widest_reach)
+  deviations = min(usual_reach * unevenness(draft.samples, draft.fit), widest_reach)
   if deviations > usual_reach { draft.settle(deviations) }
-  Tempered { scale: noise_scale(draft.measurements, draft.fit), measurements: draft.measurements }
+  Tempered { scale: noise_scale(draft.samples, draft.fit), samples: draft.samples }
 }
 
-// Only a recent run measures the usual drain.
-pub fn is_recent(measured: Measurement) -> Bool { measured.terms.has(0) }
-
-type Draft {
-  priors: [Bell],
-  raw: [Measurement],
-  leeways: [Leeway],
-  median: F64,
-  measurements: List<Measurement>,
-  fit: Belief,
+pub fn recent(samples: [Sample]) -> List<Measurement> {
+  samples.filter_map(it => if it.is_old { none } else { it.measured })
 }
+
+type Draft { priors: [Bell], raw: [Sample], median: F64, samples: List<Sample>, fit: Belief }
 
 // Moves each measurement as near to its raw mean as the others allow, until none moves.
 fn Draft.settle(edit self, deviations: F64) {
-  limits = List.filled_by(@raw.size, i => {
-    if @leeways[i] == :tight { most_spillover / spillover(@raw[i], @fit) } else { F64.infinity() }
+  limits = @raw.map(it => match it.leeway {
+    :tight(area) => most_spillover / spillover(it.measured, area, @fit)
+    else => F64.infinity()
   })
 
   for _ in 0..most_rounds {
     var moved = 0.0
-    for i, edit measured in @measurements {
-      if @leeways[i] == :unlimited { continue }
+    for i, edit sample in @samples {
+      if sample.leeway is :unlimited { continue }
+      edit measured = sample.measured
       (low, high) = expected_range(measured, @fit, @priors)
       reach = deviations * measured.sum.variance.sqrt()
 
       // A limit can be narrower than the scatter, so it only ever moves a run toward the median.
-      mean = @raw[i].sum.mean
+      mean = @raw[i].measured.sum.mean
         .clamp(low - reach, high + reach)
         .clamp(min(@median, low - limits[i]), max(@median, high + limits[i]))
       moved = max(moved, (mean - measured.sum.mean).abs())
@@ -100,9 +96,9 @@ fn Draft.settle(edit self, deviations: F64) {
 }
 
 // How far other equipment's drain in the same area can move when this measurement moves by 1.
-fn spillover(measured: Measurement, fit: Belief) -> F64 {
+fn spillover(measured: Measurement, area: Size, fit: Belief) -> F64 {
   sways = fit.sways(measured)
-  in_area = sways[measured.terms[0]] + sways[measured.terms[3]]
+  in_area = sways[usual_term] + sways[area]
   var most = in_area.abs()
   for term, sway in sways {
     if not measured.terms.has(term) { most = max(most, (in_area + sway).abs()) }
@@ -116,7 +112,7 @@ fn spillover(measured: Measurement, fit: Belief) -> F64 {
 fn expected_range(measured: Measurement, fit: Belief, priors: [Bell]) -> (F64, F64) {
   var unsplit = 0.0
   for term in measured.terms {
-    if term == 0 { continue }
+    if term == usual_term { continue }
     share = (fit.mean_without(measured, [term]) - priors[term].mean).abs()
     unsplit += 2.0 * share * fit.sway(measured, [term]).powi(2)
   }
@@ -127,8 +123,8 @@ fn expected_range(measured: Measurement, fit: Belief, priors: [Bell]) -> (F64, F
 
 // How many times the guessed scatter the work shows. It goes by the median, so wild runs have no
 // say.
-fn unevenness(measurements: [Measurement], fit: Belief) -> F64 {
-  misfits = measurements.filter(is_recent).map(it => {
+fn unevenness(samples: [Sample], fit: Belief) -> F64 {
+  misfits = recent(samples).map(it => {
     fitted = fit.sum(it.terms)
     (it.sum.mean - fitted.mean).abs() / (it.sum.variance - fitted.variance).sqrt()
   })
@@ -143,9 +139,9 @@ pub fn median_of(take values: List<F64>) -> F64 {
 }
 
 // It's judged by what the fit can't account for.
-fn noise_scale(measurements: [Measurement], fit: Belief) -> F64 {
+fn noise_scale(samples: [Sample], fit: Belief) -> F64 {
   var misfit = guess_weight, freedom = guess_weight
-  for measured in measurements.filter(is_recent) {
+  for measured in recent(samples) {
     fitted = fit.sum(measured.terms)
     misfit += (measured.sum.mean - fitted.mean).powi(2) / measured.sum.variance
     freedom += 1.0 - fitted.variance / measured.sum.variance
