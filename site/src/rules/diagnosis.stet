@@ -4,6 +4,7 @@ import ./hindsight
 import ./model { Drain, Model }
 import ./parts { Area, BatteryId, Part, Run, ScannerId }
 import ./precautions { Precaution }
+import ./ties
 import ./verdicts { Opinion, Verdict }
 
 pub type Diagnosis {
@@ -67,7 +68,12 @@ pub fn Diagnosis.clues_of(self, part: Part) -> List<Clue> {
 
 pub fn Diagnosis.runs_of(self, part: Part) -> List<Run> { @clues_of(part).map(clue => clue.run) }
 
-pub fn Diagnosis.twins(self, part: Part) -> List<Part> { verdicts.twins(@model.clues, part) }
+pub fn Diagnosis.twins(self, part: Part) -> List<Part> { ties.twins(@model.clues, part) }
+
+// That's so of half of a pair that hasn't run since its repair.
+pub fn Diagnosis.is_judged_as_it_was(self, part: Part) -> Bool {
+  ties.judged_as(@model.clues, part) != part
+}
 
 // A fault that has been repaired isn't among them.
 pub fn Diagnosis.blamed(self) -> List<Part> {
@@ -80,13 +86,9 @@ pub fn Diagnosis.blamed(self) -> List<Part> {
 
 // The parts whose diagnosis is unsure, in groups that could be taking the blame for one another.
 pub fn Diagnosis.questions(self) -> List<List<Part>> {
-  suspects = Set.of(@opinion.doubted.flat_map(part => [part] + @twins(part)))
   var groups = List<List<Part>>()
-  for part in suspects {
+  for part in ties.with_twins(@model.clues, @opinion.doubted) {
     if @verdict(part) != :unsure { continue }
-
-    // A scanner as it was is only named so that its twin isn't singled out.
-    if part is :former(_, _) and not @twins(part).any(it => @twins(it).has(part)) { continue }
     own_runs = @runs_behind(part)
     var joined: List<Part> = [part], others = List<List<Part>>()
     for group in groups {
@@ -109,7 +111,7 @@ fn Diagnosis.mostly_together(self, runs: [Run], other: Part) -> Bool {
 
 // The runs that its verdict rests on.
 fn Diagnosis.runs_behind(self, part: Part) -> List<Run> {
-  @runs_of(verdicts.judged_as(@model.clues, part))
+  @runs_of(ties.judged_as(@model.clues, part))
 }
 
 // The rule about pairs holds from the saved history right through to the verdicts that are shown.
@@ -119,7 +121,7 @@ pub proof fn a_pair_gets_one_verdict(
   battery: BatteryId,
   scanner: ScannerId,
 ) {
-  require verdicts.only_used_together(history, battery, scanner)
+  require ties.only_used_together(history, battery, scanner)
   claim if Diagnosis(history, areas) returns diagnosis {
     diagnosis.verdict(:battery(battery)) == diagnosis.verdict(:scanner(scanner))
       and diagnosis.verdict(:battery(battery)) != :blamed
@@ -137,7 +139,7 @@ pub proof fn a_pair_gets_one_forecast(
   battery: BatteryId,
   scanner: ScannerId,
 ) {
-  require verdicts.only_used_together(history, battery, scanner)
+  require ties.only_used_together(history, battery, scanner)
   claim if Diagnosis(history, areas) returns diagnosis {
     diagnosis.model.treats_alike(:battery(battery), :scanner(scanner))
       and diagnosis.plans_alike(:battery(battery), :scanner(scanner))
@@ -200,7 +202,7 @@ pub proof fn a_fast_run_is_allowed_for(
         diagnosis.allowance_for(parts) >= times
           or (diagnosis.allowance_for(parts) >= 3.0
             and (part is :scanner(_)
-              or verdicts.only_used_together(
+              or ties.only_used_together(
                 as_runs(diagnosis.model.clues),
                 history[at].setup.battery,
                 history[at].setup.scanner,

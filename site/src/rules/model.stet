@@ -4,6 +4,7 @@ import ./evidence { Clue }
 import ./explanations { Explanation, Puzzle, usual_term }
 import ./parts { Area, AreaId, BatteryId, Part, Run, ScannerId }
 import ./tempering { Leeway, Sample, Tempered }
+import ./ties
 import ./verdicts { Opinion }
 
 // Until there are runs to go by, a full battery is taken to have just enough for eight hours.
@@ -66,10 +67,8 @@ pub type Model {
 
 // The `familiar` areas have had many runs, though those may no longer be among the ones that count.
 pub fn Model.new(clues: [Clue], areas: [Area], familiar: [AreaId] = []) -> Model {
-  claim every part, found in result.stand_ins { found == verdicts.stand_ins(clues, part) }
-  claim every part: Part {
-    result.stand_ins.has(part) == verdicts.is_tested(clues, part)
-  }
+  claim every part, found in result.stand_ins { found == ties.stand_ins(clues, part) }
+  claim every part: Part { result.stand_ins.has(part) == ties.is_tested(clues, part) }
 
   terms = number_parts(clues)
 
@@ -98,19 +97,19 @@ pub fn Model.new(clues: [Clue], areas: [Area], familiar: [AreaId] = []) -> Model
 
 // For each part that has runs to be judged by.
 fn find_stand_ins(clues: [Clue]) -> Map<Part, List<Part>> {
-  claim every part, found in result { found == verdicts.stand_ins(clues, part) }
-  claim every part: Part { result.has(part) == verdicts.is_tested(clues, part) }
+  claim every part, found in result { found == ties.stand_ins(clues, part) }
+  claim every part: Part { result.has(part) == ties.is_tested(clues, part) }
 
   named = parts_named(clues)
-  prove every part: Part { named.has(part) or not verdicts.is_tested(clues, part) }
+  prove every part: Part { named.has(part) or not ties.is_tested(clues, part) }
   var found = Map<Part, List<Part>>()
   for part in named {
     invariant every other: Part {
       found.has(other)
-        == (named.has(other) and not _rest.has(other) and verdicts.is_tested(clues, other))
+        == (named.has(other) and not _rest.has(other) and ties.is_tested(clues, other))
     }
 
-    if verdicts.is_tested(clues, part) { found[part] = verdicts.stand_ins(clues, part) }
+    if ties.is_tested(clues, part) { found[part] = ties.stand_ins(clues, part) }
   }
 
   found
@@ -378,19 +377,19 @@ pub proof fn a_pair_is_predicted_alike(
   battery: BatteryId,
   scanner: ScannerId,
 ) {
-  require verdicts.only_used_together(evidence.as_runs(clues), battery, scanner)
+  require ties.only_used_together(evidence.as_runs(clues), battery, scanner)
   claim if Model(clues, areas, familiar: familiar) returns model {
     model.treats_alike(:battery(battery), :scanner(scanner))
   }
 
   if Model(clues, areas, familiar: familiar) returns model {
-    verdicts.a_pair_has_one_set_of_stand_ins(clues, battery, scanner)
+    ties.a_pair_has_one_set_of_stand_ins(clues, battery, scanner)
     prove if model.stand_ins.get(:battery(battery)) is some(found) {
-      found == verdicts.stand_ins(clues, :battery(battery))
+      found == ties.stand_ins(clues, :battery(battery))
     }
 
     prove if model.stand_ins.get(:scanner(scanner)) is some(found) {
-      found == verdicts.stand_ins(clues, :scanner(scanner))
+      found == ties.stand_ins(clues, :scanner(scanner))
     }
 
     same_stand_ins_are_treated_alike(model, :battery(battery), :scanner(scanner))
@@ -404,8 +403,7 @@ pub proof fn untested_scanners_are_predicted_alike(
   one: ScannerId,
   other: ScannerId,
 ) {
-  require not verdicts.is_tested(clues, :scanner(one))
-    and not verdicts.is_tested(clues, :scanner(other))
+  require not ties.is_tested(clues, :scanner(one)) and not ties.is_tested(clues, :scanner(other))
   claim if Model(clues, areas, familiar: familiar) returns model {
     model.treats_alike(:scanner(one), :scanner(other))
   }

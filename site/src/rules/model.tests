@@ -16,8 +16,8 @@ test "a prediction is within a percent of the worst of all the explanations" (se
   model = Model(runs.map(run => Clue { run }), [Area { name: "Dry" }])
   parts: List<Part> = [:battery(rng.below(pairs)), :scanner(rng.below(pairs)), :area(0)]
   var worst = 0.0
-  for battery in verdicts.stand_ins(model.clues, parts[0]) {
-    for scanner in verdicts.stand_ins(model.clues, parts[1]) {
+  for battery in ties.stand_ins(model.clues, parts[0]) {
+    for scanner in ties.stand_ins(model.clues, parts[1]) {
       if battery == scanner { continue }
       for it in model.explanations {
         bell = it.belief.sum([0, model.terms[battery], model.terms[scanner], model.terms[parts[2]]])

@@ -6,6 +6,7 @@
 import ./evidence { as_runs }
 import ./model { Model }
 import ./parts { BatteryId, Part, Run, ScannerId, Setup }
+import ./ties
 import ./verdicts
 
 // A run is fast if it drained this many times what the model expects, or more.
@@ -64,10 +65,11 @@ pub fn times_expected(run: Run, model: Model) -> F64 {
 }
 
 // It goes by the runs that count, as verdicts do, if the battery has any. A steep run isn't learned
-// from, but it does show its battery and scanner apart from any others.
+// from, but it does show its battery and scanner apart from any others. Repairs make no
+// difference to an allowance, so this doesn't go by `ties`.
 fn is_of_a_pair(run: Run, history: [Run], model: Model) -> Bool {
   claim if result and is_drawn_from(model, history) {
-    verdicts.only_used_together(as_runs(model.clues), run.setup.battery, run.setup.scanner)
+    ties.only_used_together(as_runs(model.clues), run.setup.battery, run.setup.scanner)
   }
 
   if not model.clues.any(it => it.run.setup.battery == run.setup.battery) {
@@ -107,7 +109,7 @@ pub proof fn a_pair_gets_one_precaution(
   battery: BatteryId,
   scanner: ScannerId,
 ) {
-  require verdicts.only_used_together(history, battery, scanner)
+  require ties.only_used_together(history, battery, scanner)
   require every clue in model.clues { history.has(clue.run) }
   claim if find(history, model, :battery(battery)) returns first {
     if find(history, model, :scanner(scanner)) returns second { identical(first, second) }
@@ -126,11 +128,7 @@ pub proof fn goes_by_the_latest_run(history: [Run], model: Model, at: Size, part
           and (taken.times >= times
             or (taken.times >= 3.0
               and (part is :scanner(_)
-                or verdicts.only_used_together(
-                  as_runs(model.clues),
-                  setup.battery,
-                  setup.scanner,
-                ))))
+                or ties.only_used_together(as_runs(model.clues), setup.battery, setup.scanner))))
       }
     }
   }

@@ -7,7 +7,7 @@ import ./warehouse { Warehouse }
 
 pub data Trial { suspect: Part, setup: Setup }
 
-// There's no trial for a suspect that's retired, or that there's nothing to compare with.
+// There's no trial for a suspect that's gone, or that there's nothing to compare with.
 pub data Question { suspects: List<Part>, trials: List<Trial> }
 
 pub fn Question.is_planned(self, site: Warehouse) -> Bool {
@@ -33,18 +33,21 @@ pub fn questions(site: Warehouse, diagnosis: Diagnosis) -> List<Question> {
   for suspects in diagnosis.questions() {
     var trials = List<Trial>()
     for suspect in suspects {
-      if site.is_retired(suspect) { continue }
+      if is_gone(suspect, site) { continue }
       setup =
         asked_for.first_where(it => it.has(suspect)) else casting.setup_for(suspect) else continue
       casting.taken.push(setup)
       trials.push(Trial { suspect, setup })
     }
 
-    if not suspects.all(part => site.is_retired(part)) { found.push(Question { suspects, trials }) }
+    if not suspects.all(part => is_gone(part, site)) { found.push(Question { suspects, trials }) }
   }
 
   found
 }
+
+// A scanner as it was before a repair can no more have another run than a retired one can.
+fn is_gone(part: Part, site: Warehouse) -> Bool { part is :former(_, _) or site.is_retired(part) }
 
 // Picks partners for the suspects. No two trials share one, so they can all run in one shift.
 type Casting {
@@ -99,7 +102,7 @@ fn Casting.partner_battery(self) -> BatteryId? {
   (try ranked.min()).3
 }
 
-// The suspect's twin is Untested once it's been repaired, but a run with it wouldn't split them.
+// The suspect's twin is never its partner, even if a repair has left that no longer Unsure.
 fn Casting.partner_scanner(self, suspect: Part) -> ScannerId? {
   twins = @diagnosis.twins(suspect).map(twin => twin.equipment())
   var ranked = List<(Int, ScannerId)>()

@@ -102,9 +102,8 @@ pub fn Warehouse.name_of(self, part: Part) -> Text {
 pub fn Warehouse.is_retired(self, part: Part) -> Bool {
   match part {
     :battery(id) => @batteries[id].place is :retired
-    :scanner(id) => @scanners[id].duty is :retired
+    :scanner(id) | :former(id, _) => @scanners[id].duty is :retired
     :area(_) => false
-    :former(_, _) => true
   }
 }
 

@@ -6,7 +6,6 @@ import ../rules/comparisons { Comparison }
 import ../rules/evidence
 import ../rules/parts { Part, ScannerId }
 import ../rules/units { Stamp }
-import ../rules/verdicts
 import ./attempt { attempt }
 import ./handover_form
 import ./marks { VerdictBadge }
@@ -34,7 +33,7 @@ pub view DetailsDialog() {
         if last_repair(part) is some(at) {
           <p class="repaired muted">
             "Repaired on {words.date_of(at)}."
-            if not is_judged_as_it_was(part) { " It's judged only by its runs since." }
+            if not desk.diagnosis.is_judged_as_it_was(part) { " It's judged only by its runs since." }
           </p>
         }
         <RunChart part={part}/>
@@ -65,11 +64,6 @@ fn last_repair(part: Part) -> Stamp? {
   if part is :scanner(id) { desk.site.scanners[id].repairs.last() } else { none }
 }
 
-// That's so of half of a pair that hasn't run since its repair.
-fn is_judged_as_it_was(part: Part) -> Bool {
-  verdicts.judged_as(desk.diagnosis.model.clues, part) != part
-}
-
 fn record_repair(scanner: ScannerId) {
   now = desk.now.minute
   attempt(site => site.record_repair(scanner, now))
@@ -82,7 +76,7 @@ fn finding(part: Part) -> Text {
   match desk.diagnosis.verdict(part) {
     :untested if last_repair(part) is not none => "It has no runs to learn from since its repair."
     :untested => "It has no runs that are long enough to learn from."
-    :sound if is_judged_as_it_was(part) =>
+    :sound if desk.diagnosis.is_judged_as_it_was(part) =>
       "It has never been apart from {locale.list(twins)}, so they share one verdict."
     :sound => "In {runs}, there's no sign that it adds much to the drain."
     :unsure if twins.is_empty() => "It may add to the drain, but {runs} can't settle that."
