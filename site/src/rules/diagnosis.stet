@@ -2,10 +2,11 @@
 import ./evidence { Clue, as_runs }
 import ./hindsight
 import ./model { Drain, Model }
+import ./opinion { Opinion }
 import ./parts { Area, BatteryId, Part, Run, ScannerId }
 import ./precautions { Precaution }
 import ./ties
-import ./verdicts { Opinion, Verdict }
+import ./verdicts { Verdict }
 
 pub type Diagnosis {
   pub readonly model: Model,
@@ -24,7 +25,11 @@ pub fn Diagnosis.new(history: [Run], areas: [Area]) -> Diagnosis {
 
   clues = hindsight.gather(history, areas)
   model = Model(clues, areas, familiar: evidence.familiar_areas(history))
-  Diagnosis { precautions: precautions.find_all(history, model), opinion: model.opinion(), model }
+  Diagnosis {
+    precautions: precautions.find_all(history, model),
+    opinion: Opinion(model.fit),
+    model,
+  }
 }
 
 // The drain that plans go by. It's the model's, with the largest of the parts' allowances.

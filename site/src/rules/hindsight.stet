@@ -3,10 +3,10 @@
 // Equipment and work both change. Taken as it is, an idle battery's old run would vouch for a
 // scanner that has gone hungry since, or be charged with the drain of one that has been repaired.
 import ./evidence { Clue, Share }
-import ./model { Model }
+import ./fit { Fit }
+import ./opinion { Opinion }
 import ./parts { Area, Part, Run }
 import ./tempering
-import ./verdicts { Opinion }
 
 // An old run is compared with this many of the nearest ones, or with none if there are too few.
 const most_peers = 5
@@ -73,9 +73,9 @@ fn judge_all(runs: [Run], areas: [Area], old_ones: [OldRun]) -> Map<Size, List<S
     known = runs[..min(runs.size, newest.at + 1 + span / 3)]
     counted = Set.of(evidence.latest_of_each(known, newest.at + 1 - span) + batch.map(it => it.at))
     clues = counted.keys().sorted().reversed().map(at => Clue { run: runs[at] })
-    model = Model(clues, areas, familiar: evidence.familiar_areas(known))
-    (usual, effects) = model.best_fit()
-    then = Past { runs: known, span, usual, effects, opinion: model.opinion() }
+    fit = Fit(clues, areas, evidence.familiar_areas(known))
+    (usual, effects) = fit.best()
+    then = Past { runs: known, span, usual, effects, opinion: Opinion(fit) }
     for it in batch { judged[it.at] = then.shares(it) }
     pending = pending[batch.size..]
   }
@@ -83,7 +83,7 @@ fn judge_all(runs: [Run], areas: [Area], old_ones: [OldRun]) -> Map<Size, List<S
   judged
 }
 
-// What a model made of the runs of some time. `effects` has the logarithm of each part's factor,
+// What a fit made of the runs of some time. `effects` has the logarithm of each part's factor,
 // and `usual` that of the usual drain.
 type Past { runs: [Run], span: Size, usual: F64, effects: Map<Part, F64>, opinion: Opinion }
 
@@ -114,7 +114,7 @@ fn Past.share(self, at: Size, judged: [Part]) -> Share {
 
 fn Past.drain(self, parts: [Part]) -> F64 { @usual + parts.map(part => @effects[part]).sum() }
 
-// How much more than the model says a scanner or an area drained just around this run, as it would
+// How much more than the fit says a scanner or an area drained just around this run, as it would
 // if a fault had only lately begun. If it changed just then, the run gets the benefit of the doubt.
 fn Past.drift(self, at: Size, judged: [Part], shared: Part) -> F64? {
   sides = [-1, 1].filter_map(step => @misfit_of_peers(at, step, judged, shared))

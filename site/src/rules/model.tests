@@ -19,9 +19,14 @@ test "a prediction is within a percent of the worst of all the explanations" (se
   for battery in ties.stand_ins(model.clues, parts[0]) {
     for scanner in ties.stand_ins(model.clues, parts[1]) {
       if battery == scanner { continue }
-      for it in model.explanations {
-        bell = it.belief.sum([0, model.terms[battery], model.terms[scanner], model.terms[parts[2]]])
-        worst = max(worst, (bell.mean + 1.3 * (bell.variance + model.scatter).sqrt()).exp())
+      for it in model.fit.explanations {
+        bell = it.belief.sum([
+          0,
+          model.fit.terms[battery],
+          model.fit.terms[scanner],
+          model.fit.terms[parts[2]],
+        ])
+        worst = max(worst, (bell.mean + 1.3 * (bell.variance + model.fit.scatter).sqrt()).exp())
       }
     }
   }

@@ -66,6 +66,8 @@ pub data Scanner is Json {
 
 pub data Area is Json { name: Text, is_cold: Bool = false }
 
+pub fn Part.is_cold(self, areas: [Area]) -> Bool { self is :area(id) and areas[id].is_cold }
+
 // One battery in one scanner in one area.
 pub data Setup is Json { battery: BatteryId, scanner: ScannerId, area: AreaId }
 

@@ -92,6 +92,42 @@ pub fn stand_ins(clues: [Clue], part: Part) -> List<Part> {
   if group.has(own) { group } else { [own] }
 }
 
+// The stand-ins of each part that has runs to be judged by.
+pub fn all_stand_ins(clues: [Clue]) -> Map<Part, List<Part>> {
+  claim every part, found in result { found == stand_ins(clues, part) }
+  claim every part: Part { result.has(part) == is_tested(clues, part) }
+
+  named = parts_named(clues)
+  prove every part: Part { named.has(part) or not is_tested(clues, part) }
+  var found = Map<Part, List<Part>>()
+  for part in named {
+    invariant every other: Part {
+      found.has(other) == (named.has(other) and not _rest.has(other) and is_tested(clues, other))
+    }
+
+    if is_tested(clues, part) { found[part] = stand_ins(clues, part) }
+  }
+
+  found
+}
+
+// A repaired scanner is there as it is now, as well as how it was.
+fn parts_named(clues: [Clue]) -> Set<Part> {
+  claim every part: Part {
+    result.has(part) == any it in clues {
+      it.run.counts_for(part) or part == :scanner(it.run.setup.scanner)
+    }
+  }
+
+  var named = Set<Part>()
+  for clue in clues {
+    for part in clue.run.parts() { named.add(part) }
+    named.add(:scanner(clue.run.setup.scanner))
+  }
+
+  named
+}
+
 // Whether a doubt about any of those parts has to fall on this one too. Doubting one twin and
 // clearing the other would be a way of blaming it.
 pub fn shares_a_doubt(clues: [Clue], part: Part, doubted: [Part]) -> Bool {

@@ -1,6 +1,7 @@
 // The last word on who is blamed. The statistics only offer an opinion, and nothing that they say
 // can single out a part that has never been seen without another. The newest clue is first.
 import ./evidence { Clue, as_runs }
+import ./opinion { Opinion }
 import ./parts { BatteryId, Part, Run, ScannerId }
 import ./ties
 
@@ -8,9 +9,6 @@ import ./ties
 const runs_to_blame = 2
 
 pub type Verdict = untested | sound | unsure | blamed
-
-// The parts that are at fault in some plausible explanation, and those that are in all of them.
-pub data Opinion { doubted: List<Part>, convicted: List<Part> }
 
 pub fn judge(clues: [Clue], opinion: Opinion, part: Part) -> Verdict {
   spec times_used = clues.count(it => it.run.counts_for(ties.judged_as(clues, part)))
