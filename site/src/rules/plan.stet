@@ -19,6 +19,9 @@ pub data Leg { battery: BatteryId, charge: Percent, from: Minute, until: Minute,
 
 pub fn Leg.minutes(self) -> Int { @until - @from }
 
+// A battery's time on a job.
+pub data Stay { job: Job, leg: Leg }
+
 // Batteries that take over from one another. Every leg after the first is a swap.
 pub type Relay { pub readonly job: Job, pub readonly legs: List<Leg> }
   claim @job.from < @job.until
@@ -86,6 +89,16 @@ pub fn Plan.relay_for(self, scanner: ScannerId) -> Relay? {
 // How far the batteries last in the scanner's first relay, which it has to have.
 pub fn Plan.reach_of(self, scanner: ScannerId) -> Minute {
   (@relay_for(scanner) else panic("the scanner is in the plan")).reach()
+}
+
+// The battery's next job, which is its loan if it has one running.
+pub fn Plan.next_stay(self, battery: BatteryId) -> Stay? {
+  for relay in @relays {
+    leg = relay.legs.first_where(it => it.battery == battery) else continue
+    return Stay { job: relay.job, leg }
+  }
+
+  none
 }
 
 pub fn Plan.during(self, shift: Shift) -> List<Relay> {

@@ -22,3 +22,12 @@ test "a relay that stops short is a gap, and not an assignment" {
   expect plan.assignments().map(relay => relay.reach()) == [500]
   expect plan.gaps().map(relay => relay.reach()) == [499, 100]
 }
+
+test "a battery's next stay is in the first relay that has it, whether it starts that or not" {
+  var plan = Plan(), later = Relay(Job { ..job, scanner: 1, from: 500, until: 900 })
+  later.extend(Offer { battery: 1, charge: 100, runs_low: 900 })
+  plan.add(lasting_until([300, 900]))
+  plan.add(later)
+  expect plan.next_stay(1) is some(stay) and stay.job == job and stay.leg.from == 300
+  expect plan.next_stay(2) is none
+}

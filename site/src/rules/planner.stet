@@ -7,7 +7,7 @@ import ./jobs
 import ./model
 import ./parts { Battery, BatteryId, Setup }
 import ./plan { Job, Leg, Offer, Plan, Relay }
-import ./promises { Basis, Stay }
+import ./promises { Basis }
 import ./rota { Now }
 import ./stock { Pickup, Rest, Return, Stock }
 import ./top_ups

@@ -4,16 +4,13 @@ import ./chargers { Booking, Chargers }
 import ./forecast
 import ./diagnosis { Diagnosis }
 import ./parts { BatteryId }
-import ./plan { Job, Leg, Plan, Relay }
+import ./plan { Job, Leg, Plan, Relay, Stay }
 import ./stock { Pickup, Rest }
 import ./units { Minute, Percent }
 import ./warehouse { Warehouse }
 
 // What a plan is made from.
 pub data Basis { site: Warehouse, diagnosis: Diagnosis, now: Minute }
-
-// A battery's time on a job.
-pub data Stay { job: Job, leg: Leg }
 
 pub spec fn Basis.accounts_for(self, relays: [Relay], chargers: Chargers) -> Bool {
   every i, relay in relays {

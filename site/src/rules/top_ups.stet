@@ -3,7 +3,7 @@
 import ./diagnosis { Diagnosis }
 import ./forecast
 import ./parts { BatteryId }
-import ./plan { Plan, Relay }
+import ./plan { Plan, Relay, Stay }
 import ./stock
 import ./warehouse { Warehouse }
 
@@ -56,8 +56,7 @@ pub fn to_try_without(
 
 // Whether it would run low too soon with the charge that it has now.
 fn is_counted_on(id: BatteryId, plan: Plan, site: Warehouse, diagnosis: Diagnosis) -> Bool {
-  relay = plan.relays.first_where(it => it.uses(id)) else return false
-  leg = relay.legs.first_where(it => it.battery == id) else panic("the relay uses it")
-  (setup, charge) = (relay.job.setup(id), site.batteries[id].charge)
+  Stay { job, leg } = plan.next_stay(id) else return false
+  (setup, charge) = (job.setup(id), site.batteries[id].charge)
   forecast.runs_low(diagnosis, setup, charge, leg.from, site.settings.reserve) < leg.until
 }

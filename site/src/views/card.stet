@@ -100,10 +100,6 @@ fn runtime_note(id: BatteryId) -> Note {
 }
 
 fn next_job(id: BatteryId) -> List<Note> {
-  for relay in desk.schedule.plan.relays {
-    leg = relay.legs.first_where(it => it.battery == id) else continue
-    return [Note { text: "For {words.name(:scanner(relay.job.scanner))} {words.due(leg.from)}" }]
-  }
-
-  []
+  stay = desk.schedule.plan.next_stay(id) else return []
+  [Note { text: "For {words.name(:scanner(stay.job.scanner))} {words.due(stay.leg.from)}" }]
 }

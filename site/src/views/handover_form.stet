@@ -19,19 +19,14 @@ data Request { battery: BatteryId, column: Column, loan: Loan?, basis: Int }
 var request: Request? = none
 
 pub fn open(battery: BatteryId, column: Column, loan: Loan? = none) {
-  likely = draft.likely_loan(desk.site, battery, planned_loan(battery), desk.now)
+  planned = desk.schedule.plan.next_stay(battery)?.job.loan()
+  likely = draft.likely_loan(desk.site, battery, planned, desk.now)
   @request = Request {
     battery,
     column,
     loan: if loan is none { likely } else { loan },
     basis: desk.revision,
   }
-}
-
-fn planned_loan(battery: BatteryId) -> Loan? {
-  relay =
-    try desk.schedule.plan.relays.first_where(it => it.legs.any(leg => leg.battery == battery))
-  relay.job.loan()
 }
 
 // If another tab changes the warehouse, the form closes, since what it shows may no longer be so.
