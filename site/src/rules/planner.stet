@@ -1,5 +1,9 @@
 // Chooses the batteries for this shift and the next. It's greedy, so its plans are good but may not
 // be the best.
+//
+// `plan_once` plans with just the trials and the top-ups that it's given. Around that,
+// `top_ups.weigh_top_ups` chooses the top-ups, and around that `weigh_trials` chooses whether the
+// trials, which are the suggested swaps, go ahead.
 import ./chargers { Booking, Chargers, Priority }
 import ./diagnosis { Diagnosis }
 import ./forecast
@@ -48,7 +52,7 @@ pub fn schedule(site: Warehouse, diagnosis: Diagnosis, now: Now) -> Schedule {
   claim never uses model.Model.drain except [Diagnosis.planned_drain]
 
   // No scanner that's out runs low any sooner for the sake of a trial.
-  claim if schedule_with([], site, diagnosis, now) returns plain {
+  claim if top_ups.weigh_top_ups([], site, diagnosis, now) returns plain {
     every battery in site.batteries {
       if battery.place is :in_use(loan) and loan.until > now.minute {
         result.plan.relay_for(loan.scanner) is some(relay)
@@ -58,13 +62,16 @@ pub fn schedule(site: Warehouse, diagnosis: Diagnosis, now: Now) -> Schedule {
     }
   }
 
-  wanted = trials.wanted(site, diagnosis)
-  with_trials = schedule_with(wanted, site, diagnosis, now)
+  weigh_trials(trials.wanted(site, diagnosis), site, diagnosis, now)
+}
+
+// A trial's battery is charged first and held back, which can cost a picker their spare. If it
+// would, the trials wait.
+fn weigh_trials(wanted: [Setup], site: Warehouse, diagnosis: Diagnosis, now: Now) -> Schedule {
+  with_trials = top_ups.weigh_top_ups(wanted, site, diagnosis, now)
   if wanted.is_empty() or not with_trials.plan.has_a_short_loan() { return with_trials }
 
-  // A trial's battery is charged first and held back, which can cost a picker their spare. If it
-  // would, the trials wait.
-  without = schedule_with([], site, diagnosis, now)
+  without = top_ups.weigh_top_ups([], site, diagnosis, now)
   is_costly = site.batteries.any(battery => {
     battery.place is :in_use(loan)
       and loan.until > now.minute
@@ -74,47 +81,23 @@ pub fn schedule(site: Warehouse, diagnosis: Diagnosis, now: Now) -> Schedule {
   if is_costly { without } else { with_trials }
 }
 
-fn schedule_with(wanted: [Setup], site: Warehouse, diagnosis: Diagnosis, now: Now) -> Schedule {
-  spec basis = Basis { site, diagnosis, now: now.minute }
-  claim basis.accounts_for(result.plan.relays, result.chargers)
-  claim basis.has_every_loan(result.plan)
-  claim basis.leaves_out_suspects(result.plan, result.chargers)
-  claim result.chargers.slots.size == site.slots and result.chargers.settings == site.settings
-
-  // A plan that has no gap or swap anyway gets no more chores.
-  claim if draft(wanted, [], site, diagnosis, now) returns plain {
-    identical(result, plain) or not plain.plan.relays.all(top_ups.is_one_battery)
-  }
-
-  plain = draft(wanted, [], site, diagnosis, now)
-  var chosen = top_ups.candidates(site, diagnosis, plain.plan)
-  if chosen.is_empty() { return plain }
-
-  // It starts with them all, and drops any that it does as well without.
-  var best = draft(wanted, chosen, site, diagnosis, now)
-  for unneeded in top_ups.to_try_without(chosen, best.plan, site, diagnosis) {
-    fewer = chosen.filter(id => not unneeded.has(id))
-    if fewer.size == chosen.size { continue }
-    tried = if fewer.is_empty() { plain } else { draft(wanted, fewer, site, diagnosis, now) }
-    if not top_ups.is_better(best.plan, tried.plan) { (chosen, best) = (fewer, tried) }
-  }
-
-  if top_ups.is_better(best.plan, plain.plan) { best } else { plain }
+// What `schedule` claims of its result, which is so of every schedule that's tried on the way.
+pub spec fn Schedule.keeps_its_promises(self, basis: Basis) -> Bool {
+  basis.accounts_for(@plan.relays, @chargers)
+    and basis.has_every_loan(@plan)
+    and basis.leaves_out_suspects(@plan, @chargers)
+    and @chargers.slots.size == basis.site.slots
+    and @chargers.settings == basis.site.settings
 }
 
-// The plan with just these top-ups.
-fn draft(
+pub fn plan_once(
   wanted: [Setup],
   topped_up: [BatteryId],
   site: Warehouse,
   diagnosis: Diagnosis,
   now: Now,
 ) -> Schedule {
-  spec basis = Basis { site, diagnosis, now: now.minute }
-  claim basis.accounts_for(result.plan.relays, result.chargers)
-  claim basis.has_every_loan(result.plan)
-  claim basis.leaves_out_suspects(result.plan, result.chargers)
-  claim result.chargers.slots.size == site.slots and result.chargers.settings == site.settings
+  claim result.keeps_its_promises(Basis { site, diagnosis, now: now.minute })
 
   var planner = Planner {
     site,

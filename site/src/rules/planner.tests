@@ -141,13 +141,13 @@ test "each top-up closes a gap or saves a swap, and none gets a slot ahead of a 
   topped_up =
     plugged_in.map(chore => chore.battery).filter(id => site.batteries[id].place is :ready)
   for id in topped_up {
-    without = draft([], topped_up.filter(other => other != id), site, diagnosis, now)
+    without = plan_once([], topped_up.filter(other => other != id), site, diagnosis, now)
     expect top_ups.is_better(made.plan, without.plan)
   }
 
   for chore in plugged_in {
     if topped_up.has(chore.battery) { continue }
-    plain = chores.upcoming(site, draft([], [], site, diagnosis, now), minute)
+    plain = chores.upcoming(site, plan_once([], [], site, diagnosis, now), minute)
     if plain.first_where(it => it.battery == chore.battery and it.kind == :plug_in) is some(usual) {
       expect chore.at <= usual.at
     }

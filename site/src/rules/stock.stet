@@ -5,8 +5,8 @@ import ./rota { Now }
 import ./units { Minute, Percent }
 import ./warehouse { Warehouse }
 
-// A battery in Ready is always topped up if it has less than this.
-const top_up_below = 80
+// A battery in Ready needs a charger if it has less than this.
+const enough_for_ready = 80
 
 // A battery that comes back can stay in its scanner, but isn't counted on for another for this many
 // minutes.
@@ -80,7 +80,7 @@ pub spec fn rest_at_desk(battery: Battery, now: Minute) -> Rest? {
 }
 
 // It starts with the batteries that are at the desk. `priorities` has one for each battery. The
-// `top_ups` get a turn too, after all those that want one anyway.
+// `top_ups` get a turn too, in that order, after all those that need one.
 pub fn Stock.new(
   site: Warehouse,
   take priorities: List<Priority>,
@@ -126,9 +126,9 @@ pub fn Stock.new(
     }
 
     if charging_from is some(since) { seated.push(Request { ..request, free_from: since }) }
-    if wants_charger(battery) {
+    if needs_a_charger(battery) {
       waiting.push(request)
-    } else if could_be_topped_up(battery) and top_ups.find(id) is some(order) {
+    } else if battery.place is :ready and top_ups.find(id) is some(order) {
       waiting.push(Request { ..request, priority: :top_up, order })
     }
   }
@@ -139,16 +139,12 @@ pub fn Stock.new(
   stock
 }
 
-fn wants_charger(battery: Battery) -> Bool {
+pub fn needs_a_charger(battery: Battery) -> Bool {
   match battery.place {
     :waiting => battery.charge < 100
-    :ready => battery.charge < top_up_below
+    :ready => battery.charge < enough_for_ready
     else => false
   }
-}
-
-pub fn could_be_topped_up(battery: Battery) -> Bool {
-  battery.place is :ready and top_up_below <= battery.charge < 100
 }
 
 fn Stock.book(edit self, take requests: List<Request>) {
