@@ -27,12 +27,12 @@ fn Line.as_return(self) -> Return? {
 
 pub fn Line.is_missing(self) -> Bool { @is_ticked and @as_return() is none }
 
-pub fn Line.fault(self, site: Warehouse) -> Refusal? {
-  if @is_ticked { (try @as_return()).fault(site) } else { none }
+pub fn Line.refusal(self, site: Warehouse) -> Refusal? {
+  if @is_ticked { (try @as_return()).refusal(site) } else { none }
 }
 
 // It's none while a reading is missing or impossible.
 pub fn returns(site: Warehouse, entered: [Line]) -> List<Return>? {
-  if entered.any(line => line.is_missing() or line.fault(site) is not none) { return none }
+  if entered.any(line => line.is_missing() or line.refusal(site) is not none) { return none }
   entered.filter(line => line.is_ticked).filter_map(line => line.as_return())
 }

@@ -108,10 +108,10 @@ fn Explanation.rivals(self, puzzle: Puzzle, suspect: Size) -> List<Explanation> 
     rival.improve(puzzle, cleared)
     if rival.score < @score - benefit_of_doubt { break }
 
-    stand_ins = rival.unusual_terms().filter(term => not @is_unusual[term])
+    new_suspects = rival.unusual_terms().filter(term => not @is_unusual[term])
     found.push(rival)
-    if stand_ins.is_empty() { break }
-    cleared.extend(stand_ins)
+    if new_suspects.is_empty() { break }
+    cleared.extend(new_suspects)
   }
 
   found

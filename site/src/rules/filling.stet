@@ -6,7 +6,7 @@ import ./jobs
 import ./parts { BatteryId, Loan, ScannerId }
 import ./planner
 import ./preview { FastRun }
-import ./review { Review }
+import ./review { Review, is_accepted }
 import ./rota { Now, Shift }
 import ./sheet { Return, Sheet }
 import ./units { Minute }
@@ -30,7 +30,7 @@ pub data Filled {
 pub fn fill(site: Warehouse, returns: [Return], now: Now) -> Filled {
   // It's never refused, if it's recorded unchanged in this minute.
   claim if succeeds {
-    result.entries.sheet(result.returns) is some(filled) and review.is_accepted(site, filled, now)
+    result.entries.sheet(result.returns) is some(filled) and is_accepted(site, filled, now)
   }
 
   returned = sheet.with_returns(site, returns, now.minute)
@@ -47,8 +47,8 @@ pub fn fill(site: Warehouse, returns: [Return], now: Now) -> Filled {
       spots: spots(site, learned, returns, lending.rows, now),
     }
 
-    verdict = Review(site, learned, as_sheet(entries, returns), now)
-    if verdict.is_allowed() {
+    review = Review(site, learned, as_sheet(entries, returns), now)
+    if review.is_allowed() {
       runs = returned.runs[returned.runs.size - min(returns.size, returned.runs.size)..]
       fast_runs = runs.filter_map(run => preview.as_fast(run, learned))
       return Filled {
@@ -61,8 +61,8 @@ pub fn fill(site: Warehouse, returns: [Return], now: Now) -> Filled {
       }
     }
 
-    if not verdict.faults.is_empty() { panic("the plan's places have no faults") }
-    lending.give_way(verdict, now.minute)
+    if not review.refused_moves.is_empty() { panic("the plan's places aren't refused") }
+    lending.give_way(review, now.minute)
   }
 }
 
@@ -94,14 +94,14 @@ fn Lending.follow_plan(edit self, returned: Warehouse, learned: Diagnosis, now: 
 
 // Each call shortens a loan or leaves one out, and a sheet with no loans is allowed. Spares are
 // given back first, one loan at a time, since that may be all that the other loans need.
-fn Lending.give_way(edit self, verdict: Review, now: Minute) {
-  for loan in reverse verdict.loans {
-    leg = verdict.taking_in(loan) else continue
+fn Lending.give_way(edit self, review: Review, now: Minute) {
+  for loan in reverse review.loans {
+    leg = review.taking_in(loan) else continue
     @cut(loan.job.scanner, leg.from, :takes_a_spare, now)
     return
   }
 
-  for loan in verdict.loans {
+  for loan in review.loans {
     if not loan.is_complete() { @cut(loan.job.scanner, loan.reach(), :falls_short, now) }
   }
 }

@@ -13,7 +13,7 @@ import ./parts { Battery, BatteryId, Setup }
 import ./plan { Job, Leg, Offer, Plan, Relay }
 import ./promises { Basis }
 import ./rota { Now }
-import ./stock { Pickup, Rest, Return, Stock }
+import ./stock { DueBack, Pickup, Rest, Stock }
 import ./top_ups
 import ./trials
 import ./units { Minute, Percent }
@@ -192,7 +192,7 @@ fn Planner.expect_overdue(edit self) {
     @trials.retain(setup => setup != loan.setup(id))
     if loan.until > @now { continue }
     rest = Rest { charge: forecast.charge_now(@site, @diagnosis, id, @now), from: @now }
-    @stock.hand_out(@now, Return { battery: id, scanner: loan.scanner, rest })
+    @stock.hand_out(@now, DueBack { battery: id, scanner: loan.scanner, rest })
   }
 }
 
@@ -381,7 +381,7 @@ fn send_out(edit stock: Stock, relay: Relay, diagnosis: Diagnosis) {
       from: leg.until,
     }
 
-    stock.hand_out(leg.from, Return { battery: leg.battery, scanner: setup.scanner, rest })
+    stock.hand_out(leg.from, DueBack { battery: leg.battery, scanner: setup.scanner, rest })
   }
 }
 

@@ -5,12 +5,12 @@ import ./plan { Leg, Plan, Relay }
 import ./planner
 import ./preview
 import ./rota { Now }
-import ./sheet { Fault, Sheet }
+import ./sheet { RefusedMove, Sheet }
 import ./warehouse { Refusal, Warehouse }
 
-// If any move has a fault, there's no board to plan for, and the other lists are empty.
+// If any move is refused, there's no board to plan for, and the other lists are empty.
 pub data Review {
-  faults: List<Fault> = [],
+  refused_moves: List<RefusedMove> = [],
   // The plan for each loan that the sheet makes.
   loans: List<Relay> = [],
   // The plans for the scanners that are still out and would run low with no spare. Those that are
@@ -41,8 +41,8 @@ pub fn Review.new(site: Warehouse, learned: Diagnosis, proposed: Sheet, now: Now
   }
 
   returned = sheet.with_returns(site, proposed.returns, now.minute)
-  faults = proposed.faults(returned, now.minute)
-  if not faults.is_empty() { return Review { faults } }
+  refused_moves = proposed.refused_moves(returned, now.minute)
+  if not refused_moves.is_empty() { return Review { refused_moves } }
 
   after = proposed.applied_to(site, now.minute)
   plan = planner.schedule(after, learned, now).plan
@@ -147,11 +147,11 @@ fn spares_taken(
 }
 
 pub fn Review.is_allowed(self) -> Bool {
-  @faults.is_empty() and @stranded.is_empty() and @loans.all(relay => relay.is_complete())
+  @refused_moves.is_empty() and @stranded.is_empty() and @loans.all(relay => relay.is_complete())
 }
 
-pub fn Review.fault_of(self, battery: BatteryId) -> Refusal? {
-  @faults.first_where(it => it.battery == battery)?.reason
+pub fn Review.refusal_of(self, battery: BatteryId) -> Refusal? {
+  @refused_moves.first_where(it => it.battery == battery)?.reason
 }
 
 pub fn Review.loan_to(self, scanner: ScannerId) -> Relay? {

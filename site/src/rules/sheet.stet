@@ -16,13 +16,13 @@ pub data Ending { battery: BatteryId, at: Stamp }
 // Nothing here has a time of its own, since it all happens in the minute when it's recorded.
 pub data Sheet { returns: List<Return>, endings: List<Ending> = [], moves: List<Move> = [] }
 
-pub data Fault { battery: BatteryId, reason: Refusal }
+pub data RefusedMove { battery: BatteryId, reason: Refusal }
 
 pub fn Move.loan(self) -> Loan? {
   if @to is :in_use(loan) { loan } else { none }
 }
 
-pub fn Return.fault(self, site: Warehouse) -> Refusal? {
+pub fn Return.refusal(self, site: Warehouse) -> Refusal? {
   battery = site.batteries.get(@battery) else return :battery_elsewhere
   if battery.place is not :in_use(_) { return :battery_elsewhere }
   if @charge > battery.charge { :charge_rose } else { none }
@@ -41,7 +41,7 @@ pub fn with_returns(site: Warehouse, read_in: [Return], now: Stamp) -> Warehouse
     invariant are_back(site, read_in[..at], now, after)
     invariant are_in_history(site, read_in[..at], now, after.runs)
 
-    if back.fault(after) is some(reason) { fail reason }
+    if back.refusal(after) is some(reason) { fail reason }
     reading = Reading { charge: back.charge, at: now, minutes_used: back.minutes_used }
     after.move(back.battery, :waiting, reading)
   }
@@ -94,11 +94,11 @@ spec fn is_at(site: Warehouse, id: BatteryId, place: Place, charge: Percent, now
 }
 
 // The moves that can't be made along with the rest, on the board that has the sheet's returns.
-pub fn Sheet.faults(self, returned: Warehouse, now: Stamp) -> List<Fault> {
+pub fn Sheet.refused_moves(self, returned: Warehouse, now: Stamp) -> List<RefusedMove> {
   claim result.is_empty() == can_be_made(returned, @moves, now)
 
   prove every i, move in @moves {
-    if can_be_made(returned, @moves, now) { @fault_in(move, returned, now) is none }
+    if can_be_made(returned, @moves, now) { @refusal_of(move, returned, now) is none }
   } by {
     if can_be_made(returned, @moves, now) {
       count_differs_at(@moves, i, it => it.battery == move.battery, _ => false)
@@ -108,13 +108,13 @@ pub fn Sheet.faults(self, returned: Warehouse, now: Stamp) -> List<Fault> {
     }
   }
 
-  @moves.filter_map(move => Fault {
+  @moves.filter_map(move => RefusedMove {
     battery: move.battery,
-    reason: try @fault_in(move, returned, now),
+    reason: try @refusal_of(move, returned, now),
   })
 }
 
-fn Sheet.fault_in(self, move: Move, returned: Warehouse, now: Stamp) -> Refusal? {
+fn Sheet.refusal_of(self, move: Move, returned: Warehouse, now: Stamp) -> Refusal? {
   battery = returned.batteries.get(move.battery) else return :battery_elsewhere
   if battery.place is :in_use(_) | :retired { return :battery_elsewhere }
   if @moves.count(it => it.battery == move.battery) > 1 { return :battery_taken }
@@ -146,7 +146,7 @@ pub fn Sheet.applied_to(self, site: Warehouse, now: Stamp) -> Warehouse {
   claim succeeds == @is_possible(site, now)
 
   var after = with_returns(site, @returns, now)
-  if @faults(after, now).first() is some(fault) { fail fault.reason }
+  if @refused_moves(after, now).first() is some(refused) { fail refused.reason }
   if @endings.any(it => it.battery >= after.batteries.size) { fail Refusal.battery_elsewhere }
   end_loans(edit after, @endings)
 

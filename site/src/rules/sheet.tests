@@ -22,9 +22,9 @@ pub fn put(battery: BatteryId, to: Place, charge: Percent = 40) -> Move {
 
 fn all_back(moves: List<Move>) -> Sheet { Sheet { returns: [back(0), back(1), back(2)], moves } }
 
-fn faults(sheet: Sheet, site: Warehouse) -> List<Refusal?> {
+fn refusals(sheet: Sheet, site: Warehouse) -> List<Refusal?> {
   returned = with_returns(site, sheet.returns, two)
-  sheet.moves.map(move => sheet.fault_in(move, returned, two))
+  sheet.moves.map(move => sheet.refusal_of(move, returned, two))
 }
 
 test "batteries can trade scanners, and each run is for the scanner that it came out of" {
@@ -48,15 +48,15 @@ test "a slot that's freed can be refilled, whichever move is listed first" {
   expect all_back([put(0, :charging)]).applied_to(site, two) fails Refusal.chargers_full
 }
 
-test "each move that's at fault is told why, and no other is" {
+test "each move that's refused is told why, and no other is" {
   site = end_of_shift(slots: 1)
-  expect faults(all_back([lend(3, 0), lend(3, 1), lend(4, 2)]), site)
+  expect refusals(all_back([lend(3, 0), lend(3, 1), lend(4, 2)]), site)
     == [:battery_taken, :battery_taken, none]
-  expect faults(all_back([put(0, :charging), put(1, :charging), put(2, :waiting)]), site)
+  expect refusals(all_back([put(0, :charging), put(1, :charging), put(2, :waiting)]), site)
     == [:chargers_full, :chargers_full, none]
-  expect faults(all_back([lend(3, 0), lend(4, 0), lend(5, 1, until: two), lend(0, 9)]), site)
+  expect refusals(all_back([lend(3, 0), lend(4, 0), lend(5, 1, until: two), lend(0, 9)]), site)
     == [:scanner_taken, :scanner_taken, :time_passed, :unknown_part]
-  expect faults(Sheet { returns: [back(0)], moves: [lend(1, 0), lend(3, 2), lend(9, 1)] }, site)
+  expect refusals(Sheet { returns: [back(0)], moves: [lend(1, 0), lend(3, 2), lend(9, 1)] }, site)
     == [:battery_elsewhere, :scanner_taken, :battery_elsewhere]
 }
 

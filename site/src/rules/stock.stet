@@ -17,7 +17,8 @@ pub data Rest { charge: Percent, from: Minute }
 
 data Supply { rest: Rest, charging_from: Minute? = none, last_in: ScannerId? = none }
 
-pub data Return { battery: BatteryId, scanner: ScannerId, rest: Rest }
+// A battery that the plan has out in a scanner, and how it will be left afterward.
+pub data DueBack { battery: BatteryId, scanner: ScannerId, rest: Rest }
 
 // A battery that's picked up at some time, and the charge that it has then.
 pub data Pickup { battery: BatteryId, at: Minute, charge: Percent }
@@ -47,7 +48,7 @@ pub spec fn Pickup.survives(self, before: Chargers, after: Chargers) -> Bool {
 pub type Stock {
   supplies: Map<BatteryId, Supply>,
   // The batteries that have been given out, and aren't counted on again until they're taken back.
-  returns: Map<BatteryId, Return> = Map(),
+  due_back: Map<BatteryId, DueBack> = Map(),
   pub readonly chargers: Chargers,
   priorities: List<Priority>,
 }
@@ -56,18 +57,18 @@ pub type Stock {
       it.rest.from <= from and @chargers.fill_from(id, it.rest.charge, from)
     }
   }
-  claim every id, it in @returns {
+  claim every id, it in @due_back {
     it.battery == id and not @supplies.has(id) and @chargers.are_done_with(id, it.rest.from)
   }
   claim every booking: Booking {
     if @chargers.has(booking) {
-      @supplies.has(booking.battery) or @returns.has(booking.battery)
+      @supplies.has(booking.battery) or @due_back.has(booking.battery)
     }
   }
 
 // It's none for a battery that the stock hasn't been told of.
 pub spec fn Stock.rest_of(self, battery: BatteryId) -> Rest? {
-  if @supplies.get(battery) is some(supply) { supply.rest } else { @returns.get(battery)?.rest }
+  if @supplies.get(battery) is some(supply) { supply.rest } else { @due_back.get(battery)?.rest }
 }
 
 // The rest of a battery that's at the desk. One that's in a slot was free when it was put there.
@@ -184,8 +185,8 @@ pub fn Stock.available(self, scanner: ScannerId, at: Minute) -> List<Pickup> {
   found
 }
 
-// The battery leaves any charger at that time, and is out until its return.
-pub fn Stock.hand_out(edit self, at: Minute, back: Return) {
+// The battery leaves any charger at that time, and is out until it's due back.
+pub fn Stock.hand_out(edit self, at: Minute, back: DueBack) {
   proved require at <= back.rest.from
   claim @rest_of(back.battery) == back.rest
   claim every other: BatteryId {
@@ -205,7 +206,7 @@ pub fn Stock.hand_out(edit self, at: Minute, back: Return) {
 
   _ = @supplies.swap_remove(back.battery)
   @chargers.release(back.battery, at)
-  @returns[back.battery] = back
+  @due_back[back.battery] = back
 }
 
 // Batteries that come back join the queue for the chargers, and can go out again later.
@@ -214,7 +215,7 @@ pub fn Stock.take_back(edit self) {
   claim every pickup: Pickup { pickup.survives(old @chargers, @chargers) }
 
   var requests = List<Request>()
-  for battery, it in @returns {
+  for battery, it in @due_back {
     @supplies[battery] = Supply { rest: it.rest, last_in: it.scanner }
     if it.rest.charge == 100 { continue }
     requests.push(Request {
@@ -225,7 +226,7 @@ pub fn Stock.take_back(edit self) {
     })
   }
 
-  @returns.clear()
+  @due_back.clear()
   @book(requests)
 }
 

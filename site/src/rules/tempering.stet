@@ -46,7 +46,7 @@ pub fn temper(priors: [Bell], raw: [Sample]) -> Tempered {
     }
   }
 
-  var draft = Draft {
+  var tempering = Tempering {
     priors,
     raw,
     median,
@@ -54,22 +54,22 @@ pub fn temper(priors: [Bell], raw: [Sample]) -> Tempered {
     samples,
   }
 
-  draft.settle(usual_reach)
+  tempering.settle(usual_reach)
 
   // This is judged just once. A wider edge lets wild runs make the work look more uneven still.
-  deviations = min(usual_reach * unevenness(draft.samples, draft.fit), widest_reach)
-  if deviations > usual_reach { draft.settle(deviations) }
-  Tempered { scale: noise_scale(draft.samples, draft.fit), samples: draft.samples }
+  deviations = min(usual_reach * unevenness(tempering.samples, tempering.fit), widest_reach)
+  if deviations > usual_reach { tempering.settle(deviations) }
+  Tempered { scale: noise_scale(tempering.samples, tempering.fit), samples: tempering.samples }
 }
 
 pub fn recent(samples: [Sample]) -> List<Measurement> {
   samples.filter_map(it => if it.is_old { none } else { it.measured })
 }
 
-type Draft { priors: [Bell], raw: [Sample], median: F64, samples: List<Sample>, fit: Belief }
+type Tempering { priors: [Bell], raw: [Sample], median: F64, samples: List<Sample>, fit: Belief }
 
 // Moves each measurement as near to its raw mean as the others allow, until none moves.
-fn Draft.settle(edit self, deviations: F64) {
+fn Tempering.settle(edit self, deviations: F64) {
   limits = @raw.map(it => match it.leeway {
     :tight(area) => most_spillover / spillover(it.measured, area, @fit)
     else => F64.infinity()

@@ -24,12 +24,12 @@ pub view ComingBackStep(edit lines: List<Line>, on.cancel, on.next) {
   live items =
     List.filled_by(@lines.size, at => Item { at, name: words.name(:battery(@lines[at].battery)) })
   live missing = @lines.count(line => line.is_missing())
-  live impossible = @lines.count(line => line.fault(desk.site) is not none)
+  live impossible = @lines.count(line => line.refusal(desk.site) is not none)
 
   // After the last charge comes any reading that's still wanted, and then the button.
   fn move_on(from: Size) {
     later = @lines[from + 1..].find_where(line => line.is_ticked).map(it => from + 1 + it)
-    wanted = @lines.find_where(line => line.is_missing() or line.fault(desk.site) is not none)
+    wanted = @lines.find_where(line => line.is_missing() or line.refusal(desk.site) is not none)
     Window.focus(
       if (if later is none { wanted } else { later }) is some(at) {
         "back-{at}"
@@ -112,7 +112,7 @@ view RunNote(line: Line) {
   <p class="danger if-mistyped">
     "Enter a charge from 0 to 100, whole hours, and minutes from 0 to 59."
   </p>
-  if line.fault(desk.site) is some(reason) {
+  if line.refusal(desk.site) is some(reason) {
     <p class="danger at-fault">
       "{words.refusal(reason)} It had {desk.site.batteries[line.battery].charge}%."
     </p>

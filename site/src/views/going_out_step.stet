@@ -14,9 +14,9 @@ import ./words
 
 pub view GoingOutStep(filled: Filled, edit entries: Entries, on.back, on.cancel, on.recorded) {
   live proposal = @entries.sheet(filled.returns)
-  live verdict = judge(@proposal, filled)
-  live is_allowed = @proposal is not none and @verdict.is_allowed()
-  live marked = names_at_fault(@entries, @verdict)
+  live review = judge(@proposal, filled)
+  live is_allowed = @proposal is not none and @review.is_allowed()
+  live marked = names_refused(@entries, @review)
 
   fn submit() {
     ready = @proposal else return
@@ -29,10 +29,10 @@ pub view GoingOutStep(filled: Filled, edit entries: Entries, on.back, on.cancel,
     <h2 tabindex="-1" autofocus>"Shift change " <small>"2 of 2: Going out"</small></h2>
     <div class="sheet-body">
       for i, fast in filled.fast_runs key i { <FastRunNotice fast={fast}/> }
-      <ScannerRows filled={filled} entries={edit @entries} verdict={@verdict}/>
-      <SpotRows filled={filled} entries={edit @entries} verdict={@verdict}/>
+      <ScannerRows filled={filled} entries={edit @entries} review={@review}/>
+      <SpotRows filled={filled} entries={edit @entries} review={@review}/>
     </div>
-    <StillOut verdict={@verdict} endings={edit @entries.endings}/>
+    <StillOut review={@review} endings={edit @entries.endings}/>
     <footer>
       <p role="status" class={if @marked.is_empty() { "muted" } else { "danger" }}>
         if @proposal is none {
@@ -63,10 +63,10 @@ fn judge(proposal: Sheet?, filled: Filled) -> Review {
   }
 }
 
-fn names_at_fault(entries: Entries, verdict: Review) -> List<Text> {
-  rows = entries.rows.filter(row => scanner_rows.is_at_fault(row, verdict))
+fn names_refused(entries: Entries, review: Review) -> List<Text> {
+  rows = entries.rows.filter(row => scanner_rows.is_refused(row, review))
   spots = entries.spots.filter(
-    it => not entries.lends(it.battery) and verdict.fault_of(it.battery) is not none
+    it => not entries.lends(it.battery) and review.refusal_of(it.battery) is not none
   )
   rows.map(row => words.name(:scanner(row.loan.scanner)))
     + spots.map(it => words.name(:battery(it.battery)))

@@ -52,7 +52,7 @@ view Form(asked: Request, on.close) {
   }
 
   live proposal = propose(asked.battery, @place, @entered, @outgoing)
-  live check = review(@proposal, @place)
+  live check = check_of(@proposal, @place)
 
   fn change_loan(to: Loan) {
     if to.scanner != @loan?.scanner { @outgoing = outgoing_draft(to) }
@@ -137,7 +137,7 @@ fn propose(battery: BatteryId, place: Place?, entered: Draft, outgoing: Draft) -
 
 type Check = unfinished | refused(Text) | checked(Preview)
 
-fn review(proposal: Handover?, place: Place?) -> Check {
+fn check_of(proposal: Handover?, place: Place?) -> Check {
   to = place else return :refused("There's no scanner to put it in. Add one under Setup.")
   if to is :in_use(loan) and loan.until <= desk.now.minute {
     return :refused(words.refusal(:time_passed))

@@ -140,7 +140,7 @@ pub fn placed(tab: BrowserTab) -> List<Text> {
   List.filled_by(names.size, at => "{names[at]} {places[at]}")
 }
 
-// The names of the rows that the sheet marks as being at fault.
+// The names of the rows that the sheet marks as refused.
 pub fn marked(tab: BrowserTab) -> List<Text> { tab.texts(css("tr:has(.at-fault) strong")) }
 
 pub fn saved(tab: BrowserTab) -> Text { tab.stored(:local, "warehouse") else "" }

@@ -22,7 +22,7 @@ const columns: List<(Text, Text)> = [
 
 data Choice { key battery: BatteryId, label: Text }
 
-pub view ScannerRows(filled: Filled, edit entries: Entries, verdict: Review) {
+pub view ScannerRows(filled: Filled, edit entries: Entries, review: Review) {
   live choices = at_the_desk(filled)
   live items = List.filled_by(filled.entries.rows.size, at => {
     Item { at, name: words.name(:scanner(filled.entries.rows[at].loan.scanner)) }
@@ -53,7 +53,7 @@ pub view ScannerRows(filled: Filled, edit entries: Entries, verdict: Review) {
           row={edit @entries.rows[item.at]}
           first={filled.entries.rows[item.at]}
           cuts={filled.cuts}
-          verdict={verdict}
+          review={review}
         />
       } else {
         // allow(old-index): The rows never move.
@@ -118,28 +118,28 @@ view Cell(scanner: Text, field: Text, edit row: Row, choices: List<Choice>, on.c
   }
 }
 
-pub fn is_at_fault(row: Row, verdict: Review) -> Bool {
-  if verdict.fault_of(row.battery else return false) is not none { return true }
-  relay = verdict.loan_to(row.loan.scanner) else return false
-  not relay.is_complete() or verdict.taking_in(relay) is not none
+pub fn is_refused(row: Row, review: Review) -> Bool {
+  if review.refusal_of(row.battery else return false) is not none { return true }
+  relay = review.loan_to(row.loan.scanner) else return false
+  not relay.is_complete() or review.taking_in(relay) is not none
 }
 
 // `first` is the row as it was filled in.
-view RowOutlook(edit row: Row, first: Row, cuts: Map<ScannerId, Cut>, verdict: Review) {
+view RowOutlook(edit row: Row, first: Row, cuts: Map<ScannerId, Cut>, review: Review) {
   live is_as_filled = @row.battery == first.battery and @row.loan == first.loan
   live cut = if @is_as_filled { cuts.get(first.loan.scanner) } else { none }
 
-  <div class="outlook" class.at-fault={is_at_fault(@row, verdict)}>
+  <div class="outlook" class.at-fault={is_refused(@row, review)}>
     if @row.battery is some(battery) {
       if @cut is some(made) {
         <p class="alert warning">"The plan's loan was shortened, since {why(made.reason)}."</p>
       }
-      if verdict.fault_of(battery) is some(reason) {
+      if review.refusal_of(battery) is some(reason) {
         <p class="alert danger">{words.refusal(reason)}</p>
       }
-      if verdict.loan_to(@row.loan.scanner) is some(relay) {
+      if review.loan_to(@row.loan.scanner) is some(relay) {
         <LoanOutlook relay={relay} on.shorten={@row.loan = value}/>
-        if verdict.taking_in(relay) is some(leg) {
+        if review.taking_in(relay) is some(leg) {
           <p class="alert danger">
             "It takes {words.name(:battery(leg.battery))}, which leaves a scanner that's still out with no spare."
           </p>

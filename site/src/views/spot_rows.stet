@@ -16,7 +16,7 @@ const columns: List<(Text, Text)> = [
   ("outlook", "Notes"),
 ]
 
-pub view SpotRows(filled: Filled, edit entries: Entries, verdict: Review) {
+pub view SpotRows(filled: Filled, edit entries: Entries, review: Review) {
   live items = List
     .filled_by(@entries.spots.size, at => at)
     .filter(at => not @entries.lends(@entries.spots[at].battery))
@@ -27,7 +27,7 @@ pub view SpotRows(filled: Filled, edit entries: Entries, verdict: Review) {
   <SheetTable label="The other batteries" items={@items} columns={columns}>
     view cell(item, field) {
       if field == "outlook" {
-        <Notes spot={@entries.spots[item.at]} filled={filled} verdict={verdict}/>
+        <Notes spot={@entries.spots[item.at]} filled={filled} review={review}/>
       } else {
         <Cell name={item.name} field={field} spot={edit @entries.spots[item.at]}/>
       }
@@ -58,11 +58,11 @@ table whereabouts(place: Place) -> Str {
   else       => "At the desk"
 }
 
-view Notes(spot: Spot, filled: Filled, verdict: Review) {
-  live fault = verdict.fault_of(spot.battery)
+view Notes(spot: Spot, filled: Filled, review: Review) {
+  live refusal = review.refusal_of(spot.battery)
 
-  <div class="outlook" class.at-fault={@fault is not none}>
-    if @fault is some(reason) { <p class="alert danger">{words.refusal(reason)}</p> }
+  <div class="outlook" class.at-fault={@refusal is not none}>
+    if @refusal is some(reason) { <p class="alert danger">{words.refusal(reason)}</p> }
     if spot.shelf == :suspect {
       <TwinNotice battery={spot.battery} diagnosis={filled.learned}/>
     }

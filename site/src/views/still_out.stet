@@ -7,7 +7,7 @@ import ../rules/sheet { Ending }
 import ./outlook { EndLoanButton }
 import ./words
 
-pub view StillOut(verdict: Review, edit endings: List<Ending>) {
+pub view StillOut(review: Review, edit endings: List<Ending>) {
   fn end_loan(relay: Relay) {
     battery = relay.legs[0].battery
     @endings.retain(it => it.battery != battery)
@@ -15,7 +15,7 @@ pub view StillOut(verdict: Review, edit endings: List<Ending>) {
   }
 
   <div class="still-out" aria-live="polite" tabindex="-1">
-    for relay in verdict.stranded key relay.job.scanner {
+    for relay in review.stranded key relay.job.scanner {
       <div class="alert danger row">
         <p>
           "This would leave {scanner_of(relay)} to run low {words.due(relay.reach())}, with no spare."
@@ -33,8 +33,8 @@ pub view StillOut(verdict: Review, edit endings: List<Ending>) {
         </button>
       </div>
     }
-    if not verdict.found_short.is_empty() {
-      short = verdict.found_short.map(it => "{scanner_of(it)} {words.due(it.reach())}")
+    if not review.found_short.is_empty() {
+      short = review.found_short.map(it => "{scanner_of(it)} {words.due(it.reach())}")
       <p class="alert warning">
         "Running low with no spare: {locale.list(short)}. That doesn't hold up this sheet."
       </p>
