@@ -7,6 +7,7 @@ import ./desk
 import ./practice/autopilot
 import ./rules/filling
 import ./rules/preview
+import ./rules/recording
 import ./rules/review
 import ./rules/warehouse
 import ./views/backup { BackupDialog, UnreadableNotice }
@@ -27,7 +28,7 @@ import ./views/welcome { Welcome }
 // restoring it. Previewing, reviewing and filling only move a copy's, and the autopilot only the
 // practice warehouse's.
 claim never uses warehouse.Warehouse.move except [
-  preview.record,
+  recording.record,
   preview.Preview.new,
   review.record,
   review.Review.new,

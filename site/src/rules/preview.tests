@@ -1,8 +1,10 @@
+// The form's preview and recording.stet have to agree, so they're tested together.
 import random
 import ./fixtures { diagnose, in_scanner, scrambled, stocked }
 import ./parts { Place }
+import ./recording { record }
 import ./units { Percent, hour }
-import ./warehouse { Reading }
+import ./warehouse { Reading, Refusal }
 
 const seven = Now { minute: 7 * hour }
 

@@ -1,4 +1,4 @@
-// Judges a sheet by the board that all of it would leave.
+// Judges a sheet by the board that all of it would leave, and records one that passes.
 import ./diagnosis { Diagnosis }
 import ./parts { BatteryId, ScannerId }
 import ./plan { Leg, Plan, Relay }

@@ -7,6 +7,7 @@ import ../rules/handover { Handover }
 import ../rules/parts { BatteryId, Loan, Place }
 import ../rules/plan { Relay }
 import ../rules/preview { Preview }
+import ../rules/recording
 import ./attempt { attempt }
 import ./loan_fields { LoanFields }
 import ./outlook { Outlook }
@@ -62,7 +63,7 @@ view Form(asked: Request, on.close) {
   fn submit() {
     if @check is :checked(outcome) and outcome.is_allowed() and @proposal is some(ready) {
       on.close()
-      attempt(site => preview.record(edit site, ready, desk.now))
+      attempt(site => recording.record(edit site, ready, desk.now))
     }
   }
 

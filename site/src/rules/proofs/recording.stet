@@ -1,5 +1,5 @@
 // The lemmas that the claims on recording a handover need.
-part of preview
+part of recording
 
 // At the old drains, a battery that the handover doesn't touch runs low just when it did. So its
 // scanner can only be worse off by losing a spare.
