@@ -68,6 +68,14 @@ pub fn Diagnosis.clues_of(self, part: Part) -> List<Clue> {
     every clue in result { is_since_repair(clue.run, id) }
   }
 
+  // None of a scanner's recent runs since its repair is left out, even if two of them read alike.
+  claim if part is :scanner(id) {
+    identical(
+      result.filter(clue => clue.shares.is_empty()),
+      @model.clues.filter(clue => clue.shares.is_empty() and is_since_repair(clue.run, id)),
+    )
+  }
+
   @model.clues.filter(clue => clue.speaks_for(part))
 }
 
@@ -183,7 +191,7 @@ pub proof fn nothing_is_blamed_across_a_repair(
   part: Part,
   scanner: ScannerId,
 ) {
-  require part is :battery(_) | :area(_) and verdicts.never_tried_apart(history, part, scanner)
+  require part is :battery(_) | :area(_) and ties.never_tried_apart(history, part, scanner)
   claim if Diagnosis(history, areas) returns diagnosis { diagnosis.verdict(part) != :blamed }
 
   if Diagnosis(history, areas) returns diagnosis {

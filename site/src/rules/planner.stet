@@ -81,15 +81,6 @@ fn weigh_trials(wanted: [Setup], site: Warehouse, diagnosis: Diagnosis, now: Now
   if is_costly { without } else { with_trials }
 }
 
-// What `schedule` claims of its result, which is so of every schedule that's tried on the way.
-pub spec fn Schedule.keeps_its_promises(self, basis: Basis) -> Bool {
-  basis.accounts_for(@plan.relays, @chargers)
-    and basis.has_every_loan(@plan)
-    and basis.leaves_out_suspects(@plan, @chargers)
-    and @chargers.slots.size == basis.site.slots
-    and @chargers.settings == basis.site.settings
-}
-
 pub fn plan_once(
   wanted: [Setup],
   topped_up: [BatteryId],
@@ -97,7 +88,11 @@ pub fn plan_once(
   diagnosis: Diagnosis,
   now: Now,
 ) -> Schedule {
-  claim result.keeps_its_promises(Basis { site, diagnosis, now: now.minute })
+  spec basis = Basis { site, diagnosis, now: now.minute }
+  claim basis.accounts_for(result.plan.relays, result.chargers)
+  claim basis.has_every_loan(result.plan)
+  claim basis.leaves_out_suspects(result.plan, result.chargers)
+  claim result.chargers.slots.size == site.slots and result.chargers.settings == site.settings
 
   var planner = Planner {
     site,

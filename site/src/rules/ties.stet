@@ -8,6 +8,8 @@
 import ./evidence { Clue, as_runs }
 import ./parts { BatteryId, Part, Run, ScannerId }
 
+part proofs/ties
+
 // Two parts have an `exact` tie if they answer for just the same runs. A repair hides a tie from
 // the statistics, which take the scanner for a new part, but it doesn't end it.
 type Tie = apart | exact | hidden_by_a_repair
@@ -136,22 +138,4 @@ pub fn shares_a_doubt(clues: [Clue], part: Part, doubted: [Part]) -> Bool {
   not nearby.is_empty() and stand_ins(clues, part).any(stand_in => {
     nearby.any(other => tie_between(clues, stand_in, other) == :exact)
   })
-}
-
-pub spec fn only_used_together(runs: [Run], battery: BatteryId, scanner: ScannerId) -> Bool {
-  every run in runs {
-    (run.setup.battery == battery) == (run.setup.scanner == scanner)
-  }
-}
-
-pub proof fn a_pair_has_one_set_of_stand_ins(
-  clues: [Clue],
-  battery: BatteryId,
-  scanner: ScannerId,
-) {
-  require only_used_together(as_runs(clues), battery, scanner)
-  claim is_tested(clues, :battery(battery)) == is_tested(clues, :scanner(scanner))
-  claim if is_tested(clues, :battery(battery)) {
-    stand_ins(clues, :battery(battery)) == stand_ins(clues, :scanner(scanner))
-  }
 }

@@ -16,7 +16,7 @@ const most_pairings = 30_000
 
 // The schedule with these trials, and with any top-ups that close a gap or save a swap.
 pub fn weigh_top_ups(wanted: [Setup], site: Warehouse, diagnosis: Diagnosis, now: Now) -> Schedule {
-  claim result.keeps_its_promises(Basis { site, diagnosis, now: now.minute })
+  claim keeps_its_promises(result, Basis { site, diagnosis, now: now.minute })
 
   // A plan that has no gap or swap anyway gets no more chores.
   claim if planner.plan_once(wanted, [], site, diagnosis, now) returns plain {
@@ -41,6 +41,15 @@ pub fn weigh_top_ups(wanted: [Setup], site: Warehouse, diagnosis: Diagnosis, now
   if is_better(search.best.plan, plain.plan) { search.best } else { plain }
 }
 
+// What `planner.plan_once` claims of each schedule, and so of whichever one is chosen.
+spec fn keeps_its_promises(made: Schedule, basis: Basis) -> Bool {
+  basis.accounts_for(made.plan.relays, made.chargers)
+    and basis.has_every_loan(made.plan)
+    and basis.leaves_out_suspects(made.plan, made.chargers)
+    and made.chargers.slots.size == basis.site.slots
+    and made.chargers.settings == basis.site.settings
+}
+
 // `best` is the schedule with the `chosen` top-ups, and `plain` the one with none.
 type Search {
   wanted: [Setup],
@@ -51,7 +60,7 @@ type Search {
   chosen: List<BatteryId>,
   best: Schedule,
 }
-  claim @plain.keeps_its_promises(@basis()) and @best.keeps_its_promises(@basis())
+  claim keeps_its_promises(@plain, @basis()) and keeps_its_promises(@best, @basis())
 
 spec fn Search.basis(self) -> Basis {
   Basis { site: @site, diagnosis: @diagnosis, now: @now.minute }

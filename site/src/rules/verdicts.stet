@@ -36,20 +36,8 @@ pub proof fn never_blamed_separately(
   claim judge(clues, opinion, :battery(battery)) != :blamed
   claim judge(clues, opinion, :scanner(scanner)) != :blamed
   claim judge(clues, opinion, :battery(battery)) == judge(clues, opinion, :scanner(scanner))
-}
 
-// Whether the battery or area has only been with this scanner, and no other has been with that from
-// the repair before any of those runs to the repair after.
-pub spec fn never_tried_apart(runs: [Run], part: Part, scanner: ScannerId) -> Bool {
-  every own in runs {
-    if own.setup.has(part) {
-      own.setup.scanner == scanner and every run in runs {
-        if run.setup.scanner == scanner and run.before_repair == own.before_repair {
-          run.setup.has(part)
-        }
-      }
-    }
-  }
+  ties.a_pair_is_tied(clues, battery, scanner)
 }
 
 pub proof fn not_blamed_until_tried_apart(
@@ -58,8 +46,10 @@ pub proof fn not_blamed_until_tried_apart(
   part: Part,
   scanner: ScannerId,
 ) {
-  require part is :battery(_) | :area(_) and never_tried_apart(as_runs(clues), part, scanner)
+  require part is :battery(_) | :area(_) and ties.never_tried_apart(as_runs(clues), part, scanner)
   claim judge(clues, opinion, part) != :blamed
+
+  ties.a_twin_until_tried_apart(clues, part, scanner)
 }
 
 // Whether its latest battery has been in no other scanner, and had this one to itself from one

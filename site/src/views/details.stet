@@ -33,7 +33,9 @@ pub view DetailsDialog() {
         if last_repair(part) is some(at) {
           <p class="repaired muted">
             "Repaired on {words.date_of(at)}."
-            if not desk.diagnosis.is_judged_as_it_was(part) { " It's judged only by its runs since." }
+            if not desk.diagnosis.is_judged_as_it_was(part) {
+              " It's judged only by its runs since."
+            }
           </p>
         }
         <RunChart part={part}/>

@@ -39,7 +39,7 @@ pub proof fn a_pair_is_predicted_alike(
   }
 
   if Model(clues, areas, familiar: familiar) returns model {
-    ties.a_pair_has_one_set_of_stand_ins(clues, battery, scanner)
+    ties.a_pair_is_tied(clues, battery, scanner)
     prove if model.stand_ins.get(:battery(battery)) is some(found) {
       found == ties.stand_ins(clues, :battery(battery))
     }
