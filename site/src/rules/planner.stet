@@ -208,8 +208,9 @@ fn Planner.cover_loans(edit self) {
   for at, relay in loans {
     invariant every later in at..loans.size { @stock.rest_of(loans[later].legs[0].battery) is none }
 
-    // The plan so far is the loans that are done, each still led by the battery that's out.
     invariant @plan.relays.size == at
+
+    // The plan so far is the loans that are done, each still led by the battery that's out.
     invariant every i, made in @plan.relays {
       made.job == loans[i].job and made.legs.first() == loans[i].legs[0]
     }

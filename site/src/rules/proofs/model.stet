@@ -63,10 +63,6 @@ pub proof fn untested_scanners_are_predicted_alike(
   claim if Model(clues, areas, familiar: familiar) returns model {
     model.treats_alike(:scanner(one), :scanner(other))
   }
-
-  if Model(clues, areas, familiar: familiar) returns model {
-    same_stand_ins_are_treated_alike(model, :scanner(one), :scanner(other))
-  }
 }
 
 proof fn same_stand_ins_are_treated_alike(model: Model, a: Part, b: Part) {

@@ -67,10 +67,14 @@ proof fn leg_is_accounted_for(
       prove planner.can_send(relay.job, leg)
         and planner.basis().is_rest(leg.battery, previous, rest)
     } else {
+      // A battery that the stock hasn't been told of is out on this job already.
       prove planner.basis().is_on_loan(relay.job, leg) and previous is none
     }
 
+    // Either way, the leg was accounted for by the timetable as it stood.
     prove planner.basis().accounts_for_leg(relay.job, leg, previous, planner.stock.chargers)
+
+    // It's this battery's only leg in the relay, so no other has cut its turn short.
     prove every other in relay.legs { other.battery != leg.battery or leg == other }
   }
 }

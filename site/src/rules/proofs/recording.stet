@@ -72,7 +72,6 @@ proof fn loan_at_the_same_drains(
   claim can_only_lose_a_spare(first, second, id, loan)
 
   if first.relay_for(loan.scanner) is some(a) and second.relay_for(loan.scanner) is some(b) {
-    prove a.job == b.job and a.legs[0].until == b.legs[0].until
     prove b.reach() >= b.legs[0].until
   }
 }
