@@ -71,8 +71,8 @@ It's **proved** that:
 - Each time of running low is the forecast's, for the [cautious drain](#how-it-learns) of that battery in that scanner and area, with any allowance, rounded down by under five minutes. A battery that's out is timed from its last reading.
 - A battery is sent with the charge that was last read, or that the forecast leaves it after a scanner, plus no more than its own turn on a charger could have added by then.
 - Suggested swaps leave no running loan without power any sooner. Nothing is proved of what they cost a job that hasn't started.
-- A handover or a shift change is refused for just the reasons under [What's refused](#whats-refused). So the plan sees through every loan that either records.
-- Any other scanner that they leave short is listed for the page to name, with the form's one exception in that section.
+- A handover or a shift change is refused for just the reasons under [What's refused](#whats-refused). So the plan covers every new loan that either records.
+- Any other scanner that they leave to run low sooner, with no spare, is listed for the page to name, with the form's one exception in that section.
 
 A filled sheet is **checked on every call** before it's offered, and it's proved that recording it unchanged in that minute then succeeds. It's only tested that filling always gets that far.
 
