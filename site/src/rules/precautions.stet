@@ -66,7 +66,7 @@ pub fn times_expected(run: Run, model: Model) -> F64 {
 
 // It goes by the runs that count, as verdicts do, if the battery has any. A steep run isn't learned
 // from, but it does show its battery and scanner apart from any others. Repairs make no
-// difference to an allowance, so this doesn't go by `ties`.
+// difference to an allowance, so this doesn't go by `ties.twins`.
 fn is_of_a_pair(run: Run, history: [Run], model: Model) -> Bool {
   claim if result and is_drawn_from(model, history) {
     ties.only_used_together(as_runs(model.clues), run.setup.battery, run.setup.scanner)

@@ -5,9 +5,8 @@ import ./parts { BatteryId, Loan, Run, ScannerId }
 import ./plan { Plan, Relay }
 import ./planner
 import ./precautions { Precaution }
-import ./promises { Basis }
 import ./rota { Now }
-import ./warehouse { Refusal, Warehouse }
+import ./warehouse { Warehouse }
 
 // `relay` is the plan for the loan that the handover starts, if it starts one. The lists have the
 // new plans for other loans that it leaves short. Those that are `found_short` don't lose a spare

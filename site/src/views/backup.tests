@@ -1,5 +1,5 @@
 import json
-import test_tabs { BrowserTab, css, open_tab }
+import test_tabs { css, open_tab }
 import ../rules/fixtures { steady_board }
 import ../rules/starter
 import ../rules/warehouse { Warehouse }
