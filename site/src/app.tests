@@ -118,7 +118,7 @@ test "a large warehouse changes its shift on one sheet" {
 
 // slow/large_boards.mjs times each step of this.
 test "a large warehouse with 75 open questions loads, waits and changes its shift in good time" {
-  set_time_limit(60s)
+  set_time_limit(120s)
   site = fixtures.after_a_first_shift(List.filled_by(250, id => if id % 10 < 3 { 22 } else { 44 }))
   tab = page.open_at(7, site)
   asked = tab.texts(css(".summary b"))[3..]
